@@ -1,0 +1,17 @@
+// Who may do what. A server is one co-op, whose people all see the same plan.
+import json { Json }
+import server/verbs { HasRole }
+
+// Each role may do all that those before it may. Anyone can join, so a newcomer may do nothing.
+// A rank is what's saved with an account.
+pub table Role | rank: Int {
+  newcomer     | 0
+  stocker      | 1
+  volunteer    | 2
+  coordinator  | 3
+}
+
+pub Role is Json
+
+// A handler takes one of these first, to say which rank its caller needs.
+pub type Coordinator = HasRole<Text, 3>
