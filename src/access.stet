@@ -14,4 +14,9 @@ pub table Role | rank: Int {
 pub Role is Json
 
 // A handler takes one of these first, to say which rank its caller needs.
+pub type Stocker = HasRole<Text, 1>
 pub type Coordinator = HasRole<Text, 3>
+
+pub fn Role.of_rank(rank: Int) -> Role {
+  Role.all.first_where(role => role.rank == rank) else panic("an account only gets a Role's rank")
+}

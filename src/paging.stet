@@ -1,0 +1,11 @@
+// Every list is sent a page at a time. A page's `next` is the following request's `from`.
+import json { Json }
+import server/http
+
+pub type PageSize = Int where 1 <= it <= 200
+
+pub data Wanted { from: Text = "", limit: PageSize = 50 }
+pub Wanted is http.Query
+
+pub data Paged<T> { items: List<T>, next: Text? }
+pub Paged<T: Json> is Json { writes_null = true }
