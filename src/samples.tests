@@ -1,5 +1,7 @@
 // Values for tests to start from.
-import ./catalog { Code, Millimeters, Product, WeeklySales }
+import ./catalog { Code, Facings, Grams, Millimeters, Product, WeeklySales }
+import ./listing { Capacity, Listing }
+import ./requests { Editor, Requests }
 
 // On a shelf that's 400 mm deep, a facing of this has four packages and weighs 2 kg.
 pub fn sample_product(
@@ -17,4 +19,19 @@ pub fn sample_product(
     weekly_sales,
     minimum_facings: 1,
   }
+}
+
+pub fn sample_capacity(width_mm: Millimeters, max_grams: Grams = 1_000_000) -> Capacity {
+  Capacity { width_mm, height_mm: 300, depth_mm: 400, max_grams }
+}
+
+// Lists each product in turn, as Ann asked for it in version 1.
+pub fn sample_listings(asked: [(Code, Product, Facings)]) -> List<Listing> {
+  var listings = List<Listing>()
+  for ticket, (code, product, facings) in asked {
+    requests = Requests(Editor { name: "ann", base_version: 0, version: 1 }, facings, "")
+    listings.push(Listing { code, product, requests, ticket })
+  }
+
+  listings
 }

@@ -1,0 +1,122 @@
+import ./catalog { Facings }
+import ./samples { sample_capacity, sample_listings, sample_product }
+
+fn tin(width_mm: Int = 100, weekly_sales: Int = 7, minimum: Facings = 1) -> Product {
+  Product { ..sample_product("tins", width_mm, weekly_sales), minimum_facings: minimum }
+}
+
+// Fits these products, of which the first `placed` are already on the shelf.
+fn facings_for(capacity: Capacity, asked: [(Product, Facings)], placed: Int = 0) -> List<Int> {
+  var listings = sample_listings(asked.map(((product, facings)) => ("tin", product, facings)))
+  for edit listing in listings[..placed] { listing.facings = listing.target() }
+  fit(capacity, edit listings)
+  listings.map(listing => Int(listing.facings))
+}
+
+test "the product with the most days of stock is trimmed" {
+  asked: List<(Product, Facings)> = [(tin(weekly_sales: 7), 4), (tin(weekly_sales: 70), 4)]
+  expect facings_for(sample_capacity(800), asked) == [4, 4]
+  expect facings_for(sample_capacity(799), asked) == [3, 4]
+  expect facings_for(sample_capacity(400), asked) == [1, 3]
+  expect facings_for(sample_capacity(800, max_grams: 12_000), asked) == [2, 4]
+}
+
+test "a product that doesn't sell is trimmed first, and of two equals, the newer is" {
+  expect facings_for(sample_capacity(500), [(tin(weekly_sales: 0), 4), (tin(weekly_sales: 1), 4)])
+    == [1, 4]
+  expect facings_for(sample_capacity(500), [(tin(), 4), (tin(), 4)]) == [3, 2]
+}
+
+test "a minimum isn't trimmed, and lifts a smaller request" {
+  expect facings_for(sample_capacity(500), [(tin(minimum: 3), 1), (tin(weekly_sales: 70), 4)])
+    == [3, 2]
+}
+
+test "a narrow product keeps its facings if a wide one has to be trimmed anyway" {
+  expect facings_for(sample_capacity(1000), [(tin(50, 1), 4), (tin(400, 70), 3)]) == [4, 2]
+}
+
+test "what's too tall, too deep or too wide waits, and doesn't hold up the rest" {
+  (tall, deep) = (Product { ..tin(), height_mm: 301 }, Product { ..tin(), depth_mm: 401 })
+  exact = Product { ..tin(), height_mm: 300, depth_mm: 400 }
+  expect facings_for(sample_capacity(300), [(tall, 1), (deep, 1), (tin(minimum: 4), 4), (exact, 2)])
+    == [0, 0, 0, 2]
+}
+
+test "the oldest gets the last place, and the newest loses theirs when a shelf shrinks" (
+  placed: Bool,
+) {
+  asked: List<(Product, Facings)> = [(tin(), 2), (tin(), 2), (tin(), 2)]
+  expect facings_for(sample_capacity(200), asked, if placed { 3 } else { 0 }) == [1, 1, 0]
+}
+
+test "a product that's on the shelf keeps its place ahead of an older one that's waiting" {
+  var listings =
+    sample_listings([("waiting", tin(), 1), ("grown", tin(500), 1), ("placed", tin(), 1)])
+  for edit listing in listings[1..] { listing.facings = 1 }
+  fit(sample_capacity(100), edit listings)
+  expect listings.map(listing => Int(listing.facings)) == [0, 0, 1]
+}
+
+type Small = Int where 1 <= it <= 6
+data Ask { width: Small, depth: Small, grams: Small, sales: Small, minimum: Small, facings: Small }
+
+// Trims as SPEC.md puts it, with exact fractions. Then it puts back what fits, last trim first.
+fn trim_plainly(asks: [Ask], width: Int, grams: Int) -> List<Int> {
+  var facings = asks.map(ask => Int(max(ask.facings, ask.minimum))), trimmed = List<Int>()
+  while is_overloaded(asks, facings, width, grams) {
+    var most: Int? = none
+    for at, ask in asks {
+      if facings[at] == ask.minimum { continue }
+      if most is some(rival)
+          and facings[rival] * (6 / asks[rival].depth) * (ask.sales - 1)
+            > facings[at] * (6 / ask.depth) * (asks[rival].sales - 1) {
+        continue
+      }
+
+      most = at
+    }
+
+    at = most else panic("the minimums fit")
+    facings[at] -= 1
+    trimmed.push(at)
+  }
+
+  for at in trimmed.reversed() {
+    facings[at] += 1
+    if is_overloaded(asks, facings, width, grams) { facings[at] -= 1 }
+  }
+
+  facings
+}
+
+fn is_overloaded(asks: [Ask], facings: [Int], width: Int, grams: Int) -> Bool {
+  var width_left = width, grams_left = grams
+  for at, ask in asks {
+    width_left -= facings[at] * ask.width
+    grams_left -= facings[at] * (6 / ask.depth) * ask.grams
+  }
+
+  width_left < 0 or grams_left < 0
+}
+
+test "it trims the same facings as a plain model does" (
+  asks: List<Ask>,
+  spare_width: Small,
+  spare_grams: u8,
+) {
+  width = asks.sum(ask => ask.minimum * ask.width) + spare_width * spare_width
+  grams = asks.sum(ask => ask.minimum * (6 / ask.depth) * ask.grams) + spare_grams + 1
+  asked = asks.map(ask => {
+    product = Product {
+      ..tin(ask.width, ask.sales - 1, ask.minimum),
+      depth_mm: ask.depth,
+      grams: ask.grams,
+    }
+
+    (product, Facings(ask.facings))
+  })
+
+  capacity = Capacity { ..sample_capacity(width, grams), depth_mm: 6 }
+  expect facings_for(capacity, asked) == trim_plainly(asks, width, grams)
+}

@@ -1,0 +1,119 @@
+// The terms that claims about a shelf use. They do their own arithmetic, so that a slip in the
+// code's doesn't change them too.
+part of fitting
+
+spec fn row_grams(capacity: Capacity, product: Product) -> Int {
+  capacity.depth_mm / product.depth_mm * product.grams
+}
+
+spec fn total_width(listings: [Listing]) -> Int {
+  listings.sum(listing => listing.facings * listing.product.width_mm)
+}
+
+spec fn total_grams(capacity: Capacity, listings: [Listing]) -> Int {
+  listings.sum(listing => listing.facings * row_grams(capacity, listing.product))
+}
+
+spec fn package_fits(capacity: Capacity, product: Product) -> Bool {
+  product.height_mm <= capacity.height_mm and product.depth_mm <= capacity.depth_mm
+}
+
+pub spec fn is_within_limits(capacity: Capacity, listings: [Listing]) -> Bool {
+  total_width(listings) <= capacity.width_mm
+    and total_grams(capacity, listings) <= capacity.max_grams
+    and every listing in listings {
+      listing.facings == 0 or package_fits(capacity, listing.product)
+    }
+}
+
+pub spec fn has_minimums(listings: [Listing]) -> Bool {
+  every listing in listings {
+    listing.facings == 0 or listing.facings >= listing.product.minimum_facings
+  }
+}
+
+spec fn has_room(capacity: Capacity, listings: [Listing], product: Product, facings: Int) -> Bool {
+  total_width(listings) + facings * product.width_mm <= capacity.width_mm
+    and total_grams(capacity, listings) + facings * row_grams(capacity, product)
+      <= capacity.max_grams
+}
+
+spec fn required(listing: Listing) -> Int {
+  if listing.facings > 0 { listing.product.minimum_facings } else { 0 }
+}
+
+spec fn fits_beside_minimums(capacity: Capacity, listings: [Listing], product: Product) -> Bool {
+  width = listings.sum(listing => required(listing) * listing.product.width_mm)
+  grams = listings.sum(listing => required(listing) * row_grams(capacity, listing.product))
+  package_fits(capacity, product)
+    and width + product.minimum_facings * product.width_mm <= capacity.width_mm
+    and grams + product.minimum_facings * row_grams(capacity, product) <= capacity.max_grams
+}
+
+pub spec fn only_facings_differ(before: [Listing], after: [Listing]) -> Bool {
+  after.size == before.size and every at in 0..after.size {
+    after[at] == Listing { ..before[at], facings: after[at].facings }
+  }
+}
+
+spec fn is_at_minimums(listings: [Listing]) -> Bool {
+  every listing in listings { listing.facings == required(listing) }
+}
+
+spec fn wanted(listing: Listing) -> Int {
+  max(listing.requests.facings, listing.product.minimum_facings)
+}
+
+pub spec fn is_in_range(listings: [Listing]) -> Bool {
+  has_minimums(listings) and every listing in listings { listing.facings <= wanted(listing) }
+}
+
+// Nothing waits that would fit if the others were trimmed to their minimums.
+pub spec fn has_no_needless_wait(capacity: Capacity, listings: [Listing]) -> Bool {
+  every listing in listings {
+    if listing.facings == 0 {
+      not fits_beside_minimums(capacity, listings, listing.product)
+    }
+  }
+}
+
+// Nothing is short of a facing that would fit.
+pub spec fn has_no_needless_trim(capacity: Capacity, listings: [Listing]) -> Bool {
+  every listing in listings {
+    if 0 < listing.facings < wanted(listing) {
+      not has_room(capacity, listings, listing.product, 1)
+    }
+  }
+}
+
+proof fn fewer_facings_take_less(capacity: Capacity, before: [Listing], after: [Listing]) {
+  require only_facings_differ(before, after)
+  require every at in 0..after.size { after[at].facings <= before[at].facings }
+  claim total_width(after) <= total_width(before)
+  claim total_grams(capacity, after) <= total_grams(capacity, before)
+}
+
+pub spec fn keeps_placed(before: [Listing], after: [Listing]) -> Bool {
+  after.size == before.size and every at in 0..after.size {
+    if before[at].facings > 0 { after[at].facings > 0 }
+  }
+}
+
+spec fn admits_no_more(capacity: Capacity, listings: [Listing]) -> Bool {
+  every listing in listings {
+    if listing.facings == 0 and package_fits(capacity, listing.product) {
+      not has_room(capacity, listings, listing.product, listing.product.minimum_facings)
+    }
+  }
+}
+
+proof fn optional_facings_delay_nobody(capacity: Capacity, before: [Listing], after: [Listing]) {
+  require is_at_minimums(before) and admits_no_more(capacity, before)
+  require only_facings_differ(before, after)
+  require keeps_placed(before, after) and keeps_placed(after, before)
+  claim has_no_needless_wait(capacity, after)
+
+  prove after.sum(listing => required(listing) * listing.product.width_mm) == total_width(before)
+  prove after.sum(listing => required(listing) * row_grams(capacity, listing.product))
+    == total_grams(capacity, before)
+}

@@ -1,0 +1,58 @@
+// A product as it's listed for one shelf, and how much of that shelf it takes.
+import json { Json }
+import ./catalog { Code, Facings, Grams, Millimeters, Product, max_facings }
+import ./requests { Requests }
+
+pub data Capacity {
+  width_mm: Millimeters,
+  height_mm: Millimeters,
+  depth_mm: Millimeters,
+  max_grams: Grams,
+}
+
+pub Capacity is Json
+
+// A product that's waiting has no facings.
+pub type Granted = Int where 0 <= it <= max_facings
+
+// `product` is a copy of the catalog's, so that a shelf can be planned and checked by itself.
+// `ticket` is lower for a product that was listed earlier.
+pub data Listing {
+  code: Code,
+  product: Product,
+  requests: Requests,
+  ticket: Int,
+  facings: Granted = 0,
+}
+
+pub fn Listing.is_placed(self) -> Bool { @facings > 0 }
+
+// The facings that it gets if there's room.
+pub fn Listing.target(self) -> Facings { max(@requests.facings, @product.minimum_facings) }
+
+pub fn Capacity.takes_package(self, product: Product) -> Bool {
+  product.height_mm <= @height_mm and product.depth_mm <= @depth_mm
+}
+
+// A facing is one row of packages, filled to the back of the shelf.
+pub fn Capacity.packages_deep(self, product: Product) -> Int { @depth_mm / product.depth_mm }
+
+pub fn Capacity.facing_grams(self, product: Product) -> Int {
+  @packages_deep(product) * product.grams
+}
+
+pub fn used_width(listings: [Listing]) -> Int {
+  listings.sum(listing => listing.facings * listing.product.width_mm)
+}
+
+pub fn used_grams(capacity: Capacity, listings: [Listing]) -> Int {
+  listings.sum(listing => listing.facings * capacity.facing_grams(listing.product))
+}
+
+const minutes_a_week = 7 * 24 * 60
+
+// How long that many full facings last. A product that doesn't sell outlasts all those that do.
+pub fn Capacity.minutes_of_stock(self, product: Product, facings: Int) -> Int {
+  if product.weekly_sales == 0 { return Int.max_value() }
+  facings * @packages_deep(product) * minutes_a_week / product.weekly_sales
+}
