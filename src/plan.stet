@@ -1,0 +1,31 @@
+// What should be on one shelf, and what is waiting for it.
+import server/store
+import ./families { is_grouped }
+import ./fitting { has_no_needless_trim, has_no_needless_wait, is_in_range, is_within_limits }
+import ./listing { Capacity, Listing }
+
+// The listings go from left to right. One that's waiting keeps its place in that order.
+pub type Plan { pub readonly capacity: Capacity, pub readonly listings: List<Listing> }
+  claim is_within_limits(@capacity, @listings)
+  claim is_in_range(@listings)
+  // allow(slow-guard): a shelf has at most 200 listings
+  claim is_grouped(@listings)
+
+pub Plan is store.Row
+
+// This is the only way to make a plan or to change one.
+pub fn Plan.new(capacity: Capacity, listings: [Listing]) -> Plan {
+  claim result.capacity == capacity
+  claim has_no_needless_wait(capacity, result.listings)
+  claim has_no_needless_trim(capacity, result.listings)
+
+  // Whether or not it fits, each product stays listed with all of its requests.
+  claim result.listings.size == listings.size
+  claim every listing in listings {
+    any planned in result.listings { planned == Listing { ..listing, facings: planned.facings } }
+  }
+
+  var planned = families.group(listings)
+  fitting.fit(capacity, edit planned)
+  Plan { capacity, listings: planned }
+}

@@ -1,0 +1,14 @@
+import ./samples { sample_capacity, sample_listings, sample_product }
+
+test "a family gathers where its leftmost product stands" {
+  listings = sample_listings([
+    ("beans", sample_product("tins"), 1),
+    ("rice", sample_product("grains"), 1),
+    ("corn", sample_product("tins"), 1),
+    ("jam", sample_product("jars"), 1),
+    ("oats", sample_product("grains"), 1),
+  ])
+
+  plan = Plan(sample_capacity(1000), listings)
+  expect plan.listings.map(listing => listing.code).join(" ") == "beans corn rice oats jam"
+}
