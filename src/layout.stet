@@ -1,0 +1,128 @@
+// A plan as people are shown it: where each product stands, what was trimmed and what is waiting.
+import json { Json }
+import ./catalog { Code, Facings, Millimeters }
+import ./listing { Capacity, Listing }
+import ./plan { Plan }
+import ./requests { Request }
+
+// `left_mm` is measured from the shelf's left end.
+pub data Placement {
+  product: Code,
+  left_mm: Int,
+  facings: Facings,
+  facing_mm: Millimeters,
+  packages_deep: Int,
+}
+
+pub fn Placement.right_mm(self) -> Int { @left_mm + @facings * @facing_mm }
+
+pub type Days = Decimal(1)
+
+// `days_of_stock` is what's left after the trim, and is none for a product that doesn't sell.
+pub data Trim { product: Code, requested: Facings, facings: Facings, days_of_stock: Days? }
+
+pub type Obstacle = too_tall | too_deep | too_wide | too_heavy
+pub data Waiting { product: Code, reason: Obstacle, requests: List<Request> }
+
+pub data Layout { arrangement: List<Placement>, trims: List<Trim>, waiting: List<Waiting> }
+pub Layout is Json
+pub Placement is Json
+pub Trim is Json { writes_null = true }
+pub Waiting is Json
+
+pub fn Layout.of(plan: Plan) -> Layout {
+  Layout { arrangement: arrangement(plan), trims: trims(plan), waiting: waiting(plan) }
+}
+
+// Products are packed from the left, with no gaps.
+fn arrangement(plan: Plan) -> List<Placement> {
+  claim every placement in result {
+    placement.left_mm >= 0
+      and placement.left_mm + placement.facings * placement.facing_mm <= plan.capacity.width_mm
+  }
+
+  claim result.map(placement => (placement.product, Int(placement.facings)))
+    == plan.listings
+      .filter(listing => listing.facings > 0)
+      .map(listing => (listing.code, Int(listing.facings)))
+
+  var placements = List<Placement>(), left_mm = 0
+  for at, listing in plan.listings {
+    invariant left_mm == plan.listings[..at].sum(done => done.facings * done.product.width_mm)
+
+    if not listing.is_placed() { continue }
+    placement = Placement {
+      product: listing.code,
+      left_mm,
+      facings: listing.facings,
+      facing_mm: listing.product.width_mm,
+      packages_deep: plan.capacity.packages_deep(listing.product),
+    }
+
+    left_mm = placement.right_mm()
+    placements.push(placement)
+  }
+
+  placements
+}
+
+fn trims(plan: Plan) -> List<Trim> {
+  claim every listing in plan.listings {
+    if 0 < listing.facings < listing.requests.facings {
+      any trim in result {
+        trim.product == listing.code
+          and trim.requested == listing.requests.facings
+          and trim.facings == listing.facings
+      }
+    }
+  }
+
+  claim every trim in result { trim.facings < trim.requested }
+
+  plan.listings
+    .filter(listing => 0 < listing.facings < listing.requests.facings)
+    .map(listing => Trim {
+      product: listing.code,
+      requested: listing.requests.facings,
+      facings: listing.facings,
+      days_of_stock: days_of_stock(plan.capacity, listing),
+    })
+}
+
+fn days_of_stock(capacity: Capacity, listing: Listing) -> Days? {
+  if listing.product.weekly_sales == 0 { return none }
+  minutes_in_a_tenth = 24 * 60 / 10
+  Days.units(capacity.minutes_of_stock(listing.product, listing.facings) / minutes_in_a_tenth)
+}
+
+// The product that was listed first comes first.
+fn waiting(plan: Plan) -> List<Waiting> {
+  claim every listing in plan.listings {
+    if listing.facings == 0 {
+      any entry in result {
+        entry.product == listing.code and entry.requests == listing.requests.standing
+      }
+    }
+  }
+
+  queue =
+    plan.listings.filter(listing => not listing.is_placed()).sorted_by(listing => listing.ticket)
+  queue.map(listing => Waiting {
+    product: listing.code,
+    reason: obstacle(plan, listing),
+    requests: listing.requests.standing,
+  })
+}
+
+// Why a waiting product wouldn't fit, even with the others trimmed to their minimums.
+fn obstacle(plan: Plan, waiter: Listing) -> Obstacle {
+  if waiter.product.height_mm > plan.capacity.height_mm { return :too_tall }
+  if waiter.product.depth_mm > plan.capacity.depth_mm { return :too_deep }
+  taken_mm =
+    plan.listings.sum(listing => if listing.is_placed() { minimum_width(listing) } else { 0 })
+  if taken_mm + minimum_width(waiter) > plan.capacity.width_mm { :too_wide } else { :too_heavy }
+}
+
+fn minimum_width(listing: Listing) -> Int {
+  listing.product.minimum_facings * listing.product.width_mm
+}
