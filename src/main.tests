@@ -1,9 +1,9 @@
 // These tests run the real server on a simulated network, disk and clock.
 import json
 import tasks
-import server/scenarios { Reply, TestClient, anonymous, as_user }
+import server/scenarios { Reply, TestClient, anonymous, as_user, kill, start }
 import ./catalog { Product }
-import ./samples { sample_product }
+import ./samples { sample_capacity, sample_product }
 
 with scenarios
 
@@ -33,6 +33,13 @@ fn member(name: Str, role: Role) -> TestClient {
 
 fn put_product(by: TestClient, code: Str, product: Product) -> Reply {
   by.put("/products/{code}", json.encode(product))
+}
+
+fn put_shelf(by: TestClient, code: Str, width_mm: Int) -> Reply {
+  by.put(
+    "/shelves/{code}",
+    json.object().put("name", "Aisle 1").put("capacity", sample_capacity(width_mm)).finish(),
+  )
 }
 
 test "a coordinator adds a product and replaces it, and nobody else can" {
@@ -103,5 +110,22 @@ test "the catalog is read by code, or in pages" {
     expect first.int_at("items.size") == 2 and first.text_at("items.0.code") == "beans"
     second = sam.get("/products?limit=2&from={first.text_at("next")}")
     expect second.text_at("items.0.code") == "peas" and second.json_at("next") == "null"
+  })
+}
+
+test "a coordinator sets a shelf's limits, and each version is kept" {
+  with_server(() => {
+    (cora, ann) = (coordinator(), member("ann", :volunteer))
+    expect put_shelf(cora, "a1", 900).status() == 201
+    expect put_shelf(cora, "a1", 1200).int_at("version") == 2
+    expect put_shelf(ann, "a1", 5000).status() == 403
+
+    kill()
+    start([])
+    expect ann.get("/shelves").json_at("items.0.version") == "2"
+    expect ann.get("/shelves/a1").int_at("capacity.width_mm") == 1200
+    expect ann.get("/shelves/a1/versions/1").text_at("revision.by") == "cora"
+    expect ann.get("/shelves/a1/versions/3").status() == 404
+    expect ann.get("/shelves/b2").status() == 404
   })
 }

@@ -1,27 +1,96 @@
 // The stored data, and the rules that every change to it has to follow.
+import json { Json }
 import server/saved_state { Tx }
 import server/store
 import ./access { Role }
 import ./catalog { Product }
+import ./layout { Layout }
+import ./plan { Plan }
+import ./shelf { Cause, Revision, Shelf, displaced }
 
 const max_products = 100_000
+const max_shelves = 5_000
 
-pub type State { pub products: store.Table<Text, Product> = store.Table() }
+pub type State {
+  pub products: store.Table<Text, Product> = store.Table(),
+  pub readonly shelves: store.Table<Text, Shelf> = store.Table(),
+
+  // By shelf and version. These are never removed, so they're kept on disk.
+  revisions: store.Table<(Text, Int), Revision, store.OnDisk> = store.Table(),
+}
+
 pub State is store.Tables
 
 pub const database = saved_state.Database<State>.new()
+
+// The name of whoever a change is made for. Names never change, so rows can hold them.
+pub fn author(tx: Tx) -> Text {
+  tx.members.get(tx.user_id)?.name else panic("only a member changes a shelf")
+}
+
+pub data Report { shelf: Text, version: Int, revision: Revision }
+pub Report is Json
+
+pub fn State.report(self, code: Str, version: Int) -> Report? {
+  Report { shelf: code, version, revision: try @revisions.get((code, version)) }
+}
+
+// Saves a plan as a shelf's next version. No plan is saved in any other way.
+pub fn State.revise(
+  edit self,
+  tx: Tx,
+  code: Str,
+  shelf: Shelf,
+  take plan: Plan,
+  cause: Cause,
+) -> Report {
+  version = shelf.version + 1
+  revision = Revision {
+    by: author(tx),
+    at: tx.now,
+    cause,
+    displaced: displaced(shelf.plan, plan),
+    layout: Layout.of(plan),
+  }
+
+  @shelves.put(code, Shelf { ..shelf, version, plan })
+  @revisions.insert((code, version), revision)
+  Report { shelf: code, version, revision }
+}
 
 pub State is saved_state.Stored {
   keeps_members = true
 
   // This runs after every change, whichever route made it. If a rule is broken, nothing is saved.
   fn rules(before: State, after: State, edit tx: Tx) {
-    State { products } = after
+    State { products, shelves, revisions } = after
     is_coordinator = tx.role >= Role.coordinator.rank
 
     tx.guard_rule(
       "only a coordinator changes a product or its minimum",
       is_coordinator or products.all_changes(before.products, (_, _, _) => false),
+    )
+
+    same_capacities =
+      shelves.all_changes(before.shelves, (_, was, now) => was?.plan.capacity == now?.plan.capacity)
+    tx.guard_rule("only a coordinator changes a shelf's limits", is_coordinator or same_capacities)
+
+    is_recorded = shelves.all_changes(before.shelves, (code, was, now) => {
+      now is some(shelf)
+        and shelf.version == (was?.version else 0) + 1
+        and revisions.get((code, shelf.version))?.layout == Layout.of(shelf.plan)
+    })
+
+    tx.guard_rule("each plan is recorded with its trims, as a new version", is_recorded)
+    tx.guard_rule(
+      "a recorded version never changes",
+      revisions.all_old_rows(before.revisions, _ => false),
+    )
+
+    tx.guard_rule(
+      "the shelves have a limit",
+      shelves.size() <= max_shelves,
+      message: "There are too many shelves.",
     )
 
     tx.guard_rule(

@@ -1,11 +1,31 @@
 // These tests break each rule in `State.rules` on purpose. The routes never do, so nothing else
 // would notice if a rule were weakened or removed.
-import ./samples { sample_product }
+import ./listing { Listing }
+import ./samples { sample_capacity, sample_listings, sample_product }
+
+fn beans() -> List<Listing> { sample_listings([("beans", sample_product("tins"), 2)]) }
+
+// Saves a shelf's next version, as `revise` does for a member.
+fn save(edit state: State, code: Str, width_mm: Int, listings: [Listing]) {
+  plan = Plan(sample_capacity(width_mm), listings)
+  version = (state.shelves.get(code)?.version else 0) + 1
+  revision = Revision {
+    by: "ann",
+    at: Moment.epoch(),
+    cause: :shelf_changed,
+    displaced: [],
+    layout: Layout.of(plan),
+  }
+
+  state.revisions.put((code, version), revision)
+  state.shelves.put(code, Shelf { name: "Aisle 1", version, plan })
+}
 
 // Returns the name or the message of the rule that this edit breaks, or "" if it breaks none.
 fn broken_by(role: Role, make_edit: fn(edit State)) -> Text {
   var before = State {}
   before.products.put("beans", sample_product("tins"))
+  save(edit before, "a1", 300, beans())
   var after = copy before, tx = saved_state.fake_tx("ann", Moment.epoch(), role.rank)
   make_edit(edit after)
   saved_state.run_rules(before, after, edit tx)
@@ -26,4 +46,32 @@ test "the catalog has a limit" {
   expect broken_by(:coordinator, state => {
     for i in 0..max_products { state.products.put("p{i}", sample_product("tins")) }
   }) == "The catalog is full."
+}
+
+test "only a coordinator changes a shelf's limits" {
+  rule = "only a coordinator changes a shelf's limits"
+  expect broken_by(:coordinator, state => save(edit state, "a1", 400, beans())) == ""
+  expect broken_by(:volunteer, state => save(edit state, "a1", 400, beans())) == rule
+  expect broken_by(:volunteer, state => save(edit state, "b2", 400, [])) == rule
+}
+
+test "each plan is recorded, and the record is kept" {
+  rule = "each plan is recorded with its trims, as a new version"
+  expect broken_by(:coordinator, state => {
+    _ = state.shelves.update("a1", shelf => { shelf.plan = Plan(sample_capacity(100), beans()) })
+  }) == rule
+
+  expect broken_by(:coordinator, state => {
+    save(edit state, "a1", 100, beans())
+    _ = state.revisions.update(("a1", 2), revision => revision.layout.trims.clear())
+  }) == rule
+
+  expect broken_by(:coordinator, state => state.revisions.remove(("a1", 1)))
+    == "a recorded version never changes"
+}
+
+test "the shelves have a limit" {
+  expect broken_by(:coordinator, state => {
+    for i in 0..max_shelves { save(edit state, "s{i}", 100, []) }
+  }) == "There are too many shelves."
 }

@@ -1,0 +1,23 @@
+// A shelf as it's stored, and the record of each version of its plan.
+import json { Json }
+import ./catalog { Code, Name }
+import ./layout { Layout }
+import ./plan { Plan }
+
+// `version` starts at 1, and goes up by one with each change to the plan.
+pub data Shelf { name: Name, version: Int, plan: Plan }
+
+pub type Cause = shelf_changed
+
+// What one change led to. It's the reply to whoever made it, and is kept for everyone else.
+// `displaced` lists the products that it sent from the shelf to the waiting list.
+pub data Revision { by: Text, at: Moment, cause: Cause, displaced: List<Code>, layout: Layout }
+pub Revision is Json
+
+pub fn displaced(before: Plan, after: Plan) -> List<Code> {
+  was_placed =
+    Set.of(before.listings.filter(listing => listing.is_placed()).map(listing => listing.code))
+  after.listings
+    .filter(listing => not listing.is_placed() and was_placed.has(listing.code))
+    .map(listing => listing.code)
+}

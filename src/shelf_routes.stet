@@ -1,0 +1,104 @@
+// Setting up shelves, and reading their plans.
+import error
+import json { Json }
+import server/http { Request, Response }
+import server/verbs { Verbs }
+import ./access { Coordinator, Stocker }
+import ./catalog { Code, Name }
+import ./layout { Layout }
+import ./listing { Capacity, Listing, used_grams, used_width }
+import ./paging { Paged, Wanted }
+import ./plan { Plan }
+import ./requests
+import ./shelf { Shelf }
+import ./state { Report, database }
+
+pub fn add_routes(edit router: http.Router<Text>) {
+  router.read("GET /shelves", list_shelves)
+  router.read("GET /shelves/:code", show_shelf)
+  router.read("GET /shelves/:code/versions/:version", show_version)
+
+  // allow(mass-assignment): a coordinator sets every field of a shelf's capacity
+  router.write("PUT /shelves/:code", put_shelf)
+}
+
+data ShelfSummary is Json { code: Text, name: Text, version: Int, waiting: Int }
+
+fn list_shelves(_: Stocker, request: Request, wanted: Wanted) -> Paged<ShelfSummary> {
+  database.read(request, state => {
+    page = state.shelves.all().page(wanted.from, wanted.limit, (code, shelf) => ShelfSummary {
+      code,
+      name: shelf.name,
+      version: shelf.version,
+      waiting: shelf.plan.listings.count(listing => not listing.is_placed()),
+    })
+
+    Paged { items: page.items, next: page.next }
+  })
+}
+
+data ListingReply is Json {
+  product: Text,
+  name: Text,
+  family: Text,
+  minimum_facings: Int,
+  requested: Int,
+  facings: Int,
+  requests: List<requests.Request>,
+}
+
+fn listing_reply(listing: Listing) -> ListingReply {
+  ListingReply {
+    product: listing.code,
+    name: listing.product.name,
+    family: listing.product.family,
+    minimum_facings: listing.product.minimum_facings,
+    requested: listing.requests.facings,
+    facings: listing.facings,
+    requests: listing.requests.standing,
+  }
+}
+
+data ShelfReply is Json {
+  code: Text,
+  name: Text,
+  version: Int,
+  capacity: Capacity,
+  used_width_mm: Int,
+  used_grams: Int,
+  listings: List<ListingReply>,
+  layout: Layout,
+}
+
+fn show_shelf(_: Stocker, request: Request, code: Code) -> ShelfReply {
+  database.read(request, state => {
+    Shelf { name, version, plan } = error.found(state.shelves.get(code))
+    ShelfReply {
+      code,
+      name,
+      version,
+      capacity: plan.capacity,
+      used_width_mm: used_width(plan.listings),
+      used_grams: used_grams(plan.capacity, plan.listings),
+      listings: plan.listings.map(listing_reply),
+      layout: Layout.of(plan),
+    }
+  })
+}
+
+fn show_version(_: Stocker, request: Request, code: Code, version: Int) -> Report {
+  database.read(request, state => error.found(state.report(code, version)))
+}
+
+data NewShelf is Json { name: Name, capacity: Capacity }
+
+fn put_shelf(by: Coordinator, request: Request, code: Code, new: NewShelf) -> Response {
+  database.write(request, by.caller, (state, tx) => {
+    existing = state.shelves.get(code)
+    status: u16 = if existing is none { 201 } else { 200 }
+    var shelf = existing else Shelf { name: new.name, version: 0, plan: Plan(new.capacity, []) }
+    shelf.name = new.name
+    plan = Plan(new.capacity, shelf.plan.listings)
+    http.json_of(status, state.revise(tx, code, shelf, plan, :shelf_changed))
+  })
+}
