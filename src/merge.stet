@@ -1,0 +1,70 @@
+// Merges a volunteer's edit into a shelf's listings, which others may have changed meanwhile.
+import json { Json }
+import ./catalog { Code, Facings, Product }
+import ./families
+import ./listing { Listing }
+import ./requests { Editor, Note, Requests }
+
+pub data Ask { product: Code, facings: Facings, note: Note = "" }
+
+// `add` and `set_facings` differ only for a product that isn't listed. `set_facings` won't list it,
+// so an old edit can't bring back what a coordinator has removed.
+pub type Change = add(Ask) | set_facings(Ask)
+pub Change is Json { tag = :member("type") }
+
+pub fn Change.product(self) -> Code {
+  match self {
+    :add(ask) | :set_facings(ask) => ask.product
+  }
+}
+
+// Why a change didn't simply take effect. With `rival_request` it stands beside someone else's, and
+// with the others it's skipped.
+pub type Clash = rival_request | unknown_product | not_listed
+
+// `change` is a position in the edit's list of changes, from 0.
+pub data Conflict { change: Int, product: Code, reason: Clash }
+pub Conflict is Json
+
+// Applies the changes in order. One that clashes doesn't stop the rest. This decides no facings,
+// which is left to `Plan.new`.
+pub fn merge(
+  edit listings: List<Listing>,
+  editor: Editor,
+  changes: [Change],
+  look_up: fn(Str) -> Product?,
+) -> List<Conflict> {
+  var conflicts = List<Conflict>()
+  for position, change in changes {
+    product = change.product()
+    clash: Clash? = match (change, find(listings, product)) {
+      (:add(ask), none) => add(edit listings, editor, ask, look_up(product))
+      (_, none) => :not_listed
+      (:add(ask) | :set_facings(ask), some(at)) => ask_again(edit listings[at], editor, ask)
+    }
+
+    if clash is some(reason) {
+      conflicts.push(Conflict { change: position, product, reason })
+    }
+  }
+
+  conflicts
+}
+
+pub fn find(listings: [Listing], code: Str) -> Size? {
+  listings.find_where(listing => listing.code == code)
+}
+
+fn add(edit listings: List<Listing>, editor: Editor, ask: Ask, known: Product?) -> Clash? {
+  product = known else return :unknown_product
+  ticket = listings.map(listing => listing.ticket + 1).max() else 0
+  requests = Requests(editor, ask.facings, ask.note)
+  families.join_family(edit listings, Listing { code: ask.product, product, requests, ticket })
+  none
+}
+
+fn ask_again(edit listing: Listing, editor: Editor, ask: Ask) -> Clash? {
+  listing.requests = listing.requests.after_asking(editor, ask.facings, ask.note)
+  has_rival = listing.requests.standing.any(request => request.facings != ask.facings)
+  if has_rival { :rival_request } else { none }
+}

@@ -1,0 +1,57 @@
+import ./samples { sample_product }
+
+// A product's family is its first letter, and those that begin with z aren't in the catalog.
+fn look_up(code: Str) -> Product? {
+  if code.starts_with("z") { none } else { sample_product(code.first_bytes(1)) }
+}
+
+type Draft { listings: List<Listing> = [], version: Int = 0 }
+
+// Merges an edit as the next version, and describes its conflicts.
+fn Draft.send(edit self, name: Str, base_version: Int, changes: [Change]) -> Text {
+  @version += 1
+  conflicts =
+    merge(edit @listings, Editor { name, base_version, version: @version }, changes, look_up)
+  conflicts
+    .map(conflict => "{conflict.change} {conflict.product} {conflict.reason.name}")
+    .join(", ")
+}
+
+fn Draft.order(self) -> Text { @listings.map(listing => listing.code).join(" ") }
+
+fn adding(product: Code, facings: Facings = 1) -> Change { :add(Ask { product, facings }) }
+fn setting(product: Code, facings: Facings) -> Change { :set_facings(Ask { product, facings }) }
+
+// Version 1 of a shelf that has these products.
+fn draft_of(codes: Str) -> Draft {
+  var draft = Draft {}
+  expect draft.send("cora", 0, codes.words().map(code => adding(code))) == ""
+  draft
+}
+
+test "a new product joins its family, or goes at the right" {
+  draft = draft_of("a1 b1 a2 c1 b2")
+  expect draft.order() == "a1 a2 b1 b2 c1"
+  expect draft.listings.map(listing => listing.ticket) == [0, 2, 1, 4, 3]
+}
+
+test "offline edits of different products both take effect" {
+  var draft = draft_of("a1 b1")
+  expect draft.send("ann", 1, [setting("a1", 3), adding("c1", 2)]) == ""
+  expect draft.send("bo", 1, [setting("b1", 4)]) == ""
+  expect draft.listings.map(listing => Int(listing.requests.facings)) == [3, 4, 2]
+}
+
+test "two people who add the same product get one listing, and are told if they disagree" {
+  var draft = draft_of("a1")
+  expect draft.send("ann", 1, [adding("b1", 5), adding("c1", 2)]) == ""
+  expect draft.send("bo", 1, [adding("c1", 2), adding("b1", 3)]) == "1 b1 rival_request"
+  expect draft.order() == "a1 b1 c1" and draft.listings[1].requests.facings == 5
+}
+
+test "a change that can't apply is reported, and the rest go ahead" {
+  var draft = draft_of("a1")
+  expect draft.send("ann", 1, [adding("z1"), setting("b1", 2), adding("c1")])
+    == "0 z1 unknown_product, 1 b1 not_listed"
+  expect draft.order() == "a1 c1"
+}
