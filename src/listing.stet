@@ -1,7 +1,7 @@
 // A product as it's listed for one shelf, and how much of that shelf it takes.
 import json { Json }
 import ./catalog { Code, Facings, Grams, Millimeters, Product, max_facings }
-import ./requests { Requests }
+import ./requests { Requests, Stamp }
 
 pub data Capacity {
   width_mm: Millimeters,
@@ -16,13 +16,14 @@ pub Capacity is Json
 pub type Granted = Int where 0 <= it <= max_facings
 
 // `product` is a copy of the catalog's, so that a shelf can be planned and checked by itself.
-// `ticket` is lower for a product that was listed earlier.
+// `ticket` is lower for a product that was listed earlier, and `moved` says who last moved it.
 pub data Listing {
   code: Code,
   product: Product,
   requests: Requests,
   ticket: Int,
   facings: Granted = 0,
+  moved: Stamp? = none,
 }
 
 pub fn Listing.is_placed(self) -> Bool { @facings > 0 }

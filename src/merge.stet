@@ -7,20 +7,24 @@ import ./requests { Editor, Note, Requests }
 
 pub data Ask { product: Code, facings: Facings, note: Note = "" }
 
+// With nothing to come `after`, the product goes to the far left.
+pub data Move { product: Code, after: Code? }
+
 // `add` and `set_facings` differ only for a product that isn't listed. `set_facings` won't list it,
 // so an old edit can't bring back what a coordinator has removed.
-pub type Change = add(Ask) | set_facings(Ask)
+pub type Change = add(Ask) | set_facings(Ask) | move(Move)
 pub Change is Json { tag = :member("type") }
 
 pub fn Change.product(self) -> Code {
   match self {
     :add(ask) | :set_facings(ask) => ask.product
+    :move(move) => move.product
   }
 }
 
 // Why a change didn't simply take effect. With `rival_request` it stands beside someone else's, and
 // with the others it's skipped.
-pub type Clash = rival_request | unknown_product | not_listed
+pub type Clash = rival_request | unknown_product | not_listed | neighbor_not_listed | already_moved
 
 // `change` is a position in the edit's list of changes, from 0.
 pub data Conflict { change: Int, product: Code, reason: Clash }
@@ -41,6 +45,7 @@ pub fn merge(
       (:add(ask), none) => add(edit listings, editor, ask, look_up(product))
       (_, none) => :not_listed
       (:add(ask) | :set_facings(ask), some(at)) => ask_again(edit listings[at], editor, ask)
+      (:move(move), some(at)) => move_after(edit listings, editor, at, move.after)
     }
 
     if clash is some(reason) {
@@ -67,4 +72,43 @@ fn ask_again(edit listing: Listing, editor: Editor, ask: Ask) -> Clash? {
   listing.requests = listing.requests.after_asking(editor, ask.facings, ask.note)
   has_rival = listing.requests.standing.any(request => request.facings != ask.facings)
   if has_rival { :rival_request } else { none }
+}
+
+// Within its family, a product moves alone. Otherwise it leads its family to the far side of the
+// neighbor's. If two people move the same thing, the edit that arrived first stands.
+fn move_after(edit listings: List<Listing>, editor: Editor, at: Size, after: Code?) -> Clash? {
+  var mover = copy listings[at]
+  var neighbor: Listing? = none
+  if after is some(code) {
+    if code == mover.code { return none }
+    neighbor = listings[find(listings, code) else return :neighbor_not_listed]
+  }
+
+  family = copy mover.product.family
+  is_within_family = neighbor?.product.family == family
+  followers = listings.filter(
+    other => not is_within_family and other.product.family == family and other.code != mover.code
+  )
+  if is_moved_unseen(mover, editor)
+      or followers.any(follower => is_moved_unseen(follower, editor)) {
+    return :already_moved
+  }
+
+  mover.moved = editor.stamp()
+  block = [mover] + followers
+  listings.retain(other => find(block, other.code) is none)
+  gap = match neighbor {
+    none => 0
+    some(left) if is_within_family => (find(listings, left.code) else panic("it hasn't moved")) + 1
+    some(left) =>
+      families.end_of_family(listings, left.product.family) else panic("it hasn't moved")
+  }
+
+  rest = listings.split_off(gap)
+  listings += block + rest
+  none
+}
+
+fn is_moved_unseen(listing: Listing, editor: Editor) -> Bool {
+  listing.moved is some(stamp) and not editor.has_seen(stamp)
 }

@@ -21,6 +21,7 @@ fn Draft.order(self) -> Text { @listings.map(listing => listing.code).join(" ") 
 
 fn adding(product: Code, facings: Facings = 1) -> Change { :add(Ask { product, facings }) }
 fn setting(product: Code, facings: Facings) -> Change { :set_facings(Ask { product, facings }) }
+fn moving(product: Code, after: Code?) -> Change { :move(Move { product, after }) }
 
 // Version 1 of a shelf that has these products.
 fn draft_of(codes: Str) -> Draft {
@@ -54,4 +55,63 @@ test "a change that can't apply is reported, and the rest go ahead" {
   expect draft.send("ann", 1, [adding("z1"), setting("b1", 2), adding("c1")])
     == "0 z1 unknown_product, 1 b1 not_listed"
   expect draft.order() == "a1 c1"
+}
+
+fn order_after(change: Change) -> Text {
+  var draft = draft_of("a1 a2 a3 b1 b2 c1")
+  expect draft.send("ann", 1, [change]) == ""
+  draft.order()
+}
+
+test "a product moves alone within its family, and otherwise takes its family along" {
+  expect order_after(moving("a1", "a2")) == "a2 a1 a3 b1 b2 c1"
+  expect order_after(moving("a3", "a1")) == "a1 a3 a2 b1 b2 c1"
+  expect order_after(moving("a2", "b1")) == "b1 b2 a2 a1 a3 c1"
+  expect order_after(moving("c1", "a1")) == "a1 a2 a3 c1 b1 b2"
+  expect order_after(moving("b2", none)) == "b2 b1 a1 a2 a3 c1"
+  expect order_after(moving("b1", "b1")) == "a1 a2 a3 b1 b2 c1"
+}
+
+test "a move stands until someone who has seen it moves the product again" {
+  var draft = draft_of("a1 a2 a3 b1 c1")
+  expect draft.send("ann", 1, [moving("a1", "c1")]) == ""
+  expect draft.send("bo", 1, [
+    moving("a1", "b1"),
+    moving("a2", "b1"),
+    moving("a2", "a3"),
+    moving("b1", "d1"),
+  ]) == "0 a1 already_moved, 1 a2 already_moved, 3 b1 neighbor_not_listed"
+  expect draft.order() == "b1 c1 a1 a3 a2"
+
+  expect draft.send("bo", 3, [moving("a1", "b1")]) == ""
+  expect draft.order() == "b1 a1 a3 a2 c1"
+}
+
+type Item = a1 | a2 | a3 | b1 | b2 | c1 | z1
+type Step = add(Item) | ask(Item, Facings) | move(Item, Item?)
+
+fn Step.change(self) -> Change {
+  match self {
+    :add(item) => adding(item.name)
+    :ask(item, facings) => setting(item.name, facings)
+    :move(item, after) => moving(item.name, after.map(neighbor => Code(neighbor.name)))
+  }
+}
+
+test "no edits lose a product, list one twice or split a family" (
+  edits: List<(Bool, u8, List<Step>)>,
+) {
+  var draft = draft_of("a1 b1 a2")
+  for (is_ann, behind, steps) in edits {
+    before = draft.listings.map(listing => listing.code)
+    _ = draft.send(
+      if is_ann { "ann" } else { "bo" },
+      max(draft.version - behind, 0),
+      steps.map(step => step.change()),
+    )
+
+    codes = Set.of(draft.listings.map(listing => listing.code))
+    expect codes.size == draft.listings.size and before.all(code => codes.has(code))
+    expect families.group(draft.listings) == draft.listings
+  }
 }
