@@ -15,6 +15,7 @@ pub Role is Json
 
 // A handler takes one of these first, to say which rank its caller needs.
 pub type Stocker = HasRole<Text, 1>
+pub type Volunteer = HasRole<Text, 2>
 pub type Coordinator = HasRole<Text, 3>
 
 pub fn Role.of_rank(rank: Int) -> Role {

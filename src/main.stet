@@ -10,6 +10,7 @@ import server/saved_state
 import server/saved_state_disk
 import ./access { Role }
 import ./accounts
+import ./edit_routes
 import ./product_routes
 import ./shelf_routes
 import ./state { database }
@@ -18,6 +19,7 @@ fn add_routes(edit router: http.Router<Text>) {
   accounts.add_routes(edit router)
   product_routes.add_routes(edit router)
   shelf_routes.add_routes(edit router)
+  edit_routes.add_routes(edit router)
   router.health("/healthz", () => true)
 }
 
@@ -31,9 +33,12 @@ fn main() {
   port = settings.port("PORT") else 8080
   http_config = http.Config { max_body: 65_536, logged_params: ["code", "id"] }
 
+  // A phone that lost a reply may stay offline for weeks before it sends its edit again.
+  store_options = saved_state.Options { idempotency_key_ttl: 24h * 30 }
+
   // Check the settings first, since opening the data may upgrade it, and that can't be undone.
   http_config.validate(host)
-  with saved_state.Store = saved_state_disk.open(database) {
+  with saved_state.Store = saved_state_disk.open(database, store_options) {
     members.add_admin_from_env(
       "COORDINATOR_NAME",
       "COORDINATOR_PASSWORD",

@@ -1,8 +1,10 @@
 // These tests run the real server on a simulated network, disk and clock.
 import json
 import tasks
-import server/scenarios { Reply, TestClient, anonymous, as_user, kill, start }
-import ./catalog { Product }
+import server/scenarios { Reply, TestClient, anonymous, as_user, day, kill, move_clock, start }
+import ./catalog { Code, Facings, Product }
+import ./layout { Placement }
+import ./merge { Ask, Change, Move }
 import ./samples { sample_capacity, sample_product }
 
 with scenarios
@@ -40,6 +42,39 @@ fn put_shelf(by: TestClient, code: Str, width_mm: Int) -> Reply {
     "/shelves/{code}",
     json.object().put("name", "Aisle 1").put("capacity", sample_capacity(width_mm)).finish(),
   )
+}
+
+// Sets up shelf a1, which is 600 mm wide and at version 1, and returns the coordinator. Each
+// product is 100 mm wide, and those later in the alphabet sell faster.
+fn open_shop() -> TestClient {
+  cora = coordinator()
+  _ = put_shelf(cora, "a1", 600)
+  _ = put_product(cora, "beans", sample_product("tins", weekly_sales: 7))
+  _ = put_product(cora, "corn", sample_product("tins", weekly_sales: 14))
+  _ = put_product(cora, "oats", Product {
+    ..sample_product("grains", weekly_sales: 28),
+    minimum_facings: 5,
+  })
+
+  _ = put_product(cora, "rice", sample_product("grains", weekly_sales: 70))
+  cora
+}
+
+fn add(product: Code, facings: Facings, note: Str = "") -> Change {
+  :add(Ask { product, facings, note })
+}
+
+fn send_edit(by: TestClient, base_version: Int, changes: List<Change>, shelf: Str = "a1") -> Reply {
+  by.post(
+    "/shelves/{shelf}/edits",
+    json.object().put("base_version", base_version).put("changes", changes).finish(),
+  )
+}
+
+// What's planned for shelf a1, from left to right.
+fn planned(by: TestClient) -> Text {
+  arrangement = json.decode<List<Placement>>(by.get("/shelves/a1").json_at("layout.arrangement"))
+  arrangement.map(placement => "{placement.product} {placement.facings}").join(", ")
 }
 
 test "a coordinator adds a product and replaces it, and nobody else can" {
@@ -127,5 +162,98 @@ test "a coordinator sets a shelf's limits, and each version is kept" {
     expect ann.get("/shelves/a1/versions/1").text_at("revision.by") == "cora"
     expect ann.get("/shelves/a1/versions/3").status() == 404
     expect ann.get("/shelves/b2").status() == 404
+  })
+}
+
+test "offline edits are merged, and the trims that make them fit are reported" {
+  with_server(() => {
+    (_, ann, bo) = (open_shop(), member("ann", :volunteer), member("bo", :volunteer))
+    expect send_edit(ann, 1, [add("beans", 3), add("rice", 2)]).int_at("revision.layout.trims.size")
+      == 0
+
+    reply = send_edit(bo, 1, [
+      add("corn", 2),
+      add("rice", 3),
+      :move(Move { product: "rice", after: none }),
+    ])
+    expect planned(ann) == "rice 3, beans 1, corn 2"
+    expect reply.json_at("revision.layout.trims")
+      == `[{"product":"beans","requested":3,"facings":1,"days_of_stock":4.0}]`
+    expect reply.json_at("revision.conflicts")
+      == `[{"change":1,"product":"rice","reason":"rival_request"}]`
+    expect ann.get("/shelves/a1/versions/3").body == reply.body
+  })
+}
+
+test "a product that can't fit waits with its request, until there's room" {
+  with_server(() => {
+    (cora, ann) = (open_shop(), member("ann", :volunteer))
+    reply =
+      send_edit(ann, 1, [add("beans", 1), add("corn", 1), add("oats", 6, "Members keep asking")])
+    expect reply.json_at("revision.layout.waiting")
+      == `[{"product":"oats","reason":"too_wide","requests":[{"facings":6,"note":"Members keep asking","asked":{"by":"ann","version":2}}]}]`
+
+    expect put_shelf(cora, "a1", 800).int_at("revision.layout.waiting.size") == 0
+    expect planned(ann) == "beans 1, corn 1, oats 6"
+
+    expect put_shelf(cora, "a1", 600).json_at("revision.displaced") == `["oats"]`
+    expect ann.get("/shelves/a1").text_at("layout.waiting.0.requests.0.note")
+      == "Members keep asking"
+  })
+}
+
+test "an edit needs a volunteer, a shelf and a version that exists" {
+  with_server(() => {
+    (cora, sam) = (open_shop(), member("sam", :stocker))
+    expect send_edit(sam, 1, [add("beans", 1)]).status() == 403
+    expect send_edit(cora, 1, [add("beans", 1)], "b2").status() == 404
+    expect send_edit(cora, 2, [add("beans", 1)]).text_at("error") == "unknown_version"
+    expect send_edit(cora, -1, [add("beans", 1)]).status() == 400
+    expect send_edit(cora, 1, []).status() == 400
+    expect cora.get("/shelves/a1").int_at("version") == 1
+  })
+}
+
+test "a shelf lists at most 200 products" {
+  with_server(() => {
+    cora = open_shop()
+    for i in 0..200 { _ = put_product(cora, "p{i}", sample_product("tins")) }
+    expect send_edit(cora, 1, List.filled_by(200, i => add("p{i}", 1))).status() == 200
+    expect send_edit(cora, 2, [add("beans", 1)]).text_at("message")
+      == "The shelf has too many products listed."
+  })
+}
+
+test "edits that arrive at once all count" {
+  with_server(() => {
+    cora = open_shop()
+    people = ["ann", "bo", "cy"].map(name => member(name, :volunteer))
+    _ = simulate(only: [], () => tasks.map_index(3, i => send_edit(people[i], 1, [
+      add("rice", 5 + i),
+    ])))
+    shelf = cora.get("/shelves/a1")
+    expect shelf.int_at("version") == 4 and shelf.int_at("listings.0.requests.size") == 3
+    expect shelf.int_at("layout.trims.0.requested") == 7 and planned(cora) == "rice 6"
+  })
+}
+
+fn send_keyed_edit(by: TestClient, i: Int) -> Reply {
+  send_edit(by.with_header("idempotency-key", "key-{i}"), 1, [add(["beans", "rice"][i], 2)])
+}
+
+test "whatever fails, an acknowledged edit is kept and a retry doesn't count twice" {
+  with_server(() => {
+    cora = open_shop()
+    replies = simulate(() => tasks.map_index(2, i => send_keyed_edit(cora, i)))
+    for reply in replies {
+      if reply.end is :status(200) {
+        expect cora.get("/shelves/a1/versions/{reply.int_at("version")}").body == reply.body
+      }
+    }
+
+    move_clock(day * 20)
+    for i in 0..2 { expect send_keyed_edit(cora, i).status() == 200 }
+    shelf = cora.get("/shelves/a1")
+    expect shelf.int_at("version") == 3 and shelf.int_at("used_width_mm") == 400
   })
 }

@@ -2,16 +2,25 @@
 import json { Json }
 import ./catalog { Code, Name }
 import ./layout { Layout }
+import ./merge { Conflict }
 import ./plan { Plan }
 
 // `version` starts at 1, and goes up by one with each change to the plan.
 pub data Shelf { name: Name, version: Int, plan: Plan }
 
-pub type Cause = shelf_changed
+pub type Cause = shelf_changed | edited
 
 // What one change led to. It's the reply to whoever made it, and is kept for everyone else.
 // `displaced` lists the products that it sent from the shelf to the waiting list.
-pub data Revision { by: Text, at: Moment, cause: Cause, displaced: List<Code>, layout: Layout }
+pub data Revision {
+  by: Text,
+  at: Moment,
+  cause: Cause,
+  conflicts: List<Conflict>,
+  displaced: List<Code>,
+  layout: Layout,
+}
+
 pub Revision is Json
 
 pub fn displaced(before: Plan, after: Plan) -> List<Code> {

@@ -5,11 +5,14 @@ import server/store
 import ./access { Role }
 import ./catalog { Product }
 import ./layout { Layout }
+import ./merge { Conflict }
 import ./plan { Plan }
 import ./shelf { Cause, Revision, Shelf, displaced }
 
 const max_products = 100_000
 const max_shelves = 5_000
+const max_listings = 200
+const max_rival_requests = 20
 
 pub type State {
   pub products: store.Table<Text, Product> = store.Table(),
@@ -43,12 +46,14 @@ pub fn State.revise(
   shelf: Shelf,
   take plan: Plan,
   cause: Cause,
+  take conflicts: List<Conflict> = [],
 ) -> Report {
   version = shelf.version + 1
   revision = Revision {
     by: author(tx),
     at: tx.now,
     cause,
+    conflicts,
     displaced: displaced(shelf.plan, plan),
     layout: Layout.of(plan),
   }
@@ -75,6 +80,16 @@ pub State is saved_state.Stored {
       shelves.all_changes(before.shelves, (_, was, now) => was?.plan.capacity == now?.plan.capacity)
     tx.guard_rule("only a coordinator changes a shelf's limits", is_coordinator or same_capacities)
 
+    nothing_taken_off = shelves.all_changes(before.shelves, (_, was, now) => match (was, now) {
+      (some(earlier), some(later)) => keeps_products(earlier.plan, later.plan)
+      _ => was is none
+    })
+
+    tx.guard_rule(
+      "only a coordinator takes a product off a shelf",
+      is_coordinator or nothing_taken_off,
+    )
+
     is_recorded = shelves.all_changes(before.shelves, (code, was, now) => {
       now is some(shelf)
         and shelf.version == (was?.version else 0) + 1
@@ -85,6 +100,22 @@ pub State is saved_state.Stored {
     tx.guard_rule(
       "a recorded version never changes",
       revisions.all_old_rows(before.revisions, _ => false),
+    )
+
+    tx.guard_rule(
+      "a shelf's listings have a limit",
+      shelves.all_new_values(
+        before.shelves,
+        shelf => shelf.plan.listings.size,
+        size => size <= max_listings,
+      ),
+      message: "The shelf has too many products listed.",
+    )
+
+    tx.guard_rule(
+      "a product's requests have a limit",
+      shelves.all_new_values(before.shelves, most_requests, count => count <= max_rival_requests),
+      message: "Too many requests compete for one product. Fetch the shelf, and ask again.",
     )
 
     tx.guard_rule(
@@ -99,4 +130,16 @@ pub State is saved_state.Stored {
       message: "The catalog is full.",
     )
   }
+}
+
+// Whether all that was listed still is, and all that was on the shelf is still on it.
+fn keeps_products(before: Plan, after: Plan) -> Bool {
+  facings = Map.of(after.listings, listing => (listing.code, listing.facings))
+  before.listings.all(
+    listing => facings.get(listing.code) is some(now) and (now > 0 or listing.facings == 0)
+  )
+}
+
+fn most_requests(shelf: Shelf) -> Int {
+  shelf.plan.listings.map(listing => listing.requests.standing.size).max() else 0
 }

@@ -1,6 +1,7 @@
 // These tests break each rule in `State.rules` on purpose. The routes never do, so nothing else
 // would notice if a rule were weakened or removed.
 import ./listing { Listing }
+import ./requests { Editor }
 import ./samples { sample_capacity, sample_listings, sample_product }
 
 fn beans() -> List<Listing> { sample_listings([("beans", sample_product("tins"), 2)]) }
@@ -13,6 +14,7 @@ fn save(edit state: State, code: Str, width_mm: Int, listings: [Listing]) {
     by: "ann",
     at: Moment.epoch(),
     cause: :shelf_changed,
+    conflicts: [],
     displaced: [],
     layout: Layout.of(plan),
   }
@@ -74,4 +76,30 @@ test "the shelves have a limit" {
   expect broken_by(:coordinator, state => {
     for i in 0..max_shelves { save(edit state, "s{i}", 100, []) }
   }) == "There are too many shelves."
+}
+
+test "only a coordinator takes a product off a shelf" {
+  rule = "only a coordinator takes a product off a shelf"
+  expect broken_by(:coordinator, state => save(edit state, "a1", 300, [])) == ""
+  expect broken_by(:volunteer, state => save(edit state, "a1", 300, beans())) == ""
+  expect broken_by(:volunteer, state => save(edit state, "a1", 300, [])) == rule
+
+  // The rice jumps the queue, which sends the beans to the waiting list.
+  crowded = sample_listings([
+    ("rice", sample_product("grains", 300), 1),
+    ("beans", sample_product("tins"), 2),
+  ])
+  expect broken_by(:volunteer, state => save(edit state, "a1", 300, crowded)) == rule
+}
+
+test "a product's requests have a limit" {
+  rivals = each(max_rival_requests, max_rival_requests + 1)
+  var listings = beans()
+  for i in 1..rivals {
+    editor = Editor { name: "v{i}", base_version: 0, version: 2 }
+    listings[0].requests = listings[0].requests.after_asking(editor, 1, "")
+  }
+
+  broken = broken_by(:volunteer, state => save(edit state, "a1", 300, listings))
+  expect broken.starts_with("Too many requests") == (rivals > max_rival_requests)
 }

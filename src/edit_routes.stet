@@ -1,0 +1,41 @@
+// Volunteers' edits.
+import error
+import json { Json }
+import server/http { Request, Response }
+import server/verbs { Verbs }
+import ./access { Volunteer }
+import ./catalog { Code }
+import ./merge { Change }
+import ./plan { Plan }
+import ./requests { Editor }
+import ./state { author, database }
+
+pub fn add_routes(edit router: http.Router<Text>) {
+  router.with(http.Options { max_body: 1 << 20 }, group => {
+    group.write("POST /shelves/:code/edits", edit_shelf)
+  })
+}
+
+type Changes = List<Change> where 1 <= it.size <= 400, "must have 1 to 400 changes"
+data Edit is Json { base_version: Size, changes: Changes }
+
+fn edit_shelf(by: Volunteer, request: Request, code: Code, sent: Edit) -> Response {
+  database.write(request, by.caller, (state, tx) => {
+    shelf = error.found(state.shelves.get(code))
+    if sent.base_version > shelf.version {
+      fail error.conflict("The shelf has no such version.", code: "unknown_version")
+    }
+
+    editor = Editor {
+      name: author(tx),
+      base_version: sent.base_version,
+      version: shelf.version + 1,
+    }
+
+    var listings = copy shelf.plan.listings
+    conflicts =
+      merge.merge(edit listings, editor, sent.changes, product => state.products.get(product))
+    plan = Plan(shelf.plan.capacity, listings)
+    http.json_of(200, state.revise(tx, code, shelf, plan, :edited, conflicts))
+  })
+}
