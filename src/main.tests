@@ -257,3 +257,25 @@ test "whatever fails, an acknowledged edit is kept and a retry doesn't count twi
     expect shelf.int_at("version") == 3 and shelf.int_at("used_width_mm") == 400
   })
 }
+
+test "a new minimum or size plans each of the product's shelves again" {
+  with_server(() => {
+    (cora, ann) = (open_shop(), member("ann", :volunteer))
+    _ = put_shelf(cora, "b2", 200)
+    _ = send_edit(ann, 1, [add("beans", 2), add("rice", 4)])
+    _ = send_edit(ann, 1, [add("beans", 2)], "b2")
+    expect ann.patch("/products/beans", `{"minimum_facings":3}`).status() == 403
+
+    reply = cora.patch("/products/beans", `{"minimum_facings":3}`)
+    expect planned(ann) == "beans 3, rice 3"
+    expect reply.text_at("shelves.0.revision.layout.trims.0.product") == "rice"
+    expect reply.json_at("shelves.1.revision.displaced") == `["beans"]`
+    expect cora.patch("/products/beans", `{"minimum_facings":3}`).int_at("shelves.size") == 0
+
+    _ = put_product(cora, "beans", Product { ..sample_product("tins"), height_mm: 301 })
+    expect planned(ann) == "rice 4"
+    expect ann.get("/shelves/a1").text_at("layout.waiting.0.reason") == "too_tall"
+    expect cora.patch("/products/beans", `{"minimum_facings":0}`).status() == 400
+    expect cora.patch("/products/tea", `{"minimum_facings":1}`).status() == 404
+  })
+}

@@ -1,5 +1,6 @@
 // What should be on one shelf, and what is waiting for it.
 import server/store
+import ./catalog { Product }
 import ./families { is_grouped }
 import ./fitting { has_no_needless_trim, has_no_needless_wait, is_in_range, is_within_limits }
 import ./listing { Capacity, Listing }
@@ -28,4 +29,19 @@ pub fn Plan.new(capacity: Capacity, listings: [Listing]) -> Plan {
   var planned = families.group(listings)
   fitting.fit(capacity, edit planned)
   Plan { capacity, listings: planned }
+}
+
+// Plans again with the catalog's new details for a product that's listed here.
+pub fn Plan.with_product(self, code: Str, product: Product) -> Plan {
+  var listings = copy @listings
+  at = listings.find_where(listing => listing.code == code) else panic("the product is listed")
+  changes_family = listings[at].product.family != product.family
+  listings[at].product = product
+
+  // The product goes to its new family, and doesn't pull that family to where it stood.
+  if changes_family and listings.count(listing => listing.product.family == product.family) > 1 {
+    listings.push(listings.remove(at))
+  }
+
+  Plan(@capacity, listings)
 }

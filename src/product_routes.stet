@@ -2,11 +2,12 @@
 import error
 import json { Json }
 import server/http { Request, Response }
+import server/saved_state { Tx }
 import server/verbs { Verbs }
 import ./access { Coordinator, Stocker }
 import ./catalog { Code, Product }
 import ./paging { Paged, Wanted }
-import ./state { database }
+import ./state { Report, State, database }
 
 pub fn add_routes(edit router: http.Router<Text>) {
   router.read("GET /products", list_products)
@@ -14,6 +15,7 @@ pub fn add_routes(edit router: http.Router<Text>) {
 
   // allow(mass-assignment): a coordinator sets every field of a product
   router.write("PUT /products/:code", put_product)
+  router.write("PATCH /products/:code", patch_product)
 }
 
 data ProductReply is Json { code: Text, product: Product }
@@ -33,10 +35,39 @@ fn show_product(_: Stocker, request: Request, code: Code) -> ProductReply {
   })
 }
 
+// `shelves` reports on each shelf that had to be planned again.
+data SavedReply is Json { code: Text, product: Product, shelves: List<Report> }
+
 fn put_product(by: Coordinator, request: Request, code: Code, product: Product) -> Response {
-  database.write(request, by.caller, (state, _) => {
-    is_new = not state.products.has(code)
-    state.products.put(code, product)
-    http.json_of(if is_new { 201 } else { 200 }, ProductReply { code, product })
+  database.write(request, by.caller, (state, tx) => {
+    status: u16 = if state.products.has(code) { 200 } else { 201 }
+    http.json_of(status, save(edit state, tx, code, product))
   })
+}
+
+fn patch_product(
+  by: Coordinator,
+  request: Request,
+  code: Code,
+  patch: http.Patch<Product>,
+) -> Response {
+  database.write(request, by.caller, (state, tx) => {
+    // allow(mass-assignment): a coordinator may change any field of a product
+    product = patch.applied_to(error.found(state.products.get(code)))
+    http.json_of(200, save(edit state, tx, code, product))
+  })
+}
+
+fn save(edit state: State, tx: Tx, code: Str, product: Product) -> SavedReply {
+  var shelves = List<Report>()
+  if state.products.get(code) != product {
+    state.products.put(code, product)
+    for shelf_code in state.shelves_listing(code) {
+      shelf = state.shelves.get(shelf_code) else panic("the index has just found it")
+      plan = shelf.plan.with_product(code, product)
+      shelves.push(state.revise(tx, shelf_code, shelf, plan, :product_changed))
+    }
+  }
+
+  SavedReply { code, product, shelves }
 }

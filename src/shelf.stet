@@ -1,5 +1,6 @@
 // A shelf as it's stored, and the record of each version of its plan.
 import json { Json }
+import server/store
 import ./catalog { Code, Name }
 import ./layout { Layout }
 import ./merge { Conflict }
@@ -8,7 +9,15 @@ import ./plan { Plan }
 // `version` starts at 1, and goes up by one with each change to the plan.
 pub data Shelf { name: Name, version: Int, plan: Plan }
 
-pub type Cause = shelf_changed | edited
+pub data ShelfIndexes { product: store.Index<Text> }
+
+pub ShelfIndexes is store.Indexes<Text, Shelf> {
+  fn add_keys(edit self, _code: Text, shelf: Shelf) {
+    for listing in shelf.plan.listings { @product.add(listing.code) }
+  }
+}
+
+pub type Cause = shelf_changed | product_changed | edited
 
 // What one change led to. It's the reply to whoever made it, and is kept for everyone else.
 // `displaced` lists the products that it sent from the shelf to the waiting list.

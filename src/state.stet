@@ -7,16 +7,17 @@ import ./catalog { Product }
 import ./layout { Layout }
 import ./merge { Conflict }
 import ./plan { Plan }
-import ./shelf { Cause, Revision, Shelf, displaced }
+import ./shelf { Cause, Revision, Shelf, ShelfIndexes, displaced }
 
 const max_products = 100_000
 const max_shelves = 5_000
 const max_listings = 200
+const max_shelves_per_product = 20  // A change to a product plans all of its shelves again.
 const max_rival_requests = 20
 
 pub type State {
   pub products: store.Table<Text, Product> = store.Table(),
-  pub readonly shelves: store.Table<Text, Shelf> = store.Table(),
+  pub readonly shelves: store.Table<Text, Shelf, store.InMemory, ShelfIndexes> = store.Table(),
 
   // By shelf and version. These are never removed, so they're kept on disk.
   revisions: store.Table<(Text, Int), Revision, store.OnDisk> = store.Table(),
@@ -36,6 +37,10 @@ pub Report is Json
 
 pub fn State.report(self, code: Str, version: Int) -> Report? {
   Report { shelf: code, version, revision: try @revisions.get((code, version)) }
+}
+
+pub fn State.shelves_listing(self, product: Str) -> List<Text> {
+  @shelves.all_with_key(it => it.product, product).keys()
 }
 
 // Saves a plan as a shelf's next version. No plan is saved in any other way.
@@ -90,6 +95,17 @@ pub State is saved_state.Stored {
       is_coordinator or nothing_taken_off,
     )
 
+    // Plans are only within their limits if their copies of the products are right.
+    copies_are_current = shelves.all_changes(
+      before.shelves,
+      (code, _, _) => after.matches_catalog(code),
+    )
+      and products.all_changes(
+        before.products,
+        (code, _, _) => after.shelves_listing(code).all(shelf => after.matches_catalog(shelf)),
+      )
+    tx.guard_rule("plans use the catalog's sizes and minimums", copies_are_current)
+
     is_recorded = shelves.all_changes(before.shelves, (code, was, now) => {
       now is some(shelf)
         and shelf.version == (was?.version else 0) + 1
@@ -113,6 +129,18 @@ pub State is saved_state.Stored {
     )
 
     tx.guard_rule(
+      "a product's shelves have a limit",
+      shelves.all_new_values(
+        before.shelves,
+        shelf => shelf.plan.listings.map(listing => listing.code),
+        codes => {
+          codes.all(code => shelves.count_by(it => it.product, code) <= max_shelves_per_product)
+        },
+      ),
+      message: "A product is listed for too many shelves.",
+    )
+
+    tx.guard_rule(
       "a product's requests have a limit",
       shelves.all_new_values(before.shelves, most_requests, count => count <= max_rival_requests),
       message: "Too many requests compete for one product. Fetch the shelf, and ask again.",
@@ -130,6 +158,11 @@ pub State is saved_state.Stored {
       message: "The catalog is full.",
     )
   }
+}
+
+fn State.matches_catalog(self, code: Str) -> Bool {
+  shelf = @shelves.get(code) else return false
+  shelf.plan.listings.all(listing => @products.get(listing.code) == listing.product)
 }
 
 // Whether all that was listed still is, and all that was on the shelf is still on it.

@@ -35,7 +35,9 @@ fn broken_by(role: Role, make_edit: fn(edit State)) -> Text {
 }
 
 fn raise_minimum(edit state: State) {
-  _ = state.products.update("beans", product => { product.minimum_facings = 2 })
+  product = Product { ..sample_product("tins"), minimum_facings: 2 }
+  state.products.put("beans", product)
+  save(edit state, "a1", 300, sample_listings([("beans", product, 2)]))
 }
 
 test "only a coordinator changes a product or its minimum" {
@@ -102,4 +104,25 @@ test "a product's requests have a limit" {
 
   broken = broken_by(:volunteer, state => save(edit state, "a1", 300, listings))
   expect broken.starts_with("Too many requests") == (rivals > max_rival_requests)
+}
+
+test "plans use the catalog's sizes and minimums" {
+  rule = "plans use the catalog's sizes and minimums"
+  wider = sample_product("tins", 200)
+  expect broken_by(:coordinator, state => state.products.put("beans", wider)) == rule
+  expect broken_by(:volunteer, state => save(edit state, "a1", 300, sample_listings([
+    ("beans", wider, 1),
+  ]))) == rule
+}
+
+test "a product's shelves have a limit" {
+  count = each(max_shelves_per_product, max_shelves_per_product + 1)
+  broken =
+    broken_by(:coordinator, state => for i in 1..count { save(edit state, "s{i}", 100, beans()) })
+  expect broken
+    == if count > max_shelves_per_product {
+      "A product is listed for too many shelves."
+    } else {
+      ""
+    }
 }
