@@ -7,7 +7,6 @@ import ./access { Volunteer }
 import ./catalog { Code }
 import ./merge { Change }
 import ./plan { Plan }
-import ./requests { Editor }
 import ./state { author, database }
 
 pub fn add_routes(edit router: http.Router<Text>) {
@@ -22,16 +21,7 @@ data Edit is Json { base_version: Size, changes: Changes }
 fn edit_shelf(by: Volunteer, request: Request, code: Code, sent: Edit) -> Response {
   database.write(request, by.caller, (state, tx) => {
     shelf = error.found(state.shelves.get(code))
-    if sent.base_version > shelf.version {
-      fail error.conflict("The shelf has no such version.", code: "unknown_version")
-    }
-
-    editor = Editor {
-      name: author(tx),
-      base_version: sent.base_version,
-      version: shelf.version + 1,
-    }
-
+    editor = shelf.editor(author(tx), sent.base_version)
     var listings = copy shelf.plan.listings
     conflicts =
       merge.merge(edit listings, editor, sent.changes, product => state.products.get(product))

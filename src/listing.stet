@@ -1,7 +1,7 @@
 // A product as it's listed for one shelf, and how much of that shelf it takes.
 import json { Json }
 import ./catalog { Code, Facings, Grams, Millimeters, Product, max_facings }
-import ./requests { Requests, Stamp }
+import ./requests { Note, Requests, Stamp }
 
 pub data Capacity {
   width_mm: Millimeters,
@@ -15,6 +15,10 @@ pub Capacity is Json
 // A product that's waiting has no facings.
 pub type Granted = Int where 0 <= it <= max_facings
 
+// This changes nothing until a coordinator approves it.
+pub data PendingRemoval { note: Note, asked: Stamp }
+pub PendingRemoval is Json
+
 // `product` is a copy of the catalog's, so that a shelf can be planned and checked by itself.
 // `ticket` is lower for a product that was listed earlier, and `moved` says who last moved it.
 pub data Listing {
@@ -24,6 +28,7 @@ pub data Listing {
   ticket: Int,
   facings: Granted = 0,
   moved: Stamp? = none,
+  removal: PendingRemoval? = none,
 }
 
 pub fn Listing.is_placed(self) -> Bool { @facings > 0 }

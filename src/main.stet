@@ -12,6 +12,7 @@ import ./access { Role }
 import ./accounts
 import ./edit_routes
 import ./product_routes
+import ./removal_routes
 import ./shelf_routes
 import ./state { database }
 
@@ -20,6 +21,7 @@ fn add_routes(edit router: http.Router<Text>) {
   product_routes.add_routes(edit router)
   shelf_routes.add_routes(edit router)
   edit_routes.add_routes(edit router)
+  removal_routes.add_routes(edit router)
   router.health("/healthz", () => true)
 }
 
@@ -31,7 +33,7 @@ fn main() {
   system.private_file_modes()  // so that this machine's other users can't read what it saves
   host = settings.host("HOST") else "127.0.0.1"
   port = settings.port("PORT") else 8080
-  http_config = http.Config { max_body: 65_536, logged_params: ["code", "id"] }
+  http_config = http.Config { max_body: 65_536, logged_params: ["code", "id", "product"] }
 
   // A phone that lost a reply may stay offline for weeks before it sends its edit again.
   store_options = saved_state.Options { idempotency_key_ttl: 24h * 30 }

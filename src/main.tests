@@ -4,7 +4,7 @@ import tasks
 import server/scenarios { Reply, TestClient, anonymous, as_user, day, kill, move_clock, start }
 import ./catalog { Code, Facings, Product }
 import ./layout { Placement }
-import ./merge { Ask, Change, Move }
+import ./merge { Ask, Change, Move, Removal }
 import ./samples { sample_capacity, sample_product }
 
 with scenarios
@@ -277,5 +277,62 @@ test "a new minimum or size plans each of the product's shelves again" {
     expect ann.get("/shelves/a1").text_at("layout.waiting.0.reason") == "too_tall"
     expect cora.patch("/products/beans", `{"minimum_facings":0}`).status() == 400
     expect cora.patch("/products/tea", `{"minimum_facings":1}`).status() == 404
+  })
+}
+
+fn remove(product: Code) -> Change { :remove(Removal { product }) }
+
+fn decide(by: TestClient, product: Str, base_version: Int, approve: Bool) -> Reply {
+  by.post(
+    "/shelves/a1/removals/{product}",
+    json.object().put("base_version", base_version).put("approve", approve).finish(),
+  )
+}
+
+test "a product stays until a coordinator approves its removal, which lets a waiting one in" {
+  with_server(() => {
+    (cora, ann) = (open_shop(), member("ann", :volunteer))
+    _ = send_edit(ann, 1, [add("beans", 1), add("corn", 1), add("oats", 5)])
+    expect decide(cora, "beans", 2, true).status() == 404
+
+    _ = send_edit(ann, 2, [remove("beans"), remove("corn")])
+    expect planned(ann) == "beans 1, corn 1"
+    expect cora.get("/shelves").int_at("items.0.pending_removals") == 2
+    expect decide(ann, "beans", 3, true).status() == 403
+
+    expect decide(cora, "corn", 3, false).text_at("revision.cause") == "removal_declined"
+    expect decide(cora, "beans", 3, true).text_at("revision.cause") == "removal_approved"
+    expect planned(ann) == "corn 1, oats 5"
+    expect cora.get("/shelves/a1").json_at("listings.0.pending_removal") == "null"
+
+    // An edit from before the removal doesn't undo it.
+    late = send_edit(ann, 2, [:set_facings(Ask { product: "beans", facings: 3 })])
+    expect late.text_at("revision.conflicts.0.reason") == "not_listed"
+    expect planned(ann) == "corn 1, oats 5"
+  })
+}
+
+test "a removal can't be approved over a request that the coordinator hasn't seen" {
+  with_server(() => {
+    (cora, ann, bo) = (open_shop(), member("ann", :volunteer), member("bo", :volunteer))
+    _ = send_edit(ann, 1, [add("beans", 1), remove("beans")])
+    expect decide(cora, "beans", 1, false).text_at("error") == "unseen_request"
+
+    _ = send_edit(bo, 2, [add("beans", 4, "These sell out")])
+    expect decide(cora, "beans", 2, true).text_at("error") == "unseen_request"
+    expect decide(cora, "beans", 3, true).status() == 200 and planned(ann) == ""
+  })
+}
+
+test "when two coordinators decide at once, one decision counts" {
+  with_server(() => {
+    people = [open_shop(), member("dev", :coordinator)]
+    _ = send_edit(people[0], 1, [add("beans", 1), remove("beans")])
+    statuses = simulate(
+      only: [],
+      () => tasks.map_index(2, i => decide(people[i], "beans", 2, i == 0).status()),
+    )
+    expect statuses.has(200) and statuses.has(404)
+    expect planned(people[0]) == if statuses[0] == 200 { "" } else { "beans 1" }
   })
 }

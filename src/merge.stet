@@ -2,7 +2,7 @@
 import json { Json }
 import ./catalog { Code, Facings, Product }
 import ./families
-import ./listing { Listing }
+import ./listing { Listing, PendingRemoval }
 import ./requests { Editor, Note, Requests }
 
 pub data Ask { product: Code, facings: Facings, note: Note = "" }
@@ -10,21 +10,30 @@ pub data Ask { product: Code, facings: Facings, note: Note = "" }
 // With nothing to come `after`, the product goes to the far left.
 pub data Move { product: Code, after: Code? }
 
+pub data Removal { product: Code, note: Note = "" }
+
 // `add` and `set_facings` differ only for a product that isn't listed. `set_facings` won't list it,
 // so an old edit can't bring back what a coordinator has removed.
-pub type Change = add(Ask) | set_facings(Ask) | move(Move)
+pub type Change = add(Ask) | set_facings(Ask) | move(Move) | remove(Removal)
 pub Change is Json { tag = :member("type") }
 
 pub fn Change.product(self) -> Code {
   match self {
     :add(ask) | :set_facings(ask) => ask.product
     :move(move) => move.product
+    :remove(removal) => removal.product
   }
 }
 
 // Why a change didn't simply take effect. With `rival_request` it stands beside someone else's, and
 // with the others it's skipped.
-pub type Clash = rival_request | unknown_product | not_listed | neighbor_not_listed | already_moved
+pub type Clash =
+  | rival_request
+  | unknown_product
+  | not_listed
+  | neighbor_not_listed
+  | already_moved
+  | already_pending
 
 // `change` is a position in the edit's list of changes, from 0.
 pub data Conflict { change: Int, product: Code, reason: Clash }
@@ -46,6 +55,7 @@ pub fn merge(
       (_, none) => :not_listed
       (:add(ask) | :set_facings(ask), some(at)) => ask_again(edit listings[at], editor, ask)
       (:move(move), some(at)) => move_after(edit listings, editor, at, move.after)
+      (:remove(removal), some(at)) => ask_removal(edit listings[at], editor, removal.note)
     }
 
     if clash is some(reason) {
@@ -72,6 +82,12 @@ fn ask_again(edit listing: Listing, editor: Editor, ask: Ask) -> Clash? {
   listing.requests = listing.requests.after_asking(editor, ask.facings, ask.note)
   has_rival = listing.requests.standing.any(request => request.facings != ask.facings)
   if has_rival { :rival_request } else { none }
+}
+
+fn ask_removal(edit listing: Listing, editor: Editor, note: Note) -> Clash? {
+  if listing.removal is not none { return :already_pending }
+  listing.removal = PendingRemoval { note, asked: editor.stamp() }
+  none
 }
 
 // Within its family, a product moves alone. Otherwise it leads its family to the far side of the

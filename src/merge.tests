@@ -57,6 +57,13 @@ test "a change that can't apply is reported, and the rest go ahead" {
   expect draft.order() == "a1 c1"
 }
 
+test "asking for a removal only marks the product, and the first to ask is kept" {
+  var draft = draft_of("a1 b1")
+  expect draft.send("ann", 1, [:remove(Removal { product: "a1", note: "Nobody buys it" })]) == ""
+  expect draft.send("bo", 1, [:remove(Removal { product: "a1" })]) == "0 a1 already_pending"
+  expect draft.order() == "a1 b1" and draft.listings[0].removal?.note == "Nobody buys it"
+}
+
 fn order_after(change: Change) -> Text {
   var draft = draft_of("a1 a2 a3 b1 b2 c1")
   expect draft.send("ann", 1, [change]) == ""
@@ -88,11 +95,12 @@ test "a move stands until someone who has seen it moves the product again" {
 }
 
 type Item = a1 | a2 | a3 | b1 | b2 | c1 | z1
-type Step = add(Item) | ask(Item, Facings) | move(Item, Item?)
+type Step = add(Item) | ask(Item, Facings) | move(Item, Item?) | remove(Item)
 
 fn Step.change(self) -> Change {
   match self {
     :add(item) => adding(item.name)
+    :remove(item) => :remove(Removal { product: item.name })
     :ask(item, facings) => setting(item.name, facings)
     :move(item, after) => moving(item.name, after.map(neighbor => Code(neighbor.name)))
   }

@@ -1,13 +1,24 @@
 // A shelf as it's stored, and the record of each version of its plan.
+import error
 import json { Json }
 import server/store
 import ./catalog { Code, Name }
 import ./layout { Layout }
 import ./merge { Conflict }
 import ./plan { Plan }
+import ./requests { Editor }
 
 // `version` starts at 1, and goes up by one with each change to the plan.
 pub data Shelf { name: Name, version: Int, plan: Plan }
+
+// Whoever is making the next version, having last seen `base_version`.
+pub fn Shelf.editor(self, name: Str, base_version: Int) -> Editor {
+  if base_version > @version {
+    fail error.conflict("The shelf has no such version.", code: "unknown_version")
+  }
+
+  Editor { name, base_version, version: @version + 1 }
+}
 
 pub data ShelfIndexes { product: store.Index<Text> }
 
@@ -17,7 +28,7 @@ pub ShelfIndexes is store.Indexes<Text, Shelf> {
   }
 }
 
-pub type Cause = shelf_changed | product_changed | edited
+pub type Cause = shelf_changed | product_changed | edited | removal_approved | removal_declined
 
 // What one change led to. It's the reply to whoever made it, and is kept for everyone else.
 // `displaced` lists the products that it sent from the shelf to the waiting list.

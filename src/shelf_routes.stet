@@ -6,7 +6,7 @@ import server/verbs { Verbs }
 import ./access { Coordinator, Stocker }
 import ./catalog { Code, Name }
 import ./layout { Layout }
-import ./listing { Capacity, Listing, used_grams, used_width }
+import ./listing { Capacity, Listing, PendingRemoval, used_grams, used_width }
 import ./paging { Paged, Wanted }
 import ./plan { Plan }
 import ./requests
@@ -22,7 +22,13 @@ pub fn add_routes(edit router: http.Router<Text>) {
   router.write("PUT /shelves/:code", put_shelf)
 }
 
-data ShelfSummary is Json { code: Text, name: Text, version: Int, waiting: Int }
+data ShelfSummary is Json {
+  code: Text,
+  name: Text,
+  version: Int,
+  waiting: Int,
+  pending_removals: Int,
+}
 
 fn list_shelves(_: Stocker, request: Request, wanted: Wanted) -> Paged<ShelfSummary> {
   database.read(request, state => {
@@ -31,13 +37,14 @@ fn list_shelves(_: Stocker, request: Request, wanted: Wanted) -> Paged<ShelfSumm
       name: shelf.name,
       version: shelf.version,
       waiting: shelf.plan.listings.count(listing => not listing.is_placed()),
+      pending_removals: shelf.plan.listings.count(listing => listing.removal is not none),
     })
 
     Paged { items: page.items, next: page.next }
   })
 }
 
-data ListingReply is Json {
+data ListingReply {
   product: Text,
   name: Text,
   family: Text,
@@ -45,7 +52,10 @@ data ListingReply is Json {
   requested: Int,
   facings: Int,
   requests: List<requests.Request>,
+  pending_removal: PendingRemoval?,
 }
+
+ListingReply is Json { writes_null = true }
 
 fn listing_reply(listing: Listing) -> ListingReply {
   ListingReply {
@@ -56,6 +66,7 @@ fn listing_reply(listing: Listing) -> ListingReply {
     requested: listing.requests.facings,
     facings: listing.facings,
     requests: listing.requests.standing,
+    pending_removal: listing.removal,
   }
 }
 

@@ -1,0 +1,47 @@
+// Coordinators' decisions on the removals that volunteers have asked for.
+import error
+import json { Json }
+import server/http { Request, Response }
+import server/verbs { Verbs }
+import ./access { Coordinator }
+import ./catalog { Code }
+import ./merge
+import ./plan { Plan }
+import ./shelf { Cause }
+import ./state { author, database }
+
+pub fn add_routes(edit router: http.Router<Text>) {
+  router.write("POST /shelves/:code/removals/:product", decide_removal)
+}
+
+data Decision is Json { base_version: Size, approve: Bool }
+
+fn decide_removal(
+  by: Coordinator,
+  request: Request,
+  code: Code,
+  product: Code,
+  decision: Decision,
+) -> Response {
+  database.write(request, by.caller, (state, tx) => {
+    shelf = error.found(state.shelves.get(code))
+    editor = shelf.editor(author(tx), decision.base_version)
+    var listings = copy shelf.plan.listings
+    at = error.found(merge.find(listings, product))
+    removal = error.found(listings[at].removal)
+
+    // Approving drops the product's requests, so the coordinator has to have seen them all.
+    seen_requests = listings[at].requests.standing.all(ask => editor.has_seen(ask.asked))
+    if not editor.has_seen(removal.asked) or (decision.approve and not seen_requests) {
+      fail error.conflict(
+        "There's a newer request for this product. Fetch the shelf, and decide again.",
+        code: "unseen_request",
+      )
+    }
+
+    if decision.approve { _ = listings.remove(at) } else { listings[at].removal = none }
+    cause: Cause = if decision.approve { :removal_approved } else { :removal_declined }
+    plan = Plan(shelf.plan.capacity, listings)
+    http.json_of(200, state.revise(tx, code, shelf, plan, cause))
+  })
+}
