@@ -1,0 +1,92 @@
+// The steps that turn one arrangement of a real shelf into another.
+import json { Json }
+import ./catalog { Code }
+import ./layout { Placement }
+
+// Some of a product's facings, whose left edge is `left_mm` from the shelf's left end.
+pub data Block { product: Code, facings: Int, left_mm: Int, packages_deep: Int }
+pub data Slide { product: Code, facings: Int, from_mm: Int, to_mm: Int }
+
+pub type Step = take_off(Block) | slide(Slide) | put_on(Block)
+pub Step is Json { tag = :member("type") }
+
+// Everything comes off before anything goes on, and nothing is slid into anything else, so each
+// step can be done in turn. Products that are out of order come off and go back on.
+pub fn steps(from: [Placement], to: [Placement]) -> List<Step> {
+  stayers = longest_in_order(matches(from, to))
+  var list = List<Step>()
+  for placement in from {
+    if beyond_kept(placement, stayers) is some(block) { list.push(:take_off(block)) }
+  }
+
+  // Whichever way they go, the one in front goes first.
+  for stayer in stayers {
+    if stayer.to_mm < stayer.from_mm { list.push(:slide(stayer)) }
+  }
+
+  for stayer in stayers.reversed() {
+    if stayer.to_mm > stayer.from_mm { list.push(:slide(stayer)) }
+  }
+
+  for placement in to {
+    if beyond_kept(placement, stayers) is some(block) { list.push(:put_on(block)) }
+  }
+
+  list
+}
+
+// The facings that could stay on the shelf, in their old order. A product whose rows have changed
+// size has to be stocked afresh.
+fn matches(from: [Placement], to: [Placement]) -> List<Slide> {
+  from.filter_map(was => {
+    now = try to.first_where(placement => placement.product == was.product)
+    if now.facing_mm != was.facing_mm or now.packages_deep != was.packages_deep { return none }
+    Slide {
+      product: was.product,
+      facings: min(was.facings, now.facings),
+      from_mm: was.left_mm,
+      to_mm: now.left_mm,
+    }
+  })
+}
+
+// The best run that ends at some candidate: its total of facings, and the candidate before that
+// one.
+data Run { facings: Int, previous: Size? }
+
+// Products can't slide past each other, so this picks candidates that are already in their new
+// order, with as many facings as it can.
+fn longest_in_order(candidates: [Slide]) -> List<Slide> {
+  var runs = List<Run>()
+  for candidate in candidates {
+    var best = Run { facings: candidate.facings, previous: none }
+    for at, run in runs {
+      facings = run.facings + candidate.facings
+      if candidates[at].to_mm < candidate.to_mm and facings > best.facings {
+        best = Run { facings, previous: at }
+      }
+    }
+
+    runs.push(best)
+  }
+
+  var chosen = List<Slide>(), next = runs.find_max_by(run => run.facings)
+  while next is some(at) {
+    chosen.push(candidates[at])
+    next = runs[at].previous
+  }
+
+  chosen.reversed()
+}
+
+// The part of a placement that doesn't stay on the shelf, which is at its right.
+fn beyond_kept(placement: Placement, stayers: [Slide]) -> Block? {
+  kept = stayers.first_where(stayer => stayer.product == placement.product)?.facings else 0
+  if kept == placement.facings { return none }
+  Block {
+    product: placement.product,
+    facings: placement.facings - kept,
+    left_mm: placement.left_mm + kept * placement.facing_mm,
+    packages_deep: placement.packages_deep,
+  }
+}
