@@ -35,7 +35,7 @@ pub fn Layout.of(plan: Plan) -> Layout {
 }
 
 // Products are packed from the left, with no gaps.
-fn arrangement(plan: Plan) -> List<Placement> {
+pub fn arrangement(plan: Plan) -> List<Placement> {
   claim every placement in result {
     placement.left_mm >= 0
       and placement.left_mm + placement.facings * placement.facing_mm <= plan.capacity.width_mm

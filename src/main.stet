@@ -13,6 +13,7 @@ import ./accounts
 import ./edit_routes
 import ./product_routes
 import ./removal_routes
+import ./reset_routes
 import ./shelf_routes
 import ./state { database }
 
@@ -22,6 +23,7 @@ fn add_routes(edit router: http.Router<Text>) {
   shelf_routes.add_routes(edit router)
   edit_routes.add_routes(edit router)
   removal_routes.add_routes(edit router)
+  reset_routes.add_routes(edit router)
   router.health("/healthz", () => true)
 }
 

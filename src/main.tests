@@ -1,7 +1,9 @@
 // These tests run the real server on a simulated network, disk and clock.
 import json
 import tasks
-import server/scenarios { Reply, TestClient, anonymous, as_user, day, kill, move_clock, start }
+import server/scenarios {
+  Reply, TestClient, anonymous, as_user, day, kill, move_clock, power_loss, start,
+}
 import ./catalog { Code, Facings, Product }
 import ./layout { Placement }
 import ./merge { Ask, Change, Move, Removal }
@@ -334,5 +336,53 @@ test "when two coordinators decide at once, one decision counts" {
     )
     expect statuses.has(200) and statuses.has(404)
     expect planned(people[0]) == if statuses[0] == 200 { "" } else { "beans 1" }
+  })
+}
+
+fn confirm(by: TestClient, version: Int, shelf: Str = "a1") -> Reply {
+  by.post("/shelves/{shelf}/confirmations", json.object().put("version", version).finish())
+}
+
+test "moves start from what was last confirmed, even if the plan changed during that reset" {
+  with_server(() => {
+    (cora, sam) = (open_shop(), member("sam", :stocker))
+    expect sam.get("/shelves").json_at("items.0.needs_reset") == "false"
+    _ = send_edit(cora, 1, [add("beans", 4), add("rice", 2)])
+    first = sam.get("/shelves/a1/moves")
+    expect first.json_at("from_version") == "null" and first.int_at("steps.size") == 2
+
+    // This arrives while Sam is still at work.
+    _ = send_edit(cora, 2, [add("rice", 3)])
+    expect confirm(sam, first.int_at("to_version")).text_at("by") == "sam"
+    expect sam.get("/shelves").json_at("items.0.needs_reset") == "true"
+
+    power_loss()
+    start([])
+    second = sam.get("/shelves/a1/moves")
+    expect second.int_at("from_version") == 2 and second.int_at("steps.size") == 3
+    expect second.json_at("steps.0")
+      == `{"type":"take_off","product":"beans","facings":1,"left_mm":300,"packages_deep":4}`
+    expect second.json_at("steps.1")
+      == `{"type":"slide","product":"rice","facings":2,"from_mm":400,"to_mm":300}`
+    expect second.json_at("steps.2")
+      == `{"type":"put_on","product":"rice","facings":1,"left_mm":500,"packages_deep":4}`
+
+    expect confirm(sam, 3).status() == 200
+    expect sam.get("/shelves/a1/moves").json_at("steps") == "[]"
+    expect sam.get("/shelves").json_at("items.0.needs_reset") == "false"
+  })
+}
+
+test "only a version that exists is confirmed, and the latest stands whichever arrives first" {
+  with_server(() => {
+    (cora, sam) = (open_shop(), member("sam", :stocker))
+    _ = send_edit(cora, 1, [add("beans", 1)])
+    expect confirm(sam, 0).text_at("error") == "unknown_version"
+    expect confirm(sam, 3).text_at("error") == "unknown_version"
+    expect confirm(sam, 1, "b2").status() == 404
+
+    _ = simulate(only: [], () => tasks.map_index(2, i => confirm([sam, cora][i], i + 1)))
+    expect sam.get("/shelves/a1/moves").int_at("from_version") == 2
+    expect confirm(sam, 1).text_at("error") == "already_superseded"
   })
 }

@@ -3,7 +3,7 @@ import error
 import json { Json }
 import server/store
 import ./catalog { Code, Name }
-import ./layout { Layout }
+import ./layout { Layout, Placement }
 import ./merge { Conflict }
 import ./plan { Plan }
 import ./requests { Editor }
@@ -13,11 +13,13 @@ pub data Shelf { name: Name, version: Int, plan: Plan }
 
 // Whoever is making the next version, having last seen `base_version`.
 pub fn Shelf.editor(self, name: Str, base_version: Int) -> Editor {
-  if base_version > @version {
-    fail error.conflict("The shelf has no such version.", code: "unknown_version")
-  }
+  if base_version > @version { fail unknown_version() }
 
   Editor { name, base_version, version: @version + 1 }
+}
+
+pub fn unknown_version() -> error.Error {
+  error.conflict("The shelf has no such version.", code: "unknown_version")
 }
 
 pub data ShelfIndexes { product: store.Index<Text> }
@@ -50,3 +52,7 @@ pub fn displaced(before: Plan, after: Plan) -> List<Code> {
     .filter(listing => not listing.is_placed() and was_placed.has(listing.code))
     .map(listing => listing.code)
 }
+
+// A stocker's word that the real shelf is now arranged as that version was.
+pub data Confirmation { version: Int, by: Text, at: Moment, arrangement: List<Placement> }
+pub Confirmation is Json

@@ -5,7 +5,7 @@ import server/http { Request, Response }
 import server/verbs { Verbs }
 import ./access { Coordinator, Stocker }
 import ./catalog { Code, Name }
-import ./layout { Layout }
+import ./layout { Layout, arrangement }
 import ./listing { Capacity, Listing, PendingRemoval, used_grams, used_width }
 import ./paging { Paged, Wanted }
 import ./plan { Plan }
@@ -28,6 +28,7 @@ data ShelfSummary is Json {
   version: Int,
   waiting: Int,
   pending_removals: Int,
+  needs_reset: Bool,
 }
 
 fn list_shelves(_: Stocker, request: Request, wanted: Wanted) -> Paged<ShelfSummary> {
@@ -38,6 +39,7 @@ fn list_shelves(_: Stocker, request: Request, wanted: Wanted) -> Paged<ShelfSumm
       version: shelf.version,
       waiting: shelf.plan.listings.count(listing => not listing.is_placed()),
       pending_removals: shelf.plan.listings.count(listing => listing.removal is not none),
+      needs_reset: state.confirmed_arrangement(code) != arrangement(shelf.plan),
     })
 
     Paged { items: page.items, next: page.next }

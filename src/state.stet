@@ -4,10 +4,10 @@ import server/saved_state { Tx }
 import server/store
 import ./access { Role }
 import ./catalog { Product }
-import ./layout { Layout }
+import ./layout { Layout, Placement }
 import ./merge { Conflict }
 import ./plan { Plan }
-import ./shelf { Cause, Revision, Shelf, ShelfIndexes, displaced }
+import ./shelf { Cause, Confirmation, Revision, Shelf, ShelfIndexes, displaced }
 
 const max_products = 100_000
 const max_shelves = 5_000
@@ -18,6 +18,7 @@ const max_rival_requests = 20
 pub type State {
   pub products: store.Table<Text, Product> = store.Table(),
   pub readonly shelves: store.Table<Text, Shelf, store.InMemory, ShelfIndexes> = store.Table(),
+  pub confirmations: store.Table<Text, Confirmation> = store.Table(),  // each shelf's latest
 
   // By shelf and version. These are never removed, so they're kept on disk.
   revisions: store.Table<(Text, Int), Revision, store.OnDisk> = store.Table(),
@@ -41,6 +42,11 @@ pub fn State.report(self, code: Str, version: Int) -> Report? {
 
 pub fn State.shelves_listing(self, product: Str) -> List<Text> {
   @shelves.all_with_key(it => it.product, product).keys()
+}
+
+// A shelf counts as empty until it's first confirmed.
+pub fn State.confirmed_arrangement(self, shelf: Str) -> List<Placement> {
+  @confirmations.get(shelf)?.arrangement else []
 }
 
 // Saves a plan as a shelf's next version. No plan is saved in any other way.
@@ -73,7 +79,7 @@ pub State is saved_state.Stored {
 
   // This runs after every change, whichever route made it. If a rule is broken, nothing is saved.
   fn rules(before: State, after: State, edit tx: Tx) {
-    State { products, shelves, revisions } = after
+    State { products, shelves, confirmations, revisions } = after
     is_coordinator = tx.role >= Role.coordinator.rank
 
     tx.guard_rule(
@@ -117,6 +123,14 @@ pub State is saved_state.Stored {
       "a recorded version never changes",
       revisions.all_old_rows(before.revisions, _ => false),
     )
+
+    confirms_a_plan = confirmations.all_changes(before.confirmations, (code, was, now) => {
+      now is some(latest)
+        and latest.version >= (was?.version else 0)
+        and revisions.get((code, latest.version))?.layout.arrangement == latest.arrangement
+    })
+
+    tx.guard_rule("what's confirmed was planned, and never goes back", confirms_a_plan)
 
     tx.guard_rule(
       "a shelf's listings have a limit",

@@ -23,11 +23,22 @@ fn save(edit state: State, code: Str, width_mm: Int, listings: [Listing]) {
   state.shelves.put(code, Shelf { name: "Aisle 1", version, plan })
 }
 
+fn confirm(edit state: State, version: Int, arranged_as: Int) {
+  arrangement = state.report("a1", arranged_as)?.revision.layout.arrangement else []
+  state.confirmations.put("a1", Confirmation {
+    version,
+    by: "sam",
+    at: Moment.epoch(),
+    arrangement,
+  })
+}
+
 // Returns the name or the message of the rule that this edit breaks, or "" if it breaks none.
 fn broken_by(role: Role, make_edit: fn(edit State)) -> Text {
   var before = State {}
   before.products.put("beans", sample_product("tins"))
   save(edit before, "a1", 300, beans())
+  confirm(edit before, 1, 1)
   var after = copy before, tx = saved_state.fake_tx("ann", Moment.epoch(), role.rank)
   make_edit(edit after)
   saved_state.run_rules(before, after, edit tx)
@@ -125,4 +136,11 @@ test "a product's shelves have a limit" {
     } else {
       ""
     }
+}
+
+test "what's confirmed was planned, and never goes back" {
+  rule = "what's confirmed was planned, and never goes back"
+  expect broken_by(:stocker, state => confirm(edit state, 2, 1)) == rule
+  expect broken_by(:stocker, state => confirm(edit state, 1, 2)) == rule
+  expect broken_by(:stocker, state => state.confirmations.remove("a1")) == rule
 }
