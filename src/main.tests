@@ -1,6 +1,8 @@
 // These tests run the real server on a simulated network, disk and clock.
 import json
 import tasks
+import server/access_test { Customer }
+import server/request_search
 import server/scenarios {
   Reply, TestClient, anonymous, as_user, day, kill, move_clock, power_loss, start,
 }
@@ -385,4 +387,45 @@ test "only a version that exists is confirmed, and the latest stands whichever a
     expect sam.get("/shelves/a1/moves").int_at("from_version") == 2
     expect confirm(sam, 1).text_at("error") == "already_superseded"
   })
+}
+
+// The next two tests find every route by themselves. This takes a shelf through each state that
+// they should start from, with a person for each role.
+fn set_up_shop(name: Str) -> Customer {
+  cora = coordinator()
+  (volunteer, stocker) =
+    (member("{name}-volunteer", :volunteer), member("{name}-stocker", :stocker))
+  newcomer = as_user("{name}-newcomer").with_login(enter("/join", "{name}-newcomer"))
+  (shelf, beans, rice) = ("{name}-shelf", "{name}-beans", "{name}-rice")
+  _ = put_shelf(cora, shelf, 300)
+  for code in [beans, rice] { _ = put_product(cora, code, sample_product(code)) }
+  _ = send_edit(volunteer, 1, [add(beans, 3), add(rice, 2), remove(beans), remove(rice)], shelf)
+  _ = confirm(stocker, 2, shelf)
+  _ = cora.post("/shelves/{shelf}/removals/{beans}", `{"base_version":2,"approve":true}`)
+  _ = cora.patch("/products/{rice}", `{"minimum_facings":2}`)
+  _ = send_edit(volunteer, 2, [add(beans, 1), :move(Move { product: beans, after: none })], shelf)
+
+  var refused: List<(TestClient, Text)> = [
+    (newcomer, "/* except /join /login /logout /healthz"),
+    (stocker, "/shelves/:code/edits"),
+  ]
+  for routes in [
+    "/members/*",
+    "PUT PATCH /products/*",
+    "PUT /shelves/*",
+    "/shelves/:code/removals/*",
+  ] {
+    for who in [stocker, volunteer] { refused.push((who, routes)) }
+  }
+
+  Customer { people: [cora, volunteer, stocker, newcomer], refused }
+}
+
+test "each route refuses those whose role is too low" {
+  set_time_limit(5m)
+  access_test.run(with_server, set_up_shop, [:shared("/*")])
+}
+
+test "no sequence of requests breaks a rule, panics or gets a 500" (seed: request_search.Seed) {
+  request_search.run(with_server, seed, set_up_shop)
 }
