@@ -214,6 +214,13 @@ test "an edit needs a volunteer, a shelf and a version that exists" {
     expect send_edit(cora, 2, [add("beans", 1)]).text_at("error") == "unknown_version"
     expect send_edit(cora, -1, [add("beans", 1)]).status() == 400
     expect send_edit(cora, 1, []).status() == 400
+    for note in ["n".repeat(401), "\\u0001"] {
+      body =
+        `{"base_version":1,"changes":[{"type":"add","product":"beans","facings":1,"note":"NOTE"}]}`
+      expect cora.post("/shelves/a1/edits", body.replace("NOTE", note)).text_at("field")
+        == "changes[0].note"
+    }
+
     expect cora.get("/shelves/a1").int_at("version") == 1
   })
 }

@@ -13,9 +13,12 @@ pub fn add_routes(edit router: http.Router<Text>) {
   router.read("GET /products", list_products)
   router.read("GET /products/:code", show_product)
 
-  // allow(mass-assignment): a coordinator sets every field of a product
-  router.write("PUT /products/:code", put_product)
-  router.write("PATCH /products/:code", patch_product)
+  // Planning the most shelves that a product may have, all full, takes about half a second.
+  router.with(http.Options { cpu: 5s }, group => {
+    // allow(mass-assignment): a coordinator sets every field of a product
+    group.write("PUT /products/:code", put_product)
+    group.write("PATCH /products/:code", patch_product)
+  })
 }
 
 data ProductReply is Json { code: Text, product: Product }

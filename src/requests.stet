@@ -3,7 +3,10 @@ import json { Json }
 import server/store
 import ./catalog { Facings }
 
-pub type Note = Text where it.char_count() <= 200, "must be at most 200 characters"
+// Control characters take six bytes each in JSON, which could make a reply too large to send.
+pub type Note = Text
+  where it.size <= 400 and it.bytes.all(byte => byte >= ' ' or byte is '\n' | '\r' | '\t'),
+    "must be plain text of at most 400 bytes"
 
 // Who did something, and the version of the shelf that it first appeared in.
 pub data Stamp { by: Text, version: Int }

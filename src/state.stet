@@ -13,7 +13,7 @@ const max_products = 100_000
 const max_shelves = 5_000
 const max_listings = 200
 const max_shelves_per_product = 20  // A change to a product plans all of its shelves again.
-const max_rival_requests = 20
+const max_rival_requests = 10
 
 pub type State {
   pub products: store.Table<Text, Product> = store.Table(),

@@ -1,0 +1,155 @@
+// Takes the built server to its quotas, and then kills it to see that nothing is lost.
+//
+// It runs in an empty folder, with the program's path in PROGRAM and its address in URL.
+import exec
+import json
+import settings
+import web
+
+const shelf_count = 20                // for one product
+const product_count = 200             // for one shelf
+const rival_count = 10                // for one product on one shelf
+const longest_note = `"`.repeat(400)  // Each takes two bytes in JSON.
+const password = "a long password"
+
+fn start() -> exec.Child {
+  program = settings.program("PROGRAM") else panic("PROGRAM isn't set")
+  options = exec.Start {
+    output: :pipe,
+    env: [
+      exec.Variable { name: "COORDINATOR_NAME", value: "cora" },
+      exec.Variable { name: "COORDINATOR_PASSWORD", value: password },
+    ],
+    overrides: exec.any_environment(),
+  }
+
+  :started(server) = exec.start(program, options) else panic("the server didn't start")
+  if Exec.stream(server, :output)?.next() is none { panic("the server didn't start") }
+  server
+}
+
+fn send(client: web.Client, method: Str, path: Url, body: Str = "") -> json.Doc {
+  began = Clock.monotonic()
+  request = web.Request { method, body: :bytes("application/json", body.bytes), max_body: 1 << 27 }
+  reply = client.request(path, request)
+  took = Clock.monotonic() - began
+  if took > 100ms {
+    Console.print("{method} {Str(path)}: {reply.body.size} bytes in {took}")
+  }
+
+  json.parse(reply.body)
+}
+
+// Returns a client who is signed in, and their id.
+fn enter(url: Url, path: Url, name: Str) -> (web.Client, Text) {
+  var client = web.Client { site: web.site(url) }
+  reply =
+    send(client, "POST", path, json.object().put("name", name).put("password", password).finish())
+  client.auth = web.bearer_from_secret(reply.at("token").text(), url)
+  (client, reply.at("id").text())
+}
+
+// The longest code that's allowed.
+fn code(number: Int) -> Text { number.zero_pad(40) }
+
+fn product_body(number: Int) -> Text {
+  json.object()
+    .put("name", "Product {number}")
+    .put("family", code(number % 2))
+    .put("width_mm", 1)
+    .put("height_mm", 100)
+    .put("depth_mm", 7)
+    .put("grams", 1)
+    .put("weekly_sales", number)
+    .put("minimum_facings", 1)
+    .finish()
+}
+
+fn shelf_body(height_mm: Int) -> Text {
+  capacity = json.object()
+    .put("width_mm", 9_900)
+    .put("height_mm", height_mm)
+    .put("depth_mm", 700)
+    .put("max_grams", 10_000_000)
+  json.object().put("name", "A shelf").object("capacity", capacity).finish()
+}
+
+fn edit_body(base_version: Int, changes: [Text]) -> Text {
+  "\{\"base_version\":{base_version},\"changes\":[{changes.join(",")}]}"
+}
+
+fn add(number: Int) -> Text {
+  json.object()
+    .put("type", "add")
+    .put("product", code(number))
+    .put("facings", 50)
+    .put("note", longest_note)
+    .finish()
+}
+
+// Each of these takes half of the shelf past the other half.
+fn move(number: Int) -> Text {
+  json.object()
+    .put("type", "move")
+    .put("product", code(number % product_count))
+    .put("after", code((number + 1) % product_count))
+    .finish()
+}
+
+fn check(holds: Bool, what: Str) {
+  if not holds { panic("expected that {what}") }
+}
+
+fn main() {
+  url = settings.url("URL") else panic("URL isn't set")
+  var server = start()
+  (cora, _) = enter(url, "/login", "cora")
+  for i in 0..product_count {
+    _ = send(cora, "PUT", "/products/{code(i)}", product_body(i))
+  }
+
+  // The shelves begin too low, so everything waits, which makes the largest replies.
+  for shelf in 0..shelf_count { _ = send(cora, "PUT", "/shelves/s{shelf}", shelf_body(99)) }
+  additions = edit_body(1, List.filled_by(product_count, add))
+  for rival in 0..rival_count {
+    (volunteer, id) = enter(url, "/join", "volunteer{rival}")
+    _ = send(cora, "PUT", "/members/{id}/role", `{"role":"volunteer"}`)
+    for shelf in 0..shelf_count {
+      _ = send(volunteer, "POST", "/shelves/s{shelf}/edits", additions)
+    }
+  }
+
+  waiting = send(cora, "GET", "/shelves/s0").at("layout").at("waiting").items().count()
+  check(waiting == product_count, "every product waits")
+  _ = send(cora, "PATCH", "/products/{code(1)}", `{"weekly_sales":1000}`)
+
+  // Now nearly every facing fits, which takes longest to plan.
+  for shelf in 0..shelf_count { _ = send(cora, "PUT", "/shelves/s{shelf}", shelf_body(100)) }
+  replanned = send(cora, "PATCH", "/products/{code(1)}", `{"minimum_facings":50}`)
+  check(replanned.at("shelves").items().count() == shelf_count, "each shelf is planned again")
+
+  version = send(cora, "GET", "/shelves/s0/moves").at("to_version").int()
+  _ = send(
+    cora,
+    "POST",
+    "/shelves/s0/confirmations",
+    json.object().put("version", version).finish(),
+  )
+  _ = send(cora, "POST", "/shelves/s0/edits", edit_body(version, List.filled_by(400, move)))
+  _ = send(cora, "GET", "/shelves?limit=200")
+
+  _ = exec.stop(server, :kill, 0s)
+  server = start()
+  shelf = send(cora, "GET", "/shelves/s0")
+  check(shelf.at("version").int() == version + 1, "the last edit is kept")
+  check(shelf.at("used_width_mm").int() == 9_900, "the shelf is full")
+  check(
+    send(cora, "GET", "/shelves/s0/moves").at("from_version").int() == version,
+    "the confirmation is kept",
+  )
+  check(
+    send(cora, "GET", "/shelves/s0/versions/2").at("revision").at("by").text() == "volunteer0",
+    "old versions are kept",
+  )
+  check(exec.stop(server, :term, 10s) is :exited(0), "the server stops cleanly")
+}
