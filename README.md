@@ -1,3 +1,89 @@
 # Co-op Shelf Plan
 
-An HTTP service where a food co-op's volunteers share a plan of its shelves. SPEC.md describes it.
+An HTTP service where a food co-op's volunteers share a plan of its shelves. It merges their offline
+edits, trims optional facings until each shelf fits, keeps families together, and tells stockers what
+to move. NOTES.md has the choices made where SPEC.md is silent.
+
+## Running it
+
+    stet build
+    COORDINATOR_NAME=cora COORDINATOR_PASSWORD='a long password' tmp/main
+
+Those two settings make the first coordinator. It listens on `HOST` and `PORT` (127.0.0.1:8080), and
+keeps its data in the folder `DATA` (data). In another shell:
+
+    URL=http://127.0.0.1:8080
+    TOKEN=$(curl -s $URL/login --json '{"name":"cora","password":"a long password"}' |
+      sed 's/.*"token":"\([^"]*\)".*/\1/')
+    api() { curl -s -X "$1" "$URL$2" -H "Authorization: Bearer $TOKEN" ${3:+--json} ${3:+"$3"}; echo; }
+
+    api PUT /shelves/a1 '{"name":"Aisle 1, top",
+      "capacity":{"width_mm":600,"height_mm":300,"depth_mm":400,"max_grams":30000}}'
+    api PUT /products/beans '{"name":"Black beans","family":"tins","width_mm":75,"height_mm":110,
+      "depth_mm":75,"grams":450,"weekly_sales":10,"minimum_facings":2}'
+    api PUT /products/rice '{"name":"Brown rice","family":"grains","width_mm":120,"height_mm":200,
+      "depth_mm":80,"grams":1000,"weekly_sales":40,"minimum_facings":1}'
+
+    # These need 660 mm, so the reply says that the beans were trimmed from 4 facings to 3.
+    api POST /shelves/a1/edits '{"base_version":1,"changes":[
+      {"type":"add","product":"beans","facings":4,"note":"For chili season"},
+      {"type":"add","product":"rice","facings":3}]}'
+
+    api GET /shelves/a1/moves
+    api POST /shelves/a1/confirmations '{"version":2}'
+
+## Routes
+Whoever joins is a `newcomer`, and sees nothing until a coordinator makes them a `stocker`, a
+`volunteer` or a `coordinator`. Each of those may do all that the ones before it may.
+
+| Who | Route | What it does |
+|-|-|-|
+| Anyone | `POST /join`, `POST /login` | Takes `name` and `password`, and returns a bearer `token`, which `POST /logout` ends |
+| Stocker | `GET /products`, `GET /products/:code` | The catalog |
+| Stocker | `GET /shelves` | Each shelf, with counts of what's waiting or up for removal, and `needs_reset` |
+| Stocker | `GET /shelves/:code` | The plan, with its `version`, requests, trims and waiting list |
+| Stocker | `GET /shelves/:code/versions/:version` | That version's report |
+| Stocker | `GET /shelves/:code/moves` | `take_off`, `slide` and `put_on` steps, to do in order |
+| Stocker | `POST /shelves/:code/confirmations` | Takes the `version` that the real shelf now matches, which is the moves' `to_version` |
+| Volunteer | `POST /shelves/:code/edits` | Takes `changes`, and the `base_version` that they last saw |
+| Coordinator | `POST /shelves/:code/removals/:product` | Takes `approve` (true or false) and `base_version` |
+| Coordinator | `PUT /products/:code`, `PATCH /products/:code` | Sets a product, or just some fields, such as `minimum_facings` |
+| Coordinator | `PUT /shelves/:code` | Sets a shelf's `name` and `capacity` |
+| Coordinator | `GET /members`, `PUT /members/:id/role` | Lists people, and sets someone's `role` |
+
+| A change's `type` | Its fields, besides `product` | What it does |
+|-|-|-|
+| `add` | `facings`, optional `note` | Lists a product for the shelf, or asks for facings if it's there |
+| `set_facings` | `facings`, optional `note` | Asks for facings, only if it's still listed |
+| `move` | `after`, a product or null for the far left | Reorders it, and takes its family along if it would leave them |
+| `remove` | optional `note` | Asks a coordinator to remove it |
+
+Each change to a plan makes a new version, and replies with its report: the `conflicts`, the products
+`displaced` to the waiting list, and a `layout` of `arrangement`, `trims` and `waiting`. Send an
+`Idempotency-Key` header with an edit, and it's safe to retry for 30 days. Lists take `limit`, and
+`from`, which is the last page's `next`. An error has an `error` code and a `message`.
+
+## How sure it is
+**Proved,** for every plan that's made:
+- It's within the shelf's width and weight, and nothing on it is too tall or too deep.
+- Each product on it has at least its minimum, and no more than that or the largest request.
+- Nothing waits that would fit beside the others' minimums, and nothing is short of a facing that
+  would fit.
+- Each family stands together.
+- Planning keeps every listed product and its requests. The list of trims has each product that got
+  fewer facings than were asked for, and the waiting list has each that got none, with its requests.
+- Asking for facings never replaces someone else's request from after the asker's `base_version`.
+
+Applying an edit's changes to the right products, and sending the results as JSON, are only tested.
+
+**Checked on every write,** which is refused otherwise:
+- Only a coordinator changes a product, a minimum or a shelf's limits, or takes a product off a shelf.
+- Plans use the catalog's current sizes and minimums.
+- Each version is recorded with its trims, and that record never changes.
+- What's confirmed is a version that was planned, and never an earlier one than before.
+
+**Only tested:**
+- That trims fall on the products with the most days of stock, against a plain model.
+- That the moves can be done in turn and end at the plan, on a simulated shelf.
+- Merging of moves and removals, the order of the waiting list, and who may call each route.
+- Requests that arrive together, crashes and retries, and the built server with its fullest shelves.
