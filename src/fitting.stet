@@ -1,5 +1,5 @@
 // Shares a shelf's width and weight among the products that are listed for it.
-part fitting_terms
+part fitting_terms, trim_order
 
 import ./catalog { Product }
 import ./listing { Capacity, Listing, used_grams, used_width }
@@ -12,6 +12,7 @@ pub fn fit(capacity: Capacity, edit listings: List<Listing>) {
   claim is_in_range(listings)
   claim has_no_needless_wait(capacity, listings)
   claim has_no_needless_trim(capacity, listings)
+  claim trims_most_stock_first(capacity, listings)
 
   // Nothing leaves the shelf, unless the limits or the minimums have been changed under it.
   claim if is_within_limits(capacity, old listings) and has_minimums(old listings) {
@@ -88,17 +89,18 @@ fn admit_waiting(capacity: Capacity, edit listings: List<Listing>, was_placed: [
 // Granting facings from the fewest days of stock upward is the same as trimming them from the most
 // downward, and then putting back any that turn out to fit.
 fn grant_optional_facings(capacity: Capacity, edit listings: List<Listing>) {
-  proved require is_within_limits(capacity, listings) and is_in_range(listings)
+  proved require is_within_limits(capacity, listings) and is_at_minimums(listings)
   claim only_facings_differ(old listings, listings)
   claim is_within_limits(capacity, listings) and is_in_range(listings)
   claim keeps_placed(old listings, listings) and keeps_placed(listings, old listings)
-
   claim has_no_needless_trim(capacity, listings)
+  claim trims_most_stock_first(capacity, listings)
 
   loop {
     invariant only_facings_differ(old listings, listings)
     invariant is_within_limits(capacity, listings) and is_in_range(listings)
     invariant keeps_placed(old listings, listings) and keeps_placed(listings, old listings)
+    invariant is_granted_in_order(capacity, listings)
 
     room = Room.left(capacity, listings)
     next = first_in_line(
@@ -106,9 +108,12 @@ fn grant_optional_facings(capacity: Capacity, edit listings: List<Listing>) {
       listing => 0 < listing.facings < listing.target()
         and room.holds(capacity, listing.product, 1),
       at => capacity.minutes_of_stock(listings[at].product, listings[at].facings + 1),
-    ) else return
+    ) else break
+    proof granting_keeps_order(capacity, listings, next)
     listings[next].facings += 1
   }
+
+  proof order_decides_trims(capacity, listings)
 }
 
 // Returns the position of the eligible listing with the lowest rank. A tie goes to the older one.
@@ -123,8 +128,26 @@ fn first_in_line(
     every listing in listings { not is_eligible(listing) }
   }
 
+  claim if result is some(first) {
+    every at, listing in listings {
+      if is_eligible(listing) {
+        (rank_at(first), listings[first].ticket) <= (rank_at(at), listing.ticket)
+      }
+    }
+  }
+
   var best: Size? = none, best_rank = (0, 0)
   for at, listing in listings {
+    invariant if best is some(first) {
+      first < at and best_rank == (rank_at(first), listings[first].ticket)
+    }
+
+    invariant every done in 0..at {
+      if is_eligible(listings[done]) {
+        best is not none and best_rank <= (rank_at(done), listings[done].ticket)
+      }
+    }
+
     if not is_eligible(listing) { continue }
     rank = (rank_at(at), listing.ticket)
     if best is none or rank < best_rank {

@@ -19,6 +19,7 @@ pub fn Plan.new(capacity: Capacity, listings: [Listing]) -> Plan {
   claim result.capacity == capacity
   claim has_no_needless_wait(capacity, result.listings)
   claim has_no_needless_trim(capacity, result.listings)
+  claim fitting.trims_most_stock_first(capacity, result.listings)
 
   // Whether or not it fits, each product stays listed with all of its requests.
   claim result.listings.size == listings.size

@@ -1,0 +1,165 @@
+// What it means for trims to fall on the products with the most days of stock, and why they do.
+part of fitting
+
+// A product that doesn't sell outlasts all those that do.
+spec fn minutes_lasting(capacity: Capacity, product: Product, facings: Int) -> Int {
+  if product.weekly_sales == 0 { return Int.max_value() }
+  facings * (capacity.depth_mm / product.depth_mm) * 10_080 / product.weekly_sales
+}
+
+// Whether `other`, with this many facings, has more days of stock than `short` would have with one
+// more than it got. In a tie, the one that was listed later counts as having more.
+spec fn outlasts(capacity: Capacity, other: Listing, facings: Int, short: Listing) -> Bool {
+  theirs = minutes_lasting(capacity, other.product, facings)
+  ours = minutes_lasting(capacity, short.product, short.facings + 1)
+  theirs > ours or (theirs == ours and other.ticket > short.ticket)
+}
+
+// What `other` is left with, if it gives up its optional facings for as long as it outlasts
+// `short`.
+spec fn kept(capacity: Capacity, other: Listing, facings: Int, short: Listing) -> Int {
+  claim if facings >= 0 { 0 <= result <= facings }
+
+  if facings > other.product.minimum_facings and outlasts(capacity, other, facings, short) {
+    kept(capacity, other, facings - 1, short)
+  } else {
+    facings
+  }
+}
+
+// Whether `short` could have another facing, if all that outlast it were trimmed instead.
+spec fn fits_by_trimming_others(capacity: Capacity, listings: [Listing], short: Listing) -> Bool {
+  width =
+    listings.sum(other => kept(capacity, other, other.facings, short) * other.product.width_mm)
+  grams = listings.sum(
+    other => kept(capacity, other, other.facings, short) * row_grams(capacity, other.product)
+  )
+  width + short.product.width_mm <= capacity.width_mm
+    and grams + row_grams(capacity, short.product) <= capacity.max_grams
+}
+
+spec fn is_short(listing: Listing) -> Bool { 0 < listing.facings < wanted(listing) }
+
+// Nothing is trimmed that could be spared by trimming products with more days of stock.
+pub spec fn trims_most_stock_first(capacity: Capacity, listings: [Listing]) -> Bool {
+  every short in listings {
+    if is_short(short) { not fits_by_trimming_others(capacity, listings, short) }
+  }
+}
+
+// ## The proof
+
+// No optional facing has been granted ahead of `short`'s next one, out of turn.
+spec fn is_not_passed_over(capacity: Capacity, listings: [Listing], short: Listing) -> Bool {
+  every other in listings {
+    other.facings <= other.product.minimum_facings
+      or not outlasts(capacity, other, other.facings, short)
+  }
+}
+
+// A product is only passed over once its next facing can't fit, and that stays true.
+spec fn is_granted_in_order(capacity: Capacity, listings: [Listing]) -> Bool {
+  every short in listings {
+    if is_short(short) {
+      is_not_passed_over(capacity, listings, short)
+        or not fits_by_trimming_others(capacity, listings, short)
+    }
+  }
+}
+
+proof fn nothing_to_give_up(capacity: Capacity, listings: [Listing], short: Listing) {
+  require is_not_passed_over(capacity, listings, short)
+  claim fits_by_trimming_others(capacity, listings, short)
+    == has_room(capacity, listings, short.product, 1)
+}
+
+proof fn more_facings_last_longer(capacity: Capacity, product: Product, facings: Int) {
+  require facings >= 0
+  claim minutes_lasting(capacity, product, facings)
+    <= minutes_lasting(capacity, product, facings + 1)
+}
+
+spec fn with_one_more(listings: [Listing], at: Int) -> [Listing] {
+  require 0 <= at < listings.size and is_short(listings[at])
+
+  listings.with_item_at(at, Listing { ..listings[at], facings: listings[at].facings + 1 })
+}
+
+proof fn granting_frees_nothing(
+  capacity: Capacity,
+  listings: [Listing],
+  next: Int,
+  short: Listing,
+) {
+  require 0 <= next < listings.size and is_short(listings[next])
+  claim if fits_by_trimming_others(capacity, with_one_more(listings, next), short) {
+    fits_by_trimming_others(capacity, listings, short)
+  }
+
+  granted = with_one_more(listings, next)[next]
+  same_but_for_facings(capacity, listings[next], granted, listings[next].facings, short)
+  prove kept(capacity, granted, granted.facings, short)
+    >= kept(capacity, listings[next], listings[next].facings, short)
+}
+
+proof fn same_but_for_facings(
+  capacity: Capacity,
+  a: Listing,
+  b: Listing,
+  facings: Int,
+  short: Listing,
+) {
+  require a.product == b.product and a.ticket == b.ticket
+  claim kept(capacity, a, facings, short) == kept(capacity, b, facings, short)
+}
+
+proof fn granting_keeps_order(capacity: Capacity, listings: [Listing], next: Int) {
+  require is_granted_in_order(capacity, listings)
+  require 0 <= next < listings.size and is_short(listings[next])
+  require has_room(capacity, listings, listings[next].product, 1)
+  require every short in listings {
+    if is_short(short) and has_room(capacity, listings, short.product, 1) {
+      not outlasts(capacity, listings[next], listings[next].facings + 1, short)
+    }
+  }
+
+  claim is_granted_in_order(capacity, with_one_more(listings, next))
+
+  after = with_one_more(listings, next)
+  prove every at, short in after {
+    if is_short(short) {
+      is_not_passed_over(capacity, after, short)
+        or not fits_by_trimming_others(capacity, after, short)
+    }
+  } by {
+    if at == next {
+      giving_up_makes_room(capacity, listings, listings[next])
+      more_facings_last_longer(capacity, short.product, short.facings)
+      prove is_not_passed_over(capacity, listings, listings[next])
+      prove is_not_passed_over(capacity, after, short)
+    } else {
+      granting_frees_nothing(capacity, listings, next, short)
+      if is_not_passed_over(capacity, listings, short) {
+        nothing_to_give_up(capacity, listings, short)
+      }
+    }
+  }
+}
+
+proof fn giving_up_makes_room(capacity: Capacity, listings: [Listing], short: Listing) {
+  require has_room(capacity, listings, short.product, 1)
+  claim fits_by_trimming_others(capacity, listings, short)
+}
+
+proof fn order_decides_trims(capacity: Capacity, listings: [Listing]) {
+  require is_granted_in_order(capacity, listings) and has_no_needless_trim(capacity, listings)
+  claim trims_most_stock_first(capacity, listings)
+
+  prove every short in listings {
+    if is_short(short) { not fits_by_trimming_others(capacity, listings, short) }
+  } by {
+    if is_not_passed_over(capacity, listings, short) {
+      nothing_to_give_up(capacity, listings, short)
+    }
+  }
+}
