@@ -1,5 +1,5 @@
 // Shares a shelf's width and weight among the products that are listed for it.
-part fitting_terms, trim_order
+part fitting_terms, place_order, trim_order
 
 import ./catalog { Product }
 import ./listing { Capacity, Listing, used_grams, used_width }
@@ -12,6 +12,7 @@ pub fn fit(capacity: Capacity, edit listings: List<Listing>) {
   claim is_in_range(listings)
   claim has_no_needless_wait(capacity, listings)
   claim has_no_needless_trim(capacity, listings)
+  claim gives_places_in_turn(capacity, placed(old listings), listings)
   claim trims_most_stock_first(capacity, listings)
 
   // Nothing leaves the shelf, unless the limits or the minimums have been changed under it.
@@ -25,6 +26,7 @@ pub fn fit(capacity: Capacity, edit listings: List<Listing>) {
   spec admitted = listings
   grant_optional_facings(capacity, edit listings)
   proof optional_facings_delay_nobody(capacity, admitted, listings)
+  proof optional_facings_change_no_turn(capacity, was_placed, admitted, listings)
 }
 
 fn make_room(capacity: Capacity, edit listings: List<Listing>) {
@@ -33,6 +35,8 @@ fn make_room(capacity: Capacity, edit listings: List<Listing>) {
   claim if is_within_limits(capacity, old listings) and has_minimums(old listings) {
     keeps_placed(old listings, listings)
   }
+
+  claim starts_fairly(capacity, placed(old listings), listings)
 
   cut_to_minimums(capacity, edit listings)
   proof if has_minimums(old listings) { fewer_facings_take_less(capacity, old listings, listings) }
@@ -64,15 +68,18 @@ fn empty(edit listings: List<Listing>) {
 // The oldest goes first, but one that can't fit doesn't hold up those behind it.
 fn admit_waiting(capacity: Capacity, edit listings: List<Listing>, was_placed: [Bool]) {
   proved require is_within_limits(capacity, listings) and is_at_minimums(listings)
+  proved require starts_fairly(capacity, was_placed, listings)
   claim only_facings_differ(old listings, listings)
   claim is_within_limits(capacity, listings) and is_at_minimums(listings)
   claim keeps_placed(old listings, listings)
   claim admits_no_more(capacity, listings)
+  claim gives_places_in_turn(capacity, was_placed, listings)
 
   loop {
     invariant only_facings_differ(old listings, listings)
     invariant is_within_limits(capacity, listings) and is_at_minimums(listings)
     invariant keeps_placed(old listings, listings)
+    invariant is_admitted_in_order(capacity, was_placed, listings)
 
     room = Room.left(capacity, listings)
     next = first_in_line(
@@ -81,9 +88,12 @@ fn admit_waiting(capacity: Capacity, edit listings: List<Listing>, was_placed: [
         and capacity.takes_package(listing.product)
         and room.holds(capacity, listing.product, listing.product.minimum_facings),
       at => if was_placed[at] { 0 } else { 1 },
-    ) else return
+    ) else break
+    proof admitting_keeps_order(capacity, was_placed, listings, next)
     listings[next].facings = listings[next].product.minimum_facings
   }
+
+  proof order_decides_places(capacity, was_placed, listings)
 }
 
 // Granting facings from the fewest days of stock upward is the same as trimming them from the most

@@ -61,6 +61,10 @@ test "a product that's on the shelf keeps its place ahead of an older one that's
 type Small = Int where 1 <= it <= 6
 data Ask { width: Small, depth: Small, grams: Small, sales: Small, minimum: Small, facings: Small }
 
+fn Ask.product(self) -> Product {
+  Product { ..tin(@width, @sales - 1, @minimum), depth_mm: @depth, grams: @grams }
+}
+
 // Trims as SPEC.md puts it, with exact fractions. Then it puts back what fits, last trim first.
 fn trim_plainly(asks: [Ask], width: Int, grams: Int) -> List<Int> {
   var facings = asks.map(ask => Int(max(ask.facings, ask.minimum))), trimmed = List<Int>()
@@ -107,16 +111,49 @@ test "it trims the same facings as a plain model does" (
 ) {
   width = asks.sum(ask => ask.minimum * ask.width) + spare_width * spare_width
   grams = asks.sum(ask => ask.minimum * (6 / ask.depth) * ask.grams) + spare_grams + 1
-  asked = asks.map(ask => {
-    product = Product {
-      ..tin(ask.width, ask.sales - 1, ask.minimum),
-      depth_mm: ask.depth,
-      grams: ask.grams,
-    }
-
-    (product, Facings(ask.facings))
-  })
-
+  asked = asks.map(ask => (ask.product(), Facings(ask.facings)))
   capacity = Capacity { ..sample_capacity(width, grams), depth_mm: 6 }
   expect facings_for(capacity, asked) == trim_plainly(asks, width, grams)
+}
+
+// `had` is the facings that it had before the shelf or the products were changed, and `position`
+// puts the shelf in a different order from the line.
+data Entrant { ask: Ask, had: Small?, is_too_tall: Bool, position: Small }
+
+// Goes down the line as NOTES.md puts it, and returns those who get a place, longest listed first.
+fn admit_plainly(entrants: [Entrant], width: Int, grams: Int) -> List<Int> {
+  var admitted = List<Int>()
+  for is_on_shelf in [true, false] {
+    for at, entrant in entrants {
+      if (entrant.had is not none) != is_on_shelf or entrant.is_too_tall { continue }
+      asks = (admitted + [at]).map(each => entrants[each].ask)
+      if not is_overloaded(asks, asks.map(ask => Int(ask.minimum)), width, grams) {
+        admitted.push(at)
+      }
+    }
+  }
+
+  admitted.sorted()
+}
+
+test "on a shelf of any size, it gives the same places and facings as a plain model does" (
+  entrants: List<Entrant>,
+  width: u8,
+  grams: u8,
+) {
+  (width_mm, max_grams) = (width / 4 + 1, Int(grams) + 1)
+  var listings = sample_listings(entrants.map(entrant => {
+    height_mm = if entrant.is_too_tall { 301 } else { 300 }
+    ("tin", Product { ..entrant.ask.product(), height_mm }, Facings(entrant.ask.facings))
+  }))
+
+  for at, entrant in entrants { listings[at].facings = entrant.had else 0 }
+  listings.sort_by(listing => entrants[listing.ticket].position)
+  fit(Capacity { ..sample_capacity(width_mm, max_grams), depth_mm: 6 }, edit listings)
+
+  admitted = admit_plainly(entrants, width_mm, max_grams)
+  on_shelf = listings.filter(listing => listing.facings > 0).sorted_by(listing => listing.ticket)
+  expect on_shelf.map(listing => listing.ticket) == admitted
+  expect on_shelf.map(listing => Int(listing.facings))
+    == trim_plainly(admitted.map(at => entrants[at].ask), width_mm, max_grams)
 }

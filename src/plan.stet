@@ -20,6 +20,11 @@ pub fn Plan.new(capacity: Capacity, listings: [Listing]) -> Plan {
   claim has_no_needless_wait(capacity, result.listings)
   claim has_no_needless_trim(capacity, result.listings)
   claim fitting.trims_most_stock_first(capacity, result.listings)
+  claim fitting.gives_places_in_turn(
+    capacity,
+    fitting.placed(families.group(listings)),
+    result.listings,
+  )
 
   // Whether or not it fits, each product stays listed with all of its requests.
   claim result.listings.size == listings.size
