@@ -39,7 +39,8 @@ SPEC.md leaves these open. Each has the answer that the program gives today.
 **Merging**
 - A volunteer's request replaces their own earlier one, and any up to their `base_version`.
 - A new product goes at the right of its family, or else of the shelf. One whose family is changed
-  goes to its new family.
+  goes to the right of its new family. If it's the only one of that family, it stays where it is, or
+  steps to the right of its old family if it would split it.
 - A product that's moved after another family's goes past that whole family, and leads its own.
 - A move is skipped if it would shift a product that someone else has moved since its `base_version`.
 - A conflict doesn't stop the rest of the edit. Its reason is `rival_request` (both stand), or
