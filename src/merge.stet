@@ -1,9 +1,11 @@
 // Merges a volunteer's edit into a shelf's listings, which others may have changed meanwhile.
+part merge_terms
+
 import json { Json }
 import ./catalog { Code, Facings, Product }
 import ./families
 import ./listing { Listing, PendingRemoval }
-import ./requests { Editor, Note, Requests }
+import ./requests { Editor, Note, Request, Requests, Stamp }
 
 pub data Ask { product: Code, facings: Facings, note: Note = "" }
 
@@ -47,23 +49,58 @@ pub fn merge(
   changes: [Change],
   look_up: fn(Str) -> Product?,
 ) -> List<Conflict> {
+  claim loses_nothing(editor, changes, old listings, listings)
+
+  // Each change is carried out, or else it's reported.
+  claim every position in 0..changes.size {
+    is_reported(result, position)
+      or is_overruled(changes, position)
+      or is_done(editor, changes[position], listings)
+  }
+
+  // A request for facings is never skipped if the product is listed, or is added from the catalog.
+  claim every conflict in result {
+    0 <= conflict.change < changes.size
+      and (conflict.reason is :rival_request or match changes[conflict.change] {
+        :add(ask) => look_up(ask.product) is none and not is_listed(old listings, ask.product)
+        :set_facings(ask) => not is_listed(old listings, ask.product)
+        :move(_) | :remove(_) => true
+      })
+  }
+
   var conflicts = List<Conflict>()
   for position, change in changes {
-    product = change.product()
-    clash: Clash? = match (change, find(listings, product)) {
-      (:add(ask), none) => add(edit listings, editor, ask, look_up(product))
-      (_, none) => :not_listed
-      (:add(ask) | :set_facings(ask), some(at)) => ask_again(edit listings[at], editor, ask)
-      (:move(move), some(at)) => move_after(edit listings, editor, at, move.after)
-      (:remove(removal), some(at)) => ask_removal(edit listings[at], editor, removal.note)
+    invariant loses_nothing(editor, changes[..position], old listings, listings)
+    invariant every done in 0..position {
+      is_reported(conflicts, done)
+        or is_overruled(changes[..position], done)
+        or is_done(editor, changes[done], listings)
     }
 
-    if clash is some(reason) {
-      conflicts.push(Conflict { change: position, product, reason })
+    if apply(edit listings, editor, change, look_up) is some(reason) {
+      conflicts.push(Conflict { change: position, product: change.product(), reason })
     }
   }
 
   conflicts
+}
+
+fn apply(
+  edit listings: List<Listing>,
+  editor: Editor,
+  change: Change,
+  look_up: fn(Str) -> Product?,
+) -> Clash? {
+  claim loses_nothing(editor, [change], old listings, listings)
+  claim if result is none | some(:rival_request) { is_done(editor, change, listings) }
+
+  match (change, find(listings, change.product())) {
+    (:add(ask), none) => add(edit listings, editor, ask, look_up(ask.product))
+    (_, none) => :not_listed
+    (:add(ask) | :set_facings(ask), some(at)) => ask_again(edit listings[at], editor, ask)
+    (:move(move), some(at)) => move_after(edit listings, editor, at, move.after)
+    (:remove(removal), some(at)) => ask_removal(edit listings[at], editor, removal.note)
+  }
 }
 
 pub fn find(listings: [Listing], code: Str) -> Size? {
@@ -93,6 +130,15 @@ fn ask_removal(edit listing: Listing, editor: Editor, note: Note) -> Clash? {
 // Within its family, a product moves alone. Otherwise it leads its family to the far side of the
 // neighbor's. If two people move the same thing, the edit that arrived first stands.
 fn move_after(edit listings: List<Listing>, editor: Editor, at: Size, after: Code?) -> Clash? {
+  claim if result is none and after != (old listings)[at].code {
+    is_permutation(listings, (old listings).with_item_at(at, Listing {
+      ..(old listings)[at],
+      moved: editor.stamp(),
+    }))
+  } else {
+    listings == old listings
+  }
+
   var mover = copy listings[at]
   var neighbor: Listing? = none
   if after is some(code) {
@@ -102,17 +148,17 @@ fn move_after(edit listings: List<Listing>, editor: Editor, at: Size, after: Cod
 
   family = copy mover.product.family
   is_within_family = neighbor?.product.family == family
-  followers = listings.filter(
-    other => not is_within_family and other.product.family == family and other.code != mover.code
-  )
   if is_moved_unseen(mover, editor)
-      or followers.any(follower => is_moved_unseen(follower, editor)) {
+      or listings.any(
+        other => follows(other, family, is_within_family) and is_moved_unseen(other, editor)
+      ) {
     return :already_moved
   }
 
   mover.moved = editor.stamp()
-  block = [mover] + followers
-  listings.retain(other => find(block, other.code) is none)
+  _ = listings.remove(at)
+  block = [mover] + listings.filter(other => follows(other, family, is_within_family))
+  listings.retain(other => not follows(other, family, is_within_family))
   gap = match neighbor {
     none => 0
     some(left) if is_within_family => (find(listings, left.code) else panic("it hasn't moved")) + 1
@@ -123,6 +169,10 @@ fn move_after(edit listings: List<Listing>, editor: Editor, at: Size, after: Cod
   rest = listings.split_off(gap)
   listings += block + rest
   none
+}
+
+fn follows(listing: Listing, family: Str, is_within_family: Bool) -> Bool {
+  not is_within_family and listing.product.family == family
 }
 
 fn is_moved_unseen(listing: Listing, editor: Editor) -> Bool {

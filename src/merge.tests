@@ -123,3 +123,89 @@ test "no edits lose a product, list one twice or split a family" (
     expect families.group(draft.listings) == draft.listings
   }
 }
+
+// What a plain model keeps for a listed product.
+data Wishes { asks: List<(Stamp, Int)> = [], removal: Stamp? = none }
+
+// Takes a step as NOTES.md puts it, and returns the conflict that it should cause.
+fn step_plainly(edit model: Map<Text, Wishes>, editor: Editor, step: Step) -> Clash? {
+  code = step.change().product()
+  if step is :add(item) and not model.has(code) {
+    if item is :z1 { return :unknown_product }
+    model[code] = Wishes {}
+  }
+
+  edit wishes = model.get(code) else return :not_listed
+  stamp = Stamp { by: editor.name, version: editor.version }
+  facings = match step {
+    :add(_) => 1
+    :ask(_, asked) => Int(asked)
+    :move(_, _) => return none
+    :remove(_) => {
+      if wishes.removal is not none { return :already_pending }
+      wishes.removal = stamp
+      return none
+    }
+  }
+
+  wishes.asks.retain(
+    ((asked, _)) => asked.by != editor.name and asked.version > editor.base_version
+  )
+  wishes.asks.push((stamp, facings))
+  if wishes.asks.all(((_, asked)) => asked == facings) { none } else { :rival_request }
+}
+
+type Person = ann | bo | cy
+type Behind = Int where 0 <= it <= 4
+
+test "edits leave the same requests, removals and conflicts as a plain model does" (
+  edits: List<(Person, Behind, List<Step>)>,
+) {
+  var draft = Draft {}, model = Map<Text, Wishes>()
+  for (person, behind, steps) in edits {
+    base_version = max(draft.version - behind, 0)
+    editor = Editor { name: person.name, base_version, version: draft.version + 1 }
+    var expected = List<Conflict>()
+    for change, step in steps {
+      if step_plainly(edit model, editor, step) is some(reason) {
+        expected.push(Conflict { change, product: step.change().product(), reason })
+      }
+    }
+
+    draft.version += 1
+    conflicts = merge(edit draft.listings, editor, steps.map(step => step.change()), look_up)
+
+    // The model has no order, so it can't say whether a listed product may be moved.
+    expect conflicts.filter(
+      conflict => conflict.reason is not :already_moved | :neighbor_not_listed
+    ) == expected
+    expect model == Map.of(
+      draft.listings,
+      listing => (
+        Text(listing.code),
+        Wishes {
+          asks: listing.requests.standing.map(request => (request.asked, Int(request.facings))),
+          removal: listing.removal?.asked,
+        },
+      ),
+    )
+  }
+}
+
+test "every move ends where it was sent, and leaves the other products in their order" {
+  codes: List<Code> = ["a1", "a2", "a3", "b1", "b2", "c1"]
+  (mover, after) = (codes[each(0..6)], codes.get(each(-1..6)))
+  if after == mover { return }
+  order = order_after(moving(mover, after)).words().map(code => Code(code))
+  is_within_family = after is some(code) and code[0] == mover[0]
+  followers = codes.filter(code => not is_within_family and code[0] == mover[0] and code != mover)
+  rest = codes.filter(code => code != mover and not followers.has(code))
+  gap = match after {
+    none => 0
+    some(left) => 1
+      + (rest.find_last_where(code => code == left or (not is_within_family and code[0] == left[0]))
+        else panic("it stays"))
+  }
+
+  expect order == rest[..gap] + [mover] + followers + rest[gap..]
+}

@@ -1,0 +1,72 @@
+// The terms that claims about a merge use.
+part of merge
+
+spec fn is_listed(listings: [Listing], code: Str) -> Bool {
+  any listing in listings { listing.code == code }
+}
+
+spec fn asks_for(change: Change, code: Str) -> Bool {
+  change is :add(ask) | :set_facings(ask) and ask.product == code
+}
+
+// `now` is the same listing as `was`, with its place, its pending removal and every request that
+// the editor hasn't seen. Those that they have seen only go if they ask for this product
+// themselves.
+spec fn carries_on(editor: Editor, changes: [Change], was: Listing, now: Listing) -> Bool {
+  now.code == was.code
+    and now.product == was.product
+    and now.ticket == was.ticket
+    and now.facings == was.facings
+    and (was.removal is none or now.removal == was.removal)
+    and (now.requests == was.requests or any change in changes { asks_for(change, was.code) })
+    and every request in was.requests.standing {
+      if request.asked.by != editor.name and request.asked.version > editor.base_version {
+        now.requests.standing.has(request)
+      }
+    }
+}
+
+pub spec fn loses_nothing(
+  editor: Editor,
+  changes: [Change],
+  before: [Listing],
+  after: [Listing],
+) -> Bool {
+  every was in before {
+    any now in after { carries_on(editor, changes, was, now) }
+  }
+}
+
+// Whether the listings show what was asked for. This says nothing about a move.
+spec fn is_done(editor: Editor, change: Change, listings: [Listing]) -> Bool {
+  stamp = Stamp { by: editor.name, version: editor.version }
+  match change {
+    :add(ask) | :set_facings(ask) => any listing in listings {
+      listing.code == ask.product and listing.requests.standing.has(Request {
+        facings: ask.facings,
+        note: ask.note,
+        asked: stamp,
+      })
+    }
+    :remove(removal) => any listing in listings {
+      listing.code == removal.product
+        and listing.removal == PendingRemoval { note: removal.note, asked: stamp }
+    }
+    :move(_) => true
+  }
+}
+
+// Whether the same edit goes on to ask for that product's facings again.
+spec fn is_overruled(changes: [Change], position: Int) -> Bool {
+  require 0 <= position < changes.size
+
+  changes[position] is :add(ask) | :set_facings(ask)
+    and any later in position + 1..changes.size { asks_for(changes[later], ask.product) }
+}
+
+// Whether the change is reported as skipped. One that has a rival isn't skipped.
+spec fn is_reported(conflicts: [Conflict], position: Int) -> Bool {
+  any conflict in conflicts {
+    conflict.change == position and conflict.reason != :rival_request
+  }
+}
