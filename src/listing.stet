@@ -31,6 +31,10 @@ pub data Listing {
   removal: PendingRemoval? = none,
 }
 
+pub spec fn is_listed_once(listings: [Listing]) -> Bool {
+  listings.all_distinct(listing => listing.code)
+}
+
 pub fn Listing.is_placed(self) -> Bool { @facings > 0 }
 
 // The facings that it gets if there's room.

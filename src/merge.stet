@@ -4,7 +4,7 @@ part merge_terms
 import json { Json }
 import ./catalog { Code, Facings, Product }
 import ./families
-import ./listing { Listing, PendingRemoval }
+import ./listing { Listing, PendingRemoval, is_listed_once }
 import ./requests { Editor, Note, Request, Requests, Stamp }
 
 pub data Ask { product: Code, facings: Facings, note: Note = "" }
@@ -50,6 +50,7 @@ pub fn merge(
   look_up: fn(Str) -> Product?,
 ) -> List<Conflict> {
   claim loses_nothing(editor, changes, old listings, listings)
+  claim if is_listed_once(old listings) { is_listed_once(listings) }
 
   // Each change is carried out, or else it's reported.
   claim every position in 0..changes.size {
@@ -92,6 +93,7 @@ fn apply(
   look_up: fn(Str) -> Product?,
 ) -> Clash? {
   claim loses_nothing(editor, [change], old listings, listings)
+  claim if is_listed_once(old listings) { is_listed_once(listings) }
   claim if result is none | some(:rival_request) { is_done(editor, change, listings) }
 
   match (change, find(listings, change.product())) {

@@ -3,7 +3,7 @@ import server/store
 import ./catalog { Product }
 import ./families { is_grouped }
 import ./fitting { has_no_needless_trim, has_no_needless_wait, is_in_range, is_within_limits }
-import ./listing { Capacity, Listing }
+import ./listing { Capacity, Listing, is_listed_once }
 
 // The listings go from left to right. One that's waiting keeps its place in that order.
 pub type Plan { pub readonly capacity: Capacity, pub readonly listings: List<Listing> }
@@ -32,6 +32,8 @@ pub fn Plan.new(capacity: Capacity, listings: [Listing]) -> Plan {
     any planned in result.listings { planned == Listing { ..listing, facings: planned.facings } }
   }
 
+  claim if is_listed_once(listings) { is_listed_once(result.listings) }
+
   var planned = families.group(listings)
   fitting.fit(capacity, edit planned)
   Plan { capacity, listings: planned }
@@ -39,6 +41,23 @@ pub fn Plan.new(capacity: Capacity, listings: [Listing]) -> Plan {
 
 // Plans again with the catalog's new details for a product that's listed here.
 pub fn Plan.with_product(self, code: Str, product: Product) -> Plan {
+  claim result.capacity == @capacity and result.listings.size == @listings.size
+  claim if is_listed_once(@listings) { is_listed_once(result.listings) }
+
+  // Each product stays listed with all of its requests, and only this one gets the new details.
+  claim every listing in @listings {
+    any planned in result.listings {
+      planned == Listing { ..listing, facings: planned.facings, product: planned.product }
+        and (planned.product == listing.product or listing.code == code)
+    }
+  }
+
+  claim if is_listed_once(@listings) {
+    every planned in result.listings {
+      if planned.code == code { planned.product == product }
+    }
+  }
+
   var listings = copy @listings
   at = listings.find_where(listing => listing.code == code) else panic("the product is listed")
   changes_family = listings[at].product.family != product.family

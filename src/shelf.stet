@@ -46,6 +46,18 @@ pub data Revision {
 pub Revision is Json
 
 pub fn displaced(before: Plan, after: Plan) -> List<Code> {
+  // Whatever was on the shelf and now waits is named, and nothing else is.
+  claim every was in before.listings {
+    every now in after.listings {
+      if was.code == now.code and was.facings > 0 and now.facings == 0 { result.has(was.code) }
+    }
+  }
+
+  claim every code in result {
+    (any was in before.listings { was.code == code and was.facings > 0 })
+      and any now in after.listings { now.code == code and now.facings == 0 }
+  }
+
   was_placed =
     Set.of(before.listings.filter(listing => listing.is_placed()).map(listing => listing.code))
   after.listings
