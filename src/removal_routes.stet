@@ -7,6 +7,7 @@ import ./access { Coordinator }
 import ./catalog { Code }
 import ./merge
 import ./plan { Plan }
+import ./removals
 import ./shelf { Cause }
 import ./state { author, database }
 
@@ -28,18 +29,15 @@ fn decide_removal(
     editor = shelf.editor(author(tx), decision.base_version)
     var listings = copy shelf.plan.listings
     at = error.found(merge.find(listings, product))
-    removal = error.found(listings[at].removal)
-
-    // Approving drops the product's requests, so the coordinator has to have seen them all.
-    seen_requests = listings[at].requests.standing.all(ask => editor.has_seen(ask.asked))
-    if not editor.has_seen(removal.asked) or (decision.approve and not seen_requests) {
-      fail error.conflict(
+    match removals.decide(edit listings, editor, at, decision.approve) {
+      none => {}
+      some(:not_pending) => fail error.not_found()
+      some(:unseen_request) => fail error.conflict(
         "There's a newer request for this product. Fetch the shelf, and decide again.",
         code: "unseen_request",
       )
     }
 
-    if decision.approve { _ = listings.remove(at) } else { listings[at].removal = none }
     cause: Cause = if decision.approve { :removal_approved } else { :removal_declined }
     plan = Plan(shelf.plan.capacity, listings)
     http.json_of(200, state.revise(tx, code, shelf, plan, cause))
