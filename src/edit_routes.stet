@@ -26,6 +26,6 @@ fn edit_shelf(by: Volunteer, request: Request, code: Code, sent: Edit) -> Respon
     conflicts =
       merge.merge(edit listings, editor, sent.changes, product => state.products.get(product))
     plan = Plan(shelf.plan.capacity, listings)
-    http.json_of(200, state.revise(tx, code, shelf, plan, :edited, conflicts))
+    http.json_of(200, state.revise(tx, code, shelf, plan, :edited, sent.base_version, conflicts))
   })
 }

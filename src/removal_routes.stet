@@ -40,6 +40,6 @@ fn decide_removal(
 
     cause: Cause = if decision.approve { :removal_approved } else { :removal_declined }
     plan = Plan(shelf.plan.capacity, listings)
-    http.json_of(200, state.revise(tx, code, shelf, plan, cause))
+    http.json_of(200, state.revise(tx, code, shelf, plan, cause, decision.base_version))
   })
 }

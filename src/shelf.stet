@@ -34,6 +34,7 @@ pub type Cause = shelf_changed | product_changed | edited | removal_approved | r
 
 // What one change led to. It's the reply to whoever made it, and is kept for everyone else.
 // `displaced` lists the products that it sent from the shelf to the waiting list.
+// `base_version` is the last version that its author saw, if the change could replace requests.
 pub data Revision {
   by: Text,
   at: Moment,
@@ -41,9 +42,11 @@ pub data Revision {
   conflicts: List<Conflict>,
   displaced: List<Code>,
   layout: Layout,
+  base_version: Int? = none,
 }
 
-pub Revision is Json
+pub Revision is Json { skip base_version }
+pub Revision is store.Row
 
 pub fn displaced(before: Plan, after: Plan) -> List<Code> {
   // Whatever was on the shelf and now waits is named, and nothing else is.

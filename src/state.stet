@@ -7,6 +7,7 @@ import ./catalog { Product }
 import ./layout { Layout, Placement }
 import ./merge { Conflict }
 import ./plan { Plan }
+import ./safeguards { keeps_products, keeps_removals, keeps_requests, names_displaced }
 import ./shelf { Cause, Confirmation, Revision, Shelf, ShelfIndexes, displaced }
 
 const max_products = 100_000
@@ -57,6 +58,7 @@ pub fn State.revise(
   shelf: Shelf,
   take plan: Plan,
   cause: Cause,
+  base_version: Int? = none,
   take conflicts: List<Conflict> = [],
 ) -> Report {
   version = shelf.version + 1
@@ -67,6 +69,7 @@ pub fn State.revise(
     conflicts,
     displaced: displaced(shelf.plan, plan),
     layout: Layout.of(plan),
+    base_version,
   }
 
   @shelves.put(code, Shelf { ..shelf, version, plan })
@@ -101,6 +104,21 @@ pub State is saved_state.Stored {
       is_coordinator or nothing_taken_off,
     )
 
+    nothing_lost = after.all_replans(
+      before,
+      (earlier, later, revision) => keeps_requests(earlier, later, revision),
+    )
+    tx.guard_rule("only someone who has seen a request replaces it", nothing_lost)
+
+    removals_stand = after.all_replans(
+      before,
+      (earlier, later, revision) => keeps_removals(earlier, later, revision, is_coordinator),
+    )
+    tx.guard_rule("only a coordinator who has seen a pending removal ends it", removals_stand)
+
+    displaced_are_named = after.all_replans(before, names_displaced)
+    tx.guard_rule("a product that's sent to the waiting list is reported", displaced_are_named)
+
     // Plans are only within their limits if their copies of the products are right.
     copies_are_current = shelves.all_changes(
       before.shelves,
@@ -119,6 +137,12 @@ pub State is saved_state.Stored {
     })
 
     tx.guard_rule("each plan is recorded with its trims, as a new version", is_recorded)
+    is_signed = revisions.all_new_values(
+      before.revisions,
+      revision => revision.by,
+      by => tx.members.get(tx.user_id)?.name == by,
+    )
+    tx.guard_rule("a version is recorded under its author's name", is_signed)
     tx.guard_rule(
       "a recorded version never changes",
       revisions.all_old_rows(before.revisions, _ => false),
@@ -174,17 +198,20 @@ pub State is saved_state.Stored {
   }
 }
 
+// Tests the plans before and after, and the record of the change, for each shelf that was planned
+// again. Another rule sees to it that there is a record.
+inline fn State.all_replans(self, before: State, rule: fn(Plan, Plan, Revision) -> Bool) -> Bool {
+  @shelves.all_changes(before.shelves, (code, was, now) => {
+    earlier = was else return true
+    later = now else return true
+    revision = @revisions.get((code, later.version)) else return true
+    rule(earlier.plan, later.plan, revision)
+  })
+}
+
 fn State.matches_catalog(self, code: Str) -> Bool {
   shelf = @shelves.get(code) else return false
   shelf.plan.listings.all(listing => @products.get(listing.code) == listing.product)
-}
-
-// Whether all that was listed still is, and all that was on the shelf is still on it.
-fn keeps_products(before: Plan, after: Plan) -> Bool {
-  facings = Map.of(after.listings, listing => (listing.code, listing.facings))
-  before.listings.all(
-    listing => facings.get(listing.code) is some(now) and (now > 0 or listing.facings == 0)
-  )
 }
 
 fn most_requests(shelf: Shelf) -> Int {

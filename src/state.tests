@@ -1,13 +1,14 @@
 // These tests break each rule in `State.rules` on purpose. The routes never do, so nothing else
 // would notice if a rule were weakened or removed.
-import ./listing { Listing }
-import ./requests { Editor }
+import server/members
+import ./listing { Listing, PendingRemoval }
+import ./requests { Editor, Requests, Stamp }
 import ./samples { sample_capacity, sample_listings, sample_product }
 
 fn beans() -> List<Listing> { sample_listings([("beans", sample_product("tins"), 2)]) }
 
 // Saves a shelf's next version, as `revise` does for a member.
-fn save(edit state: State, code: Str, width_mm: Int, listings: [Listing]) {
+fn save(edit state: State, code: Str, width_mm: Int, listings: [Listing], base_version: Int? = 1) {
   plan = Plan(sample_capacity(width_mm), listings)
   version = (state.shelves.get(code)?.version else 0) + 1
   revision = Revision {
@@ -15,8 +16,9 @@ fn save(edit state: State, code: Str, width_mm: Int, listings: [Listing]) {
     at: Moment.epoch(),
     cause: :shelf_changed,
     conflicts: [],
-    displaced: [],
+    displaced: state.shelves.get(code).map(shelf => displaced(shelf.plan, plan)) else [],
     layout: Layout.of(plan),
+    base_version,
   }
 
   state.revisions.put((code, version), revision)
@@ -33,13 +35,26 @@ fn confirm(edit state: State, version: Int, arranged_as: Int) {
   })
 }
 
+fn tx_of_ann(role: Role) -> Tx {
+  var joining = saved_state.fake_tx("", Moment.epoch())
+  ann = members.add_account(edit joining, "ann", members.no_password(), database).to_member()
+  var tx = saved_state.fake_tx(ann.id, Moment.epoch(), role.rank)
+  tx.members = joining.members
+  tx
+}
+
 // Returns the name or the message of the rule that this edit breaks, or "" if it breaks none.
 fn broken_by(role: Role, make_edit: fn(edit State)) -> Text {
+  broken_from(beans(), role, make_edit)
+}
+
+// The same, for a shelf that begins with these listings. The edit is Ann's.
+fn broken_from(listings: [Listing], role: Role, make_edit: fn(edit State)) -> Text {
   var before = State {}
   before.products.put("beans", sample_product("tins"))
-  save(edit before, "a1", 300, beans())
+  save(edit before, "a1", 300, listings)
   confirm(edit before, 1, 1)
-  var after = copy before, tx = saved_state.fake_tx("ann", Moment.epoch(), role.rank)
+  var after = copy before, tx = tx_of_ann(role)
   make_edit(edit after)
   saved_state.run_rules(before, after, edit tx)
   if tx.broken_rule is some(rule) { rule.text() } else { "" }
@@ -143,4 +158,67 @@ test "what's confirmed was planned, and never goes back" {
   expect broken_by(:stocker, state => confirm(edit state, 2, 1)) == rule
   expect broken_by(:stocker, state => confirm(edit state, 1, 2)) == rule
   expect broken_by(:stocker, state => state.confirmations.remove("a1")) == rule
+}
+
+fn beans_asked_by(name: Str, facings: Int) -> List<Listing> {
+  var listings = beans()
+  listings[0].requests = Requests(Editor { name, base_version: 0, version: 1 }, facings, "")
+  listings
+}
+
+test "only someone who has seen a request replaces it" {
+  rule = "only someone who has seen a request replaces it"
+  later = each(beans_asked_by("ann", 1), beans_asked_by("bo", 1), List<Listing>())
+  (asker, base_version, broken) = each<(Str, Int?, Str)>(
+    ("bo", 1, ""),
+    ("bo", 0, rule),
+    ("bo", none, rule),
+    ("ann", 0, ""),
+    ("ann", none, rule),
+  )
+
+  expect broken_from(
+    beans_asked_by(asker, 3),
+    :coordinator,
+    state => save(edit state, "a1", 300, later, base_version),
+  ) == broken
+}
+
+test "an unseen request may stand beside a new one" {
+  var later = beans_asked_by("bo", 3)
+  later[0].requests =
+    later[0].requests.after_asking(Editor { name: "ann", base_version: 0, version: 2 }, 1, "")
+  expect broken_from(
+    beans_asked_by("bo", 3),
+    :volunteer,
+    state => save(edit state, "a1", 300, later, 0),
+  ) == ""
+}
+
+test "only a coordinator who has seen a pending removal ends it" {
+  rule = "only a coordinator who has seen a pending removal ends it"
+  var pending = beans()
+  pending[0].removal = PendingRemoval { note: "", asked: Stamp { by: "bo", version: 1 } }
+  expect broken_from(pending, :volunteer, state => save(edit state, "a1", 300, pending, 0)) == ""
+  expect broken_from(pending, :volunteer, state => save(edit state, "a1", 300, beans(), 1)) == rule
+  for later in [beans(), List<Listing>()] {
+    expect broken_from(pending, :coordinator, state => save(edit state, "a1", 300, later, 1)) == ""
+    expect broken_from(pending, :coordinator, state => save(edit state, "a1", 300, later, 0))
+      == rule
+  }
+}
+
+test "a product that's sent to the waiting list is reported" {
+  expect broken_by(:coordinator, state => save(edit state, "a1", 99, beans())) == ""
+  expect broken_by(:coordinator, state => {
+    save(edit state, "a1", 99, beans())
+    _ = state.revisions.update(("a1", 2), revision => revision.displaced.clear())
+  }) == "a product that's sent to the waiting list is reported"
+}
+
+test "a version is recorded under its author's name" {
+  expect broken_by(:volunteer, state => {
+    save(edit state, "a1", 300, beans())
+    _ = state.revisions.update(("a1", 2), revision => { revision.by = "bo" })
+  }) == "a version is recorded under its author's name"
 }

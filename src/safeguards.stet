@@ -1,0 +1,48 @@
+// What `State.rules` asks of a shelf's plans before and after a change. These call nothing that the
+// routes do, so that a slip there doesn't change them too.
+import ./plan { Plan }
+import ./requests { Stamp }
+import ./shelf { Revision }
+
+// Whether all that was listed still is, and all that was on the shelf is still on it.
+pub fn keeps_products(before: Plan, after: Plan) -> Bool {
+  before.listings.all(
+    was => after.listings.any(now => now.code == was.code and (now.facings > 0 or was.facings == 0))
+  )
+}
+
+// Whether each request still stands, unless the change's author had seen it.
+pub fn keeps_requests(before: Plan, after: Plan, revision: Revision) -> Bool {
+  before.listings.all(was => {
+    asked = was.requests.standing
+    asked.all(request => was_seen(request.asked, revision))
+      or after.listings.any(
+        now => now.code == was.code
+          and asked.all(
+            request => was_seen(request.asked, revision) or now.requests.standing.has(request)
+          )
+      )
+  })
+}
+
+// Whether each pending removal still is, unless the author may decide it and had seen it.
+pub fn keeps_removals(before: Plan, after: Plan, revision: Revision, may_decide: Bool) -> Bool {
+  before.listings.all(was => {
+    removal = was.removal else return true
+    (may_decide and was_seen(removal.asked, revision))
+      or after.listings.any(now => now.code == was.code and now.removal == removal)
+  })
+}
+
+// Whether the record names each product that was on the shelf and now waits.
+pub fn names_displaced(before: Plan, after: Plan, revision: Revision) -> Bool {
+  after.listings.all(
+    now => now.facings > 0
+      or before.listings.all(was => was.facings == 0 or was.code != now.code)
+      or revision.displaced.has(now.code)
+  )
+}
+
+fn was_seen(stamp: Stamp, revision: Revision) -> Bool {
+  revision.base_version is some(base) and (stamp.by == revision.by or stamp.version <= base)
+}
