@@ -4,7 +4,7 @@ import json { Json }
 import server/http { Request, Response }
 import server/saved_state { Tx }
 import server/verbs { Verbs }
-import ./access { Coordinator, Stocker }
+import ./access { Coordinator, Stocker, check_coordinator }
 import ./catalog { Code, Product }
 import ./paging { Paged, Wanted }
 import ./state { Report, State, database }
@@ -43,6 +43,7 @@ data SavedReply is Json { code: Text, product: Product, shelves: List<Report> }
 
 fn put_product(by: Coordinator, request: Request, code: Code, product: Product) -> Response {
   database.write(request, by.caller, (state, tx) => {
+    check_coordinator(tx)
     status: u16 = if state.products.has(code) { 200 } else { 201 }
     http.json_of(status, save(edit state, tx, code, product))
   })
@@ -55,6 +56,8 @@ fn patch_product(
   patch: http.Patch<Product>,
 ) -> Response {
   database.write(request, by.caller, (state, tx) => {
+    check_coordinator(tx)
+
     // allow(mass-assignment): a coordinator may change any field of a product
     product = patch.applied_to(error.found(state.products.get(code)))
     http.json_of(200, save(edit state, tx, code, product))
@@ -65,7 +68,15 @@ fn save(edit state: State, tx: Tx, code: Str, product: Product) -> SavedReply {
   var shelves = List<Report>()
   if state.products.get(code) != product {
     state.products.put(code, product)
-    for shelf_code in state.shelves_listing(code) {
+    shelf_codes = state.shelves_listing(code)
+    for done, shelf_code in shelf_codes {
+      invariant every later in done..shelf_codes.size {
+        identical(
+          state.shelves.row(shelf_codes[later]),
+          (old state).shelves.row(shelf_codes[later]),
+        )
+      }
+
       shelf = state.shelves.get(shelf_code) else panic("the index has just found it")
       plan = shelf.plan.with_product(code, product)
       shelves.push(state.revise(tx, shelf_code, shelf, plan, :product_changed))

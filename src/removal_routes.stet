@@ -3,7 +3,7 @@ import error
 import json { Json }
 import server/http { Request, Response }
 import server/verbs { Verbs }
-import ./access { Coordinator }
+import ./access { Coordinator, check_coordinator }
 import ./catalog { Code }
 import ./merge
 import ./plan { Plan }
@@ -25,6 +25,7 @@ fn decide_removal(
   decision: Decision,
 ) -> Response {
   database.write(request, by.caller, (state, tx) => {
+    check_coordinator(tx)
     shelf = error.found(state.shelves.get(code))
     editor = shelf.editor(author(tx), decision.base_version)
     var listings = copy shelf.plan.listings

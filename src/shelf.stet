@@ -26,6 +26,11 @@ pub data ShelfIndexes { product: store.Index<Text> }
 
 pub ShelfIndexes is store.Indexes<Text, Shelf> {
   fn add_keys(edit self, _code: Text, shelf: Shelf) {
+    claim every code: Text {
+      @product.has(code)
+        == ((old @product).has(code) or any listing in shelf.plan.listings { listing.code == code })
+    }
+
     for listing in shelf.plan.listings { @product.add(listing.code) }
   }
 }

@@ -3,7 +3,7 @@ import error
 import json { Json }
 import server/http { Request, Response }
 import server/verbs { Verbs }
-import ./access { Coordinator, Stocker }
+import ./access { Coordinator, Stocker, check_coordinator }
 import ./catalog { Code, Name }
 import ./layout { Layout, arrangement }
 import ./listing { Capacity, Listing, PendingRemoval, used_grams, used_width }
@@ -107,6 +107,7 @@ data NewShelf is Json { name: Name, capacity: Capacity }
 
 fn put_shelf(by: Coordinator, request: Request, code: Code, new: NewShelf) -> Response {
   database.write(request, by.caller, (state, tx) => {
+    check_coordinator(tx)
     existing = state.shelves.get(code)
     status: u16 = if existing is none { 201 } else { 200 }
     var shelf = existing else Shelf { name: new.name, version: 0, plan: Plan(new.capacity, []) }

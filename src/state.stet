@@ -42,6 +42,13 @@ pub fn State.report(self, code: Str, version: Int) -> Report? {
 }
 
 pub fn State.shelves_listing(self, product: Str) -> List<Text> {
+  claim result.all_distinct(code => code)
+  claim every code: Text {
+    result.has(code)
+      == (@shelves.row(code) is some(shelf)
+        and any listing in shelf.plan.listings { listing.code == product })
+  }
+
   @shelves.all_with_key(it => it.product, product).keys()
 }
 
@@ -85,14 +92,19 @@ pub State is saved_state.Stored {
     State { products, shelves, confirmations, revisions } = after
     is_coordinator = tx.role >= Role.coordinator.rank
 
-    tx.guard_rule(
+    kept_catalog = tx.keeps_rule(
       "only a coordinator changes a product or its minimum",
       is_coordinator or products.all_changes(before.products, (_, _, _) => false),
     )
+    proved require kept_catalog
 
     same_capacities =
       shelves.all_changes(before.shelves, (_, was, now) => was?.plan.capacity == now?.plan.capacity)
-    tx.guard_rule("only a coordinator changes a shelf's limits", is_coordinator or same_capacities)
+    kept_capacities = tx.keeps_rule(
+      "only a coordinator changes a shelf's limits",
+      is_coordinator or same_capacities,
+    )
+    proved require kept_capacities
 
     nothing_taken_off = shelves.all_changes(before.shelves, (_, was, now) => match (was, now) {
       (some(earlier), some(later)) => keeps_products(earlier.plan, later.plan)
@@ -136,17 +148,21 @@ pub State is saved_state.Stored {
         and revisions.get((code, shelf.version))?.layout == Layout.of(shelf.plan)
     })
 
-    tx.guard_rule("each plan is recorded with its trims, as a new version", is_recorded)
+    kept_recorded =
+      tx.keeps_rule("each plan is recorded with its trims, as a new version", is_recorded)
+    proved require kept_recorded
     is_signed = revisions.all_new_values(
       before.revisions,
       revision => revision.by,
       by => tx.members.get(tx.user_id)?.name == by,
     )
-    tx.guard_rule("a version is recorded under its author's name", is_signed)
-    tx.guard_rule(
+    kept_signed = tx.keeps_rule("a version is recorded under its author's name", is_signed)
+    proved require kept_signed
+    kept_history = tx.keeps_rule(
       "a recorded version never changes",
       revisions.all_old_rows(before.revisions, _ => false),
     )
+    proved require kept_history
 
     confirms_a_plan = confirmations.all_changes(before.confirmations, (code, was, now) => {
       now is some(latest)
@@ -154,7 +170,9 @@ pub State is saved_state.Stored {
         and revisions.get((code, latest.version))?.layout.arrangement == latest.arrangement
     })
 
-    tx.guard_rule("what's confirmed was planned, and never goes back", confirms_a_plan)
+    kept_confirmed =
+      tx.keeps_rule("what's confirmed was planned, and never goes back", confirms_a_plan)
+    proved require kept_confirmed
 
     tx.guard_rule(
       "a shelf's listings have a limit",
