@@ -93,6 +93,12 @@ proof fn fewer_facings_take_less(capacity: Capacity, before: [Listing], after: [
   claim total_grams(capacity, after) <= total_grams(capacity, before)
 }
 
+pub proof fn order_takes_no_room(capacity: Capacity, before: [Listing], after: [Listing]) {
+  require is_permutation(after, before)
+  claim is_within_limits(capacity, after) == is_within_limits(capacity, before)
+  claim has_minimums(after) == has_minimums(before)
+}
+
 pub spec fn keeps_placed(before: [Listing], after: [Listing]) -> Bool {
   after.size == before.size and every at in 0..after.size {
     if before[at].facings > 0 { after[at].facings > 0 }

@@ -4,7 +4,8 @@ part merge_terms
 import json { Json }
 import ./catalog { Code, Facings, Product }
 import ./families
-import ./listing { Listing, PendingRemoval, is_listed_once }
+import ./fitting { has_minimums, is_within_limits }
+import ./listing { Capacity, Listing, PendingRemoval, is_listed_once }
 import ./requests { Editor, Note, Request, Requests, Stamp }
 
 pub data Ask { product: Code, facings: Facings, note: Note = "" }
@@ -51,6 +52,7 @@ pub fn merge(
 ) -> List<Conflict> {
   claim loses_nothing(editor, changes, old listings, listings)
   claim if is_listed_once(old listings) { is_listed_once(listings) }
+  claim takes_no_more_room(old listings, listings)
 
   // Each change is carried out, or else it's reported.
   claim every position in 0..changes.size {
@@ -94,6 +96,7 @@ fn apply(
 ) -> Clash? {
   claim loses_nothing(editor, [change], old listings, listings)
   claim if is_listed_once(old listings) { is_listed_once(listings) }
+  claim takes_no_more_room(old listings, listings)
   claim if result is none | some(:rival_request) { is_done(editor, change, listings) }
 
   match (change, find(listings, change.product())) {

@@ -37,6 +37,13 @@ pub spec fn loses_nothing(
   }
 }
 
+// What fitted a shelf before still does, so planning it again sends nothing to the waiting list.
+spec fn takes_no_more_room(before: [Listing], after: [Listing]) -> Bool {
+  (not has_minimums(before) or has_minimums(after)) and every capacity: Capacity {
+    if is_within_limits(capacity, before) { is_within_limits(capacity, after) }
+  }
+}
+
 // Whether the listings show what was asked for. This says nothing about a move.
 spec fn is_done(editor: Editor, change: Change, listings: [Listing]) -> Bool {
   stamp = Stamp { by: editor.name, version: editor.version }

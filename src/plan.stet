@@ -32,10 +32,23 @@ pub fn Plan.new(capacity: Capacity, listings: [Listing]) -> Plan {
     any planned in result.listings { planned == Listing { ..listing, facings: planned.facings } }
   }
 
+  // Nothing leaves the shelf, unless the limits or the minimums have been changed under it.
+  claim if is_within_limits(capacity, listings) and fitting.has_minimums(listings) {
+    every listing in listings {
+      if listing.facings > 0 {
+        any planned in result.listings { planned.code == listing.code and planned.facings > 0 }
+      }
+    }
+  }
+
   claim if is_listed_once(listings) { is_listed_once(result.listings) }
 
   var planned = families.group(listings)
+  spec grouped = planned
+  proof fitting.order_takes_no_room(capacity, listings, grouped)
+  proof permutation_distinct(grouped, listings, listing => listing.code)
   fitting.fit(capacity, edit planned)
+  prove every listing in listings { grouped.has(listing) }
   Plan { capacity, listings: planned }
 }
 

@@ -33,6 +33,13 @@ pub fn decide(edit listings: List<Listing>, editor: Editor, at: Size, approve: B
       (old listings).with_item_at(at, Listing { ..was, removal: none })
     }
 
+  // So every other product keeps its requests, and this one's only go if they've all been seen.
+  claim every listing in old listings {
+    (any kept in listings {
+      kept.code == listing.code and kept.requests == listing.requests
+    }) or every request in listing.requests.standing { not is_news(editor, request.asked) }
+  }
+
   removal = listings[at].removal else return :not_pending
 
   // Approving drops the product's requests, so the coordinator has to have seen them all.

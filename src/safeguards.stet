@@ -13,6 +13,15 @@ pub fn keeps_products(before: Plan, after: Plan) -> Bool {
 
 // Whether each request still stands, unless the change's author had seen it.
 pub fn keeps_requests(before: Plan, after: Plan, revision: Revision) -> Bool {
+  claim result == every was in before.listings {
+    (every request in was.requests.standing { was_seen(request.asked, revision) })
+      or any now in after.listings {
+        now.code == was.code and every request in was.requests.standing {
+          was_seen(request.asked, revision) or now.requests.standing.has(request)
+        }
+      }
+  }
+
   before.listings.all(was => {
     asked = was.requests.standing
     asked.all(request => was_seen(request.asked, revision))
@@ -36,6 +45,14 @@ pub fn keeps_removals(before: Plan, after: Plan, revision: Revision, may_decide:
 
 // Whether the record names each product that was on the shelf and now waits.
 pub fn names_displaced(before: Plan, after: Plan, revision: Revision) -> Bool {
+  claim result == every was in before.listings {
+    every now in after.listings {
+      if was.code == now.code and was.facings > 0 and now.facings == 0 {
+        revision.displaced.has(was.code)
+      }
+    }
+  }
+
   after.listings.all(
     now => now.facings > 0
       or before.listings.all(was => was.facings == 0 or was.code != now.code)

@@ -79,6 +79,7 @@ pub fn State.revise(
     base_version,
   }
 
+  prove names_displaced(shelf.plan, plan, revision)
   @shelves.put(code, Shelf { ..shelf, version, plan })
   @revisions.insert((code, version), revision)
   Report { shelf: code, version, revision }
@@ -111,25 +112,31 @@ pub State is saved_state.Stored {
       _ => was is none
     })
 
-    tx.guard_rule(
+    kept_products = tx.keeps_rule(
       "only a coordinator takes a product off a shelf",
       is_coordinator or nothing_taken_off,
     )
+    proved require kept_products
 
     nothing_lost = after.all_replans(
       before,
       (earlier, later, revision) => keeps_requests(earlier, later, revision),
     )
-    tx.guard_rule("only someone who has seen a request replaces it", nothing_lost)
+    kept_requests = tx.keeps_rule("only someone who has seen a request replaces it", nothing_lost)
+    proved require kept_requests
 
     removals_stand = after.all_replans(
       before,
       (earlier, later, revision) => keeps_removals(earlier, later, revision, is_coordinator),
     )
-    tx.guard_rule("only a coordinator who has seen a pending removal ends it", removals_stand)
+    kept_removals =
+      tx.keeps_rule("only a coordinator who has seen a pending removal ends it", removals_stand)
+    proved require kept_removals
 
     displaced_are_named = after.all_replans(before, names_displaced)
-    tx.guard_rule("a product that's sent to the waiting list is reported", displaced_are_named)
+    kept_displaced =
+      tx.keeps_rule("a product that's sent to the waiting list is reported", displaced_are_named)
+    proved require kept_displaced
 
     // Plans are only within their limits if their copies of the products are right.
     copies_are_current = shelves.all_changes(
