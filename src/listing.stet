@@ -35,6 +35,12 @@ pub spec fn is_listed_once(listings: [Listing]) -> Bool {
   listings.all_distinct(listing => listing.code)
 }
 
+// Whether the listing's copy of its product is one that was there already.
+pub spec fn is_copied_from(listings: [Listing], listing: Listing) -> Bool {
+  opaque
+  any was in listings { was.code == listing.code and was.product == listing.product }
+}
+
 pub fn Listing.is_placed(self) -> Bool { @facings > 0 }
 
 // The facings that it gets if there's room.

@@ -5,7 +5,7 @@ import json { Json }
 import ./catalog { Code, Facings, Product }
 import ./families
 import ./fitting { has_minimums, is_within_limits }
-import ./listing { Capacity, Listing, PendingRemoval, is_listed_once }
+import ./listing { Capacity, Listing, PendingRemoval, is_copied_from, is_listed_once }
 import ./requests { Editor, Note, Request, Requests, Stamp }
 
 pub data Ask { product: Code, facings: Facings, note: Note = "" }
@@ -53,6 +53,9 @@ pub fn merge(
   claim loses_nothing(editor, changes, old listings, listings)
   claim if is_listed_once(old listings) { is_listed_once(listings) }
   claim takes_no_more_room(old listings, listings)
+  claim every now in listings {
+    look_up(now.code) == now.product or is_copied_from(old listings, now)
+  }
 
   // Each change is carried out, or else it's reported.
   claim every position in 0..changes.size {
@@ -97,6 +100,10 @@ fn apply(
   claim loses_nothing(editor, [change], old listings, listings)
   claim if is_listed_once(old listings) { is_listed_once(listings) }
   claim takes_no_more_room(old listings, listings)
+  claim every now in listings {
+    look_up(now.code) == now.product or is_copied_from(old listings, now)
+  }
+
   claim if result is none | some(:rival_request) { is_done(editor, change, listings) }
 
   match (change, find(listings, change.product())) {

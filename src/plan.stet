@@ -3,7 +3,7 @@ import server/store
 import ./catalog { Product }
 import ./families { is_grouped }
 import ./fitting { has_no_needless_trim, has_no_needless_wait, is_in_range, is_within_limits }
-import ./listing { Capacity, Listing, is_listed_once }
+import ./listing { Capacity, Listing, is_copied_from, is_listed_once }
 
 // The listings go from left to right. One that's waiting keeps its place in that order.
 pub type Plan { pub readonly capacity: Capacity, pub readonly listings: List<Listing> }
@@ -31,6 +31,8 @@ pub fn Plan.new(capacity: Capacity, listings: [Listing]) -> Plan {
   claim every listing in listings {
     any planned in result.listings { planned == Listing { ..listing, facings: planned.facings } }
   }
+
+  claim every planned in result.listings { is_copied_from(listings, planned) }
 
   // Nothing leaves the shelf, unless the limits or the minimums have been changed under it.
   claim if is_within_limits(capacity, listings) and fitting.has_minimums(listings) {
@@ -67,7 +69,11 @@ pub fn Plan.with_product(self, code: Str, product: Product) -> Plan {
 
   claim if is_listed_once(@listings) {
     every planned in result.listings {
-      if planned.code == code { planned.product == product }
+      if planned.code == code {
+        planned.product == product
+      } else {
+        is_copied_from(@listings, planned)
+      }
     }
   }
 

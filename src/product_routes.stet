@@ -65,23 +65,5 @@ fn patch_product(
 }
 
 fn save(edit state: State, tx: Tx, code: Str, product: Product) -> SavedReply {
-  var shelves = List<Report>()
-  if state.products.get(code) != product {
-    state.products.put(code, product)
-    shelf_codes = state.shelves_listing(code)
-    for done, shelf_code in shelf_codes {
-      invariant every later in done..shelf_codes.size {
-        identical(
-          state.shelves.row(shelf_codes[later]),
-          (old state).shelves.row(shelf_codes[later]),
-        )
-      }
-
-      shelf = state.shelves.get(shelf_code) else panic("the index has just found it")
-      plan = shelf.plan.with_product(code, product)
-      shelves.push(state.revise(tx, shelf_code, shelf, plan, :product_changed))
-    }
-  }
-
-  SavedReply { code, product, shelves }
+  SavedReply { code, product, shelves: state.save_product(tx, code, product) }
 }

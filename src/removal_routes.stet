@@ -41,6 +41,7 @@ fn decide_removal(
 
     cause: Cause = if decision.approve { :removal_approved } else { :removal_declined }
     plan = Plan(shelf.plan.capacity, listings)
+    proof removals.planning_keeps_requests(editor, shelf.plan.listings, listings, plan.listings)
     http.json_of(200, state.revise(tx, code, shelf, plan, cause, decision.base_version))
   })
 }

@@ -1,11 +1,21 @@
 // A coordinator's decision on a removal that a volunteer has asked for.
-import ./listing { Listing }
+import ./listing { Listing, is_copied_from, is_listed_once }
 import ./requests { Editor, Stamp }
 
 pub type Refusal = not_pending | unseen_request
 
 spec fn is_news(editor: Editor, stamp: Stamp) -> Bool {
   stamp.by != editor.name and stamp.version > editor.base_version
+}
+
+spec fn drops_no_news(editor: Editor, before: [Listing], after: [Listing]) -> Bool {
+  every listing in before {
+    after.has(listing)
+      or (listing.removal is some(removal)
+        and not is_news(editor, removal.asked)
+        and (after.has(Listing { ..listing, removal: none })
+          or every request in listing.requests.standing { not is_news(editor, request.asked) }))
+  }
 }
 
 // Drops the listing at this position, or else just its pending removal. Returns why it can't.
@@ -33,12 +43,10 @@ pub fn decide(edit listings: List<Listing>, editor: Editor, at: Size, approve: B
       (old listings).with_item_at(at, Listing { ..was, removal: none })
     }
 
-  // So every other product keeps its requests, and this one's only go if they've all been seen.
-  claim every listing in old listings {
-    (any kept in listings {
-      kept.code == listing.code and kept.requests == listing.requests
-    }) or every request in listing.requests.standing { not is_news(editor, request.asked) }
-  }
+  // So no other listing changes, and this one loses nothing that the coordinator hasn't seen.
+  claim drops_no_news(editor, old listings, listings)
+  claim every listing in listings { is_copied_from(old listings, listing) }
+  claim if is_listed_once(old listings) { is_listed_once(listings) }
 
   removal = listings[at].removal else return :not_pending
 
@@ -50,4 +58,22 @@ pub fn decide(edit listings: List<Listing>, editor: Editor, at: Size, approve: B
 
   if approve { _ = listings.remove(at) } else { listings[at].removal = none }
   none
+}
+
+// For the store's rule about requests, which compares the plans before and after a decision.
+pub proof fn planning_keeps_requests(
+  editor: Editor,
+  before: [Listing],
+  decided: [Listing],
+  planned: [Listing],
+) {
+  require drops_no_news(editor, before, decided)
+  require every listing in decided {
+    any now in planned { now == Listing { ..listing, facings: now.facings } }
+  }
+
+  claim every was in before {
+    (any now in planned { now.code == was.code and now.requests == was.requests })
+      or every request in was.requests.standing { not is_news(editor, request.asked) }
+  }
 }

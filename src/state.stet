@@ -5,6 +5,7 @@ import server/store
 import ./access { Role }
 import ./catalog { Product }
 import ./layout { Layout, Placement }
+import ./listing { is_listed_once }
 import ./merge { Conflict }
 import ./plan { Plan }
 import ./safeguards { keeps_products, keeps_removals, keeps_requests, names_displaced }
@@ -83,6 +84,34 @@ pub fn State.revise(
   @shelves.put(code, Shelf { ..shelf, version, plan })
   @revisions.insert((code, version), revision)
   Report { shelf: code, version, revision }
+}
+
+// Saves a product, and plans each of its shelves again if it has changed.
+pub fn State.save_product(edit self, tx: Tx, code: Str, product: Product) -> List<Report> {
+  var reports = List<Report>()
+  if @products.get(code) == product { return reports }
+  @products.put(code, product)
+  shelf_codes = @shelves_listing(code)
+  for done, shelf_code in shelf_codes {
+    invariant every later in done..shelf_codes.size {
+      identical(@shelves.row(shelf_codes[later]), (old @shelves).row(shelf_codes[later]))
+    }
+
+    invariant if (old self).is_valid() {
+      every other: Text {
+        if @shelves.row(other) is some(shelf) and not shelf_codes[done..].has(other) {
+          is_current(@products, shelf.plan)
+        }
+      }
+    }
+
+    shelf = @shelves.get(shelf_code) else panic("the index has just found it")
+    plan = shelf.plan.with_product(code, product)
+    prove if (old self).is_valid() { is_current(@products, plan) }
+    reports.push(@revise(tx, shelf_code, shelf, plan, :product_changed))
+  }
+
+  reports
 }
 
 pub State is saved_state.Stored {
@@ -220,8 +249,27 @@ pub State is saved_state.Stored {
       products.size() <= max_products,
       message: "The catalog is full.",
     )
+
+    // Only the tests that break a rule on purpose skip this.
+    if not tx.skips_proof {
+      proved require if before.is_valid() { after.is_valid() }
+    }
   }
 }
+
+spec fn State.is_valid(self) -> Bool {
+  every code: Text {
+    if @shelves.row(code) is some(shelf) { is_current(@products, shelf.plan) }
+  }
+}
+
+// The plan lists a product at most once, and with the catalog's current sizes and minimum.
+spec fn is_current(products: store.Table<Text, Product>, plan: Plan) -> Bool {
+  is_listed_once(plan.listings)
+    and every listing in plan.listings { products.row(listing.code) == listing.product }
+}
+
+pub proof fn new_state_is_valid() { claim State {}.is_valid() }
 
 // Tests the plans before and after, and the record of the change, for each shelf that was planned
 // again. Another rule sees to it that there is a record.
