@@ -1,7 +1,7 @@
 // A plan as people are shown it: where each product stands, what was trimmed and what is waiting.
 import json { Json }
 import ./catalog { Code, Facings, Millimeters }
-import ./listing { Capacity, Listing }
+import ./listing { Capacity, Listing, is_listed_once }
 import ./plan { Plan }
 import ./requests { Request }
 
@@ -15,6 +15,17 @@ pub data Placement {
 }
 
 pub fn Placement.right_mm(self) -> Int { @left_mm + @facings * @facing_mm }
+
+// The products go from left to right without overlapping, and none is there twice.
+pub spec fn is_arrangement(placements: [Placement]) -> Bool {
+  every right in 0..placements.size {
+    every left in 0..right {
+      placements[left].product != placements[right].product
+        and placements[left].left_mm + placements[left].facings * placements[left].facing_mm
+          <= placements[right].left_mm
+    }
+  }
+}
 
 pub type Days = Decimal(1)
 
@@ -36,6 +47,7 @@ pub fn Layout.of(plan: Plan) -> Layout {
 
 // Products are packed from the left, with no gaps.
 pub fn arrangement(plan: Plan) -> List<Placement> {
+  claim if is_listed_once(plan.listings) { is_arrangement(result) }
   claim every placement in result {
     placement.left_mm >= 0
       and placement.left_mm + placement.facings * placement.facing_mm <= plan.capacity.width_mm
@@ -49,6 +61,11 @@ pub fn arrangement(plan: Plan) -> List<Placement> {
   var placements = List<Placement>(), left_mm = 0
   for at, listing in plan.listings {
     invariant left_mm == plan.listings[..at].sum(done => done.facings * done.product.width_mm)
+    invariant if is_listed_once(plan.listings) { is_arrangement(placements) }
+    invariant every placed in placements {
+      placed.left_mm + placed.facings * placed.facing_mm <= left_mm
+        and any done in 0..at { plan.listings[done].code == placed.product }
+    }
 
     if not listing.is_placed() { continue }
     placement = Placement {
