@@ -58,6 +58,14 @@ pub fn arrangement(plan: Plan) -> List<Placement> {
       .filter(listing => listing.facings > 0)
       .map(listing => (listing.code, Int(listing.facings)))
 
+  claim every placement in result {
+    any listing in plan.listings {
+      listing.code == placement.product
+        and placement.facing_mm == listing.product.width_mm
+        and placement.packages_deep == plan.capacity.depth_mm / listing.product.depth_mm
+    }
+  }
+
   var placements = List<Placement>(), left_mm = 0
   for at, listing in plan.listings {
     invariant left_mm == plan.listings[..at].sum(done => done.facings * done.product.width_mm)

@@ -5,7 +5,6 @@ import server/http { Request, Response }
 import server/verbs { Verbs }
 import ./access { Stocker }
 import ./catalog { Code }
-import ./layout
 import ./moves { Step }
 import ./shelf { Confirmation, unknown_version }
 import ./state { author, database }
@@ -25,7 +24,7 @@ fn show_moves(_: Stocker, request: Request, code: Code) -> MovesReply {
     MovesReply {
       from_version: state.confirmations.get(code)?.version,
       to_version: shelf.version,
-      steps: moves.steps(state.confirmed_arrangement(code), layout.arrangement(shelf.plan)),
+      steps: error.found(state.moves_for(code)),
     }
   })
 }

@@ -4,9 +4,10 @@ import server/saved_state { Tx }
 import server/store
 import ./access { Role }
 import ./catalog { Product }
-import ./layout { Layout, Placement }
+import ./layout { Layout, Placement, arrangement, is_arrangement }
 import ./listing { is_listed_once }
 import ./merge { Conflict }
+import ./moves { Step, ends_at_plan }
 import ./plan { Plan }
 import ./safeguards { keeps_products, keeps_removals, keeps_requests, names_displaced }
 import ./shelf { Cause, Confirmation, Revision, Shelf, ShelfIndexes, displaced }
@@ -56,6 +57,18 @@ pub fn State.shelves_listing(self, product: Str) -> List<Text> {
 // A shelf counts as empty until it's first confirmed.
 pub fn State.confirmed_arrangement(self, shelf: Str) -> List<Placement> {
   @confirmations.get(shelf)?.arrangement else []
+}
+
+// The steps from what was last confirmed on a shelf to its plan, if there is such a shelf.
+pub fn State.moves_for(self, code: Str) -> List<Step>? {
+  claim match (@shelves.row(code), result) {
+    (some(shelf), some(steps)) => if @is_valid() and @has_sound_arrangements() {
+      ends_at_plan(@confirmations.row(code)?.arrangement else [], arrangement(shelf.plan), steps)
+    }
+    (shelf, steps) => shelf is none and steps is none
+  }
+
+  moves.steps(@confirmed_arrangement(code), arrangement((try @shelves.get(code)).plan))
 }
 
 // Saves a plan as a shelf's next version. No plan is saved in any other way.
@@ -253,6 +266,9 @@ pub State is saved_state.Stored {
     // Only the tests that break a rule on purpose skip this.
     if not tx.skips_proof {
       proved require if before.is_valid() { after.is_valid() }
+      proved require if before.is_valid() and before.has_sound_arrangements() {
+        after.has_sound_arrangements()
+      }
     }
   }
 }
@@ -269,7 +285,19 @@ spec fn is_current(products: store.Table<Text, Product>, plan: Plan) -> Bool {
     and every listing in plan.listings { products.row(listing.code) == listing.product }
 }
 
-pub proof fn new_state_is_valid() { claim State {}.is_valid() }
+// No arrangement that's recorded or confirmed has a product twice, or two that overlap.
+spec fn State.has_sound_arrangements(self) -> Bool {
+  (every key: (Text, Int) {
+    if @revisions.row(key) is some(revision) { is_arrangement(revision.layout.arrangement) }
+  })
+    and every code: Text {
+      if @confirmations.row(code) is some(confirmed) { is_arrangement(confirmed.arrangement) }
+    }
+}
+
+pub proof fn new_state_is_valid() {
+  claim State {}.is_valid() and State {}.has_sound_arrangements()
+}
 
 // Tests the plans before and after, and the record of the change, for each shelf that was planned
 // again. Another rule sees to it that there is a record.
