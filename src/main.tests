@@ -7,8 +7,10 @@ import server/scenarios {
   Reply, TestClient, anonymous, as_user, day, kill, move_clock, power_loss, start,
 }
 import ./catalog { Code, Facings, Product }
-import ./layout { Placement }
+import ./layout { Layout, Placement }
 import ./merge { Ask, Change, Move, Removal }
+import ./moves
+import ./requests { Request, Stamp }
 import ./samples { sample_capacity, sample_product }
 
 with scenarios
@@ -348,6 +350,24 @@ test "when two coordinators decide at once, one decision counts" {
   })
 }
 
+test "a request that races with an approval either stops it, or is reported as too late" {
+  with_server(() => {
+    (cora, bo) = (open_shop(), member("bo", :volunteer))
+    _ = send_edit(cora, 1, [add("beans", 1), remove("beans")])
+    replies = simulate(only: [], () => tasks.map_index(2, i => if i == 0 {
+      decide(cora, "beans", 2, true)
+    } else {
+      send_edit(bo, 2, [:set_facings(Ask { product: "beans", facings: 4 })])
+    }))
+
+    if replies[0].status() == 200 {
+      expect replies[1].text_at("revision.conflicts.0.reason") == "not_listed" and planned(bo) == ""
+    } else {
+      expect replies[0].text_at("error") == "unseen_request" and planned(bo) == "beans 4"
+    }
+  })
+}
+
 fn confirm(by: TestClient, version: Int, shelf: Str = "a1") -> Reply {
   by.post("/shelves/{shelf}/confirmations", json.object().put("version", version).finish())
 }
@@ -435,4 +455,164 @@ test "each route refuses those whose role is too low" {
 
 test "no sequence of requests breaks a rule, panics or gets a 500" (seed: request_search.Seed) {
   request_search.run(with_server, seed, set_up_shop)
+}
+
+// The proofs start from the values that a route passes, and end before its JSON. So the last test
+// follows a co-op's day through the real routes, beside a plain account of what people were told.
+type Item = beans | corn | rice
+type Person = ann | bo | cora
+type Few = Int where 1 <= it <= 4
+type Behind = Int where 0 <= it <= 3  // how many versions someone has missed
+
+type Action =
+  | ask(Person, Behind, Item, Few)
+  | ask_removal(Person, Behind, Item)
+  | decide(Behind, Item, Bool)
+  | set_minimum(Item, Few)
+  | set_width(Few)
+  | confirm
+  | restart
+
+data Wishes { requests: List<Request> = [], removal: Stamp? = none }
+
+data Account {
+  version: Int = 1,
+  width_mm: Int = 600,
+  minimums: Map<Text, Int> = Map(),
+  listed: Map<Text, Wishes> = Map(),
+  planned: List<Placement> = [],
+  confirmed: List<Placement> = [],
+}
+
+fn is_unseen(stamp: Stamp, name: Str, base_version: Int) -> Bool {
+  stamp.by != name and stamp.version > base_version
+}
+
+fn Account.next_stamp(edit self, name: Str) -> Stamp {
+  @version += 1
+  Stamp { by: name, version: @version }
+}
+
+// `people` has a client for each Person.
+fn Account.act(edit self, people: [TestClient], action: Action) {
+  cora = people[Int(Person.cora)]
+  match action {
+    :ask(person, behind, item, facings) => {
+      base = max(@version - behind, 0)
+      expect send_edit(people[Int(person)], base, [add(item.name, facings)]).status() == 200
+      asked = @next_stamp(person.name)
+      edit wishes = @listed.get_or_insert(item.name, Wishes {})
+      wishes.requests.retain(request => is_unseen(request.asked, person.name, base))
+      wishes.requests.push(Request { facings, note: "", asked })
+    }
+    :ask_removal(person, behind, item) => {
+      base = max(@version - behind, 0)
+      expect send_edit(people[Int(person)], base, [remove(item.name)]).status() == 200
+      asked = @next_stamp(person.name)
+      if edit @listed.get(item.name) is some(wishes) { wishes.removal = wishes.removal else asked }
+    }
+    :decide(behind, item, approve) => {
+      base = max(@version - behind, 0)
+      status = decide(cora, item.name, base, approve).status()
+      wishes = copy (@listed.get(item.name) else Wishes {})
+      Wishes { requests, removal } = wishes
+      has_news = (removal is some(asked) and is_unseen(asked, "cora", base))
+        or (approve and requests.any(request => is_unseen(request.asked, "cora", base)))
+      expect status == if removal is none { 404 } else if has_news { 409 } else { 200 }
+      if status != 200 { return }
+      @version += 1
+      if approve {
+        _ = @listed.swap_remove(item.name)
+      } else {
+        @listed[item.name] = Wishes { requests }
+      }
+    }
+    :set_minimum(item, minimum) => {
+      body = json.object().put("minimum_facings", minimum).finish()
+      expect cora.patch("/products/{item.name}", body).status() == 200
+      if @listed.has(item.name) and minimum != (@minimums.get(item.name) else 1) { @version += 1 }
+      @minimums[item.name] = minimum
+    }
+    :set_width(few) => {
+      @width_mm = few * 200 - 100
+      expect put_shelf(cora, "a1", @width_mm).status() == 200
+      @version += 1
+    }
+    :confirm => {
+      expect confirm(cora, @version).status() == 200
+      @confirmed = @planned
+    }
+    :restart => {
+      kill()
+      start([])
+    }
+  }
+}
+
+data ShownListing is json.Json {
+  product: Text,
+  requests: List<Request>,
+  pending_removal: ShownRemoval?,
+}
+
+data ShownRemoval { asked: Stamp }
+
+fn Account.compare(edit self, reader: TestClient) {
+  shelf = reader.get("/shelves/a1")
+  expect shelf.int_at("version") == @version
+  expect @listed == Map.of(
+    json.decode<List<ShownListing>>(shelf.json_at("listings")),
+    shown => (
+      shown.product,
+      Wishes { requests: shown.requests, removal: shown.pending_removal?.asked },
+    ),
+  )
+
+  Layout { arrangement, trims, waiting } = json.decode<Layout>(shelf.json_at("layout"))
+  expect arrangement.sum(placement => placement.facings * 100) <= @width_mm
+  expect arrangement.size + waiting.size == @listed.size
+  for code, wishes in @listed {
+    if arrangement.first_where(placement => placement.product == code) is some(placement) {
+      expect placement.facings >= (@minimums.get(code) else 1)
+      expect trims.any(trim => trim.product == code)
+        == wishes.requests.any(request => request.facings > placement.facings)
+    } else {
+      expect waiting.any(entry => entry.product == code and entry.requests == wishes.requests)
+    }
+  }
+
+  if arrangement != @planned {
+    displaced =
+      waiting.map(entry => entry.product).filter(code => @planned.any(was => was.product == code))
+    report = reader.get("/shelves/a1/versions/{@version}")
+    expect json.decode<List<Code>>(report.json_at("revision.displaced")).sorted()
+      == displaced.sorted()
+  }
+
+  @planned = arrangement
+  expect reader.get("/shelves/a1/moves").json_at("steps")
+    == json.encode(moves.steps(@confirmed, @planned))
+}
+
+type Actions = List<Action> where it.size <= 24
+
+test "whatever people do, the shelf shows their requests and reports what they didn't get" (
+  actions: Actions,
+) {
+  set_time_limit(120s)
+  with_server(() => {
+    people = [member("ann", :volunteer), member("bo", :volunteer), open_shop()]
+
+    // Every run begins with a full shelf and a pending removal, so that short ones have effects.
+    opening: List<Action> = [
+      :ask(:ann, 0, :beans, 4),
+      :ask(:bo, 0, :rice, 3),
+      :ask_removal(:bo, 0, :beans),
+    ]
+    var account = Account {}
+    for action in opening + actions {
+      account.act(people, action)
+      account.compare(people[0])
+    }
+  })
 }
