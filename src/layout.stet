@@ -141,6 +141,24 @@ fn waiting(plan: Plan) -> List<Waiting> {
 
 // Why a waiting product wouldn't fit, even with the others trimmed to their minimums.
 fn obstacle(plan: Plan, waiter: Listing) -> Obstacle {
+  // The reason that's given is true.
+  spec product = waiter.product
+  spec wanted_mm = product.minimum_facings * product.width_mm
+    + plan.listings.sum(listing => if listing.facings > 0 {
+      listing.product.minimum_facings * listing.product.width_mm
+    } else {
+      0
+    })
+
+  claim match result {
+    :too_tall => product.height_mm > plan.capacity.height_mm
+    :too_deep => product.depth_mm > plan.capacity.depth_mm
+    :too_wide => wanted_mm > plan.capacity.width_mm
+    :too_heavy => product.height_mm <= plan.capacity.height_mm
+      and product.depth_mm <= plan.capacity.depth_mm
+      and wanted_mm <= plan.capacity.width_mm
+  }
+
   if waiter.product.height_mm > plan.capacity.height_mm { return :too_tall }
   if waiter.product.depth_mm > plan.capacity.depth_mm { return :too_deep }
   taken_mm =

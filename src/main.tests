@@ -8,6 +8,7 @@ import server/scenarios {
 }
 import ./catalog { Code, Facings, Product }
 import ./layout { Layout, Placement }
+import ./listing { Capacity }
 import ./merge { Ask, Change, Move, Removal }
 import ./moves
 import ./requests { Request, Stamp }
@@ -205,6 +206,45 @@ test "a product that can't fit waits with its request, until there's room" {
     expect put_shelf(cora, "a1", 600).json_at("revision.displaced") == `["oats"]`
     expect ann.get("/shelves/a1").text_at("layout.waiting.0.requests.0.note")
       == "Members keep asking"
+  })
+}
+
+test "each of a shelf's new limits applies to what's already on it" {
+  with_server(() => {
+    cora = open_shop()
+    _ = send_edit(cora, 1, [add("beans", 3)])
+    roomy = sample_capacity(600)
+    for (capacity, outcome) in [
+      (Capacity { ..roomy, max_grams: 5_999 }, "beans 2"),
+      (Capacity { ..roomy, max_grams: 1_999 }, "too_heavy"),
+      (Capacity { ..roomy, height_mm: 119 }, "too_tall"),
+      (Capacity { ..roomy, depth_mm: 99 }, "too_deep"),
+      (Capacity { width_mm: 300, height_mm: 120, depth_mm: 100, max_grams: 1_500 }, "beans 3"),
+    ] {
+      _ = cora.put(
+        "/shelves/a1",
+        json.object().put("name", outcome).put("capacity", capacity).finish(),
+      )
+      shelf = cora.get("/shelves/a1")
+      expect shelf.text_at("name") == outcome and shelf.json_at("capacity") == json.encode(capacity)
+      is_waiting = shelf.int_at("layout.waiting.size") == 1
+      expect outcome
+        == if is_waiting { shelf.text_at("layout.waiting.0.reason") } else { planned(cora) }
+    }
+  })
+}
+
+test "a shelf shows what was asked for beside what was granted, and counts what's waiting" {
+  with_server(() => {
+    cora = open_shop()
+    _ = send_edit(cora, 1, [add("beans", 5), add("rice", 4), add("oats", 5)])
+    shelf = cora.get("/shelves/a1")
+    expect shelf.json_at("listings.0")
+      == `{"product":"beans","name":"A tin of tins","family":"tins","minimum_facings":1,"requested":5,"facings":2,"requests":[{"facings":5,"note":"","asked":{"by":"cora","version":2}}],"pending_removal":null}`
+    expect shelf.int_at("used_width_mm") == 600 and shelf.int_at("used_grams") == 12_000
+    expect cora.get("/shelves").json_at("items.0")
+      == `{"code":"a1","name":"Aisle 1","version":2,"waiting":1,"pending_removals":0,"needs_reset":true}`
+    expect not cora.get("/shelves/a1/versions/2").contains("base_version")
   })
 }
 

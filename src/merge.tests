@@ -94,6 +94,13 @@ test "a move stands until someone who has seen it moves the product again" {
   expect draft.order() == "b1 a1 a3 a2 c1"
 }
 
+test "someone can move a product again offline, over their own move" {
+  var draft = draft_of("a1 b1 c1")
+  expect draft.send("ann", 1, [moving("a1", "c1")]) == ""
+  expect draft.send("ann", 1, [moving("a1", "b1")]) == ""
+  expect draft.order() == "b1 a1 c1"
+}
+
 type Item = a1 | a2 | a3 | b1 | b2 | c1 | z1
 type Step = add(Item) | ask(Item, Facings) | move(Item, Item?) | remove(Item)
 

@@ -54,6 +54,10 @@ fn broken_from(listings: [Listing], role: Role, make_edit: fn(edit State)) -> Te
   before.products.put("beans", sample_product("tins"))
   save(edit before, "a1", 300, listings)
   confirm(edit before, 1, 1)
+  broken_after(before, role, make_edit)
+}
+
+fn broken_after(before: State, role: Role, make_edit: fn(edit State)) -> Text {
   var after = copy before, tx = tx_of_ann(role)
   make_edit(edit after)
   saved_state.run_rules(before, after, edit tx)
@@ -94,6 +98,11 @@ test "each plan is recorded, and the record is kept" {
   expect broken_by(:coordinator, state => {
     save(edit state, "a1", 100, beans())
     _ = state.revisions.update(("a1", 2), revision => revision.layout.trims.clear())
+  }) == rule
+
+  expect broken_by(:coordinator, state => {
+    save(edit state, "a1", 100, beans())
+    save(edit state, "a1", 200, beans())
   }) == rule
 
   expect broken_by(:coordinator, state => state.revisions.remove(("a1", 1)))
@@ -158,6 +167,13 @@ test "what's confirmed was planned, and never goes back" {
   expect broken_by(:stocker, state => confirm(edit state, 2, 1)) == rule
   expect broken_by(:stocker, state => confirm(edit state, 1, 2)) == rule
   expect broken_by(:stocker, state => state.confirmations.remove("a1")) == rule
+
+  var before = State {}
+  before.products.put("beans", sample_product("tins"))
+  for width_mm in [100, 200, 300] { save(edit before, "a1", width_mm, beans()) }
+  confirm(edit before, 2, 2)
+  expect broken_after(before, :stocker, state => confirm(edit state, 3, 3)) == ""
+  expect broken_after(before, :stocker, state => confirm(edit state, 1, 1)) == rule
 }
 
 fn beans_asked_by(name: Str, facings: Int) -> List<Listing> {
@@ -201,6 +217,9 @@ test "only a coordinator who has seen a pending removal ends it" {
   pending[0].removal = PendingRemoval { note: "", asked: Stamp { by: "bo", version: 1 } }
   expect broken_from(pending, :volunteer, state => save(edit state, "a1", 300, pending, 0)) == ""
   expect broken_from(pending, :volunteer, state => save(edit state, "a1", 300, beans(), 1)) == rule
+  var replaced = copy pending
+  replaced[0].removal = PendingRemoval { note: "", asked: Stamp { by: "ann", version: 2 } }
+  expect broken_from(pending, :volunteer, state => save(edit state, "a1", 300, replaced, 1)) == rule
   for later in [beans(), List<Listing>()] {
     expect broken_from(pending, :coordinator, state => save(edit state, "a1", 300, later, 1)) == ""
     expect broken_from(pending, :coordinator, state => save(edit state, "a1", 300, later, 0))
@@ -221,4 +240,12 @@ test "a version is recorded under its author's name" {
     save(edit state, "a1", 300, beans())
     _ = state.revisions.update(("a1", 2), revision => { revision.by = "bo" })
   }) == "a version is recorded under its author's name"
+}
+
+// That breaks several rules, and the first of them is named.
+test "nobody deletes a shelf" {
+  expect broken_by(:volunteer, state => state.shelves.remove("a1"))
+    == "only a coordinator changes a shelf's limits"
+  expect broken_by(:coordinator, state => state.shelves.remove("a1"))
+    == "plans use the catalog's sizes and minimums"
 }
