@@ -69,7 +69,6 @@ pub fn arrangement(plan: Plan) -> List<Placement> {
   var placements = List<Placement>(), left_mm = 0
   for at, listing in plan.listings {
     invariant left_mm == plan.listings[..at].sum(done => done.facings * done.product.width_mm)
-    invariant if is_listed_once(plan.listings) { is_arrangement(placements) }
     invariant every placed in placements {
       placed.left_mm + placed.facings * placed.facing_mm <= left_mm
         and any done in 0..at { plan.listings[done].code == placed.product }

@@ -22,6 +22,7 @@ pub fn steps(from: [Placement], to: [Placement]) -> List<Step> {
   prove if is_sound { can_stay(from, to, stayers) }
   var list = List<Step>()
   for at, placement in from {
+    // Each loop's invariant says where every product stands after the steps so far.
     invariant if is_sound { has_reached(from, to, stayers, list, lifting(stayers, at)) }
 
     rest = beyond_kept(placement, stayers)

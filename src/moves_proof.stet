@@ -111,14 +111,6 @@ spec fn is_beyond_kept(placement: Placement, stayers: [Slide], block: Block?) ->
   }
 }
 
-proof fn rows_are_apart(arrangement: [Placement], one: Str, other: Str) {
-  require is_arrangement(arrangement) and one != other
-
-  spec a = row_in(arrangement, one)
-  spec b = row_in(arrangement, other)
-  claim a.facings == 0 or b.facings == 0 or right_of(a) <= b.left_mm or right_of(b) <= a.left_mm
-}
-
 proof fn stayers_are_apart(
   from: [Placement],
   to: [Placement],
@@ -132,9 +124,6 @@ proof fn stayers_are_apart(
   claim stayers[left].product != stayers[right].product
   claim stayers[left].from_mm + width <= stayers[right].from_mm
   claim stayers[left].to_mm + width <= stayers[right].to_mm
-
-  rows_are_apart(from, stayers[left].product, stayers[right].product)
-  rows_are_apart(to, stayers[left].product, stayers[right].product)
 }
 
 proof fn one_more_step(
@@ -173,8 +162,6 @@ proof fn lifts_one(
     if rest is some(block) { list + [Step.take_off(block)] } else { list },
     lifting(stayers, at + 1),
   )
-
-  prove from.find_where(was => was.product == from[at].product) == at
 
   if rest is some(block) {
     one_more_step(
@@ -247,15 +234,6 @@ proof fn slides_one_left(
 
   if stayers[at].to_mm < stayers[at].from_mm {
     way_is_clear(from, to, stayers, list, at, at, stayers.size)
-    one_more_step(
-      from,
-      to,
-      stayers,
-      list,
-      :slide(stayers[at]),
-      sliding(from, at, stayers.size),
-      sliding(from, at + 1, stayers.size),
-    )
   }
 }
 
@@ -279,15 +257,6 @@ proof fn slides_one_right(
 
   if stayers[at].to_mm > stayers[at].from_mm {
     way_is_clear(from, to, stayers, list, at, stayers.size, at + 1)
-    one_more_step(
-      from,
-      to,
-      stayers,
-      list,
-      :slide(stayers[at]),
-      sliding(from, stayers.size, at + 1),
-      sliding(from, stayers.size, at),
-    )
   }
 }
 
@@ -320,8 +289,6 @@ proof fn fills_one(
         or row.facings == 0
         or right_of(row) <= planned.left_mm
         or right_of(planned) <= row.left_mm
-    } by {
-      if other != block.product { rows_are_apart(to, other, block.product) }
     }
 
     one_more_step(

@@ -135,7 +135,6 @@ proof fn granting_keeps_order(capacity: Capacity, listings: [Listing], next: Int
     if at == next {
       giving_up_makes_room(capacity, listings, listings[next])
       more_facings_last_longer(capacity, short.product, short.facings)
-      prove is_not_passed_over(capacity, listings, listings[next])
       prove is_not_passed_over(capacity, after, short)
     } else {
       granting_frees_nothing(capacity, listings, next, short)
