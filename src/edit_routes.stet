@@ -5,6 +5,7 @@ import server/http { Request, Response }
 import server/verbs { Verbs }
 import ./access { Volunteer }
 import ./catalog { Code }
+import ./listing { planning_keeps_requests }
 import ./merge { Change }
 import ./plan { Plan }
 import ./state { author, database }
@@ -26,6 +27,7 @@ fn edit_shelf(by: Volunteer, request: Request, code: Code, sent: Edit) -> Respon
     conflicts =
       merge.merge(edit listings, editor, sent.changes, product => state.products.get(product))
     plan = Plan(shelf.plan.capacity, listings)
+    proof planning_keeps_requests(editor, shelf.plan.listings, listings, plan.listings)
     http.json_of(200, state.revise(tx, code, shelf, plan, :edited, sent.base_version, conflicts))
   })
 }

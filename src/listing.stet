@@ -1,7 +1,7 @@
 // A product as it's listed for one shelf, and how much of that shelf it takes.
 import json { Json }
 import ./catalog { Code, Facings, Grams, Millimeters, Product, max_facings }
-import ./requests { Note, Requests, Stamp }
+import ./requests { Editor, Note, Requests, Stamp }
 
 pub data Capacity {
   width_mm: Millimeters,
@@ -39,6 +39,44 @@ pub spec fn is_listed_once(listings: [Listing]) -> Bool {
 pub spec fn is_copied_from(listings: [Listing], listing: Listing) -> Bool {
   opaque
   any was in listings { was.code == listing.code and was.product == listing.product }
+}
+
+spec fn is_known(stamp: Stamp, name: Str, base_version: Int?) -> Bool {
+  base_version is some(base) and (stamp.by == name or stamp.version <= base)
+}
+
+// Each request still stands, unless this person had seen it. This is opaque so that the proofs of
+// the store's rules just pass it along, since they get lost inside it.
+pub spec fn keeps_unseen_requests(
+  before: [Listing],
+  after: [Listing],
+  name: Str,
+  base_version: Int?,
+) -> Bool {
+  opaque
+  every was in before {
+    (every request in was.requests.standing { is_known(request.asked, name, base_version) })
+      or any now in after {
+        now.code == was.code and every request in was.requests.standing {
+          is_known(request.asked, name, base_version) or now.requests.standing.has(request)
+        }
+      }
+  }
+}
+
+// If a change to the listings keeps those requests, so does the plan that's made from them.
+pub proof fn planning_keeps_requests(
+  editor: Editor,
+  before: [Listing],
+  changed: [Listing],
+  planned: [Listing],
+) {
+  require keeps_unseen_requests(before, changed, editor.name, editor.base_version)
+  require every listing in changed {
+    any now in planned { now == Listing { ..listing, facings: now.facings } }
+  }
+
+  claim keeps_unseen_requests(before, planned, editor.name, editor.base_version)
 }
 
 pub fn Listing.is_placed(self) -> Bool { @facings > 0 }

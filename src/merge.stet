@@ -5,7 +5,9 @@ import json { Json }
 import ./catalog { Code, Facings, Product }
 import ./families
 import ./fitting { has_minimums, is_within_limits }
-import ./listing { Capacity, Listing, PendingRemoval, is_copied_from, is_listed_once }
+import ./listing {
+  Capacity, Listing, PendingRemoval, is_copied_from, is_listed_once, keeps_unseen_requests,
+}
 import ./requests { Editor, Note, Request, Requests, Stamp }
 
 pub data Ask { product: Code, facings: Facings, note: Note = "" }
@@ -51,6 +53,7 @@ pub fn merge(
   look_up: fn(Str) -> Product?,
 ) -> List<Conflict> {
   claim loses_nothing(editor, changes, old listings, listings)
+  claim keeps_unseen_requests(old listings, listings, editor.name, editor.base_version)
   claim if is_listed_once(old listings) { is_listed_once(listings) }
   claim takes_no_more_room(old listings, listings)
   claim every now in listings {
@@ -120,6 +123,11 @@ pub fn find(listings: [Listing], code: Str) -> Size? {
 }
 
 fn add(edit listings: List<Listing>, editor: Editor, ask: Ask, known: Product?) -> Clash? {
+  // A new product is last in line for a place.
+  claim known is none or any added in listings {
+    added.code == ask.product and every was in old listings { was.ticket < added.ticket }
+  }
+
   product = known else return :unknown_product
   ticket = listings.map(listing => listing.ticket + 1).max() else 0
   requests = Requests(editor, ask.facings, ask.note)

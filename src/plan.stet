@@ -3,7 +3,7 @@ import server/store
 import ./catalog { Product }
 import ./families { is_grouped }
 import ./fitting { has_no_needless_trim, has_no_needless_wait, is_in_range, is_within_limits }
-import ./listing { Capacity, Listing, is_copied_from, is_listed_once }
+import ./listing { Capacity, Listing, is_copied_from, is_listed_once, keeps_unseen_requests }
 
 // The listings go from left to right. One that's waiting keeps its place in that order.
 pub type Plan { pub readonly capacity: Capacity, pub readonly listings: List<Listing> }
@@ -75,6 +75,10 @@ pub fn Plan.with_product(self, code: Str, product: Product) -> Plan {
         is_copied_from(@listings, planned)
       }
     }
+  }
+
+  claim every name: Text {
+    keeps_unseen_requests(@listings, result.listings, name, none)
   }
 
   var listings = copy @listings

@@ -5,6 +5,7 @@ import server/http { Request, Response }
 import server/verbs { Verbs }
 import ./access { Coordinator, check_coordinator }
 import ./catalog { Code }
+import ./listing { planning_keeps_requests }
 import ./merge
 import ./plan { Plan }
 import ./removals
@@ -41,7 +42,7 @@ fn decide_removal(
 
     cause: Cause = if decision.approve { :removal_approved } else { :removal_declined }
     plan = Plan(shelf.plan.capacity, listings)
-    proof removals.planning_keeps_requests(editor, shelf.plan.listings, listings, plan.listings)
+    proof planning_keeps_requests(editor, shelf.plan.listings, listings, plan.listings)
     http.json_of(200, state.revise(tx, code, shelf, plan, cause, decision.base_version))
   })
 }

@@ -1,5 +1,5 @@
 // A coordinator's decision on a removal that a volunteer has asked for.
-import ./listing { Listing, is_copied_from, is_listed_once }
+import ./listing { Listing, is_copied_from, is_listed_once, keeps_unseen_requests }
 import ./requests { Editor, Stamp }
 
 pub type Refusal = not_pending | unseen_request
@@ -45,6 +45,7 @@ pub fn decide(edit listings: List<Listing>, editor: Editor, at: Size, approve: B
 
   // So no other listing changes, and this one loses nothing that the coordinator hasn't seen.
   claim drops_no_news(editor, old listings, listings)
+  claim keeps_unseen_requests(old listings, listings, editor.name, editor.base_version)
   claim every listing in listings { is_copied_from(old listings, listing) }
   claim if is_listed_once(old listings) { is_listed_once(listings) }
 
@@ -58,22 +59,4 @@ pub fn decide(edit listings: List<Listing>, editor: Editor, at: Size, approve: B
 
   if approve { _ = listings.remove(at) } else { listings[at].removal = none }
   none
-}
-
-// For the store's rule about requests, which compares the plans before and after a decision.
-pub proof fn planning_keeps_requests(
-  editor: Editor,
-  before: [Listing],
-  decided: [Listing],
-  planned: [Listing],
-) {
-  require drops_no_news(editor, before, decided)
-  require every listing in decided {
-    any now in planned { now == Listing { ..listing, facings: now.facings } }
-  }
-
-  claim every was in before {
-    (any now in planned { now.code == was.code and now.requests == was.requests })
-      or every request in was.requests.standing { not is_news(editor, request.asked) }
-  }
 }

@@ -1,5 +1,6 @@
 // What `State.rules` asks of a shelf's plans before and after a change. These call nothing that the
 // routes do, so that a slip there doesn't change them too.
+import ./listing { keeps_unseen_requests }
 import ./plan { Plan }
 import ./requests { Stamp }
 import ./shelf { Revision }
@@ -13,14 +14,8 @@ pub fn keeps_products(before: Plan, after: Plan) -> Bool {
 
 // Whether each request still stands, unless the change's author had seen it.
 pub fn keeps_requests(before: Plan, after: Plan, revision: Revision) -> Bool {
-  claim result == every was in before.listings {
-    (every request in was.requests.standing { was_seen(request.asked, revision) })
-      or any now in after.listings {
-        now.code == was.code and every request in was.requests.standing {
-          was_seen(request.asked, revision) or now.requests.standing.has(request)
-        }
-      }
-  }
+  claim result
+    == keeps_unseen_requests(before.listings, after.listings, revision.by, revision.base_version)
 
   before.listings.all(was => {
     asked = was.requests.standing

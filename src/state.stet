@@ -5,7 +5,7 @@ import server/store
 import ./access { Role }
 import ./catalog { Product }
 import ./layout { Layout, Placement, arrangement, is_arrangement }
-import ./listing { is_listed_once }
+import ./listing { is_listed_once, keeps_unseen_requests }
 import ./merge { Conflict }
 import ./moves { Step, ends_at_plan }
 import ./plan { Plan }
@@ -82,6 +82,14 @@ pub fn State.revise(
   base_version: Int? = none,
   take conflicts: List<Conflict> = [],
 ) -> Report {
+  proved require keeps_unseen_requests(
+    shelf.plan.listings,
+    plan.listings,
+    tx.members.get(tx.user_id)?.name else "",
+    base_version,
+  )
+  claim names_displaced(shelf.plan, old plan, result.revision)
+
   version = shelf.version + 1
   revision = Revision {
     by: author(tx),
@@ -101,6 +109,9 @@ pub fn State.revise(
 
 // Saves a product, and plans each of its shelves again if it has changed.
 pub fn State.save_product(edit self, tx: Tx, code: Str, product: Product) -> List<Report> {
+  claim @products.row(code) == product
+  claim if (old self).is_valid() { @is_valid() }
+
   var reports = List<Report>()
   if @products.get(code) == product { return reports }
   @products.put(code, product)
@@ -200,6 +211,7 @@ pub State is saved_state.Stored {
     kept_recorded =
       tx.keeps_rule("each plan is recorded with its trims, as a new version", is_recorded)
     proved require kept_recorded
+
     is_signed = revisions.all_new_values(
       before.revisions,
       revision => revision.by,
@@ -207,6 +219,7 @@ pub State is saved_state.Stored {
     )
     kept_signed = tx.keeps_rule("a version is recorded under its author's name", is_signed)
     proved require kept_signed
+
     kept_history = tx.keeps_rule(
       "a recorded version never changes",
       revisions.all_old_rows(before.revisions, _ => false),
