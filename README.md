@@ -64,26 +64,52 @@ Each change to a plan makes a new version, and replies with its report: the `con
 `from`, which is the last page's `next`. An error has an `error` code and a `message`.
 
 ## How sure it is
-**Proved,** for every plan that's made:
+**Proved for every plan that's made** (src/plan.stet and src/layout.stet):
 - It's within the shelf's width and weight, and nothing on it is too tall or too deep.
 - Each product on it has at least its minimum, and no more than that or the largest request.
-- Nothing waits that would fit beside the others' minimums, and nothing is short of a facing that
-  would fit.
+- Nothing waits that would fit beside the minimums of the products ahead of it in line. Those that
+  were on the shelf are first in line, and then those that were listed earliest.
+- Nothing is short of a facing that would fit, even if the others gave up each optional facing that
+  leaves them more days of stock than it would have. A tie goes to the one that was listed earlier.
 - Each family stands together.
 - Planning keeps every listed product and its requests. The list of trims has each product that got
   fewer facings than were asked for, and the waiting list has each that got none, with its requests.
-- Asking for facings never replaces someone else's request from after the asker's `base_version`.
 
-Applying an edit's changes to the right products, and sending the results as JSON, are only tested.
+**Proved for every edit and decision** (src/merge.stet and src/removals.stet):
+- Each request for facings or for a removal is saved in the merged listings, or reported as a
+  conflict, unless the same edit asks for that product's facings again. A request for facings is
+  never skipped if the product is listed, or is added from the catalog.
+- An edit keeps every pending removal, and the requests for each product that it doesn't ask about.
+- A decision on a pending removal is refused just if it would drop something that the coordinator
+  hasn't seen. Otherwise it changes that one listing.
 
-**Checked on every write,** which is refused otherwise:
+**Proved for every route,** including any that's added later, and also checked on each write
+(`State.rules` in src/state.stet):
 - Only a coordinator changes a product, a minimum or a shelf's limits, or takes a product off a shelf.
-- Plans use the catalog's current sizes and minimums.
-- Each version is recorded with its trims, and that record never changes.
+- A request only goes in a change by someone who had seen it, and a pending removal only in one by a
+  coordinator who had. People have seen their own requests, and those up to their `base_version`.
+- A product that's sent from the shelf to the waiting list is named in that version's `displaced`.
+- Each new plan is recorded as the next version, with its layout and its author's name, and that
+  record never changes.
 - What's confirmed is a version that was planned, and never an earlier one than before.
 
+**Proved of whatever the routes can store,** starting from an empty server:
+- A plan lists each product once, with the catalog's current sizes and minimum. The sizes and
+  minimums are also checked on each write.
+- A stocker who starts from the last confirmed arrangement can do each move in turn, with nothing in
+  the way, and every product then stands as it's planned (src/moves_terms.stet).
+
+**Where the proofs stop.** They take the store and sign-in on trust, and believe the `base_version`
+that a client sends. They cover the calls that return, so they don't rule out a panic or a refusal.
+
+**Checked on every write,** and not proved: the quotas on products, shelves, listings and rival
+requests.
+
 **Only tested:**
-- That trims fall on the products with the most days of stock, against a plain model.
-- That the moves can be done in turn and end at the plan, on a simulated shelf.
-- Merging of moves and removals, the order of the waiting list, and who may call each route.
+- That each route passes on what it was sent, saves the result and replies with the right JSON.
+  Generated days of edits, decisions, changes and restarts are compared with a plain account of them.
+- Where a product ends up after a move or a change of family, and which conflict is reported.
+- The order of the waiting list, and the days of stock that a trim shows.
+- That the moves lift few facings, and take everything off before anything goes on.
+- Who may read, edit, confirm and give out roles.
 - Requests that arrive together, crashes and retries, and the built server with its fullest shelves.
