@@ -22,6 +22,8 @@ SPEC.md leaves these open. Each has the answer that the program gives today.
 5. Only a coordinator can set a minimum or take a product off a shelf.
 6. A family's products stand side by side.
 7. If I follow the moves from the last confirmed arrangement, I end up with the plan.
+8. A removal that I ask for stays pending until a coordinator who has seen it decides it.
+9. If a product is sent from the shelf to the waiting list, that's reported.
 
 ## Other rules
 **Fitting**
