@@ -21,6 +21,11 @@ test "the product with the most days of stock is trimmed" {
   expect facings_for(sample_capacity(800, max_grams: 12_000), asked) == [2, 4]
 }
 
+test "the slower seller is trimmed however close it is, even if it was listed first" {
+  asked: List<(Product, Facings)> = [(tin(weekly_sales: 400), 2), (tin(weekly_sales: 401), 2)]
+  expect facings_for(sample_capacity(300), asked) == [1, 2]
+}
+
 test "a product that doesn't sell is trimmed first, and of two equals, the newer is" {
   expect facings_for(sample_capacity(500), [(tin(weekly_sales: 0), 4), (tin(weekly_sales: 1), 4)])
     == [1, 4]
