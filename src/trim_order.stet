@@ -1,18 +1,26 @@
 // What it means for trims to fall on the products with the most days of stock, and why they do.
 part of fitting
 
-// A product that doesn't sell outlasts all those that do.
-spec fn minutes_lasting(capacity: Capacity, product: Product, facings: Int) -> Int {
-  if product.weekly_sales == 0 { return Int.max_value() }
-  facings * (capacity.depth_mm / product.depth_mm) * 10_080 / product.weekly_sales
+spec fn packages_in(capacity: Capacity, product: Product, facings: Int) -> Int {
+  facings * (capacity.depth_mm / product.depth_mm)
+}
+
+// Compares packages over sales by cross-multiplying, so that nothing is rounded. A product that
+// doesn't sell outlasts all those that do.
+spec fn lasts_longer(packages: Int, sales: Int, other_packages: Int, other_sales: Int) -> Bool {
+  other_sales > 0 and (sales == 0 or packages * other_sales > other_packages * sales)
 }
 
 // Whether `other`, with this many facings, has more days of stock than `short` would have with one
 // more than it got. In a tie, the one that was listed later counts as having more.
 spec fn outlasts(capacity: Capacity, other: Listing, facings: Int, short: Listing) -> Bool {
-  theirs = minutes_lasting(capacity, other.product, facings)
-  ours = minutes_lasting(capacity, short.product, short.facings + 1)
-  theirs > ours or (theirs == ours and other.ticket > short.ticket)
+  theirs = packages_in(capacity, other.product, facings)
+  ours = packages_in(capacity, short.product, short.facings + 1)
+  if other.ticket > short.ticket {
+    not lasts_longer(ours, short.product.weekly_sales, theirs, other.product.weekly_sales)
+  } else {
+    lasts_longer(theirs, other.product.weekly_sales, ours, short.product.weekly_sales)
+  }
 }
 
 // What `other` is left with, if it gives up its optional facings for as long as it outlasts
@@ -73,10 +81,13 @@ proof fn nothing_to_give_up(capacity: Capacity, listings: [Listing], short: List
     == has_room(capacity, listings, short.product, 1)
 }
 
-proof fn more_facings_last_longer(capacity: Capacity, product: Product, facings: Int) {
-  require facings >= 0
-  claim minutes_lasting(capacity, product, facings)
-    <= minutes_lasting(capacity, product, facings + 1)
+proof fn more_facings_last_longer(capacity: Capacity, before: Listing, after: Listing) {
+  require after == Listing { ..before, facings: after.facings } and after.facings > before.facings
+  claim every other: Listing {
+    if outlasts(capacity, other, other.facings, after) {
+      outlasts(capacity, other, other.facings, before)
+    }
+  }
 }
 
 spec fn with_one_more(listings: [Listing], at: Int) -> [Listing] {
@@ -134,7 +145,7 @@ proof fn granting_keeps_order(capacity: Capacity, listings: [Listing], next: Int
   } by {
     if at == next {
       giving_up_makes_room(capacity, listings, listings[next])
-      more_facings_last_longer(capacity, short.product, short.facings)
+      more_facings_last_longer(capacity, listings[next], short)
       prove is_not_passed_over(capacity, after, short)
     } else {
       granting_frees_nothing(capacity, listings, next, short)
