@@ -30,8 +30,8 @@ SPEC.md leaves these open. Each has the answer that the program gives today.
 - A facing is a row of packages, filled to the back of the shelf and not stacked, and all of it
   counts toward the weight. A package that's deeper than the shelf waits.
 - A request below the minimum gets the minimum.
-- Days of stock are compared to the minute, and worked out again after each facing. A product that
-  doesn't sell is trimmed first, and in a tie the one that was listed later is.
+- Days of stock are compared exactly, and worked out again after each facing. A product that doesn't
+  sell is trimmed first, and in a tie the one that was listed later is.
 - A trimmed facing is put back if it fits after all, so a narrow product can keep its facings where
   a wide one with fewer days of stock had to lose one anyway.
 - Requests outlast a trim or a wait, and are met as soon as there's room.

@@ -1,8 +1,8 @@
 // Shares a shelf's width and weight among the products that are listed for it.
 part fitting_terms, place_order, trim_order
 
-import ./catalog { Product }
-import ./listing { Capacity, Listing, used_grams, used_width }
+import ./catalog { Product, WeeklySales }
+import ./listing { Capacity, Listing, ticks_a_week, used_grams, used_width }
 
 // Sets each listing's facings. Every minimum comes before any optional facing, and products that
 // are already on the shelf come before those that are waiting.
@@ -117,7 +117,7 @@ fn grant_optional_facings(capacity: Capacity, edit listings: List<Listing>) {
       listings,
       listing => 0 < listing.facings < listing.target()
         and room.holds(capacity, listing.product, 1),
-      at => capacity.minutes_of_stock(listings[at].product, listings[at].facings + 1),
+      at => capacity.ticks_of_stock(listings[at].product, listings[at].facings + 1),
     ) else break
     proof granting_keeps_order(capacity, listings, next)
     listings[next].facings += 1

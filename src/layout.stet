@@ -115,8 +115,9 @@ fn trims(plan: Plan) -> List<Trim> {
 
 fn days_of_stock(capacity: Capacity, listing: Listing) -> Days? {
   if listing.product.weekly_sales == 0 { return none }
-  minutes_in_a_tenth = 24 * 60 / 10
-  Days.units(capacity.minutes_of_stock(listing.product, listing.facings) / minutes_in_a_tenth)
+  tenths_a_week = 7 * 10
+  packages = listing.facings * capacity.packages_deep(listing.product)
+  Days.units(packages * tenths_a_week / listing.product.weekly_sales)
 }
 
 // The product that was listed first comes first.

@@ -103,10 +103,12 @@ pub fn used_grams(capacity: Capacity, listings: [Listing]) -> Int {
   listings.sum(listing => listing.facings * capacity.facing_grams(listing.product))
 }
 
-const minutes_a_week = 7 * 24 * 60
+// This is the square of the most weekly sales. So stocks that last for different times differ by at
+// least a tick, and rounding never makes them tie.
+pub const ticks_a_week = 1_000_000_000_000
 
 // How long that many full facings last. A product that doesn't sell outlasts all those that do.
-pub fn Capacity.minutes_of_stock(self, product: Product, facings: Int) -> Int {
+pub fn Capacity.ticks_of_stock(self, product: Product, facings: Int) -> Int {
   if product.weekly_sales == 0 { return Int.max_value() }
-  facings * @packages_deep(product) * minutes_a_week / product.weekly_sales
+  facings * @packages_deep(product) * ticks_a_week / product.weekly_sales
 }

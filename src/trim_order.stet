@@ -124,13 +124,61 @@ proof fn same_but_for_facings(
   claim kept(capacity, a, facings, short) == kept(capacity, b, facings, short)
 }
 
+spec fn ticks_lasting(packages: Int, sales: Int) -> Int {
+  if sales == 0 { Int.max_value() } else { packages * ticks_a_week / sales }
+}
+
+// Where the code ranks a listing's next facing.
+spec fn rank_of_next(capacity: Capacity, listing: Listing) -> Int {
+  packages = packages_in(capacity, listing.product, listing.facings + 1)
+  ticks_lasting(packages, listing.product.weekly_sales)
+}
+
+proof fn rounding_keeps_order(
+  packages: Int,
+  sales: WeeklySales,
+  other_packages: Int,
+  other_sales: WeeklySales,
+) {
+  require 0 <= packages * ticks_a_week < Int.max_value()
+  require 0 <= other_packages * ticks_a_week < Int.max_value()
+  claim lasts_longer(packages, sales, other_packages, other_sales)
+    == (ticks_lasting(packages, sales) > ticks_lasting(other_packages, other_sales))
+
+  if sales > 0 and lasts_longer(packages, sales, other_packages, other_sales) {
+    ticks = ticks_lasting(other_packages, other_sales)
+    prove ticks * other_sales <= other_packages * ticks_a_week
+    prove ticks * other_sales * sales <= other_packages * sales * ticks_a_week
+    prove sales * other_sales <= ticks_a_week
+    prove (ticks + 1) * sales * other_sales <= packages * ticks_a_week * other_sales
+    prove (ticks + 1) * sales <= packages * ticks_a_week
+  } else if sales > 0 and other_sales > 0 {
+    ticks = ticks_lasting(packages, sales)
+    prove ticks * sales <= packages * ticks_a_week
+    prove ticks * sales * other_sales <= packages * other_sales * ticks_a_week
+    prove ticks * other_sales * sales <= other_packages * ticks_a_week * sales
+    prove ticks * other_sales <= other_packages * ticks_a_week
+  }
+}
+
+proof fn ranks_are_exact(capacity: Capacity, one: Listing, other: Listing) {
+  claim outlasts(capacity, one, one.facings + 1, other)
+    == ((rank_of_next(capacity, one), one.ticket) > (rank_of_next(capacity, other), other.ticket))
+
+  ours = packages_in(capacity, one.product, one.facings + 1)
+  theirs = packages_in(capacity, other.product, other.facings + 1)
+  rounding_keeps_order(ours, one.product.weekly_sales, theirs, other.product.weekly_sales)
+  rounding_keeps_order(theirs, other.product.weekly_sales, ours, one.product.weekly_sales)
+}
+
 proof fn granting_keeps_order(capacity: Capacity, listings: [Listing], next: Int) {
   require is_granted_in_order(capacity, listings)
   require 0 <= next < listings.size and is_short(listings[next])
   require has_room(capacity, listings, listings[next].product, 1)
   require every short in listings {
     if is_short(short) and has_room(capacity, listings, short.product, 1) {
-      not outlasts(capacity, listings[next], listings[next].facings + 1, short)
+      (rank_of_next(capacity, listings[next]), listings[next].ticket)
+        <= (rank_of_next(capacity, short), short.ticket)
     }
   }
 
@@ -148,6 +196,7 @@ proof fn granting_keeps_order(capacity: Capacity, listings: [Listing], next: Int
       more_facings_last_longer(capacity, listings[next], short)
       prove is_not_passed_over(capacity, after, short)
     } else {
+      ranks_are_exact(capacity, listings[next], short)
       granting_frees_nothing(capacity, listings, next, short)
       if is_not_passed_over(capacity, listings, short) {
         nothing_to_give_up(capacity, listings, short)
