@@ -311,6 +311,22 @@ test "whatever fails, an acknowledged edit is kept and a retry doesn't count twi
   })
 }
 
+test "a retried edit gets its report again, even if the waiting list is long" {
+  with_server(() => {
+    cora = open_shop()
+    for i in 0..200 { _ = put_product(cora, "p{i}", sample_product("tins")) }
+    asks = List.filled_by(200, i => add("p{i}", 1, `"`.repeat(400)))
+    for i in 0..7 { _ = send_edit(member("v{i}", :volunteer), 1, asks) }
+
+    keyed = cora.with_header("idempotency-key", "key")
+    first = send_edit(keyed, 1, [add("tea", 1)])
+    expect first.text_at("revision.conflicts.0.reason") == "unknown_product"
+    again = send_edit(keyed, 1, [add("tea", 1)])
+    expect again.status() == 200
+    expect again.body == first.body
+  })
+}
+
 test "a new minimum or size plans each of the product's shelves again" {
   with_server(() => {
     (cora, ann) = (open_shop(), member("ann", :volunteer))
