@@ -52,6 +52,9 @@ fn enter(url: Url, path: Url, name: Str) -> (web.Client, Text) {
 // The longest code that's allowed.
 fn code(number: Int) -> Text { number.zero_pad(40) }
 
+// The longest name that's allowed, as JSON writes it.
+fn volunteer_name(number: Int) -> Text { "{number}".pad_start(64, '"') }
+
 fn product_body(number: Int) -> Text {
   json.object()
     .put("name", "Product {number}")
@@ -100,6 +103,21 @@ fn check(holds: Bool, what: Str) {
   if not holds { panic("expected that {what}") }
 }
 
+// Each change here conflicts, so on a shelf where everything waits, no report is larger.
+fn check_retry(client: web.Client) {
+  stray = json.object().put("type", "move").put("product", code(0)).put("after", "tea").finish()
+  body = edit_body(1, List.filled(400, stray))
+  request = web.Request {
+    method: "POST",
+    headers: [("idempotency-key", "largest")],
+    body: :bytes("application/json", body.bytes),
+  }
+
+  first = client.request("/shelves/s0/edits", request)
+  again = client.request("/shelves/s0/edits", request)
+  check(again.body == first.body, "a retry gets the same report")
+}
+
 fn main() {
   url = settings.url("URL") else panic("URL isn't set")
   var server = start()
@@ -112,7 +130,7 @@ fn main() {
   for shelf in 0..shelf_count { _ = send(cora, "PUT", "/shelves/s{shelf}", shelf_body(99)) }
   additions = edit_body(1, List.filled_by(product_count, add))
   for rival in 0..rival_count {
-    (volunteer, id) = enter(url, "/join", "volunteer{rival}")
+    (volunteer, id) = enter(url, "/join", volunteer_name(rival))
     _ = send(cora, "PUT", "/members/{id}/role", `{"role":"volunteer"}`)
     for shelf in 0..shelf_count {
       _ = send(volunteer, "POST", "/shelves/s{shelf}/edits", additions)
@@ -121,6 +139,7 @@ fn main() {
 
   waiting = send(cora, "GET", "/shelves/s0").at("layout").at("waiting").items().count()
   check(waiting == product_count, "every product waits")
+  check_retry(cora)
   _ = send(cora, "PATCH", "/products/{code(1)}", `{"weekly_sales":1000}`)
 
   // Now nearly every facing fits, which takes longest to plan.
@@ -148,7 +167,7 @@ fn main() {
     "the confirmation is kept",
   )
   check(
-    send(cora, "GET", "/shelves/s0/versions/2").at("revision").at("by").text() == "volunteer0",
+    send(cora, "GET", "/shelves/s0/versions/2").at("revision").at("by").text() == volunteer_name(0),
     "old versions are kept",
   )
   check(exec.stop(server, :term, 10s) is :exited(0), "the server stops cleanly")
