@@ -60,8 +60,12 @@ Whoever joins is a `newcomer`, and sees nothing until a coordinator makes them a
 
 Each change to a plan makes a new version, and replies with its report: the `conflicts`, the products
 `displaced` to the waiting list, and a `layout` of `arrangement`, `trims` and `waiting`. Send an
-`Idempotency-Key` header with an edit, and it's safe to retry for 30 days. Lists take `limit`, and
-`from`, which is the last page's `next`. An error has an `error` code and a `message`.
+`Idempotency-Key` header with an edit, and a retry within 30 days gets the same report. If the server
+was short of memory or disk, it gets 409 `already_done` instead, and the report is among the shelf's
+versions.
+
+Lists take `limit`, and `from`, which is the last page's `next`. An error has an `error` code and a
+`message`.
 
 ## How sure it is
 **Proved for every plan that's made** (src/plan.stet and src/layout.stet):

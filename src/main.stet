@@ -38,7 +38,11 @@ fn main() {
   system.private_file_modes()  // so that this machine's other users can't read what it saves
   host = settings.host("HOST") else "127.0.0.1"
   port = settings.port("PORT") else 8080
-  http_config = http.Config { max_body: 65_536, logged_params: ["code", "id", "product"] }
+  http_config = http.Config {
+    max_body: 65_536,
+    max_kept_response: 4 << 20,  // A retried edit gets its report again, which can be 2 MB.
+    logged_params: ["code", "id", "product"],
+  }
 
   // A phone that lost a reply may stay offline for weeks before it sends its edit again.
   store_options = saved_state.Options { idempotency_key_ttl: 24h * 30 }
