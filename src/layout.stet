@@ -41,7 +41,29 @@ pub Placement is Json
 pub Trim is Json { writes_null = true }
 pub Waiting is Json
 
+// Replies, records and the store's rules all get their layouts from here.
 pub fn Layout.of(plan: Plan) -> Layout {
+  claim result.arrangement == arrangement(plan)
+
+  // The trims are just the products that got fewer facings than were asked for.
+  claim result.trims.map(trim => (trim.product, Int(trim.requested), Int(trim.facings)))
+    == plan.listings
+      .filter(listing => 0 < listing.facings < listing.requests.facings)
+      .map(listing => (listing.code, Int(listing.requests.facings), Int(listing.facings)))
+
+  // Whatever has no facings is shown as waiting, with its requests, and nothing else is.
+  claim every listing in plan.listings {
+    if listing.facings == 0 {
+      any entry in result.waiting {
+        entry.product == listing.code and entry.requests == listing.requests.standing
+      }
+    }
+  }
+
+  claim every entry in result.waiting {
+    any listing in plan.listings { listing.code == entry.product and listing.facings == 0 }
+  }
+
   Layout { arrangement: arrangement(plan), trims: trims(plan), waiting: waiting(plan) }
 }
 
@@ -91,18 +113,6 @@ pub fn arrangement(plan: Plan) -> List<Placement> {
 }
 
 fn trims(plan: Plan) -> List<Trim> {
-  claim every listing in plan.listings {
-    if 0 < listing.facings < listing.requests.facings {
-      any trim in result {
-        trim.product == listing.code
-          and trim.requested == listing.requests.facings
-          and trim.facings == listing.facings
-      }
-    }
-  }
-
-  claim every trim in result { trim.facings < trim.requested }
-
   plan.listings
     .filter(listing => 0 < listing.facings < listing.requests.facings)
     .map(listing => Trim {
@@ -122,14 +132,6 @@ fn days_of_stock(capacity: Capacity, listing: Listing) -> Days? {
 
 // The product that was listed first comes first.
 fn waiting(plan: Plan) -> List<Waiting> {
-  claim every listing in plan.listings {
-    if listing.facings == 0 {
-      any entry in result {
-        entry.product == listing.code and entry.requests == listing.requests.standing
-      }
-    }
-  }
-
   queue =
     plan.listings.filter(listing => not listing.is_placed()).sorted_by(listing => listing.ticket)
   queue.map(listing => Waiting {
