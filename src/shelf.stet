@@ -13,6 +13,16 @@ pub data Shelf { name: Name, version: Int, plan: Plan }
 
 // Whoever is making the next version, having last seen `base_version`.
 pub fn Shelf.editor(self, name: Str, base_version: Int) -> Editor {
+  claim fails == (base_version > @version)
+  claim if succeeds { result.base_version == base_version }
+
+  // What they ask for is news to everyone else who has only seen the versions so far.
+  claim if succeeds {
+    every other: Editor {
+      other.has_seen(result.stamp()) == (other.name == name or other.base_version > @version)
+    }
+  }
+
   if base_version > @version { fail unknown_version() }
 
   Editor { name, base_version, version: @version + 1 }
