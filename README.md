@@ -102,6 +102,7 @@ Lists take `limit`, and `from`, which is the last page's `next`. An error has an
   minimums are also checked on each write.
 - A stocker who starts from the last confirmed arrangement can do each move in turn, with nothing in
   the way, and every product then stands as it's planned (src/moves_terms.stet).
+- Everything comes off before anything goes on, and a product is only set down in its planned place.
 
 **Where the proofs stop.** They take the store and sign-in on trust, and believe the `base_version`
 that a client sends. They cover the calls that return, so they don't rule out a panic or a refusal.
@@ -114,6 +115,6 @@ requests.
   Generated days of edits, decisions, changes and restarts are compared with a plain account of them.
 - Where a product ends up after a move or a change of family, and which conflict is reported.
 - The order of the waiting list, and the days of stock that a trim shows.
-- That the moves lift few facings, and take everything off before anything goes on.
+- That the moves lift few facings.
 - Who may read, edit, confirm and give out roles.
 - Requests that arrive together, crashes and retries, and the built server with its fullest shelves.

@@ -16,6 +16,10 @@ pub Step is Json { tag = :member("type") }
 // step can be done in turn. Products that are out of order come off and go back on.
 pub fn steps(from: [Placement], to: [Placement]) -> List<Step> {
   claim if is_arrangement(from) and is_arrangement(to) { ends_at_plan(from, to, result) }
+  claim unloads_first(result)
+  claim if is_arrangement(from) and is_arrangement(to) {
+    every step in result { lands_in_plan(to, step) }
+  }
 
   stayers = longest_in_order(matches(from, to))
   spec is_sound = is_arrangement(from) and is_arrangement(to)

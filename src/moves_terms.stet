@@ -117,3 +117,29 @@ pub spec fn ends_at_plan(from: [Placement], to: [Placement], list: [Step]) -> Bo
   can_do_in_turn(from, to, list)
     and every code: Text { row_after(from, to, list, code) == row_in(to, code) }
 }
+
+// The load only falls and then rises, so it's never more than at the start or the end.
+pub spec fn unloads_first(list: [Step]) -> Bool {
+  every later in 0..list.size {
+    every earlier in 0..later {
+      if list[later] is :take_off(_) { list[earlier] is not :put_on(_) }
+    }
+  }
+}
+
+// Whatever the step sets down is inside its planned place, and so isn't past the shelf's end.
+pub spec fn lands_in_plan(to: [Placement], step: Step) -> Bool {
+  match step {
+    :take_off(_) => true
+    :slide(slide) => any place in to {
+      place.product == slide.product
+        and place.left_mm == slide.to_mm
+        and slide.facings <= place.facings
+    }
+    :put_on(block) => any place in to {
+      place.product == block.product
+        and block.facings <= place.facings
+        and block.left_mm == place.left_mm + (place.facings - block.facings) * place.facing_mm
+    }
+  }
+}

@@ -7,7 +7,7 @@ import ./catalog { Product }
 import ./layout { Layout, Placement, arrangement, is_arrangement }
 import ./listing { is_listed_once, keeps_unseen_requests }
 import ./merge { Conflict }
-import ./moves { Step, ends_at_plan }
+import ./moves { Step, ends_at_plan, lands_in_plan, unloads_first }
 import ./plan { Plan }
 import ./safeguards { keeps_products, keeps_removals, keeps_requests, names_displaced }
 import ./shelf { Cause, Confirmation, Revision, Shelf, ShelfIndexes, displaced }
@@ -64,6 +64,8 @@ pub fn State.moves_for(self, code: Str) -> List<Step>? {
   claim match (@shelves.row(code), result) {
     (some(shelf), some(steps)) => if @is_valid() and @has_sound_arrangements() {
       ends_at_plan(@confirmations.row(code)?.arrangement else [], arrangement(shelf.plan), steps)
+        and unloads_first(steps)
+        and every step in steps { lands_in_plan(arrangement(shelf.plan), step) }
     }
     (shelf, steps) => shelf is none and steps is none
   }
