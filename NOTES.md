@@ -9,9 +9,30 @@ SPEC.md leaves these open. Each has the answer that the program gives today.
   requests stand, and the larger counts, until someone who has seen them asks again.
 - **What if a coordinator's change leaves no room for what's already there,** as when a minimum is
   raised or a shelf is lowered? The change is accepted, and what no longer fits goes to the waiting
-  list and is reported. We count that as the coordinator's approval.
+  list and is reported. We count that as the coordinator's approval. So raising one product's
+  minimum can send newer products off the shelf, and undoing a typo doesn't bring a product back if
+  a waiting one has taken its place. We could refuse such a change until it's confirmed.
 - **Is a minimum for the whole shop, or for each shelf?** For each shelf that the product is on.
   Each shelf is planned by itself, and that's also where families are kept together.
+- **May an old edit bring back a product whose removal was approved?** An `add` does, with no
+  conflict, even if its author hadn't seen the removal. A `set_facings` doesn't. We could skip the
+  `add` too, and report it.
+- **What if two offline moves want the same place,** as when each puts a different product at the far
+  left? The one that arrives last gets it, and no conflict is reported. We could skip it.
+- **What if someone's own edits arrive out of order,** as from two devices? The request that arrives
+  last counts, with no conflict, even if its `base_version` is older. We could let both stand.
+- **What if two coordinators change the same product or shelf?** The last `PUT` wins whole, so one
+  from an old copy can undo a new minimum. We could ask for the version that they saw.
+- **Can a mistaken confirmation be taken back?** No, so the moves then start from an arrangement
+  that isn't on the shelf. We could let a coordinator confirm an earlier version.
+- **Should an eleventh rival request refuse its whole edit?** It does, even if all eleven agree, and
+  so does a product past a shelf's 200 or on a 21st shelf. We could skip just that change.
+- **How much may one volunteer store?** There's no limit. Every edit keeps a whole report for good,
+  even if it changes nothing. That's a few KB on an ordinary shelf, but over 1 MB on the fullest, so
+  a hostile volunteer could fill the disk in minutes. We could set a quota, or drop old versions.
+- **Should joining need an invitation?** Anyone who can reach the server may join, about 600 times an
+  hour from one address, and with a name that looks just like a member's. Nobody can delete those
+  accounts, or change a password.
 
 ## What must always hold
 1. What's planned for a shelf is never too wide, too tall or too heavy for it.
@@ -39,12 +60,13 @@ SPEC.md leaves these open. Each has the answer that the program gives today.
   on the shelf, and then to the longest listed that fits.
 
 **Merging**
-- A volunteer's request replaces their own earlier one, and any up to their `base_version`.
+- A volunteer's request replaces their own standing one, and any up to their `base_version`.
 - A new product goes at the right of its family, or else of the shelf. One whose family is changed
   goes to the right of its new family. If it's the only one of that family, it stays where it is, or
   steps to the right of its old family if it would split it.
 - A product that's moved after another family's goes past that whole family, and leads its own.
-- A move is skipped if it would shift a product that someone else has moved since its `base_version`.
+- A move is skipped if someone else has moved its product since its `base_version`, or one that it
+  would take along.
 - A conflict doesn't stop the rest of the edit. Its reason is `rival_request` (both stand), or
   `unknown_product`, `not_listed`, `neighbor_not_listed`, `already_moved` or `already_pending`
   (the change is skipped).

@@ -55,8 +55,11 @@ Whoever joins is a `newcomer`, and sees nothing until a coordinator makes them a
 |-|-|-|
 | `add` | `facings`, optional `note` | Lists a product for the shelf, or asks for facings if it's there |
 | `set_facings` | `facings`, optional `note` | Asks for facings, only if it's still listed |
-| `move` | `after`, a product or null for the far left | Reorders it, and takes its family along if it would leave them |
+| `move` | `after`, a product. Null or left out means the far left | Reorders it, and takes its family along if it would leave them |
 | `remove` | optional `note` | Asks a coordinator to remove it |
+
+Take `base_version` from `GET /shelves/:code`. A report doesn't show every request, so a client that
+used a report's version could replace requests that nobody had shown to its user.
 
 Each change to a plan makes a new version, and replies with its report: the `conflicts`, the products
 `displaced` to the waiting list, and a `layout` of `arrangement`, `trims` and `waiting`. Send an
@@ -76,8 +79,9 @@ Lists take `limit`, and `from`, which is the last page's `next`. An error has an
 - Nothing is short of a facing that would fit, even if the others gave up each optional facing that
   leaves them more days of stock than it would have. A tie goes to the one that was listed earlier.
 - Each family stands together.
-- Planning keeps every listed product and its requests. The list of trims has each product that got
-  fewer facings than were asked for, and the waiting list has each that got none, with its requests.
+- Planning keeps every listed product and its requests. The trims are just the products that got
+  fewer facings than were asked for, and the waiting list is just those that got none, with their
+  requests.
 
 **Proved for every edit and decision** (src/merge.stet and src/removals.stet):
 - Each request for facings or for a removal is saved in the merged listings, or reported as a
@@ -105,7 +109,9 @@ Lists take `limit`, and `from`, which is the last page's `next`. An error has an
 - Everything comes off before anything goes on, and a product is only set down in its planned place.
 
 **Where the proofs stop.** They take the store and sign-in on trust, and believe the `base_version`
-that a client sends. They cover the calls that return, so they don't rule out a panic or a refusal.
+that a client sends. Who has seen a request goes by its stamp, which is proved right as `Shelf.editor`
+makes it, but no stored rule would stop a new route from making its own. The proofs cover the calls
+that return, so they don't rule out a panic or a refusal.
 
 **Checked on every write,** and not proved: the quotas on products, shelves, listings and rival
 requests.

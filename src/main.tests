@@ -374,7 +374,7 @@ test "a product stays until a coordinator approves its removal, which lets a wai
     expect planned(ann) == "corn 1, oats 5"
     expect cora.get("/shelves/a1").json_at("listings.0.pending_removal") == "null"
 
-    // An edit from before the removal doesn't undo it.
+    // A `set_facings` from before the removal doesn't undo it.
     late = send_edit(ann, 2, [:set_facings(Ask { product: "beans", facings: 3 })])
     expect late.text_at("revision.conflicts.0.reason") == "not_listed"
     expect planned(ann) == "corn 1, oats 5"

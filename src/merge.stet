@@ -18,7 +18,7 @@ pub data Move { product: Code, after: Code? }
 pub data Removal { product: Code, note: Note = "" }
 
 // `add` and `set_facings` differ only for a product that isn't listed. `set_facings` won't list it,
-// so an old edit can't bring back what a coordinator has removed.
+// so only `add` can bring back what a coordinator has removed.
 pub type Change = add(Ask) | set_facings(Ask) | move(Move) | remove(Removal)
 pub Change is Json { tag = :member("type") }
 
