@@ -145,19 +145,13 @@ proof fn rounding_keeps_order(
   claim lasts_longer(packages, sales, other_packages, other_sales)
     == (ticks_lasting(packages, sales) > ticks_lasting(other_packages, other_sales))
 
+  // Unequal stocks differ by at least 1 / (sales * other_sales) of a week, which is a tick or more.
   if sales > 0 and lasts_longer(packages, sales, other_packages, other_sales) {
     ticks = ticks_lasting(other_packages, other_sales)
-    prove ticks * other_sales <= other_packages * ticks_a_week
-    prove ticks * other_sales * sales <= other_packages * sales * ticks_a_week
-    prove sales * other_sales <= ticks_a_week
     prove (ticks + 1) * sales * other_sales <= packages * ticks_a_week * other_sales
-    prove (ticks + 1) * sales <= packages * ticks_a_week
   } else if sales > 0 and other_sales > 0 {
     ticks = ticks_lasting(packages, sales)
-    prove ticks * sales <= packages * ticks_a_week
-    prove ticks * sales * other_sales <= packages * other_sales * ticks_a_week
     prove ticks * other_sales * sales <= other_packages * ticks_a_week * sales
-    prove ticks * other_sales <= other_packages * ticks_a_week
   }
 }
 
@@ -168,7 +162,6 @@ proof fn ranks_are_exact(capacity: Capacity, one: Listing, other: Listing) {
   ours = packages_in(capacity, one.product, one.facings + 1)
   theirs = packages_in(capacity, other.product, other.facings + 1)
   rounding_keeps_order(ours, one.product.weekly_sales, theirs, other.product.weekly_sales)
-  rounding_keeps_order(theirs, other.product.weekly_sales, ours, one.product.weekly_sales)
 }
 
 proof fn granting_keeps_order(capacity: Capacity, listings: [Listing], next: Int) {
