@@ -3,36 +3,18 @@
 ## Open questions
 SPEC.md leaves these open. Each has the answer that the program gives today.
 
-- **What are a product's days of stock?** How long the packages on this shelf last: its facings,
-  each filled to the back, over its sales. Stock in the back room isn't counted.
-- **What if two volunteers ask for different facings, and neither saw the other's edit?** Both
-  requests stand, and the larger counts, until someone who has seen them asks again.
 - **What if a coordinator's change leaves no room for what's already there,** as when a minimum is
   raised or a shelf is lowered? The change is accepted, and what no longer fits goes to the waiting
   list and is reported. We count that as the coordinator's approval. So raising one product's
   minimum can send newer products off the shelf, and undoing a typo doesn't bring a product back if
   a waiting one has taken its place. We could refuse such a change until it's confirmed.
-- **Is a minimum for the whole shop, or for each shelf?** For each shelf that the product is on.
-  Each shelf is planned by itself, and that's also where families are kept together.
 - **May an old edit bring back a product whose removal was approved?** An `add` does, with no
   conflict, even if its author hadn't seen the removal. A `set_facings` doesn't. We could skip the
   `add` too, and report it.
-- **What if two offline moves want the same place,** as when each puts a different product at the far
-  left? The one that arrives last gets it, and no conflict is reported. We could skip it.
 - **What if someone's own edits arrive out of order,** as from two devices? The request that arrives
   last counts, with no conflict, even if its `base_version` is older. We could let both stand.
-- **What if two coordinators change the same product or shelf?** The last `PUT` wins whole, so one
-  from an old copy can undo a new minimum. We could ask for the version that they saw.
 - **Can a mistaken confirmation be taken back?** No, so the moves then start from an arrangement
   that isn't on the shelf. We could let a coordinator confirm an earlier version.
-- **Should an eleventh rival request refuse its whole edit?** It does, even if all eleven agree, and
-  so does a product past a shelf's 200 or on a 21st shelf. We could skip just that change.
-- **How much may one volunteer store?** There's no limit. Every edit keeps a whole report for good,
-  even if it changes nothing. That's a few KB on an ordinary shelf, but over 1 MB on the fullest, so
-  a hostile volunteer could fill the disk in minutes. We could set a quota, or drop old versions.
-- **Should joining need an invitation?** Anyone who can reach the server may join, about 600 times an
-  hour from one address, and with a name that looks just like a member's. Nobody can delete those
-  accounts, or change a password.
 
 ## What must always hold
 1. What's planned for a shelf is never too wide, too tall or too heavy for it.
@@ -48,9 +30,13 @@ SPEC.md leaves these open. Each has the answer that the program gives today.
 
 ## Other rules
 **Fitting**
+- Each shelf is planned by itself. A minimum is for each shelf that the product is on, and that's
+  also where families are kept together.
 - A facing is a row of packages, filled to the back of the shelf and not stacked, and all of it
   counts toward the weight. A package that's deeper than the shelf waits.
 - A request below the minimum gets the minimum.
+- A product's days of stock are how long the packages on this shelf last: its facings, each filled
+  to the back, over its sales. Stock in the back room isn't counted.
 - Days of stock are compared exactly, and worked out again after each facing. A product that doesn't
   sell is trimmed first, and in a tie the one that was listed later is.
 - A trimmed facing is put back if it fits after all, so a narrow product can keep its facings where
@@ -61,12 +47,16 @@ SPEC.md leaves these open. Each has the answer that the program gives today.
 
 **Merging**
 - A volunteer's request replaces their own standing one, and any up to their `base_version`.
+- If two volunteers ask for facings, and neither saw the other's edit, both requests stand. The
+  larger counts, until someone who has seen them asks again.
 - A new product goes at the right of its family, or else of the shelf. One whose family is changed
   goes to the right of its new family. If it's the only one of that family, it stays where it is, or
   steps to the right of its old family if it would split it.
 - A product that's moved after another family's goes past that whole family, and leads its own.
 - A move is skipped if someone else has moved its product since its `base_version`, or one that it
   would take along.
+- If two offline moves want the same place, as when each puts a different product at the far left,
+  the one that arrives last gets it, and no conflict is reported.
 - A conflict doesn't stop the rest of the edit. Its reason is `rival_request` (both stand), or
   `unknown_product`, `not_listed`, `neighbor_not_listed`, `already_moved` or `already_pending`
   (the change is skipped).
@@ -81,9 +71,16 @@ SPEC.md leaves these open. Each has the answer that the program gives today.
 
 **People and limits**
 - A server is one co-op. Coordinators can change anyone's role but their own.
-- Accounts, products and shelves can't be deleted, and every version is kept. To shut someone out,
-  make them a newcomer.
+- Joining needs no invitation. Anyone who can reach the server may join, about 600 times an hour
+  from one address, and even with a name that looks just like a member's.
+- Accounts, products and shelves can't be deleted, and a password can't be changed. To shut someone
+  out, make them a newcomer.
+- If two coordinators change the same product or shelf, the last `PUT` wins whole, so one from an
+  old copy can undo a new minimum.
+- There's no quota on versions, since a coordinator admits each volunteer and can shut them out.
+  Every edit makes one, even if it changes nothing.
 - A code or a family is 1 to 40 of a-z, 0-9, - and _. A note is up to 400 bytes of plain text.
 - There can be 100,000 products, 5,000 shelves, 200 products listed for a shelf, 20 shelves for a
   product, 50 facings, 10 rival requests for a product on a shelf, and 400 changes in an edit. A
-  write that would go past one of those is refused whole.
+  write that would go past one of those is refused whole, even if it's an eleventh request that
+  agrees with the other ten.
