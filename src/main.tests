@@ -472,6 +472,73 @@ test "only a version that exists is confirmed, and the latest stands whichever a
   })
 }
 
+// Sets up shelf a1 at version 1, and returns the coordinator. Each product is 100 mm wide, sells as
+// fast as the others, and is the only one of its family.
+fn open_plain_shop(width_mm: Int = 400) -> TestClient {
+  cora = coordinator()
+  _ = put_shelf(cora, "a1", width_mm)
+  for code in ["beans", "jam", "oats", "rice", "salt", "tea"] {
+    _ = put_product(cora, code, sample_product(code, weekly_sales: 10))
+  }
+
+  cora
+}
+
+fn set_facings(product: Code, facings: Facings, note: Str = "") -> Change {
+  :set_facings(Ask { product, facings, note })
+}
+
+data ShownConflict is json.Json { change: Int, reason: Text }
+
+fn conflicts(report: Reply) -> Text {
+  shown = json.decode<List<ShownConflict>>(report.json_at("revision.conflicts"))
+  shown.map(conflict => "{conflict.change} {conflict.reason}").join(", ")
+}
+
+// The requests that stand for the product at this position on shelf a1.
+fn standing(by: TestClient, at: Int) -> Text {
+  shown = json.decode<List<Request>>(by.get("/shelves/a1").json_at("listings.{at}.requests"))
+  shown.map(request => "{request.asked.by} {request.facings}").join(", ")
+}
+
+test "an old edit doesn't bring back a removed product, but counts once it's listed again" {
+  with_server(() => {
+    (cora, ann, bob) = (open_plain_shop(), member("ann", :volunteer), member("bob", :volunteer))
+    _ = send_edit(ann, 1, [add("beans", 2)])
+    _ = send_edit(ann, 2, [remove("beans")])
+    expect decide(cora, "beans", 3, true).int_at("version") == 4
+    kill()
+    start([])
+
+    late = send_edit(bob, 2, [add("beans", 3), add("rice", 1), set_facings("beans", 2)])
+    expect late.int_at("version") == 5 and planned(bob) == "rice 1"
+    expect conflicts(late) == "0 removed, 2 not_listed"
+    expect bob.get("/shelves/a1").int_at("listings.size") == 1
+
+    informed = send_edit(bob, 4, [add("beans", 3)])
+    expect informed.int_at("version") == 6 and conflicts(informed) == ""
+    expect planned(bob) == "rice 1, beans 3"
+
+    rival = send_edit(ann, 2, [add("beans", 1)])
+    expect rival.int_at("version") == 7 and conflicts(rival) == "0 rival_request"
+    expect standing(ann, 1) == "bob 3, ann 1" and planned(ann) == "rice 1, beans 3"
+  })
+}
+
+test "a product's latest removal stops even its approver's old edit, but only on that shelf" {
+  with_server(() => {
+    cora = open_plain_shop()
+    for base in [1, 3] {
+      expect conflicts(send_edit(cora, base, [add("beans", 1), remove("beans")])) == ""
+      expect decide(cora, "beans", base + 1, true).int_at("version") == base + 2
+    }
+
+    expect conflicts(send_edit(cora, 4, [add("beans", 1)])) == "0 removed" and planned(cora) == ""
+    _ = put_shelf(cora, "b2", 400)
+    expect conflicts(send_edit(cora, 1, [add("beans", 1)], "b2")) == ""
+  })
+}
+
 // The next two tests find every route by themselves. This takes a shelf through each state that
 // they should start from, with a person for each role.
 fn set_up_shop(name: Str) -> Customer {
