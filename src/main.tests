@@ -603,6 +603,7 @@ data Account {
   width_mm: Int = 600,
   minimums: Map<Text, Int> = Map(),
   listed: Map<Text, Wishes> = Map(),
+  removed_in: Map<Text, Int> = Map(),
   planned: List<Placement> = [],
   confirmed: List<Placement> = [],
 }
@@ -622,8 +623,12 @@ fn Account.act(edit self, people: [TestClient], action: Action) {
   match action {
     :ask(person, behind, item, facings) => {
       base = max(@version - behind, 0)
-      expect send_edit(people[Int(person)], base, [add(item.name, facings)]).status() == 200
+      report = send_edit(people[Int(person)], base, [add(item.name, facings)])
+      expect report.status() == 200
       asked = @next_stamp(person.name)
+      is_too_late = not @listed.has(item.name) and base < (@removed_in.get(item.name) else 0)
+      expect is_too_late == (conflicts(report) == "0 removed")
+      if is_too_late { return }
       edit wishes = @listed.get_or_insert(item.name, Wishes {})
       wishes.requests.retain(request => is_unseen(request.asked, person.name, base))
       wishes.requests.push(Request { facings, note: "", asked })
@@ -646,6 +651,7 @@ fn Account.act(edit self, people: [TestClient], action: Action) {
       @version += 1
       if approve {
         _ = @listed.swap_remove(item.name)
+        @removed_in[item.name] = @version
       } else {
         @listed[item.name] = Wishes { requests }
       }
@@ -726,11 +732,15 @@ test "whatever people do, the shelf shows their requests and reports what they d
   with_server(() => {
     people = [member("ann", :volunteer), member("bo", :volunteer), open_shop()]
 
-    // Every run begins with a full shelf and a pending removal, so that short ones have effects.
+    // Every run begins with a full shelf, a pending removal and an approved one, so that short ones
+    // have effects.
     opening: List<Action> = [
       :ask(:ann, 0, :beans, 4),
       :ask(:bo, 0, :rice, 3),
       :ask_removal(:bo, 0, :beans),
+      :ask(:ann, 0, :corn, 1),
+      :ask_removal(:ann, 0, :corn),
+      :decide(0, :corn, true),
     ]
     var account = Account {}
     for action in opening + actions {

@@ -38,6 +38,14 @@ pub fn keeps_removals(before: Plan, after: Plan, revision: Revision, may_decide:
   })
 }
 
+pub fn lists(plan: Plan, code: Str) -> Bool { plan.listings.any(listing => listing.code == code) }
+
+// Whether the change was made from that version or a later one, if there is such a version.
+pub fn is_made_since(version: Int?, revision: Revision) -> Bool {
+  earliest = version else return true
+  revision.base_version is some(base) and base >= earliest
+}
+
 // Whether the record names each product that was on the shelf and now waits.
 pub fn names_displaced(before: Plan, after: Plan, revision: Revision) -> Bool {
   claim result == every was in before.listings {

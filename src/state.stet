@@ -9,7 +9,9 @@ import ./listing { is_listed_once, keeps_unseen_requests }
 import ./merge { Conflict }
 import ./moves { Step, ends_at_plan, lands_in_plan, unloads_first }
 import ./plan { Plan }
-import ./safeguards { keeps_products, keeps_removals, keeps_requests, names_displaced }
+import ./safeguards {
+  is_made_since, keeps_products, keeps_removals, keeps_requests, lists, names_displaced,
+}
 import ./shelf { Cause, Confirmation, Revision, Shelf, ShelfIndexes, displaced }
 
 const max_products = 100_000
@@ -22,6 +24,9 @@ pub type State {
   pub products: store.Table<Text, Product> = store.Table(),
   pub readonly shelves: store.Table<Text, Shelf, store.InMemory, ShelfIndexes> = store.Table(),
   pub confirmations: store.Table<Text, Confirmation> = store.Table(),  // each shelf's latest
+
+  // By shelf and product, the version that its latest approved removal made.
+  pub removals: store.Table<(Text, Text), Int> = store.Table(),
 
   // By shelf and version. These are never removed, so they're kept on disk.
   revisions: store.Table<(Text, Int), Revision, store.OnDisk> = store.Table(),
@@ -145,7 +150,7 @@ pub State is saved_state.Stored {
 
   // This runs after every change, whichever route made it. If a rule is broken, nothing is saved.
   fn rules(before: State, after: State, edit tx: Tx) {
-    State { products, shelves, confirmations, revisions } = after
+    State { products, shelves, confirmations, removals, revisions } = after
     is_coordinator = tx.role >= Role.coordinator.rank
 
     kept_catalog = tx.keeps_rule(
@@ -187,6 +192,39 @@ pub State is saved_state.Stored {
     kept_removals =
       tx.keeps_rule("only a coordinator who has seen a pending removal ends it", removals_stand)
     proved require kept_removals
+
+    // A removal is recorded with the version that it makes, and only a later one takes its place.
+    removals_are_recorded = shelves.all_changes(before.shelves, (code, was, now) => {
+      earlier = was else return true
+      later = now else return true
+      earlier.plan.listings.all(
+        listing => lists(later.plan, listing.code)
+          or removals.get((code, listing.code)) == later.version
+      )
+    })
+      and removals.all_changes(
+        before.removals,
+        (key, _, now) => now is not none and now == shelves.get(key.0)?.version,
+      )
+    kept_removal_records =
+      tx.keeps_rule("each product's latest removal is remembered", removals_are_recorded)
+    proved require kept_removal_records
+
+    nothing_revived = shelves.all_changes(before.shelves, (code, was, now) => {
+      earlier = was else return true
+      later = now else return true
+      revision = revisions.get((code, later.version)) else return true
+      later.plan.listings.all(
+        listing => lists(earlier.plan, listing.code)
+          or is_made_since(before.removals.get((code, listing.code)), revision)
+      )
+    })
+
+    kept_removed = tx.keeps_rule(
+      "a removed product only comes back by an edit from that version or a later one",
+      nothing_revived,
+    )
+    proved require kept_removed
 
     displaced_are_named = after.all_replans(before, names_displaced)
     kept_displaced =

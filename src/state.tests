@@ -21,6 +21,10 @@ fn save(edit state: State, code: Str, width_mm: Int, listings: [Listing], base_v
     base_version,
   }
 
+  for was in state.shelves.get(code)?.plan.listings else [] {
+    if not lists(plan, was.code) { state.removals.put((code, was.code), version) }
+  }
+
   state.revisions.put((code, version), revision)
   state.shelves.put(code, Shelf { name: "Aisle 1", version, plan })
 }
@@ -225,6 +229,37 @@ test "only a coordinator who has seen a pending removal ends it" {
     expect broken_from(pending, :coordinator, state => save(edit state, "a1", 300, later, 0))
       == rule
   }
+}
+
+// The beans were listed in version 1, and removed in version 2.
+fn state_without_beans() -> State {
+  var state = State {}
+  state.products.put("beans", sample_product("tins"))
+  save(edit state, "a1", 300, beans())
+  save(edit state, "a1", 300, [])
+  state
+}
+
+test "each product's latest removal is remembered" {
+  rule = "each product's latest removal is remembered"
+  expect broken_by(:coordinator, state => {
+    save(edit state, "a1", 300, [])
+    state.removals.remove(("a1", "beans"))
+  }) == rule
+
+  before = state_without_beans()
+  expect broken_after(before, :coordinator, state => state.removals.remove(("a1", "beans"))) == rule
+  expect broken_after(before, :coordinator, state => state.removals.put(("a1", "beans"), 1)) == rule
+}
+
+test "a removed product only comes back by an edit from that version or a later one" {
+  rule = "a removed product only comes back by an edit from that version or a later one"
+  (base_version, broken) = each<(Int?, Str)>((2, ""), (1, rule), (none, rule))
+  expect broken_after(
+    state_without_beans(),
+    :coordinator,
+    state => save(edit state, "a1", 300, beans(), base_version),
+  ) == broken
 }
 
 test "a product that's sent to the waiting list is reported" {
