@@ -8,9 +8,6 @@ SPEC.md leaves these open. Each has the answer that the program gives today.
   list and is reported. We count that as the coordinator's approval. So raising one product's
   minimum can send newer products off the shelf, and undoing a typo doesn't bring a product back if
   a waiting one has taken its place. We could refuse such a change until it's confirmed.
-- **May an old edit bring back a product whose removal was approved?** An `add` does, with no
-  conflict, even if its author hadn't seen the removal. A `set_facings` doesn't. We could skip the
-  `add` too, and report it.
 - **What if someone's own edits arrive out of order,** as from two devices? The request that arrives
   last counts, with no conflict, even if its `base_version` is older. We could let both stand.
 - **Can a mistaken confirmation be taken back?** No, so the moves then start from an arrangement
@@ -27,6 +24,8 @@ SPEC.md leaves these open. Each has the answer that the program gives today.
 7. If I follow the moves from the last confirmed arrangement, I end up with the plan.
 8. A removal that I ask for stays pending until a coordinator who has seen it decides it.
 9. If a product is sent from the shelf to the waiting list, that's reported.
+10. A product whose removal was approved comes back only by an edit made from that version or a
+    later one.
 
 ## Other rules
 **Fitting**
@@ -58,8 +57,12 @@ SPEC.md leaves these open. Each has the answer that the program gives today.
 - If two offline moves want the same place, as when each puts a different product at the far left,
   the one that arrives last gets it, and no conflict is reported.
 - A conflict doesn't stop the rest of the edit. Its reason is `rival_request` (both stand), or
-  `unknown_product`, `not_listed`, `neighbor_not_listed`, `already_moved` or `already_pending`
-  (the change is skipped).
+  `unknown_product`, `removed`, `not_listed`, `neighbor_not_listed`, `already_moved` or
+  `already_pending` (the change is skipped).
+- An `add` of a product that isn't listed is skipped as `removed` if its latest approved removal
+  from that shelf came after the edit's `base_version`, whoever sends it. If it has been listed
+  again, the `add` is an ordinary request. Removals from before they were recorded (January 2027)
+  don't count.
 - Taking a product off the waiting list needs approval too. A removal can't be approved if the
   product has a request that the coordinator hasn't seen.
 

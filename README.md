@@ -53,7 +53,7 @@ Whoever joins is a `newcomer`, and sees nothing until a coordinator makes them a
 
 | A change's `type` | Its fields, besides `product` | What it does |
 |-|-|-|
-| `add` | `facings`, optional `note` | Lists a product for the shelf, or asks for facings if it's there |
+| `add` | `facings`, optional `note` | Lists a product for the shelf, unless it was removed after `base_version`, or asks for facings if it's there |
 | `set_facings` | `facings`, optional `note` | Asks for facings, only if it's still listed |
 | `move` | `after`, a product. Null or left out means the far left | Reorders it, and takes its family along if it would leave them |
 | `remove` | optional `note` | Asks a coordinator to remove it |
@@ -86,7 +86,8 @@ Lists take `limit`, and `from`, which is the last page's `next`. An error has an
 **Proved for every edit and decision** (src/merge.stet and src/removals.stet):
 - Each request for facings or for a removal is saved in the merged listings, or reported as a
   conflict, unless the same edit asks for that product's facings again. A request for facings is
-  never skipped if the product is listed, or is added from the catalog.
+  never skipped if the product is listed, or is added from the catalog and hasn't been removed since
+  the edit's `base_version`.
 - An edit keeps every pending removal, and the requests for each product that it doesn't ask about.
 - A decision on a pending removal is refused just if it would drop something that the coordinator
   hasn't seen. Otherwise it changes that one listing.
@@ -96,6 +97,8 @@ Lists take `limit`, and `from`, which is the last page's `next`. An error has an
 - Only a coordinator changes a product, a minimum or a shelf's limits, or takes a product off a shelf.
 - A request only goes in a change by someone who had seen it, and a pending removal only in one by a
   coordinator who had. People have seen their own requests, and those up to their `base_version`.
+- Each removal is recorded, and the product is only listed on that shelf again by a change whose
+  `base_version` is that version or a later one. Removals from before January 2027 have no record.
 - A product that's sent from the shelf to the waiting list is named in that version's `displaced`.
 - Each new plan is recorded as the next version, with its layout and its author's name, and that
   record never changes.

@@ -24,8 +24,13 @@ fn edit_shelf(by: Volunteer, request: Request, code: Code, sent: Edit) -> Respon
     shelf = error.found(state.shelves.get(code))
     editor = shelf.editor(author(tx), sent.base_version)
     var listings = copy shelf.plan.listings
-    conflicts =
-      merge.merge(edit listings, editor, sent.changes, product => state.products.get(product))
+    conflicts = merge.merge(
+      edit listings,
+      editor,
+      sent.changes,
+      product => state.products.get(product),
+      product => state.removals.get((code, product)),
+    )
     plan = Plan(shelf.plan.capacity, listings)
     proof planning_keeps_requests(editor, shelf.plan.listings, listings, plan.listings)
     http.json_of(200, state.revise(tx, code, shelf, plan, :edited, sent.base_version, conflicts))

@@ -553,7 +553,8 @@ fn set_up_shop(name: Str) -> Customer {
   _ = confirm(stocker, 2, shelf)
   _ = cora.post("/shelves/{shelf}/removals/{beans}", `{"base_version":2,"approve":true}`)
   _ = cora.patch("/products/{rice}", `{"minimum_facings":2}`)
-  _ = send_edit(volunteer, 2, [add(beans, 1), :move(Move { product: beans, after: none })], shelf)
+  _ = send_edit(volunteer, 2, [add(beans, 1)], shelf)
+  _ = send_edit(volunteer, 3, [add(beans, 1), :move(Move { product: beans, after: none })], shelf)
 
   var refused: List<(TestClient, Text)> = [
     (newcomer, "/* except /join /login /logout /healthz"),

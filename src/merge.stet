@@ -18,7 +18,7 @@ pub data Move { product: Code, after: Code? }
 pub data Removal { product: Code, note: Note = "" }
 
 // `add` and `set_facings` differ only for a product that isn't listed. `set_facings` won't list it,
-// so only `add` can bring back what a coordinator has removed.
+// and `add` will, unless a coordinator has removed it since the edit's `base_version`.
 pub type Change = add(Ask) | set_facings(Ask) | move(Move) | remove(Removal)
 pub Change is Json { tag = :member("type") }
 
@@ -39,18 +39,21 @@ pub type Clash =
   | neighbor_not_listed
   | already_moved
   | already_pending
+  | removed
 
 // `change` is a position in the edit's list of changes, from 0.
 pub data Conflict { change: Int, product: Code, reason: Clash }
 pub Conflict is Json
 
 // Applies the changes in order. One that clashes doesn't stop the rest. This decides no facings,
-// which is left to `Plan.new`.
+// which is left to `Plan.new`. `removed_in` gives the version that a product's latest approved
+// removal from this shelf made.
 pub fn merge(
   edit listings: List<Listing>,
   editor: Editor,
   changes: [Change],
   look_up: fn(Str) -> Product?,
+  removed_in: fn(Str) -> Int?,
 ) -> List<Conflict> {
   claim loses_nothing(editor, changes, old listings, listings)
   claim keeps_unseen_requests(old listings, listings, editor.name, editor.base_version)
@@ -60,6 +63,10 @@ pub fn merge(
     look_up(now.code) == now.product or is_copied_from(old listings, now)
   }
 
+  claim every now in listings {
+    is_copied_from(old listings, now) or not is_too_late(editor, removed_in(now.code))
+  }
+
   // Each change is carried out, or else it's reported.
   claim every position in 0..changes.size {
     is_reported(result, position)
@@ -67,11 +74,13 @@ pub fn merge(
       or is_done(editor, changes[position], listings)
   }
 
-  // A request for facings is never skipped if the product is listed, or is added from the catalog.
+  // A request for facings is never skipped if the product is listed, or is added from the catalog
+  // and hasn't been removed since the edit's `base_version`.
   claim every conflict in result {
     0 <= conflict.change < changes.size
       and (conflict.reason is :rival_request or match changes[conflict.change] {
-        :add(ask) => look_up(ask.product) is none and not is_listed(old listings, ask.product)
+        :add(ask) => not is_listed(old listings, ask.product)
+          and (look_up(ask.product) is none or is_too_late(editor, removed_in(ask.product)))
         :set_facings(ask) => not is_listed(old listings, ask.product)
         :move(_) | :remove(_) => true
       })
@@ -86,7 +95,7 @@ pub fn merge(
         or is_done(editor, changes[done], listings)
     }
 
-    if apply(edit listings, editor, change, look_up) is some(reason) {
+    if apply(edit listings, editor, change, look_up, removed_in) is some(reason) {
       conflicts.push(Conflict { change: position, product: change.product(), reason })
     }
   }
@@ -99,6 +108,7 @@ fn apply(
   editor: Editor,
   change: Change,
   look_up: fn(Str) -> Product?,
+  removed_in: fn(Str) -> Int?,
 ) -> Clash? {
   claim loses_nothing(editor, [change], old listings, listings)
   claim if is_listed_once(old listings) { is_listed_once(listings) }
@@ -107,9 +117,15 @@ fn apply(
     look_up(now.code) == now.product or is_copied_from(old listings, now)
   }
 
+  claim every now in listings {
+    is_copied_from(old listings, now) or not is_too_late(editor, removed_in(now.code))
+  }
+
   claim if result is none | some(:rival_request) { is_done(editor, change, listings) }
 
   match (change, find(listings, change.product())) {
+    (:add(ask), none)
+      if removed_in(ask.product) is some(version) and version > editor.base_version => :removed
     (:add(ask), none) => add(edit listings, editor, ask, look_up(ask.product))
     (_, none) => :not_listed
     (:add(ask) | :set_facings(ask), some(at)) => ask_again(edit listings[at], editor, ask)

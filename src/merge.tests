@@ -5,14 +5,16 @@ fn look_up(code: Str) -> Product? {
   if code.starts_with("z") { none } else { sample_product(code.first_bytes(1)) }
 }
 
-type Draft { listings: List<Listing> = [], version: Int = 0 }
+type Draft { listings: List<Listing> = [], version: Int = 0, removed_in: Map<Text, Int> = Map() }
+
+fn Draft.merge(edit self, editor: Editor, changes: [Change]) -> List<Conflict> {
+  @version += 1
+  merge(edit @listings, editor, changes, look_up, code => @removed_in.get(code))
+}
 
 // Merges an edit as the next version, and describes its conflicts.
 fn Draft.send(edit self, name: Str, base_version: Int, changes: [Change]) -> Text {
-  @version += 1
-  conflicts =
-    merge(edit @listings, Editor { name, base_version, version: @version }, changes, look_up)
-  conflicts
+  @merge(Editor { name, base_version, version: @version + 1 }, changes)
     .map(conflict => "{conflict.change} {conflict.product} {conflict.reason.name}")
     .join(", ")
 }
@@ -135,10 +137,16 @@ test "no edits lose a product, list one twice or split a family" (
 data Wishes { asks: List<(Stamp, Int)> = [], removal: Stamp? = none }
 
 // Takes a step as NOTES.md puts it, and returns the conflict that it should cause.
-fn step_plainly(edit model: Map<Text, Wishes>, editor: Editor, step: Step) -> Clash? {
+fn step_plainly(
+  edit model: Map<Text, Wishes>,
+  removed_in: Map<Text, Int>,
+  editor: Editor,
+  step: Step,
+) -> Clash? {
   code = step.change().product()
   if step is :add(item) and not model.has(code) {
     if item is :z1 { return :unknown_product }
+    if editor.base_version < (removed_in.get(code) else 0) { return :removed }
     model[code] = Wishes {}
   }
 
@@ -168,19 +176,19 @@ type Behind = Int where 0 <= it <= 4
 test "edits leave the same requests, removals and conflicts as a plain model does" (
   edits: List<(Person, Behind, List<Step>)>,
 ) {
-  var draft = Draft {}, model = Map<Text, Wishes>()
+  var model = Map<Text, Wishes>()
+  var draft = Draft { version: 3, removed_in: Map.of_pairs([("a2", 2), ("b1", 3)]) }
   for (person, behind, steps) in edits {
     base_version = max(draft.version - behind, 0)
     editor = Editor { name: person.name, base_version, version: draft.version + 1 }
     var expected = List<Conflict>()
     for change, step in steps {
-      if step_plainly(edit model, editor, step) is some(reason) {
+      if step_plainly(edit model, draft.removed_in, editor, step) is some(reason) {
         expected.push(Conflict { change, product: step.change().product(), reason })
       }
     }
 
-    draft.version += 1
-    conflicts = merge(edit draft.listings, editor, steps.map(step => step.change()), look_up)
+    conflicts = draft.merge(editor, steps.map(step => step.change()))
 
     // The model has no order, so it can't say whether a listed product may be moved.
     expect conflicts.filter(

@@ -9,6 +9,11 @@ spec fn asks_for(change: Change, code: Str) -> Bool {
   change is :add(ask) | :set_facings(ask) and ask.product == code
 }
 
+// Whether the edit was made from a version before that removal, if there was one.
+pub spec fn is_too_late(editor: Editor, removed_in: Int?) -> Bool {
+  removed_in is some(version) and editor.base_version < version
+}
+
 // `now` is the same listing as `was`, with its place, its pending removal and every request that
 // the editor hasn't seen. Those that they have seen only go if they ask for this product
 // themselves.

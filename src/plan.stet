@@ -77,6 +77,10 @@ pub fn Plan.with_product(self, code: Str, product: Product) -> Plan {
     }
   }
 
+  claim every planned in result.listings {
+    any listing in @listings { listing.code == planned.code }
+  }
+
   claim every name: Text {
     keeps_unseen_requests(@listings, result.listings, name, none)
   }

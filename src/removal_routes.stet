@@ -44,6 +44,9 @@ fn decide_removal(
     cause: Cause = if decision.approve { :removal_approved } else { :removal_declined }
     plan = Plan(shelf.plan.capacity, listings)
     proof planning_keeps_requests(editor, shelf.plan.listings, listings, plan.listings)
+    proof removals.planning_drops_nothing(
+      state.removals, code, shelf.plan.listings, listings, plan.listings, editor.version,
+    )
     http.json_of(200, state.revise(tx, code, shelf, plan, cause, decision.base_version))
   })
 }

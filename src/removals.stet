@@ -1,6 +1,59 @@
 // A coordinator's decision on a removal that a volunteer has asked for.
+import server/store
 import ./listing { Listing, is_copied_from, is_listed_once, keeps_unseen_requests }
 import ./requests { Editor, Stamp }
+
+// By shelf and product, the version that its latest approved removal made.
+pub type RemovalRecords = store.Table<(Text, Text), Int>
+
+// Whatever is no longer listed is recorded as removed in this version. This is opaque, as
+// `revives_nothing` is, so that the proofs of the store's rules just pass it along.
+pub spec fn is_each_drop_recorded(
+  records: RemovalRecords,
+  shelf: Str,
+  before: [Listing],
+  after: [Listing],
+  version: Int,
+) -> Bool {
+  opaque
+  every was in before {
+    (any now in after { now.code == was.code }) or records.row((shelf, was.code)) == version
+  }
+}
+
+// If a change to the listings has that record, so does the plan that's made from them.
+pub proof fn planning_drops_nothing(
+  records: RemovalRecords,
+  shelf: Str,
+  before: [Listing],
+  changed: [Listing],
+  planned: [Listing],
+  version: Int,
+) {
+  require is_each_drop_recorded(records, shelf, before, changed, version)
+  require every listing in changed {
+    any now in planned { now == Listing { ..listing, facings: now.facings } }
+  }
+
+  claim is_each_drop_recorded(records, shelf, before, planned, version)
+}
+
+// Nothing is newly listed that was removed after `base_version`, or at all if there's none.
+pub spec fn revives_nothing(
+  records: RemovalRecords,
+  shelf: Str,
+  before: [Listing],
+  after: [Listing],
+  base_version: Int?,
+) -> Bool {
+  opaque
+  every now in after {
+    if records.row((shelf, now.code)) is some(removed_in) {
+      (any was in before { was.code == now.code })
+        or (base_version is some(base) and base >= removed_in)
+    }
+  }
+}
 
 pub type Refusal = not_pending | unseen_request
 
@@ -46,6 +99,10 @@ pub fn decide(edit listings: List<Listing>, editor: Editor, at: Size, approve: B
   // So no other listing changes, and this one loses nothing that the coordinator hasn't seen.
   claim drops_no_news(editor, old listings, listings)
   claim keeps_unseen_requests(old listings, listings, editor.name, editor.base_version)
+  claim every listing in old listings {
+    (approve and listing.code == was.code) or any now in listings { now.code == listing.code }
+  }
+
   claim every listing in listings { is_copied_from(old listings, listing) }
   claim if is_listed_once(old listings) { is_listed_once(listings) }
 

@@ -2,6 +2,7 @@
 // routes do, so that a slip there doesn't change them too.
 import ./listing { keeps_unseen_requests }
 import ./plan { Plan }
+import ./removals { RemovalRecords, is_each_drop_recorded, revives_nothing }
 import ./requests { Stamp }
 import ./shelf { Revision }
 
@@ -38,12 +39,34 @@ pub fn keeps_removals(before: Plan, after: Plan, revision: Revision, may_decide:
   })
 }
 
-pub fn lists(plan: Plan, code: Str) -> Bool { plan.listings.any(listing => listing.code == code) }
+// Whether each product that's no longer listed is recorded as removed in this version.
+pub fn records_dropped(
+  records: RemovalRecords,
+  shelf: Str,
+  before: Plan,
+  after: Plan,
+  version: Int,
+) -> Bool {
+  claim result == is_each_drop_recorded(records, shelf, before.listings, after.listings, version)
 
-// Whether the change was made from that version or a later one, if there is such a version.
-pub fn is_made_since(version: Int?, revision: Revision) -> Bool {
-  earliest = version else return true
-  revision.base_version is some(base) and base >= earliest
+  before.listings.all(was => lists(after, was.code) or records.get((shelf, was.code)) == version)
+}
+
+// Whether each removed product that's listed anew was added from its removal's version or later.
+pub fn keeps_removed_off(
+  records: RemovalRecords,
+  shelf: Str,
+  before: Plan,
+  after: Plan,
+  revision: Revision,
+) -> Bool {
+  claim result
+    == revives_nothing(records, shelf, before.listings, after.listings, revision.base_version)
+
+  after.listings.all(now => {
+    removed_in = records.get((shelf, now.code)) else return true
+    lists(before, now.code) or (revision.base_version is some(base) and base >= removed_in)
+  })
 }
 
 // Whether the record names each product that was on the shelf and now waits.
@@ -66,3 +89,5 @@ pub fn names_displaced(before: Plan, after: Plan, revision: Revision) -> Bool {
 fn was_seen(stamp: Stamp, revision: Revision) -> Bool {
   revision.base_version is some(base) and (stamp.by == revision.by or stamp.version <= base)
 }
+
+fn lists(plan: Plan, code: Str) -> Bool { plan.listings.any(listing => listing.code == code) }

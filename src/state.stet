@@ -9,8 +9,10 @@ import ./listing { is_listed_once, keeps_unseen_requests }
 import ./merge { Conflict }
 import ./moves { Step, ends_at_plan, lands_in_plan, unloads_first }
 import ./plan { Plan }
+import ./removals { RemovalRecords, is_each_drop_recorded, revives_nothing }
 import ./safeguards {
-  is_made_since, keeps_products, keeps_removals, keeps_requests, lists, names_displaced,
+  keeps_products, keeps_removals, keeps_requests, keeps_removed_off, names_displaced,
+  records_dropped,
 }
 import ./shelf { Cause, Confirmation, Revision, Shelf, ShelfIndexes, displaced }
 
@@ -25,8 +27,7 @@ pub type State {
   pub readonly shelves: store.Table<Text, Shelf, store.InMemory, ShelfIndexes> = store.Table(),
   pub confirmations: store.Table<Text, Confirmation> = store.Table(),  // each shelf's latest
 
-  // By shelf and product, the version that its latest approved removal made.
-  pub removals: store.Table<(Text, Text), Int> = store.Table(),
+  pub removals: RemovalRecords = store.Table(),
 
   // By shelf and version. These are never removed, so they're kept on disk.
   revisions: store.Table<(Text, Int), Revision, store.OnDisk> = store.Table(),
@@ -95,6 +96,14 @@ pub fn State.revise(
     tx.members.get(tx.user_id)?.name else "",
     base_version,
   )
+  proved require is_each_drop_recorded(
+    @removals,
+    code,
+    shelf.plan.listings,
+    plan.listings,
+    shelf.version + 1,
+  )
+  proved require revives_nothing(@removals, code, shelf.plan.listings, plan.listings, base_version)
   claim names_displaced(shelf.plan, old plan, result.revision)
 
   version = shelf.version + 1
@@ -197,10 +206,7 @@ pub State is saved_state.Stored {
     removals_are_recorded = shelves.all_changes(before.shelves, (code, was, now) => {
       earlier = was else return true
       later = now else return true
-      earlier.plan.listings.all(
-        listing => lists(later.plan, listing.code)
-          or removals.get((code, listing.code)) == later.version
-      )
+      records_dropped(removals, code, earlier.plan, later.plan, later.version)
     })
       and removals.all_changes(
         before.removals,
@@ -214,10 +220,7 @@ pub State is saved_state.Stored {
       earlier = was else return true
       later = now else return true
       revision = revisions.get((code, later.version)) else return true
-      later.plan.listings.all(
-        listing => lists(earlier.plan, listing.code)
-          or is_made_since(before.removals.get((code, listing.code)), revision)
-      )
+      keeps_removed_off(removals, code, earlier.plan, later.plan, revision)
     })
 
     kept_removed = tx.keeps_rule(

@@ -22,7 +22,7 @@ fn save(edit state: State, code: Str, width_mm: Int, listings: [Listing], base_v
   }
 
   for was in state.shelves.get(code)?.plan.listings else [] {
-    if not lists(plan, was.code) { state.removals.put((code, was.code), version) }
+    if merge.find(plan.listings, was.code) is none { state.removals.put((code, was.code), version) }
   }
 
   state.revisions.put((code, version), revision)
