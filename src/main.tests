@@ -539,6 +539,29 @@ test "a product's latest removal stops even its approver's old edit, but only on
   })
 }
 
+test "my older request stands beside my newer one, until I ask again from a version as late" {
+  with_server(() => {
+    (_, ann) = (open_plain_shop(), member("ann", :volunteer))
+    _ = send_edit(ann, 1, [add("rice", 1)])
+    expect conflicts(send_edit(ann, 2, [set_facings("rice", 4, "sale")])) == ""
+    kill()
+    start([])
+
+    older = send_edit(ann, 1, [set_facings("rice", 2)])
+    expect older.int_at("version") == 4 and conflicts(older) == "0 rival_request"
+    expect standing(ann, 0) == "ann 4, ann 2" and planned(ann) == "rice 4"
+    expect ann.get("/shelves/a1").text_at("listings.0.requests.0.note") == "sale"
+
+    again = send_edit(ann, 1, [set_facings("rice", 3)])
+    expect again.int_at("version") == 5 and conflicts(again) == "0 rival_request"
+    expect standing(ann, 0) == "ann 4, ann 3"
+
+    latest = send_edit(ann, 5, [set_facings("rice", 1)])
+    expect latest.int_at("version") == 6 and conflicts(latest) == ""
+    expect standing(ann, 0) == "ann 1" and planned(ann) == "rice 1"
+  })
+}
+
 // The next two tests find every route by themselves. This takes a shelf through each state that
 // they should start from, with a person for each role.
 fn set_up_shop(name: Str) -> Customer {
