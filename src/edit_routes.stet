@@ -32,7 +32,13 @@ fn edit_shelf(by: Volunteer, request: Request, code: Code, sent: Edit) -> Respon
       product => state.removals.get((code, product)),
     )
     plan = Plan(shelf.plan.capacity, listings)
-    proof planning_keeps_requests(editor, shelf.plan.listings, listings, plan.listings)
+    proof planning_keeps_requests(
+      editor,
+      shelf.plan.listings,
+      listings,
+      plan.listings,
+      is_approval: false,
+    )
     http.json_of(200, state.revise(tx, code, shelf, plan, :edited, sent.base_version, conflicts))
   })
 }

@@ -1,7 +1,7 @@
 // A product as it's listed for one shelf, and how much of that shelf it takes.
 import json { Json }
 import ./catalog { Code, Facings, Grams, Millimeters, Product, max_facings }
-import ./requests { Editor, Note, Requests, Stamp }
+import ./requests { Editor, Note, Request, Requests, is_replaceable, Stamp }
 
 pub data Capacity {
   width_mm: Millimeters,
@@ -41,8 +41,10 @@ pub spec fn is_copied_from(listings: [Listing], listing: Listing) -> Bool {
   any was in listings { was.code == listing.code and was.product == listing.product }
 }
 
-spec fn is_known(stamp: Stamp, name: Str, base_version: Int?) -> Bool {
-  base_version is some(base) and (stamp.by == name or stamp.version <= base)
+// Approving a removal drops all of the coordinator's own requests, whatever they were made from.
+spec fn is_known(request: Request, name: Str, base_version: Int?, is_approval: Bool) -> Bool {
+  base_version is some(base)
+    and (is_replaceable(request, name, base) or (is_approval and request.asked.by == name))
 }
 
 // Each request still stands, unless this person had seen it. This is opaque so that the proofs of
@@ -52,13 +54,14 @@ pub spec fn keeps_unseen_requests(
   after: [Listing],
   name: Str,
   base_version: Int?,
+  is_approval: Bool,
 ) -> Bool {
   opaque
   every was in before {
-    (every request in was.requests.standing { is_known(request.asked, name, base_version) })
+    (every request in was.requests.standing { is_known(request, name, base_version, is_approval) })
       or any now in after {
         now.code == was.code and every request in was.requests.standing {
-          is_known(request.asked, name, base_version) or now.requests.standing.has(request)
+          is_known(request, name, base_version, is_approval) or now.requests.standing.has(request)
         }
       }
   }
@@ -70,13 +73,14 @@ pub proof fn planning_keeps_requests(
   before: [Listing],
   changed: [Listing],
   planned: [Listing],
+  is_approval: Bool,
 ) {
-  require keeps_unseen_requests(before, changed, editor.name, editor.base_version)
+  require keeps_unseen_requests(before, changed, editor.name, editor.base_version, is_approval)
   require every listing in changed {
     any now in planned { now == Listing { ..listing, facings: now.facings } }
   }
 
-  claim keeps_unseen_requests(before, planned, editor.name, editor.base_version)
+  claim keeps_unseen_requests(before, planned, editor.name, editor.base_version, is_approval)
 }
 
 pub fn Listing.is_placed(self) -> Bool { @facings > 0 }

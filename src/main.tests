@@ -628,6 +628,7 @@ data Account {
   minimums: Map<Text, Int> = Map(),
   listed: Map<Text, Wishes> = Map(),
   removed_in: Map<Text, Int> = Map(),
+  made_from: Map<Int, Int> = Map(),  // each request's base_version, by the version that it made
   planned: List<Placement> = [],
   confirmed: List<Placement> = [],
 }
@@ -654,7 +655,13 @@ fn Account.act(edit self, people: [TestClient], action: Action) {
       expect is_too_late == (conflicts(report) == "0 removed")
       if is_too_late { return }
       edit wishes = @listed.get_or_insert(item.name, Wishes {})
-      wishes.requests.retain(request => is_unseen(request.asked, person.name, base))
+      wishes.requests.retain(request => if request.asked.by == person.name {
+        @made_from[request.asked.version] > base
+      } else {
+        request.asked.version > base
+      })
+
+      @made_from[asked.version] = base
       wishes.requests.push(Request { facings, note: "", asked })
     }
     :ask_removal(person, behind, item) => {

@@ -8,7 +8,7 @@ import ./fitting { has_minimums, is_within_limits }
 import ./listing {
   Capacity, Listing, PendingRemoval, is_copied_from, is_listed_once, keeps_unseen_requests,
 }
-import ./requests { Editor, Note, Request, Requests, Stamp }
+import ./requests { Editor, Note, Request, Requests, Stamp, is_replaceable }
 
 pub data Ask { product: Code, facings: Facings, note: Note = "" }
 
@@ -56,7 +56,13 @@ pub fn merge(
   removed_in: fn(Str) -> Int?,
 ) -> List<Conflict> {
   claim loses_nothing(editor, changes, old listings, listings)
-  claim keeps_unseen_requests(old listings, listings, editor.name, editor.base_version)
+  claim keeps_unseen_requests(
+    old listings,
+    listings,
+    editor.name,
+    editor.base_version,
+    is_approval: false,
+  )
   claim if is_listed_once(old listings) { is_listed_once(listings) }
   claim takes_no_more_room(old listings, listings)
   claim every now in listings {

@@ -133,8 +133,8 @@ test "no edits lose a product, list one twice or split a family" (
   }
 }
 
-// What a plain model keeps for a listed product.
-data Wishes { asks: List<(Stamp, Int)> = [], removal: Stamp? = none }
+// What a plain model keeps for a listed product. An ask has who made it, and its facings.
+data Wishes { asks: List<(Editor, Int)> = [], removal: Stamp? = none }
 
 // Takes a step as NOTES.md puts it, and returns the conflict that it should cause.
 fn step_plainly(
@@ -163,11 +163,19 @@ fn step_plainly(
     }
   }
 
-  wishes.asks.retain(
-    ((asked, _)) => asked.by != editor.name and asked.version > editor.base_version
-  )
-  wishes.asks.push((stamp, facings))
+  wishes.asks.retain(((earlier, _)) => if earlier.name == editor.name {
+    earlier.base_version > editor.base_version
+  } else {
+    earlier.version > editor.base_version
+  })
+
+  wishes.asks.push((editor, facings))
   if wishes.asks.all(((_, asked)) => asked == facings) { none } else { :rival_request }
+}
+
+fn asker(request: Request) -> Editor {
+  base_version = request.base_version else panic("each new request has one")
+  Editor { name: request.asked.by, base_version, version: request.asked.version }
 }
 
 type Person = ann | bo | cy
@@ -199,7 +207,7 @@ test "edits leave the same requests, removals and conflicts as a plain model doe
       listing => (
         Text(listing.code),
         Wishes {
-          asks: listing.requests.standing.map(request => (request.asked, Int(request.facings))),
+          asks: listing.requests.standing.map(request => (asker(request), Int(request.facings))),
           removal: listing.removal?.asked,
         },
       ),

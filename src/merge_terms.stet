@@ -15,8 +15,7 @@ pub spec fn is_too_late(editor: Editor, removed_in: Int?) -> Bool {
 }
 
 // `now` is the same listing as `was`, with its place, its pending removal and every request that
-// the editor hasn't seen. Those that they have seen only go if they ask for this product
-// themselves.
+// the editor can't replace. The others only go if they ask for this product themselves.
 spec fn carries_on(editor: Editor, changes: [Change], was: Listing, now: Listing) -> Bool {
   now.code == was.code
     and now.product == was.product
@@ -25,7 +24,7 @@ spec fn carries_on(editor: Editor, changes: [Change], was: Listing, now: Listing
     and (was.removal is none or now.removal == was.removal)
     and (now.requests == was.requests or any change in changes { asks_for(change, was.code) })
     and every request in was.requests.standing {
-      if request.asked.by != editor.name and request.asked.version > editor.base_version {
+      if not is_replaceable(request, editor.name, editor.base_version) {
         now.requests.standing.has(request)
       }
     }
@@ -58,6 +57,7 @@ spec fn is_done(editor: Editor, change: Change, listings: [Listing]) -> Bool {
         facings: ask.facings,
         note: ask.note,
         asked: stamp,
+        base_version: editor.base_version,
       })
     }
     :remove(removal) => any listing in listings {

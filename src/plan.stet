@@ -82,7 +82,7 @@ pub fn Plan.with_product(self, code: Str, product: Product) -> Plan {
   }
 
   claim every name: Text {
-    keeps_unseen_requests(@listings, result.listings, name, none)
+    keeps_unseen_requests(@listings, result.listings, name, none, is_approval: false)
   }
 
   var listings = copy @listings

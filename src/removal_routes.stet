@@ -43,7 +43,9 @@ fn decide_removal(
     if decision.approve { state.removals.put((code, product), editor.version) }
     cause: Cause = if decision.approve { :removal_approved } else { :removal_declined }
     plan = Plan(shelf.plan.capacity, listings)
-    proof planning_keeps_requests(editor, shelf.plan.listings, listings, plan.listings)
+    proof planning_keeps_requests(
+      editor, shelf.plan.listings, listings, plan.listings, decision.approve,
+    )
     proof removals.planning_drops_nothing(
       state.removals, code, shelf.plan.listings, listings, plan.listings, editor.version,
     )

@@ -98,7 +98,7 @@ pub fn decide(edit listings: List<Listing>, editor: Editor, at: Size, approve: B
 
   // So no other listing changes, and this one loses nothing that the coordinator hasn't seen.
   claim drops_no_news(editor, old listings, listings)
-  claim keeps_unseen_requests(old listings, listings, editor.name, editor.base_version)
+  claim keeps_unseen_requests(old listings, listings, editor.name, editor.base_version, approve)
   claim every listing in old listings {
     (approve and listing.code == was.code) or any now in listings { now.code == listing.code }
   }

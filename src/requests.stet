@@ -22,8 +22,22 @@ pub fn Editor.has_seen(self, stamp: Stamp) -> Bool {
   stamp.by == @name or stamp.version <= @base_version
 }
 
-pub data Request { facings: Facings, note: Note, asked: Stamp }
-pub Request is Json
+// `base_version` is that of its edit, and is none if it was stored before those were kept.
+pub data Request { facings: Facings, note: Note, asked: Stamp, base_version: Int? = none }
+pub Request is Json { skip base_version }
+pub Request is store.Row
+
+// Whether this person, working from that version, could have had the request in mind. Their own
+// may have been made from a later version, on another device.
+pub spec fn is_replaceable(request: Request, name: Str, base_version: Int) -> Bool {
+  request.asked.version <= base_version
+    or (request.asked.by == name
+      and not (request.base_version is some(made_from) and made_from > base_version))
+}
+
+pub fn Editor.request(self, facings: Facings, note: Note) -> Request {
+  Request { facings, note, asked: @stamp(), base_version: @base_version }
+}
 
 // Several requests stand at once if their authors didn't see each other's. `facings` is the
 // largest, so it doesn't matter whose edit reached the server first.
@@ -34,20 +48,26 @@ pub type Requests { pub readonly standing: List<Request>, pub readonly facings: 
 pub Requests is store.Row
 
 pub fn Requests.new(editor: Editor, facings: Facings, note: Note) -> Requests {
-  claim result.standing == [Request { facings, note, asked: editor.stamp() }]
+  claim result.standing == [editor.request(facings, note)]
 
-  Requests { standing: [Request { facings, note, asked: editor.stamp() }], facings }
+  Requests { standing: [editor.request(facings, note)], facings }
 }
 
 // Returns the requests that stand once the editor has asked for this many facings.
 pub fn Requests.after_asking(self, editor: Editor, facings: Facings, note: Note) -> Requests {
-  claim result.standing.has(Request { facings, note, asked: editor.stamp() })
+  claim result.standing.has(editor.request(facings, note))
 
-  // Nobody replaces a request that they haven't seen, or gets it fewer facings.
+  // Nobody replaces a request that they haven't seen or that they made from a later version, or
+  // gets it fewer facings. The others all go.
   claim every request in @standing {
-    if request.asked.by != editor.name and request.asked.version > editor.base_version {
+    if not is_replaceable(request, editor.name, editor.base_version) {
       result.standing.has(request) and result.facings >= request.facings
     }
+  }
+
+  claim every request in result.standing {
+    request == editor.request(facings, note)
+      or not is_replaceable(request, editor.name, editor.base_version)
   }
 
   // Someone who is up to date gets just what they ask for, even if it's less.
@@ -56,7 +76,7 @@ pub fn Requests.after_asking(self, editor: Editor, facings: Facings, note: Note)
   }
 
   var standing = @standing.filter(request => not editor.has_seen(request.asked))
-  standing.push(Request { facings, note, asked: editor.stamp() })
+  standing.push(editor.request(facings, note))
   largest = standing.max_by(request => request.facings)?.facings else panic("one was just added")
   Requests { standing, facings: largest }
 }

@@ -3,7 +3,7 @@
 import ./listing { keeps_unseen_requests }
 import ./plan { Plan }
 import ./removals { RemovalRecords, is_each_drop_recorded, revives_nothing }
-import ./requests { Stamp }
+import ./requests { Request, Stamp }
 import ./shelf { Revision }
 
 // Whether all that was listed still is, and all that was on the shelf is still on it.
@@ -15,16 +15,21 @@ pub fn keeps_products(before: Plan, after: Plan) -> Bool {
 
 // Whether each request still stands, unless the change's author had seen it.
 pub fn keeps_requests(before: Plan, after: Plan, revision: Revision) -> Bool {
-  claim result
-    == keeps_unseen_requests(before.listings, after.listings, revision.by, revision.base_version)
+  claim result == keeps_unseen_requests(
+    before.listings,
+    after.listings,
+    revision.by,
+    revision.base_version,
+    revision.cause is :removal_approved,
+  )
 
   before.listings.all(was => {
     asked = was.requests.standing
-    asked.all(request => was_seen(request.asked, revision))
+    asked.all(request => may_drop(request, revision))
       or after.listings.any(
         now => now.code == was.code
           and asked.all(
-            request => was_seen(request.asked, revision) or now.requests.standing.has(request)
+            request => may_drop(request, revision) or now.requests.standing.has(request)
           )
       )
   })
@@ -88,6 +93,14 @@ pub fn names_displaced(before: Plan, after: Plan, revision: Revision) -> Bool {
 
 fn was_seen(stamp: Stamp, revision: Revision) -> Bool {
   revision.base_version is some(base) and (stamp.by == revision.by or stamp.version <= base)
+}
+
+// An author has seen their own request unless they made it from a later version than this change.
+// Even then, approving the product's removal drops it.
+fn may_drop(request: Request, revision: Revision) -> Bool {
+  base = revision.base_version else return false
+  is_newer = request.asked.version > base and request.base_version is some(from) and from > base
+  was_seen(request.asked, revision) and (not is_newer or revision.cause is :removal_approved)
 }
 
 fn lists(plan: Plan, code: Str) -> Bool { plan.listings.any(listing => listing.code == code) }

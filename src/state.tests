@@ -204,6 +204,18 @@ test "only someone who has seen a request replaces it" {
   ) == broken
 }
 
+test "someone's own request from a later version only goes with an approved removal" {
+  rule = "only someone who has seen a request replaces it"
+  var newer = beans()
+  newer[0].requests = Requests(Editor { name: "ann", base_version: 1, version: 2 }, 3, "")
+  expect broken_from(newer, :volunteer, state => save(edit state, "a1", 300, beans(), 1)) == ""
+  expect broken_from(newer, :volunteer, state => save(edit state, "a1", 300, beans(), 0)) == rule
+  expect broken_from(newer, :coordinator, state => {
+    save(edit state, "a1", 300, [], 0)
+    _ = state.revisions.update(("a1", 2), revision => { revision.cause = :removal_approved })
+  }) == ""
+}
+
 test "an unseen request may stand beside a new one" {
   var later = beans_asked_by("bo", 3)
   later[0].requests =
