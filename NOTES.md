@@ -8,17 +8,18 @@ SPEC.md leaves these open. Each has the answer that the program gives today.
   list and is reported. We count that as the coordinator's approval. So raising one product's
   minimum can send newer products off the shelf, and undoing a typo doesn't bring a product back if
   a waiting one has taken its place. We could refuse such a change until it's confirmed.
-- **What if someone's own edits arrive out of order,** as from two devices? The request that arrives
-  last counts, with no conflict, even if its `base_version` is older. We could let both stand.
 - **Can a mistaken confirmation be taken back?** No, so the moves then start from an arrangement
   that isn't on the shelf. We could let a coordinator confirm an earlier version.
+- **Should someone's own edits that arrive out of order be kept apart for more than facings?** They
+  aren't. An older move replaces its author's newer one, and a coordinator who approves a removal
+  from an old version drops their own newer request for that product.
 
 ## What must always hold
 1. What's planned for a shelf is never too wide, too tall or too heavy for it.
 2. A product on a shelf never has fewer facings than its minimum.
 3. If I get fewer facings than I asked for, that's reported.
 4. My request is never silently lost. If it can't fit, it waits, and only someone who has seen it
-   can replace it.
+   can replace it. Nor does a request of mine replace one that I made from a later version.
 5. Only a coordinator can set a minimum or take a product off a shelf.
 6. A family's products stand side by side.
 7. If I follow the moves from the last confirmed arrangement, I end up with the plan.
@@ -45,7 +46,10 @@ SPEC.md leaves these open. Each has the answer that the program gives today.
   on the shelf, and then to the longest listed that fits.
 
 **Merging**
-- A volunteer's request replaces their own standing one, and any up to their `base_version`.
+- A volunteer's request replaces any up to their `base_version`, and those of their own that were
+  made from the same `base_version` or an earlier one. One of theirs from a later `base_version`
+  stands beside it, as someone else's would. One that was stored before January 2027 has no
+  `base_version`, so its author always replaces it.
 - If two volunteers ask for facings, and neither saw the other's edit, both requests stand. The
   larger counts, until someone who has seen them asks again.
 - A new product goes at the right of its family, or else of the shelf. One whose family is changed

@@ -96,7 +96,8 @@ Lists take `limit`, and `from`, which is the last page's `next`. An error has an
 (`State.rules` in src/state.stet):
 - Only a coordinator changes a product, a minimum or a shelf's limits, or takes a product off a shelf.
 - A request only goes in a change by someone who had seen it, and a pending removal only in one by a
-  coordinator who had. People have seen their own requests, and those up to their `base_version`.
+  coordinator who had. People have seen those up to their `base_version`, and their own. But one
+  that they made from a later `base_version` only goes if they approve the product's removal.
 - Each removal is recorded, and the product is only listed on that shelf again by a change whose
   `base_version` is that version or a later one. Removals from before January 2027 have no record.
 - A product that's sent from the shelf to the waiting list is named in that version's `displaced`.

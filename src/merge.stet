@@ -30,8 +30,8 @@ pub fn Change.product(self) -> Code {
   }
 }
 
-// Why a change didn't simply take effect. With `rival_request` it stands beside someone else's, and
-// with the others it's skipped.
+// Why a change didn't simply take effect. With `rival_request` it stands beside another request,
+// and with the others it's skipped.
 pub type Clash =
   | rival_request
   | unknown_product

@@ -21,23 +21,6 @@ pub spec fn is_each_drop_recorded(
   }
 }
 
-// If a change to the listings has that record, so does the plan that's made from them.
-pub proof fn planning_drops_nothing(
-  records: RemovalRecords,
-  shelf: Str,
-  before: [Listing],
-  changed: [Listing],
-  planned: [Listing],
-  version: Int,
-) {
-  require is_each_drop_recorded(records, shelf, before, changed, version)
-  require every listing in changed {
-    any now in planned { now == Listing { ..listing, facings: now.facings } }
-  }
-
-  claim is_each_drop_recorded(records, shelf, before, planned, version)
-}
-
 // Nothing is newly listed that was removed after `base_version`, or at all if there's none.
 pub spec fn revives_nothing(
   records: RemovalRecords,

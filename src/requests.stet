@@ -35,11 +35,17 @@ pub spec fn is_replaceable(request: Request, name: Str, base_version: Int) -> Bo
       and not (request.base_version is some(made_from) and made_from > base_version))
 }
 
-pub fn Editor.request(self, facings: Facings, note: Note) -> Request {
+fn Editor.may_replace(self, request: Request) -> Bool {
+  if request.asked.version <= @base_version { return true }
+  is_from_later = request.base_version is some(made_from) and made_from > @base_version
+  request.asked.by == @name and not is_from_later
+}
+
+fn Editor.request(self, facings: Facings, note: Note) -> Request {
   Request { facings, note, asked: @stamp(), base_version: @base_version }
 }
 
-// Several requests stand at once if their authors didn't see each other's. `facings` is the
+// Several requests stand at once if each was made without seeing the others. `facings` is the
 // largest, so it doesn't matter whose edit reached the server first.
 pub type Requests { pub readonly standing: List<Request>, pub readonly facings: Facings }
   claim every request in @standing { request.facings <= @facings }
@@ -75,7 +81,7 @@ pub fn Requests.after_asking(self, editor: Editor, facings: Facings, note: Note)
     result.facings == facings
   }
 
-  var standing = @standing.filter(request => not editor.has_seen(request.asked))
+  var standing = @standing.filter(request => not editor.may_replace(request))
   standing.push(editor.request(facings, note))
   largest = standing.max_by(request => request.facings)?.facings else panic("one was just added")
   Requests { standing, facings: largest }

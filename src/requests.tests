@@ -30,3 +30,18 @@ test "someone who changes their mind offline uncovers the request that they had 
     .after_asking(editor("cy", 1, 4), 2, "")
   expect requests.facings == 4 and requests.summary() == "bo 4, cy 2"
 }
+
+test "of my own two requests, the one from a later version stands, whichever arrives first" {
+  (newer, older) = (editor("bo", 2, 4), editor("bo", 1, 3))
+  expect Requests(older, 6, "").after_asking(newer, 2, "").summary() == "bo 2"
+
+  both = Requests(editor("bo", 2, 3), 2, "").after_asking(editor("bo", 1, 4), 6, "")
+  expect both.facings == 6 and both.summary() == "bo 2, bo 6"
+}
+
+test "its author can replace a request that was stored with no base_version, from any version" {
+  stored = Request { facings: 4, note: "", asked: Stamp { by: "ann", version: 3 } }
+  requests = Requests { standing: [stored], facings: 4 }
+  expect requests.after_asking(editor("ann", 0, 4), 2, "").summary() == "ann 2"
+  expect requests.after_asking(editor("bo", 0, 4), 2, "").summary() == "ann 4, bo 2"
+}
