@@ -562,6 +562,81 @@ test "my older request stands beside my newer one, until I ask again from a vers
   })
 }
 
+test "a change to a product that would cost one its place is refused, unless it says that it may" {
+  with_server(() => {
+    (cora, ann) = (open_plain_shop(300), member("ann", :volunteer))
+    _ = put_shelf(cora, "b2", 2_000)
+    _ = send_edit(ann, 1, [add("oats", 1), add("tea", 1), add("jam", 1), add("salt", 1)])
+    _ = send_edit(ann, 1, [add("oats", 1)], "b2")
+
+    typo = `{"minimum_facings":11}`
+    whole = Product { ..sample_product("oats", weekly_sales: 10), minimum_facings: 11 }
+    for refusal in [
+      cora.patch("/products/oats", typo),
+      cora.patch("/products/oats?displace=false", typo),
+      put_product(cora, "oats", whole),
+    ] {
+      expect refusal.status() == 409 and refusal.text_at("error") == "would_displace"
+      expect refusal.json_at("displaced") == `[{"shelf":"a1","products":["oats"]}]`
+      expect not refusal.text_at("message").is_empty()
+    }
+
+    for value in ["yes", "1", "0", "on", "TRUE", ""] {
+      expect cora.patch("/products/oats?displace={value}", typo).status() == 400
+      expect cora.put("/products/oats?displace={value}", json.encode(whole)).status() == 400
+    }
+
+    expect ann.patch("/products/oats?displace=true", typo).status() == 403
+    expect cora.get("/products/oats").int_at("product.minimum_facings") == 1
+    for shelf in ["a1", "b2"] { expect cora.get("/shelves/{shelf}").int_at("version") == 2 }
+
+    saved = cora.patch("/products/oats?displace=true", typo)
+    expect saved.status() == 200 and planned(ann) == "tea 1, jam 1, salt 1"
+    expect saved.int_at("shelves.0.version") == 3 and saved.int_at("shelves.1.version") == 3
+    expect saved.json_at("shelves.0.revision.displaced") == `["oats"]`
+    expect saved.int_at("shelves.1.revision.layout.arrangement.0.facings") == 11
+  })
+}
+
+test "a shelf's new limits may trim, but only displace if the change says that they may" {
+  with_server(() => {
+    (cora, ann) = (open_plain_shop(), member("ann", :volunteer))
+    _ = send_edit(ann, 1, [add("oats", 2), add("tea", 1), add("jam", 1)])
+    trimmed = put_shelf(cora, "a1", 300)
+    expect trimmed.status() == 200 and trimmed.int_at("version") == 3
+    expect trimmed.json_at("revision.layout.trims")
+      == `[{"product":"oats","requested":2,"facings":1,"days_of_stock":2.8}]`
+
+    narrow = json.object().put("name", "Narrow").put("capacity", sample_capacity(100)).finish()
+    keyed = cora.with_header("idempotency-key", "key")
+    refusal = keyed.put("/shelves/a1", narrow)
+    expect refusal.status() == 409 and refusal.text_at("error") == "would_displace"
+    expect refusal.json_at("displaced") == `[{"shelf":"a1","products":["tea","jam"]}]`
+    expect cora.put("/shelves/a1?displace=yes", narrow).status() == 400
+    shelf = ann.get("/shelves/a1")
+    expect shelf.text_at("name") == "Aisle 1" and shelf.int_at("capacity.width_mm") == 300
+    expect shelf.int_at("version") == 3
+
+    // A refusal doesn't use up its key.
+    expect keyed.put("/shelves/a1?displace=true", narrow).json_at("revision.displaced")
+      == `["tea","jam"]`
+  })
+}
+
+test "a refusal names each shelf that would lose something, in order of code" {
+  with_server(() => {
+    cora = open_plain_shop()
+    for (shelf, width_mm) in [("c", 200), ("b2", 400), ("b10", 300), ("b3", 900)] {
+      _ = put_shelf(cora, shelf, width_mm)
+      _ = send_edit(cora, 1, [add("oats", 1), add("tea", 1), add("jam", 1)], shelf)
+    }
+
+    _ = send_edit(cora, 2, [:move(Move { product: "jam", after: none })], "b10")
+    expect cora.patch("/products/oats", `{"width_mm":300}`).json_at("displaced")
+      == `[{"shelf":"b10","products":["jam","tea"]},{"shelf":"b2","products":["jam"]},{"shelf":"c","products":["oats"]}]`
+  })
+}
+
 // The next two tests find every route by themselves. This takes a shelf through each state that
 // they should start from, with a person for each role.
 fn set_up_shop(name: Str) -> Customer {
