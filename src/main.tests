@@ -690,8 +690,8 @@ type Action =
   | ask(Person, Behind, Item, Few)
   | ask_removal(Person, Behind, Item)
   | decide(Behind, Item, Bool)
-  | set_minimum(Item, Few)
-  | set_width(Few)
+  | set_minimum(Item, Few, may_displace: Bool)
+  | set_width(Few, may_displace: Bool)
   | confirm
   | restart
 
@@ -715,6 +715,11 @@ fn is_unseen(stamp: Stamp, name: Str, base_version: Int) -> Bool {
 fn Account.next_stamp(edit self, name: Str) -> Stamp {
   @version += 1
   Stamp { by: name, version: @version }
+}
+
+// Whether all that's on the shelf could stay, with these minimums and this width.
+fn Account.has_room(self, minimums: Map<Text, Int>, width_mm: Int) -> Bool {
+  @planned.sum(placement => (minimums.get(placement.product) else 1) * 100) <= width_mm
 }
 
 // `people` has a client for each Person.
@@ -762,15 +767,22 @@ fn Account.act(edit self, people: [TestClient], action: Action) {
         @listed[item.name] = Wishes { requests }
       }
     }
-    :set_minimum(item, minimum) => {
+    :set_minimum(item, minimum, may_displace) => {
       body = json.object().put("minimum_facings", minimum).finish()
-      expect cora.patch("/products/{item.name}", body).status() == 200
+      status = cora.patch("/products/{item.name}?displace={may_displace}", body).status()
+      var minimums = copy @minimums
+      minimums[item.name] = minimum
+      expect status == if may_displace or @has_room(minimums, @width_mm) { 200 } else { 409 }
+      if status != 200 { return }
       if @listed.has(item.name) and minimum != (@minimums.get(item.name) else 1) { @version += 1 }
-      @minimums[item.name] = minimum
+      @minimums = minimums
     }
-    :set_width(few) => {
-      @width_mm = few * 200 - 100
-      expect put_shelf(cora, "a1", @width_mm).status() == 200
+    :set_width(few, may_displace) => {
+      width_mm = few * 200 - 100
+      status = put_shelf(cora, "a1?displace={may_displace}", width_mm).status()
+      expect status == if may_displace or @has_room(@minimums, width_mm) { 200 } else { 409 }
+      if status != 200 { return }
+      @width_mm = width_mm
       @version += 1
     }
     :confirm => {

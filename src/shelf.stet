@@ -50,6 +50,7 @@ pub type Cause = shelf_changed | product_changed | edited | removal_approved | r
 // What one change led to. It's the reply to whoever made it, and is kept for everyone else.
 // `displaced` lists the products that it sent from the shelf to the waiting list.
 // `base_version` is the last version that its author saw, if the change could replace requests.
+// `may_displace` is true if its author said that it may send products to the waiting list.
 pub data Revision {
   by: Text,
   at: Moment,
@@ -58,9 +59,14 @@ pub data Revision {
   displaced: List<Code>,
   layout: Layout,
   base_version: Int? = none,
+  may_displace: Bool = false,
 }
 
-pub Revision is Json { skip base_version }
+pub Revision is Json {
+  skip base_version
+  skip may_displace
+}
+
 pub Revision is store.Row
 
 pub fn displaced(before: Plan, after: Plan) -> List<Code> {

@@ -235,6 +235,17 @@ pub State is saved_state.Stored {
       tx.keeps_rule("a product that's sent to the waiting list is reported", displaced_are_named)
     proved require kept_displaced
 
+    // With the last rule, this covers every product that goes to the waiting list.
+    displacing_is_allowed = after.all_replans(
+      before,
+      (_, _, revision) => revision.displaced.is_empty()
+        or (is_coordinator and revision.may_displace),
+    )
+    tx.guard_rule(
+      "only a coordinator's say-so sends a product to the waiting list",
+      displacing_is_allowed,
+    )
+
     // Plans are only within their limits if their copies of the products are right.
     copies_are_current = shelves.all_changes(
       before.shelves,
@@ -323,6 +334,7 @@ pub State is saved_state.Stored {
     // Only the tests that break a rule on purpose skip this.
     if not tx.skips_proof {
       proved require if before.is_valid() { after.is_valid() }
+      proved require if before.is_valid() { displacing_is_allowed }
       proved require if before.is_valid() and before.has_sound_arrangements() {
         after.has_sound_arrangements()
       }

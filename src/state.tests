@@ -274,10 +274,21 @@ test "a removed product only comes back by an edit from that version or a later 
   ) == broken
 }
 
+fn displace_beans(edit state: State, may_displace: Bool) {
+  save(edit state, "a1", 99, beans())
+  _ = state.revisions.update(("a1", 2), revision => { revision.may_displace = may_displace })
+}
+
+test "only a coordinator's say-so sends a product to the waiting list" {
+  expect broken_by(:coordinator, state => displace_beans(edit state, true)) == ""
+  expect broken_by(:coordinator, state => displace_beans(edit state, false))
+    == "only a coordinator's say-so sends a product to the waiting list"
+  expect broken_by(:coordinator, state => save(edit state, "a1", 100, beans())) == ""
+}
+
 test "a product that's sent to the waiting list is reported" {
-  expect broken_by(:coordinator, state => save(edit state, "a1", 99, beans())) == ""
   expect broken_by(:coordinator, state => {
-    save(edit state, "a1", 99, beans())
+    displace_beans(edit state, true)
     _ = state.revisions.update(("a1", 2), revision => revision.displaced.clear())
   }) == "a product that's sent to the waiting list is reported"
 }
