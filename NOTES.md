@@ -3,11 +3,6 @@
 ## Open questions
 SPEC.md leaves these open. Each has the answer that the program gives today.
 
-- **What if a coordinator's change leaves no room for what's already there,** as when a minimum is
-  raised or a shelf is lowered? The change is accepted, and what no longer fits goes to the waiting
-  list and is reported. We count that as the coordinator's approval. So raising one product's
-  minimum can send newer products off the shelf, and undoing a typo doesn't bring a product back if
-  a waiting one has taken its place. We could refuse such a change until it's confirmed.
 - **Can a mistaken confirmation be taken back?** No, so the moves then start from an arrangement
   that isn't on the shelf. We could let a coordinator confirm an earlier version.
 - **Should someone's own edits that arrive out of order be kept apart for more than facings?** They
@@ -27,6 +22,7 @@ SPEC.md leaves these open. Each has the answer that the program gives today.
 9. If a product is sent from the shelf to the waiting list, that's reported.
 10. A product whose removal was approved comes back only by an edit made from that version or a
     later one.
+11. No product goes from a shelf to the waiting list unless a coordinator has said that it may.
 
 ## Other rules
 **Fitting**
@@ -44,6 +40,8 @@ SPEC.md leaves these open. Each has the answer that the program gives today.
 - Requests outlast a trim or a wait, and are met as soon as there's room.
 - Optional facings give way to a new product's minimum. Places go first to products that are already
   on the shelf, and then to the longest listed that fits.
+  So a product that's displaced with `?displace=true` doesn't get its place back from one that has
+  taken it.
 
 **Merging**
 - A volunteer's request replaces any up to their `base_version`, and those of their own that were

@@ -67,6 +67,11 @@ Each change to a plan makes a new version, and replies with its report: the `con
 was short of memory or disk, it gets 409 `already_done` instead, and the report is among the shelf's
 versions.
 
+A change to a product or a shelf that would send anything from a shelf to the waiting list gets 409
+`would_displace`, and nothing is saved. The reply's `displaced` has each such shelf, in order of
+code, as in `[{"shelf":"a1","products":["beans"]}]`. To go ahead, send it again with
+`?displace=true`. Any value but `true` or `false` gets 400. A change that only trims needs no flag.
+
 Lists take `limit`, and `from`, which is the last page's `next`. An error has an `error` code and a
 `message`.
 
@@ -108,6 +113,8 @@ Lists take `limit`, and `from`, which is the last page's `next`. An error has an
 **Proved of whatever the routes can store,** starting from an empty server:
 - A plan lists each product once, with the catalog's current sizes and minimum. The sizes and
   minimums are also checked on each write.
+- A product only goes from a shelf to the waiting list in a coordinator's change that's recorded as
+  allowing it. That's also checked on each write.
 - A stocker who starts from the last confirmed arrangement can do each move in turn, with nothing in
   the way, and every product then stands as it's planned (src/moves_terms.stet).
 - Everything comes off before anything goes on, and a product is only set down in its planned place.
@@ -123,6 +130,7 @@ requests.
 **Only tested:**
 - That each route passes on what it was sent, saves the result and replies with the right JSON.
   Generated days of edits, decisions, changes and restarts are compared with a plain account of them.
+- That only `?displace=true` allows displacing, and that a refusal lists just what would be lost.
 - Where a product ends up after a move or a change of family, and which conflict is reported.
 - The order of the waiting list, and the days of stock that a trim shows.
 - That the moves lift few facings.

@@ -5,7 +5,7 @@ import server/http { Request, Response }
 import server/verbs { Verbs }
 import ./access { Volunteer }
 import ./catalog { Code }
-import ./listing { planning_keeps_requests }
+import ./listing { displaces_nothing, is_listed_once, planning_keeps_requests }
 import ./merge { Change }
 import ./plan { Plan }
 import ./state { author, database }
@@ -39,6 +39,10 @@ fn edit_shelf(by: Volunteer, request: Request, code: Code, sent: Edit) -> Respon
       plan.listings,
       is_approval: false,
     )
+    prove if is_listed_once(shelf.plan.listings) {
+      displaces_nothing(shelf.plan.listings, plan.listings)
+    }
+
     http.json_of(200, state.revise(tx, code, shelf, plan, :edited, sent.base_version, conflicts))
   })
 }

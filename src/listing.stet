@@ -83,6 +83,16 @@ pub proof fn planning_keeps_requests(
   claim keeps_unseen_requests(before, planned, editor.name, editor.base_version, is_approval)
 }
 
+// Nothing that was on the shelf now waits. This is opaque, as `keeps_unseen_requests` is.
+pub spec fn displaces_nothing(before: [Listing], after: [Listing]) -> Bool {
+  opaque
+  every was in before {
+    every now in after {
+      if was.code == now.code and was.facings > 0 { now.facings > 0 }
+    }
+  }
+}
+
 pub fn Listing.is_placed(self) -> Bool { @facings > 0 }
 
 // The facings that it gets if there's room.

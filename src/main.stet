@@ -13,6 +13,7 @@ import server/saved_state
 import server/saved_state_disk
 import ./access { Role }
 import ./accounts
+import ./displacing
 import ./edit_routes
 import ./product_routes
 import ./removal_routes
@@ -63,7 +64,7 @@ fn main() {
         port,
         http_config,
         sign_in,
-        http.coded_errors,
+        displacing.respond_to_error,
         add_routes,
         store: database.upkeep(),
       )

@@ -203,7 +203,7 @@ test "a product that can't fit waits with its request, until there's room" {
     expect put_shelf(cora, "a1", 800).int_at("revision.layout.waiting.size") == 0
     expect planned(ann) == "beans 1, corn 1, oats 6"
 
-    expect put_shelf(cora, "a1", 600).json_at("revision.displaced") == `["oats"]`
+    expect put_shelf(cora, "a1?displace=true", 600).json_at("revision.displaced") == `["oats"]`
     expect ann.get("/shelves/a1").text_at("layout.waiting.0.requests.0.note")
       == "Members keep asking"
   })
@@ -222,7 +222,7 @@ test "each of a shelf's new limits applies to what's already on it" {
       (Capacity { width_mm: 300, height_mm: 120, depth_mm: 100, max_grams: 1_500 }, "beans 3"),
     ] {
       _ = cora.put(
-        "/shelves/a1",
+        "/shelves/a1?displace=true",
         json.object().put("name", outcome).put("capacity", capacity).finish(),
       )
       shelf = cora.get("/shelves/a1")
@@ -335,13 +335,17 @@ test "a new minimum or size plans each of the product's shelves again" {
     _ = send_edit(ann, 1, [add("beans", 2)], "b2")
     expect ann.patch("/products/beans", `{"minimum_facings":3}`).status() == 403
 
-    reply = cora.patch("/products/beans", `{"minimum_facings":3}`)
+    reply = cora.patch("/products/beans?displace=true", `{"minimum_facings":3}`)
     expect planned(ann) == "beans 3, rice 3"
     expect reply.text_at("shelves.0.revision.layout.trims.0.product") == "rice"
     expect reply.json_at("shelves.1.revision.displaced") == `["beans"]`
     expect cora.patch("/products/beans", `{"minimum_facings":3}`).int_at("shelves.size") == 0
 
-    _ = put_product(cora, "beans", Product { ..sample_product("tins"), height_mm: 301 })
+    _ = put_product(cora, "beans?displace=true", Product {
+      ..sample_product("tins"),
+      height_mm: 301,
+    })
+
     expect planned(ann) == "rice 4"
     expect ann.get("/shelves/a1").text_at("layout.waiting.0.reason") == "too_tall"
     expect cora.patch("/products/beans", `{"minimum_facings":0}`).status() == 400

@@ -42,7 +42,7 @@ pub spec fn loses_nothing(
 }
 
 // What fitted a shelf before still does, so planning it again sends nothing to the waiting list.
-spec fn takes_no_more_room(before: [Listing], after: [Listing]) -> Bool {
+pub spec fn takes_no_more_room(before: [Listing], after: [Listing]) -> Bool {
   (not has_minimums(before) or has_minimums(after)) and every capacity: Capacity {
     if is_within_limits(capacity, before) { is_within_limits(capacity, after) }
   }

@@ -6,6 +6,7 @@ import server/saved_state { Tx }
 import server/verbs { Verbs }
 import ./access { Coordinator, Stocker, check_coordinator }
 import ./catalog { Code, Product }
+import ./displacing { Consent }
 import ./paging { Paged, Wanted }
 import ./state { Report, State, database }
 
@@ -41,11 +42,17 @@ fn show_product(_: Stocker, request: Request, code: Code) -> ProductReply {
 // `shelves` reports on each shelf that had to be planned again.
 data SavedReply is Json { code: Text, product: Product, shelves: List<Report> }
 
-fn put_product(by: Coordinator, request: Request, code: Code, product: Product) -> Response {
+fn put_product(
+  by: Coordinator,
+  request: Request,
+  code: Code,
+  consent: Consent,
+  product: Product,
+) -> Response {
   database.write(request, by.caller, (state, tx) => {
     check_coordinator(tx)
     status: u16 = if state.products.has(code) { 200 } else { 201 }
-    http.json_of(status, save(edit state, tx, code, product))
+    http.json_of(status, save(edit state, tx, code, product, consent))
   })
 }
 
@@ -53,6 +60,7 @@ fn patch_product(
   by: Coordinator,
   request: Request,
   code: Code,
+  consent: Consent,
   patch: http.Patch<Product>,
 ) -> Response {
   database.write(request, by.caller, (state, tx) => {
@@ -60,10 +68,10 @@ fn patch_product(
 
     // allow(mass-assignment): a coordinator may change any field of a product
     product = patch.applied_to(error.found(state.products.get(code)))
-    http.json_of(200, save(edit state, tx, code, product))
+    http.json_of(200, save(edit state, tx, code, product, consent))
   })
 }
 
-fn save(edit state: State, tx: Tx, code: Str, product: Product) -> SavedReply {
-  SavedReply { code, product, shelves: state.save_product(tx, code, product) }
+fn save(edit state: State, tx: Tx, code: Str, product: Product, consent: Consent) -> SavedReply {
+  SavedReply { code, product, shelves: state.save_product(tx, code, product, consent.is_given()) }
 }

@@ -5,7 +5,9 @@ import server/http { Request, Response }
 import server/verbs { Verbs }
 import ./access { Coordinator, check_coordinator }
 import ./catalog { Code }
-import ./listing { is_copied_from, is_listed_once, keeps_unseen_requests, planning_keeps_requests }
+import ./listing {
+  displaces_nothing, is_copied_from, is_listed_once, keeps_unseen_requests, planning_keeps_requests,
+}
 import ./merge
 import ./plan { Plan }
 import ./removals
@@ -60,6 +62,10 @@ fn plan_after(before: Plan, editor: Editor, product: Str, approve: Bool) -> Plan
     }
   }
 
+  claim if succeeds and is_listed_once(before.listings) {
+    displaces_nothing(before.listings, result.listings)
+  }
+
   var listings = copy before.listings
   at = error.found(merge.find(listings, product))
   match removals.decide(edit listings, editor, at, approve) {
@@ -73,5 +79,11 @@ fn plan_after(before: Plan, editor: Editor, product: Str, approve: Bool) -> Plan
 
   plan = Plan(before.capacity, listings)
   proof planning_keeps_requests(editor, before.listings, listings, plan.listings, approve)
+  prove every now in listings {
+    if now.facings > 0 {
+      any planned in plan.listings { planned.code == now.code and planned.facings > 0 }
+    }
+  }
+
   plan
 }

@@ -1,6 +1,7 @@
 // A coordinator's decision on a removal that a volunteer has asked for.
 import server/store
 import ./listing { Listing, is_copied_from, is_listed_once, keeps_unseen_requests }
+import ./merge { takes_no_more_room }
 import ./requests { Editor, Stamp }
 
 // By shelf and product, the version that its latest approved removal made.
@@ -87,6 +88,7 @@ pub fn decide(edit listings: List<Listing>, editor: Editor, at: Size, approve: B
   }
 
   claim every listing in listings { is_copied_from(old listings, listing) }
+  claim takes_no_more_room(old listings, listings)
   claim if is_listed_once(old listings) { is_listed_once(listings) }
 
   removal = listings[at].removal else return :not_pending

@@ -4,6 +4,7 @@ import json { Json }
 import server/store
 import ./catalog { Code, Name }
 import ./layout { Layout, Placement }
+import ./listing { displaces_nothing }
 import ./merge { Conflict }
 import ./plan { Plan }
 import ./requests { Editor }
@@ -81,6 +82,8 @@ pub fn displaced(before: Plan, after: Plan) -> List<Code> {
     (any was in before.listings { was.code == code and was.facings > 0 })
       and any now in after.listings { now.code == code and now.facings == 0 }
   }
+
+  claim result.is_empty() == displaces_nothing(before.listings, after.listings)
 
   was_placed =
     Set.of(before.listings.filter(listing => listing.is_placed()).map(listing => listing.code))

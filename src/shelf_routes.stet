@@ -5,12 +5,13 @@ import server/http { Request, Response }
 import server/verbs { Verbs }
 import ./access { Coordinator, Stocker, check_coordinator }
 import ./catalog { Code, Name }
+import ./displacing { Consent, Loss, would_displace }
 import ./layout { Layout, arrangement }
 import ./listing { Capacity, Listing, PendingRemoval, used_grams, used_width }
 import ./paging { Paged, Wanted }
 import ./plan { Plan }
 import ./requests
-import ./shelf { Shelf }
+import ./shelf { Shelf, displaced }
 import ./state { Report, database }
 
 pub fn add_routes(edit router: http.Router<Text>) {
@@ -105,7 +106,13 @@ fn show_version(_: Stocker, request: Request, code: Code, version: Int) -> Repor
 
 data NewShelf is Json { name: Name, capacity: Capacity }
 
-fn put_shelf(by: Coordinator, request: Request, code: Code, new: NewShelf) -> Response {
+fn put_shelf(
+  by: Coordinator,
+  request: Request,
+  code: Code,
+  consent: Consent,
+  new: NewShelf,
+) -> Response {
   database.write(request, by.caller, (state, tx) => {
     check_coordinator(tx)
     existing = state.shelves.get(code)
@@ -113,6 +120,13 @@ fn put_shelf(by: Coordinator, request: Request, code: Code, new: NewShelf) -> Re
     var shelf = existing else Shelf { name: new.name, version: 0, plan: Plan(new.capacity, []) }
     shelf.name = new.name
     plan = Plan(new.capacity, shelf.plan.listings)
-    http.json_of(status, state.revise(tx, code, shelf, plan, :shelf_changed))
+    may_displace = consent.is_given()
+    products = displaced(shelf.plan, plan)
+    if not may_displace and not products.is_empty() {
+      fail would_displace([Loss { shelf: code, products }])
+    }
+
+    report = state.revise(tx, code, shelf, plan, :shelf_changed, may_displace: may_displace)
+    http.json_of(status, report)
   })
 }

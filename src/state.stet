@@ -4,8 +4,9 @@ import server/saved_state { Tx }
 import server/store
 import ./access { Role }
 import ./catalog { Product }
+import ./displacing { Loss, would_displace }
 import ./layout { Layout, Placement, arrangement, is_arrangement }
-import ./listing { is_listed_once, keeps_unseen_requests }
+import ./listing { displaces_nothing, is_listed_once, keeps_unseen_requests }
 import ./merge { Conflict }
 import ./moves { Step, ends_at_plan, lands_in_plan, unloads_first }
 import ./plan { Plan }
@@ -89,6 +90,7 @@ pub fn State.revise(
   cause: Cause,
   base_version: Int? = none,
   take conflicts: List<Conflict> = [],
+  may_displace: Bool = false,
 ) -> Report {
   proved require keeps_unseen_requests(
     shelf.plan.listings,
@@ -106,6 +108,8 @@ pub fn State.revise(
   )
   proved require revives_nothing(@removals, code, shelf.plan.listings, plan.listings, base_version)
   claim names_displaced(shelf.plan, old plan, result.revision)
+  claim result.revision.displaced.is_empty()
+    == displaces_nothing(shelf.plan.listings, (old plan).listings)
 
   version = shelf.version + 1
   revision = Revision {
@@ -116,6 +120,7 @@ pub fn State.revise(
     displaced: displaced(shelf.plan, plan),
     layout: Layout.of(plan),
     base_version,
+    may_displace,
   }
 
   prove names_displaced(shelf.plan, plan, revision)
@@ -124,12 +129,19 @@ pub fn State.revise(
   Report { shelf: code, version, revision }
 }
 
-// Saves a product, and plans each of its shelves again if it has changed.
-pub fn State.save_product(edit self, tx: Tx, code: Str, product: Product) -> List<Report> {
+// Saves a product, and plans each of its shelves again if it has changed. If that would displace
+// anything and it may not, it fails with every shelf's losses, and the store discards its edits.
+pub fn State.save_product(
+  edit self,
+  tx: Tx,
+  code: Str,
+  product: Product,
+  may_displace: Bool,
+) -> List<Report> {
   claim @products.row(code) == product
-  claim if (old self).is_valid() { @is_valid() }
+  claim if succeeds and (old self).is_valid() { @is_valid() }
 
-  var reports = List<Report>()
+  var reports = List<Report>(), losses = List<Loss>()
   if @products.get(code) == product { return reports }
   @products.put(code, product)
   shelf_codes = @shelves_listing(code)
@@ -138,7 +150,7 @@ pub fn State.save_product(edit self, tx: Tx, code: Str, product: Product) -> Lis
       identical(@shelves.row(shelf_codes[later]), (old @shelves).row(shelf_codes[later]))
     }
 
-    invariant if (old self).is_valid() {
+    invariant if (old self).is_valid() and losses.is_empty() {
       every other: Text {
         if @shelves.row(other) is some(shelf) and not shelf_codes[done..].has(other) {
           is_current(@products, shelf.plan)
@@ -149,9 +161,17 @@ pub fn State.save_product(edit self, tx: Tx, code: Str, product: Product) -> Lis
     shelf = @shelves.get(shelf_code) else panic("the index has just found it")
     plan = shelf.plan.with_product(code, product)
     prove if (old self).is_valid() { is_current(@products, plan) }
-    reports.push(@revise(tx, shelf_code, shelf, plan, :product_changed))
+    products = displaced(shelf.plan, plan)
+    if may_displace or products.is_empty() {
+      reports.push(
+        @revise(tx, shelf_code, shelf, plan, :product_changed, may_displace: may_displace)
+      )
+    } else {
+      losses.push(Loss { shelf: shelf_code, products })
+    }
   }
 
+  if not losses.is_empty() { fail would_displace(losses) }
   reports
 }
 

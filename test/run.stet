@@ -118,6 +118,21 @@ fn check_retry(client: web.Client) {
   check(again.body == first.body, "a retry gets the same report")
 }
 
+// The first product would fill every shelf by itself, so no refusal is larger.
+fn check_refusal(client: web.Client) {
+  body = `{"width_mm":9900}`
+  request = web.Request { method: "PATCH", body: :bytes("application/json", body.bytes) }
+  :response(refusal) = client.send("/products/{code(0)}", request) else panic("no reply came")
+  losses = json.parse(refusal.body)
+    .at("displaced")
+    .items()
+    .map(loss => loss.at("products").items().count())
+  check(
+    losses == List.filled(shelf_count, product_count - 1),
+    "a refusal names all that it would displace",
+  )
+}
+
 fn main() {
   url = settings.url("URL") else panic("URL isn't set")
   var server = start()
@@ -146,6 +161,7 @@ fn main() {
   for shelf in 0..shelf_count { _ = send(cora, "PUT", "/shelves/s{shelf}", shelf_body(100)) }
   replanned = send(cora, "PATCH", "/products/{code(1)}", `{"minimum_facings":50}`)
   check(replanned.at("shelves").items().count() == shelf_count, "each shelf is planned again")
+  check_refusal(cora)
 
   version = send(cora, "GET", "/shelves/s0/moves").at("to_version").int()
   _ = send(
