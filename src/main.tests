@@ -641,6 +641,63 @@ test "a refusal names each shelf that would lose something, in order of code" {
   })
 }
 
+fn correct(by: TestClient, version: Int, correction: Bool = true, shelf: Str = "a1") -> Reply {
+  by.post(
+    "/shelves/{shelf}/confirmations",
+    json.object().put("version", version).put("correction", correction).finish(),
+  )
+}
+
+test "a coordinator takes back a mistaken confirmation, and nobody else can" {
+  with_server(() => {
+    (cora, ann, sam) = (open_plain_shop(), member("ann", :volunteer), member("sam", :stocker))
+    _ = send_edit(ann, 1, [add("rice", 1)])
+    _ = confirm(sam, 2)
+    _ = send_edit(ann, 2, [set_facings("rice", 3)])
+    (plan, to_do) = (sam.get("/shelves/a1"), sam.get("/shelves/a1/moves"))
+    expect to_do.int_at("from_version") == 2 and to_do.int_at("to_version") == 3
+    expect confirm(sam, 3).status() == 200
+
+    expect confirm(cora, 2).text_at("error") == "already_superseded"
+    expect correct(cora, 2).status() == 200
+    expect correct(sam, 3, false).status() == 200
+    expect correct(cora, 2, false).text_at("error") == "already_superseded"
+    for who in [sam, ann] {
+      for version in [2, 3, 9] { expect correct(who, version).status() == 403 }
+    }
+
+    expect correct(cora, 2).int_at("version") == 2
+    for _ in 0..2 {
+      expect sam.get("/shelves/a1").body == plan.body
+      expect sam.get("/shelves/a1/moves").body == to_do.body
+      expect sam.get("/shelves").json_at("items.0.needs_reset") == "true"
+      kill()
+      start([])
+    }
+
+    unknown = correct(cora, 9)
+    expect unknown.status() == 409 and unknown.text_at("error") == "unknown_version"
+    expect correct(cora, 1).status() == 200
+    expect sam.get("/shelves/a1/moves").body
+      == `{"from_version":1,"to_version":3,"steps":[{"type":"put_on","product":"rice","facings":3,"left_mm":0,"packages_deep":4}]}`
+    expect confirm(sam, 2).status() == 200
+  })
+}
+
+test "a confirmation that races with a correction counts just if it comes after it" {
+  with_server(() => {
+    (cora, sam) = (open_plain_shop(), member("sam", :stocker))
+    for base in [1, 2] { _ = send_edit(cora, base, [add("rice", base)]) }
+    _ = confirm(sam, 3)
+    statuses = simulate(
+      only: [],
+      () => tasks.map_index(2, i => correct([cora, sam][i], i + 1, i == 0).status()),
+    )
+    confirmed = sam.get("/shelves/a1/moves").int_at("from_version")
+    expect (statuses, confirmed) is ([200, 200], 2) | ([200, 409], 1)
+  })
+}
+
 // The next two tests find every route by themselves. This takes a shelf through each state that
 // they should start from, with a person for each role.
 fn set_up_shop(name: Str) -> Customer {
