@@ -753,7 +753,7 @@ type Action =
   | decide(Behind, Item, Bool)
   | set_minimum(Item, Few, may_displace: Bool)
   | set_width(Few, may_displace: Bool)
-  | confirm
+  | confirm(Person, Behind, is_correction: Bool)
   | restart
 
 data Wishes { requests: List<Request> = [], removal: Stamp? = none }
@@ -766,7 +766,8 @@ data Account {
   removed_in: Map<Text, Int> = Map(),
   made_from: Map<Int, Int> = Map(),  // each request's base_version, by the version that it made
   planned: List<Placement> = [],
-  confirmed: List<Placement> = [],
+  history: Map<Int, List<Placement>> = Map.of_pairs([(1, [])]),  // what each version planned
+  confirmed: Int = 0,
 }
 
 fn is_unseen(stamp: Stamp, name: Str, base_version: Int) -> Bool {
@@ -846,9 +847,17 @@ fn Account.act(edit self, people: [TestClient], action: Action) {
       @width_mm = width_mm
       @version += 1
     }
-    :confirm => {
-      expect confirm(cora, @version).status() == 200
-      @confirmed = @planned
+    :confirm(person, behind, is_correction) => {
+      version = max(@version - behind, 1)
+      client = people[Int(person)]
+      reply = if is_correction { correct(client, version) } else { confirm(client, version) }
+      if is_correction {
+        expect reply.status() == if person is :cora { 200 } else { 403 }
+      } else {
+        expect reply.status() == if version >= @confirmed { 200 } else { 409 }
+      }
+
+      if reply.status() == 200 { @confirmed = version }
     }
     :restart => {
       kill()
@@ -898,8 +907,11 @@ fn Account.compare(edit self, reader: TestClient) {
   }
 
   @planned = arrangement
+  @history[@version] = arrangement
+  on_shelf = @history.get(@confirmed) else []
   expect reader.get("/shelves/a1/moves").json_at("steps")
-    == json.encode(moves.steps(@confirmed, @planned))
+    == json.encode(moves.steps(on_shelf, @planned))
+  expect reader.get("/shelves").json_at("items.0.needs_reset") == "{on_shelf != @planned}"
 }
 
 type Actions = List<Action> where it.size <= 24
