@@ -1,10 +1,8 @@
 # Notes
 
 ## Open questions
-SPEC.md leaves these open. Each has the answer that the program gives today.
+SPEC.md leaves this open. It has the answer that the program gives today.
 
-- **Can a mistaken confirmation be taken back?** No, so the moves then start from an arrangement
-  that isn't on the shelf. We could let a coordinator confirm an earlier version.
 - **Should someone's own edits that arrive out of order be kept apart for more than facings?** They
   aren't. An older move replaces its author's newer one, and a coordinator who approves a removal
   from an old version drops their own newer request for that product.
@@ -23,6 +21,7 @@ SPEC.md leaves these open. Each has the answer that the program gives today.
 10. A product whose removal was approved comes back only by an edit made from that version or a
     later one.
 11. No product goes from a shelf to the waiting list unless a coordinator has said that it may.
+12. What's confirmed goes back to an earlier version only by a coordinator's correction.
 
 ## Other rules
 **Fitting**

@@ -47,6 +47,7 @@ Whoever joins is a `newcomer`, and sees nothing until a coordinator makes them a
 | Stocker | `POST /shelves/:code/confirmations` | Takes the `version` that the real shelf now matches, which is the moves' `to_version` |
 | Volunteer | `POST /shelves/:code/edits` | Takes `changes`, and the `base_version` that they last saw |
 | Coordinator | `POST /shelves/:code/removals/:product` | Takes `approve` (true or false) and `base_version` |
+| Coordinator | `POST /shelves/:code/confirmations` | With `"correction": true`, confirms any `version`, even an earlier one than before. It leaves the plan alone |
 | Coordinator | `PUT /products/:code`, `PATCH /products/:code` | Sets a product, or just some fields, such as `minimum_facings` |
 | Coordinator | `PUT /shelves/:code` | Sets a shelf's `name` and `capacity` |
 | Coordinator | `GET /members`, `PUT /members/:id/role` | Lists people, and sets someone's `role` |
@@ -108,7 +109,8 @@ Lists take `limit`, and `from`, which is the last page's `next`. An error has an
 - A product that's sent from the shelf to the waiting list is named in that version's `displaced`.
 - Each new plan is recorded as the next version, with its layout and its author's name, and that
   record never changes.
-- What's confirmed is a version that was planned, and never an earlier one than before.
+- What's confirmed is a version that was planned, and only a coordinator's correction makes it an
+  earlier one than before.
 
 **Proved of whatever the routes can store,** starting from an empty server:
 - A plan lists each product once, with the catalog's current sizes and minimum. The sizes and
@@ -134,5 +136,5 @@ requests.
 - Where a product ends up after a move or a change of family, and which conflict is reported.
 - The order of the waiting list, and the days of stock that a trim shows.
 - That the moves lift few facings.
-- Who may read, edit, confirm and give out roles.
+- Who may read, edit, confirm, send a correction that doesn't go back, and give out roles.
 - Requests that arrive together, crashes and retries, and the built server with its fullest shelves.

@@ -21,7 +21,7 @@ pub type Volunteer = HasRole<Text, 2>
 pub type Coordinator = HasRole<Text, 3>
 
 // A proof about a change can't see its route's caller. So a change that only a coordinator may make
-// begins with this, though its handler takes a Coordinator too.
+// begins with this, even if its handler takes a Coordinator too.
 pub fn check_coordinator(tx: Tx) {
   if tx.role < Role.coordinator.rank { fail error.forbidden() }
 }

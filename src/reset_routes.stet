@@ -3,7 +3,7 @@ import error
 import json { Json }
 import server/http { Request, Response }
 import server/verbs { Verbs }
-import ./access { Stocker }
+import ./access { Stocker, check_coordinator }
 import ./catalog { Code }
 import ./moves { Step }
 import ./shelf { Confirmation, unknown_version }
@@ -29,14 +29,16 @@ fn show_moves(_: Stocker, request: Request, code: Code) -> MovesReply {
   })
 }
 
-data Finished is Json { version: Size }
+data Finished is Json { version: Size, correction: Bool = false }
 
 // The stocker names the version that they worked to, since the plan may have changed meanwhile.
 fn confirm(by: Stocker, request: Request, code: Code, finished: Finished) -> Response {
   database.write(request, by.caller, (state, tx) => {
+    if finished.correction { check_coordinator(tx) }
     if not state.shelves.has(code) { fail error.not_found() }
     report = state.report(code, finished.version) else fail unknown_version()
-    if state.confirmations.get(code) is some(last) and last.version > finished.version {
+    is_superseded = state.confirmations.get(code) is some(last) and last.version > finished.version
+    if is_superseded and not finished.correction {
       fail error.conflict("A later version has already been confirmed.", code: "already_superseded")
     }
 
@@ -45,6 +47,7 @@ fn confirm(by: Stocker, request: Request, code: Code, finished: Finished) -> Res
       by: author(tx),
       at: tx.now,
       arrangement: report.revision.layout.arrangement,
+      is_correction: finished.correction,
     }
 
     state.confirmations.put(code, confirmation)

@@ -92,6 +92,15 @@ pub fn displaced(before: Plan, after: Plan) -> List<Code> {
     .map(listing => listing.code)
 }
 
-// A stocker's word that the real shelf is now arranged as that version was.
-pub data Confirmation { version: Int, by: Text, at: Moment, arrangement: List<Placement> }
-pub Confirmation is Json
+// A stocker's word that the real shelf is now arranged as that version was. A correction is a
+// coordinator's, and may go back to an earlier version.
+pub data Confirmation {
+  version: Int,
+  by: Text,
+  at: Moment,
+  arrangement: List<Placement>,
+  is_correction: Bool = false,
+}
+
+pub Confirmation is Json { skip is_correction }
+pub Confirmation is store.Row

@@ -303,12 +303,14 @@ pub State is saved_state.Stored {
 
     confirms_a_plan = confirmations.all_changes(before.confirmations, (code, was, now) => {
       now is some(latest)
-        and latest.version >= (was?.version else 0)
+        and (latest.version >= (was?.version else 0) or (is_coordinator and latest.is_correction))
         and revisions.get((code, latest.version))?.layout.arrangement == latest.arrangement
     })
 
-    kept_confirmed =
-      tx.keeps_rule("what's confirmed was planned, and never goes back", confirms_a_plan)
+    kept_confirmed = tx.keeps_rule(
+      "what's confirmed was planned, and only goes back by a coordinator's correction",
+      confirms_a_plan,
+    )
     proved require kept_confirmed
 
     tx.guard_rule(

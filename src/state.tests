@@ -29,13 +29,14 @@ fn save(edit state: State, code: Str, width_mm: Int, listings: [Listing], base_v
   state.shelves.put(code, Shelf { name: "Aisle 1", version, plan })
 }
 
-fn confirm(edit state: State, version: Int, arranged_as: Int) {
+fn confirm(edit state: State, version: Int, arranged_as: Int, is_correction: Bool = false) {
   arrangement = state.report("a1", arranged_as)?.revision.layout.arrangement else []
   state.confirmations.put("a1", Confirmation {
     version,
     by: "sam",
     at: Moment.epoch(),
     arrangement,
+    is_correction,
   })
 }
 
@@ -166,8 +167,8 @@ test "a product's shelves have a limit" {
     }
 }
 
-test "what's confirmed was planned, and never goes back" {
-  rule = "what's confirmed was planned, and never goes back"
+test "what's confirmed was planned, and only goes back by a coordinator's correction" {
+  rule = "what's confirmed was planned, and only goes back by a coordinator's correction"
   expect broken_by(:stocker, state => confirm(edit state, 2, 1)) == rule
   expect broken_by(:stocker, state => confirm(edit state, 1, 2)) == rule
   expect broken_by(:stocker, state => state.confirmations.remove("a1")) == rule
@@ -178,6 +179,10 @@ test "what's confirmed was planned, and never goes back" {
   confirm(edit before, 2, 2)
   expect broken_after(before, :stocker, state => confirm(edit state, 3, 3)) == ""
   expect broken_after(before, :stocker, state => confirm(edit state, 1, 1)) == rule
+  expect broken_after(before, :coordinator, state => confirm(edit state, 1, 1)) == rule
+  expect broken_after(before, :volunteer, state => confirm(edit state, 1, 1, true)) == rule
+  expect broken_after(before, :coordinator, state => confirm(edit state, 1, 1, true)) == ""
+  expect broken_after(before, :coordinator, state => confirm(edit state, 1, 2, true)) == rule
 }
 
 fn beans_asked_by(name: Str, facings: Int) -> List<Listing> {
