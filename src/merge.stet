@@ -95,6 +95,8 @@ pub fn merge(
   var conflicts = List<Conflict>()
   for position, change in changes {
     invariant loses_nothing(editor, changes[..position], old listings, listings)
+
+    // Each change so far has been reported, overruled or carried out.
     invariant every done in 0..position {
       is_reported(conflicts, done)
         or is_overruled(changes[..position], done)

@@ -45,6 +45,7 @@ pub fn steps(from: [Placement], to: [Placement]) -> List<Step> {
   }
 
   for at, stayer in reverse stayers {
+    // The stayers from `at` on have slid to their places.
     invariant if is_sound {
       has_reached(from, to, stayers, list, sliding(from, stayers.size, at))
     }
