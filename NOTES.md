@@ -38,9 +38,8 @@ SPEC.md leaves this open. It has the answer that the program gives today.
   a wide one with fewer days of stock had to lose one anyway.
 - Requests outlast a trim or a wait, and are met as soon as there's room.
 - Optional facings give way to a new product's minimum. Places go first to products that are already
-  on the shelf, and then to the longest listed that fits.
-  So a product that's displaced with `?displace=true` doesn't get its place back from one that has
-  taken it.
+  on the shelf, and then to the longest listed that fits. So a product that's displaced with
+  `?displace=true` doesn't get its place back from one that has taken it.
 
 **Merging**
 - A volunteer's request replaces any up to their `base_version`, and those of their own that were

@@ -32,6 +32,10 @@ keeps its data in the folder `DATA` (data). In another shell:
     api GET /shelves/a1/moves
     api POST /shelves/a1/confirmations '{"version":2}'
 
+**Every version of every shelf is kept for good,** and there's no quota. One takes up to about 6 KB
+of disk on an ordinary shelf of 20 products. It takes about 1 MB on the fullest, where 200 products
+wait with 10 long notes each. The store's working files and reserve add from 50 MB to a few hundred.
+
 ## Routes
 Whoever joins is a `newcomer`, and sees nothing until a coordinator makes them a `stocker`, a
 `volunteer` or a `coordinator`. Each of those may do all that the ones before it may.
@@ -102,8 +106,8 @@ Lists take `limit`, and `from`, which is the last page's `next`. An error has an
 (`State.rules` in src/state.stet):
 - Only a coordinator changes a product, a minimum or a shelf's limits, or takes a product off a shelf.
 - A request only goes in a change by someone who had seen it, and a pending removal only in one by a
-  coordinator who had. People have seen those up to their `base_version`, and their own. But one
-  that they made from a later `base_version` only goes if they approve the product's removal.
+  coordinator who had. People have seen those up to their `base_version`, and their own. But a
+  request that they made from a later `base_version` only goes when they approve a removal.
 - Each removal is recorded, and the product is only listed on that shelf again by a change whose
   `base_version` is that version or a later one. Removals from before January 2027 have no record.
 - A product that's sent from the shelf to the waiting list is named in that version's `displaced`.
@@ -122,19 +126,22 @@ Lists take `limit`, and `from`, which is the last page's `next`. An error has an
 - Everything comes off before anything goes on, and a product is only set down in its planned place.
 
 **Where the proofs stop.** They take the store and sign-in on trust, and believe the `base_version`
-that a client sends. Who has seen a request goes by its stamp, which is proved right as `Shelf.editor`
-makes it, but no stored rule would stop a new route from making its own. The proofs cover the calls
-that return, so they don't rule out a panic or a refusal.
+that a client sends. Who has seen a request goes by its stamp and its `base_version`, which are
+proved right as an edit makes them, but no stored rule would stop a new route from making its own.
+Nor would one stop a coordinator's new route from marking its change as a correction, or as allowed
+to displace. The proofs cover the calls that return, so they don't rule out a panic or a refusal.
 
 **Checked on every write,** and not proved: the quotas on products, shelves, listings and rival
 requests.
 
 **Only tested:**
 - That each route passes on what it was sent, saves the result and replies with the right JSON.
-  Generated days of edits, decisions, changes and restarts are compared with a plain account of them.
+  Generated days of edits, decisions, changes, confirmations and restarts are compared with a plain
+  account of them.
 - That only `?displace=true` allows displacing, and that a refusal lists just what would be lost.
 - Where a product ends up after a move or a change of family, and which conflict is reported.
 - The order of the waiting list, and the days of stock that a trim shows.
 - That the moves lift few facings.
-- Who may read, edit, confirm, send a correction that doesn't go back, and give out roles.
+- That only `"correction": true` makes a correction, and that only a coordinator may send it.
+- Who may read, edit, confirm and give out roles.
 - Requests that arrive together, crashes and retries, and the built server with its fullest shelves.

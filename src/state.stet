@@ -255,7 +255,7 @@ pub State is saved_state.Stored {
       tx.keeps_rule("a product that's sent to the waiting list is reported", displaced_are_named)
     proved require kept_displaced
 
-    // With the last rule, this covers every product that goes to the waiting list.
+    // With the rule above, this covers every product that goes to the waiting list.
     displacing_is_allowed = after.all_replans(
       before,
       (_, _, revision) => revision.displaced.is_empty()
