@@ -1,11 +1,13 @@
 # Notes
 
 ## Open questions
-SPEC.md leaves this open. It has the answer that the program gives today.
+SPEC.md leaves these open. Each has the answer that the program gives today.
 
-- **Should someone's own edits that arrive out of order be kept apart for more than facings?** They
-  aren't. An older move replaces its author's newer one, and a coordinator who approves a removal
-  from an old version drops their own newer request for that product.
+- **Should `room` offer shelves for a product that's already listed for 20?** It offers none, since
+  an `add` would be refused. A transfer would still be allowed, as it leaves the product on 20.
+- **Should stock follow a product that's transferred twice before anyone resets the shelves?** It
+  doesn't. After transfers from a to b to c, the `take_off` on a still has `to_shelf` b, and the
+  `put_on` on c has no `from_shelf`.
 
 ## What must always hold
 1. What's planned for a shelf is never too wide, too tall or too heavy for it.
@@ -22,6 +24,10 @@ SPEC.md leaves this open. It has the answer that the program gives today.
     later one.
 11. No product goes from a shelf to the waiting list unless a coordinator has said that it may.
 12. What's confirmed goes back to an earlier version only by a coordinator's correction.
+13. A transfer changes both shelves or neither, and every mover ends up with facings on the
+    destination.
+14. A transfer loses no request, or its note.
+15. `room` only offers a shelf where an up-to-date `add` would find space for the product.
 
 ## Other rules
 **Fitting**
@@ -46,6 +52,9 @@ SPEC.md leaves this open. It has the answer that the program gives today.
   made from the same `base_version` or an earlier one. One of theirs from a later `base_version`
   stands beside it, as someone else's would. One that was stored before January 2027 has no
   `base_version`, so its author always replaces it.
+- Someone's own edits that arrive out of order are only kept apart for facings. An older move
+  replaces its author's newer one, and a coordinator who approves a removal from an old version
+  drops their own newer request for that product.
 - If two volunteers ask for facings, and neither saw the other's edit, both requests stand. The
   larger counts, until someone who has seen them asks again.
 - A new product goes at the right of its family, or else of the shelf. One whose family is changed
@@ -57,8 +66,8 @@ SPEC.md leaves this open. It has the answer that the program gives today.
 - If two offline moves want the same place, as when each puts a different product at the far left,
   the one that arrives last gets it, and no conflict is reported.
 - A conflict doesn't stop the rest of the edit. Its reason is `rival_request` (both stand), or
-  `unknown_product`, `removed`, `not_listed`, `neighbor_not_listed`, `already_moved` or
-  `already_pending` (the change is skipped).
+  `unknown_product`, `removed`, `not_listed`, `neighbor_not_listed`, `already_moved`,
+  `bad_destination` or `already_pending` (the change is skipped).
 - An `add` of a product that isn't listed is skipped as `removed` if its latest approved removal
   from that shelf came after the edit's `base_version`, whoever sends it. If it has been listed
   again, the `add` is an ordinary request. Removals from before they were recorded (January 2027)
@@ -66,11 +75,29 @@ SPEC.md leaves this open. It has the answer that the program gives today.
 - Taking a product off the waiting list needs approval too. A removal can't be approved if the
   product has a request that the coordinator hasn't seen.
 
+**Transfers**
+- A transfer is a pending removal with a destination, and follows the rules for removals. At the
+  source, each mover counts as an approved removal.
+- The movers are worked out at approval: the product and, with `with_family`, all of its family that
+  the shelf then lists, including those that wait.
+- They join the destination as new products do, in their old left-to-right order. So they're last in
+  line, and may cause trims but displace nothing.
+- A request that goes along counts as made in, and from, the destination's new version. No request
+  from an earlier version of that shelf replaces it, even its author's.
+- The transfer's own `note` is for the coordinator, and ends with the decision, as a removal's does.
+- The limits on listings apply to the result, and are checked after the other refusals.
+- `room` leaves out a shelf that already lists 200 products, since an `add` there would be refused.
+
 **Resetting**
 - A shelf counts as empty until it's first confirmed.
 - Positions are millimeters from the shelf's left end, and products are packed from the left.
 - A product comes off and goes back on if it's out of order, or if its width or the packages in a
   row have changed.
+- A `take_off` has `to_shelf` if the shelf no longer lists the product, and it last left by a
+  transfer.
+- A `put_on` has `from_shelf` if the product's present listing came by a transfer after the shelf's
+  confirmed version (or none is confirmed), and the source's confirmed arrangement had it at
+  approval. So a correction to a version from before the transfer brings `from_shelf` back.
 
 **People and limits**
 - A server is one co-op. Coordinators can change anyone's role but their own.
