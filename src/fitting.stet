@@ -169,17 +169,37 @@ fn first_in_line(
   best
 }
 
-data Room { width_mm: Int, grams: Int }
+// Whether a new product's minimum fits, once those on the shelf are trimmed to theirs.
+pub fn admits(capacity: Capacity, listings: [Listing], product: Product) -> Bool {
+  claim result == fits_beside_minimums(capacity, listings, product)
 
-fn Room.left(capacity: Capacity, listings: [Listing]) -> Room {
+  capacity.takes_package(product)
+    and Room.beside_minimums(capacity, listings).holds(capacity, product, product.minimum_facings)
+}
+
+pub data Room { width_mm: Int, grams: Int }
+
+pub fn Room.left(capacity: Capacity, listings: [Listing]) -> Room {
   Room {
     width_mm: capacity.width_mm - used_width(listings),
     grams: capacity.max_grams - used_grams(capacity, listings),
   }
 }
 
+fn Room.beside_minimums(capacity: Capacity, listings: [Listing]) -> Room {
+  var room = Room { width_mm: capacity.width_mm, grams: capacity.max_grams }
+  for listing in listings {
+    if not listing.is_placed() { continue }
+    product = listing.product
+    room.width_mm -= product.minimum_facings * product.width_mm
+    room.grams -= product.minimum_facings * capacity.facing_grams(product)
+  }
+
+  room
+}
+
 fn Room.is_overdrawn(self) -> Bool { @width_mm < 0 or @grams < 0 }
 
-fn Room.holds(self, capacity: Capacity, product: Product, facings: Int) -> Bool {
+pub fn Room.holds(self, capacity: Capacity, product: Product, facings: Int) -> Bool {
   facings * product.width_mm <= @width_mm and facings * capacity.facing_grams(product) <= @grams
 }

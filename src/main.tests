@@ -11,6 +11,7 @@ import ./layout { Layout, Placement }
 import ./listing { Capacity }
 import ./merge { Ask, Change, Move, Removal }
 import ./moves
+import ./offers { Offer }
 import ./requests { Request, Stamp }
 import ./samples { sample_capacity, sample_product }
 
@@ -274,6 +275,17 @@ test "a shelf lists at most 200 products" {
     expect send_edit(cora, 1, List.filled_by(200, i => add("p{i}", 1))).status() == 200
     expect send_edit(cora, 2, [add("beans", 1)]).text_at("message")
       == "The shelf has too many products listed."
+  })
+}
+
+test "a shelf that lists all that it may isn't offered, however wide it is" {
+  with_server(() => {
+    cora = open_plain_shop(30_000)
+    for i in 0..200 { _ = put_product(cora, "p{i}", sample_product("tins")) }
+    _ = send_edit(cora, 1, List.filled_by(199, i => add("p{i}", 1)))
+    expect room(cora, "tea") == "a1"
+    _ = send_edit(cora, 2, [add("p199", 1)])
+    expect room(cora, "tea") == ""
   })
 }
 
@@ -695,6 +707,82 @@ test "a confirmation that races with a correction counts just if it comes after 
     )
     confirmed = sam.get("/shelves/a1/moves").int_at("from_version")
     expect (statuses, confirmed) is ([200, 200], 2) | ([200, 409], 1)
+  })
+}
+
+// Sets up shelves a and b at version 1, and returns Cora, Ann, Bob and Sam. The packages are alike,
+// and each product is the only one of its family, but for the milks and spices.
+fn open_two_shelves(width_of_a: Int = 400) -> (TestClient, TestClient, TestClient, TestClient) {
+  cora = coordinator()
+  _ = put_small_shelf(cora, "a", width_of_a)
+  _ = put_small_shelf(cora, "b")
+  for code in ["beans", "jam", "rice", "tea"] { _ = put_product(cora, code, cube(code)) }
+  for code in ["oat", "soy", "almond", "goat"] { _ = put_product(cora, code, cube("milk")) }
+  _ = put_product(cora, "pepper", cube("spice"))
+  _ = put_product(cora, "salt", Product { ..cube("spice"), minimum_facings: 2 })
+  (cora, member("ann", :volunteer), member("bob", :volunteer), member("sam", :stocker))
+}
+
+fn cube(family: Code) -> Product {
+  Product { ..sample_product(family, weekly_sales: 10), height_mm: 100, grams: 100 }
+}
+
+fn put_small_shelf(by: TestClient, code: Str, width_mm: Int = 400, height_mm: Int = 300) -> Reply {
+  capacity = Capacity { ..sample_capacity(width_mm, 30_000), height_mm }
+  by.put("/shelves/{code}", json.object().put("name", code).put("capacity", capacity).finish())
+}
+
+// Salt waits on shelf a, and of the shelves b to g, only some have room for it.
+fn crowd_out_salt(cora: TestClient, ann: TestClient) {
+  for code in ["c", "d", "e", "f"] { _ = put_small_shelf(cora, code) }
+  _ = put_small_shelf(cora, "g", height_mm: 50)
+  _ = send_edit(ann, 1, [add("salt", 1)], "a")
+  _ = send_edit(ann, 1, [add("pepper", 4)], "b")
+  _ = send_edit(ann, 1, [add("tea", 1)], "d")
+  _ = send_edit(ann, 1, [add("tea", 3)], "e")
+  _ = send_edit(ann, 1, [add("tea", 1), add("jam", 1), add("rice", 1)], "f")
+}
+
+// The shelves that are offered for a product.
+fn room(by: TestClient, product: Str) -> Text {
+  offers = json.decode<List<Offer>>(by.get("/products/{product}/shelves").json_at("room"))
+  offers.map(offer => offer.shelf).join(" ")
+}
+
+test "a product's shelves are those that list it, and the best of those with room" {
+  with_server(() => {
+    (cora, ann, _, sam) = open_two_shelves(100)
+    crowd_out_salt(cora, ann)
+    found = sam.get("/products/salt/shelves")
+    expect found.json_at("listed") == `[{"shelf":"a","facings":0}]`
+    expect found.int_at("room.size") == 4
+    for at, offer in [
+      `{"shelf":"b","has_family":true,"free_mm":0,"needs_trims":true}`,
+      `{"shelf":"c","has_family":false,"free_mm":400,"needs_trims":false}`,
+      `{"shelf":"d","has_family":false,"free_mm":300,"needs_trims":false}`,
+      `{"shelf":"e","has_family":false,"free_mm":100,"needs_trims":true}`,
+    ] {
+      expect found.json_at("room.{at}") == offer
+    }
+
+    expect sam.get("/products/tea/shelves").json_at("listed")
+      == `[{"shelf":"d","facings":1},{"shelf":"e","facings":3},{"shelf":"f","facings":1}]`
+    expect sam.get("/products/kale/shelves").status() == 404
+  })
+}
+
+test "a product that's on the most shelves that it may be is offered no more" {
+  with_server(() => {
+    (cora, ann, _, sam) = open_two_shelves()
+    for i in 0..20 {
+      expect room(sam, "tea") == "a b"
+      _ = put_small_shelf(cora, "s{i}")
+      _ = send_edit(ann, 1, [add("tea", 1)], "s{i}")
+    }
+
+    expect room(sam, "tea") == "" and send_edit(ann, 1, [add("tea", 1)], "a").status() == 409
+    expect sam.get("/products/tea/shelves").text_at("listed.2.shelf") == "s10"
+    expect room(sam, "jam") == "a b s0 s1 s10 s11 s12 s13 s14 s15"
   })
 }
 

@@ -54,6 +54,10 @@ pub fn Plan.new(capacity: Capacity, listings: [Listing]) -> Plan {
   Plan { capacity, listings: planned }
 }
 
+pub fn Plan.listing(self, code: Str) -> read Listing? {
+  @listings.first_where(listing => listing.code == code)
+}
+
 // Plans again with the catalog's new details for a product that's listed here.
 pub fn Plan.with_product(self, code: Str, product: Product) -> Plan {
   claim result.capacity == @capacity and result.listings.size == @listings.size

@@ -7,12 +7,14 @@ import server/verbs { Verbs }
 import ./access { Coordinator, Stocker, check_coordinator }
 import ./catalog { Code, Product }
 import ./displacing { Consent }
+import ./offers { Offer }
 import ./paging { Paged, Wanted }
 import ./state { Report, State, database }
 
 pub fn add_routes(edit router: http.Router<Text>) {
   router.read("GET /products", list_products)
   router.read("GET /products/:code", show_product)
+  router.read("GET /products/:code/shelves", find_room)
 
   // Planning the most shelves that a product may have, all full, takes about half a second.
   router.with(http.Options { cpu: 5s }, group => {
@@ -36,6 +38,25 @@ fn show_product(_: Stocker, request: Request, code: Code) -> ProductReply {
   database.read(request, state => ProductReply {
     code,
     product: error.found(state.products.get(code)),
+  })
+}
+
+// A product that waits has no facings.
+data Listed { shelf: Text, facings: Int }
+data ShelvesReply is Json { listed: List<Listed>, room: List<Offer> }
+
+fn find_room(_: Stocker, request: Request, code: Code) -> ShelvesReply {
+  database.read(request, state => {
+    product = error.found(state.products.get(code))
+    listed = state.shelves_listing(code).map(shelf => {
+      plan = state.shelves.get(shelf)?.plan else panic("the index has just found it")
+      Listed {
+        shelf,
+        facings: plan.listing(code)?.facings else panic("the index says that it's listed"),
+      }
+    })
+
+    ShelvesReply { listed, room: state.room_for(code, product) }
   })
 }
 

@@ -9,6 +9,7 @@ import ./layout { Layout, Placement, arrangement, is_arrangement }
 import ./listing { displaces_nothing, is_listed_once, keeps_unseen_requests }
 import ./merge { Conflict }
 import ./moves { Step, ends_at_plan, lands_in_plan, unloads_first }
+import ./offers { Offer }
 import ./plan { Plan }
 import ./removals { RemovalRecords, is_each_drop_recorded, revives_nothing }
 import ./safeguards {
@@ -59,6 +60,21 @@ pub fn State.shelves_listing(self, product: Str) -> List<Text> {
   }
 
   @shelves.all_with_key(it => it.product, product).keys()
+}
+
+// The best of the other shelves where an `add` would give the product a place. One that would go
+// past a quota is refused, and so gives it none.
+pub fn State.room_for(self, code: Str, product: Product) -> List<Offer> {
+  listed_on = @shelves_listing(code)
+  if listed_on.size >= max_shelves_per_product { return [] }
+  offers.best(@shelves.all().filter_map(row => {
+    shelf_code = row.key()
+    if listed_on.has(shelf_code) { return none }
+    row.read(shelf => {
+      if shelf.plan.listings.size >= max_listings { return none }
+      Offer.of(shelf_code, shelf.plan, product)
+    })
+  }))
 }
 
 // A shelf counts as empty until it's first confirmed.
