@@ -95,6 +95,11 @@ pub spec fn displaces_nothing(before: [Listing], after: [Listing]) -> Bool {
 
 pub fn Listing.is_placed(self) -> Bool { @facings > 0 }
 
+// A new product is last in line for a place.
+pub fn next_ticket(listings: [Listing]) -> Int {
+  listings.map(listing => listing.ticket + 1).max() else 0
+}
+
 // The facings that it gets if there's room.
 pub fn Listing.target(self) -> Facings { max(@requests.facings, @product.minimum_facings) }
 

@@ -7,6 +7,7 @@ import ./families
 import ./fitting { has_minimums, is_within_limits }
 import ./listing {
   Capacity, Listing, PendingRemoval, is_copied_from, is_listed_once, keeps_unseen_requests,
+  next_ticket,
 }
 import ./requests { Editor, Note, Request, Requests, Stamp, is_replaceable }
 
@@ -153,7 +154,7 @@ fn add(edit listings: List<Listing>, editor: Editor, ask: Ask, known: Product?) 
   }
 
   product = known else return :unknown_product
-  ticket = listings.map(listing => listing.ticket + 1).max() else 0
+  ticket = next_ticket(listings)
   requests = Requests(editor, ask.facings, ask.note)
   families.join_family(edit listings, Listing { code: ask.product, product, requests, ticket })
   none

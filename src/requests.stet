@@ -86,3 +86,29 @@ pub fn Requests.after_asking(self, editor: Editor, facings: Facings, note: Note)
   largest = standing.max_by(request => request.facings)?.facings else panic("one was just added")
   Requests { standing, facings: largest }
 }
+
+// The same requests, as they arrive on another shelf in this version of it. Each counts as made
+// from that version too, so that not even its author replaces it from an earlier one.
+pub fn Requests.carried_to(self, version: Int) -> Requests {
+  claim result.facings == @facings and result.standing.size == @standing.size
+  claim every at, was in @standing {
+    now = result.standing[at]
+    now.facings == was.facings
+      and now.note == was.note
+      and now.asked == Stamp { by: was.asked.by, version }
+  }
+
+  claim every editor: Editor {
+    every request in result.standing {
+      is_replaceable(request, editor.name, editor.base_version) == (editor.base_version >= version)
+    }
+  }
+
+  standing = @standing.map(request => Request {
+    ..request,
+    asked: Stamp { ..request.asked, version },
+    base_version: version,
+  })
+
+  Requests { standing, facings: @facings }
+}

@@ -45,3 +45,9 @@ test "its author can replace a request that was stored with no base_version, fro
   expect requests.after_asking(editor("ann", 0, 4), 2, "").summary() == "ann 2"
   expect requests.after_asking(editor("bo", 0, 4), 2, "").summary() == "ann 4, bo 2"
 }
+
+test "requests that came from another shelf are only replaced from the version that they came in" {
+  carried = first_request().after_asking(editor("bo", 0, 20), 2, "").carried_to(7)
+  expect carried.after_asking(editor("ann", 6, 8), 1, "").summary() == "ann 5, bo 2, ann 1"
+  expect carried.after_asking(editor("cy", 7, 8), 1, "").summary() == "cy 1"
+}

@@ -1,0 +1,67 @@
+// The two plans that an approved transfer leads to. Its movers are the listings that change
+// shelves.
+import ./families
+import ./listing { Listing, next_ticket }
+import ./merge { find }
+import ./plan { Plan }
+import ./requests { Editor }
+
+pub table Refusal | message: Str {
+  already_pending | "Another product that would move has a pending removal or transfer."
+  already_listed  | "The destination already lists a product that would move."
+  removed         | "A product that would move has been removed from the destination since that version."
+  no_room         | "A product that would move doesn't fit on the destination."
+}
+
+// The product, and its family if that goes too, from left to right.
+pub fn movers(source: Plan, asked: Listing, with_family: Bool) -> List<Listing> {
+  source.listings.filter(
+    listing => listing.code == asked.code
+      or (with_family and listing.product.family == asked.product.family)
+  )
+}
+
+pub fn after_leaving(source: Plan, movers: [Listing]) -> Plan {
+  Plan(source.capacity, source.listings.filter(listing => find(movers, listing.code) is none))
+}
+
+// `editor` is making the destination's next version, and `removed_in` gives the version that a
+// product's latest removal from that shelf made.
+pub fn after_joining(
+  destination: Plan,
+  movers: [Listing],
+  editor: Editor,
+  removed_in: fn(Str) -> Int?,
+) -> Plan {
+  if movers.any(mover => find(destination.listings, mover.code) is not none) {
+    fail Refusal.already_listed
+  }
+
+  if movers.any(
+    mover => removed_in(mover.code) is some(version) and version > editor.base_version
+  ) {
+    fail Refusal.removed
+  }
+
+  plan = Plan(destination.capacity, with_movers(destination.listings, movers, editor.version))
+  if plan.listings.any(now => not now.is_placed() and find(movers, now.code) is not none) {
+    fail Refusal.no_room
+  }
+
+  plan
+}
+
+// Each is listed afresh, since its ticket and its last move only meant something on its old shelf.
+fn with_movers(before: [Listing], movers: [Listing], version: Int) -> List<Listing> {
+  var listings = copy before
+  for mover in movers {
+    families.join_family(edit listings, Listing {
+      code: mover.code,
+      product: mover.product,
+      requests: mover.requests.carried_to(version),
+      ticket: next_ticket(listings),
+    })
+  }
+
+  listings
+}
