@@ -30,6 +30,7 @@ fn edit_shelf(by: Volunteer, request: Request, code: Code, sent: Edit) -> Respon
       sent.changes,
       product => state.products.get(product),
       product => state.removals.get((code, product)),
+      other => other != code and state.shelves.has(other),
     )
     plan = Plan(shelf.plan.capacity, listings)
     proof planning_keeps_requests(

@@ -15,9 +15,10 @@ pub Capacity is Json
 // A product that's waiting has no facings.
 pub type Granted = Int where 0 <= it <= max_facings
 
-// This changes nothing until a coordinator approves it.
-pub data PendingRemoval { note: Note, asked: Stamp }
-pub PendingRemoval is Json
+pub data Destination { shelf: Code, with_family: Bool }
+
+// This changes nothing until a coordinator approves it. One with a destination is a transfer.
+pub data PendingRemoval { note: Note, asked: Stamp, destination: Destination? = none }
 
 // `product` is a copy of the catalog's, so that a shelf can be planned and checked by itself.
 // `ticket` is lower for a product that was listed earlier, and `moved` says who last moved it.

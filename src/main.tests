@@ -9,7 +9,7 @@ import server/scenarios {
 import ./catalog { Code, Facings, Product }
 import ./layout { Layout, Placement }
 import ./listing { Capacity }
-import ./merge { Ask, Change, Move, Removal }
+import ./merge { Ask, Change, Move, Removal, Transfer }
 import ./moves
 import ./offers { Offer }
 import ./requests { Request, Stamp }
@@ -79,9 +79,10 @@ fn send_edit(by: TestClient, base_version: Int, changes: List<Change>, shelf: St
   )
 }
 
-// What's planned for shelf a1, from left to right.
-fn planned(by: TestClient) -> Text {
-  arrangement = json.decode<List<Placement>>(by.get("/shelves/a1").json_at("layout.arrangement"))
+// What's planned for a shelf, from left to right.
+fn planned(by: TestClient, shelf: Str = "a1") -> Text {
+  arrangement =
+    json.decode<List<Placement>>(by.get("/shelves/{shelf}").json_at("layout.arrangement"))
   arrangement.map(placement => "{placement.product} {placement.facings}").join(", ")
 }
 
@@ -367,9 +368,15 @@ test "a new minimum or size plans each of the product's shelves again" {
 
 fn remove(product: Code) -> Change { :remove(Removal { product }) }
 
-fn decide(by: TestClient, product: Str, base_version: Int, approve: Bool) -> Reply {
+fn decide(
+  by: TestClient,
+  product: Str,
+  base_version: Int,
+  approve: Bool,
+  shelf: Str = "a1",
+) -> Reply {
   by.post(
-    "/shelves/a1/removals/{product}",
+    "/shelves/{shelf}/removals/{product}",
     json.object().put("base_version", base_version).put("approve", approve).finish(),
   )
 }
@@ -511,9 +518,9 @@ fn conflicts(report: Reply) -> Text {
   shown.map(conflict => "{conflict.change} {conflict.reason}").join(", ")
 }
 
-// The requests that stand for the product at this position on shelf a1.
-fn standing(by: TestClient, at: Int) -> Text {
-  shown = json.decode<List<Request>>(by.get("/shelves/a1").json_at("listings.{at}.requests"))
+// The requests that stand for the product at this position on a shelf.
+fn standing(by: TestClient, at: Int, shelf: Str = "a1") -> Text {
+  shown = json.decode<List<Request>>(by.get("/shelves/{shelf}").json_at("listings.{at}.requests"))
   shown.map(request => "{request.asked.by} {request.facings}").join(", ")
 }
 
@@ -783,6 +790,170 @@ test "a product that's on the most shelves that it may be is offered no more" {
     expect room(sam, "tea") == "" and send_edit(ann, 1, [add("tea", 1)], "a").status() == 409
     expect sam.get("/products/tea/shelves").text_at("listed.2.shelf") == "s10"
     expect room(sam, "jam") == "a b s0 s1 s10 s11 s12 s13 s14 s15"
+  })
+}
+
+fn transfer(product: Code, to: Code, with_family: Bool = false) -> Change {
+  :transfer(Transfer { product, to, with_family })
+}
+
+fn approve_transfer(
+  by: TestClient,
+  product: Str,
+  base: Int,
+  to_base: Int,
+  shelf: Str = "a",
+) -> Reply {
+  body =
+    json.object().put("approve", true).put("base_version", base).put("to_base_version", to_base)
+  by.post("/shelves/{shelf}/removals/{product}", body.finish())
+}
+
+fn refusal_of(reply: Reply) -> Text { "{reply.status()} {reply.text_at("error")}" }
+
+// The versions of shelves a and b.
+fn versions(by: TestClient) -> List<Int> {
+  ["a", "b"].map(shelf => by.get("/shelves/{shelf}").int_at("version"))
+}
+
+test "a transfer takes a product and its requests to another shelf, where old edits can't undo it" {
+  with_server(() => {
+    (cora, ann, bob, sam) = open_two_shelves()
+    _ = send_edit(ann, 1, [add("beans", 3, "chili"), add("rice", 2)], "a")
+    _ = send_edit(bob, 1, [add("tea", 3)], "b")
+    for shelf in ["a", "b"] { _ = confirm(sam, 2, shelf) }
+    _ = send_edit(bob, 2, [transfer("beans", "b")], "a")
+    expect versions(sam) == [3, 2] and planned(sam, "a") == "beans 2, rice 2"
+    expect sam.get("/shelves").int_at("items.0.pending_removals") == 1
+    kill()
+    start([])
+
+    done = approve_transfer(cora, "beans", 3, 2)
+    expect done.text_at("revision.cause") == "transferred_out"
+    expect done.text_at("destination.revision.cause") == "transferred_in"
+    (left, joined) = (sam.get("/shelves/a/versions/4").body, sam.get("/shelves/b/versions/3").body)
+    expect done.body == "{left.trim_suffix("}")},\"destination\":{joined}}"
+    expect planned(sam, "a") == "rice 2" and planned(sam, "b") == "tea 2, beans 2"
+    expect done.json_at("destination.revision.layout.trims")
+      == `[{"product":"tea","requested":3,"facings":2,"days_of_stock":5.6},{"product":"beans","requested":3,"facings":2,"days_of_stock":5.6}]`
+    expect sam.get("/shelves/b").json_at("listings.1.requests")
+      == `[{"facings":3,"note":"chili","asked":{"by":"ann","version":3}}]`
+
+    expect conflicts(send_edit(bob, 3, [add("beans", 1)], "a")) == "0 removed"
+    rival = send_edit(ann, 2, [add("beans", 1)], "b")
+    expect rival.int_at("version") == 4 and conflicts(rival) == "0 rival_request"
+    expect standing(ann, 1, "b") == "ann 3, ann 1"
+  })
+}
+
+test "a family is transferred whole and in order, or not at all" {
+  with_server(() => {
+    (cora, ann, _, _) = open_two_shelves()
+    _ = send_edit(ann, 1, [add("oat", 1), add("soy", 1), add("almond", 1), add("rice", 1)], "a")
+    _ = send_edit(ann, 1, [add("goat", 1), add("tea", 1)], "b")
+    _ = send_edit(ann, 2, [transfer("soy", "b", with_family: true)], "a")
+    expect refusal_of(approve_transfer(cora, "soy", 3, 2)) == "409 no_room"
+    expect versions(ann) == [3, 2]
+    expect ann.get("/shelves/a").json_at("listings.1.pending_removal.with_family") == "true"
+
+    _ = put_small_shelf(cora, "b", 500)
+    expect approve_transfer(cora, "soy", 3, 2).status() == 200
+    expect versions(ann) == [4, 4] and planned(ann, "a") == "rice 1"
+    expect planned(ann, "b") == "goat 1, oat 1, soy 1, almond 1, tea 1"
+  })
+}
+
+test "a transfer's approver has to have seen both shelves, and decided on the other movers" {
+  with_server(() => {
+    (cora, ann, bob, _) = open_two_shelves()
+    _ = send_edit(ann, 1, [add("oat", 1), add("soy", 1)], "a")
+    _ = send_edit(ann, 2, [transfer("oat", "b", with_family: true)], "a")
+    expect refusal_of(approve_transfer(cora, "oat", 2, 1)) == "409 unseen_request"
+    _ = send_edit(bob, 3, [set_facings("soy", 2)], "a")
+    expect refusal_of(approve_transfer(cora, "oat", 3, 1)) == "409 unseen_request"
+
+    // Soy's removal is now pending, which is only reported if no earlier refusal applies.
+    _ = send_edit(bob, 4, [remove("soy")], "a")
+    expect refusal_of(decide(cora, "oat", 3, true, "a")) == "409 unseen_request"
+    expect decide(cora, "oat", 5, true, "a").text_at("field") == "to_base_version"
+    expect refusal_of(approve_transfer(cora, "oat", 5, 2)) == "409 unknown_version"
+    expect refusal_of(approve_transfer(cora, "oat", 5, 1)) == "409 already_pending"
+
+    expect decide(cora, "soy", 5, false, "a").int_at("version") == 6
+    expect decide(cora, "oat", 6, true, "a").status() == 400
+    expect approve_transfer(cora, "oat", 6, -1).status() == 400
+    expect refusal_of(approve_transfer(cora, "oat", 6, 9)) == "409 unknown_version"
+    expect approve_transfer(ann, "oat", 6, 1).status() == 403
+    expect approve_transfer(cora, "oat", 6, 1).status() == 200
+    expect versions(ann) == [7, 2] and ann.get("/shelves/a").json_at("listings") == "[]"
+    expect planned(ann, "b") == "oat 1, soy 2"
+  })
+}
+
+test "a transfer doesn't list a product twice, or undo a removal that its approver hasn't seen" {
+  with_server(() => {
+    (cora, ann, _, _) = open_two_shelves()
+    for shelf in ["a", "b"] { _ = send_edit(ann, 1, [add("beans", 1)], shelf) }
+    _ = send_edit(ann, 2, [transfer("beans", "b")], "a")
+    expect refusal_of(approve_transfer(cora, "beans", 3, 2)) == "409 already_listed"
+
+    _ = send_edit(ann, 2, [remove("beans")], "b")
+    expect decide(cora, "beans", 3, true, "b").int_at("version") == 4
+    expect refusal_of(approve_transfer(cora, "beans", 3, 2)) == "409 removed"
+    expect approve_transfer(cora, "beans", 3, 4).int_at("destination.version") == 5
+    expect planned(ann, "b") == "beans 1"
+  })
+}
+
+test "a transfer is asked for and declined as a removal is, and leaves its destination alone" {
+  with_server(() => {
+    (cora, ann, _, _) = open_two_shelves()
+    _ = send_edit(ann, 1, [add("beans", 1)], "a")
+    changes: List<Change> = [
+      transfer("rice", "b"),
+      transfer("beans", "zz"),
+      transfer("beans", "a"),
+      transfer("beans", "b"),
+      remove("beans"),
+    ]
+    expect conflicts(send_edit(ann, 2, changes, "a"))
+      == "0 not_listed, 1 bad_destination, 2 bad_destination, 4 already_pending"
+    expect ann.get("/shelves/a").json_at("listings.0.pending_removal")
+      == `{"note":"","asked":{"by":"ann","version":3},"to":"b","with_family":false}`
+
+    expect decide(cora, "beans", 3, false, "a").text_at("revision.cause") == "removal_declined"
+    expect versions(ann) == [4, 1] and planned(ann, "a") == "beans 1"
+  })
+}
+
+test "a plain removal shows no destination, and other decisions ignore to_base_version" {
+  with_server(() => {
+    (cora, ann, _, _) = open_two_shelves()
+    _ = send_edit(ann, 1, [add("rice", 1), add("tea", 1), remove("rice")], "a")
+    _ = ann.post(
+      "/shelves/a/edits",
+      `{"base_version":2,"changes":[{"type":"transfer","product":"tea","to":"b","note":"Too low"}]}`,
+    )
+    shelf = ann.get("/shelves/a")
+    expect shelf.json_at("listings.0.pending_removal")
+      == `{"note":"","asked":{"by":"ann","version":2}}`
+    expect shelf.text_at("listings.1.pending_removal.note") == "Too low"
+
+    approved = approve_transfer(cora, "rice", 3, -1)
+    expect approved.status() == 200 and not approved.contains("destination")
+    decline = `{"approve":false,"base_version":3,"to_base_version":"none"}`
+    expect cora.post("/shelves/a/removals/tea", decline).status() == 200
+    expect versions(ann) == [5, 1] and planned(ann, "a") == "tea 1"
+  })
+}
+
+test "a coordinator's own newer request goes along when they approve from an old version" {
+  with_server(() => {
+    (cora, ann, _, _) = open_two_shelves()
+    _ = send_edit(ann, 1, [add("beans", 1), transfer("beans", "b")], "a")
+    for base in [2, 3] { _ = send_edit(cora, base, [add("beans", base)], "a") }
+    expect approve_transfer(cora, "beans", 2, 1).status() == 200
+    expect standing(ann, 0, "b") == "cora 3"
   })
 }
 

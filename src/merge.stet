@@ -6,8 +6,8 @@ import ./catalog { Code, Facings, Product }
 import ./families
 import ./fitting { has_minimums, is_within_limits }
 import ./listing {
-  Capacity, Listing, PendingRemoval, is_copied_from, is_listed_once, keeps_unseen_requests,
-  next_ticket,
+  Capacity, Destination, Listing, PendingRemoval, is_copied_from, is_listed_once,
+  keeps_unseen_requests, next_ticket,
 }
 import ./requests { Editor, Note, Request, Requests, Stamp, is_replaceable }
 
@@ -17,10 +17,11 @@ pub data Ask { product: Code, facings: Facings, note: Note = "" }
 pub data Move { product: Code, after: Code? }
 
 pub data Removal { product: Code, note: Note = "" }
+pub data Transfer { product: Code, to: Code, note: Note = "", with_family: Bool = false }
 
 // `add` and `set_facings` differ only for a product that isn't listed. `set_facings` won't list it,
 // and `add` will, unless a coordinator has removed it since the edit's `base_version`.
-pub type Change = add(Ask) | set_facings(Ask) | move(Move) | remove(Removal)
+pub type Change = add(Ask) | set_facings(Ask) | move(Move) | remove(Removal) | transfer(Transfer)
 pub Change is Json { tag = :member("type") }
 
 pub fn Change.product(self) -> Code {
@@ -28,6 +29,7 @@ pub fn Change.product(self) -> Code {
     :add(ask) | :set_facings(ask) => ask.product
     :move(move) => move.product
     :remove(removal) => removal.product
+    :transfer(transfer) => transfer.product
   }
 }
 
@@ -41,6 +43,7 @@ pub type Clash =
   | already_moved
   | already_pending
   | removed
+  | bad_destination
 
 // `change` is a position in the edit's list of changes, from 0.
 pub data Conflict { change: Int, product: Code, reason: Clash }
@@ -48,13 +51,14 @@ pub Conflict is Json
 
 // Applies the changes in order. One that clashes doesn't stop the rest. This decides no facings,
 // which is left to `Plan.new`. `removed_in` gives the version that a product's latest approved
-// removal from this shelf made.
+// removal from this shelf made, and `is_other_shelf` says whether a transfer may go to that code.
 pub fn merge(
   edit listings: List<Listing>,
   editor: Editor,
   changes: [Change],
   look_up: fn(Str) -> Product?,
   removed_in: fn(Str) -> Int?,
+  is_other_shelf: fn(Str) -> Bool,
 ) -> List<Conflict> {
   claim loses_nothing(editor, changes, old listings, listings)
   claim keeps_unseen_requests(
@@ -89,7 +93,7 @@ pub fn merge(
         :add(ask) => not is_listed(old listings, ask.product)
           and (look_up(ask.product) is none or is_too_late(editor, removed_in(ask.product)))
         :set_facings(ask) => not is_listed(old listings, ask.product)
-        :move(_) | :remove(_) => true
+        :move(_) | :remove(_) | :transfer(_) => true
       })
   }
 
@@ -104,7 +108,7 @@ pub fn merge(
         or is_done(editor, changes[done], listings)
     }
 
-    if apply(edit listings, editor, change, look_up, removed_in) is some(reason) {
+    if apply(edit listings, editor, change, look_up, removed_in, is_other_shelf) is some(reason) {
       conflicts.push(Conflict { change: position, product: change.product(), reason })
     }
   }
@@ -118,6 +122,7 @@ fn apply(
   change: Change,
   look_up: fn(Str) -> Product?,
   removed_in: fn(Str) -> Int?,
+  is_other_shelf: fn(Str) -> Bool,
 ) -> Clash? {
   claim loses_nothing(editor, [change], old listings, listings)
   claim if is_listed_once(old listings) { is_listed_once(listings) }
@@ -139,7 +144,10 @@ fn apply(
     (_, none) => :not_listed
     (:add(ask) | :set_facings(ask), some(at)) => ask_again(edit listings[at], editor, ask)
     (:move(move), some(at)) => move_after(edit listings, editor, at, move.after)
-    (:remove(removal), some(at)) => ask_removal(edit listings[at], editor, removal.note)
+    (:remove(removal), some(at)) => ask_removal(edit listings[at], editor, removal.note, none)
+    (:transfer(transfer), some(_)) if not is_other_shelf(transfer.to) => :bad_destination
+    (:transfer(Transfer { to, note, with_family, .. }), some(at)) =>
+      ask_removal(edit listings[at], editor, note, Destination { shelf: to, with_family })
   }
 }
 
@@ -166,9 +174,14 @@ fn ask_again(edit listing: Listing, editor: Editor, ask: Ask) -> Clash? {
   if has_rival { :rival_request } else { none }
 }
 
-fn ask_removal(edit listing: Listing, editor: Editor, note: Note) -> Clash? {
+fn ask_removal(
+  edit listing: Listing,
+  editor: Editor,
+  note: Note,
+  destination: Destination?,
+) -> Clash? {
   if listing.removal is not none { return :already_pending }
-  listing.removal = PendingRemoval { note, asked: editor.stamp() }
+  listing.removal = PendingRemoval { note, asked: editor.stamp(), destination }
   none
 }
 

@@ -9,7 +9,14 @@ type Draft { listings: List<Listing> = [], version: Int = 0, removed_in: Map<Tex
 
 fn Draft.merge(edit self, editor: Editor, changes: [Change]) -> List<Conflict> {
   @version += 1
-  merge(edit @listings, editor, changes, look_up, code => @removed_in.get(code))
+  merge(
+    edit @listings,
+    editor,
+    changes,
+    look_up,
+    code => @removed_in.get(code),
+    shelf => shelf == "next",
+  )
 }
 
 // Merges an edit as the next version, and describes its conflicts.
@@ -104,12 +111,20 @@ test "someone can move a product again offline, over their own move" {
 }
 
 type Item = a1 | a2 | a3 | b1 | b2 | c1 | z1
-type Step = add(Item) | ask(Item, Facings) | move(Item, Item?) | remove(Item)
+
+type Step =
+  | add(Item)
+  | ask(Item, Facings)
+  | move(Item, Item?)
+  | remove(Item)
+  | transfer(Item, to_a_shelf: Bool)
 
 fn Step.change(self) -> Change {
   match self {
     :add(item) => adding(item.name)
     :remove(item) => :remove(Removal { product: item.name })
+    :transfer(item, to_a_shelf) =>
+      :transfer(Transfer { product: item.name, to: if to_a_shelf { "next" } else { "zz" } })
     :ask(item, facings) => setting(item.name, facings)
     :move(item, after) => moving(item.name, after.map(neighbor => Code(neighbor.name)))
   }
@@ -156,7 +171,8 @@ fn step_plainly(
     :add(_) => 1
     :ask(_, asked) => Int(asked)
     :move(_, _) => return none
-    :remove(_) => {
+    :transfer(_, false) => return :bad_destination
+    :remove(_) | :transfer(_, true) => {
       if wishes.removal is not none { return :already_pending }
       wishes.removal = stamp
       return none

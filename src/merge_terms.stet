@@ -64,6 +64,14 @@ spec fn is_done(editor: Editor, change: Change, listings: [Listing]) -> Bool {
       listing.code == removal.product
         and listing.removal == PendingRemoval { note: removal.note, asked: stamp }
     }
+    :transfer(transfer) => any listing in listings {
+      listing.code == transfer.product
+        and listing.removal == PendingRemoval {
+          note: transfer.note,
+          asked: stamp,
+          destination: Destination { shelf: transfer.to, with_family: transfer.with_family },
+        }
+    }
     :move(_) => true
   }
 }

@@ -8,7 +8,7 @@ fn after_adding(plan: Plan, product: Product) -> List<Listing> {
   var listings = copy plan.listings
   editor = Editor { name: "ann", base_version: 1, version: 2 }
   add = merge.Change.add(Ask { product: "new", facings: 1 })
-  expect merge.merge(edit listings, editor, [add], _ => product, _ => none).is_empty()
+  expect merge.merge(edit listings, editor, [add], _ => product, _ => none, _ => false).is_empty()
   Plan(plan.capacity, listings).listings
 }
 

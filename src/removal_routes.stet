@@ -1,25 +1,41 @@
-// Coordinators' decisions on the removals that volunteers have asked for.
+// Coordinators' decisions on the removals and transfers that volunteers have asked for.
 import error
+import format { Flat }
 import json { Json }
 import server/http { Request, Response }
+import server/saved_state { Tx }
 import server/verbs { Verbs }
 import ./access { Coordinator, check_coordinator }
 import ./catalog { Code }
 import ./listing {
-  displaces_nothing, is_copied_from, is_listed_once, keeps_unseen_requests, planning_keeps_requests,
+  Destination, Listing, displaces_nothing, is_copied_from, is_listed_once, keeps_unseen_requests,
+  planning_keeps_requests,
 }
 import ./merge
 import ./plan { Plan }
 import ./removals
 import ./requests { Editor }
-import ./shelf { Cause }
-import ./state { author, database }
+import ./shelf { Cause, Shelf }
+import ./state { Report, State, author, database }
+import ./transfers
 
 pub fn add_routes(edit router: http.Router<Text>) {
   router.write("POST /shelves/:code/removals/:product", decide_removal)
 }
 
-data Decision is Json { base_version: Size, approve: Bool }
+// `to_base_version` is left unread, since only the approval of a transfer may be refused for it.
+data Decision is Json { base_version: Size, approve: Bool, to_base_version: json.RawJson? }
+
+fn Decision.destination_version(self) -> Size {
+  version = if @to_base_version is some(sent) { json.try_decode<Size>(sent.text()) } else { none }
+  error.check_field(
+    "to_base_version",
+    version,
+    "must be the destination's version that you last saw",
+  )
+}
+
+data TransferReport is Json { source: Flat<Report>, destination: Report }
 
 fn decide_removal(
   by: Coordinator,
@@ -32,11 +48,65 @@ fn decide_removal(
     check_coordinator(tx)
     shelf = error.found(state.shelves.get(code))
     editor = shelf.editor(author(tx), decision.base_version)
+    asked = error.found(shelf.plan.listing(product))
+    if decision.approve and asked.removal?.destination is some(to) {
+      return http.json_of(200, transfer(edit state, tx, code, shelf, editor, asked, to, decision))
+    }
+
     plan = plan_after(shelf.plan, editor, product, decision.approve)
     if decision.approve { state.removals.put((code, product), editor.version) }
     cause: Cause = if decision.approve { :removal_approved } else { :removal_declined }
     http.json_of(200, state.revise(tx, code, shelf, plan, cause, decision.base_version))
   })
+}
+
+// The refusals come in the order that README.md gives.
+fn transfer(
+  edit state: State,
+  tx: Tx,
+  code: Code,
+  source: Shelf,
+  editor: Editor,
+  asked: Listing,
+  to: Destination,
+  decision: Decision,
+) -> TransferReport {
+  movers = transfers.movers(source.plan, asked, to.with_family)
+  if not transfers.is_seen(editor, asked, movers) { fail unseen_request() }
+  destination = state.shelves.get(to.shelf) else panic("shelves are never deleted")
+  to_editor = destination.editor(editor.name, decision.destination_version())
+  if movers.any(mover => mover.code != asked.code and mover.removal is not none) {
+    fail refused(:already_pending)
+  }
+
+  joined = transfers.after_joining(
+    destination.plan,
+    movers,
+    to_editor,
+    product => state.removals.get((to.shelf, product)),
+  ) catch refusal {
+    fail refused(refusal)
+  }
+
+  left = transfers.after_leaving(source.plan, movers)
+  for mover in movers { state.removals.put((code, mover.code), editor.version) }
+  TransferReport {
+    source: Flat(state.revise(tx, code, source, left, :transferred_out, editor.base_version)),
+    destination: state.revise(
+      tx, to.shelf, destination, joined, :transferred_in, to_editor.base_version,
+    ),
+  }
+}
+
+fn refused(refusal: transfers.Refusal) -> error.Error {
+  error.conflict("{refusal.message}", code: "{refusal}")
+}
+
+fn unseen_request() -> error.Error {
+  error.conflict(
+    "There's a newer request for this product. Fetch the shelf, and decide again.",
+    code: "unseen_request",
+  )
 }
 
 // The plan that a decision leads to. Its claims are all that the store's rules need to know.
@@ -71,10 +141,7 @@ fn plan_after(before: Plan, editor: Editor, product: Str, approve: Bool) -> Plan
   match removals.decide(edit listings, editor, at, approve) {
     none => {}
     some(:not_pending) => fail error.not_found()
-    some(:unseen_request) => fail error.conflict(
-      "There's a newer request for this product. Fetch the shelf, and decide again.",
-      code: "unseen_request",
-    )
+    some(:unseen_request) => fail unseen_request()
   }
 
   plan = Plan(before.capacity, listings)

@@ -20,7 +20,7 @@ pub fn keeps_requests(before: Plan, after: Plan, revision: Revision) -> Bool {
     after.listings,
     revision.by,
     revision.base_version,
-    revision.cause is :removal_approved,
+    revision.cause is :removal_approved | :transferred_out,
   )
 
   before.listings.all(was => {
@@ -96,11 +96,12 @@ fn was_seen(stamp: Stamp, revision: Revision) -> Bool {
 }
 
 // An author has seen their own request unless they made it from a later version than this change.
-// Even then, approving the product's removal drops it.
+// Even then, approving the product's removal or transfer takes it off this shelf.
 fn may_drop(request: Request, revision: Revision) -> Bool {
   base = revision.base_version else return false
   is_newer = request.asked.version > base and request.base_version is some(from) and from > base
-  was_seen(request.asked, revision) and (not is_newer or revision.cause is :removal_approved)
+  was_seen(request.asked, revision)
+    and (not is_newer or revision.cause is :removal_approved | :transferred_out)
 }
 
 fn lists(plan: Plan, code: Str) -> Bool { plan.listings.any(listing => listing.code == code) }

@@ -46,7 +46,14 @@ pub ShelfIndexes is store.Indexes<Text, Shelf> {
   }
 }
 
-pub type Cause = shelf_changed | product_changed | edited | removal_approved | removal_declined
+pub type Cause =
+  | shelf_changed
+  | product_changed
+  | edited
+  | removal_approved
+  | removal_declined
+  | transferred_out
+  | transferred_in
 
 // What one change led to. It's the reply to whoever made it, and is kept for everyone else.
 // `displaced` lists the products that it sent from the shelf to the waiting list.

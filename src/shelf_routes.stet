@@ -47,6 +47,14 @@ fn list_shelves(_: Stocker, request: Request, wanted: Wanted) -> Paged<ShelfSumm
   })
 }
 
+// Only a transfer has `to` and `with_family`.
+data RemovalReply is Json { note: Text, asked: requests.Stamp, to: Code?, with_family: Bool? }
+
+fn removal_reply(removal: PendingRemoval) -> RemovalReply {
+  PendingRemoval { note, asked, destination } = removal
+  RemovalReply { note, asked, to: destination?.shelf, with_family: destination?.with_family }
+}
+
 data ListingReply {
   product: Text,
   name: Text,
@@ -55,7 +63,7 @@ data ListingReply {
   requested: Int,
   facings: Int,
   requests: List<requests.Request>,
-  pending_removal: PendingRemoval?,
+  pending_removal: RemovalReply?,
 }
 
 ListingReply is Json { writes_null = true }
@@ -69,7 +77,7 @@ fn listing_reply(listing: Listing) -> ListingReply {
     requested: listing.requests.facings,
     facings: listing.facings,
     requests: listing.requests.standing,
-    pending_removal: listing.removal,
+    pending_removal: listing.removal.map(removal_reply),
   }
 }
 

@@ -6,7 +6,7 @@ import ./merge { find }
 import ./plan { Plan }
 import ./requests { Editor }
 
-pub table Refusal | message: Str {
+pub table Refusal | message: Literal {
   already_pending | "Another product that would move has a pending removal or transfer."
   already_listed  | "The destination already lists a product that would move."
   removed         | "A product that would move has been removed from the destination since that version."
@@ -19,6 +19,13 @@ pub fn movers(source: Plan, asked: Listing, with_family: Bool) -> List<Listing> 
     listing => listing.code == asked.code
       or (with_family and listing.product.family == asked.product.family)
   )
+}
+
+// Whether the coordinator has seen the transfer, and each request that would go along.
+pub fn is_seen(editor: Editor, asked: Listing, movers: [Listing]) -> Bool {
+  asked.removal is some(transfer)
+    and editor.has_seen(transfer.asked)
+    and movers.all(mover => mover.requests.standing.all(request => editor.has_seen(request.asked)))
 }
 
 pub fn after_leaving(source: Plan, movers: [Listing]) -> Plan {

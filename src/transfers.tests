@@ -21,7 +21,14 @@ test "movers join just as if each were added in turn, unless one of them would w
   adds =
     going.map(mover => Change.add(Ask { product: mover.code, facings: mover.requests.facings }))
   ann = Editor { name: "ann", base_version: 6, version: 6 }
-  _ = merge.merge(edit listings, ann, adds, code => source.listing(code)?.product, _ => none)
+  _ = merge.merge(
+    edit listings,
+    ann,
+    adds,
+    code => source.listing(code)?.product,
+    _ => none,
+    _ => false,
+  )
   added = Plan(destination.capacity, listings)
   if going.any(mover => added.listing(mover.code)?.facings == 0) {
     expect after_joining(destination, going, cora(), _ => none) fails :no_room
