@@ -20,6 +20,9 @@ pub data Destination { shelf: Code, with_family: Bool }
 // This changes nothing until a coordinator approves it. One with a destination is a transfer.
 pub data PendingRemoval { note: Note, asked: Stamp, destination: Destination? = none }
 
+// A listing came by a transfer in this version, and had stock on that shelf to be carried across.
+pub data Carry { from_shelf: Code, version: Int }
+
 // `product` is a copy of the catalog's, so that a shelf can be planned and checked by itself.
 // `ticket` is lower for a product that was listed earlier, and `moved` says who last moved it.
 pub data Listing {
@@ -30,6 +33,7 @@ pub data Listing {
   facings: Granted = 0,
   moved: Stamp? = none,
   removal: PendingRemoval? = none,
+  carry: Carry? = none,
 }
 
 pub spec fn is_listed_once(listings: [Listing]) -> Bool {

@@ -816,6 +816,21 @@ fn versions(by: TestClient) -> List<Int> {
   ["a", "b"].map(shelf => by.get("/shelves/{shelf}").int_at("version"))
 }
 
+data ShownStep { kind: Text, product: Text, facings: Int, to_shelf: Text?, from_shelf: Text? }
+ShownStep is json.Json { kind as "type" }
+
+// A shelf's moves, in brief.
+fn steps_of(by: TestClient, shelf: Str) -> Text {
+  steps = json.decode<List<ShownStep>>(by.get("/shelves/{shelf}/moves").json_at("steps"))
+  steps
+    .map(step => {
+      to = step.to_shelf.map(other => " to {other}") else ""
+      from = step.from_shelf.map(other => " from {other}") else ""
+      "{step.kind} {step.product} {step.facings}{to}{from}"
+    })
+    .join(", ")
+}
+
 test "a transfer takes a product and its requests to another shelf, where old edits can't undo it" {
   with_server(() => {
     (cora, ann, bob, sam) = open_two_shelves()
@@ -838,11 +853,24 @@ test "a transfer takes a product and its requests to another shelf, where old ed
       == `[{"product":"tea","requested":3,"facings":2,"days_of_stock":5.6},{"product":"beans","requested":3,"facings":2,"days_of_stock":5.6}]`
     expect sam.get("/shelves/b").json_at("listings.1.requests")
       == `[{"facings":3,"note":"chili","asked":{"by":"ann","version":3}}]`
+    expect steps_of(sam, "a") == "take_off beans 2 to b, slide rice 2"
+    expect steps_of(sam, "b") == "take_off tea 1, put_on beans 2 from a"
+    expect sam.get("/shelves/b/moves").json_at("steps.1")
+      == `{"type":"put_on","from_shelf":"a","product":"beans","facings":2,"left_mm":200,"packages_deep":4}`
 
     expect conflicts(send_edit(bob, 3, [add("beans", 1)], "a")) == "0 removed"
     rival = send_edit(ann, 2, [add("beans", 1)], "b")
     expect rival.int_at("version") == 4 and conflicts(rival) == "0 rival_request"
     expect standing(ann, 1, "b") == "ann 3, ann 1"
+
+    _ = confirm(sam, 4, "b")
+    _ = send_edit(bob, 4, [set_facings("tea", 1)], "b")
+    expect planned(sam, "b") == "tea 1, beans 3"
+    expect steps_of(sam, "b") == "take_off tea 1, slide beans 2, put_on beans 1"
+    _ = correct(cora, 3, shelf: "b")
+    expect steps_of(sam, "b") == "take_off tea 1, slide beans 2, put_on beans 1"
+    _ = correct(cora, 2, shelf: "b")
+    expect steps_of(sam, "b") == "take_off tea 2, put_on beans 3 from a"
   })
 }
 
@@ -954,6 +982,37 @@ test "a coordinator's own newer request goes along when they approve from an old
     for base in [2, 3] { _ = send_edit(cora, base, [add("beans", base)], "a") }
     expect approve_transfer(cora, "beans", 2, 1).status() == 200
     expect standing(ann, 0, "b") == "cora 3"
+  })
+}
+
+test "a product that only waited has no stock to carry" {
+  with_server(() => {
+    (cora, ann, _, sam) = open_two_shelves(100)
+    crowd_out_salt(cora, ann)
+    _ = confirm(sam, 2, "a")
+    _ = send_edit(ann, 2, [transfer("salt", "c")], "a")
+    expect approve_transfer(cora, "salt", 3, 1).json_at("revision.layout.waiting") == "[]"
+    expect steps_of(sam, "c") == "put_on salt 2"
+    expect sam.get("/products/salt/shelves").json_at("listed") == `[{"shelf":"c","facings":2}]`
+    expect room(sam, "salt") == "b d e"
+  })
+}
+
+test "stock isn't sent to another shelf once its product is listed again, or then removed" {
+  with_server(() => {
+    (cora, ann, _, sam) = open_two_shelves()
+    _ = send_edit(ann, 1, [add("beans", 3), transfer("beans", "b")], "a")
+    _ = confirm(sam, 2, "a")
+    _ = approve_transfer(cora, "beans", 2, 1)
+    expect steps_of(sam, "a") == "take_off beans 3 to b"
+    _ = send_edit(ann, 3, [add("beans", 1), remove("beans")], "a")
+    expect steps_of(sam, "a") == "take_off beans 2"
+    _ = decide(cora, "beans", 4, true, "a")
+    expect steps_of(sam, "a") == "take_off beans 3"
+
+    // The destination goes by what the source had at approval.
+    _ = confirm(sam, 5, "a")
+    expect steps_of(sam, "b") == "put_on beans 3 from a"
   })
 }
 

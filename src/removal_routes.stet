@@ -82,6 +82,7 @@ fn transfer(
   joined = transfers.after_joining(
     destination.plan,
     movers,
+    transfers.Origin { shelf: code, confirmed: state.confirmed_arrangement(code) },
     to_editor,
     product => state.removals.get((to.shelf, product)),
   ) catch refusal {
@@ -90,6 +91,7 @@ fn transfer(
 
   left = transfers.after_leaving(source.plan, movers)
   for mover in movers { state.removals.put((code, mover.code), editor.version) }
+  state.transfers.put((code, editor.version), to.shelf)
   TransferReport {
     source: Flat(state.revise(tx, code, source, left, :transferred_out, editor.base_version)),
     destination: state.revise(

@@ -1,30 +1,53 @@
 // What stockers use to bring a real shelf in line with its plan.
 import error
+import format { Flat }
 import json { Json }
 import server/http { Request, Response }
 import server/verbs { Verbs }
 import ./access { Stocker, check_coordinator }
 import ./catalog { Code }
 import ./moves { Step }
+import ./plan { Plan }
 import ./shelf { Confirmation, unknown_version }
-import ./state { author, database }
+import ./state { State, author, database }
 
 pub fn add_routes(edit router: http.Router<Text>) {
   router.read("GET /shelves/:code/moves", show_moves)
   router.write("POST /shelves/:code/confirmations", confirm)
 }
 
+// A step, and the other shelf if its stock is to be carried across.
+data StepReply is Json { step: Flat<Step>, to_shelf: Code? = none, from_shelf: Code? = none }
+
+fn step_reply(state: State, code: Str, plan: Plan, confirmed: Int?, step: Step) -> StepReply {
+  var reply = StepReply { step: Flat(step) }
+  match step {
+    :take_off(block) => if plan.listing(block.product) is none {
+      reply.to_shelf = state.transferred_to(code, block.product)
+    }
+    :put_on(block) => if plan.listing(block.product)?.carry is some(carry) {
+      is_carried = confirmed is some(version) and version >= carry.version
+      if not is_carried { reply.from_shelf = carry.from_shelf }
+    }
+    :slide(_) => {}
+  }
+
+  reply
+}
+
 // `from_version` is none if the shelf has never been confirmed.
-data MovesReply { from_version: Int?, to_version: Int, steps: List<Step> }
+data MovesReply { from_version: Int?, to_version: Int, steps: List<StepReply> }
 MovesReply is Json { writes_null = true }
 
 fn show_moves(_: Stocker, request: Request, code: Code) -> MovesReply {
   database.read(request, state => {
     shelf = error.found(state.shelves.get(code))
+    from_version = state.confirmations.get(code)?.version
+    steps = error.found(state.moves_for(code))
     MovesReply {
-      from_version: state.confirmations.get(code)?.version,
+      from_version,
       to_version: shelf.version,
-      steps: error.found(state.moves_for(code)),
+      steps: steps.map(step => step_reply(state, code, shelf.plan, from_version, step)),
     }
   })
 }

@@ -3,7 +3,7 @@ import json { Json }
 import server/saved_state { Tx }
 import server/store
 import ./access { Role }
-import ./catalog { Product }
+import ./catalog { Code, Product }
 import ./displacing { Loss, would_displace }
 import ./layout { Layout, Placement, arrangement, is_arrangement }
 import ./listing { displaces_nothing, is_listed_once, keeps_unseen_requests }
@@ -30,6 +30,9 @@ pub type State {
   pub confirmations: store.Table<Text, Confirmation> = store.Table(),  // each shelf's latest
 
   pub removals: RemovalRecords = store.Table(),
+
+  // Each transfer's destination, by its source and the version that it made there.
+  pub transfers: store.Table<(Text, Int), Code, store.OnDisk> = store.Table(),
 
   // By shelf and version. These are never removed, so they're kept on disk.
   revisions: store.Table<(Text, Int), Revision, store.OnDisk> = store.Table(),
@@ -94,6 +97,11 @@ pub fn State.moves_for(self, code: Str) -> List<Step>? {
   }
 
   moves.steps(@confirmed_arrangement(code), arrangement((try @shelves.get(code)).plan))
+}
+
+// The shelf that a product went to, if it last left this one by a transfer.
+pub fn State.transferred_to(self, shelf: Str, product: Str) -> Code? {
+  @transfers.get((shelf, try @removals.get((shelf, product))))
 }
 
 // Saves a plan as a shelf's next version. No plan is saved in any other way.
@@ -196,7 +204,7 @@ pub State is saved_state.Stored {
 
   // This runs after every change, whichever route made it. If a rule is broken, nothing is saved.
   fn rules(before: State, after: State, edit tx: Tx) {
-    State { products, shelves, confirmations, removals, revisions } = after
+    State { products, shelves, confirmations, removals, revisions, .. } = after
     is_coordinator = tx.role >= Role.coordinator.rank
 
     kept_catalog = tx.keeps_rule(

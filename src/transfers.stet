@@ -1,7 +1,9 @@
 // The two plans that an approved transfer leads to. Its movers are the listings that change
 // shelves.
+import ./catalog { Code }
 import ./families
-import ./listing { Listing, next_ticket }
+import ./layout { Placement }
+import ./listing { Carry, Listing, next_ticket }
 import ./merge { find }
 import ./plan { Plan }
 import ./requests { Editor }
@@ -32,11 +34,20 @@ pub fn after_leaving(source: Plan, movers: [Listing]) -> Plan {
   Plan(source.capacity, source.listings.filter(listing => find(movers, listing.code) is none))
 }
 
+// The shelf that the movers leave, and what was last confirmed to be on it.
+pub data Origin { shelf: Code, confirmed: List<Placement> }
+
+fn Origin.carry(self, product: Str, version: Int) -> Carry? {
+  if not @confirmed.any(placement => placement.product == product) { return none }
+  Carry { from_shelf: @shelf, version }
+}
+
 // `editor` is making the destination's next version, and `removed_in` gives the version that a
 // product's latest removal from that shelf made.
 pub fn after_joining(
   destination: Plan,
   movers: [Listing],
+  origin: Origin,
   editor: Editor,
   removed_in: fn(Str) -> Int?,
 ) -> Plan {
@@ -50,7 +61,8 @@ pub fn after_joining(
     fail Refusal.removed
   }
 
-  plan = Plan(destination.capacity, with_movers(destination.listings, movers, editor.version))
+  plan =
+    Plan(destination.capacity, with_movers(destination.listings, movers, origin, editor.version))
   if plan.listings.any(now => not now.is_placed() and find(movers, now.code) is not none) {
     fail Refusal.no_room
   }
@@ -59,7 +71,12 @@ pub fn after_joining(
 }
 
 // Each is listed afresh, since its ticket and its last move only meant something on its old shelf.
-fn with_movers(before: [Listing], movers: [Listing], version: Int) -> List<Listing> {
+fn with_movers(
+  before: [Listing],
+  movers: [Listing],
+  origin: Origin,
+  version: Int,
+) -> List<Listing> {
   var listings = copy before
   for mover in movers {
     families.join_family(edit listings, Listing {
@@ -67,6 +84,7 @@ fn with_movers(before: [Listing], movers: [Listing], version: Int) -> List<Listi
       product: mover.product,
       requests: mover.requests.carried_to(version),
       ticket: next_ticket(listings),
+      carry: origin.carry(mover.code, version),
     })
   }
 

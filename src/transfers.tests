@@ -3,6 +3,7 @@ import ./requests { Stamp }
 import ./samples { Sketch, sketched_plan }
 
 fn cora() -> Editor { Editor { name: "cora", base_version: 4, version: 6 } }
+fn unstocked() -> Origin { Origin { shelf: "a", confirmed: [] } }
 
 // The source is taller than the destination, so it may have products that can't go there.
 test "movers join just as if each were added in turn, unless one of them would wait" (
@@ -31,9 +32,10 @@ test "movers join just as if each were added in turn, unless one of them would w
   )
   added = Plan(destination.capacity, listings)
   if going.any(mover => added.listing(mover.code)?.facings == 0) {
-    expect after_joining(destination, going, cora(), _ => none) fails :no_room
+    expect after_joining(destination, going, unstocked(), cora(), _ => none) fails :no_room
   } else {
-    expect after_joining(destination, going, cora(), _ => none).listings == added.listings
+    expect after_joining(destination, going, unstocked(), cora(), _ => none).listings
+      == added.listings
   }
 }
 
@@ -42,7 +44,7 @@ fn outcome(is_listed: Bool, removed_in: Int, is_tall: Bool) -> Text {
   tin = Sketch { family: :tins }
   going = sketched_plan("p", [tin, Sketch { ..tin, is_tall }]).listings
   destination = sketched_plan("p", List.filled(if is_listed { 1 } else { 0 }, tin))
-  _ = after_joining(destination, going, cora(), code => if code == "p1" {
+  _ = after_joining(destination, going, unstocked(), cora(), code => if code == "p1" {
     removed_in
   } else {
     none
@@ -63,5 +65,11 @@ test outcome {
 test "a move on the old shelf doesn't stand in the way of one on the new" {
   var going = copy sketched_plan("p", [Sketch { family: :tins }]).listings
   going[0].moved = Stamp { by: "bo", version: 90 }
-  expect after_joining(sketched_plan("d", []), going, cora(), _ => none).listings[0].moved is none
+  expect after_joining(
+    sketched_plan("d", []),
+    going,
+    unstocked(),
+    cora(),
+    _ => none,
+  ).listings[0].moved is none
 }
