@@ -1,6 +1,6 @@
 // What `State.rules` asks of a shelf's plans before and after a change. These call nothing that the
 // routes do, so that a slip there doesn't change them too.
-import ./listing { keeps_unseen_requests }
+import ./listing { Listing, keeps_unseen_requests }
 import ./plan { Plan }
 import ./removals { RemovalRecords, is_each_drop_recorded, revives_nothing }
 import ./requests { Request, Stamp }
@@ -88,6 +88,34 @@ pub fn names_displaced(before: Plan, after: Plan, revision: Revision) -> Bool {
     now => now.facings > 0
       or before.listings.all(was => was.facings == 0 or was.code != now.code)
       or revision.displaced.has(now.code)
+  )
+}
+
+// Whether each product that has left with a transfer pending is now on its destination, along with
+// any family that was to go too. `plan_of` gives a shelf's plan after the change.
+pub fn completes_transfers(before: Plan, after: Plan, plan_of: fn(Str) -> Plan?) -> Bool {
+  before.listings.all(asked => {
+    to = asked.removal?.destination else return true
+    if lists(after, asked.code) { return true }
+    destination = plan_of(to.shelf) else return false
+    before.listings.all(was => {
+      is_mover =
+        was.code == asked.code or (to.with_family and was.product.family == asked.product.family)
+      not is_mover or (not lists(after, was.code) and has_arrived(was, destination))
+    })
+  })
+}
+
+// Whether the product has facings there, and the same requests.
+fn has_arrived(was: Listing, destination: Plan) -> Bool {
+  destination.listings.any(
+    now => now.code == was.code and now.facings > 0 and wishes(now) == wishes(was)
+  )
+}
+
+fn wishes(listing: Listing) -> List<(Text, Int, Text)> {
+  listing.requests.standing.map(
+    request => (request.asked.by, Int(request.facings), Text(request.note))
   )
 }
 

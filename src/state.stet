@@ -13,8 +13,8 @@ import ./offers { Offer }
 import ./plan { Plan }
 import ./removals { RemovalRecords, is_each_drop_recorded, revives_nothing }
 import ./safeguards {
-  keeps_products, keeps_removals, keeps_requests, keeps_removed_off, names_displaced,
-  records_dropped,
+  completes_transfers, keeps_products, keeps_removals, keeps_requests, keeps_removed_off,
+  names_displaced, records_dropped,
 }
 import ./shelf { Cause, Confirmation, Revision, Shelf, ShelfIndexes, displaced }
 
@@ -290,6 +290,23 @@ pub State is saved_state.Stored {
       displacing_is_allowed,
     )
 
+    movers_arrive = after.all_replans(
+      before,
+      (earlier, later, _) => completes_transfers(earlier, later, code => shelves.get(code)?.plan),
+    )
+    tx.guard_rule("a transfer places each mover, with all of its requests", movers_arrive)
+
+    // Whatever a transfer lists or drops is on as many shelves as before.
+    transfers_balance = after.all_replans(
+      before,
+      (earlier, later, revision) => match revision.cause {
+        :transferred_out => after.lists_as_often(before, earlier)
+        :transferred_in => after.lists_as_often(before, later)
+        else => true
+      },
+    )
+    tx.guard_rule("a transfer changes both shelves or neither", transfers_balance)
+
     // Plans are only within their limits if their copies of the products are right.
     copies_are_current = shelves.all_changes(
       before.shelves,
@@ -423,6 +440,13 @@ inline fn State.all_replans(self, before: State, rule: fn(Plan, Plan, Revision) 
     revision = @revisions.get((code, later.version)) else return true
     rule(earlier.plan, later.plan, revision)
   })
+}
+
+fn State.lists_as_often(self, before: State, plan: Plan) -> Bool {
+  plan.listings.all(
+    listing => @shelves.count_by(it => it.product, listing.code)
+      == before.shelves.count_by(it => it.product, listing.code)
+  )
 }
 
 fn State.matches_catalog(self, code: Str) -> Bool {

@@ -1,7 +1,7 @@
 // These tests break each rule in `State.rules` on purpose. The routes never do, so nothing else
 // would notice if a rule were weakened or removed.
 import server/members
-import ./listing { Listing, PendingRemoval }
+import ./listing { Destination, Listing, PendingRemoval }
 import ./requests { Editor, Requests, Stamp }
 import ./samples { sample_capacity, sample_listings, sample_product }
 
@@ -303,6 +303,60 @@ test "a version is recorded under its author's name" {
     save(edit state, "a1", 300, beans())
     _ = state.revisions.update(("a1", 2), revision => { revision.by = "bo" })
   }) == "a version is recorded under its author's name"
+}
+
+fn tins() -> List<Listing> {
+  sample_listings([("beans", sample_product("tins"), 2), ("corn", sample_product("tins"), 1)])
+}
+
+// The beans on a1 are to go to b2 with their family.
+fn state_before_transfer() -> State {
+  var state = State {}, listings = tins()
+  for listing in listings { state.products.put(listing.code, listing.product) }
+  listings[0].removal = PendingRemoval {
+    note: "",
+    asked: Stamp { by: "bo", version: 1 },
+    destination: Destination { shelf: "b2", with_family: true },
+  }
+
+  save(edit state, "a1", 300, listings)
+  for code in ["b2", "c3"] { save(edit state, code, 300, []) }
+  state
+}
+
+fn broken_by_transfer(left: [Listing], to: Str, width_mm: Int, joined: [Listing]) -> Text {
+  broken_after(state_before_transfer(), :coordinator, state => {
+    save(edit state, "a1", 300, left)
+    save(edit state, to, width_mm, joined)
+  })
+}
+
+test "a transfer places each mover, with all of its requests" {
+  rule = "a transfer places each mover, with all of its requests"
+  expect broken_by_transfer([], "b2", 200, tins()) == ""
+  expect broken_by_transfer([], "b2", 199, tins()) == rule
+  expect broken_by_transfer([], "c3", 200, tins()) == rule
+  expect broken_by_transfer([], "b2", 200, []) == rule
+  expect broken_by_transfer([], "b2", 200, tins()[..1]) == rule
+  expect broken_by_transfer(tins()[1..], "b2", 200, tins()) == rule
+  for (name, facings, note) in [("bo", 1, ""), ("ann", 2, ""), ("ann", 1, "Reworded")] {
+    var joined = tins()
+    joined[1].requests = Requests(Editor { name, base_version: 2, version: 2 }, facings, note)
+    expect broken_by_transfer([], "b2", 200, joined) == rule
+  }
+}
+
+test "a transfer changes both shelves or neither" {
+  (code, listings, cause) =
+    each(("a1", List<Listing>(), Cause.transferred_out), ("b2", beans(), Cause.transferred_in))
+  var before = State {}
+  before.products.put("beans", sample_product("tins"))
+  save(edit before, "a1", 300, beans())
+  save(edit before, "b2", 300, [])
+  expect broken_after(before, :coordinator, state => {
+    save(edit state, code, 300, listings)
+    _ = state.revisions.update((code, 2), revision => { revision.cause = cause })
+  }) == "a transfer changes both shelves or neither"
 }
 
 // That breaks several rules, and the first of them is named.
