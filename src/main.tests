@@ -1016,6 +1016,72 @@ test "stock isn't sent to another shelf once its product is listed again, or the
   })
 }
 
+test "the limits on listings apply to a transfer's result" {
+  with_server(() => {
+    (cora, ann, _, _) = open_two_shelves()
+    for i in 0..19 {
+      _ = put_small_shelf(cora, "s{i}")
+      _ = send_edit(ann, 1, [add("tea", 1)], "s{i}")
+    }
+
+    _ = put_small_shelf(cora, "b", 1_000)
+    for i in 0..199 {
+      _ = put_product(cora, "p{i}", Product { ..cube("tall"), height_mm: 301 })
+    }
+
+    _ = send_edit(ann, 2, List.filled_by(199, i => add("p{i}", 1)), "b")
+    _ = send_edit(
+      ann,
+      1,
+      [add("tea", 1), add("jam", 1), transfer("tea", "b"), transfer("jam", "b")],
+      "a",
+    )
+
+    // The tea stays on 20 shelves, and is the 200th on b.
+    expect approve_transfer(cora, "tea", 2, 3).status() == 200
+    expect approve_transfer(cora, "jam", 3, 4).text_at("message")
+      == "The shelf has too many products listed."
+    expect versions(ann) == [3, 4] and planned(ann, "a") == "jam 1"
+  })
+}
+
+test "when a transfer and an add race for the last place, the product stays on one shelf" {
+  with_server(() => {
+    (cora, ann, bob, _) = open_two_shelves(100)
+    _ = send_edit(ann, 1, [add("beans", 1), transfer("beans", "a")], "b")
+    replies = simulate(only: [], () => tasks.map_index(2, i => if i == 0 {
+      approve_transfer(cora, "beans", 2, 1, "b")
+    } else {
+      send_edit(bob, 1, [add("tea", 1)], "a")
+    }))
+
+    if replies[0].status() == 200 {
+      expect planned(ann, "a") == "beans 1" and planned(ann, "b") == ""
+    } else {
+      expect refusal_of(replies[0]) == "409 no_room"
+      expect planned(ann, "a") == "tea 1" and planned(ann, "b") == "beans 1"
+    }
+  })
+}
+
+test "whatever fails, a transfer changes both shelves or neither, and a retry doesn't repeat it" {
+  with_server(() => {
+    (cora, ann, _, _) = open_two_shelves()
+    _ = send_edit(ann, 1, [add("beans", 1), transfer("beans", "b")], "a")
+    keyed = cora.with_header("idempotency-key", "key")
+    reply = simulate(() => approve_transfer(keyed, "beans", 2, 1))
+    if versions(ann) == [2, 1] {
+      expect reply.end is not :status(200)
+      expect planned(ann, "a") == "beans 1" and planned(ann, "b") == ""
+    } else {
+      expect versions(ann) == [3, 2]
+    }
+
+    expect approve_transfer(keyed, "beans", 2, 1).status() == 200
+    expect versions(ann) == [3, 2] and planned(ann, "a") == "" and planned(ann, "b") == "beans 1"
+  })
+}
+
 // The next two tests find every route by themselves. This takes a shelf through each state that
 // they should start from, with a person for each role.
 fn set_up_shop(name: Str) -> Customer {
@@ -1032,6 +1098,10 @@ fn set_up_shop(name: Str) -> Customer {
   _ = cora.patch("/products/{rice}", `{"minimum_facings":2}`)
   _ = send_edit(volunteer, 2, [add(beans, 1)], shelf)
   _ = send_edit(volunteer, 3, [add(beans, 1), :move(Move { product: beans, after: none })], shelf)
+  other = "{name}-other"
+  _ = put_shelf(cora, other, 300)
+  _ = send_edit(volunteer, 6, [transfer(beans, other)], shelf)
+  _ = approve_transfer(cora, beans, 7, 1, shelf)
 
   var refused: List<(TestClient, Text)> = [
     (newcomer, "/* except /join /login /logout /healthz"),
