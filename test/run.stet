@@ -55,10 +55,10 @@ fn code(number: Int) -> Text { number.zero_pad(40) }
 // The longest name that's allowed, as JSON writes it.
 fn volunteer_name(number: Int) -> Text { "{number}".pad_start(64, '"') }
 
-fn product_body(number: Int) -> Text {
+fn product_body(number: Int, family: Int) -> Text {
   json.object()
     .put("name", "Product {number}")
-    .put("family", code(number % 2))
+    .put("family", code(family))
     .put("width_mm", 1)
     .put("height_mm", 100)
     .put("depth_mm", 7)
@@ -133,25 +133,86 @@ fn check_refusal(client: web.Client) {
   )
 }
 
+// Asks for a transfer and approves it, and then sends the approval again.
+fn transfer(cora: web.Client, product: Str, from: Str, to: Str, with_family: Bool) -> json.Doc {
+  change = json.object()
+    .put("type", "transfer")
+    .put("product", product)
+    .put("to", to)
+    .put("with_family", with_family)
+    .finish()
+  version = send(cora, "POST", "/shelves/{from}/edits", edit_body(1, [change])).at("version").int()
+  body = json.object()
+    .put("approve", true)
+    .put("base_version", version)
+    .put("to_base_version", 1)
+    .finish()
+  request = web.Request {
+    method: "POST",
+    headers: [("idempotency-key", "transfer-{from}")],
+    body: :bytes("application/json", body.bytes),
+  }
+
+  began = Clock.monotonic()
+  first = cora.request("/shelves/{from}/removals/{product}", request)
+  Console.print("transfer from {from}: {first.body.size} bytes in {Clock.monotonic() - began}")
+  again = cora.request("/shelves/{from}/removals/{product}", request)
+  check(again.body == first.body, "a retried transfer gets the same reports")
+  json.parse(first.body)
+}
+
+// The first transfer leaves 199 products waiting on each shelf, so no reply is larger. The second
+// takes a whole shelf, with all the requests and nearly all the facings that it may have.
+fn check_transfers(cora: web.Client, volunteers: [web.Client]) {
+  first = product_count
+  for i in first..first + product_count {
+    _ = send(cora, "PUT", "/products/{code(i)}", product_body(i, 0))
+  }
+
+  _ = send(cora, "PATCH", "/products/{code(first)}", `{"height_mm":99}`)
+  for (shelf, height_mm) in [("t0", 99), ("t1", 99), ("t2", 100)] {
+    _ = send(cora, "PUT", "/shelves/{shelf}", shelf_body(height_mm))
+  }
+
+  additions = List.filled_by(product_count, i => add(first + i))
+  for volunteer in volunteers {
+    _ = send(volunteer, "POST", "/shelves/t0/edits", edit_body(1, additions))
+    _ = send(volunteer, "POST", "/shelves/t1/edits", edit_body(1, additions[1..]))
+  }
+
+  room = send(cora, "GET", "/products/{code(first)}/shelves").at("room").items().count()
+  check(room == 2, "only the shelves that can list another product are offered")
+  _ = transfer(cora, code(first), "t0", "t1", false)
+  whole = transfer(cora, code(first), "t1", "t2", true)
+  placed = whole.at("destination").at("revision").at("layout").at("arrangement").items().count()
+  check(placed == product_count, "the whole family is placed")
+}
+
 fn main() {
   url = settings.url("URL") else panic("URL isn't set")
   var server = start()
   (cora, _) = enter(url, "/login", "cora")
   for i in 0..product_count {
-    _ = send(cora, "PUT", "/products/{code(i)}", product_body(i))
+    _ = send(cora, "PUT", "/products/{code(i)}", product_body(i, i % 2))
   }
 
   // The shelves begin too low, so everything waits, which makes the largest replies.
   for shelf in 0..shelf_count { _ = send(cora, "PUT", "/shelves/s{shelf}", shelf_body(99)) }
   additions = edit_body(1, List.filled_by(product_count, add))
+  var volunteers = List<web.Client>()
   for rival in 0..rival_count {
     (volunteer, id) = enter(url, "/join", volunteer_name(rival))
     _ = send(cora, "PUT", "/members/{id}/role", `{"role":"volunteer"}`)
     for shelf in 0..shelf_count {
       _ = send(volunteer, "POST", "/shelves/s{shelf}/edits", additions)
     }
+
+    volunteers.push(volunteer)
   }
 
+  check_transfers(cora, volunteers)
+  listed = send(cora, "GET", "/products/{code(0)}/shelves").at("listed").items().count()
+  check(listed == shelf_count, "each of a product's shelves is found")
   waiting = send(cora, "GET", "/shelves/s0").at("layout").at("waiting").items().count()
   check(waiting == product_count, "every product waits")
   check_retry(cora)
