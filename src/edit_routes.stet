@@ -5,7 +5,7 @@ import server/http { Request, Response }
 import server/verbs { Verbs }
 import ./access { Volunteer }
 import ./catalog { Code }
-import ./listing { displaces_nothing, is_listed_once, planning_keeps_requests }
+import ./listing { displaces_nothing, is_copied_from, is_listed_once, planning_keeps_requests }
 import ./merge { Change }
 import ./plan { Plan }
 import ./state { author, database }
@@ -32,6 +32,11 @@ fn edit_shelf(by: Volunteer, request: Request, code: Code, sent: Edit) -> Respon
       product => state.removals.get((code, product)),
       other => other != code and state.shelves.has(other),
     )
+    prove every now in listings {
+      is_copied_from(shelf.plan.listings, now)
+        or not merge.is_too_late(editor, state.removals.row((code, now.code)))
+    }
+
     plan = Plan(shelf.plan.capacity, listings)
     proof planning_keeps_requests(
       editor,

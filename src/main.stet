@@ -41,7 +41,7 @@ fn main() {
   port = settings.port("PORT") else 8080
   http_config = http.Config {
     max_body: 65_536,
-    max_kept_response: 4 << 20,  // A retried edit gets its report again, which can be 2 MB.
+    max_kept_response: 4 << 20,  // A retried transfer gets two reports again, of up to 2 MB each.
     logged_params: ["code", "id", "product"],
   }
 

@@ -1,7 +1,7 @@
 // The terms that claims about a merge use.
 part of merge
 
-spec fn is_listed(listings: [Listing], code: Str) -> Bool {
+pub spec fn is_listed(listings: [Listing], code: Str) -> Bool {
   any listing in listings { listing.code == code }
 }
 

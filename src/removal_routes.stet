@@ -16,7 +16,7 @@ import ./plan { Plan }
 import ./removals
 import ./requests { Editor }
 import ./shelf { Cause, Shelf }
-import ./state { Report, State, author, database }
+import ./state { Report, State, author, database, is_current }
 import ./transfers
 
 pub fn add_routes(edit router: http.Router<Text>) {
@@ -60,7 +60,6 @@ fn decide_removal(
   })
 }
 
-// The refusals come in the order that README.md gives.
 fn transfer(
   edit state: State,
   tx: Tx,
@@ -71,27 +70,56 @@ fn transfer(
   to: Destination,
   decision: Decision,
 ) -> TransferReport {
+  proved require state.shelves.row(code) == source
+  proved require source.plan.listings.has(asked) and editor.version == source.version + 1
+  proved require tx.members.get(tx.user_id)?.name == editor.name
+  claim if succeeds and (old state).is_valid() { state.is_valid() }
+
+  // Both shelves are saved. Each mover has left the one, and is on the other with its requests.
+  claim if succeeds and is_listed_once(source.plan.listings) {
+    state.shelves.row(code) is some(here)
+      and state.shelves.row(to.shelf) is some(there)
+      and every was in source.plan.listings {
+        if was.code == asked.code
+            or (to.with_family and was.product.family == asked.product.family) {
+          not merge.is_listed(here.plan.listings, was.code)
+            and transfers.has_joined(there.plan, was, there.version)
+        }
+      }
+  }
+
   movers = transfers.movers(source.plan, asked, to.with_family)
-  if not transfers.is_seen(editor, asked, movers) { fail unseen_request() }
+  left = transfers.after_leaving(source.plan, movers, asked, editor) else fail unseen_request()
   destination = state.shelves.get(to.shelf) else panic("shelves are never deleted")
   to_editor = destination.editor(editor.name, decision.destination_version())
-  if movers.any(mover => mover.code != asked.code and mover.removal is not none) {
+  if movers.any(mover => mover != asked and mover.removal is not none) {
     fail refused(:already_pending)
   }
 
+  // If the destination refuses them, the store discards these records.
+  removals.record(edit state.removals, code, movers, editor.version)
+  state.transfers.put((code, editor.version), to.shelf)
+  origin = transfers.Origin { shelf: code, confirmed: state.confirmed_arrangement(code) }
   joined = transfers.after_joining(
-    destination.plan,
-    movers,
-    transfers.Origin { shelf: code, confirmed: state.confirmed_arrangement(code) },
-    to_editor,
-    product => state.removals.get((to.shelf, product)),
+    destination.plan, movers, origin, to_editor, state.removals, to.shelf,
   ) catch refusal {
     fail refused(refusal)
   }
 
-  left = transfers.after_leaving(source.plan, movers)
-  for mover in movers { state.removals.put((code, mover.code), editor.version) }
-  state.transfers.put((code, editor.version), to.shelf)
+  prove to.shelf != code
+  prove every now in left.listings { is_copied_from(source.plan.listings, now) }
+  prove every now in joined.listings {
+    is_copied_from(destination.plan.listings, now) or is_copied_from(source.plan.listings, now)
+  }
+
+  prove if (old state).is_valid() {
+    is_current(state.products, source.plan) and is_current(state.products, destination.plan)
+  }
+
+  prove if (old state).is_valid() {
+    is_current(state.products, left) and is_current(state.products, joined)
+  }
+
   TransferReport {
     source: Flat(state.revise(tx, code, source, left, :transferred_out, editor.base_version)),
     destination: state.revise(

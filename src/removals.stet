@@ -1,7 +1,7 @@
 // A coordinator's decision on a removal that a volunteer has asked for.
 import server/store
 import ./listing { Listing, is_copied_from, is_listed_once, keeps_unseen_requests }
-import ./merge { takes_no_more_room }
+import ./merge { is_listed, takes_no_more_room }
 import ./requests { Editor, Stamp }
 
 // By shelf and product, the version that its latest approved removal made.
@@ -37,6 +37,20 @@ pub spec fn revives_nothing(
         or (base_version is some(base) and base >= removed_in)
     }
   }
+}
+
+// Records that these left the shelf in this version.
+pub fn record(edit records: RemovalRecords, shelf: Str, gone: [Listing], version: Int) {
+  claim every key: (Text, Text) {
+    records.row(key)
+      == if key.0 == shelf and is_listed(gone, key.1) {
+        some(version)
+      } else {
+        (old records).row(key)
+      }
+  }
+
+  for listing in gone { records.put((shelf, listing.code), version) }
 }
 
 pub type Refusal = not_pending | unseen_request

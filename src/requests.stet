@@ -87,17 +87,22 @@ pub fn Requests.after_asking(self, editor: Editor, facings: Facings, note: Note)
   Requests { standing, facings: largest }
 }
 
+// Each request has kept its facings, note and author, and is stamped with this version.
+pub spec fn is_carried(before: Requests, after: Requests, version: Int) -> Bool {
+  opaque
+  after.standing.size == before.standing.size and every at, was in before.standing {
+    now = after.standing[at]
+    now.facings == was.facings
+      and now.note == was.note
+      and now.asked.by == was.asked.by
+      and now.asked.version == version
+  }
+}
+
 // The same requests, as they arrive on another shelf in this version of it. Each counts as made
 // from that version too, so that not even its author replaces it from an earlier one.
 pub fn Requests.carried_to(self, version: Int) -> Requests {
-  claim result.facings == @facings and result.standing.size == @standing.size
-  claim every at, was in @standing {
-    now = result.standing[at]
-    now.facings == was.facings
-      and now.note == was.note
-      and now.asked == Stamp { by: was.asked.by, version }
-  }
-
+  claim is_carried(self, result, version)
   claim every editor: Editor {
     every request in result.standing {
       is_replaceable(request, editor.name, editor.base_version) == (editor.base_version >= version)

@@ -405,14 +405,14 @@ pub State is saved_state.Stored {
   }
 }
 
-spec fn State.is_valid(self) -> Bool {
+pub spec fn State.is_valid(self) -> Bool {
   every code: Text {
     if @shelves.row(code) is some(shelf) { is_current(@products, shelf.plan) }
   }
 }
 
 // The plan lists a product at most once, and with the catalog's current sizes and minimum.
-spec fn is_current(products: store.Table<Text, Product>, plan: Plan) -> Bool {
+pub spec fn is_current(products: store.Table<Text, Product>, plan: Plan) -> Bool {
   is_listed_once(plan.listings)
     and every listing in plan.listings { products.row(listing.code) == listing.product }
 }

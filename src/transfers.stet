@@ -3,10 +3,14 @@
 import ./catalog { Code }
 import ./families
 import ./layout { Placement }
-import ./listing { Carry, Listing, next_ticket }
-import ./merge { find }
+import ./listing {
+  Carry, Listing, displaces_nothing, is_copied_from, is_listed_once, keeps_unseen_requests,
+  next_ticket,
+}
+import ./merge { find, is_listed, takes_no_more_room }
 import ./plan { Plan }
-import ./requests { Editor }
+import ./removals { RemovalRecords, revives_nothing }
+import ./requests { Editor, is_carried }
 
 pub table Refusal | message: Literal {
   already_pending | "Another product that would move has a pending removal or transfer."
@@ -15,23 +19,94 @@ pub table Refusal | message: Literal {
   no_room         | "A product that would move doesn't fit on the destination."
 }
 
+// The listing is as it was, but for its facings.
+spec fn stays_in(listings: [Listing], was: Listing) -> Bool {
+  any now in listings { now == Listing { ..was, facings: now.facings } }
+}
+
+// The mover has facings in the plan, and all of its requests.
+pub spec fn has_joined(plan: Plan, mover: Listing, version: Int) -> Bool {
+  any now in plan.listings {
+    now.code == mover.code and now.facings > 0 and is_carried(mover.requests, now.requests, version)
+  }
+}
+
 // The product, and its family if that goes too, from left to right.
 pub fn movers(source: Plan, asked: Listing, with_family: Bool) -> List<Listing> {
+  claim every mover in result { source.listings.has(mover) }
+  claim if source.listings.has(asked) { result.has(asked) }
+  claim if is_listed_once(source.listings) { is_listed_once(result) }
+
   source.listings.filter(
     listing => listing.code == asked.code
       or (with_family and listing.product.family == asked.product.family)
   )
 }
 
-// Whether the coordinator has seen the transfer, and each request that would go along.
-pub fn is_seen(editor: Editor, asked: Listing, movers: [Listing]) -> Bool {
-  asked.removal is some(transfer)
+// Returns none unless the coordinator has seen the transfer, and each request that would go along.
+pub fn after_leaving(source: Plan, movers: [Listing], asked: Listing, editor: Editor) -> Plan? {
+  claim (result is not none)
+    == (asked.removal is some(pending)
+      and editor.has_seen(pending.asked)
+      and every mover in movers {
+        every request in mover.requests.standing { editor.has_seen(request.asked) }
+      })
+
+  // The movers go, and nothing else does.
+  claim if result is some(plan) {
+    every now in plan.listings {
+      any was in source.listings {
+        was.code == now.code and was.product == now.product and not movers.has(was)
+      }
+    }
+  }
+
+  claim if result is some(plan) and is_listed_once(source.listings) {
+    every was in source.listings {
+      if movers.has(was) { not is_listed(plan.listings, was.code) }
+    }
+  }
+
+  claim if result is some(plan) {
+    every was in source.listings { movers.has(was) or stays_in(plan.listings, was) }
+  }
+
+  claim if result is some(plan) {
+    keeps_unseen_requests(
+      source.listings,
+      plan.listings,
+      editor.name,
+      editor.base_version,
+      is_approval: true,
+    )
+  }
+
+  claim if result is some(plan) and is_listed_once(source.listings) {
+    is_listed_once(plan.listings) and displaces_nothing(source.listings, plan.listings)
+  }
+
+  is_seen = asked.removal is some(transfer)
     and editor.has_seen(transfer.asked)
     and movers.all(mover => mover.requests.standing.all(request => editor.has_seen(request.asked)))
+  if not is_seen { return none }
+  staying = without_movers(source.listings, movers)
+  plan = Plan(source.capacity, staying)
+  prove every now in staying {
+    if now.facings > 0 {
+      any planned in plan.listings { planned.code == now.code and planned.facings > 0 }
+    }
+  }
+
+  plan
 }
 
-pub fn after_leaving(source: Plan, movers: [Listing]) -> Plan {
-  Plan(source.capacity, source.listings.filter(listing => find(movers, listing.code) is none))
+fn without_movers(before: [Listing], movers: [Listing]) -> List<Listing> {
+  claim every now in result { before.has(now) and not movers.has(now) }
+  claim every was in before { movers.has(was) or result.has(was) }
+  claim takes_no_more_room(before, result)
+  claim if is_listed_once(before) { is_listed_once(result) }
+
+  before.filter(listing => not movers.has(listing))
 }
 
 // The shelf that the movers leave, and what was last confirmed to be on it.
@@ -42,21 +117,53 @@ fn Origin.carry(self, product: Str, version: Int) -> Carry? {
   Carry { from_shelf: @shelf, version }
 }
 
-// `editor` is making the destination's next version, and `removed_in` gives the version that a
-// product's latest removal from that shelf made.
+// `editor` is making the destination's next version, and `shelf` is its code.
 pub fn after_joining(
   destination: Plan,
   movers: [Listing],
   origin: Origin,
   editor: Editor,
-  removed_in: fn(Str) -> Int?,
+  removals: RemovalRecords,
+  shelf: Str,
 ) -> Plan {
+  claim if succeeds {
+    every mover in movers {
+      has_joined(result, mover, editor.version) and not is_listed(destination.listings, mover.code)
+    }
+  }
+
+  // What was there stays, and only the movers join it.
+  claim if succeeds {
+    result.capacity == destination.capacity
+      and (every was in destination.listings { stays_in(result.listings, was) })
+      and every now in result.listings {
+        is_copied_from(destination.listings, now) or is_copied_from(movers, now)
+      }
+  }
+
+  claim if succeeds {
+    keeps_unseen_requests(
+      destination.listings,
+      result.listings,
+      editor.name,
+      editor.base_version,
+      is_approval: false,
+    )
+      and revives_nothing(
+        removals, shelf, destination.listings, result.listings, editor.base_version,
+      )
+  }
+
+  claim if succeeds and is_listed_once(destination.listings) and is_listed_once(movers) {
+    is_listed_once(result.listings) and displaces_nothing(destination.listings, result.listings)
+  }
+
   if movers.any(mover => find(destination.listings, mover.code) is not none) {
     fail Refusal.already_listed
   }
 
   if movers.any(
-    mover => removed_in(mover.code) is some(version) and version > editor.base_version
+    mover => removals.get((shelf, mover.code)) is some(version) and version > editor.base_version
   ) {
     fail Refusal.removed
   }
@@ -77,8 +184,29 @@ fn with_movers(
   origin: Origin,
   version: Int,
 ) -> List<Listing> {
+  claim every was in before { result.has(was) }
+  claim every mover in movers {
+    any now in result {
+      now.code == mover.code and is_carried(mover.requests, now.requests, version)
+    }
+  }
+
+  claim every now in result { is_copied_from(before, now) or is_copied_from(movers, now) }
+  claim takes_no_more_room(before, result)
+  spec are_distinct = is_listed_once(before)
+    and is_listed_once(movers)
+    and every mover in movers { not is_listed(before, mover.code) }
+  claim if are_distinct { is_listed_once(result) }
+
   var listings = copy before
-  for mover in movers {
+  for done, mover in movers {
+    invariant every now in listings {
+      is_listed(before, now.code) or any at in 0..done { movers[at].code == now.code }
+    }
+
+    invariant if are_distinct { is_listed_once(listings) }
+
+    prove if are_distinct { not is_listed(listings, mover.code) }
     families.join_family(edit listings, Listing {
       code: mover.code,
       product: mover.product,

@@ -1,3 +1,5 @@
+import server/store
+import ./listing { PendingRemoval }
 import ./merge { Ask, Change }
 import ./requests { Stamp }
 import ./samples { Sketch, sketched_plan }
@@ -15,7 +17,9 @@ test "movers join just as if each were added in turn, unless one of them would w
   (source, destination) = (sketched_plan("s", [first] + others, 400), sketched_plan("d", there))
   going = movers(source, source.listings[0], with_family)
   expect going.size == 1 + others.count(other => with_family and other.family == first.family)
-  expect after_leaving(source, going).listings.map(listing => listing.code)
+  asked = Listing { ..going[0], removal: PendingRemoval { note: "", asked: cora().stamp() } }
+  left = after_leaving(source, going, asked, cora()) else panic("she has seen it all")
+  expect left.listings.map(listing => listing.code)
     == source.listings[going.size..].map(listing => listing.code)
 
   var listings = copy destination.listings
@@ -32,9 +36,9 @@ test "movers join just as if each were added in turn, unless one of them would w
   )
   added = Plan(destination.capacity, listings)
   if going.any(mover => added.listing(mover.code)?.facings == 0) {
-    expect after_joining(destination, going, unstocked(), cora(), _ => none) fails :no_room
+    expect after_joining(destination, going, unstocked(), cora(), store.Table(), "b") fails :no_room
   } else {
-    expect after_joining(destination, going, unstocked(), cora(), _ => none).listings
+    expect after_joining(destination, going, unstocked(), cora(), store.Table(), "b").listings
       == added.listings
   }
 }
@@ -44,11 +48,9 @@ fn outcome(is_listed: Bool, removed_in: Int, is_tall: Bool) -> Text {
   tin = Sketch { family: :tins }
   going = sketched_plan("p", [tin, Sketch { ..tin, is_tall }]).listings
   destination = sketched_plan("p", List.filled(if is_listed { 1 } else { 0 }, tin))
-  _ = after_joining(destination, going, unstocked(), cora(), code => if code == "p1" {
-    removed_in
-  } else {
-    none
-  }) catch refusal {
+  var records: RemovalRecords = store.Table()
+  records.put(("b", "p1"), removed_in)
+  _ = after_joining(destination, going, unstocked(), cora(), records, "b") catch refusal {
     return refusal.name
   }
 
@@ -70,6 +72,7 @@ test "a move on the old shelf doesn't stand in the way of one on the new" {
     going,
     unstocked(),
     cora(),
-    _ => none,
+    store.Table(),
+    "b",
   ).listings[0].moved is none
 }
