@@ -42,7 +42,11 @@ spec fn required(listing: Listing) -> Int {
   if listing.facings > 0 { listing.product.minimum_facings } else { 0 }
 }
 
-spec fn fits_beside_minimums(capacity: Capacity, listings: [Listing], product: Product) -> Bool {
+pub spec fn fits_beside_minimums(
+  capacity: Capacity,
+  listings: [Listing],
+  product: Product,
+) -> Bool {
   width = listings.sum(listing => required(listing) * listing.product.width_mm)
   grams = listings.sum(listing => required(listing) * row_grams(capacity, listing.product))
   package_fits(capacity, product)
@@ -122,4 +126,63 @@ proof fn optional_facings_delay_nobody(capacity: Capacity, before: [Listing], af
   prove after.sum(listing => required(listing) * listing.product.width_mm) == total_width(before)
   prove after.sum(listing => required(listing) * row_grams(capacity, listing.product))
     == total_grams(capacity, before)
+}
+
+// If just one of the waiting products fits beside the others' minimums, it gets a place.
+pub proof fn lone_entrant_is_placed(
+  capacity: Capacity,
+  before: [Listing],
+  after: [Listing],
+  new: Listing,
+) {
+  require only_facings_differ(before, after) and keeps_placed(before, after)
+  require is_within_limits(capacity, after)
+    and has_minimums(after)
+    and has_no_needless_wait(capacity, after)
+  require before.has(new) and fits_beside_minimums(capacity, before, new.product)
+  require every was in before {
+    was == new or was.facings > 0 or not fits_beside_minimums(capacity, before, was.product)
+  }
+
+  claim any now in after { now.code == new.code and now.facings > 0 }
+
+  prove every at in 0..after.size {
+    if before[at].facings == 0 and after[at].facings > 0 { before[at] == new }
+  } by {
+    entrant_had_room(capacity, before, after, at)
+  }
+
+  if keeps_placed(after, before) {
+    prove after.sum(listing => required(listing) * listing.product.width_mm)
+      == before.sum(listing => required(listing) * listing.product.width_mm)
+    prove after.sum(listing => required(listing) * row_grams(capacity, listing.product))
+      == before.sum(listing => required(listing) * row_grams(capacity, listing.product))
+  }
+}
+
+proof fn entrant_had_room(capacity: Capacity, before: [Listing], after: [Listing], at: Int) {
+  require only_facings_differ(before, after) and keeps_placed(before, after)
+  require is_within_limits(capacity, after) and has_minimums(after)
+  require 0 <= at < after.size and before[at].facings == 0 and after[at].facings > 0
+  claim fits_beside_minimums(capacity, before, before[at].product)
+
+  others = after.with_item_at(at, before[at])
+  prove before.sum(listing => required(listing) * listing.product.width_mm) <= total_width(others)
+  prove before.sum(listing => required(listing) * row_grams(capacity, listing.product))
+    <= total_grams(capacity, others)
+}
+
+pub proof fn waiter_takes_no_room(
+  capacity: Capacity,
+  before: [Listing],
+  after: [Listing],
+  new: Listing,
+) {
+  require new.facings == 0 and is_permutation(after, before + [new])
+  claim is_within_limits(capacity, after) == is_within_limits(capacity, before)
+  claim has_minimums(after) == has_minimums(before)
+  claim every product: Product {
+    fits_beside_minimums(capacity, after, product)
+      == fits_beside_minimums(capacity, before, product)
+  }
 }

@@ -1,7 +1,9 @@
 // The shelves that have room for a product, and which of them suit it best.
 import json { Json }
 import ./catalog { Product }
-import ./fitting { Room }
+import ./families
+import ./fitting { Room, fits_beside_minimums, has_no_needless_wait }
+import ./listing { Listing }
 import ./plan { Plan }
 
 const max_offers = 10
@@ -12,6 +14,8 @@ pub Offer is Json
 
 // Returns none if the product would wait, were it added to this plan.
 pub fn Offer.of(shelf: Str, plan: Plan, product: Product) -> Offer? {
+  claim (result is not none) == fits_beside_minimums(plan.capacity, plan.listings, product)
+
   if not fitting.admits(plan.capacity, plan.listings, product) { return none }
   unused = Room.left(plan.capacity, plan.listings)
   Offer {
@@ -22,6 +26,26 @@ pub fn Offer.of(shelf: Str, plan: Plan, product: Product) -> Offer? {
     free_mm: unused.width_mm,
     needs_trims: not unused.holds(plan.capacity, product, product.minimum_facings),
   }
+}
+
+// A product that's offered a shelf gets facings there, wherever it's put among the listings and
+// whatever is asked for. Every plan meets the first requirement, as `Plan.new` claims.
+pub proof fn offer_is_kept(shelf: Str, plan: Plan, new: Listing, listings: List<Listing>) {
+  require has_no_needless_wait(plan.capacity, plan.listings)
+  require Offer.of(shelf, plan, new.product) is not none
+  require new.facings == 0 and is_permutation(listings, plan.listings + [new])
+  claim any now in Plan(plan.capacity, listings).listings {
+    now.code == new.code and now.facings > 0
+  }
+
+  grouped = families.group(listings)
+  fitting.waiter_takes_no_room(plan.capacity, plan.listings, grouped, new)
+  fitting.lone_entrant_is_placed(
+    plan.capacity,
+    grouped,
+    Plan(plan.capacity, listings).listings,
+    new,
+  )
 }
 
 pub fn best(take offers: List<Offer>) -> List<Offer> {
