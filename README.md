@@ -44,13 +44,14 @@ Whoever joins is a `newcomer`, and sees nothing until a coordinator makes them a
 |-|-|-|
 | Anyone | `POST /join`, `POST /login` | Takes `name` and `password`, and returns a bearer `token`, which `POST /logout` ends |
 | Stocker | `GET /products`, `GET /products/:code` | The catalog |
+| Stocker | `GET /products/:code/shelves` | The shelves where it's `listed`, and the ten best others with `room` for it |
 | Stocker | `GET /shelves` | Each shelf, with counts of what's waiting or up for removal, and `needs_reset` |
 | Stocker | `GET /shelves/:code` | The plan, with its `version`, requests, trims and waiting list |
 | Stocker | `GET /shelves/:code/versions/:version` | That version's report |
 | Stocker | `GET /shelves/:code/moves` | `take_off`, `slide` and `put_on` steps, to do in order |
 | Stocker | `POST /shelves/:code/confirmations` | Takes the `version` that the real shelf now matches, which is the moves' `to_version` |
 | Volunteer | `POST /shelves/:code/edits` | Takes `changes`, and the `base_version` that they last saw |
-| Coordinator | `POST /shelves/:code/removals/:product` | Takes `approve` (true or false) and `base_version` |
+| Coordinator | `POST /shelves/:code/removals/:product` | Takes `approve` (true or false) and `base_version`, and to approve a transfer, `to_base_version` |
 | Coordinator | `POST /shelves/:code/confirmations` | With `"correction": true`, confirms any `version`, even an earlier one than before. It leaves the plan alone |
 | Coordinator | `PUT /products/:code`, `PATCH /products/:code` | Sets a product, or just some fields, such as `minimum_facings` |
 | Coordinator | `PUT /shelves/:code` | Sets a shelf's `name` and `capacity` |
@@ -62,6 +63,7 @@ Whoever joins is a `newcomer`, and sees nothing until a coordinator makes them a
 | `set_facings` | `facings`, optional `note` | Asks for facings, only if it's still listed |
 | `move` | `after`, a product. Null or left out means the far left | Reorders it, and takes its family along if it would leave them |
 | `remove` | optional `note` | Asks a coordinator to remove it |
+| `transfer` | `to`, a shelf, and optional `note` and `with_family` | Asks a coordinator to send it to that shelf |
 
 Take `base_version` from `GET /shelves/:code`. A report doesn't show every request, so a client that
 used a report's version could replace requests that nobody had shown to its user.
@@ -80,6 +82,35 @@ code, as in `[{"shelf":"a1","products":["beans"]}]`. To go ahead, send it again 
 Lists take `limit`, and `from`, which is the last page's `next`. An error has an `error` code and a
 `message`.
 
+## Transfers
+To send a product to another shelf in one step:
+
+1. **Find room.** Each shelf in the product's `room` has `has_family` (one of its family has facings
+   there), `free_mm` and `needs_trims` (its minimum exceeds the unused width or weight). Those with
+   its family come first, then those that need no trims, then the most `free_mm`, then by code.
+   That's room for the product alone, and not for its family.
+2. **Ask,** with a `transfer`. It shows as a `pending_removal` with `to` and `with_family`, and
+   leaves the destination alone. It's skipped as `not_listed`, `bad_destination` (no such shelf, or
+   this one) or `already_pending`, in that order.
+3. **Decide,** by the removal route. To approve, also send `to_base_version`, the destination's
+   version that you last saw. Each shelf gets one version, whose `cause` is `transferred_out` or
+   `transferred_in`. The reply is the source's report, with the other's as `destination`.
+4. **Carry the stock across.** A `take_off` says where with `to_shelf`, and a `put_on` with
+   `from_shelf`. Each shelf is confirmed by itself.
+
+The movers are the product and, with `with_family`, all of its family that the shelf lists. An
+approval is refused by the first of these that applies, and then nothing is saved.
+
+| Refusal | Why |
+|-|-|
+| 409 `unseen_request` | The coordinator hasn't seen the transfer, or a mover's request |
+| 400, or 409 `unknown_version` | `to_base_version` is missing or malformed, or it's too high |
+| 409 `already_pending` | Another mover has a pending removal or transfer |
+| 409 `already_listed` | The destination lists a mover |
+| 409 `removed` | A mover was removed from the destination after `to_base_version` |
+| 409 `no_room` | A mover would wait there |
+| 409 | The destination would list more than 200 products |
+
 ## How sure it is
 **Proved for every plan that's made** (src/plan.stet and src/layout.stet):
 - It's within the shelf's width and weight, and nothing on it is too tall or too deep.
@@ -94,22 +125,33 @@ Lists take `limit`, and `from`, which is the last page's `next`. An error has an
   requests.
 
 **Proved for every edit and decision** (src/merge.stet and src/removals.stet):
-- Each request for facings or for a removal is saved in the merged listings, or reported as a
-  conflict, unless the same edit asks for that product's facings again. A request for facings is
+- Each request for facings, a removal or a transfer is saved in the merged listings, or reported as
+  a conflict, unless the same edit asks for that product's facings again. A request for facings is
   never skipped if the product is listed, or is added from the catalog and hasn't been removed since
   the edit's `base_version`.
 - An edit keeps every pending removal, and the requests for each product that it doesn't ask about.
 - A decision on a pending removal is refused just if it would drop something that the coordinator
-  hasn't seen. Otherwise it changes that one listing.
+  hasn't seen. Otherwise it changes that one listing. This doesn't cover approving a transfer.
+
+**Proved for every transfer that's approved** (src/removal_routes.stet and src/transfers.stet):
+- Both shelves are saved in the one change. No mover is listed on the source any more, and each has
+  facings on the destination, with the facings, note and author of each of its requests.
+- Every other product on both shelves stays listed with its requests, and none loses its place.
+
+**Proved of an offer of room** (src/offers.stet): if the product joins that shelf's listings, the
+plan that's made from them gives it facings. That `room` leaves out the shelves where a quota would
+refuse the `add`, and those that list it already, is only tested.
 
 **Proved for every route,** including any that's added later, and also checked on each write
 (`State.rules` in src/state.stet):
 - Only a coordinator changes a product, a minimum or a shelf's limits, or takes a product off a shelf.
 - A request only goes in a change by someone who had seen it, and a pending removal only in one by a
   coordinator who had. People have seen those up to their `base_version`, and their own. But a
-  request that they made from a later `base_version` only goes when they approve a removal.
-- Each removal is recorded, and the product is only listed on that shelf again by a change whose
-  `base_version` is that version or a later one. Removals from before January 2027 have no record.
+  request that they made from a later `base_version` only goes when they approve a removal or
+  a transfer.
+- Each removal is recorded, as is each mover's leaving, and the product is only listed on that shelf
+  again by a change that's made from that version or a later one. Removals from before January 2027
+  have no record.
 - A product that's sent from the shelf to the waiting list is named in that version's `displaced`.
 - Each new plan is recorded as the next version, with its layout and its author's name, and that
   record never changes.
@@ -132,14 +174,17 @@ Nor would one stop a coordinator's new route from marking its change as a correc
 to displace. The proofs cover the calls that return, so they don't rule out a panic or a refusal.
 
 **Checked on every write,** and not proved: the quotas on products, shelves, listings and rival
-requests.
+requests. So is that no route, even a new one, saves half a transfer or loses a mover's request.
 
 **Only tested:**
 - That each route passes on what it was sent, saves the result and replies with the right JSON.
-  Generated days of edits, decisions, changes, confirmations and restarts are compared with a plain
-  account of them.
+  Generated days of edits, decisions, transfers, changes, confirmations and restarts are compared
+  with a plain account of them.
 - That only `?displace=true` allows displacing, and that a refusal lists just what would be lost.
 - Where a product ends up after a move or a change of family, and which conflict is reported.
+- That a transfer is only refused for the reasons above, and in that order, and where its movers
+  stand.
+- The order of `room` and what it says of each shelf, and which steps have `to_shelf` or `from_shelf`.
 - The order of the waiting list, and the days of stock that a trim shows.
 - That the moves lift few facings.
 - That only `"correction": true` makes a correction, and that only a coordinator may send it.
