@@ -36,6 +36,7 @@ pub fn steps(from: [Placement], to: [Placement]) -> List<Step> {
 
   // Whichever way they go, the one in front goes first.
   for at, stayer in stayers {
+    // The stayers before `at` have slid left, if that's their way.
     invariant if is_sound {
       has_reached(from, to, stayers, list, sliding(from, at, stayers.size))
     }

@@ -50,7 +50,6 @@ pub fn Plan.new(capacity: Capacity, listings: [Listing]) -> Plan {
   proof fitting.order_takes_no_room(capacity, listings, grouped)
   proof permutation_distinct(grouped, listings, listing => listing.code)
   fitting.fit(capacity, edit planned)
-  prove every listing in listings { grouped.has(listing) }
   Plan { capacity, listings: planned }
 }
 

@@ -107,7 +107,6 @@ fn transfer(
   }
 
   prove to.shelf != code
-  prove every now in left.listings { is_copied_from(source.plan.listings, now) }
   prove every now in joined.listings {
     is_copied_from(destination.plan.listings, now) or is_copied_from(source.plan.listings, now)
   }

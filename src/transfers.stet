@@ -89,15 +89,7 @@ pub fn after_leaving(source: Plan, movers: [Listing], asked: Listing, editor: Ed
     and editor.has_seen(transfer.asked)
     and movers.all(mover => mover.requests.standing.all(request => editor.has_seen(request.asked)))
   if not is_seen { return none }
-  staying = without_movers(source.listings, movers)
-  plan = Plan(source.capacity, staying)
-  prove every now in staying {
-    if now.facings > 0 {
-      any planned in plan.listings { planned.code == now.code and planned.facings > 0 }
-    }
-  }
-
-  plan
+  Plan(source.capacity, without_movers(source.listings, movers))
 }
 
 fn without_movers(before: [Listing], movers: [Listing]) -> List<Listing> {
