@@ -184,7 +184,8 @@ requests. So is that no route, even a new one, saves half a transfer or loses a 
 - Where a product ends up after a move or a change of family, and which conflict is reported.
 - That a transfer is only refused for the reasons above, and in that order, and where its movers
   stand.
-- The order of `room` and what it says of each shelf, and which steps have `to_shelf` or `from_shelf`.
+- The order of `room` and what it says of each shelf, and which steps have `to_shelf` or
+  `from_shelf`.
 - The order of the waiting list, and the days of stock that a trim shows.
 - That the moves lift few facings.
 - That only `"correction": true` makes a correction, and that only a coordinator may send it.

@@ -84,8 +84,17 @@ fn transfer(
             or (to.with_family and was.product.family == asked.product.family) {
           not merge.is_listed(here.plan.listings, was.code)
             and transfers.has_joined(there.plan, was, there.version)
+        } else {
+          transfers.stays_in(here.plan.listings, was)
         }
       }
+  }
+
+  // The destination keeps all that it had.
+  claim if succeeds {
+    (old state).shelves.row(to.shelf) is some(before)
+      and state.shelves.row(to.shelf) is some(after)
+      and every was in before.plan.listings { transfers.stays_in(after.plan.listings, was) }
   }
 
   movers = transfers.movers(source.plan, asked, to.with_family)

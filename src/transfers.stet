@@ -20,7 +20,7 @@ pub table Refusal | message: Literal {
 }
 
 // The listing is as it was, but for its facings.
-spec fn stays_in(listings: [Listing], was: Listing) -> Bool {
+pub spec fn stays_in(listings: [Listing], was: Listing) -> Bool {
   any now in listings { now == Listing { ..was, facings: now.facings } }
 }
 
