@@ -1,13 +1,13 @@
 # Notes
 
 ## Open questions
-SPEC.md leaves these open. Each has the answer that the program gives today.
+Each has the answer that the program gives today.
 
-- **Should `room` offer shelves for a product that's already listed for 20?** It offers none, since
-  an `add` would be refused. A transfer would still be allowed, as it leaves the product on 20.
-- **Should stock follow a product that's transferred twice before anyone resets the shelves?** It
-  doesn't. After transfers from a to b to c, the `take_off` on a still has `to_shelf` b, and the
-  `put_on` on c has no `from_shelf`.
+- **What should a product get if even its minimum is more than sells while it's fresh?** Rules 2 and
+  16 clash there, as they do for any product with `fresh_days` that doesn't sell, or whose one
+  facing outlasts them. It gets just its minimum, since trimming never goes below that, so some of
+  it may spoil. If more was asked for, its trim shows `days_of_stock` beside `fresh_days`, and
+  otherwise nothing points it out. The other answer would be to send it to the waiting list.
 
 ## What must always hold
 1. What's planned for a shelf is never too wide, too tall or too heavy for it.
@@ -28,6 +28,9 @@ SPEC.md leaves these open. Each has the answer that the program gives today.
     destination.
 14. A transfer loses no request, or its note.
 15. `room` only offers a shelf where an up-to-date `add` would find space for the product.
+16. A product isn't given more facings than it sells while it's fresh, unless its minimum is more.
+    Then it gets just its minimum.
+17. Holding a product back for freshness never changes what I asked for.
 
 ## Other rules
 **Fitting**
@@ -42,7 +45,12 @@ SPEC.md leaves these open. Each has the answer that the program gives today.
   sell is trimmed first, and in a tie the one that was listed later is.
 - A trimmed facing is put back if it fits after all, so a narrow product can keep its facings where
   a wide one with fewer days of stock had to lose one anyway.
-- Requests outlast a trim or a wait, and are met as soon as there's room.
+- A product only gets an optional facing if its days of stock would then be at most its
+  `fresh_days`. Each shelf counts all of the product's sales, even if it's on several.
+- A trim shows the product's `fresh_days` even if it was width or weight that ran out. They're those
+  that it had in that version.
+- Requests outlast a trim or a wait, and are met as soon as there's room and the stock would sell
+  while it's fresh.
 - Optional facings give way to a new product's minimum. Places go first to products that are already
   on the shelf, and then to the longest listed that fits. So a product that's displaced with
   `?displace=true` doesn't get its place back from one that has taken it.
@@ -87,14 +95,17 @@ SPEC.md leaves these open. Each has the answer that the program gives today.
 - The transfer's own `note` is for the coordinator, and ends with the decision, as a removal's does.
 - The limits on listings apply to the result, and are checked after the other refusals.
 - `room` leaves out a shelf that already lists 200 products, since an `add` there would be refused.
+- `room` is empty for a product that's listed for 20 shelves, though it can still be transferred.
 
 **Resetting**
 - A shelf counts as empty until it's first confirmed.
 - Positions are millimeters from the shelf's left end, and products are packed from the left.
 - A product comes off and goes back on if it's out of order, or if its width or the packages in a
   row have changed.
-- A `take_off` has `to_shelf` if the shelf no longer lists the product, and it last left by a
-  transfer.
+- A `take_off` has `to_shelf` if the shelf no longer lists the product, it last left by a transfer,
+  and that transfer's destination lists it now, even if it only waits there.
+- Stock doesn't follow a product through two transfers. After those from a to b to c with no reset
+  between, the `take_off` on a has no `to_shelf`, and the `put_on` on c has no `from_shelf`.
 - A `put_on` has `from_shelf` if the product's present listing came by a transfer after the shelf's
   confirmed version (or none is confirmed), and the source's confirmed arrangement had it at
   approval. So a correction to a version from before the transfer brings `from_shelf` back.
