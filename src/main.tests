@@ -1016,6 +1016,41 @@ test "stock isn't sent to another shelf once its product is listed again, or the
   })
 }
 
+test "stock doesn't follow a product through two transfers" {
+  with_server(() => {
+    (cora, ann, _, sam) = open_two_shelves()
+    _ = put_small_shelf(cora, "c")
+    _ = send_edit(ann, 1, [add("beans", 2)], "a")
+    _ = confirm(sam, 2, "a")
+    _ = send_edit(ann, 2, [transfer("beans", "b")], "a")
+    _ = approve_transfer(cora, "beans", 3, 1)
+    expect steps_of(sam, "a") == "take_off beans 2 to b"
+
+    _ = send_edit(ann, 2, [transfer("beans", "c")], "b")
+    _ = approve_transfer(cora, "beans", 3, 1, "b")
+    expect ["a", "b", "c"].map(shelf => steps_of(sam, shelf))
+      == ["take_off beans 2", "", "put_on beans 2"]
+  })
+}
+
+test "stock is sent to a transfer's destination just while that lists the product" {
+  with_server(() => {
+    (cora, ann, _, sam) = open_two_shelves()
+    _ = send_edit(ann, 1, [add("beans", 2), transfer("beans", "b")], "a")
+    _ = confirm(sam, 2, "a")
+    _ = approve_transfer(cora, "beans", 2, 1)
+    _ = send_edit(ann, 2, [remove("beans")], "b")
+    expect steps_of(sam, "a") == "take_off beans 2 to b"
+    _ = decide(cora, "beans", 3, true, "b")
+    expect steps_of(sam, "a") == "take_off beans 2"
+
+    // They're listed there again, though they only wait.
+    _ = put_small_shelf(cora, "b", height_mm: 50)
+    _ = send_edit(ann, 5, [add("beans", 1)], "b")
+    expect planned(sam, "b") == "" and steps_of(sam, "a") == "take_off beans 2 to b"
+  })
+}
+
 test "the limits on listings apply to a transfer's result" {
   with_server(() => {
     (cora, ann, _, _) = open_two_shelves()
@@ -1485,7 +1520,8 @@ fn run_errand(edit ledgers: List<Ledger>, people: [TestClient], errand: Errand) 
   }
 }
 
-fn Ledger.compare(edit self, reader: TestClient, place: Place) {
+// `listed_on` has the products that each Place lists.
+fn Ledger.compare(edit self, reader: TestClient, place: Place, listed_on: [List<Text>]) {
   shelf = reader.get("/shelves/{place.name}")
   expect shelf.int_at("version") == @version and shelf.int_at("listings.size") == @listed.size
   for shown in json.decode<List<ShownListing>>(shelf.json_at("listings")) {
@@ -1502,7 +1538,8 @@ fn Ledger.compare(edit self, reader: TestClient, place: Place) {
     var to: Text? = none, from: Text? = none
     if step.kind == "take_off"
         and not @listed.has(step.product)
-        and @left[step.product].1 is some(other) {
+        and @left[step.product].1 is some(other)
+        and listed_on[Int(other)].has(step.product) {
       to = other.name
     }
 
@@ -1545,7 +1582,8 @@ test "transfers leave the same shelves, refusals and stock to carry as a plain a
     var ledgers = List.filled(3, Ledger {})
     for errand in opening + errands {
       run_errand(edit ledgers, people, errand)
-      for place in Place.all { ledgers[Int(place)].compare(people[0], place) }
+      listed_on = ledgers.map(ledger => ledger.listed.keys())
+      for place in Place.all { ledgers[Int(place)].compare(people[0], place, listed_on) }
     }
   })
 }

@@ -99,9 +99,10 @@ pub fn State.moves_for(self, code: Str) -> List<Step>? {
   moves.steps(@confirmed_arrangement(code), arrangement((try @shelves.get(code)).plan))
 }
 
-// The shelf that a product went to, if it last left this one by a transfer.
+// The shelf that a product went to, if it last left this one by a transfer and is listed there now.
 pub fn State.transferred_to(self, shelf: Str, product: Str) -> Code? {
-  @transfers.get((shelf, try @removals.get((shelf, product))))
+  destination = try @transfers.get((shelf, try @removals.get((shelf, product))))
+  if @shelves_listing(product).has(destination) { destination } else { none }
 }
 
 // Saves a plan as a shelf's next version. No plan is saved in any other way.
