@@ -15,11 +15,12 @@ pub type Name = Text
 pub type Millimeters = Int where 1 <= it <= 100_000
 pub type Grams = Int where 1 <= it <= 10_000_000
 pub type WeeklySales = Int where 0 <= it <= 1_000_000
+pub type FreshDays = Int where 1 <= it <= 3_650
 
 pub const max_facings = 50
 pub type Facings = Int where 1 <= it <= max_facings
 
-// The sizes and the weight are those of one package.
+// The sizes and the weight are those of one package. `fresh_days` is how long it keeps.
 pub data Product {
   name: Name,
   family: Code,
@@ -29,6 +30,7 @@ pub data Product {
   grams: Grams,
   weekly_sales: WeeklySales,
   minimum_facings: Facings,
+  fresh_days: FreshDays? = none,
 }
 
 pub Product is Json

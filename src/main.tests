@@ -6,7 +6,7 @@ import server/request_search
 import server/scenarios {
   Reply, TestClient, anonymous, as_user, day, kill, move_clock, power_loss, start,
 }
-import ./catalog { Code, Facings, Product }
+import ./catalog { Code, Facings, FreshDays, Product }
 import ./layout { Layout, Placement }
 import ./listing { Capacity }
 import ./merge { Ask, Change, Move, Removal, Transfer }
@@ -1114,6 +1114,42 @@ test "whatever fails, a transfer changes both shelves or neither, and a retry do
 
     expect approve_transfer(keyed, "beans", 2, 1).status() == 200
     expect versions(ann) == [3, 2] and planned(ann, "a") == "" and planned(ann, "b") == "beans 1"
+  })
+}
+
+// Sets up shelf a at version 1, and returns Cora and Ann. A facing of milk lasts one day there.
+fn open_dairy(fresh_days: FreshDays?) -> (TestClient, TestClient) {
+  cora = coordinator()
+  _ = put_small_shelf(cora, "a", 600)
+  _ = put_product(cora, "milk", Product { ..cube("milk"), weekly_sales: 28, fresh_days })
+  (cora, member("ann", :volunteer))
+}
+
+test "a coordinator says how long a product keeps, and it's shown until it's cleared" {
+  with_server(() => {
+    (cora, ann) = open_dairy(none)
+    plain = ann.get("/products/milk").json_at("product")
+    expect not plain.contains("fresh_days")
+    for days in ["0", "3651", "1.5", "-1", `"3"`, "true"] {
+      whole = plain.replace("}", ",\"fresh_days\":{days}}")
+      for reply in [
+        cora.patch("/products/milk", "\{\"fresh_days\":{days}}"),
+        cora.put("/products/milk", whole),
+      ] {
+        expect reply.status() == 400 and reply.text_at("field") == "fresh_days"
+      }
+    }
+
+    expect ann.patch("/products/milk", `{"fresh_days":3}`).status() == 403
+    expect cora.patch("/products/milk", `{"fresh_days":3650}`).status() == 200
+    expect cora.patch("/products/milk", `{"name":"Milk"}`).int_at("product.fresh_days") == 3650
+    expect ann.get("/products").int_at("items.0.product.fresh_days") == 3650
+    for cleared in [plain, plain.replace("}", `,"fresh_days":null}`)] {
+      expect cora.put("/products/milk", cleared).status() == 200
+      expect ann.get("/products/milk").json_at("product") == plain
+      _ = cora.put("/products/milk", plain.replace("}", `,"fresh_days":1}`))
+      expect ann.get("/products/milk").int_at("product.fresh_days") == 1
+    }
   })
 }
 
