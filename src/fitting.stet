@@ -5,7 +5,8 @@ import ./catalog { Product, WeeklySales }
 import ./listing { Capacity, Listing, ticks_a_week, used_grams, used_width }
 
 // Sets each listing's facings. Every minimum comes before any optional facing, and products that
-// are already on the shelf come before those that are waiting.
+// are already on the shelf come before those that are waiting. Freshness only holds back optional
+// facings, so a product gets its minimum even if that won't sell in time.
 pub fn fit(capacity: Capacity, edit listings: List<Listing>) {
   claim only_facings_differ(old listings, listings)
   claim is_within_limits(capacity, listings)
@@ -116,6 +117,7 @@ fn grant_optional_facings(capacity: Capacity, edit listings: List<Listing>) {
     next = first_in_line(
       listings,
       listing => 0 < listing.facings < listing.target()
+        and capacity.sells_while_fresh(listing.product, listing.facings + 1)
         and room.holds(capacity, listing.product, 1),
       at => capacity.ticks_of_stock(listings[at].product, listings[at].facings + 1),
     ) else break

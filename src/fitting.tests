@@ -1,4 +1,4 @@
-import ./catalog { Facings }
+import ./catalog { Facings, FreshDays }
 import ./samples { sample_capacity, sample_listings, sample_product }
 
 fn tin(width_mm: Int = 100, weekly_sales: Int = 7, minimum: Facings = 1) -> Product {
@@ -63,16 +63,70 @@ test "a product that's on the shelf keeps its place ahead of an older one that's
   expect listings.map(listing => Int(listing.facings)) == [0, 0, 1]
 }
 
+// What a product gets on a shelf with room for all 50 facings that were asked for.
+fn fresh_facings(fresh_days: FreshDays, weekly_sales: Int, minimum: Facings, depth_mm: Int) -> Int {
+  product = Product { ..tin(100, weekly_sales, minimum), fresh_days, depth_mm }
+  facings_for(sample_capacity(5_000, 10_000_000), [(product, 50)])[0]
+}
+
+test fresh_facings {
+  // A facing has four packages, and the days are compared exactly.
+  3, 28, 1, 100          => 3
+  3, 27, 1, 100          => 2
+  1, 1_399, 1, 100       => 49
+  1, 1_400, 1, 100       => 50
+
+  // Only whole packages count, and one that's too deep waits.
+  3, 28, 1, 101          => 4
+  3, 28, 1, 401          => 0
+
+  // A minimum is kept, even if it won't sell in time.
+  3, 28, 4, 100          => 4
+  1, 27, 1, 100          => 1
+  3_650, 0, 2, 100       => 2
+
+  3_650, 1_000_000, 1, 1 => 50
+}
+
+test "the width or weight that freshness frees goes to the others" {
+  capacity = each(sample_capacity(600), sample_capacity(9_000, max_grams: 12_000))
+  milk = tin(weekly_sales: 28)
+  expect facings_for(capacity, [(milk, 5), (tin(), 5)]) == [5, 1]
+  expect facings_for(capacity, [(Product { ..milk, fresh_days: 2 }, 5), (tin(), 5)]) == [2, 4]
+}
+
 type Small = Int where 1 <= it <= 6
-data Ask { width: Small, depth: Small, grams: Small, sales: Small, minimum: Small, facings: Small }
+type Keeps = Int where 1 <= it <= 60
+
+data Ask {
+  width: Small,
+  depth: Small,
+  grams: Small,
+  sales: Small,
+  minimum: Small,
+  facings: Small,
+  fresh_days: Keeps?,
+}
 
 fn Ask.product(self) -> Product {
-  Product { ..tin(@width, @sales - 1, @minimum), depth_mm: @depth, grams: @grams }
+  Product {
+    ..tin(@width, @sales - 1, @minimum),
+    depth_mm: @depth,
+    grams: @grams,
+    fresh_days: @fresh_days.map(days => FreshDays(days)),
+  }
+}
+
+// What it gets on an endless shelf: the facings that the packages sold in time would fill.
+fn Ask.fresh_plainly(self) -> Int {
+  days = @fresh_days else return max(@facings, @minimum)
+  packages_sold = days * (@sales - 1) / 7
+  max(min(@facings, packages_sold / (6 / @depth)), @minimum)
 }
 
 // Trims as SPEC.md puts it, with exact fractions. Then it puts back what fits, last trim first.
 fn trim_plainly(asks: [Ask], width: Int, grams: Int) -> List<Int> {
-  var facings = asks.map(ask => Int(max(ask.facings, ask.minimum))), trimmed = List<Int>()
+  var facings = asks.map(ask => ask.fresh_plainly()), trimmed = List<Int>()
   while is_overloaded(asks, facings, width, grams) {
     var most: Int? = none
     for at, ask in asks {

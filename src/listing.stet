@@ -105,7 +105,7 @@ pub fn next_ticket(listings: [Listing]) -> Int {
   listings.map(listing => listing.ticket + 1).max() else 0
 }
 
-// The facings that it gets if there's room.
+// The facings that it gets if there's room, and they'd sell while they're fresh.
 pub fn Listing.target(self) -> Facings { max(@requests.facings, @product.minimum_facings) }
 
 pub fn Capacity.takes_package(self, product: Product) -> Bool {
@@ -125,6 +125,13 @@ pub fn used_width(listings: [Listing]) -> Int {
 
 pub fn used_grams(capacity: Capacity, listings: [Listing]) -> Int {
   listings.sum(listing => listing.facings * capacity.facing_grams(listing.product))
+}
+
+// Whether that many full facings last no longer than the product keeps.
+pub fn Capacity.sells_while_fresh(self, product: Product, facings: Int) -> Bool {
+  fresh_days = product.fresh_days else return true
+  days_a_week = 7
+  facings * @packages_deep(product) * days_a_week <= fresh_days * product.weekly_sales
 }
 
 // This is the square of the most weekly sales. So stocks that last for different times differ by at
