@@ -1,6 +1,6 @@
 // A plan as people are shown it: where each product stands, what was trimmed and what is waiting.
 import json { Json }
-import ./catalog { Code, Facings, Millimeters }
+import ./catalog { Code, Facings, FreshDays, Millimeters }
 import ./listing { Capacity, Listing, is_listed_once }
 import ./plan { Plan }
 import ./requests { Request }
@@ -30,7 +30,14 @@ pub spec fn is_arrangement(placements: [Placement]) -> Bool {
 pub type Days = Decimal(1)
 
 // `days_of_stock` is what's left after the trim, and is none for a product that doesn't sell.
-pub data Trim { product: Code, requested: Facings, facings: Facings, days_of_stock: Days? }
+// `fresh_days` is doubly optional so that JSON leaves it out, where the other is written as null.
+pub data Trim {
+  product: Code,
+  requested: Facings,
+  facings: Facings,
+  days_of_stock: Days?,
+  fresh_days: FreshDays?? = none,
+}
 
 pub type Obstacle = too_tall | too_deep | too_wide | too_heavy
 pub data Waiting { product: Code, reason: Obstacle, requests: List<Request> }
@@ -120,6 +127,7 @@ fn trims(plan: Plan) -> List<Trim> {
       requested: listing.requests.facings,
       facings: listing.facings,
       days_of_stock: days_of_stock(plan.capacity, listing),
+      fresh_days: if listing.product.fresh_days is some(days) { some(some(days)) } else { none },
     })
 }
 

@@ -1153,6 +1153,110 @@ test "a coordinator says how long a product keeps, and it's shown until it's cle
   })
 }
 
+fn trims_of(by: TestClient, shelf: Str) -> Text {
+  by.get("/shelves/{shelf}").json_at("layout.trims")
+}
+
+test "a product gets what sells while it's fresh, and its request is met if sales pick up" {
+  with_server(() => {
+    (cora, ann) = open_dairy(3)
+    sam = member("sam", :stocker)
+    report = send_edit(ann, 1, [add("milk", 5, "for the weekend")], "a")
+    expect report.int_at("version") == 2 and planned(ann, "a") == "milk 3"
+    expect ann.get("/shelves/a").int_at("used_width_mm") == 300
+    expect report.json_at("revision.layout.trims")
+      == `[{"product":"milk","requested":5,"facings":3,"days_of_stock":3.0,"fresh_days":3}]`
+    asked = `[{"facings":5,"note":"for the weekend","asked":{"by":"ann","version":2}}]`
+    expect ann.get("/shelves/a").json_at("listings.0.requests") == asked
+
+    _ = confirm(sam, 2, "a")
+    slower = cora.patch("/products/milk", `{"weekly_sales":27}`)
+    expect slower.status() == 200 and slower.int_at("shelves.0.version") == 3
+    expect trims_of(ann, "a")
+      == `[{"product":"milk","requested":5,"facings":2,"days_of_stock":2.0,"fresh_days":3}]`
+    expect planned(ann, "a") == "milk 2" and steps_of(sam, "a") == "take_off milk 1"
+
+    kill()
+    start([])
+    expect ann.get("/products/milk").int_at("product.fresh_days") == 3
+    expect ann.get("/shelves/a/versions/2").body == report.body
+    expect cora.patch("/products/milk", `{"weekly_sales":56}`).int_at("shelves.0.version") == 4
+    expect planned(ann, "a") == "milk 5" and trims_of(ann, "a") == "[]"
+    expect ann.get("/shelves/a").json_at("listings.0.requests") == asked
+  })
+}
+
+test "others get the room that a fresh product leaves, until its fresh_days are cleared" {
+  with_server(() => {
+    (cora, ann) = open_dairy(2)
+    _ = put_product(cora, "rice", Product { ..cube("rice"), weekly_sales: 7 })
+    report = send_edit(ann, 1, [add("milk", 5), add("rice", 5)], "a")
+    expect report.int_at("version") == 2 and planned(ann, "a") == "milk 2, rice 4"
+    expect trims_of(ann, "a")
+      == `[{"product":"milk","requested":5,"facings":2,"days_of_stock":2.0,"fresh_days":2},{"product":"rice","requested":5,"facings":4,"days_of_stock":16.0}]`
+
+    expect cora.patch("/products/milk", `{"fresh_days":null}`).int_at("shelves.0.version") == 3
+    expect planned(ann, "a") == "milk 5, rice 1"
+    expect not ann.get("/products/milk").contains("fresh_days")
+    expect ann.get("/shelves/a/versions/2").body == report.body
+  })
+}
+
+test "days of stock are compared with fresh_days exactly, and not as they're shown" {
+  with_server(() => {
+    (cora, ann) = open_dairy(none)
+    _ = put_product(cora, "bread", Product { ..cube("bread"), weekly_sales: 139, fresh_days: 1 })
+    _ = send_edit(ann, 1, [add("bread", 5)], "a")
+    expect trims_of(ann, "a")
+      == `[{"product":"bread","requested":5,"facings":4,"days_of_stock":0.8,"fresh_days":1}]`
+    expect cora.patch("/products/bread", `{"weekly_sales":140}`).int_at("shelves.0.version") == 3
+    expect planned(ann, "a") == "bread 5" and trims_of(ann, "a") == "[]"
+  })
+}
+
+test "a fresh product that's transferred to a deeper shelf gets fewer facings" {
+  with_server(() => {
+    (cora, ann) = open_dairy(4)
+    deep = Capacity { ..sample_capacity(600, 30_000), depth_mm: 800 }
+    _ = cora.put("/shelves/b", json.object().put("name", "b").put("capacity", deep).finish())
+    _ = send_edit(ann, 1, [add("milk", 4)], "a")
+    expect planned(ann, "a") == "milk 4"
+
+    _ = send_edit(ann, 2, [transfer("milk", "b")], "a")
+    expect approve_transfer(cora, "milk", 3, 1).int_at("destination.version") == 2
+    expect planned(ann, "b") == "milk 2" and standing(ann, 0, "b") == "ann 4"
+    expect trims_of(ann, "b")
+      == `[{"product":"milk","requested":4,"facings":2,"days_of_stock":4.0,"fresh_days":4}]`
+  })
+}
+
+test "freshness never costs a product its minimum, its place or an offer of room" {
+  with_server(() => {
+    (cora, ann) = open_dairy(1)
+    _ = put_small_shelf(cora, "b")
+    _ = send_edit(ann, 1, [add("milk", 5)], "a")
+    expect cora.patch("/products/milk", `{"minimum_facings":3}`).status() == 200
+    expect trims_of(ann, "a")
+      == `[{"product":"milk","requested":5,"facings":3,"days_of_stock":3.0,"fresh_days":1}]`
+    expect cora.patch("/products/milk", `{"weekly_sales":0}`).status() == 200
+    expect trims_of(ann, "a")
+      == `[{"product":"milk","requested":5,"facings":3,"days_of_stock":null,"fresh_days":1}]`
+
+    expect room(ann, "milk") == "b"
+    _ = send_edit(ann, 1, [add("milk", 1)], "b")
+    expect planned(ann, "b") == "milk 3" and trims_of(ann, "b") == "[]"
+  })
+}
+
+test "a trim shows fresh_days even if it was the width that ran out" {
+  with_server(() => {
+    (_, ann) = open_dairy(30)
+    _ = send_edit(ann, 1, [add("milk", 7)], "a")
+    expect trims_of(ann, "a")
+      == `[{"product":"milk","requested":7,"facings":6,"days_of_stock":6.0,"fresh_days":30}]`
+  })
+}
+
 // The next two tests find every route by themselves. This takes a shelf through each state that
 // they should start from, with a person for each role.
 fn set_up_shop(name: Str) -> Customer {
