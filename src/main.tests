@@ -1257,6 +1257,20 @@ test "a trim shows fresh_days even if it was the width that ran out" {
   })
 }
 
+test "a request that races with new fresh_days is held back whichever comes first" {
+  with_server(() => {
+    (cora, ann) = open_dairy(none)
+    statuses = simulate(only: [], () => tasks.map_index(2, i => if i == 0 {
+      cora.patch("/products/milk", `{"fresh_days":2}`).status()
+    } else {
+      send_edit(ann, 1, [add("milk", 5)], "a").status()
+    }))
+
+    expect statuses == [200, 200]
+    expect planned(ann, "a") == "milk 2" and standing(ann, 0, "a") == "ann 5"
+  })
+}
+
 // The next two tests find every route by themselves. This takes a shelf through each state that
 // they should start from, with a person for each role.
 fn set_up_shop(name: Str) -> Customer {
@@ -1309,6 +1323,7 @@ test "no sequence of requests breaks a rule, panics or gets a 500" (seed: reques
 type Item = beans | corn | rice
 type Person = ann | bo | cora
 type Few = Int where 1 <= it <= 4
+type Keeps = Int where 1 <= it <= 12
 type Behind = Int where 0 <= it <= 3  // how many versions someone has missed
 
 type Action =
@@ -1316,6 +1331,7 @@ type Action =
   | ask_removal(Person, Behind, Item)
   | decide(Behind, Item, Bool)
   | set_minimum(Item, Few, may_displace: Bool)
+  | set_fresh_days(Item, Keeps?)
   | set_width(Few, may_displace: Bool)
   | confirm(Person, Behind, is_correction: Bool)
   | restart
@@ -1326,6 +1342,7 @@ data Account {
   version: Int = 1,
   width_mm: Int = 600,
   minimums: Map<Text, Int> = Map(),
+  fresh_days: Map<Text, Int> = Map(),
   listed: Map<Text, Wishes> = Map(),
   removed_in: Map<Text, Int> = Map(),
   made_from: Map<Int, Int> = Map(),  // each request's base_version, by the version that it made
@@ -1346,6 +1363,17 @@ fn Account.next_stamp(edit self, name: Str) -> Stamp {
 // Whether all that's on the shelf could stay, with these minimums and this width.
 fn Account.has_room(self, minimums: Map<Text, Int>, width_mm: Int) -> Bool {
   @planned.sum(placement => (minimums.get(placement.product) else 1) * 100) <= width_mm
+}
+
+// The facings that a listed product would get on an endless shelf. Each has four packages.
+fn Account.most_facings(self, code: Str) -> Int {
+  var most = @listed[code].requests.map(request => Int(request.facings)).max() else panic("asked")
+  if @fresh_days.get(code) is some(days) {
+    daily_sales = Map.of_pairs([("beans", 1), ("corn", 2), ("rice", 10)])
+    most = min(most, days * daily_sales[code] / 4)
+  }
+
+  max(most, @minimums.get(code) else 1)
 }
 
 // `people` has a client for each Person.
@@ -1403,6 +1431,16 @@ fn Account.act(edit self, people: [TestClient], action: Action) {
       if @listed.has(item.name) and minimum != (@minimums.get(item.name) else 1) { @version += 1 }
       @minimums = minimums
     }
+    :set_fresh_days(item, days) => {
+      expect cora.patch("/products/{item.name}", "\{\"fresh_days\":{json.encode(days)}}").status()
+        == 200
+      if @listed.has(item.name) and days != @fresh_days.get(item.name) { @version += 1 }
+      if days is some(new) {
+        @fresh_days[item.name] = new
+      } else {
+        _ = @fresh_days.swap_remove(item.name)
+      }
+    }
     :set_width(few, may_displace) => {
       width_mm = few * 200 - 100
       status = put_shelf(cora, "a1?displace={may_displace}", width_mm).status()
@@ -1450,16 +1488,23 @@ fn Account.compare(edit self, reader: TestClient) {
   )
 
   Layout { arrangement, trims, waiting } = json.decode<Layout>(shelf.json_at("layout"))
-  expect arrangement.sum(placement => placement.facings * 100) <= @width_mm
+  free_mm = @width_mm - arrangement.sum(placement => placement.facings * 100)
+  expect free_mm >= 0
   expect arrangement.size + waiting.size == @listed.size
   for code, wishes in @listed {
     if arrangement.first_where(placement => placement.product == code) is some(placement) {
       expect placement.facings >= (@minimums.get(code) else 1)
+      most = @most_facings(code)
+      expect placement.facings == most or (placement.facings < most and free_mm < 100)
       expect trims.any(trim => trim.product == code)
         == wishes.requests.any(request => request.facings > placement.facings)
     } else {
       expect waiting.any(entry => entry.product == code and entry.requests == wishes.requests)
     }
+  }
+
+  for trim in trims {
+    expect (trim.fresh_days else none) == @fresh_days.get(trim.product)
   }
 
   if arrangement != @planned {

@@ -55,7 +55,10 @@ fn code(number: Int) -> Text { number.zero_pad(40) }
 // The longest name that's allowed, as JSON writes it.
 fn volunteer_name(number: Int) -> Text { "{number}".pad_start(64, '"') }
 
+// Those that sell 10 or more a week have `fresh_days`, which planning has to test for every facing
+// but which hold none back.
 fn product_body(number: Int, family: Int) -> Text {
+  fresh_days: Int? = if number >= 10 { 3_650 } else { none }
   json.object()
     .put("name", "Product {number}")
     .put("family", code(family))
@@ -65,6 +68,7 @@ fn product_body(number: Int, family: Int) -> Text {
     .put("grams", 1)
     .put("weekly_sales", number)
     .put("minimum_facings", 1)
+    .put("fresh_days", fresh_days)
     .finish()
 }
 
@@ -131,6 +135,17 @@ fn check_refusal(client: web.Client) {
     losses == List.filled(shelf_count, product_count - 1),
     "a refusal names all that it would displace",
   )
+}
+
+// A facing has 100 packages, so at 100 a week it lasts a week.
+fn check_freshness(cora: web.Client) {
+  saved = send(cora, "PATCH", "/products/{code(100)}", `{"fresh_days":20}`)
+  facings = send(cora, "GET", "/products/{code(100)}/shelves")
+    .at("listed")
+    .items()
+    .map(listed => listed.at("facings").int())
+  check(saved.at("shelves").items().count() == shelf_count, "each shelf is planned for freshness")
+  check(facings == List.filled(shelf_count, 2), "each shelf has what sells while it's fresh")
 }
 
 // Asks for a transfer and approves it, and then sends the approval again.
@@ -247,5 +262,6 @@ fn main() {
     send(cora, "GET", "/shelves/s0/versions/2").at("revision").at("by").text() == volunteer_name(0),
     "old versions are kept",
   )
+  check_freshness(cora)
   check(exec.stop(server, :term, 10s) is :exited(0), "the server stops cleanly")
 }
