@@ -11,6 +11,7 @@ pub fn fit(capacity: Capacity, edit listings: List<Listing>) {
   claim only_facings_differ(old listings, listings)
   claim is_within_limits(capacity, listings)
   claim is_in_range(listings)
+  claim stays_fresh(capacity, listings)
   claim has_no_needless_wait(capacity, listings)
   claim has_no_needless_trim(capacity, listings)
   claim gives_places_in_turn(capacity, placed(old listings), listings)
@@ -103,6 +104,7 @@ fn grant_optional_facings(capacity: Capacity, edit listings: List<Listing>) {
   proved require is_within_limits(capacity, listings) and is_at_minimums(listings)
   claim only_facings_differ(old listings, listings)
   claim is_within_limits(capacity, listings) and is_in_range(listings)
+  claim stays_fresh(capacity, listings)
   claim keeps_placed(old listings, listings) and keeps_placed(listings, old listings)
   claim has_no_needless_trim(capacity, listings)
   claim trims_most_stock_first(capacity, listings)
@@ -110,6 +112,7 @@ fn grant_optional_facings(capacity: Capacity, edit listings: List<Listing>) {
   loop {
     invariant only_facings_differ(old listings, listings)
     invariant is_within_limits(capacity, listings) and is_in_range(listings)
+    invariant stays_fresh(capacity, listings)
     invariant keeps_placed(old listings, listings) and keeps_placed(listings, old listings)
     invariant is_granted_in_order(capacity, listings)
 

@@ -72,6 +72,26 @@ pub spec fn is_in_range(listings: [Listing]) -> Bool {
   has_minimums(listings) and every listing in listings { listing.facings <= wanted(listing) }
 }
 
+// Whether that many facings have more days of stock than the product keeps for.
+spec fn would_spoil(capacity: Capacity, product: Product, facings: Int) -> Bool {
+  product.fresh_days is some(days)
+    and packages_in(capacity, product, facings) * 7 > days * product.weekly_sales
+}
+
+// Nothing has more facings than sell while it's fresh, unless its minimum calls for them.
+pub spec fn stays_fresh(capacity: Capacity, listings: [Listing]) -> Bool {
+  every listing in listings {
+    listing.facings <= listing.product.minimum_facings
+      or not would_spoil(capacity, listing.product, listing.facings)
+  }
+}
+
+// It's on the shelf and wants another facing, which would sell while it's fresh.
+spec fn is_short(capacity: Capacity, listing: Listing) -> Bool {
+  0 < listing.facings < wanted(listing)
+    and not would_spoil(capacity, listing.product, listing.facings + 1)
+}
+
 // Nothing waits that would fit if the others were trimmed to their minimums.
 pub spec fn has_no_needless_wait(capacity: Capacity, listings: [Listing]) -> Bool {
   every listing in listings {
@@ -84,9 +104,7 @@ pub spec fn has_no_needless_wait(capacity: Capacity, listings: [Listing]) -> Boo
 // Nothing is short of a facing that would fit.
 pub spec fn has_no_needless_trim(capacity: Capacity, listings: [Listing]) -> Bool {
   every listing in listings {
-    if 0 < listing.facings < wanted(listing) {
-      not has_room(capacity, listings, listing.product, 1)
-    }
+    if is_short(capacity, listing) { not has_room(capacity, listings, listing.product, 1) }
   }
 }
 

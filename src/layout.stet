@@ -58,6 +58,16 @@ pub fn Layout.of(plan: Plan) -> Layout {
       .filter(listing => 0 < listing.facings < listing.requests.facings)
       .map(listing => (listing.code, Int(listing.requests.facings), Int(listing.facings)))
 
+  // A trim shows `fresh_days` just if its product has them, and never as null.
+  claim every trim in result.trims {
+    any listing in plan.listings {
+      listing.code == trim.product and match trim.fresh_days {
+        some(shown) => shown is not none and shown == listing.product.fresh_days
+        none => listing.product.fresh_days is none
+      }
+    }
+  }
+
   // Whatever has no facings is shown as waiting, with its requests, and nothing else is.
   claim every listing in plan.listings {
     if listing.facings == 0 {
@@ -92,6 +102,18 @@ pub fn arrangement(plan: Plan) -> List<Placement> {
       listing.code == placement.product
         and placement.facing_mm == listing.product.width_mm
         and placement.packages_deep == plan.capacity.depth_mm / listing.product.depth_mm
+    }
+  }
+
+  // Beyond a minimum, a stocker never puts out more packages than sell before they spoil.
+  claim every placement in result {
+    any listing in plan.listings {
+      listing.code == placement.product
+        and if listing.product.fresh_days is some(days) {
+          placement.facings == listing.product.minimum_facings
+            or placement.facings * placement.packages_deep
+              <= listing.product.weekly_sales * days / 7
+        }
     }
   }
 

@@ -2,13 +2,16 @@
 import server/store
 import ./catalog { Product }
 import ./families { is_grouped }
-import ./fitting { has_no_needless_trim, has_no_needless_wait, is_in_range, is_within_limits }
+import ./fitting {
+  has_no_needless_trim, has_no_needless_wait, is_in_range, is_within_limits, stays_fresh,
+}
 import ./listing { Capacity, Listing, is_copied_from, is_listed_once, keeps_unseen_requests }
 
 // The listings go from left to right. One that's waiting keeps its place in that order.
 pub type Plan { pub readonly capacity: Capacity, pub readonly listings: List<Listing> }
   claim is_within_limits(@capacity, @listings)
   claim is_in_range(@listings)
+  claim stays_fresh(@capacity, @listings)
   // allow(slow-guard): a shelf has at most 200 listings
   claim is_grouped(@listings)
 

@@ -46,12 +46,10 @@ spec fn fits_by_trimming_others(capacity: Capacity, listings: [Listing], short: 
     and grams + row_grams(capacity, short.product) <= capacity.max_grams
 }
 
-spec fn is_short(listing: Listing) -> Bool { 0 < listing.facings < wanted(listing) }
-
 // Nothing is trimmed that could be spared by trimming products with more days of stock.
 pub spec fn trims_most_stock_first(capacity: Capacity, listings: [Listing]) -> Bool {
   every short in listings {
-    if is_short(short) { not fits_by_trimming_others(capacity, listings, short) }
+    if is_short(capacity, short) { not fits_by_trimming_others(capacity, listings, short) }
   }
 }
 
@@ -68,7 +66,7 @@ spec fn is_not_passed_over(capacity: Capacity, listings: [Listing], short: Listi
 // A product is only passed over once its next facing can't fit, and that stays true.
 spec fn is_granted_in_order(capacity: Capacity, listings: [Listing]) -> Bool {
   every short in listings {
-    if is_short(short) {
+    if is_short(capacity, short) {
       is_not_passed_over(capacity, listings, short)
         or not fits_by_trimming_others(capacity, listings, short)
     }
@@ -91,7 +89,7 @@ proof fn more_facings_last_longer(capacity: Capacity, before: Listing, after: Li
 }
 
 spec fn with_one_more(listings: [Listing], at: Int) -> [Listing] {
-  require 0 <= at < listings.size and is_short(listings[at])
+  require 0 <= at < listings.size and listings[at].facings < wanted(listings[at])
 
   listings.with_item_at(at, Listing { ..listings[at], facings: listings[at].facings + 1 })
 }
@@ -102,7 +100,7 @@ proof fn granting_frees_nothing(
   next: Int,
   short: Listing,
 ) {
-  require 0 <= next < listings.size and is_short(listings[next])
+  require 0 <= next < listings.size and is_short(capacity, listings[next])
   claim if fits_by_trimming_others(capacity, with_one_more(listings, next), short) {
     fits_by_trimming_others(capacity, listings, short)
   }
@@ -166,10 +164,10 @@ proof fn ranks_are_exact(capacity: Capacity, one: Listing, other: Listing) {
 
 proof fn granting_keeps_order(capacity: Capacity, listings: [Listing], next: Int) {
   require is_granted_in_order(capacity, listings)
-  require 0 <= next < listings.size and is_short(listings[next])
+  require 0 <= next < listings.size and is_short(capacity, listings[next])
   require has_room(capacity, listings, listings[next].product, 1)
   require every short in listings {
-    if is_short(short) and has_room(capacity, listings, short.product, 1) {
+    if is_short(capacity, short) and has_room(capacity, listings, short.product, 1) {
       (rank_of_next(capacity, listings[next]), listings[next].ticket)
         <= (rank_of_next(capacity, short), short.ticket)
     }
@@ -179,7 +177,7 @@ proof fn granting_keeps_order(capacity: Capacity, listings: [Listing], next: Int
 
   after = with_one_more(listings, next)
   prove every at, short in after {
-    if is_short(short) {
+    if is_short(capacity, short) {
       is_not_passed_over(capacity, after, short)
         or not fits_by_trimming_others(capacity, after, short)
     }
@@ -208,7 +206,7 @@ proof fn order_decides_trims(capacity: Capacity, listings: [Listing]) {
   claim trims_most_stock_first(capacity, listings)
 
   prove every short in listings {
-    if is_short(short) { not fits_by_trimming_others(capacity, listings, short) }
+    if is_short(capacity, short) { not fits_by_trimming_others(capacity, listings, short) }
   } by {
     if is_not_passed_over(capacity, listings, short) {
       nothing_to_give_up(capacity, listings, short)
