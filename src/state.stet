@@ -101,6 +101,11 @@ pub fn State.moves_for(self, code: Str) -> List<Step>? {
 
 // The shelf that a product went to, if it last left this one by a transfer and is listed there now.
 pub fn State.transferred_to(self, shelf: Str, product: Str) -> Code? {
+  claim if result is some(code) {
+    @shelves.row(code) is some(there)
+      and any listing in there.plan.listings { listing.code == product }
+  }
+
   destination = try @transfers.get((shelf, try @removals.get((shelf, product))))
   if @shelves_listing(product).has(destination) { destination } else { none }
 }
