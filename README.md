@@ -1,8 +1,9 @@
 # Co-op Shelf Plan
 
 An HTTP service where a food co-op's volunteers share a plan of its shelves. It merges their offline
-edits, trims optional facings until each shelf fits, keeps families together, and tells stockers what
-to move. NOTES.md has the choices made where SPEC.md is silent.
+edits, trims optional facings until each shelf fits and its stock would sell while it's fresh, keeps
+families together, and tells stockers what to move. NOTES.md has the choices made where SPEC.md is
+silent.
 
 ## Running it
 
@@ -53,7 +54,7 @@ Whoever joins is a `newcomer`, and sees nothing until a coordinator makes them a
 | Volunteer | `POST /shelves/:code/edits` | Takes `changes`, and the `base_version` that they last saw |
 | Coordinator | `POST /shelves/:code/removals/:product` | Takes `approve` (true or false) and `base_version`, and to approve a transfer, `to_base_version` |
 | Coordinator | `POST /shelves/:code/confirmations` | With `"correction": true`, confirms any `version`, even an earlier one than before. It leaves the plan alone |
-| Coordinator | `PUT /products/:code`, `PATCH /products/:code` | Sets a product, or just some fields, such as `minimum_facings` |
+| Coordinator | `PUT /products/:code`, `PATCH /products/:code` | Sets a product, or just some fields, such as `minimum_facings` or `fresh_days` |
 | Coordinator | `PUT /shelves/:code` | Sets a shelf's `name` and `capacity` |
 | Coordinator | `GET /members`, `PUT /members/:id/role` | Lists people, and sets someone's `role` |
 
@@ -82,6 +83,19 @@ code, as in `[{"shelf":"a1","products":["beans"]}]`. To go ahead, send it again 
 Lists take `limit`, and `from`, which is the last page's `next`. An error has an `error` code and a
 `message`.
 
+## Freshness
+To say how long a product keeps, give it `fresh_days`, from 1 to 3,650. Null clears that, as does a
+`PUT` without it.
+
+    api PATCH /products/beans '{"fresh_days":7}'
+
+Its days of stock on each shelf are then at most that, even where there's room for more, and other
+products get the room that it leaves. Its request stands, and is met if sales pick up. Its entry in
+`trims` shows its `fresh_days`.
+
+**A minimum comes first.** A product gets its minimum even if that won't sell in time, and then no
+more than that.
+
 ## Transfers
 To send a product to another shelf in one step:
 
@@ -95,8 +109,8 @@ To send a product to another shelf in one step:
 3. **Decide,** by the removal route. To approve, also send `to_base_version`, the destination's
    version that you last saw. Each shelf gets one version, whose `cause` is `transferred_out` or
    `transferred_in`. The reply is the source's report, with the other's as `destination`.
-4. **Carry the stock across.** A `take_off` says where with `to_shelf`, and a `put_on` with
-   `from_shelf`. Each shelf is confirmed by itself.
+4. **Carry the stock across.** A `take_off` says where with `to_shelf`, if that shelf still lists the
+   product, and a `put_on` with `from_shelf`. Each shelf is confirmed by itself.
 
 The movers are the product and, with `with_family`, all of its family that the shelf lists. An
 approval is refused by the first of these that applies, and then nothing is saved.
@@ -115,14 +129,16 @@ approval is refused by the first of these that applies, and then nothing is save
 **Proved for every plan that's made** (src/plan.stet and src/layout.stet):
 - It's within the shelf's width and weight, and nothing on it is too tall or too deep.
 - Each product on it has at least its minimum, and no more than that or the largest request.
+- No product has more facings than it sells within its `fresh_days`, unless it has just its minimum.
 - Nothing waits that would fit beside the minimums of the products ahead of it in line. Those that
   were on the shelf are first in line, and then those that were listed earliest.
-- Nothing is short of a facing that would fit, even if the others gave up each optional facing that
-  leaves them more days of stock than it would have. A tie goes to the one that was listed earlier.
+- Nothing is short of a facing that would sell while it's fresh and would fit, even if the others
+  gave up each optional facing that leaves them more days of stock than it would have. A tie goes to
+  the one that was listed earlier.
 - Each family stands together.
-- Planning keeps every listed product and its requests. The trims are just the products that got
-  fewer facings than were asked for, and the waiting list is just those that got none, with their
-  requests.
+- Planning keeps every listed product and its requests, even one that's held back for freshness. The
+  trims are just the products that got fewer facings than were asked for, each with any `fresh_days`
+  that it has. The waiting list is just those that got none, with their requests.
 
 **Proved for every edit and decision** (src/merge.stet and src/removals.stet):
 - Each request for facings, a removal or a transfer is saved in the merged listings, or reported as
@@ -159,8 +175,8 @@ refuse the `add`, and those that list it already, is only tested.
   earlier one than before.
 
 **Proved of whatever the routes can store,** starting from an empty server:
-- A plan lists each product once, with the catalog's current sizes and minimum. The sizes and
-  minimums are also checked on each write.
+- A plan lists each product once, with the catalog's current sizes, minimum, sales and
+  `fresh_days`. Those are also checked on each write.
 - A product only goes from a shelf to the waiting list in a coordinator's change that's recorded as
   allowing it. That's also checked on each write.
 - A stocker who starts from the last confirmed arrangement can do each move in turn, with nothing in
@@ -185,7 +201,7 @@ requests. So is that no route, even a new one, saves half a transfer or loses a 
 - That a transfer is only refused for the reasons above, and in that order, and where its movers
   stand.
 - The order of `room` and what it says of each shelf, and which steps have `to_shelf` or
-  `from_shelf`.
+  `from_shelf`. It's proved that the shelf that's looked up for a `to_shelf` lists the product.
 - The order of the waiting list, and the days of stock that a trim shows.
 - That the moves lift few facings.
 - That only `"correction": true` makes a correction, and that only a coordinator may send it.
