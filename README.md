@@ -128,46 +128,53 @@ approval is refused by the first of these that applies, and then nothing is save
 ## How sure it is
 **Proved for every plan that's made** (src/plan.stet and src/layout.stet):
 - It's within the shelf's width and weight, and nothing on it is too tall or too deep.
-- Each product on it has at least its minimum, and no more than that or the largest request.
+- Each product on it has at least its minimum. Beyond that, it has at most the largest request.
 - No product has more facings than it sells within its `fresh_days`, unless it has just its minimum.
+  So a minimum may spoil, with no warning unless more than that was asked for.
 - Nothing waits that would fit beside the minimums of the products ahead of it in line. Those that
   were on the shelf are first in line, and then those that were listed earliest.
-- Nothing is short of a facing that would sell while it's fresh and would fit, even if the others
-  gave up each optional facing that leaves them more days of stock than it would have. A tie goes to
-  the one that was listed earlier.
+- Trims fall on the most days of stock. A product is only trimmed if one more facing wouldn't sell
+  while it's fresh, or wouldn't fit even after trimming the products that have more days of stock
+  than it would then have. In a tie, the one that was listed later is trimmed.
 - Each family stands together.
-- Planning keeps every listed product and its requests, even one that's held back for freshness. The
-  trims are just the products that got fewer facings than were asked for, each with any `fresh_days`
-  that it has. The waiting list is just those that got none, with their requests.
+- Planning keeps every listed product and its requests, even one that's held back for freshness.
+- The trims are exactly the products on the shelf that got fewer facings than were asked for, each
+  with any `fresh_days`. The waiting list is exactly those that got none, with their requests.
+
+Each of those is about one shelf. A product that's on several can have more out in total than sells
+while it's fresh.
 
 **Proved for every edit and decision** (src/merge.stet and src/removals.stet):
-- Each request for facings, a removal or a transfer is saved in the merged listings, or reported as
-  a conflict, unless the same edit asks for that product's facings again. A request for facings is
-  never skipped if the product is listed, or is added from the catalog and hasn't been removed since
-  the edit's `base_version`.
+- Merging keeps each request for facings, a removal or a transfer, or reports it as a conflict. If
+  one edit asks for a product's facings more than once, that's only proved of the last.
+- A request for facings is never skipped if the product was listed before the edit. Nor is an `add`
+  of a product from the catalog, unless it has been removed since the edit's `base_version`. It's
+  only tested that other changes aren't skipped without cause.
 - An edit keeps every pending removal, and the requests for each product that it doesn't ask about.
-- A decision on a pending removal is refused just if it would drop something that the coordinator
-  hasn't seen. Otherwise it changes that one listing. This doesn't cover approving a transfer.
+- A decision on a pending removal is refused as unseen if, and only if, it would drop something that
+  the coordinator hasn't seen. Otherwise it changes just that listing, before the shelf is planned
+  again. This doesn't cover approving a transfer.
 
 **Proved for every transfer that's approved** (src/removal_routes.stet and src/transfers.stet):
 - Both shelves are saved in the one change. No mover is listed on the source any more, and each has
   facings on the destination, with the facings, note and author of each of its requests.
-- Every other product on both shelves stays listed with its requests, and none loses its place.
+- Every other product on both shelves stays listed with its requests. It may be trimmed, but isn't
+  sent to the waiting list.
 
-**Proved of an offer of room** (src/offers.stet): if the product joins that shelf's listings, the
-plan that's made from them gives it facings. That `room` leaves out the shelves where a quota would
-refuse the `add`, and those that list it already, is only tested.
+**Proved of the check for room** (src/offers.stet): if a shelf passes it, the product gets facings
+when it's listed there. It's only tested that `room` offers just shelves that pass, and leaves out
+those that list the product already, or where a quota would refuse the `add`.
 
 **Proved for every route,** including any that's added later, and also checked on each write
 (`State.rules` in src/state.stet):
 - Only a coordinator changes a product, a minimum or a shelf's limits, or takes a product off a shelf.
-- A request only goes in a change by someone who had seen it, and a pending removal only in one by a
-  coordinator who had. People have seen those up to their `base_version`, and their own. But a
-  request that they made from a later `base_version` only goes when they approve a removal or
-  a transfer.
-- Each removal is recorded, as is each mover's leaving, and the product is only listed on that shelf
-  again by a change that's made from that version or a later one. Removals from before January 2027
-  have no record.
+- Only someone who has seen a request can replace or drop it, and only a coordinator who has seen a
+  pending removal can end it. People count as having seen all up to their `base_version`, and
+  whatever they asked for themselves.
+- Your change doesn't drop a request that you made from a later `base_version`, unless it approves a
+  removal or a transfer.
+- A product that's removed or transferred only comes back to that shelf by a change made from the
+  version in which it left, or a later one. This doesn't cover removals from before January 2027.
 - A product that's sent from the shelf to the waiting list is named in that version's `displaced`.
 - Each new plan is recorded as the next version, with its layout and its author's name, and that
   record never changes.
@@ -184,24 +191,28 @@ refuse the `add`, and those that list it already, is only tested.
 - Everything comes off before anything goes on, and a product is only set down in its planned place.
 
 **Where the proofs stop.** They take the store and sign-in on trust, and believe the `base_version`
-that a client sends. Who has seen a request goes by its stamp and its `base_version`, which are
-proved right as an edit makes them, but no stored rule would stop a new route from making its own.
-Nor would one stop a coordinator's new route from marking its change as a correction, or as allowed
-to displace. The proofs cover the calls that return, so they don't rule out a panic or a refusal.
+that a client sends. They also believe what a route records. A new route could put the wrong author
+or version on a request, though an edit is proved not to. A coordinator's new route could mark its
+change as a correction, or as allowed to displace, without being asked. The proofs cover the calls
+that return, so they don't rule out a panic or a refusal.
 
 **Checked on every write,** and not proved: the quotas on products, shelves, listings and rival
-requests. So is that no route, even a new one, saves half a transfer or loses a mover's request.
+requests. Each write is also checked for half a transfer: even in a new route, a product with a
+pending transfer only leaves its shelf if every mover gets facings on the destination, with its
+requests.
 
 **Only tested:**
-- That each route passes on what it was sent, saves the result and replies with the right JSON.
-  Generated days of edits, decisions, transfers, changes, confirmations and restarts are compared
-  with a plain account of them.
+- That each route passes on what it was sent, looks up the right records, saves the result and
+  replies with the right JSON. Generated days of edits, decisions, transfers, changes, confirmations
+  and restarts are compared with a plain account of them.
 - That only `?displace=true` allows displacing, and that a refusal lists just what would be lost.
-- Where a product ends up after a move or a change of family, and which conflict is reported.
-- That a transfer is only refused for the reasons above, and in that order, and where its movers
-  stand.
+- Where a product ends up after a `move` or a change of family, and which conflict is reported.
+  REVIEWS.md has a case where an old `move` undoes someone else's.
+- That a transfer is only refused for the reasons above, and in that order.
+- Where a transfer's movers stand, and that they count as the last to be listed there.
 - The order of `room` and what it says of each shelf, and which steps have `to_shelf` or
-  `from_shelf`. It's proved that the shelf that's looked up for a `to_shelf` lists the product.
+  `from_shelf`. One part is proved: the search for a `to_shelf` only finds a shelf that lists the
+  product.
 - The order of the waiting list, and the days of stock that a trim shows.
 - That the moves lift few facings.
 - That only `"correction": true` makes a correction, and that only a coordinator may send it.
