@@ -67,3 +67,54 @@ README.md or NOTES.md allows each of these. Each was tried, and could hurt someo
   second server. The server either had the latest version, or refused to start or to write.
 - 100,000 products, and 5,000 shelves that list 199 each. The slowest request that was timed took
   0.5 s, a restart took 2 s, and the server used about 600 MB.
+
+## 2027-01-08, at c6d4392
+No new bug was found. The one above, in merging moves, is still there. This review looked at what
+that one didn't, and its examples use the same sizes.
+
+### For the owner to decide
+README.md or NOTES.md allows each of these. Each was tried, and could hurt someone.
+
+1. **A warning in a removal is lost if a transfer is pending.** Ann asks to transfer jam
+   (version 3). Bob asks to remove it, with the note "RECALLED". He's told `already_pending`, but his
+   note isn't in the shelf or in that version's report. Cora approves from version 3 and gets 200,
+   and the jam goes on the other shelf.
+2. **A changed `COORDINATOR_PASSWORD` is ignored.** After a restart with a new one, the old password
+   still logs in, and the new one gets 401. Someone who does that after a leak may think that
+   they're safe.
+3. **A repeated confirmation undoes a coordinator's correction.** Sam confirms version 3 by mistake,
+   and Cora corrects it to 2. His phone sends it again, with no `Idempotency-Key`, and gets 200. The
+   moves are empty again, though the shelf hasn't been reset.
+4. **A typo that makes a shelf too wide can't simply be taken back.** A shelf is 300 mm wide. Tea and
+   jam are on it, and a product with a minimum of 3 waits, which was listed before them. Cora types
+   3,000, which needs no flag, and that product gets a place. Going back to 300 gets
+   `would_displace`, and with `?displace=true` it's the tea and jam that wait.
+5. **A transfer can take a product that the coordinator didn't know would go.** Ann asks to transfer
+   oat with its family, in which it's alone (version 3). Another coordinator puts oats, on the same
+   shelf, in that family (4). Cora approves from 3 and gets 200, and both leave.
+6. **Two moves that contradict each other raise no conflict if they name different products.**
+   Version 2 has tea, rice and jam. Bob moves tea after jam. From 2, Ann moves jam after tea. The
+   shelf ends up as rice, tea, jam, and neither is told.
+
+### What else was tried, on the built server
+- About 16,000 random operations with uneven sizes, weights and sales, against a new model. It
+  checked the order of products, each conflict, which refusal a decision gets, `would_displace`,
+  `room`, the waiting list's order and reasons, `days_of_stock` and `needs_reset`. All agreed, but
+  for the bug above.
+- Each list of moves in those runs, followed facing by facing. No step was blocked, each list ended
+  at the plan, and none lifted more facings than it had to. About 12,000 old versions read back
+  the same after a restart.
+- Two coordinators approving about 4,600 transfers among three shelves, from seven clients at once,
+  while families changed. A product was always on just one shelf, with its note.
+- Accounts: other spellings of a name or of one's own id, logging out, `COORDINATOR_NAME` set to a
+  member's name, and a demotion while an edit's body was still arriving.
+- One `Idempotency-Key` for another shelf, body or person, after a refusal, and after a change of
+  role. Misspelled, null and repeated fields.
+- Data from the builds at 7fe0bb1 (the first) and 4ad4470. It gave the same replies, and its
+  sessions, retries and pending removals still worked. Those builds refuse to open newer data.
+- Running out of memory, and writes that fail during a transfer. Nothing was lost or half saved, and
+  a retry never made a second version.
+- 16 clients at once on 20 shelves of 200 products with about 50 facings each. None was refused, and
+  the slowest took 1.6 s. An ordinary version took 5.8 KB of disk, as README.md says.
+
+Not tried: a session or a retry near its limit of 30 days, and backups.
