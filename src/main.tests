@@ -366,7 +366,7 @@ test "a new minimum or size plans each of the product's shelves again" {
   })
 }
 
-fn remove(product: Code) -> Change { :remove(Removal { product }) }
+fn remove(product: Code, note: Str = "") -> Change { :remove(Removal { product, note }) }
 
 fn decide(
   by: TestClient,
@@ -1268,6 +1268,51 @@ test "a request that races with new fresh_days is held back whichever comes firs
 
     expect statuses == [200, 200]
     expect planned(ann, "a") == "milk 2" and standing(ann, 0, "a") == "ann 5"
+  })
+}
+
+test "a removal that meets a pending transfer is kept, and has to be seen before that's decided" {
+  with_server(() => {
+    (cora, ann, bob, _) = open_two_shelves(600)
+    _ = send_edit(ann, 1, [add("jam", 2)], "a")
+    _ = send_edit(ann, 2, [transfer("jam", "b")], "a")
+    recall = send_edit(bob, 3, [remove("jam", "RECALLED")], "a")
+    expect recall.int_at("version") == 4 and conflicts(recall) == "0 already_pending"
+    kill()
+    start([])
+    expect cora.get("/shelves/a").json_at("listings.0.pending_removal")
+      == `{"note":"","asked":{"by":"ann","version":3},"to":"b","with_family":false,"also_asked":[{"note":"RECALLED","asked":{"by":"bob","version":4}}]}`
+
+    expect refusal_of(approve_transfer(cora, "jam", 3, 1)) == "409 unseen_request"
+    expect refusal_of(decide(cora, "jam", 3, false, "a")) == "409 unseen_request"
+    expect versions(cora) == [4, 1]
+    expect decide(cora, "jam", 4, false, "a").int_at("version") == 5
+    expect planned(cora, "a") == "jam 2"
+    expect cora.get("/shelves/a").json_at("listings.0.pending_removal") == "null"
+  })
+}
+
+test "a pending removal keeps ten more removals in order, and no transfer" {
+  with_server(() => {
+    (cora, ann, bob, _) = open_two_shelves(600)
+    _ = send_edit(ann, 1, [add("jam", 1)], "a")
+    _ = send_edit(ann, 2, [remove("jam")], "a")
+    expect not cora.get("/shelves/a").contains("also_asked")
+
+    report = send_edit(bob, 3, List.filled_by(10, i => remove("jam", "{i + 1}")), "a")
+    expect conflicts(report) == List.filled_by(10, i => "{i} already_pending").join(", ")
+    (full, also_asked) = (cora.get("/shelves/a"), "listings.0.pending_removal.also_asked")
+    expect full.int_at("version") == 4 and full.int_at("{also_asked}.size") == 10
+    for i in 0..10 { expect full.text_at("{also_asked}.{i}.note") == "{i + 1}" }
+
+    expect send_edit(ann, 4, [add("rice", 1), remove("jam")], "a").status() == 409
+    expect cora.get("/shelves/a").body == full.body
+
+    skipped = send_edit(ann, 4, [transfer("jam", "b")], "a")
+    expect skipped.int_at("version") == 5 and conflicts(skipped) == "0 already_pending"
+    expect cora.get("/shelves/a").json_at("listings") == full.json_at("listings")
+    expect decide(cora, "jam", 4, true, "a").int_at("version") == 6
+    expect cora.get("/shelves/a").json_at("listings") == "[]"
   })
 }
 
