@@ -1381,7 +1381,12 @@ type Action =
   | confirm(Person, Behind, is_correction: Bool)
   | restart
 
-data Wishes { requests: List<Request> = [], removal: Stamp? = none }
+// `removals` has all who have asked for the product's removal since that was last decided.
+data Wishes { requests: List<Request> = [], removals: List<Plea> = [] }
+
+data Plea { note: Text, asked: Stamp }
+
+const max_pleas = 11  // the one that's pending, and ten more
 
 data Account {
   version: Int = 1,
@@ -1444,19 +1449,21 @@ fn Account.act(edit self, people: [TestClient], action: Action) {
       wishes.requests.push(Request { facings, note: "", asked })
     }
     :ask_removal(person, behind, item) => {
-      base = max(@version - behind, 0)
-      expect send_edit(people[Int(person)], base, [remove(item.name)]).status() == 200
+      (base, note) = (max(@version - behind, 0), "after {@version}")
+      status = send_edit(people[Int(person)], base, [remove(item.name, note)]).status()
+      expect status == if @listed.get(item.name)?.removals.size == max_pleas { 409 } else { 200 }
+      if status != 200 { return }
       asked = @next_stamp(person.name)
-      if edit @listed.get(item.name) is some(wishes) { wishes.removal = wishes.removal else asked }
+      if edit @listed.get(item.name) is some(wishes) { wishes.removals.push(Plea { note, asked }) }
     }
     :decide(behind, item, approve) => {
       base = max(@version - behind, 0)
       status = decide(cora, item.name, base, approve).status()
       wishes = copy (@listed.get(item.name) else Wishes {})
-      Wishes { requests, removal } = wishes
-      has_news = (removal is some(asked) and is_unseen(asked, "cora", base))
+      Wishes { requests, removals } = wishes
+      has_news = removals.any(plea => is_unseen(plea.asked, "cora", base))
         or (approve and requests.any(request => is_unseen(request.asked, "cora", base)))
-      expect status == if removal is none { 404 } else if has_news { 409 } else { 200 }
+      expect status == if removals.is_empty() { 404 } else if has_news { 409 } else { 200 }
       if status != 200 { return }
       @version += 1
       if approve {
@@ -1519,17 +1526,20 @@ data ShownListing is json.Json {
   pending_removal: ShownRemoval?,
 }
 
-data ShownRemoval { asked: Stamp }
+data ShownRemoval { note: Text, asked: Stamp, also_asked: List<Plea> = [] }
+
+// All that a coordinator is shown before deciding whether the product leaves, oldest first.
+fn ShownListing.pleas(self) -> List<Plea> {
+  ShownRemoval { note, asked, also_asked } = @pending_removal else return []
+  [Plea { note, asked }] + also_asked
+}
 
 fn Account.compare(edit self, reader: TestClient) {
   shelf = reader.get("/shelves/a1")
   expect shelf.int_at("version") == @version
   expect @listed == Map.of(
     json.decode<List<ShownListing>>(shelf.json_at("listings")),
-    shown => (
-      shown.product,
-      Wishes { requests: shown.requests, removal: shown.pending_removal?.asked },
-    ),
+    shown => (shown.product, Wishes { requests: shown.requests, removals: shown.pleas() }),
   )
 
   Layout { arrangement, trims, waiting } = json.decode<Layout>(shelf.json_at("layout"))
@@ -1601,12 +1611,12 @@ type Good = oat | soy | tea
 
 type Errand =
   | ask(Place, Good, Person, Behind, Few)
-  | ask_removal(Place, Good)
+  | ask_removal(Place, Good, Person)
   | ask_transfer(Place, Good, to: Place, with_family: Bool)
   | decide(Place, Behind, to_behind: Behind, decline: Bool)
   | confirm(Place, Behind)
 
-data Leaving { asked: Stamp, to: Place? = none, with_family: Bool = false }
+data Leaving { pleas: List<Plea>, to: Place? = none, with_family: Bool = false }
 data Entry { requests: List<Request> = [], leaving: Leaving? = none, carried: (Place, Int)? = none }
 
 // A plain account of one shelf. It takes the server's word for which products have facings.
@@ -1662,11 +1672,11 @@ fn decide_plainly(
   approve: Bool,
 ) -> Text {
   ledger = copy ledgers[Int(place)]
-  Leaving { asked, to, with_family } = ledger.listed[code].leaving else panic("it's pending")
+  Leaving { pleas, to, with_family } = ledger.listed[code].leaving else panic("it's pending")
   movers = ledger.listed.keys()
     .filter(other => other == code or (with_family and other != "tea" and code != "tea"))
   requests = movers.flat_map(mover => ledger.listed[mover].requests)
-  if is_unseen(asked, "cora", base)
+  if pleas.any(plea => is_unseen(plea.asked, "cora", base))
       or (approve and requests.any(request => is_unseen(request.asked, "cora", base))) {
     return "unseen_request"
   }
@@ -1688,10 +1698,19 @@ fn decide_plainly(
   ""
 }
 
-fn Ledger.ask_to_leave(edit self, code: Str, to: Place?, with_family: Bool) {
+// Every removal is kept, but a transfer is only if nothing was pending.
+fn Ledger.ask_to_leave(edit self, code: Str, new: Leaving) {
   edit entry = @listed.get(code) else return
-  entry.leaving = entry.leaving
-    else Leaving { asked: Stamp { by: "ann", version: @version }, to, with_family }
+  if edit entry.leaving is some(pending) {
+    if new.to is none { pending.pleas += new.pleas }
+  } else {
+    entry.leaving = new
+  }
+}
+
+fn Ledger.next_plea(edit self, person: Person, note: Str) -> Plea {
+  @version += 1
+  Plea { note, asked: Stamp { by: person.name, version: @version } }
 }
 
 fn run_errand(edit ledgers: List<Ledger>, people: [TestClient], errand: Errand) {
@@ -1716,15 +1735,23 @@ fn run_errand(edit ledgers: List<Ledger>, people: [TestClient], errand: Errand) 
       asked = Stamp { by: person.name, version: ledger.version }
       requests.push(Request { facings, note, asked, base_version: base })
     }
-    :ask_removal(place, good) => {
-      _ = send_edit(ann, 1, [remove(good.name)], place.name)
-      ledgers[Int(place)].version += 1
-      ledgers[Int(place)].ask_to_leave(good.name, none, false)
+    :ask_removal(place, good, person) => {
+      edit ledger = ledgers[Int(place)]
+      note = "{place.name}{ledger.version}"
+      status = send_edit(people[Int(person)], 1, [remove(good.name, note)], place.name).status()
+      is_full = ledger.listed.get(good.name)?.leaving?.pleas.size == max_pleas
+      expect status == if is_full { 409 } else { 200 }
+      if is_full { return }
+      plea = ledger.next_plea(person, note)
+      ledger.ask_to_leave(good.name, Leaving { pleas: [plea] })
     }
     :ask_transfer(place, good, to, with_family) => {
       _ = send_edit(ann, 1, [transfer(good.name, to.name, with_family)], place.name)
-      ledgers[Int(place)].version += 1
-      if to != place { ledgers[Int(place)].ask_to_leave(good.name, to, with_family) }
+      edit ledger = ledgers[Int(place)]
+      plea = ledger.next_plea(:ann, "")
+      if to != place {
+        ledger.ask_to_leave(good.name, Leaving { pleas: [plea], to, with_family })
+      }
     }
     :decide(place, behind, to_behind, decline) => {
       ledger = copy ledgers[Int(place)]
@@ -1757,7 +1784,7 @@ fn Ledger.compare(edit self, reader: TestClient, place: Place, listed_on: [List<
   for shown in json.decode<List<ShownListing>>(shelf.json_at("listings")) {
     entry = @listed[shown.product]
     expect json.encode(shown.requests) == json.encode(entry.requests)
-    expect shown.pending_removal?.asked == entry.leaving?.asked
+    expect shown.pleas() == (entry.leaving?.pleas else [])
   }
 
   arrangement = json.decode<List<Placement>>(shelf.json_at("layout.arrangement"))
