@@ -18,7 +18,8 @@ Each has the answer that the program gives today.
 5. Only a coordinator can set a minimum or take a product off a shelf.
 6. A family's products stand side by side.
 7. If I follow the moves from the last confirmed arrangement, I end up with the plan.
-8. A removal that I ask for stays pending until a coordinator who has seen it decides it.
+8. A removal that I ask for stays pending until a coordinator who has seen it decides it, even if
+   another removal or a transfer was pending first.
 9. If a product is sent from the shelf to the waiting list, that's reported.
 10. A product whose removal was approved comes back only by an edit made from that version or a
     later one.
@@ -75,7 +76,8 @@ Each has the answer that the program gives today.
   the one that arrives last gets it, and no conflict is reported.
 - A conflict doesn't stop the rest of the edit. Its reason is `rival_request` (both stand), or
   `unknown_product`, `removed`, `not_listed`, `neighbor_not_listed`, `already_moved`,
-  `bad_destination` or `already_pending` (the change is skipped).
+  `bad_destination` or `already_pending` (the change is skipped, though a `remove` that's
+  `already_pending` is kept in `also_asked`).
 - An `add` of a product that isn't listed is skipped as `removed` if its latest approved removal
   from that shelf came after the edit's `base_version`, whoever sends it. If it has been listed
   again, the `add` is an ordinary request. Removals from before they were recorded (January 2027)
@@ -122,6 +124,6 @@ Each has the answer that the program gives today.
   Every edit makes one, even if it changes nothing.
 - A code or a family is 1 to 40 of a-z, 0-9, - and _. A note is up to 400 bytes of plain text.
 - There can be 100,000 products, 5,000 shelves, 200 products listed for a shelf, 20 shelves for a
-  product, 50 facings, 10 rival requests for a product on a shelf, and 400 changes in an edit. A
-  write that would go past one of those is refused whole, even if it's an eleventh request that
-  agrees with the other ten.
+  product, 50 facings, 10 rival requests for a product on a shelf, 10 removals in an `also_asked`,
+  and 400 changes in an edit. A write that would go past one of those is refused whole, even if it's
+  an eleventh request that agrees with the other ten.

@@ -63,8 +63,13 @@ Whoever joins is a `newcomer`, and sees nothing until a coordinator makes them a
 | `add` | `facings`, optional `note` | Lists a product for the shelf, unless it was removed after `base_version`, or asks for facings if it's there |
 | `set_facings` | `facings`, optional `note` | Asks for facings, only if it's still listed |
 | `move` | `after`, a product. Null or left out means the far left | Reorders it, and takes its family along if it would leave them |
-| `remove` | optional `note` | Asks a coordinator to remove it |
+| `remove` | optional `note` | Asks a coordinator to remove it, and shows as its `pending_removal` |
 | `transfer` | `to`, a shelf, and optional `note` and `with_family` | Asks a coordinator to send it to that shelf |
+
+A `remove` that meets a pending removal or transfer is reported as `already_pending`, and is kept in
+that `pending_removal`. Its `also_asked` has the `note` and `asked` of each, oldest first, and is
+left out when empty. It holds ten, and an eleventh gets the whole edit refused with 409. The list
+ends with the decision, so to act on a recall there, decline a transfer and ask for a removal.
 
 Take `base_version` from `GET /shelves/:code`. A report doesn't show every request, so a client that
 used a report's version could replace requests that nobody had shown to its user.

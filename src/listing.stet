@@ -17,8 +17,21 @@ pub type Granted = Int where 0 <= it <= max_facings
 
 pub data Destination { shelf: Code, with_family: Bool }
 
+pub data AlsoAsked { note: Note, asked: Stamp }
+pub AlsoAsked is Json
+
 // This changes nothing until a coordinator approves it. One with a destination is a transfer.
-pub data PendingRemoval { note: Note, asked: Stamp, destination: Destination? = none }
+// `also_asked` has the removals that were asked for while it was pending, oldest first.
+pub data PendingRemoval {
+  note: Note,
+  asked: Stamp,
+  destination: Destination? = none,
+  also_asked: List<AlsoAsked> = [],
+}
+
+pub fn PendingRemoval.is_seen_by(self, editor: Editor) -> Bool {
+  editor.has_seen(@asked) and @also_asked.all(also => editor.has_seen(also.asked))
+}
 
 // A listing came by a transfer in this version, and had stock on that shelf to be carried across.
 pub data Carry { from_shelf: Code, version: Int }

@@ -947,7 +947,7 @@ test "a transfer is asked for and declined as a removal is, and leaves its desti
     expect conflicts(send_edit(ann, 2, changes, "a"))
       == "0 not_listed, 1 bad_destination, 2 bad_destination, 4 already_pending"
     expect ann.get("/shelves/a").json_at("listings.0.pending_removal")
-      == `{"note":"","asked":{"by":"ann","version":3},"to":"b","with_family":false}`
+      == `{"note":"","asked":{"by":"ann","version":3},"to":"b","with_family":false,"also_asked":[{"note":"","asked":{"by":"ann","version":3}}]}`
 
     expect decide(cora, "beans", 3, false, "a").text_at("revision.cause") == "removal_declined"
     expect versions(ann) == [4, 1] and planned(ann, "a") == "beans 1"
@@ -1313,6 +1313,25 @@ test "a pending removal keeps ten more removals in order, and no transfer" {
     expect cora.get("/shelves/a").json_at("listings") == full.json_at("listings")
     expect decide(cora, "jam", 4, true, "a").int_at("version") == 6
     expect cora.get("/shelves/a").json_at("listings") == "[]"
+  })
+}
+
+test "a recall that races with a transfer's approval either stops it, or is reported as too late" {
+  with_server(() => {
+    (cora, ann, bob, _) = open_two_shelves()
+    _ = send_edit(ann, 1, [add("jam", 1), transfer("jam", "b")], "a")
+    replies = simulate(only: [], () => tasks.map_index(2, i => if i == 0 {
+      approve_transfer(cora, "jam", 2, 1)
+    } else {
+      send_edit(bob, 2, [remove("jam", "RECALLED")], "a")
+    }))
+
+    if replies[0].status() == 200 {
+      expect conflicts(replies[1]) == "0 not_listed" and planned(bob, "b") == "jam 1"
+    } else {
+      expect refusal_of(replies[0]) == "409 unseen_request" and planned(bob, "b") == ""
+      expect cora.get("/shelves/a").contains("RECALLED")
+    }
   })
 }
 

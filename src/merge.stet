@@ -6,7 +6,7 @@ import ./catalog { Code, Facings, Product }
 import ./families
 import ./fitting { has_minimums, is_within_limits }
 import ./listing {
-  Capacity, Destination, Listing, PendingRemoval, is_copied_from, is_listed_once,
+  AlsoAsked, Capacity, Destination, Listing, PendingRemoval, is_copied_from, is_listed_once,
   keeps_unseen_requests, next_ticket,
 }
 import ./requests { Editor, Note, Request, Requests, Stamp, is_replaceable }
@@ -34,7 +34,7 @@ pub fn Change.product(self) -> Code {
 }
 
 // Why a change didn't simply take effect. With `rival_request` it stands beside another request,
-// and with the others it's skipped.
+// and a `remove` that's `already_pending` is kept in `also_asked`. Otherwise it's skipped.
 pub type Clash =
   | rival_request
   | unknown_product
@@ -97,6 +97,13 @@ pub fn merge(
       })
   }
 
+  // A removal of a listed product is there for a coordinator to read, whatever else is pending.
+  claim every change in changes {
+    if change is :remove(removal) and is_listed(old listings, removal.product) {
+      is_done(editor, change, listings)
+    }
+  }
+
   var conflicts = List<Conflict>()
   for position, change in changes {
     invariant loses_nothing(editor, changes[..position], old listings, listings)
@@ -136,6 +143,9 @@ fn apply(
   }
 
   claim if result is none | some(:rival_request) { is_done(editor, change, listings) }
+  claim if change is :remove(removal) and is_listed(old listings, removal.product) {
+    is_done(editor, change, listings)
+  }
 
   match (change, find(listings, change.product())) {
     (:add(ask), none)
@@ -180,7 +190,14 @@ fn ask_removal(
   note: Note,
   destination: Destination?,
 ) -> Clash? {
-  if listing.removal is not none { return :already_pending }
+  if edit listing.removal is some(pending) {
+    if destination is none {
+      pending.also_asked.push(AlsoAsked { note, asked: editor.stamp() })
+    }
+
+    return :already_pending
+  }
+
   listing.removal = PendingRemoval { note, asked: editor.stamp(), destination }
   none
 }

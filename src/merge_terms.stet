@@ -14,6 +14,16 @@ pub spec fn is_too_late(editor: Editor, removed_in: Int?) -> Bool {
   removed_in is some(version) and editor.base_version < version
 }
 
+// Whatever was pending still is, though more may have joined the end of its `also_asked`.
+spec fn stays_pending(was: PendingRemoval?, now: PendingRemoval?) -> Bool {
+  earlier = was else return true
+  now is some(later)
+    and later.note == earlier.note
+    and later.asked == earlier.asked
+    and later.destination == earlier.destination
+    and later.also_asked.first_items(earlier.also_asked.size) == earlier.also_asked
+}
+
 // `now` is the same listing as `was`, with its place, its pending removal and every request that
 // the editor can't replace. The others only go if they ask for this product themselves.
 spec fn carries_on(editor: Editor, changes: [Change], was: Listing, now: Listing) -> Bool {
@@ -21,7 +31,7 @@ spec fn carries_on(editor: Editor, changes: [Change], was: Listing, now: Listing
     and now.product == was.product
     and now.ticket == was.ticket
     and now.facings == was.facings
-    and (was.removal is none or now.removal == was.removal)
+    and stays_pending(was.removal, now.removal)
     and (now.requests == was.requests or any change in changes { asks_for(change, was.code) })
     and every request in was.requests.standing {
       if not is_replaceable(request, editor.name, editor.base_version) {
@@ -62,15 +72,19 @@ spec fn is_done(editor: Editor, change: Change, listings: [Listing]) -> Bool {
     }
     :remove(removal) => any listing in listings {
       listing.code == removal.product
-        and listing.removal == PendingRemoval { note: removal.note, asked: stamp }
+        and listing.removal is some(pending)
+        and ((pending.note == removal.note
+            and pending.asked == stamp
+            and pending.destination is none)
+          or pending.also_asked.has(AlsoAsked { note: removal.note, asked: stamp }))
     }
     :transfer(transfer) => any listing in listings {
       listing.code == transfer.product
-        and listing.removal == PendingRemoval {
-          note: transfer.note,
-          asked: stamp,
-          destination: Destination { shelf: transfer.to, with_family: transfer.with_family },
-        }
+        and listing.removal is some(pending)
+        and pending.note == transfer.note
+        and pending.asked == stamp
+        and pending.destination
+          == Destination { shelf: transfer.to, with_family: transfer.with_family }
     }
     :move(_) => true
   }

@@ -159,7 +159,9 @@ fn plan_after(before: Plan, editor: Editor, product: Str, approve: Bool) -> Plan
 
   claim if succeeds {
     every was in before.listings {
-      (was.code == product and was.removal is some(removal) and editor.has_seen(removal.asked))
+      (was.code == product
+          and was.removal is some(removal)
+          and not removals.has_news(editor, removal))
         or any now in result.listings { now.code == was.code and now.removal == was.removal }
     }
   }

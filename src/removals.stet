@@ -1,6 +1,6 @@
 // A coordinator's decision on a removal that a volunteer has asked for.
 import server/store
-import ./listing { Listing, is_copied_from, is_listed_once, keeps_unseen_requests }
+import ./listing { Listing, PendingRemoval, is_copied_from, is_listed_once, keeps_unseen_requests }
 import ./merge { is_listed, takes_no_more_room }
 import ./requests { Editor, Stamp }
 
@@ -59,11 +59,15 @@ spec fn is_news(editor: Editor, stamp: Stamp) -> Bool {
   stamp.by != editor.name and stamp.version > editor.base_version
 }
 
+pub spec fn has_news(editor: Editor, removal: PendingRemoval) -> Bool {
+  is_news(editor, removal.asked) or any also in removal.also_asked { is_news(editor, also.asked) }
+}
+
 spec fn drops_no_news(editor: Editor, before: [Listing], after: [Listing]) -> Bool {
   every listing in before {
     after.has(listing)
       or (listing.removal is some(removal)
-        and not is_news(editor, removal.asked)
+        and not has_news(editor, removal)
         and (after.has(Listing { ..listing, removal: none })
           or every request in listing.requests.standing { not is_news(editor, request.asked) }))
   }
@@ -77,7 +81,7 @@ pub fn decide(edit listings: List<Listing>, editor: Editor, at: Size, approve: B
   // It's refused just if nobody asked for it, or it would drop something that they haven't seen.
   claim match was.removal {
     none => result is some(:not_pending)
-    some(removal) => if is_news(editor, removal.asked)
+    some(removal) => if has_news(editor, removal)
         or (approve and was.requests.standing.any(request => is_news(editor, request.asked))) {
       result is some(:unseen_request)
     } else {
@@ -109,9 +113,7 @@ pub fn decide(edit listings: List<Listing>, editor: Editor, at: Size, approve: B
 
   // Approving drops the product's requests, so the coordinator has to have seen them all.
   seen_requests = listings[at].requests.standing.all(ask => editor.has_seen(ask.asked))
-  if not editor.has_seen(removal.asked) or (approve and not seen_requests) {
-    return :unseen_request
-  }
+  if not removal.is_seen_by(editor) or (approve and not seen_requests) { return :unseen_request }
 
   if approve { _ = listings.remove(at) } else { listings[at].removal = none }
   none

@@ -1,6 +1,6 @@
 // What `State.rules` asks of a shelf's plans before and after a change. These call nothing that the
 // routes do, so that a slip there doesn't change them too.
-import ./listing { Listing, keeps_unseen_requests }
+import ./listing { Listing, PendingRemoval, keeps_unseen_requests }
 import ./plan { Plan }
 import ./removals { RemovalRecords, is_each_drop_recorded, revives_nothing }
 import ./requests { Request, Stamp }
@@ -35,13 +35,24 @@ pub fn keeps_requests(before: Plan, after: Plan, revision: Revision) -> Bool {
   })
 }
 
-// Whether each pending removal still is, unless the author may decide it and had seen it.
+// Whether each pending removal still is, unless the author may decide it and had seen all of it.
 pub fn keeps_removals(before: Plan, after: Plan, revision: Revision, may_decide: Bool) -> Bool {
   before.listings.all(was => {
     removal = was.removal else return true
-    (may_decide and was_seen(removal.asked, revision))
-      or after.listings.any(now => now.code == was.code and now.removal == removal)
+    is_seen = was_seen(removal.asked, revision)
+      and removal.also_asked.all(also => was_seen(also.asked, revision))
+    (may_decide and is_seen)
+      or after.listings.any(now => now.code == was.code and is_pending(removal, now))
   })
+}
+
+// Whether the listing has this removal, with nothing taken from its `also_asked`.
+fn is_pending(removal: PendingRemoval, listing: Listing) -> Bool {
+  listing.removal is some(now)
+    and now.note == removal.note
+    and now.asked == removal.asked
+    and now.destination == removal.destination
+    and now.also_asked.first_items(removal.also_asked.size) == removal.also_asked
 }
 
 // Whether each product that's no longer listed is recorded as removed in this version.

@@ -7,7 +7,7 @@ import ./access { Coordinator, Stocker, check_coordinator }
 import ./catalog { Code, Name }
 import ./displacing { Consent, Loss, would_displace }
 import ./layout { Layout, arrangement }
-import ./listing { Capacity, Listing, PendingRemoval, used_grams, used_width }
+import ./listing { AlsoAsked, Capacity, Listing, PendingRemoval, used_grams, used_width }
 import ./paging { Paged, Wanted }
 import ./plan { Plan }
 import ./requests
@@ -48,11 +48,25 @@ fn list_shelves(_: Stocker, request: Request, wanted: Wanted) -> Paged<ShelfSumm
 }
 
 // Only a transfer has `to` and `with_family`.
-data RemovalReply is Json { note: Text, asked: requests.Stamp, to: Code?, with_family: Bool? }
+data RemovalReply {
+  note: Text,
+  asked: requests.Stamp,
+  to: Code?,
+  with_family: Bool?,
+  also_asked: List<AlsoAsked> = [],
+}
+
+RemovalReply is Json { omits_defaults = true }
 
 fn removal_reply(removal: PendingRemoval) -> RemovalReply {
-  PendingRemoval { note, asked, destination } = removal
-  RemovalReply { note, asked, to: destination?.shelf, with_family: destination?.with_family }
+  PendingRemoval { note, asked, destination, also_asked } = removal
+  RemovalReply {
+    note,
+    asked,
+    to: destination?.shelf,
+    with_family: destination?.with_family,
+    also_asked,
+  }
 }
 
 data ListingReply {

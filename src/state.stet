@@ -23,6 +23,7 @@ const max_shelves = 5_000
 const max_listings = 200
 const max_shelves_per_product = 20  // A change to a product plans all of its shelves again.
 const max_rival_requests = 10
+const max_also_asked = 10
 
 pub type State {
   pub products: store.Table<Text, Product> = store.Table(),
@@ -389,6 +390,12 @@ pub State is saved_state.Stored {
     )
 
     tx.guard_rule(
+      "the removals beside a pending one have a limit",
+      shelves.all_new_values(before.shelves, most_also_asked, count => count <= max_also_asked),
+      message: "Too many removals of one product are waiting for a coordinator's decision.",
+    )
+
+    tx.guard_rule(
       "the shelves have a limit",
       shelves.size() <= max_shelves,
       message: "There are too many shelves.",
@@ -462,4 +469,8 @@ fn State.matches_catalog(self, code: Str) -> Bool {
 
 fn most_requests(shelf: Shelf) -> Int {
   shelf.plan.listings.map(listing => listing.requests.standing.size).max() else 0
+}
+
+fn most_also_asked(shelf: Shelf) -> Int {
+  shelf.plan.listings.filter_map(listing => listing.removal?.also_asked.size).max() else 0
 }

@@ -1,7 +1,7 @@
 // These tests break each rule in `State.rules` on purpose. The routes never do, so nothing else
 // would notice if a rule were weakened or removed.
 import server/members
-import ./listing { Destination, Listing, PendingRemoval }
+import ./listing { AlsoAsked, Destination, Listing, PendingRemoval }
 import ./requests { Editor, Requests, Stamp }
 import ./samples { sample_capacity, sample_listings, sample_product }
 
@@ -246,6 +246,40 @@ test "only a coordinator who has seen a pending removal ends it" {
     expect broken_from(pending, :coordinator, state => save(edit state, "a1", 300, later, 0))
       == rule
   }
+}
+
+// Bo asked for their removal in version 1, and Cy did this many times in version 2.
+fn beans_also_asked(times: Int) -> List<Listing> {
+  var listings = beans()
+  listings[0].removal = PendingRemoval {
+    note: "",
+    asked: Stamp { by: "bo", version: 1 },
+    also_asked: List.filled(times, AlsoAsked { note: "", asked: Stamp { by: "cy", version: 2 } }),
+  }
+
+  listings
+}
+
+test "a removal that's kept beside a pending one only ends once a coordinator has seen it" {
+  rule = "only a coordinator who has seen a pending removal ends it"
+  (role, later, base_version, broken) = each<(Role, List<Listing>, Int, Str)>(
+    (:volunteer, beans_also_asked(3), 0, ""),
+    (:volunteer, beans_also_asked(1), 2, rule),
+    (:coordinator, beans(), 1, rule),
+    (:coordinator, beans(), 2, ""),
+  )
+
+  expect broken_from(
+    beans_also_asked(2),
+    role,
+    state => save(edit state, "a1", 300, later, base_version),
+  ) == broken
+}
+
+test "the removals beside a pending one have a limit" {
+  times = each(max_also_asked, max_also_asked + 1)
+  broken = broken_by(:volunteer, state => save(edit state, "a1", 300, beans_also_asked(times)))
+  expect broken.starts_with("Too many removals") == (times > max_also_asked)
 }
 
 // The beans were listed in version 1, and removed in version 2.

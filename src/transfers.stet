@@ -9,7 +9,7 @@ import ./listing {
 }
 import ./merge { find, is_listed, takes_no_more_room }
 import ./plan { Plan }
-import ./removals { RemovalRecords, revives_nothing }
+import ./removals { RemovalRecords, has_news, revives_nothing }
 import ./requests { Editor, is_carried }
 
 pub table Refusal | message: Literal {
@@ -46,11 +46,9 @@ pub fn movers(source: Plan, asked: Listing, with_family: Bool) -> List<Listing> 
 // Returns none unless the coordinator has seen the transfer, and each request that would go along.
 pub fn after_leaving(source: Plan, movers: [Listing], asked: Listing, editor: Editor) -> Plan? {
   claim (result is not none)
-    == (asked.removal is some(pending)
-      and editor.has_seen(pending.asked)
-      and every mover in movers {
-        every request in mover.requests.standing { editor.has_seen(request.asked) }
-      })
+    == (asked.removal is some(pending) and not has_news(editor, pending) and every mover in movers {
+      every request in mover.requests.standing { editor.has_seen(request.asked) }
+    })
 
   // The movers go, and nothing else does.
   claim if result is some(plan) {
@@ -86,7 +84,7 @@ pub fn after_leaving(source: Plan, movers: [Listing], asked: Listing, editor: Ed
   }
 
   is_seen = asked.removal is some(transfer)
-    and editor.has_seen(transfer.asked)
+    and transfer.is_seen_by(editor)
     and movers.all(mover => mover.requests.standing.all(request => editor.has_seen(request.asked)))
   if not is_seen { return none }
   Plan(source.capacity, without_movers(source.listings, movers))
