@@ -975,12 +975,16 @@ test "a plain removal shows no destination, and other decisions ignore to_base_v
   })
 }
 
-test "a coordinator's own newer request goes along when they approve from an old version" {
+test "a coordinator's own request only goes along if they approve from a version that has it" {
   with_server(() => {
     (cora, ann, _, _) = open_two_shelves()
     _ = send_edit(ann, 1, [add("beans", 1), transfer("beans", "b")], "a")
     for base in [2, 3] { _ = send_edit(cora, base, [add("beans", base)], "a") }
-    expect approve_transfer(cora, "beans", 2, 1).status() == 200
+    for base in [2, 3] {
+      expect refusal_of(approve_transfer(cora, "beans", base, 1)) == "409 unseen_request"
+    }
+
+    expect approve_transfer(cora, "beans", 4, 1).status() == 200
     expect standing(ann, 0, "b") == "cora 3"
   })
 }
@@ -1332,6 +1336,25 @@ test "a recall that races with a transfer's approval either stops it, or is repo
       expect refusal_of(replies[0]) == "409 unseen_request" and planned(bob, "b") == ""
       expect cora.get("/shelves/a").contains("RECALLED")
     }
+  })
+}
+
+test "an old decision doesn't decide what its own coordinator has asked for since" {
+  with_server(() => {
+    (cora, ann, _, _) = open_two_shelves(600)
+    _ = send_edit(ann, 1, [add("beans", 2)], "a")
+    _ = send_edit(ann, 2, [transfer("beans", "b")], "a")
+    _ = decide(cora, "beans", 3, false, "a")
+    expect send_edit(cora, 4, [remove("beans")], "a").int_at("version") == 5
+    expect refusal_of(approve_transfer(cora, "beans", 3, 1)) == "409 unseen_request"
+    expect refusal_of(decide(cora, "beans", 4, false, "a")) == "409 unseen_request"
+
+    expect send_edit(cora, 5, [set_facings("beans", 4)], "a").int_at("version") == 6
+    expect refusal_of(decide(cora, "beans", 5, true, "a")) == "409 unseen_request"
+    approved = decide(cora, "beans", 6, true, "a")
+    expect approved.int_at("version") == 7
+    expect approved.text_at("revision.cause") == "removal_approved"
+    expect cora.get("/shelves/a").json_at("listings") == "[]"
   })
 }
 
