@@ -38,13 +38,7 @@ fn edit_shelf(by: Volunteer, request: Request, code: Code, sent: Edit) -> Respon
     }
 
     plan = Plan(shelf.plan.capacity, listings)
-    proof planning_keeps_requests(
-      editor,
-      shelf.plan.listings,
-      listings,
-      plan.listings,
-      is_approval: false,
-    )
+    proof planning_keeps_requests(editor, shelf.plan.listings, listings, plan.listings)
     prove if is_listed_once(shelf.plan.listings) {
       displaces_nothing(shelf.plan.listings, plan.listings)
     }

@@ -59,27 +59,24 @@ pub spec fn is_copied_from(listings: [Listing], listing: Listing) -> Bool {
   any was in listings { was.code == listing.code and was.product == listing.product }
 }
 
-// Approving a removal drops all of the coordinator's own requests, whatever they were made from.
-spec fn is_known(request: Request, name: Str, base_version: Int?, is_approval: Bool) -> Bool {
-  base_version is some(base)
-    and (is_replaceable(request, name, base) or (is_approval and request.asked.by == name))
-}
-
-// Each request still stands, unless this person had seen it. This is opaque so that the proofs of
-// the store's rules just pass it along, since they get lost inside it.
+// Each request still stands, unless this person may replace it. A listing only goes if none of its
+// requests came after `base_version`, whoever made them. This is opaque so that the proofs of the
+// store's rules just pass it along, since they get lost inside it.
 pub spec fn keeps_unseen_requests(
   before: [Listing],
   after: [Listing],
   name: Str,
   base_version: Int?,
-  is_approval: Bool,
 ) -> Bool {
   opaque
   every was in before {
-    (every request in was.requests.standing { is_known(request, name, base_version, is_approval) })
+    (every request in was.requests.standing {
+      base_version is some(base) and request.asked.version <= base
+    })
       or any now in after {
         now.code == was.code and every request in was.requests.standing {
-          is_known(request, name, base_version, is_approval) or now.requests.standing.has(request)
+          (base_version is some(base) and is_replaceable(request, name, base))
+            or now.requests.standing.has(request)
         }
       }
   }
@@ -91,14 +88,13 @@ pub proof fn planning_keeps_requests(
   before: [Listing],
   changed: [Listing],
   planned: [Listing],
-  is_approval: Bool,
 ) {
-  require keeps_unseen_requests(before, changed, editor.name, editor.base_version, is_approval)
+  require keeps_unseen_requests(before, changed, editor.name, editor.base_version)
   require every listing in changed {
     any now in planned { now == Listing { ..listing, facings: now.facings } }
   }
 
-  claim keeps_unseen_requests(before, planned, editor.name, editor.base_version, is_approval)
+  claim keeps_unseen_requests(before, planned, editor.name, editor.base_version)
 }
 
 // Nothing that was on the shelf now waits. This is opaque, as `keeps_unseen_requests` is.

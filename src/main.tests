@@ -1443,10 +1443,6 @@ data Account {
   confirmed: Int = 0,
 }
 
-fn is_unseen(stamp: Stamp, name: Str, base_version: Int) -> Bool {
-  stamp.by != name and stamp.version > base_version
-}
-
 fn Account.next_stamp(edit self, name: Str) -> Stamp {
   @version += 1
   Stamp { by: name, version: @version }
@@ -1503,8 +1499,8 @@ fn Account.act(edit self, people: [TestClient], action: Action) {
       status = decide(cora, item.name, base, approve).status()
       wishes = copy (@listed.get(item.name) else Wishes {})
       Wishes { requests, removals } = wishes
-      has_news = removals.any(plea => is_unseen(plea.asked, "cora", base))
-        or (approve and requests.any(request => is_unseen(request.asked, "cora", base)))
+      has_news = removals.any(plea => plea.asked.version > base)
+        or (approve and requests.any(request => request.asked.version > base))
       expect status == if removals.is_empty() { 404 } else if has_news { 409 } else { 200 }
       if status != 200 { return }
       @version += 1
@@ -1718,8 +1714,8 @@ fn decide_plainly(
   movers = ledger.listed.keys()
     .filter(other => other == code or (with_family and other != "tea" and code != "tea"))
   requests = movers.flat_map(mover => ledger.listed[mover].requests)
-  if pleas.any(plea => is_unseen(plea.asked, "cora", base))
-      or (approve and requests.any(request => is_unseen(request.asked, "cora", base))) {
+  if pleas.any(plea => plea.asked.version > base)
+      or (approve and requests.any(request => request.asked.version > base)) {
     return "unseen_request"
   }
 

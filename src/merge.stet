@@ -61,13 +61,7 @@ pub fn merge(
   is_other_shelf: fn(Str) -> Bool,
 ) -> List<Conflict> {
   claim loses_nothing(editor, changes, old listings, listings)
-  claim keeps_unseen_requests(
-    old listings,
-    listings,
-    editor.name,
-    editor.base_version,
-    is_approval: false,
-  )
+  claim keeps_unseen_requests(old listings, listings, editor.name, editor.base_version)
   claim if is_listed_once(old listings) { is_listed_once(listings) }
   claim takes_no_more_room(old listings, listings)
   claim every now in listings {

@@ -88,7 +88,7 @@ pub fn Plan.with_product(self, code: Str, product: Product) -> Plan {
   }
 
   claim every name: Text {
-    keeps_unseen_requests(@listings, result.listings, name, none, is_approval: false)
+    keeps_unseen_requests(@listings, result.listings, name, none)
   }
 
   var listings = copy @listings

@@ -150,9 +150,7 @@ fn unseen_request() -> error.Error {
 // The plan that a decision leads to. Its claims are all that the store's rules need to know.
 fn plan_after(before: Plan, editor: Editor, product: Str, approve: Bool) -> Plan {
   claim if succeeds {
-    keeps_unseen_requests(
-      before.listings, result.listings, editor.name, editor.base_version, approve,
-    )
+    keeps_unseen_requests(before.listings, result.listings, editor.name, editor.base_version)
       and (not is_listed_once(before.listings) or is_listed_once(result.listings))
       and every now in result.listings { is_copied_from(before.listings, now) }
   }
@@ -166,9 +164,10 @@ fn plan_after(before: Plan, editor: Editor, product: Str, approve: Bool) -> Plan
     }
   }
 
-  claim if succeeds and not approve {
+  claim if succeeds {
     every was in before.listings {
-      any now in result.listings { now.code == was.code }
+      (approve and was.code == product)
+        or any now in result.listings { now.code == was.code and now.requests == was.requests }
     }
   }
 
@@ -185,7 +184,7 @@ fn plan_after(before: Plan, editor: Editor, product: Str, approve: Bool) -> Plan
   }
 
   plan = Plan(before.capacity, listings)
-  proof planning_keeps_requests(editor, before.listings, listings, plan.listings, approve)
+  proof planning_keeps_requests(editor, before.listings, listings, plan.listings)
   prove every now in listings {
     if now.facings > 0 {
       any planned in plan.listings { planned.code == now.code and planned.facings > 0 }

@@ -55,9 +55,8 @@ pub fn record(edit records: RemovalRecords, shelf: Str, gone: [Listing], version
 
 pub type Refusal = not_pending | unseen_request
 
-spec fn is_news(editor: Editor, stamp: Stamp) -> Bool {
-  stamp.by != editor.name and stamp.version > editor.base_version
-}
+// Even the coordinator's own request is news to a decision that they made before it.
+spec fn is_news(editor: Editor, stamp: Stamp) -> Bool { stamp.version > editor.base_version }
 
 pub spec fn has_news(editor: Editor, removal: PendingRemoval) -> Bool {
   is_news(editor, removal.asked) or any also in removal.also_asked { is_news(editor, also.asked) }
@@ -100,7 +99,7 @@ pub fn decide(edit listings: List<Listing>, editor: Editor, at: Size, approve: B
 
   // So no other listing changes, and this one loses nothing that the coordinator hasn't seen.
   claim drops_no_news(editor, old listings, listings)
-  claim keeps_unseen_requests(old listings, listings, editor.name, editor.base_version, approve)
+  claim keeps_unseen_requests(old listings, listings, editor.name, editor.base_version)
   claim every listing in old listings {
     (approve and listing.code == was.code) or any now in listings { now.code == listing.code }
   }

@@ -15,21 +15,16 @@ pub fn keeps_products(before: Plan, after: Plan) -> Bool {
 
 // Whether each request still stands, unless the change's author had seen it.
 pub fn keeps_requests(before: Plan, after: Plan, revision: Revision) -> Bool {
-  claim result == keeps_unseen_requests(
-    before.listings,
-    after.listings,
-    revision.by,
-    revision.base_version,
-    revision.cause is :removal_approved | :transferred_out,
-  )
+  claim result
+    == keeps_unseen_requests(before.listings, after.listings, revision.by, revision.base_version)
 
   before.listings.all(was => {
     asked = was.requests.standing
-    asked.all(request => may_drop(request, revision))
+    asked.all(request => was_seen(request.asked, revision))
       or after.listings.any(
         now => now.code == was.code
           and asked.all(
-            request => may_drop(request, revision) or now.requests.standing.has(request)
+            request => may_replace(request, revision) or now.requests.standing.has(request)
           )
       )
   })
@@ -131,16 +126,15 @@ fn wishes(listing: Listing) -> List<(Text, Int, Text)> {
 }
 
 fn was_seen(stamp: Stamp, revision: Revision) -> Bool {
-  revision.base_version is some(base) and (stamp.by == revision.by or stamp.version <= base)
+  revision.base_version is some(base) and stamp.version <= base
 }
 
-// An author has seen their own request unless they made it from a later version than this change.
-// Even then, approving the product's removal or transfer takes it off this shelf.
-fn may_drop(request: Request, revision: Revision) -> Bool {
+// An author may also replace their own request, unless they made it from a later version than this
+// change.
+fn may_replace(request: Request, revision: Revision) -> Bool {
   base = revision.base_version else return false
-  is_newer = request.asked.version > base and request.base_version is some(from) and from > base
-  was_seen(request.asked, revision)
-    and (not is_newer or revision.cause is :removal_approved | :transferred_out)
+  is_newer = request.base_version is some(from) and from > base
+  was_seen(request.asked, revision) or (request.asked.by == revision.by and not is_newer)
 }
 
 fn lists(plan: Plan, code: Str) -> Bool { plan.listings.any(listing => listing.code == code) }

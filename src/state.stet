@@ -128,7 +128,6 @@ pub fn State.revise(
     plan.listings,
     tx.members.get(tx.user_id)?.name else "",
     base_version,
-    cause is :removal_approved | :transferred_out,
   )
   proved require is_each_drop_recorded(
     @removals,

@@ -198,7 +198,7 @@ test "only someone who has seen a request replaces it" {
     ("bo", 1, ""),
     ("bo", 0, rule),
     ("bo", none, rule),
-    ("ann", 0, ""),
+    ("ann", 0, if later.is_empty() { rule } else { "" }),
     ("ann", none, rule),
   )
 
@@ -209,7 +209,7 @@ test "only someone who has seen a request replaces it" {
   ) == broken
 }
 
-test "someone's own request from a later version only goes with an approved removal" {
+test "someone's own request from a later version doesn't go, even with an approved removal" {
   rule = "only someone who has seen a request replaces it"
   var newer = beans()
   newer[0].requests = Requests(Editor { name: "ann", base_version: 1, version: 2 }, 3, "")
@@ -218,7 +218,7 @@ test "someone's own request from a later version only goes with an approved remo
   expect broken_from(newer, :coordinator, state => {
     save(edit state, "a1", 300, [], 0)
     _ = state.revisions.update(("a1", 2), revision => { revision.cause = :removal_approved })
-  }) == ""
+  }) == rule
 }
 
 test "an unseen request may stand beside a new one" {
@@ -235,15 +235,19 @@ test "an unseen request may stand beside a new one" {
 test "only a coordinator who has seen a pending removal ends it" {
   rule = "only a coordinator who has seen a pending removal ends it"
   var pending = beans()
-  pending[0].removal = PendingRemoval { note: "", asked: Stamp { by: "bo", version: 1 } }
+  pending[0].removal = PendingRemoval {
+    note: "",
+    asked: Stamp { by: each("bo", "ann"), version: 2 },
+  }
+
   expect broken_from(pending, :volunteer, state => save(edit state, "a1", 300, pending, 0)) == ""
-  expect broken_from(pending, :volunteer, state => save(edit state, "a1", 300, beans(), 1)) == rule
+  expect broken_from(pending, :volunteer, state => save(edit state, "a1", 300, beans(), 2)) == rule
   var replaced = copy pending
-  replaced[0].removal = PendingRemoval { note: "", asked: Stamp { by: "ann", version: 2 } }
-  expect broken_from(pending, :volunteer, state => save(edit state, "a1", 300, replaced, 1)) == rule
+  replaced[0].removal = PendingRemoval { note: "", asked: Stamp { by: "ann", version: 3 } }
+  expect broken_from(pending, :volunteer, state => save(edit state, "a1", 300, replaced, 2)) == rule
   for later in [beans(), List<Listing>()] {
-    expect broken_from(pending, :coordinator, state => save(edit state, "a1", 300, later, 1)) == ""
-    expect broken_from(pending, :coordinator, state => save(edit state, "a1", 300, later, 0))
+    expect broken_from(pending, :coordinator, state => save(edit state, "a1", 300, later, 2)) == ""
+    expect broken_from(pending, :coordinator, state => save(edit state, "a1", 300, later, 1))
       == rule
   }
 }

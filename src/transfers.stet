@@ -47,7 +47,7 @@ pub fn movers(source: Plan, asked: Listing, with_family: Bool) -> List<Listing> 
 pub fn after_leaving(source: Plan, movers: [Listing], asked: Listing, editor: Editor) -> Plan? {
   claim (result is not none)
     == (asked.removal is some(pending) and not has_news(editor, pending) and every mover in movers {
-      every request in mover.requests.standing { editor.has_seen(request.asked) }
+      every request in mover.requests.standing { request.asked.version <= editor.base_version }
     })
 
   // The movers go, and nothing else does.
@@ -70,13 +70,7 @@ pub fn after_leaving(source: Plan, movers: [Listing], asked: Listing, editor: Ed
   }
 
   claim if result is some(plan) {
-    keeps_unseen_requests(
-      source.listings,
-      plan.listings,
-      editor.name,
-      editor.base_version,
-      is_approval: true,
-    )
+    keeps_unseen_requests(source.listings, plan.listings, editor.name, editor.base_version)
   }
 
   claim if result is some(plan) and is_listed_once(source.listings) {
@@ -132,13 +126,7 @@ pub fn after_joining(
   }
 
   claim if succeeds {
-    keeps_unseen_requests(
-      destination.listings,
-      result.listings,
-      editor.name,
-      editor.base_version,
-      is_approval: false,
-    )
+    keeps_unseen_requests(destination.listings, result.listings, editor.name, editor.base_version)
       and revives_nothing(
         removals, shelf, destination.listings, result.listings, editor.base_version,
       )
