@@ -32,6 +32,7 @@ Each has the answer that the program gives today.
 16. A product isn't given more facings than it sells while it's fresh, unless its minimum is more.
     Then it gets just its minimum.
 17. Holding a product back for freshness never changes what I asked for.
+18. A decision never ends a request that came after its `base_version`.
 
 ## Other rules
 **Fitting**
@@ -61,9 +62,7 @@ Each has the answer that the program gives today.
   made from the same `base_version` or an earlier one. One of theirs from a later `base_version`
   stands beside it, as someone else's would. One that was stored before January 2027 has no
   `base_version`, so its author always replaces it.
-- Someone's own edits that arrive out of order are only kept apart for facings. An older move
-  replaces its author's newer one, and a coordinator who approves a removal from an old version
-  drops their own newer request for that product.
+- An older move replaces its own author's newer one.
 - If two volunteers ask for facings, and neither saw the other's edit, both requests stand. The
   larger counts, until someone who has seen them asks again.
 - A new product goes at the right of its family, or else of the shelf. One whose family is changed
@@ -82,8 +81,7 @@ Each has the answer that the program gives today.
   from that shelf came after the edit's `base_version`, whoever sends it. If it has been listed
   again, the `add` is an ordinary request. Removals from before they were recorded (January 2027)
   don't count.
-- Taking a product off the waiting list needs approval too. A removal can't be approved if the
-  product has a request that the coordinator hasn't seen.
+- Taking a product off the waiting list needs approval too.
 
 **Transfers**
 - A transfer is a pending removal with a destination, and follows the rules for removals. At the

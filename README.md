@@ -71,6 +71,10 @@ that `pending_removal`. Its `also_asked` has the `note` and `asked` of each, old
 left out when empty. It holds ten, and an eleventh gets the whole edit refused with 409. The list
 ends with the decision, so to act on a recall there, decline a transfer and ask for a removal.
 
+A decision gets 409 `unseen_request` if the pending removal or transfer, or anything in its
+`also_asked`, came after the decision's `base_version`. So does an approval that would drop or
+transfer a request for facings that came after it. Both hold even if that coordinator asked.
+
 Take `base_version` from `GET /shelves/:code`. A report doesn't show every request, so a client that
 used a report's version could replace requests that nobody had shown to its user.
 
@@ -122,7 +126,7 @@ approval is refused by the first of these that applies, and then nothing is save
 
 | Refusal | Why |
 |-|-|
-| 409 `unseen_request` | The coordinator hasn't seen the transfer, or a mover's request |
+| 409 `unseen_request` | The transfer, something in its `also_asked` or a mover's request came after `base_version` |
 | 400, or 409 `unknown_version` | `to_base_version` is missing or malformed, or it's too high |
 | 409 `already_pending` | Another mover has a pending removal or transfer |
 | 409 `already_listed` | The destination lists a mover |

@@ -245,5 +245,5 @@ fn follows(listing: Listing, family: Str, is_within_family: Bool) -> Bool {
 }
 
 fn is_moved_unseen(listing: Listing, editor: Editor) -> Bool {
-  listing.moved is some(stamp) and not editor.has_seen(stamp)
+  listing.moved is some(stamp) and stamp.by != editor.name and not editor.has_seen(stamp)
 }

@@ -21,7 +21,8 @@ test outcome {
   "cora", 2, false => "corn beans"
   "cora", 2, true  => "unseen_request"
   "cora", 3, true  => "corn"
-  "cy", 2, true    => "corn"
-  "bo", 1, false   => "corn beans"
+  "cy", 2, true    => "unseen_request"
+  "cy", 2, false   => "corn beans"
+  "bo", 1, false   => "unseen_request"
   "bo", 1, true    => "unseen_request"
 }

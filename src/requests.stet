@@ -18,9 +18,8 @@ pub data Editor { name: Text, base_version: Int, version: Int }
 
 pub fn Editor.stamp(self) -> Stamp { Stamp { by: @name, version: @version } }
 
-pub fn Editor.has_seen(self, stamp: Stamp) -> Bool {
-  stamp.by == @name or stamp.version <= @base_version
-}
+// It isn't enough that they did it themselves, since they may have done so later on another device.
+pub fn Editor.has_seen(self, stamp: Stamp) -> Bool { stamp.version <= @base_version }
 
 // `base_version` is that of its edit, and is none if it was stored before those were kept.
 pub data Request { facings: Facings, note: Note, asked: Stamp, base_version: Int? = none }
@@ -36,7 +35,7 @@ pub spec fn is_replaceable(request: Request, name: Str, base_version: Int) -> Bo
 }
 
 fn Editor.may_replace(self, request: Request) -> Bool {
-  if request.asked.version <= @base_version { return true }
+  if @has_seen(request.asked) { return true }
   is_from_later = request.base_version is some(made_from) and made_from > @base_version
   request.asked.by == @name and not is_from_later
 }

@@ -17,10 +17,10 @@ pub fn Shelf.editor(self, name: Str, base_version: Int) -> Editor {
   claim fails == (base_version > @version)
   claim if succeeds { result.base_version == base_version }
 
-  // What they ask for is news to everyone else who has only seen the versions so far.
+  // What they ask for is news to everyone who has only seen the versions so far.
   claim if succeeds {
     every other: Editor {
-      other.has_seen(result.stamp()) == (other.name == name or other.base_version > @version)
+      other.has_seen(result.stamp()) == (other.base_version > @version)
     }
   }
 

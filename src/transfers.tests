@@ -17,7 +17,8 @@ test "movers join just as if each were added in turn, unless one of them would w
   (source, destination) = (sketched_plan("s", [first] + others, 400), sketched_plan("d", there))
   going = movers(source, source.listings[0], with_family)
   expect going.size == 1 + others.count(other => with_family and other.family == first.family)
-  asked = Listing { ..going[0], removal: PendingRemoval { note: "", asked: cora().stamp() } }
+  removal = PendingRemoval { note: "", asked: Stamp { by: "cora", version: 4 } }
+  asked = Listing { ..going[0], removal }
   left = after_leaving(source, going, asked, cora()) else panic("she has seen it all")
   expect left.listings.map(listing => listing.code)
     == source.listings[going.size..].map(listing => listing.code)
