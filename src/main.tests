@@ -1358,6 +1358,31 @@ test "an old decision doesn't decide what its own coordinator has asked for sinc
   })
 }
 
+test "a minimum that won't sell while it's fresh is reported, though nothing is trimmed" {
+  with_server(() => {
+    (cora, ann) = open_dairy(3)
+    cream = Product { ..cube("cream"), weekly_sales: 7, minimum_facings: 3, fresh_days: 2 }
+    _ = put_product(cora, "cream", cream)
+    report = send_edit(ann, 1, [add("cream", 1), add("milk", 3)], "a")
+    expect planned(ann, "a") == "cream 3, milk 3" and trims_of(ann, "a") == "[]"
+    spoiling = `[{"product":"cream","facings":3,"days_of_stock":12.0,"fresh_days":2}]`
+    expect report.json_at("revision.layout.spoiling") == spoiling
+    expect ann.get("/shelves/a").json_at("layout.spoiling") == spoiling
+
+    replanned = "shelves.0.revision.layout.spoiling"
+    expect cora.patch("/products/cream", `{"weekly_sales":41}`).json_at(replanned)
+      == spoiling.replace("12.0", "2.0")
+    sold_in_time = cora.patch("/products/cream", `{"weekly_sales":42}`)
+    expect sold_in_time.int_at("shelves.0.version") == 4 and not sold_in_time.contains("spoiling")
+    expect cora.patch("/products/cream", `{"weekly_sales":0}`).json_at(replanned)
+      == spoiling.replace("12.0", "null")
+
+    kill()
+    start([])
+    expect ann.get("/shelves/a/versions/2").body == report.body
+  })
+}
+
 // The next two tests find every route by themselves. This takes a shelf through each state that
 // they should start from, with a person for each role.
 fn set_up_shop(name: Str) -> Customer {
