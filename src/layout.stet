@@ -1,4 +1,5 @@
-// A plan as people are shown it: where each product stands, what was trimmed and what is waiting.
+// A plan as people are shown it: where each product stands, what was trimmed, what is waiting and
+// what will spoil.
 import json { Json }
 import ./catalog { Code, Facings, FreshDays, Millimeters }
 import ./listing { Capacity, Listing, is_listed_once }
@@ -42,11 +43,28 @@ pub data Trim {
 pub type Obstacle = too_tall | too_deep | too_wide | too_heavy
 pub data Waiting { product: Code, reason: Obstacle, requests: List<Request> }
 
-pub data Layout { arrangement: List<Placement>, trims: List<Trim>, waiting: List<Waiting> }
-pub Layout is Json
+// A product whose stock on the shelf lasts longer than it keeps.
+pub data Spoiling { product: Code, facings: Facings, days_of_stock: Days?, fresh_days: FreshDays }
+
+pub data Layout {
+  arrangement: List<Placement>,
+  trims: List<Trim>,
+  waiting: List<Waiting>,
+  spoiling: List<Spoiling> = [],
+}
+
+pub Layout is Json { omits_defaults = true }
 pub Placement is Json
 pub Trim is Json { writes_null = true }
 pub Waiting is Json
+pub Spoiling is Json { writes_null = true }
+
+// More packages are put out than sell before they go off.
+spec fn has_leftovers(capacity: Capacity, listing: Listing) -> Bool {
+  listing.product.fresh_days is some(days)
+    and listing.facings * (capacity.depth_mm / listing.product.depth_mm)
+      > listing.product.weekly_sales * days / 7
+}
 
 // Replies, records and the store's rules all get their layouts from here.
 pub fn Layout.of(plan: Plan) -> Layout {
@@ -80,6 +98,12 @@ pub fn Layout.of(plan: Plan) -> Layout {
   claim every entry in result.waiting {
     any listing in plan.listings { listing.code == entry.product and listing.facings == 0 }
   }
+
+  // Whatever will spoil is reported, from left to right, and nothing else is.
+  claim result.spoiling.map(entry => (entry.product, Int(entry.facings), some(entry.fresh_days)))
+    == plan.listings
+      .filter(listing => has_leftovers(plan.capacity, listing))
+      .map(listing => (listing.code, Int(listing.facings), listing.product.fresh_days))
 
   Layout { arrangement: arrangement(plan), trims: trims(plan), waiting: waiting(plan) }
 }

@@ -1478,14 +1478,16 @@ fn Account.has_room(self, minimums: Map<Text, Int>, width_mm: Int) -> Bool {
   @planned.sum(placement => (minimums.get(placement.product) else 1) * 100) <= width_mm
 }
 
-// The facings that a listed product would get on an endless shelf. Each has four packages.
+// The most facings that sell while they're fresh, if the product goes off. Each has four packages.
+fn Account.fresh_facings(self, code: Str) -> Int? {
+  daily_sales = Map.of_pairs([("beans", 1), ("corn", 2), ("rice", 10)])
+  (try @fresh_days.get(code)) * daily_sales[code] / 4
+}
+
+// The facings that a listed product would get on an endless shelf.
 fn Account.most_facings(self, code: Str) -> Int {
   var most = @listed[code].requests.map(request => Int(request.facings)).max() else panic("asked")
-  if @fresh_days.get(code) is some(days) {
-    daily_sales = Map.of_pairs([("beans", 1), ("corn", 2), ("rice", 10)])
-    most = min(most, days * daily_sales[code] / 4)
-  }
-
+  if @fresh_facings(code) is some(fresh) { most = min(most, fresh) }
   max(most, @minimums.get(code) else 1)
 }
 
@@ -1605,7 +1607,7 @@ fn Account.compare(edit self, reader: TestClient) {
     shown => (shown.product, Wishes { requests: shown.requests, removals: shown.pleas() }),
   )
 
-  Layout { arrangement, trims, waiting } = json.decode<Layout>(shelf.json_at("layout"))
+  Layout { arrangement, trims, waiting, spoiling } = json.decode<Layout>(shelf.json_at("layout"))
   free_mm = @width_mm - arrangement.sum(placement => placement.facings * 100)
   expect free_mm >= 0
   expect arrangement.size + waiting.size == @listed.size
@@ -1624,6 +1626,11 @@ fn Account.compare(edit self, reader: TestClient) {
   for trim in trims {
     expect (trim.fresh_days else none) == @fresh_days.get(trim.product)
   }
+
+  overstocked = arrangement.filter(
+    placement => @fresh_facings(placement.product) is some(fresh) and placement.facings > fresh
+  )
+  expect spoiling.map(entry => entry.product) == overstocked.map(placement => placement.product)
 
   if arrangement != @planned {
     displaced =
