@@ -1,13 +1,7 @@
 # Notes
 
 ## Open questions
-Each has the answer that the program gives today.
-
-- **What should a product get if even its minimum is more than sells while it's fresh?** Rules 2 and
-  16 clash there, as they do for any product with `fresh_days` that doesn't sell, or whose one
-  facing outlasts them. It gets just its minimum, since trimming never goes below that, so some of
-  it may spoil. If more was asked for, its trim shows `days_of_stock` beside `fresh_days`, and
-  otherwise nothing points it out. The other answer would be to send it to the waiting list.
+There are none.
 
 ## What must always hold
 1. What's planned for a shelf is never too wide, too tall or too heavy for it.
@@ -33,6 +27,7 @@ Each has the answer that the program gives today.
     Then it gets just its minimum.
 17. Holding a product back for freshness never changes what I asked for.
 18. A decision never ends a request that came after its `base_version`.
+19. Every new plan reports each product whose stock on that shelf outlasts its `fresh_days`.
 
 ## Other rules
 **Fitting**

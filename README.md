@@ -79,10 +79,10 @@ Take `base_version` from `GET /shelves/:code`. A report doesn't show every reque
 used a report's version could replace requests that nobody had shown to its user.
 
 Each change to a plan makes a new version, and replies with its report: the `conflicts`, the products
-`displaced` to the waiting list, and a `layout` of `arrangement`, `trims` and `waiting`. Send an
-`Idempotency-Key` header with an edit, and a retry within 30 days gets the same report. If the server
-was short of memory or disk, it gets 409 `already_done` instead, and the report is among the shelf's
-versions.
+`displaced` to the waiting list, and a `layout` of `arrangement`, `trims`, `waiting` and any
+`spoiling`. Send an `Idempotency-Key` header with an edit, and a retry within 30 days gets the same
+report. If the server was short of memory or disk, it gets 409 `already_done` instead, and the report
+is among the shelf's versions.
 
 A change to a product or a shelf that would send anything from a shelf to the waiting list gets 409
 `would_displace`, and nothing is saved. The reply's `displaced` has each such shelf, in order of
@@ -103,7 +103,14 @@ products get the room that it leaves. Its request stands, and is met if sales pi
 `trims` shows its `fresh_days`.
 
 **A minimum comes first.** A product gets its minimum even if that won't sell in time, and then no
-more than that.
+more than that. The `layout` of the shelf and of each new report then has `spoiling`, which is left
+out when empty. From left to right, it has each product on the shelf whose days of stock exceed its
+`fresh_days`, whether or not it's trimmed:
+
+    [{"product":"cream","facings":3,"days_of_stock":12.0,"fresh_days":2}]
+
+They're compared exactly, but `days_of_stock` is shown rounded down, or as null if nothing sells.
+Reports that were stored before `spoiling` was added don't have it.
 
 ## Transfers
 To send a product to another shelf in one step:
@@ -139,7 +146,8 @@ approval is refused by the first of these that applies, and then nothing is save
 - It's within the shelf's width and weight, and nothing on it is too tall or too deep.
 - Each product on it has at least its minimum. Beyond that, it has at most the largest request.
 - No product has more facings than it sells within its `fresh_days`, unless it has just its minimum.
-  So a minimum may spoil, with no warning unless more than that was asked for.
+- `spoiling` is exactly the products that have more packages out than sell within their
+  `fresh_days`, from left to right.
 - Nothing waits that would fit beside the minimums of the products ahead of it in line. Those that
   were on the shelf are first in line, and then those that were listed earliest.
 - Trims fall on the most days of stock. A product is only trimmed if one more facing wouldn't sell
@@ -222,7 +230,7 @@ requests.
 - The order of `room` and what it says of each shelf, and which steps have `to_shelf` or
   `from_shelf`. One part is proved: the search for a `to_shelf` only finds a shelf that lists the
   product.
-- The order of the waiting list, and the days of stock that a trim shows.
+- The order of the waiting list, and the days of stock that a trim or `spoiling` shows.
 - That the moves lift few facings.
 - That only `"correction": true` makes a correction, and that only a coordinator may send it.
 - Who may read, edit, confirm and give out roles.

@@ -105,7 +105,12 @@ pub fn Layout.of(plan: Plan) -> Layout {
       .filter(listing => has_leftovers(plan.capacity, listing))
       .map(listing => (listing.code, Int(listing.facings), listing.product.fresh_days))
 
-  Layout { arrangement: arrangement(plan), trims: trims(plan), waiting: waiting(plan) }
+  Layout {
+    arrangement: arrangement(plan),
+    trims: trims(plan),
+    waiting: waiting(plan),
+    spoiling: spoiling(plan),
+  }
 }
 
 // Products are packed from the left, with no gaps.
@@ -175,6 +180,19 @@ fn trims(plan: Plan) -> List<Trim> {
       days_of_stock: days_of_stock(plan.capacity, listing),
       fresh_days: if listing.product.fresh_days is some(days) { some(some(days)) } else { none },
     })
+}
+
+fn spoiling(plan: Plan) -> List<Spoiling> {
+  plan.listings.filter_map(listing => {
+    fresh_days = try listing.product.fresh_days
+    if plan.capacity.sells_while_fresh(listing.product, listing.facings) { return none }
+    Spoiling {
+      product: listing.code,
+      facings: listing.facings,
+      days_of_stock: days_of_stock(plan.capacity, listing),
+      fresh_days,
+    }
+  })
 }
 
 fn days_of_stock(capacity: Capacity, listing: Listing) -> Days? {

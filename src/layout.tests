@@ -35,3 +35,21 @@ test "the waiting list is in order of arrival, and says what's in the way" {
   expect layout.waiting[0].requests == listings[1].requests.standing
   expect layout.arrangement.size == 1 and layout.trims.is_empty()
 }
+
+test "what will spoil is listed from left to right, trimmed or not, but what waits isn't" {
+  tub = Product { ..sample_product("tubs"), fresh_days: 3 }
+  listings = sample_listings([
+    ("yogurt", tub, 2),
+    ("kefir", Product { ..tub, family: "bottles", weekly_sales: 0 }, 1),
+    ("butter", Product { ..tub, fresh_days: 4 }, 1),
+    ("quark", Product { ..tub, height_mm: 301, weekly_sales: 0 }, 1),
+    ("ghee", Product { ..tub, weekly_sales: 0, fresh_days: none }, 1),
+    ("cream", Product { ..tub, minimum_facings: 2 }, 1),
+  ])
+
+  expect Layout.of(Plan(sample_capacity(1000), listings)).spoiling == [
+    Spoiling { product: "yogurt", facings: 1, days_of_stock: 4.0, fresh_days: 3 },
+    Spoiling { product: "cream", facings: 2, days_of_stock: 8.0, fresh_days: 3 },
+    Spoiling { product: "kefir", facings: 1, days_of_stock: none, fresh_days: 3 },
+  ]
+}
