@@ -1383,6 +1383,55 @@ test "a minimum that won't sell while it's fresh is reported, though nothing is 
   })
 }
 
+fn move(product: Code, after: Code?) -> Change { :move(Move { product, after }) }
+
+test "reordering a family doesn't let my older move undo someone else's move of it" {
+  with_server(() => {
+    (_, ann, bob, _) = open_two_shelves(600)
+    _ = send_edit(ann, 1, [add("tea", 1), add("oat", 1), add("soy", 1), add("rice", 1)], "a")
+    _ = send_edit(bob, 2, [move("oat", none)], "a")
+    _ = send_edit(ann, 3, [move("oat", "soy")], "a")
+    older = send_edit(ann, 2, [move("soy", "rice")], "a")
+    expect older.int_at("version") == 5 and conflicts(older) == "0 already_moved"
+    expect planned(ann, "a") == "soy 1, oat 1, tea 1, rice 1"
+
+    expect conflicts(send_edit(ann, 3, [move("soy", "rice")], "a")) == ""
+    expect planned(ann, "a") == "tea 1, rice 1, soy 1, oat 1"
+  })
+}
+
+test "a move still stands once the product that it named has been removed" {
+  with_server(() => {
+    (cora, ann, bob, _) = open_two_shelves(600)
+    _ = send_edit(ann, 1, [add("tea", 1), add("oat", 1), add("soy", 1), add("rice", 1)], "a")
+    _ = send_edit(bob, 2, [move("oat", none)], "a")
+    _ = send_edit(bob, 3, [remove("oat")], "a")
+    _ = decide(cora, "oat", 4, true, "a")
+    kill()
+    start([])
+
+    older = send_edit(ann, 2, [move("soy", "rice")], "a")
+    expect older.int_at("version") == 6 and conflicts(older) == "0 already_moved"
+    expect planned(ann, "a") == "soy 1, tea 1, rice 1"
+  })
+}
+
+test "an old move within a family is only skipped if someone else's named its product" {
+  with_server(() => {
+    (cora, ann, bob, _) = open_two_shelves(600)
+    _ = put_product(cora, "hemp", cube("milk"))
+    _ = send_edit(ann, 1, [add("tea", 1), add("oat", 1), add("soy", 1), add("hemp", 1)], "a")
+    _ = send_edit(bob, 2, [move("oat", none)], "a")
+    expect conflicts(send_edit(ann, 2, [move("soy", "hemp")], "a")) == ""
+    expect planned(ann, "a") == "oat 1, hemp 1, soy 1, tea 1"
+
+    _ = send_edit(ann, 4, [move("oat", "hemp")], "a")
+    older = send_edit(ann, 2, [move("oat", "soy")], "a")
+    expect older.int_at("version") == 6 and conflicts(older) == "0 already_moved"
+    expect planned(ann, "a") == "hemp 1, oat 1, soy 1, tea 1"
+  })
+}
+
 // The next two tests find every route by themselves. This takes a shelf through each state that
 // they should start from, with a person for each role.
 fn set_up_shop(name: Str) -> Customer {
