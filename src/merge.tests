@@ -1,4 +1,5 @@
-import ./samples { sample_product }
+import ./plan { Plan }
+import ./samples { sample_capacity, sample_product }
 
 // A product's family is its first letter, and those that begin with z aren't in the catalog.
 fn look_up(code: Str) -> Product? {
@@ -247,4 +248,72 @@ test "every move ends where it was sent, and leaves the other products in their 
   }
 
   expect order == rest[..gap] + [mover] + followers + rest[gap..]
+}
+
+type Position = Int where 0 <= it <= 3
+type Family = a | b | c
+
+// `relist` removes a product, and then adds it again.
+type Event =
+  | move(Person, Behind, Position, after: Position?)
+  | change_family(Position, Family)
+  | relist(Position)
+
+// A move that named this product, or else took it along.
+data Shift { product: Code, by: Editor, is_named: Bool }
+
+// Sends a move, and judges it by the whole history, which it then joins unless it was skipped.
+fn Draft.try_move(
+  edit self,
+  edit history: List<Shift>,
+  by: Editor,
+  at: Position,
+  after: Position?,
+) {
+  before = copy @listings
+  (code, family) = (before[at].code, before[at].product.family)
+  is_within_family = after is some(left) and before[left].product.family == family
+  shifts = before
+    .filter(other => after != at and other.product.family == family)
+    .map(other => Shift { product: other.code, by, is_named: other.code == code })
+    .filter(shift => shift.is_named or not is_within_family)
+  undoes_another = history.any(
+    past => past.by.name != by.name
+      and past.by.version > by.base_version
+      and (past.is_named or not is_within_family)
+      and shifts.any(shift => shift.product == past.product)
+  )
+
+  conflicts = @send(by.name, by.base_version, [moving(code, after.map(left => before[left].code))])
+  if undoes_another {
+    expect conflicts == "0 {code} already_moved" and @listings == before
+  } else {
+    expect conflicts == ""
+    history += shifts
+  }
+}
+
+test "a move is skipped just if it would undo one that its author hasn't seen" (
+  events: List<Event>,
+) {
+  var draft = draft_of("a1 a2 a3 b1"), history = List<Shift>()
+  for event in events {
+    match event {
+      :move(person, behind, at, after) => {
+        base_version = max(draft.version - behind, 0)
+        editor = Editor { name: person.name, base_version, version: draft.version + 1 }
+        draft.try_move(edit history, editor, at, after)
+      }
+      :change_family(at, family) => {
+        plan = Plan(sample_capacity(300), draft.listings)
+        draft.listings =
+          plan.with_product(plan.listings[at].code, sample_product(family.name)).listings
+      }
+      :relist(at) => {
+        code = draft.listings.remove(at).code
+        history.retain(past => past.product != code)
+        expect draft.send("cora", draft.version, [adding(code)]) == ""
+      }
+    }
+  }
 }
