@@ -28,6 +28,8 @@ There are none.
 17. Holding a product back for freshness never changes what I asked for.
 18. A decision never ends a request that came after its `base_version`.
 19. Every new plan reports each product whose stock on that shelf outlasts its `fresh_days`.
+20. Once I've moved a product, nobody else can move it without having seen that, for as long as it
+    stays listed.
 
 ## Other rules
 **Fitting**
@@ -64,8 +66,13 @@ There are none.
   goes to the right of its new family. If it's the only one of that family, it stays where it is, or
   steps to the right of its old family if it would split it.
 - A product that's moved after another family's goes past that whole family, and leads its own.
-- A move is skipped if someone else has moved its product since its `base_version`, or one that it
-  would take along.
+- A move is skipped if, since its `base_version`, someone else's move has named or taken along its
+  product, or one that it would take along. A move within a family is only skipped if theirs named
+  its product. A move names its `product`, and not its `after`.
+- Later moves, changes of family and other products' removals don't erase a move, but a product
+  that's listed again starts afresh. A skipped move doesn't count. Nor does putting a product after
+  itself, which does nothing and is never `already_moved`. Of the moves that were stored before
+  those that took a product along were kept (January 2027), only the last to name it counts.
 - If two offline moves want the same place, as when each puts a different product at the far left,
   the one that arrives last gets it, and no conflict is reported.
 - A conflict doesn't stop the rest of the edit. Its reason is `rival_request` (both stand), or

@@ -224,7 +224,6 @@ requests.
   and restarts are compared with a plain account of them.
 - That only `?displace=true` allows displacing, and that a refusal lists just what would be lost.
 - Where a product ends up after a `move` or a change of family, and which conflict is reported.
-  REVIEWS.md has a case where an old `move` undoes someone else's.
 - That a transfer is only refused for the reasons above, and in that order.
 - Where a transfer's movers stand, and that they count as the last to be listed there.
 - The order of `room` and what it says of each shelf, and which steps have `to_shelf` or

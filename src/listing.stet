@@ -1,6 +1,7 @@
 // A product as it's listed for one shelf, and how much of that shelf it takes.
 import json { Json }
 import ./catalog { Code, Facings, Grams, Millimeters, Product, max_facings }
+import ./last_move { LastMove }
 import ./requests { Editor, Note, Request, Requests, is_replaceable, Stamp }
 
 pub data Capacity {
@@ -37,14 +38,16 @@ pub fn PendingRemoval.is_seen_by(self, editor: Editor) -> Bool {
 pub data Carry { from_shelf: Code, version: Int }
 
 // `product` is a copy of the catalog's, so that a shelf can be planned and checked by itself.
-// `ticket` is lower for a product that was listed earlier, and `moved` says who last moved it.
+// `ticket` is lower for a product that was listed earlier. `moved` records the moves that named it,
+// and `taken_along` those that took it with its family.
 pub data Listing {
   code: Code,
   product: Product,
   requests: Requests,
   ticket: Int,
   facings: Granted = 0,
-  moved: Stamp? = none,
+  moved: LastMove? = none,
+  taken_along: LastMove? = none,
   removal: PendingRemoval? = none,
   carry: Carry? = none,
 }

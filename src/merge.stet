@@ -5,6 +5,7 @@ import json { Json }
 import ./catalog { Code, Facings, Product }
 import ./families
 import ./fitting { has_minimums, is_within_limits }
+import ./last_move { after_moving, has_missed }
 import ./listing {
   AlsoAsked, Capacity, Destination, Listing, PendingRemoval, is_copied_from, is_listed_once,
   keeps_unseen_requests, next_ticket,
@@ -200,32 +201,35 @@ fn ask_removal(
 // neighbor's. If two people move the same thing, the edit that arrived first stands.
 fn move_after(edit listings: List<Listing>, editor: Editor, at: Size, after: Code?) -> Clash? {
   claim if result is none and after != (old listings)[at].code {
-    is_permutation(listings, (old listings).with_item_at(at, Listing {
-      ..(old listings)[at],
-      moved: editor.stamp(),
-    }))
+    is_permutation(listings.map(without_moves), (old listings).map(without_moves))
   } else {
     listings == old listings
   }
 
-  var mover = copy listings[at]
   var neighbor: Listing? = none
   if after is some(code) {
-    if code == mover.code { return none }
+    if code == listings[at].code { return none }
     neighbor = listings[find(listings, code) else return :neighbor_not_listed]
   }
 
-  family = copy mover.product.family
+  family = copy listings[at].product.family
   is_within_family = neighbor?.product.family == family
-  if is_moved_unseen(mover, editor)
+  if has_missed(editor, listings[at].moved)
       or listings.any(
         other => follows(other, family, is_within_family) and is_moved_unseen(other, editor)
       ) {
     return :already_moved
   }
 
-  mover.moved = editor.stamp()
-  _ = listings.remove(at)
+  for position, edit listing in listings {
+    if position == at {
+      listing.moved = after_moving(listing.moved, editor)
+    } else if follows(listing, family, is_within_family) {
+      listing.taken_along = after_moving(listing.taken_along, editor)
+    }
+  }
+
+  mover = listings.remove(at)
   block = [mover] + listings.filter(other => follows(other, family, is_within_family))
   listings.retain(other => not follows(other, family, is_within_family))
   gap = match neighbor {
@@ -245,5 +249,5 @@ fn follows(listing: Listing, family: Str, is_within_family: Bool) -> Bool {
 }
 
 fn is_moved_unseen(listing: Listing, editor: Editor) -> Bool {
-  listing.moved is some(stamp) and stamp.by != editor.name and not editor.has_seen(stamp)
+  has_missed(editor, listing.moved) or has_missed(editor, listing.taken_along)
 }

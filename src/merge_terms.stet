@@ -104,3 +104,7 @@ spec fn is_reported(conflicts: [Conflict], position: Int) -> Bool {
     conflict.change == position and conflict.reason != :rival_request
   }
 }
+
+spec fn without_moves(listing: Listing) -> Listing {
+  Listing { ..listing, moved: none, taken_along: none }
+}

@@ -155,7 +155,7 @@ pub fn after_joining(
   plan
 }
 
-// Each is listed afresh, since its ticket and its last move only meant something on its old shelf.
+// Each is listed afresh, since its ticket and its past moves only meant something on its old shelf.
 fn with_movers(
   before: [Listing],
   movers: [Listing],

@@ -1,4 +1,5 @@
 import server/store
+import ./last_move { LastMove }
 import ./listing { PendingRemoval }
 import ./merge { Ask, Change }
 import ./requests { Stamp }
@@ -67,13 +68,8 @@ test outcome {
 
 test "a move on the old shelf doesn't stand in the way of one on the new" {
   var going = copy sketched_plan("p", [Sketch { family: :tins }]).listings
-  going[0].moved = Stamp { by: "bo", version: 90 }
-  expect after_joining(
-    sketched_plan("d", []),
-    going,
-    unstocked(),
-    cora(),
-    store.Table(),
-    "b",
-  ).listings[0].moved is none
+  going[0].moved = LastMove { by: "bo", version: 90 }
+  going[0].taken_along = going[0].moved
+  joined = after_joining(sketched_plan("d", []), going, unstocked(), cora(), store.Table(), "b")
+  expect joined.listings[0].moved is none and joined.listings[0].taken_along is none
 }
