@@ -1432,6 +1432,26 @@ test "an old move within a family is only skipped if someone else's named its pr
   })
 }
 
+test "stock is only fetched from a transfer's source while that doesn't list the product" {
+  with_server(() => {
+    (cora, ann, _, sam) = open_two_shelves(600)
+    _ = send_edit(ann, 1, [add("beans", 2)], "a")
+    _ = confirm(sam, 2, "a")
+    _ = send_edit(ann, 2, [transfer("beans", "b")], "a")
+    _ = approve_transfer(cora, "beans", 3, 1)
+    expect steps_of(sam, "b") == "put_on beans 2 from a"
+    _ = send_edit(ann, 4, [add("beans", 2)], "a")
+    expect steps_of(sam, "a") == "" and steps_of(sam, "b") == "put_on beans 2"
+
+    // They're still listed while they only wait, until their removal is approved.
+    _ = put_small_shelf(cora, "a?displace=true", height_mm: 50)
+    _ = send_edit(ann, 6, [remove("beans")], "a")
+    expect planned(sam, "a") == "" and steps_of(sam, "b") == "put_on beans 2"
+    _ = decide(cora, "beans", 7, true, "a")
+    expect steps_of(sam, "b") == "put_on beans 2 from a"
+  })
+}
+
 // The next two tests find every route by themselves. This takes a shelf through each state that
 // they should start from, with a person for each role.
 fn set_up_shop(name: Str) -> Customer {
