@@ -1941,7 +1941,8 @@ fn Ledger.compare(edit self, reader: TestClient, place: Place, listed_on: [List<
 
     if step.kind == "put_on"
         and @listed[step.product].carried is some((other, version))
-        and version > @confirmed {
+        and version > @confirmed
+        and not listed_on[Int(other)].has(step.product) {
       from = other.name
     }
 

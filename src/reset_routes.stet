@@ -6,6 +6,7 @@ import server/http { Request, Response }
 import server/verbs { Verbs }
 import ./access { Stocker, check_coordinator }
 import ./catalog { Code }
+import ./merge { is_listed }
 import ./moves { Step }
 import ./plan { Plan }
 import ./shelf { Confirmation, unknown_version }
@@ -20,6 +21,11 @@ pub fn add_routes(edit router: http.Router<Text>) {
 data StepReply is Json { step: Flat<Step>, to_shelf: Code? = none, from_shelf: Code? = none }
 
 fn step_reply(state: State, code: Str, plan: Plan, confirmed: Int?, step: Step) -> StepReply {
+  // Nobody is sent to fetch stock from a shelf that still wants the product.
+  claim if result.from_shelf is some(source) and state.shelves.row(source) is some(there) {
+    step is :put_on(block) and not is_listed(there.plan.listings, block.product)
+  }
+
   var reply = StepReply { step: Flat(step) }
   match step {
     :take_off(block) => if plan.listing(block.product) is none {
