@@ -109,8 +109,9 @@ There are none.
 - Stock doesn't follow a product through two transfers. After those from a to b to c with no reset
   between, the `take_off` on a has no `to_shelf`, and the `put_on` on c has no `from_shelf`.
 - A `put_on` has `from_shelf` if the product's present listing came by a transfer after the shelf's
-  confirmed version (or none is confirmed), and the source's confirmed arrangement had it at
-  approval. So a correction to a version from before the transfer brings `from_shelf` back.
+  confirmed version (or none is confirmed), the source's confirmed arrangement had it at approval,
+  and the source doesn't list it now, even to wait. So a correction to a version from before the
+  transfer brings `from_shelf` back, as does the product's leaving the source again.
 
 **People and limits**
 - A server is one co-op. Coordinators can change anyone's role but their own.

@@ -126,7 +126,8 @@ To send a product to another shelf in one step:
    version that you last saw. Each shelf gets one version, whose `cause` is `transferred_out` or
    `transferred_in`. The reply is the source's report, with the other's as `destination`.
 4. **Carry the stock across.** A `take_off` says where with `to_shelf`, if that shelf still lists the
-   product, and a `put_on` with `from_shelf`. Each shelf is confirmed by itself.
+   product, and a `put_on` with `from_shelf`, while that shelf doesn't list it. Each shelf is
+   confirmed by itself.
 
 The movers are the product and, with `with_family`, all of its family that the shelf lists. An
 approval is refused by the first of these that applies, and then nothing is saved.

@@ -33,7 +33,8 @@ fn step_reply(state: State, code: Str, plan: Plan, confirmed: Int?, step: Step) 
     }
     :put_on(block) => if plan.listing(block.product)?.carry is some(carry) {
       is_carried = confirmed is some(version) and version >= carry.version
-      if not is_carried { reply.from_shelf = carry.from_shelf }
+      is_wanted_there = state.shelves_listing(block.product).has(carry.from_shelf)
+      if not is_carried and not is_wanted_there { reply.from_shelf = carry.from_shelf }
     }
     :slide(_) => {}
   }
