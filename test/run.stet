@@ -9,6 +9,7 @@ import web
 const shelf_count = 20                // for one product
 const product_count = 200             // for one shelf
 const rival_count = 10                // for one product on one shelf
+const also_asked_count = 10           // for one pending removal
 const longest_note = `"`.repeat(400)  // Each takes two bytes in JSON.
 const password = "a long password"
 
@@ -94,6 +95,14 @@ fn add(number: Int) -> Text {
     .finish()
 }
 
+fn remove(number: Int) -> Text {
+  json.object()
+    .put("type", "remove")
+    .put("product", code(number))
+    .put("note", longest_note)
+    .finish()
+}
+
 // Each of these takes half of the shelf past the other half.
 fn move(number: Int) -> Text {
   json.object()
@@ -146,6 +155,35 @@ fn check_freshness(cora: web.Client) {
     .map(listed => listed.at("facings").int())
   check(saved.at("shelves").items().count() == shelf_count, "each shelf is planned for freshness")
   check(facings == List.filled(shelf_count, 2), "each shelf has what sells while it's fresh")
+}
+
+// Every product on this shelf has more out than sells in the day that it keeps.
+fn check_spoiling(cora: web.Client) {
+  first = 2 * product_count
+  for i in first..first + product_count {
+    _ = send(cora, "PUT", "/products/{code(i)}", product_body(i, 0))
+    _ = send(cora, "PATCH", "/products/{code(i)}", `{"fresh_days":1}`)
+  }
+
+  _ = send(cora, "PUT", "/shelves/dairy", shelf_body(100))
+  additions = edit_body(1, List.filled_by(product_count, i => add(first + i)))
+  report = send(cora, "POST", "/shelves/dairy/edits", additions)
+  spoiling = report.at("revision").at("layout").at("spoiling").items().count()
+  check(spoiling == product_count, "all that will spoil is reported")
+}
+
+// Asks for the removal of everything on one shelf, as often as that's kept, and declines one.
+fn check_removals(cora: web.Client, volunteer: web.Client) {
+  removals = edit_body(1, List.filled_by(product_count, remove))
+  for _ in 0..=also_asked_count { _ = send(volunteer, "POST", "/shelves/s0/edits", removals) }
+  shelf = send(cora, "GET", "/shelves/s0")
+  kept = shelf.at("listings")
+    .items()
+    .map(listing => listing.at("pending_removal").at("also_asked").items().count())
+  check(kept == List.filled(product_count, also_asked_count), "every removal is kept")
+
+  decline = json.object().put("approve", false).put("base_version", shelf.at("version").int())
+  _ = send(cora, "POST", "/shelves/s0/removals/{code(0)}", decline.finish())
 }
 
 // Asks for a transfer and approves it, and then sends the approval again.
@@ -225,6 +263,7 @@ fn main() {
     volunteers.push(volunteer)
   }
 
+  check_removals(cora, volunteers[0])
   check_transfers(cora, volunteers)
   listed = send(cora, "GET", "/products/{code(0)}/shelves").at("listed").items().count()
   check(listed == shelf_count, "each of a product's shelves is found")
@@ -263,5 +302,6 @@ fn main() {
     "old versions are kept",
   )
   check_freshness(cora)
+  check_spoiling(cora)
   check(exec.stop(server, :term, 10s) is :exited(0), "the server stops cleanly")
 }
