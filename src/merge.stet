@@ -5,7 +5,7 @@ import json { Json }
 import ./catalog { Code, Facings, Product }
 import ./families
 import ./fitting { has_minimums, is_within_limits }
-import ./last_move { after_moving, has_missed }
+import ./last_move { LastMove, after_moving, has_missed }
 import ./listing {
   AlsoAsked, Capacity, Destination, Listing, PendingRemoval, is_copied_from, is_listed_once,
   keeps_unseen_requests, next_ticket,
@@ -110,6 +110,12 @@ pub fn merge(
         or is_done(editor, changes[done], listings)
     }
 
+    invariant every done in 0..position {
+      if changes[done] is :remove(removal) and is_listed(old listings, removal.product) {
+        is_done(editor, changes[done], listings)
+      }
+    }
+
     if apply(edit listings, editor, change, look_up, removed_in, is_other_shelf) is some(reason) {
       conflicts.push(Conflict { change: position, product: change.product(), reason })
     }
@@ -200,10 +206,39 @@ fn ask_removal(
 // Within its family, a product moves alone. Otherwise it leads its family to the far side of the
 // neighbor's. If two people move the same thing, the edit that arrived first stands.
 fn move_after(edit listings: List<Listing>, editor: Editor, at: Size, after: Code?) -> Clash? {
-  claim if result is none and after != (old listings)[at].code {
-    is_permutation(listings.map(without_moves), (old listings).map(without_moves))
+  spec named = (old listings)[at]
+  spec takes_family = not any left in old listings {
+    left.code == after and left.product.family == named.product.family
+  }
+
+  // Nothing changes but the order, and the records of moves.
+  claim if result is none and after != named.code {
+    listings.size == (old listings).size
+      and (every was in old listings {
+        any now in listings { only_gains_moves(was, now) }
+      })
+      and every now in listings {
+        any was in old listings { only_gains_moves(was, now) }
+      }
   } else {
     listings == old listings
+  }
+
+  claim if is_listed_once(old listings) { is_listed_once(listings) }
+  claim takes_no_more_room(old listings, listings)
+
+  // It only goes ahead if the editor has seen everyone else's moves that named the product, and
+  // if its family goes too, all of theirs that moved any of that family.
+  claim if result is none and after != named.code {
+    not has_missed(editor, named.moved) and every was in old listings {
+      if takes_family and was.product.family == named.product.family {
+        not has_missed(editor, was.moved) and not has_missed(editor, was.taken_along)
+      }
+    }
+  }
+
+  claim if result is none and after != named.code {
+    is_recorded(editor, named, takes_family, listings)
   }
 
   var neighbor: Listing? = none
@@ -221,15 +256,18 @@ fn move_after(edit listings: List<Listing>, editor: Editor, at: Size, after: Cod
     return :already_moved
   }
 
-  for position, edit listing in listings {
-    if position == at {
-      listing.moved = after_moving(listing.moved, editor)
-    } else if follows(listing, family, is_within_family) {
-      listing.taken_along = after_moving(listing.taken_along, editor)
-    }
-  }
+  record_move(edit listings, editor, at, is_within_family)
+  reorder(edit listings, at, neighbor, is_within_family)
+  none
+}
+
+fn reorder(edit listings: List<Listing>, at: Size, neighbor: Listing?, is_within_family: Bool) {
+  claim is_permutation(listings, old listings)
+  claim if is_listed_once(old listings) { is_listed_once(listings) }
+  claim takes_no_more_room(old listings, listings)
 
   mover = listings.remove(at)
+  family = copy mover.product.family
   block = [mover] + listings.filter(other => follows(other, family, is_within_family))
   listings.retain(other => not follows(other, family, is_within_family))
   gap = match neighbor {
@@ -241,7 +279,28 @@ fn move_after(edit listings: List<Listing>, editor: Editor, at: Size, after: Cod
 
   rest = listings.split_off(gap)
   listings += block + rest
-  none
+}
+
+fn record_move(edit listings: List<Listing>, editor: Editor, at: Size, is_within_family: Bool) {
+  require at < listings.size
+  claim is_recorded(editor, (old listings)[at], not is_within_family, listings)
+  claim listings.size == (old listings).size
+    and every position, was in old listings { only_gains_moves(was, listings[position]) }
+  claim takes_no_more_room(old listings, listings)
+
+  family = copy listings[at].product.family
+  for position, edit listing in listings {
+    invariant if position > at { is_news_to_others(editor, listings[at].moved) }
+
+    if position == at {
+      listing.moved = after_moving(listing.moved, editor)
+    } else if follows(listing, family, is_within_family) {
+      listing.taken_along = after_moving(listing.taken_along, editor)
+    }
+  }
+
+  prove listings[at].code == (old listings)[at].code
+    and is_news_to_others(editor, listings[at].moved)
 }
 
 fn follows(listing: Listing, family: Str, is_within_family: Bool) -> Bool {

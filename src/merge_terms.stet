@@ -14,8 +14,13 @@ pub spec fn is_too_late(editor: Editor, removed_in: Int?) -> Bool {
   removed_in is some(version) and editor.base_version < version
 }
 
-// Whatever was pending still is, though more may have joined the end of its `also_asked`.
-spec fn stays_pending(was: PendingRemoval?, now: PendingRemoval?) -> Bool {
+// Whatever was pending still is, though more may have joined the end of its `also_asked`. This is
+// opaque so that the proofs of the store's rules just pass it along.
+pub spec fn stays_pending(was: PendingRemoval?, now: PendingRemoval?) -> Bool {
+  opaque
+
+  claim if was == now { result }
+
   earlier = was else return true
   now is some(later)
     and later.note == earlier.note
@@ -24,14 +29,54 @@ spec fn stays_pending(was: PendingRemoval?, now: PendingRemoval?) -> Bool {
     and later.also_asked.first_items(earlier.also_asked.size) == earlier.also_asked
 }
 
-// `now` is the same listing as `was`, with its place, its pending removal and every request that
-// the editor can't replace. The others only go if they ask for this product themselves.
+// Whoever had missed one of the listing's moves is still known to have.
+spec fn remembers_moves(was: Listing, now: Listing) -> Bool {
+  every other: Editor {
+    (not has_missed(other, was.moved) or has_missed(other, now.moved))
+      and (not has_missed(other, was.taken_along) or has_missed(other, now.taken_along))
+  }
+}
+
+spec fn only_gains_moves(was: Listing, now: Listing) -> Bool {
+  now == Listing { ..was, moved: now.moved, taken_along: now.taken_along }
+    and remembers_moves(was, now)
+}
+
+// Whoever else is working from before this edit has missed a move.
+spec fn is_news_to_others(editor: Editor, last: LastMove?) -> Bool {
+  opaque
+  every other: Editor {
+    if other.name != editor.name and other.base_version < editor.version { has_missed(other, last) }
+  }
+}
+
+// The editor's move is on record for the product that it named, and for any that it took along.
+spec fn is_recorded(
+  editor: Editor,
+  named: Listing,
+  takes_family: Bool,
+  listings: [Listing],
+) -> Bool {
+  (any now in listings {
+    now.code == named.code and is_news_to_others(editor, now.moved)
+  })
+    and every now in listings {
+      if takes_family and now.product.family == named.product.family and now.code != named.code {
+        is_news_to_others(editor, now.taken_along)
+      }
+    }
+}
+
+// `now` is the same listing as `was`, with its place, its moves, its pending removal and every
+// request that the editor can't replace. The others only go if they ask for this product
+// themselves.
 spec fn carries_on(editor: Editor, changes: [Change], was: Listing, now: Listing) -> Bool {
   now.code == was.code
     and now.product == was.product
     and now.ticket == was.ticket
     and now.facings == was.facings
     and stays_pending(was.removal, now.removal)
+    and remembers_moves(was, now)
     and (now.requests == was.requests or any change in changes { asks_for(change, was.code) })
     and every request in was.requests.standing {
       if not is_replaceable(request, editor.name, editor.base_version) {
@@ -103,8 +148,4 @@ spec fn is_reported(conflicts: [Conflict], position: Int) -> Bool {
   any conflict in conflicts {
     conflict.change == position and conflict.reason != :rival_request
   }
-}
-
-spec fn without_moves(listing: Listing) -> Listing {
-  Listing { ..listing, moved: none, taken_along: none }
 }

@@ -1,6 +1,7 @@
 // What `State.rules` asks of a shelf's plans before and after a change. These call nothing that the
 // routes do, so that a slip there doesn't change them too.
 import ./listing { Listing, PendingRemoval, keeps_unseen_requests }
+import ./merge { stays_pending }
 import ./plan { Plan }
 import ./removals { RemovalRecords, is_each_drop_recorded, revives_nothing }
 import ./requests { Request, Stamp }
@@ -32,11 +33,17 @@ pub fn keeps_requests(before: Plan, after: Plan, revision: Revision) -> Bool {
 
 // Whether each pending removal still is, unless the author may decide it and had seen all of it.
 pub fn keeps_removals(before: Plan, after: Plan, revision: Revision, may_decide: Bool) -> Bool {
+  claim result == every was in before.listings {
+    if was.removal is some(removal) {
+      (may_decide and was_all_seen(removal, revision)) or any now in after.listings {
+        now.code == was.code and stays_pending(was.removal, now.removal)
+      }
+    }
+  }
+
   before.listings.all(was => {
     removal = was.removal else return true
-    is_seen = was_seen(removal.asked, revision)
-      and removal.also_asked.all(also => was_seen(also.asked, revision))
-    (may_decide and is_seen)
+    (may_decide and was_all_seen(removal, revision))
       or after.listings.any(now => now.code == was.code and is_pending(removal, now))
   })
 }
@@ -127,6 +134,11 @@ fn wishes(listing: Listing) -> List<(Text, Int, Text)> {
 
 fn was_seen(stamp: Stamp, revision: Revision) -> Bool {
   revision.base_version is some(base) and stamp.version <= base
+}
+
+fn was_all_seen(removal: PendingRemoval, revision: Revision) -> Bool {
+  was_seen(removal.asked, revision)
+    and removal.also_asked.all(also => was_seen(also.asked, revision))
 }
 
 // An author may also replace their own request, unless they made it from a later version than this
