@@ -71,8 +71,8 @@ There are none.
   its product. A move names its `product`, and not its `after`.
 - Later moves, changes of family and other products' removals don't erase a move, but a product
   that's listed again starts afresh. A skipped move doesn't count. Nor does putting a product after
-  itself, which does nothing and is never `already_moved`. Of the moves that were stored before
-  those that took a product along were kept (January 2027), only the last to name it counts.
+  itself, which does nothing and is never `already_moved`. Of the moves stored before this rule
+  (January 2027), a product only remembers the last that named it.
 - If two offline moves want the same place, as when each puts a different product at the far left,
   the one that arrives last gets it, and no conflict is reported.
 - A conflict doesn't stop the rest of the edit. Its reason is `rival_request` (both stand), or

@@ -168,9 +168,15 @@ while it's fresh.
 - A request for facings is never skipped if the product was listed before the edit. Nor is an `add`
   of a product from the catalog, unless it has been removed since the edit's `base_version`. It's
   only tested that other changes aren't skipped without cause.
-- An edit keeps every pending removal, and the requests for each product that it doesn't ask about.
-- A decision on a pending removal is refused as unseen if, and only if, it would drop something that
-  the coordinator hasn't seen. Otherwise it changes just that listing, before the shelf is planned
+- A `remove` of a listed product is kept with its note and author, whatever was pending already.
+- An edit keeps every pending removal with its `also_asked`, and the requests for each product that
+  it doesn't ask about.
+- A move is recorded on its product, and on the rest of its family unless it's within that family.
+  No edit erases such a record. A move never goes ahead if someone else's later than its
+  `base_version` is recorded as naming its product or, if its family goes too, as moving any of them.
+  It's only tested that those are the products that change places.
+- A decision on a pending removal is refused as unseen if, and only if, it would end something that
+  came after its `base_version`. Otherwise it changes just that listing, before the shelf is planned
   again. This doesn't cover approving a transfer.
 
 **Proved for every transfer that's approved** (src/removal_routes.stet and src/transfers.stet):
@@ -186,11 +192,12 @@ those that list the product already, or where a quota would refuse the `add`.
 **Proved for every route,** including any that's added later, and also checked on each write
 (`State.rules` in src/state.stet):
 - Only a coordinator changes a product, a minimum or a shelf's limits, or takes a product off a shelf.
-- Only someone who has seen a request can replace or drop it, and only a coordinator who has seen a
-  pending removal can end it. People count as having seen all up to their `base_version`, and
-  whatever they asked for themselves.
-- Your change doesn't drop a request that you made from a later `base_version`, unless it approves a
-  removal or a transfer.
+- Only a coordinator ends a pending removal or transfer, and only if neither it nor anything in its
+  `also_asked` came after their `base_version`.
+- A product isn't removed or transferred if a request for its facings came after that
+  `base_version`, whoever made it.
+- While it stays listed, your change only replaces requests that came by its `base_version`, and
+  those of your own that weren't made from a later one.
 - A product that's removed or transferred only comes back to that shelf by a change made from the
   version in which it left, or a later one. This doesn't cover removals from before January 2027.
 - A product that's sent from the shelf to the waiting list is named in that version's `displaced`.
@@ -214,10 +221,10 @@ or version on a request, though an edit is proved not to. A coordinator's new ro
 change as a correction, or as allowed to displace, without being asked. The proofs cover the calls
 that return, so they don't rule out a panic or a refusal.
 
-**Checked on every write,** and not proved: the quotas on products, shelves, listings and rival
-requests. Each write is also checked for half a transfer: even in a new route, a product with a
-pending transfer only leaves its shelf if every mover gets facings on the destination, with its
-requests.
+**Checked on every write,** and not proved: the quotas on products, shelves, listings, rival
+requests and `also_asked`. Each write is also checked for half a transfer: even in a new route, a
+product with a pending transfer only leaves its shelf if every mover gets facings on the
+destination, with its requests.
 
 **Only tested:**
 - That each route passes on what it was sent, looks up the right records, saves the result and
@@ -225,11 +232,13 @@ requests.
   and restarts are compared with a plain account of them.
 - That only `?displace=true` allows displacing, and that a refusal lists just what would be lost.
 - Where a product ends up after a `move` or a change of family, and which conflict is reported.
+  Generated moves are compared with a model that remembers every earlier one.
+- The order in which removals join `also_asked`, and that a skipped `transfer` doesn't.
 - That a transfer is only refused for the reasons above, and in that order.
 - Where a transfer's movers stand, and that they count as the last to be listed there.
 - The order of `room` and what it says of each shelf, and which steps have `to_shelf` or
-  `from_shelf`. One part is proved: the search for a `to_shelf` only finds a shelf that lists the
-  product.
+  `from_shelf`. Two parts are proved: the search for a `to_shelf` only finds a shelf that lists the
+  product, and a `from_shelf` never names one that does.
 - The order of the waiting list, and the days of stock that a trim or `spoiling` shows.
 - That the moves lift few facings.
 - That only `"correction": true` makes a correction, and that only a coordinator may send it.
