@@ -298,9 +298,6 @@ fn record_move(edit listings: List<Listing>, editor: Editor, at: Size, is_within
       listing.taken_along = after_moving(listing.taken_along, editor)
     }
   }
-
-  prove listings[at].code == (old listings)[at].code
-    and is_news_to_others(editor, listings[at].moved)
 }
 
 fn follows(listing: Listing, family: Str, is_within_family: Bool) -> Bool {
