@@ -172,8 +172,8 @@ while it's fresh.
 - An edit keeps every pending removal with its `also_asked`, and the requests for each product that
   it doesn't ask about.
 - A move is recorded on its product, and on the rest of its family unless it's within that family.
-  No edit erases such a record. A move never goes ahead if someone else's later than its
-  `base_version` is recorded as naming its product or, if its family goes too, as moving any of them.
+  No edit erases such a record. A move never goes ahead if the records show that, since its
+  `base_version`, someone else has named its product or, if its family goes too, moved any of them.
   It's only tested that those are the products that change places.
 - A decision on a pending removal is refused as unseen if, and only if, it would end something that
   came after its `base_version`. Otherwise it changes just that listing, before the shelf is planned
