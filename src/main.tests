@@ -11,9 +11,14 @@ import ./layout { Layout, Placement }
 import ./listing { Capacity }
 import ./merge { Ask, Change, Move, Removal, Transfer }
 import ./moves
-import ./offers { Offer }
 import ./requests { Request, Stamp }
 import ./samples { sample_capacity, sample_product }
+import ./scenes/shop {
+  ShownStep, open_shop, open_plain_shop, open_two_shelves, open_dairy, cube, enter, coordinator,
+  give_role, member, add, set_facings, move, remove, transfer, put_product, put_shelf,
+  put_small_shelf, send_edit, decide, approve_transfer, confirm, correct, refusal_of, conflicts,
+  planned, trims_of, standing, versions, room, steps_of,
+}
 
 with scenarios
 
@@ -23,67 +28,6 @@ fn with_server(scene: fn()) {
     settings: ["COORDINATOR_NAME=cora", "COORDINATOR_PASSWORD=cora password"],
     scene,
   )
-}
-
-fn enter(path: Str, name: Str) -> Reply {
-  anonymous().post(path, "name={name}&password={name}+password", :form)
-}
-
-fn coordinator() -> TestClient { as_user("cora").with_login(enter("/login", "cora")) }
-
-fn give_role(by: TestClient, id: Str, role: Role) -> Reply {
-  by.put("/members/{id}/role", json.object().put("role", role.name).finish())
-}
-
-fn member(name: Str, role: Role) -> TestClient {
-  joined = enter("/join", name)
-  expect give_role(coordinator(), joined.text_at("id"), role).status() == 200
-  as_user(name).with_login(joined)
-}
-
-fn put_product(by: TestClient, code: Str, product: Product) -> Reply {
-  by.put("/products/{code}", json.encode(product))
-}
-
-fn put_shelf(by: TestClient, code: Str, width_mm: Int) -> Reply {
-  by.put(
-    "/shelves/{code}",
-    json.object().put("name", "Aisle 1").put("capacity", sample_capacity(width_mm)).finish(),
-  )
-}
-
-// Sets up shelf a1, which is 600 mm wide and at version 1, and returns the coordinator. Each
-// product is 100 mm wide, and those later in the alphabet sell faster.
-fn open_shop() -> TestClient {
-  cora = coordinator()
-  _ = put_shelf(cora, "a1", 600)
-  _ = put_product(cora, "beans", sample_product("tins", weekly_sales: 7))
-  _ = put_product(cora, "corn", sample_product("tins", weekly_sales: 14))
-  _ = put_product(cora, "oats", Product {
-    ..sample_product("grains", weekly_sales: 28),
-    minimum_facings: 5,
-  })
-
-  _ = put_product(cora, "rice", sample_product("grains", weekly_sales: 70))
-  cora
-}
-
-fn add(product: Code, facings: Facings, note: Str = "") -> Change {
-  :add(Ask { product, facings, note })
-}
-
-fn send_edit(by: TestClient, base_version: Int, changes: List<Change>, shelf: Str = "a1") -> Reply {
-  by.post(
-    "/shelves/{shelf}/edits",
-    json.object().put("base_version", base_version).put("changes", changes).finish(),
-  )
-}
-
-// What's planned for a shelf, from left to right.
-fn planned(by: TestClient, shelf: Str = "a1") -> Text {
-  arrangement =
-    json.decode<List<Placement>>(by.get("/shelves/{shelf}").json_at("layout.arrangement"))
-  arrangement.map(placement => "{placement.product} {placement.facings}").join(", ")
 }
 
 test "a coordinator adds a product and replaces it, and nobody else can" {
@@ -180,11 +124,7 @@ test "offline edits are merged, and the trims that make them fit are reported" {
     expect send_edit(ann, 1, [add("beans", 3), add("rice", 2)]).int_at("revision.layout.trims.size")
       == 0
 
-    reply = send_edit(bo, 1, [
-      add("corn", 2),
-      add("rice", 3),
-      :move(Move { product: "rice", after: none }),
-    ])
+    reply = send_edit(bo, 1, [add("corn", 2), add("rice", 3), move("rice", none)])
     expect planned(ann) == "rice 3, beans 1, corn 2"
     expect reply.json_at("revision.layout.trims")
       == `[{"product":"beans","requested":3,"facings":1,"days_of_stock":4.0}]`
@@ -366,21 +306,6 @@ test "a new minimum or size plans each of the product's shelves again" {
   })
 }
 
-fn remove(product: Code, note: Str = "") -> Change { :remove(Removal { product, note }) }
-
-fn decide(
-  by: TestClient,
-  product: Str,
-  base_version: Int,
-  approve: Bool,
-  shelf: Str = "a1",
-) -> Reply {
-  by.post(
-    "/shelves/{shelf}/removals/{product}",
-    json.object().put("base_version", base_version).put("approve", approve).finish(),
-  )
-}
-
 test "a product stays until a coordinator approves its removal, which lets a waiting one in" {
   with_server(() => {
     (cora, ann) = (open_shop(), member("ann", :volunteer))
@@ -398,7 +323,7 @@ test "a product stays until a coordinator approves its removal, which lets a wai
     expect cora.get("/shelves/a1").json_at("listings.0.pending_removal") == "null"
 
     // A `set_facings` from before the removal doesn't undo it.
-    late = send_edit(ann, 2, [:set_facings(Ask { product: "beans", facings: 3 })])
+    late = send_edit(ann, 2, [set_facings("beans", 3)])
     expect late.text_at("revision.conflicts.0.reason") == "not_listed"
     expect planned(ann) == "corn 1, oats 5"
   })
@@ -436,7 +361,7 @@ test "a request that races with an approval either stops it, or is reported as t
     replies = simulate(only: [], () => tasks.map_index(2, i => if i == 0 {
       decide(cora, "beans", 2, true)
     } else {
-      send_edit(bo, 2, [:set_facings(Ask { product: "beans", facings: 4 })])
+      send_edit(bo, 2, [set_facings("beans", 4)])
     }))
 
     if replies[0].status() == 200 {
@@ -445,10 +370,6 @@ test "a request that races with an approval either stops it, or is reported as t
       expect replies[0].text_at("error") == "unseen_request" and planned(bo) == "beans 4"
     }
   })
-}
-
-fn confirm(by: TestClient, version: Int, shelf: Str = "a1") -> Reply {
-  by.post("/shelves/{shelf}/confirmations", json.object().put("version", version).finish())
 }
 
 test "moves start from what was last confirmed, even if the plan changed during that reset" {
@@ -493,35 +414,6 @@ test "only a version that exists is confirmed, and the latest stands whichever a
     expect sam.get("/shelves/a1/moves").int_at("from_version") == 2
     expect confirm(sam, 1).text_at("error") == "already_superseded"
   })
-}
-
-// Sets up shelf a1 at version 1, and returns the coordinator. Each product is 100 mm wide, sells as
-// fast as the others, and is the only one of its family.
-fn open_plain_shop(width_mm: Int = 400) -> TestClient {
-  cora = coordinator()
-  _ = put_shelf(cora, "a1", width_mm)
-  for code in ["beans", "jam", "oats", "rice", "salt", "tea"] {
-    _ = put_product(cora, code, sample_product(code, weekly_sales: 10))
-  }
-
-  cora
-}
-
-fn set_facings(product: Code, facings: Facings, note: Str = "") -> Change {
-  :set_facings(Ask { product, facings, note })
-}
-
-data ShownConflict is json.Json { change: Int, reason: Text }
-
-fn conflicts(report: Reply) -> Text {
-  shown = json.decode<List<ShownConflict>>(report.json_at("revision.conflicts"))
-  shown.map(conflict => "{conflict.change} {conflict.reason}").join(", ")
-}
-
-// The requests that stand for the product at this position on a shelf.
-fn standing(by: TestClient, at: Int, shelf: Str = "a1") -> Text {
-  shown = json.decode<List<Request>>(by.get("/shelves/{shelf}").json_at("listings.{at}.requests"))
-  shown.map(request => "{request.asked.by} {request.facings}").join(", ")
 }
 
 test "an old edit doesn't bring back a removed product, but counts once it's listed again" {
@@ -654,17 +546,10 @@ test "a refusal names each shelf that would lose something, in order of code" {
       _ = send_edit(cora, 1, [add("oats", 1), add("tea", 1), add("jam", 1)], shelf)
     }
 
-    _ = send_edit(cora, 2, [:move(Move { product: "jam", after: none })], "b10")
+    _ = send_edit(cora, 2, [move("jam", none)], "b10")
     expect cora.patch("/products/oats", `{"width_mm":300}`).json_at("displaced")
       == `[{"shelf":"b10","products":["jam","tea"]},{"shelf":"b2","products":["jam"]},{"shelf":"c","products":["oats"]}]`
   })
-}
-
-fn correct(by: TestClient, version: Int, correction: Bool = true, shelf: Str = "a1") -> Reply {
-  by.post(
-    "/shelves/{shelf}/confirmations",
-    json.object().put("version", version).put("correction", correction).finish(),
-  )
 }
 
 test "a coordinator takes back a mistaken confirmation, and nobody else can" {
@@ -717,28 +602,6 @@ test "a confirmation that races with a correction counts just if it comes after 
   })
 }
 
-// Sets up shelves a and b at version 1, and returns Cora, Ann, Bob and Sam. The packages are alike,
-// and each product is the only one of its family, but for the milks and spices.
-fn open_two_shelves(width_of_a: Int = 400) -> (TestClient, TestClient, TestClient, TestClient) {
-  cora = coordinator()
-  _ = put_small_shelf(cora, "a", width_of_a)
-  _ = put_small_shelf(cora, "b")
-  for code in ["beans", "jam", "rice", "tea"] { _ = put_product(cora, code, cube(code)) }
-  for code in ["oat", "soy", "almond", "goat"] { _ = put_product(cora, code, cube("milk")) }
-  _ = put_product(cora, "pepper", cube("spice"))
-  _ = put_product(cora, "salt", Product { ..cube("spice"), minimum_facings: 2 })
-  (cora, member("ann", :volunteer), member("bob", :volunteer), member("sam", :stocker))
-}
-
-fn cube(family: Code) -> Product {
-  Product { ..sample_product(family, weekly_sales: 10), height_mm: 100, grams: 100 }
-}
-
-fn put_small_shelf(by: TestClient, code: Str, width_mm: Int = 400, height_mm: Int = 300) -> Reply {
-  capacity = Capacity { ..sample_capacity(width_mm, 30_000), height_mm }
-  by.put("/shelves/{code}", json.object().put("name", code).put("capacity", capacity).finish())
-}
-
 // Salt waits on shelf a, and of the shelves b to g, only some have room for it.
 fn crowd_out_salt(cora: TestClient, ann: TestClient) {
   for code in ["c", "d", "e", "f"] { _ = put_small_shelf(cora, code) }
@@ -748,12 +611,6 @@ fn crowd_out_salt(cora: TestClient, ann: TestClient) {
   _ = send_edit(ann, 1, [add("tea", 1)], "d")
   _ = send_edit(ann, 1, [add("tea", 3)], "e")
   _ = send_edit(ann, 1, [add("tea", 1), add("jam", 1), add("rice", 1)], "f")
-}
-
-// The shelves that are offered for a product.
-fn room(by: TestClient, product: Str) -> Text {
-  offers = json.decode<List<Offer>>(by.get("/products/{product}/shelves").json_at("room"))
-  offers.map(offer => offer.shelf).join(" ")
 }
 
 test "a product's shelves are those that list it, and the best of those with room" {
@@ -791,44 +648,6 @@ test "a product that's on the most shelves that it may be is offered no more" {
     expect sam.get("/products/tea/shelves").text_at("listed.2.shelf") == "s10"
     expect room(sam, "jam") == "a b s0 s1 s10 s11 s12 s13 s14 s15"
   })
-}
-
-fn transfer(product: Code, to: Code, with_family: Bool = false) -> Change {
-  :transfer(Transfer { product, to, with_family })
-}
-
-fn approve_transfer(
-  by: TestClient,
-  product: Str,
-  base: Int,
-  to_base: Int,
-  shelf: Str = "a",
-) -> Reply {
-  body =
-    json.object().put("approve", true).put("base_version", base).put("to_base_version", to_base)
-  by.post("/shelves/{shelf}/removals/{product}", body.finish())
-}
-
-fn refusal_of(reply: Reply) -> Text { "{reply.status()} {reply.text_at("error")}" }
-
-// The versions of shelves a and b.
-fn versions(by: TestClient) -> List<Int> {
-  ["a", "b"].map(shelf => by.get("/shelves/{shelf}").int_at("version"))
-}
-
-data ShownStep { kind: Text, product: Text, facings: Int, to_shelf: Text?, from_shelf: Text? }
-ShownStep is json.Json { kind as "type" }
-
-// A shelf's moves, in brief.
-fn steps_of(by: TestClient, shelf: Str) -> Text {
-  steps = json.decode<List<ShownStep>>(by.get("/shelves/{shelf}/moves").json_at("steps"))
-  steps
-    .map(step => {
-      to = step.to_shelf.map(other => " to {other}") else ""
-      from = step.from_shelf.map(other => " from {other}") else ""
-      "{step.kind} {step.product} {step.facings}{to}{from}"
-    })
-    .join(", ")
 }
 
 test "a transfer takes a product and its requests to another shelf, where old edits can't undo it" {
@@ -1121,14 +940,6 @@ test "whatever fails, a transfer changes both shelves or neither, and a retry do
   })
 }
 
-// Sets up shelf a at version 1, and returns Cora and Ann. A facing of milk lasts one day there.
-fn open_dairy(fresh_days: FreshDays?) -> (TestClient, TestClient) {
-  cora = coordinator()
-  _ = put_small_shelf(cora, "a", 600)
-  _ = put_product(cora, "milk", Product { ..cube("milk"), weekly_sales: 28, fresh_days })
-  (cora, member("ann", :volunteer))
-}
-
 test "a coordinator says how long a product keeps, and it's shown until it's cleared" {
   with_server(() => {
     (cora, ann) = open_dairy(none)
@@ -1155,10 +966,6 @@ test "a coordinator says how long a product keeps, and it's shown until it's cle
       expect ann.get("/products/milk").int_at("product.fresh_days") == 1
     }
   })
-}
-
-fn trims_of(by: TestClient, shelf: Str) -> Text {
-  by.get("/shelves/{shelf}").json_at("layout.trims")
 }
 
 test "a product gets what sells while it's fresh, and its request is met if sales pick up" {
@@ -1383,8 +1190,6 @@ test "a minimum that won't sell while it's fresh is reported, though nothing is 
   })
 }
 
-fn move(product: Code, after: Code?) -> Change { :move(Move { product, after }) }
-
 test "reordering a family doesn't let my older move undo someone else's move of it" {
   with_server(() => {
     (_, ann, bob, _) = open_two_shelves(600)
@@ -1464,10 +1269,10 @@ fn set_up_shop(name: Str) -> Customer {
   for code in [beans, rice] { _ = put_product(cora, code, sample_product(code)) }
   _ = send_edit(volunteer, 1, [add(beans, 3), add(rice, 2), remove(beans), remove(rice)], shelf)
   _ = confirm(stocker, 2, shelf)
-  _ = cora.post("/shelves/{shelf}/removals/{beans}", `{"base_version":2,"approve":true}`)
+  _ = decide(cora, beans, 2, true, shelf)
   _ = cora.patch("/products/{rice}", `{"minimum_facings":2}`)
   _ = send_edit(volunteer, 2, [add(beans, 1)], shelf)
-  _ = send_edit(volunteer, 3, [add(beans, 1), :move(Move { product: beans, after: none })], shelf)
+  _ = send_edit(volunteer, 3, [add(beans, 1), move(beans, none)], shelf)
   other = "{name}-other"
   _ = put_shelf(cora, other, 300)
   _ = send_edit(volunteer, 6, [transfer(beans, other)], shelf)
