@@ -15,9 +15,9 @@ import ./requests { Request, Stamp }
 import ./samples { sample_capacity, sample_product }
 import ./scenes/shop {
   ShownStep, open_shop, open_plain_shop, open_two_shelves, open_dairy, cube, enter, coordinator,
-  give_role, member, add, set_facings, move, remove, transfer, put_product, put_shelf,
-  put_small_shelf, send_edit, decide, approve_transfer, confirm, correct, refusal_of, conflicts,
-  planned, trims_of, standing, versions, room, steps_of,
+  give_role, member, add, set_facings, move, remove, sized, transfer, put_product, put_shelf,
+  send_edit, decide, approve_transfer, confirm, refusal_of, conflicts, planned, trims_of, standing,
+  versions, room, steps_of,
 }
 
 with scenarios
@@ -104,16 +104,16 @@ test "the catalog is read by code, or in pages" {
 test "a coordinator sets a shelf's limits, and each version is kept" {
   with_server(() => {
     (cora, ann) = (coordinator(), member("ann", :volunteer))
-    expect put_shelf(cora, "a1", 900).status() == 201
-    expect put_shelf(cora, "a1", 1200).int_at("version") == 2
-    expect put_shelf(ann, "a1", 5000).status() == 403
+    expect put_shelf(cora, "a", sample_capacity(900)).status() == 201
+    expect put_shelf(cora, "a", sample_capacity(1200)).int_at("version") == 2
+    expect put_shelf(ann, "a", sample_capacity(5000)).status() == 403
 
     kill()
     start([])
     expect ann.get("/shelves").json_at("items.0.version") == "2"
-    expect ann.get("/shelves/a1").int_at("capacity.width_mm") == 1200
-    expect ann.get("/shelves/a1/versions/1").text_at("revision.by") == "cora"
-    expect ann.get("/shelves/a1/versions/3").status() == 404
+    expect ann.get("/shelves/a").int_at("capacity.width_mm") == 1200
+    expect ann.get("/shelves/a/versions/1").text_at("revision.by") == "cora"
+    expect ann.get("/shelves/a/versions/3").status() == 404
     expect ann.get("/shelves/b2").status() == 404
   })
 }
@@ -130,7 +130,7 @@ test "offline edits are merged, and the trims that make them fit are reported" {
       == `[{"product":"beans","requested":3,"facings":1,"days_of_stock":4.0}]`
     expect reply.json_at("revision.conflicts")
       == `[{"change":1,"product":"rice","reason":"rival_request"}]`
-    expect ann.get("/shelves/a1/versions/3").body == reply.body
+    expect ann.get("/shelves/a/versions/3").body == reply.body
   })
 }
 
@@ -142,11 +142,12 @@ test "a product that can't fit waits with its request, until there's room" {
     expect reply.json_at("revision.layout.waiting")
       == `[{"product":"oats","reason":"too_wide","requests":[{"facings":6,"note":"Members keep asking","asked":{"by":"ann","version":2}}]}]`
 
-    expect put_shelf(cora, "a1", 800).int_at("revision.layout.waiting.size") == 0
+    expect put_shelf(cora, "a", sample_capacity(800)).int_at("revision.layout.waiting.size") == 0
     expect planned(ann) == "beans 1, corn 1, oats 6"
 
-    expect put_shelf(cora, "a1?displace=true", 600).json_at("revision.displaced") == `["oats"]`
-    expect ann.get("/shelves/a1").text_at("layout.waiting.0.requests.0.note")
+    expect put_shelf(cora, "a", sample_capacity(600), displace: true).json_at("revision.displaced")
+      == `["oats"]`
+    expect ann.get("/shelves/a").text_at("layout.waiting.0.requests.0.note")
       == "Members keep asking"
   })
 }
@@ -163,11 +164,8 @@ test "each of a shelf's new limits applies to what's already on it" {
       (Capacity { ..roomy, depth_mm: 99 }, "too_deep"),
       (Capacity { width_mm: 300, height_mm: 120, depth_mm: 100, max_grams: 1_500 }, "beans 3"),
     ] {
-      _ = cora.put(
-        "/shelves/a1?displace=true",
-        json.object().put("name", outcome).put("capacity", capacity).finish(),
-      )
-      shelf = cora.get("/shelves/a1")
+      _ = put_shelf(cora, "a", capacity, name: outcome, displace: true)
+      shelf = cora.get("/shelves/a")
       expect shelf.text_at("name") == outcome and shelf.json_at("capacity") == json.encode(capacity)
       is_waiting = shelf.int_at("layout.waiting.size") == 1
       expect outcome
@@ -180,13 +178,13 @@ test "a shelf shows what was asked for beside what was granted, and counts what'
   with_server(() => {
     cora = open_shop()
     _ = send_edit(cora, 1, [add("beans", 5), add("rice", 4), add("oats", 5)])
-    shelf = cora.get("/shelves/a1")
+    shelf = cora.get("/shelves/a")
     expect shelf.json_at("listings.0")
       == `{"product":"beans","name":"A tin of tins","family":"tins","minimum_facings":1,"requested":5,"facings":2,"requests":[{"facings":5,"note":"","asked":{"by":"cora","version":2}}],"pending_removal":null}`
     expect shelf.int_at("used_width_mm") == 600 and shelf.int_at("used_grams") == 12_000
     expect cora.get("/shelves").json_at("items.0")
-      == `{"code":"a1","name":"Aisle 1","version":2,"waiting":1,"pending_removals":0,"needs_reset":true}`
-    expect not cora.get("/shelves/a1/versions/2").contains("base_version")
+      == `{"code":"a","name":"Aisle 1","version":2,"waiting":1,"pending_removals":0,"needs_reset":true}`
+    expect not cora.get("/shelves/a/versions/2").contains("base_version")
   })
 }
 
@@ -201,11 +199,11 @@ test "an edit needs a volunteer, a shelf and a version that exists" {
     for note in ["n".repeat(401), "\\u0001"] {
       body =
         `{"base_version":1,"changes":[{"type":"add","product":"beans","facings":1,"note":"NOTE"}]}`
-      expect cora.post("/shelves/a1/edits", body.replace("NOTE", note)).text_at("field")
+      expect cora.post("/shelves/a/edits", body.replace("NOTE", note)).text_at("field")
         == "changes[0].note"
     }
 
-    expect cora.get("/shelves/a1").int_at("version") == 1
+    expect cora.get("/shelves/a").int_at("version") == 1
   })
 }
 
@@ -224,7 +222,7 @@ test "a shelf that lists all that it may isn't offered, however wide it is" {
     cora = open_plain_shop(30_000)
     for i in 0..200 { _ = put_product(cora, "p{i}", sample_product("tins")) }
     _ = send_edit(cora, 1, List.filled_by(199, i => add("p{i}", 1)))
-    expect room(cora, "tea") == "a1"
+    expect room(cora, "tea") == "a"
     _ = send_edit(cora, 2, [add("p199", 1)])
     expect room(cora, "tea") == ""
   })
@@ -237,7 +235,7 @@ test "edits that arrive at once all count" {
     _ = simulate(only: [], () => tasks.map_index(3, i => send_edit(people[i], 1, [
       add("rice", 5 + i),
     ])))
-    shelf = cora.get("/shelves/a1")
+    shelf = cora.get("/shelves/a")
     expect shelf.int_at("version") == 4 and shelf.int_at("listings.0.requests.size") == 3
     expect shelf.int_at("layout.trims.0.requested") == 7 and planned(cora) == "rice 6"
   })
@@ -253,13 +251,13 @@ test "whatever fails, an acknowledged edit is kept and a retry doesn't count twi
     replies = simulate(() => tasks.map_index(2, i => send_keyed_edit(cora, i)))
     for reply in replies {
       if reply.end is :status(200) {
-        expect cora.get("/shelves/a1/versions/{reply.int_at("version")}").body == reply.body
+        expect cora.get("/shelves/a/versions/{reply.int_at("version")}").body == reply.body
       }
     }
 
     move_clock(day * 20)
     for i in 0..2 { expect send_keyed_edit(cora, i).status() == 200 }
-    shelf = cora.get("/shelves/a1")
+    shelf = cora.get("/shelves/a")
     expect shelf.int_at("version") == 3 and shelf.int_at("used_width_mm") == 400
   })
 }
@@ -283,7 +281,7 @@ test "a retried edit gets its report again, even if the waiting list is long" {
 test "a new minimum or size plans each of the product's shelves again" {
   with_server(() => {
     (cora, ann) = (open_shop(), member("ann", :volunteer))
-    _ = put_shelf(cora, "b2", 200)
+    _ = put_shelf(cora, "b2", sample_capacity(200))
     _ = send_edit(ann, 1, [add("beans", 2), add("rice", 4)])
     _ = send_edit(ann, 1, [add("beans", 2)], "b2")
     expect ann.patch("/products/beans", `{"minimum_facings":3}`).status() == 403
@@ -294,13 +292,14 @@ test "a new minimum or size plans each of the product's shelves again" {
     expect reply.json_at("shelves.1.revision.displaced") == `["beans"]`
     expect cora.patch("/products/beans", `{"minimum_facings":3}`).int_at("shelves.size") == 0
 
-    _ = put_product(cora, "beans?displace=true", Product {
-      ..sample_product("tins"),
-      height_mm: 301,
-    })
-
+    _ = put_product(
+      cora,
+      "beans",
+      Product { ..sample_product("tins"), height_mm: 301 },
+      displace: true,
+    )
     expect planned(ann) == "rice 4"
-    expect ann.get("/shelves/a1").text_at("layout.waiting.0.reason") == "too_tall"
+    expect ann.get("/shelves/a").text_at("layout.waiting.0.reason") == "too_tall"
     expect cora.patch("/products/beans", `{"minimum_facings":0}`).status() == 400
     expect cora.patch("/products/tea", `{"minimum_facings":1}`).status() == 404
   })
@@ -320,7 +319,7 @@ test "a product stays until a coordinator approves its removal, which lets a wai
     expect decide(cora, "corn", 3, false).text_at("revision.cause") == "removal_declined"
     expect decide(cora, "beans", 3, true).text_at("revision.cause") == "removal_approved"
     expect planned(ann) == "corn 1, oats 5"
-    expect cora.get("/shelves/a1").json_at("listings.0.pending_removal") == "null"
+    expect cora.get("/shelves/a").json_at("listings.0.pending_removal") == "null"
 
     // A `set_facings` from before the removal doesn't undo it.
     late = send_edit(ann, 2, [set_facings("beans", 3)])
@@ -377,7 +376,7 @@ test "moves start from what was last confirmed, even if the plan changed during 
     (cora, sam) = (open_shop(), member("sam", :stocker))
     expect sam.get("/shelves").json_at("items.0.needs_reset") == "false"
     _ = send_edit(cora, 1, [add("beans", 4), add("rice", 2)])
-    first = sam.get("/shelves/a1/moves")
+    first = sam.get("/shelves/a/moves")
     expect first.json_at("from_version") == "null" and first.int_at("steps.size") == 2
 
     // This arrives while Sam is still at work.
@@ -387,7 +386,7 @@ test "moves start from what was last confirmed, even if the plan changed during 
 
     power_loss()
     start([])
-    second = sam.get("/shelves/a1/moves")
+    second = sam.get("/shelves/a/moves")
     expect second.int_at("from_version") == 2 and second.int_at("steps.size") == 3
     expect second.json_at("steps.0")
       == `{"type":"take_off","product":"beans","facings":1,"left_mm":300,"packages_deep":4}`
@@ -397,7 +396,7 @@ test "moves start from what was last confirmed, even if the plan changed during 
       == `{"type":"put_on","product":"rice","facings":1,"left_mm":500,"packages_deep":4}`
 
     expect confirm(sam, 3).status() == 200
-    expect sam.get("/shelves/a1/moves").json_at("steps") == "[]"
+    expect sam.get("/shelves/a/moves").json_at("steps") == "[]"
     expect sam.get("/shelves").json_at("items.0.needs_reset") == "false"
   })
 }
@@ -411,7 +410,7 @@ test "only a version that exists is confirmed, and the latest stands whichever a
     expect confirm(sam, 1, "b2").status() == 404
 
     _ = simulate(only: [], () => tasks.map_index(2, i => confirm([sam, cora][i], i + 1)))
-    expect sam.get("/shelves/a1/moves").int_at("from_version") == 2
+    expect sam.get("/shelves/a/moves").int_at("from_version") == 2
     expect confirm(sam, 1).text_at("error") == "already_superseded"
   })
 }
@@ -428,7 +427,7 @@ test "an old edit doesn't bring back a removed product, but counts once it's lis
     late = send_edit(bob, 2, [add("beans", 3), add("rice", 1), set_facings("beans", 2)])
     expect late.int_at("version") == 5 and planned(bob) == "rice 1"
     expect conflicts(late) == "0 removed, 2 not_listed"
-    expect bob.get("/shelves/a1").int_at("listings.size") == 1
+    expect bob.get("/shelves/a").int_at("listings.size") == 1
 
     informed = send_edit(bob, 4, [add("beans", 3)])
     expect informed.int_at("version") == 6 and conflicts(informed) == ""
@@ -449,7 +448,7 @@ test "a product's latest removal stops even its approver's old edit, but only on
     }
 
     expect conflicts(send_edit(cora, 4, [add("beans", 1)])) == "0 removed" and planned(cora) == ""
-    _ = put_shelf(cora, "b2", 400)
+    _ = put_shelf(cora, "b2", sample_capacity(400))
     expect conflicts(send_edit(cora, 1, [add("beans", 1)], "b2")) == ""
   })
 }
@@ -465,7 +464,7 @@ test "my older request stands beside my newer one, until I ask again from a vers
     older = send_edit(ann, 1, [set_facings("rice", 2)])
     expect older.int_at("version") == 4 and conflicts(older) == "0 rival_request"
     expect standing(ann, 0) == "ann 4, ann 2" and planned(ann) == "rice 4"
-    expect ann.get("/shelves/a1").text_at("listings.0.requests.0.note") == "sale"
+    expect ann.get("/shelves/a").text_at("listings.0.requests.0.note") == "sale"
 
     again = send_edit(ann, 1, [set_facings("rice", 3)])
     expect again.int_at("version") == 5 and conflicts(again) == "0 rival_request"
@@ -480,7 +479,7 @@ test "my older request stands beside my newer one, until I ask again from a vers
 test "a change to a product that would cost one its place is refused, unless it says that it may" {
   with_server(() => {
     (cora, ann) = (open_plain_shop(300), member("ann", :volunteer))
-    _ = put_shelf(cora, "b2", 2_000)
+    _ = put_shelf(cora, "b2", sample_capacity(2_000))
     _ = send_edit(ann, 1, [add("oats", 1), add("tea", 1), add("jam", 1), add("salt", 1)])
     _ = send_edit(ann, 1, [add("oats", 1)], "b2")
 
@@ -492,7 +491,7 @@ test "a change to a product that would cost one its place is refused, unless it 
       put_product(cora, "oats", whole),
     ] {
       expect refusal.status() == 409 and refusal.text_at("error") == "would_displace"
-      expect refusal.json_at("displaced") == `[{"shelf":"a1","products":["oats"]}]`
+      expect refusal.json_at("displaced") == `[{"shelf":"a","products":["oats"]}]`
       expect not refusal.text_at("message").is_empty()
     }
 
@@ -503,7 +502,7 @@ test "a change to a product that would cost one its place is refused, unless it 
 
     expect ann.patch("/products/oats?displace=true", typo).status() == 403
     expect cora.get("/products/oats").int_at("product.minimum_facings") == 1
-    for shelf in ["a1", "b2"] { expect cora.get("/shelves/{shelf}").int_at("version") == 2 }
+    for shelf in ["a", "b2"] { expect cora.get("/shelves/{shelf}").int_at("version") == 2 }
 
     saved = cora.patch("/products/oats?displace=true", typo)
     expect saved.status() == 200 and planned(ann) == "tea 1, jam 1, salt 1"
@@ -517,23 +516,23 @@ test "a shelf's new limits may trim, but only displace if the change says that t
   with_server(() => {
     (cora, ann) = (open_plain_shop(), member("ann", :volunteer))
     _ = send_edit(ann, 1, [add("oats", 2), add("tea", 1), add("jam", 1)])
-    trimmed = put_shelf(cora, "a1", 300)
+    trimmed = put_shelf(cora, "a", sample_capacity(300))
     expect trimmed.status() == 200 and trimmed.int_at("version") == 3
     expect trimmed.json_at("revision.layout.trims")
       == `[{"product":"oats","requested":2,"facings":1,"days_of_stock":2.8}]`
 
     narrow = json.object().put("name", "Narrow").put("capacity", sample_capacity(100)).finish()
     keyed = cora.with_header("idempotency-key", "key")
-    refusal = keyed.put("/shelves/a1", narrow)
+    refusal = keyed.put("/shelves/a", narrow)
     expect refusal.status() == 409 and refusal.text_at("error") == "would_displace"
-    expect refusal.json_at("displaced") == `[{"shelf":"a1","products":["tea","jam"]}]`
-    expect cora.put("/shelves/a1?displace=yes", narrow).status() == 400
-    shelf = ann.get("/shelves/a1")
+    expect refusal.json_at("displaced") == `[{"shelf":"a","products":["tea","jam"]}]`
+    expect cora.put("/shelves/a?displace=yes", narrow).status() == 400
+    shelf = ann.get("/shelves/a")
     expect shelf.text_at("name") == "Aisle 1" and shelf.int_at("capacity.width_mm") == 300
     expect shelf.int_at("version") == 3
 
     // A refusal doesn't use up its key.
-    expect keyed.put("/shelves/a1?displace=true", narrow).json_at("revision.displaced")
+    expect keyed.put("/shelves/a?displace=true", narrow).json_at("revision.displaced")
       == `["tea","jam"]`
   })
 }
@@ -542,7 +541,7 @@ test "a refusal names each shelf that would lose something, in order of code" {
   with_server(() => {
     cora = open_plain_shop()
     for (shelf, width_mm) in [("c", 200), ("b2", 400), ("b10", 300), ("b3", 900)] {
-      _ = put_shelf(cora, shelf, width_mm)
+      _ = put_shelf(cora, shelf, sample_capacity(width_mm))
       _ = send_edit(cora, 1, [add("oats", 1), add("tea", 1), add("jam", 1)], shelf)
     }
 
@@ -558,31 +557,33 @@ test "a coordinator takes back a mistaken confirmation, and nobody else can" {
     _ = send_edit(ann, 1, [add("rice", 1)])
     _ = confirm(sam, 2)
     _ = send_edit(ann, 2, [set_facings("rice", 3)])
-    (plan, to_do) = (sam.get("/shelves/a1"), sam.get("/shelves/a1/moves"))
+    (plan, to_do) = (sam.get("/shelves/a"), sam.get("/shelves/a/moves"))
     expect to_do.int_at("from_version") == 2 and to_do.int_at("to_version") == 3
     expect confirm(sam, 3).status() == 200
 
     expect confirm(cora, 2).text_at("error") == "already_superseded"
-    expect correct(cora, 2).status() == 200
-    expect correct(sam, 3, false).status() == 200
-    expect correct(cora, 2, false).text_at("error") == "already_superseded"
+    expect confirm(cora, 2, correction: true).status() == 200
+    expect confirm(sam, 3, correction: false).status() == 200
+    expect confirm(cora, 2, correction: false).text_at("error") == "already_superseded"
     for who in [sam, ann] {
-      for version in [2, 3, 9] { expect correct(who, version).status() == 403 }
+      for version in [2, 3, 9] {
+        expect confirm(who, version, correction: true).status() == 403
+      }
     }
 
-    expect correct(cora, 2).int_at("version") == 2
+    expect confirm(cora, 2, correction: true).int_at("version") == 2
     for _ in 0..2 {
-      expect sam.get("/shelves/a1").body == plan.body
-      expect sam.get("/shelves/a1/moves").body == to_do.body
+      expect sam.get("/shelves/a").body == plan.body
+      expect sam.get("/shelves/a/moves").body == to_do.body
       expect sam.get("/shelves").json_at("items.0.needs_reset") == "true"
       kill()
       start([])
     }
 
-    unknown = correct(cora, 9)
+    unknown = confirm(cora, 9, correction: true)
     expect unknown.status() == 409 and unknown.text_at("error") == "unknown_version"
-    expect correct(cora, 1).status() == 200
-    expect sam.get("/shelves/a1/moves").body
+    expect confirm(cora, 1, correction: true).status() == 200
+    expect sam.get("/shelves/a/moves").body
       == `{"from_version":1,"to_version":3,"steps":[{"type":"put_on","product":"rice","facings":3,"left_mm":0,"packages_deep":4}]}`
     expect confirm(sam, 2).status() == 200
   })
@@ -595,18 +596,18 @@ test "a confirmation that races with a correction counts just if it comes after 
     _ = confirm(sam, 3)
     statuses = simulate(
       only: [],
-      () => tasks.map_index(2, i => correct([cora, sam][i], i + 1, i == 0).status()),
+      () => tasks.map_index(2, i => confirm([cora, sam][i], i + 1, correction: i == 0).status()),
     )
-    confirmed = sam.get("/shelves/a1/moves").int_at("from_version")
+    confirmed = sam.get("/shelves/a/moves").int_at("from_version")
     expect (statuses, confirmed) is ([200, 200], 2) | ([200, 409], 1)
   })
 }
 
 // Salt waits on shelf a, and of the shelves b to g, only some have room for it.
 fn crowd_out_salt(cora: TestClient, ann: TestClient) {
-  for code in ["c", "d", "e", "f"] { _ = put_small_shelf(cora, code) }
-  _ = put_small_shelf(cora, "g", height_mm: 50)
-  _ = send_edit(ann, 1, [add("salt", 1)], "a")
+  for code in ["c", "d", "e", "f"] { _ = put_shelf(cora, code, sized(400)) }
+  _ = put_shelf(cora, "g", sized(400, height_mm: 50))
+  _ = send_edit(ann, 1, [add("salt", 1)])
   _ = send_edit(ann, 1, [add("pepper", 4)], "b")
   _ = send_edit(ann, 1, [add("tea", 1)], "d")
   _ = send_edit(ann, 1, [add("tea", 3)], "e")
@@ -640,11 +641,11 @@ test "a product that's on the most shelves that it may be is offered no more" {
     (cora, ann, _, sam) = open_two_shelves()
     for i in 0..20 {
       expect room(sam, "tea") == "a b"
-      _ = put_small_shelf(cora, "s{i}")
+      _ = put_shelf(cora, "s{i}", sized(400))
       _ = send_edit(ann, 1, [add("tea", 1)], "s{i}")
     }
 
-    expect room(sam, "tea") == "" and send_edit(ann, 1, [add("tea", 1)], "a").status() == 409
+    expect room(sam, "tea") == "" and send_edit(ann, 1, [add("tea", 1)]).status() == 409
     expect sam.get("/products/tea/shelves").text_at("listed.2.shelf") == "s10"
     expect room(sam, "jam") == "a b s0 s1 s10 s11 s12 s13 s14 s15"
   })
@@ -653,11 +654,11 @@ test "a product that's on the most shelves that it may be is offered no more" {
 test "a transfer takes a product and its requests to another shelf, where old edits can't undo it" {
   with_server(() => {
     (cora, ann, bob, sam) = open_two_shelves()
-    _ = send_edit(ann, 1, [add("beans", 3, "chili"), add("rice", 2)], "a")
+    _ = send_edit(ann, 1, [add("beans", 3, "chili"), add("rice", 2)])
     _ = send_edit(bob, 1, [add("tea", 3)], "b")
     for shelf in ["a", "b"] { _ = confirm(sam, 2, shelf) }
-    _ = send_edit(bob, 2, [transfer("beans", "b")], "a")
-    expect versions(sam) == [3, 2] and planned(sam, "a") == "beans 2, rice 2"
+    _ = send_edit(bob, 2, [transfer("beans", "b")])
+    expect versions(sam) == [3, 2] and planned(sam) == "beans 2, rice 2"
     expect sam.get("/shelves").int_at("items.0.pending_removals") == 1
     kill()
     start([])
@@ -667,17 +668,17 @@ test "a transfer takes a product and its requests to another shelf, where old ed
     expect done.text_at("destination.revision.cause") == "transferred_in"
     (left, joined) = (sam.get("/shelves/a/versions/4").body, sam.get("/shelves/b/versions/3").body)
     expect done.body == "{left.trim_suffix("}")},\"destination\":{joined}}"
-    expect planned(sam, "a") == "rice 2" and planned(sam, "b") == "tea 2, beans 2"
+    expect planned(sam) == "rice 2" and planned(sam, "b") == "tea 2, beans 2"
     expect done.json_at("destination.revision.layout.trims")
       == `[{"product":"tea","requested":3,"facings":2,"days_of_stock":5.6},{"product":"beans","requested":3,"facings":2,"days_of_stock":5.6}]`
     expect sam.get("/shelves/b").json_at("listings.1.requests")
       == `[{"facings":3,"note":"chili","asked":{"by":"ann","version":3}}]`
-    expect steps_of(sam, "a") == "take_off beans 2 to b, slide rice 2"
+    expect steps_of(sam) == "take_off beans 2 to b, slide rice 2"
     expect steps_of(sam, "b") == "take_off tea 1, put_on beans 2 from a"
     expect sam.get("/shelves/b/moves").json_at("steps.1")
       == `{"type":"put_on","from_shelf":"a","product":"beans","facings":2,"left_mm":200,"packages_deep":4}`
 
-    expect conflicts(send_edit(bob, 3, [add("beans", 1)], "a")) == "0 removed"
+    expect conflicts(send_edit(bob, 3, [add("beans", 1)])) == "0 removed"
     rival = send_edit(ann, 2, [add("beans", 1)], "b")
     expect rival.int_at("version") == 4 and conflicts(rival) == "0 rival_request"
     expect standing(ann, 1, "b") == "ann 3, ann 1"
@@ -686,9 +687,9 @@ test "a transfer takes a product and its requests to another shelf, where old ed
     _ = send_edit(bob, 4, [set_facings("tea", 1)], "b")
     expect planned(sam, "b") == "tea 1, beans 3"
     expect steps_of(sam, "b") == "take_off tea 1, slide beans 2, put_on beans 1"
-    _ = correct(cora, 3, shelf: "b")
+    _ = confirm(cora, 3, "b", correction: true)
     expect steps_of(sam, "b") == "take_off tea 1, slide beans 2, put_on beans 1"
-    _ = correct(cora, 2, shelf: "b")
+    _ = confirm(cora, 2, "b", correction: true)
     expect steps_of(sam, "b") == "take_off tea 2, put_on beans 3 from a"
   })
 }
@@ -696,16 +697,16 @@ test "a transfer takes a product and its requests to another shelf, where old ed
 test "a family is transferred whole and in order, or not at all" {
   with_server(() => {
     (cora, ann, _, _) = open_two_shelves()
-    _ = send_edit(ann, 1, [add("oat", 1), add("soy", 1), add("almond", 1), add("rice", 1)], "a")
+    _ = send_edit(ann, 1, [add("oat", 1), add("soy", 1), add("almond", 1), add("rice", 1)])
     _ = send_edit(ann, 1, [add("goat", 1), add("tea", 1)], "b")
-    _ = send_edit(ann, 2, [transfer("soy", "b", with_family: true)], "a")
+    _ = send_edit(ann, 2, [transfer("soy", "b", with_family: true)])
     expect refusal_of(approve_transfer(cora, "soy", 3, 2)) == "409 no_room"
     expect versions(ann) == [3, 2]
     expect ann.get("/shelves/a").json_at("listings.1.pending_removal.with_family") == "true"
 
-    _ = put_small_shelf(cora, "b", 500)
+    _ = put_shelf(cora, "b", sized(500))
     expect approve_transfer(cora, "soy", 3, 2).status() == 200
-    expect versions(ann) == [4, 4] and planned(ann, "a") == "rice 1"
+    expect versions(ann) == [4, 4] and planned(ann) == "rice 1"
     expect planned(ann, "b") == "goat 1, oat 1, soy 1, almond 1, tea 1"
   })
 }
@@ -713,21 +714,21 @@ test "a family is transferred whole and in order, or not at all" {
 test "a transfer's approver has to have seen both shelves, and decided on the other movers" {
   with_server(() => {
     (cora, ann, bob, _) = open_two_shelves()
-    _ = send_edit(ann, 1, [add("oat", 1), add("soy", 1)], "a")
-    _ = send_edit(ann, 2, [transfer("oat", "b", with_family: true)], "a")
+    _ = send_edit(ann, 1, [add("oat", 1), add("soy", 1)])
+    _ = send_edit(ann, 2, [transfer("oat", "b", with_family: true)])
     expect refusal_of(approve_transfer(cora, "oat", 2, 1)) == "409 unseen_request"
-    _ = send_edit(bob, 3, [set_facings("soy", 2)], "a")
+    _ = send_edit(bob, 3, [set_facings("soy", 2)])
     expect refusal_of(approve_transfer(cora, "oat", 3, 1)) == "409 unseen_request"
 
     // Soy's removal is now pending, which is only reported if no earlier refusal applies.
-    _ = send_edit(bob, 4, [remove("soy")], "a")
-    expect refusal_of(decide(cora, "oat", 3, true, "a")) == "409 unseen_request"
-    expect decide(cora, "oat", 5, true, "a").text_at("field") == "to_base_version"
+    _ = send_edit(bob, 4, [remove("soy")])
+    expect refusal_of(decide(cora, "oat", 3, true)) == "409 unseen_request"
+    expect decide(cora, "oat", 5, true).text_at("field") == "to_base_version"
     expect refusal_of(approve_transfer(cora, "oat", 5, 2)) == "409 unknown_version"
     expect refusal_of(approve_transfer(cora, "oat", 5, 1)) == "409 already_pending"
 
-    expect decide(cora, "soy", 5, false, "a").int_at("version") == 6
-    expect decide(cora, "oat", 6, true, "a").status() == 400
+    expect decide(cora, "soy", 5, false).int_at("version") == 6
+    expect decide(cora, "oat", 6, true).status() == 400
     expect approve_transfer(cora, "oat", 6, -1).status() == 400
     expect refusal_of(approve_transfer(cora, "oat", 6, 9)) == "409 unknown_version"
     expect approve_transfer(ann, "oat", 6, 1).status() == 403
@@ -741,7 +742,7 @@ test "a transfer doesn't list a product twice, or undo a removal that its approv
   with_server(() => {
     (cora, ann, _, _) = open_two_shelves()
     for shelf in ["a", "b"] { _ = send_edit(ann, 1, [add("beans", 1)], shelf) }
-    _ = send_edit(ann, 2, [transfer("beans", "b")], "a")
+    _ = send_edit(ann, 2, [transfer("beans", "b")])
     expect refusal_of(approve_transfer(cora, "beans", 3, 2)) == "409 already_listed"
 
     _ = send_edit(ann, 2, [remove("beans")], "b")
@@ -755,7 +756,7 @@ test "a transfer doesn't list a product twice, or undo a removal that its approv
 test "a transfer is asked for and declined as a removal is, and leaves its destination alone" {
   with_server(() => {
     (cora, ann, _, _) = open_two_shelves()
-    _ = send_edit(ann, 1, [add("beans", 1)], "a")
+    _ = send_edit(ann, 1, [add("beans", 1)])
     changes: List<Change> = [
       transfer("rice", "b"),
       transfer("beans", "zz"),
@@ -763,20 +764,20 @@ test "a transfer is asked for and declined as a removal is, and leaves its desti
       transfer("beans", "b"),
       remove("beans"),
     ]
-    expect conflicts(send_edit(ann, 2, changes, "a"))
+    expect conflicts(send_edit(ann, 2, changes))
       == "0 not_listed, 1 bad_destination, 2 bad_destination, 4 already_pending"
     expect ann.get("/shelves/a").json_at("listings.0.pending_removal")
       == `{"note":"","asked":{"by":"ann","version":3},"to":"b","with_family":false,"also_asked":[{"note":"","asked":{"by":"ann","version":3}}]}`
 
-    expect decide(cora, "beans", 3, false, "a").text_at("revision.cause") == "removal_declined"
-    expect versions(ann) == [4, 1] and planned(ann, "a") == "beans 1"
+    expect decide(cora, "beans", 3, false).text_at("revision.cause") == "removal_declined"
+    expect versions(ann) == [4, 1] and planned(ann) == "beans 1"
   })
 }
 
 test "a plain removal shows no destination, and other decisions ignore to_base_version" {
   with_server(() => {
     (cora, ann, _, _) = open_two_shelves()
-    _ = send_edit(ann, 1, [add("rice", 1), add("tea", 1), remove("rice")], "a")
+    _ = send_edit(ann, 1, [add("rice", 1), add("tea", 1), remove("rice")])
     _ = ann.post(
       "/shelves/a/edits",
       `{"base_version":2,"changes":[{"type":"transfer","product":"tea","to":"b","note":"Too low"}]}`,
@@ -790,15 +791,15 @@ test "a plain removal shows no destination, and other decisions ignore to_base_v
     expect approved.status() == 200 and not approved.contains("destination")
     decline = `{"approve":false,"base_version":3,"to_base_version":"none"}`
     expect cora.post("/shelves/a/removals/tea", decline).status() == 200
-    expect versions(ann) == [5, 1] and planned(ann, "a") == "tea 1"
+    expect versions(ann) == [5, 1] and planned(ann) == "tea 1"
   })
 }
 
 test "a coordinator's own request only goes along if they approve from a version that has it" {
   with_server(() => {
     (cora, ann, _, _) = open_two_shelves()
-    _ = send_edit(ann, 1, [add("beans", 1), transfer("beans", "b")], "a")
-    for base in [2, 3] { _ = send_edit(cora, base, [add("beans", base)], "a") }
+    _ = send_edit(ann, 1, [add("beans", 1), transfer("beans", "b")])
+    for base in [2, 3] { _ = send_edit(cora, base, [add("beans", base)]) }
     for base in [2, 3] {
       expect refusal_of(approve_transfer(cora, "beans", base, 1)) == "409 unseen_request"
     }
@@ -812,8 +813,8 @@ test "a product that only waited has no stock to carry" {
   with_server(() => {
     (cora, ann, _, sam) = open_two_shelves(100)
     crowd_out_salt(cora, ann)
-    _ = confirm(sam, 2, "a")
-    _ = send_edit(ann, 2, [transfer("salt", "c")], "a")
+    _ = confirm(sam, 2)
+    _ = send_edit(ann, 2, [transfer("salt", "c")])
     expect approve_transfer(cora, "salt", 3, 1).json_at("revision.layout.waiting") == "[]"
     expect steps_of(sam, "c") == "put_on salt 2"
     expect sam.get("/products/salt/shelves").json_at("listed") == `[{"shelf":"c","facings":2}]`
@@ -824,17 +825,17 @@ test "a product that only waited has no stock to carry" {
 test "stock isn't sent to another shelf once its product is listed again, or then removed" {
   with_server(() => {
     (cora, ann, _, sam) = open_two_shelves()
-    _ = send_edit(ann, 1, [add("beans", 3), transfer("beans", "b")], "a")
-    _ = confirm(sam, 2, "a")
+    _ = send_edit(ann, 1, [add("beans", 3), transfer("beans", "b")])
+    _ = confirm(sam, 2)
     _ = approve_transfer(cora, "beans", 2, 1)
-    expect steps_of(sam, "a") == "take_off beans 3 to b"
-    _ = send_edit(ann, 3, [add("beans", 1), remove("beans")], "a")
-    expect steps_of(sam, "a") == "take_off beans 2"
-    _ = decide(cora, "beans", 4, true, "a")
-    expect steps_of(sam, "a") == "take_off beans 3"
+    expect steps_of(sam) == "take_off beans 3 to b"
+    _ = send_edit(ann, 3, [add("beans", 1), remove("beans")])
+    expect steps_of(sam) == "take_off beans 2"
+    _ = decide(cora, "beans", 4, true)
+    expect steps_of(sam) == "take_off beans 3"
 
     // The destination goes by what the source had at approval.
-    _ = confirm(sam, 5, "a")
+    _ = confirm(sam, 5)
     expect steps_of(sam, "b") == "put_on beans 3 from a"
   })
 }
@@ -842,12 +843,12 @@ test "stock isn't sent to another shelf once its product is listed again, or the
 test "stock doesn't follow a product through two transfers" {
   with_server(() => {
     (cora, ann, _, sam) = open_two_shelves()
-    _ = put_small_shelf(cora, "c")
-    _ = send_edit(ann, 1, [add("beans", 2)], "a")
-    _ = confirm(sam, 2, "a")
-    _ = send_edit(ann, 2, [transfer("beans", "b")], "a")
+    _ = put_shelf(cora, "c", sized(400))
+    _ = send_edit(ann, 1, [add("beans", 2)])
+    _ = confirm(sam, 2)
+    _ = send_edit(ann, 2, [transfer("beans", "b")])
     _ = approve_transfer(cora, "beans", 3, 1)
-    expect steps_of(sam, "a") == "take_off beans 2 to b"
+    expect steps_of(sam) == "take_off beans 2 to b"
 
     _ = send_edit(ann, 2, [transfer("beans", "c")], "b")
     _ = approve_transfer(cora, "beans", 3, 1, "b")
@@ -859,18 +860,18 @@ test "stock doesn't follow a product through two transfers" {
 test "stock is sent to a transfer's destination just while that lists the product" {
   with_server(() => {
     (cora, ann, _, sam) = open_two_shelves()
-    _ = send_edit(ann, 1, [add("beans", 2), transfer("beans", "b")], "a")
-    _ = confirm(sam, 2, "a")
+    _ = send_edit(ann, 1, [add("beans", 2), transfer("beans", "b")])
+    _ = confirm(sam, 2)
     _ = approve_transfer(cora, "beans", 2, 1)
     _ = send_edit(ann, 2, [remove("beans")], "b")
-    expect steps_of(sam, "a") == "take_off beans 2 to b"
+    expect steps_of(sam) == "take_off beans 2 to b"
     _ = decide(cora, "beans", 3, true, "b")
-    expect steps_of(sam, "a") == "take_off beans 2"
+    expect steps_of(sam) == "take_off beans 2"
 
     // They're listed there again, though they only wait.
-    _ = put_small_shelf(cora, "b", height_mm: 50)
+    _ = put_shelf(cora, "b", sized(400, height_mm: 50))
     _ = send_edit(ann, 5, [add("beans", 1)], "b")
-    expect planned(sam, "b") == "" and steps_of(sam, "a") == "take_off beans 2 to b"
+    expect planned(sam, "b") == "" and steps_of(sam) == "take_off beans 2 to b"
   })
 }
 
@@ -878,28 +879,28 @@ test "the limits on listings apply to a transfer's result" {
   with_server(() => {
     (cora, ann, _, _) = open_two_shelves()
     for i in 0..19 {
-      _ = put_small_shelf(cora, "s{i}")
+      _ = put_shelf(cora, "s{i}", sized(400))
       _ = send_edit(ann, 1, [add("tea", 1)], "s{i}")
     }
 
-    _ = put_small_shelf(cora, "b", 1_000)
+    _ = put_shelf(cora, "b", sized(1_000))
     for i in 0..199 {
       _ = put_product(cora, "p{i}", Product { ..cube("tall"), height_mm: 301 })
     }
 
     _ = send_edit(ann, 2, List.filled_by(199, i => add("p{i}", 1)), "b")
-    _ = send_edit(
-      ann,
-      1,
-      [add("tea", 1), add("jam", 1), transfer("tea", "b"), transfer("jam", "b")],
-      "a",
-    )
+    _ = send_edit(ann, 1, [
+      add("tea", 1),
+      add("jam", 1),
+      transfer("tea", "b"),
+      transfer("jam", "b"),
+    ])
 
     // The tea stays on 20 shelves, and is the 200th on b.
     expect approve_transfer(cora, "tea", 2, 3).status() == 200
     expect approve_transfer(cora, "jam", 3, 4).text_at("message")
       == "The shelf has too many products listed."
-    expect versions(ann) == [3, 4] and planned(ann, "a") == "jam 1"
+    expect versions(ann) == [3, 4] and planned(ann) == "jam 1"
   })
 }
 
@@ -910,14 +911,14 @@ test "when a transfer and an add race for the last place, the product stays on o
     replies = simulate(only: [], () => tasks.map_index(2, i => if i == 0 {
       approve_transfer(cora, "beans", 2, 1, "b")
     } else {
-      send_edit(bob, 1, [add("tea", 1)], "a")
+      send_edit(bob, 1, [add("tea", 1)])
     }))
 
     if replies[0].status() == 200 {
-      expect planned(ann, "a") == "beans 1" and planned(ann, "b") == ""
+      expect planned(ann) == "beans 1" and planned(ann, "b") == ""
     } else {
       expect refusal_of(replies[0]) == "409 no_room"
-      expect planned(ann, "a") == "tea 1" and planned(ann, "b") == "beans 1"
+      expect planned(ann) == "tea 1" and planned(ann, "b") == "beans 1"
     }
   })
 }
@@ -925,18 +926,18 @@ test "when a transfer and an add race for the last place, the product stays on o
 test "whatever fails, a transfer changes both shelves or neither, and a retry doesn't repeat it" {
   with_server(() => {
     (cora, ann, _, _) = open_two_shelves()
-    _ = send_edit(ann, 1, [add("beans", 1), transfer("beans", "b")], "a")
+    _ = send_edit(ann, 1, [add("beans", 1), transfer("beans", "b")])
     keyed = cora.with_header("idempotency-key", "key")
     reply = simulate(() => approve_transfer(keyed, "beans", 2, 1))
     if versions(ann) == [2, 1] {
       expect reply.end is not :status(200)
-      expect planned(ann, "a") == "beans 1" and planned(ann, "b") == ""
+      expect planned(ann) == "beans 1" and planned(ann, "b") == ""
     } else {
       expect versions(ann) == [3, 2]
     }
 
     expect approve_transfer(keyed, "beans", 2, 1).status() == 200
-    expect versions(ann) == [3, 2] and planned(ann, "a") == "" and planned(ann, "b") == "beans 1"
+    expect versions(ann) == [3, 2] and planned(ann) == "" and planned(ann, "b") == "beans 1"
   })
 }
 
@@ -972,27 +973,27 @@ test "a product gets what sells while it's fresh, and its request is met if sale
   with_server(() => {
     (cora, ann) = open_dairy(3)
     sam = member("sam", :stocker)
-    report = send_edit(ann, 1, [add("milk", 5, "for the weekend")], "a")
-    expect report.int_at("version") == 2 and planned(ann, "a") == "milk 3"
+    report = send_edit(ann, 1, [add("milk", 5, "for the weekend")])
+    expect report.int_at("version") == 2 and planned(ann) == "milk 3"
     expect ann.get("/shelves/a").int_at("used_width_mm") == 300
     expect report.json_at("revision.layout.trims")
       == `[{"product":"milk","requested":5,"facings":3,"days_of_stock":3.0,"fresh_days":3}]`
     asked = `[{"facings":5,"note":"for the weekend","asked":{"by":"ann","version":2}}]`
     expect ann.get("/shelves/a").json_at("listings.0.requests") == asked
 
-    _ = confirm(sam, 2, "a")
+    _ = confirm(sam, 2)
     slower = cora.patch("/products/milk", `{"weekly_sales":27}`)
     expect slower.status() == 200 and slower.int_at("shelves.0.version") == 3
-    expect trims_of(ann, "a")
+    expect trims_of(ann)
       == `[{"product":"milk","requested":5,"facings":2,"days_of_stock":2.0,"fresh_days":3}]`
-    expect planned(ann, "a") == "milk 2" and steps_of(sam, "a") == "take_off milk 1"
+    expect planned(ann) == "milk 2" and steps_of(sam) == "take_off milk 1"
 
     kill()
     start([])
     expect ann.get("/products/milk").int_at("product.fresh_days") == 3
     expect ann.get("/shelves/a/versions/2").body == report.body
     expect cora.patch("/products/milk", `{"weekly_sales":56}`).int_at("shelves.0.version") == 4
-    expect planned(ann, "a") == "milk 5" and trims_of(ann, "a") == "[]"
+    expect planned(ann) == "milk 5" and trims_of(ann) == "[]"
     expect ann.get("/shelves/a").json_at("listings.0.requests") == asked
   })
 }
@@ -1001,13 +1002,13 @@ test "others get the room that a fresh product leaves, until its fresh_days are 
   with_server(() => {
     (cora, ann) = open_dairy(2)
     _ = put_product(cora, "rice", Product { ..cube("rice"), weekly_sales: 7 })
-    report = send_edit(ann, 1, [add("milk", 5), add("rice", 5)], "a")
-    expect report.int_at("version") == 2 and planned(ann, "a") == "milk 2, rice 4"
-    expect trims_of(ann, "a")
+    report = send_edit(ann, 1, [add("milk", 5), add("rice", 5)])
+    expect report.int_at("version") == 2 and planned(ann) == "milk 2, rice 4"
+    expect trims_of(ann)
       == `[{"product":"milk","requested":5,"facings":2,"days_of_stock":2.0,"fresh_days":2},{"product":"rice","requested":5,"facings":4,"days_of_stock":16.0}]`
 
     expect cora.patch("/products/milk", `{"fresh_days":null}`).int_at("shelves.0.version") == 3
-    expect planned(ann, "a") == "milk 5, rice 1"
+    expect planned(ann) == "milk 5, rice 1"
     expect not ann.get("/products/milk").contains("fresh_days")
     expect ann.get("/shelves/a/versions/2").body == report.body
   })
@@ -1017,23 +1018,22 @@ test "days of stock are compared with fresh_days exactly, and not as they're sho
   with_server(() => {
     (cora, ann) = open_dairy(none)
     _ = put_product(cora, "bread", Product { ..cube("bread"), weekly_sales: 139, fresh_days: 1 })
-    _ = send_edit(ann, 1, [add("bread", 5)], "a")
-    expect trims_of(ann, "a")
+    _ = send_edit(ann, 1, [add("bread", 5)])
+    expect trims_of(ann)
       == `[{"product":"bread","requested":5,"facings":4,"days_of_stock":0.8,"fresh_days":1}]`
     expect cora.patch("/products/bread", `{"weekly_sales":140}`).int_at("shelves.0.version") == 3
-    expect planned(ann, "a") == "bread 5" and trims_of(ann, "a") == "[]"
+    expect planned(ann) == "bread 5" and trims_of(ann) == "[]"
   })
 }
 
 test "a fresh product that's transferred to a deeper shelf gets fewer facings" {
   with_server(() => {
     (cora, ann) = open_dairy(4)
-    deep = Capacity { ..sample_capacity(600, 30_000), depth_mm: 800 }
-    _ = cora.put("/shelves/b", json.object().put("name", "b").put("capacity", deep).finish())
-    _ = send_edit(ann, 1, [add("milk", 4)], "a")
-    expect planned(ann, "a") == "milk 4"
+    _ = put_shelf(cora, "b", sized(depth_mm: 800))
+    _ = send_edit(ann, 1, [add("milk", 4)])
+    expect planned(ann) == "milk 4"
 
-    _ = send_edit(ann, 2, [transfer("milk", "b")], "a")
+    _ = send_edit(ann, 2, [transfer("milk", "b")])
     expect approve_transfer(cora, "milk", 3, 1).int_at("destination.version") == 2
     expect planned(ann, "b") == "milk 2" and standing(ann, 0, "b") == "ann 4"
     expect trims_of(ann, "b")
@@ -1044,13 +1044,13 @@ test "a fresh product that's transferred to a deeper shelf gets fewer facings" {
 test "freshness never costs a product its minimum, its place or an offer of room" {
   with_server(() => {
     (cora, ann) = open_dairy(1)
-    _ = put_small_shelf(cora, "b")
-    _ = send_edit(ann, 1, [add("milk", 5)], "a")
+    _ = put_shelf(cora, "b", sized(400))
+    _ = send_edit(ann, 1, [add("milk", 5)])
     expect cora.patch("/products/milk", `{"minimum_facings":3}`).status() == 200
-    expect trims_of(ann, "a")
+    expect trims_of(ann)
       == `[{"product":"milk","requested":5,"facings":3,"days_of_stock":3.0,"fresh_days":1}]`
     expect cora.patch("/products/milk", `{"weekly_sales":0}`).status() == 200
-    expect trims_of(ann, "a")
+    expect trims_of(ann)
       == `[{"product":"milk","requested":5,"facings":3,"days_of_stock":null,"fresh_days":1}]`
 
     expect room(ann, "milk") == "b"
@@ -1062,8 +1062,8 @@ test "freshness never costs a product its minimum, its place or an offer of room
 test "a trim shows fresh_days even if it was the width that ran out" {
   with_server(() => {
     (_, ann) = open_dairy(30)
-    _ = send_edit(ann, 1, [add("milk", 7)], "a")
-    expect trims_of(ann, "a")
+    _ = send_edit(ann, 1, [add("milk", 7)])
+    expect trims_of(ann)
       == `[{"product":"milk","requested":7,"facings":6,"days_of_stock":6.0,"fresh_days":30}]`
   })
 }
@@ -1074,20 +1074,20 @@ test "a request that races with new fresh_days is held back whichever comes firs
     statuses = simulate(only: [], () => tasks.map_index(2, i => if i == 0 {
       cora.patch("/products/milk", `{"fresh_days":2}`).status()
     } else {
-      send_edit(ann, 1, [add("milk", 5)], "a").status()
+      send_edit(ann, 1, [add("milk", 5)]).status()
     }))
 
     expect statuses == [200, 200]
-    expect planned(ann, "a") == "milk 2" and standing(ann, 0, "a") == "ann 5"
+    expect planned(ann) == "milk 2" and standing(ann, 0) == "ann 5"
   })
 }
 
 test "a removal that meets a pending transfer is kept, and has to be seen before that's decided" {
   with_server(() => {
     (cora, ann, bob, _) = open_two_shelves(600)
-    _ = send_edit(ann, 1, [add("jam", 2)], "a")
-    _ = send_edit(ann, 2, [transfer("jam", "b")], "a")
-    recall = send_edit(bob, 3, [remove("jam", "RECALLED")], "a")
+    _ = send_edit(ann, 1, [add("jam", 2)])
+    _ = send_edit(ann, 2, [transfer("jam", "b")])
+    recall = send_edit(bob, 3, [remove("jam", "RECALLED")])
     expect recall.int_at("version") == 4 and conflicts(recall) == "0 already_pending"
     kill()
     start([])
@@ -1095,10 +1095,10 @@ test "a removal that meets a pending transfer is kept, and has to be seen before
       == `{"note":"","asked":{"by":"ann","version":3},"to":"b","with_family":false,"also_asked":[{"note":"RECALLED","asked":{"by":"bob","version":4}}]}`
 
     expect refusal_of(approve_transfer(cora, "jam", 3, 1)) == "409 unseen_request"
-    expect refusal_of(decide(cora, "jam", 3, false, "a")) == "409 unseen_request"
+    expect refusal_of(decide(cora, "jam", 3, false)) == "409 unseen_request"
     expect versions(cora) == [4, 1]
-    expect decide(cora, "jam", 4, false, "a").int_at("version") == 5
-    expect planned(cora, "a") == "jam 2"
+    expect decide(cora, "jam", 4, false).int_at("version") == 5
+    expect planned(cora) == "jam 2"
     expect cora.get("/shelves/a").json_at("listings.0.pending_removal") == "null"
   })
 }
@@ -1106,23 +1106,23 @@ test "a removal that meets a pending transfer is kept, and has to be seen before
 test "a pending removal keeps ten more removals in order, and no transfer" {
   with_server(() => {
     (cora, ann, bob, _) = open_two_shelves(600)
-    _ = send_edit(ann, 1, [add("jam", 1)], "a")
-    _ = send_edit(ann, 2, [remove("jam")], "a")
+    _ = send_edit(ann, 1, [add("jam", 1)])
+    _ = send_edit(ann, 2, [remove("jam")])
     expect not cora.get("/shelves/a").contains("also_asked")
 
-    report = send_edit(bob, 3, List.filled_by(10, i => remove("jam", "{i + 1}")), "a")
+    report = send_edit(bob, 3, List.filled_by(10, i => remove("jam", "{i + 1}")))
     expect conflicts(report) == List.filled_by(10, i => "{i} already_pending").join(", ")
     (full, also_asked) = (cora.get("/shelves/a"), "listings.0.pending_removal.also_asked")
     expect full.int_at("version") == 4 and full.int_at("{also_asked}.size") == 10
     for i in 0..10 { expect full.text_at("{also_asked}.{i}.note") == "{i + 1}" }
 
-    expect send_edit(ann, 4, [add("rice", 1), remove("jam")], "a").status() == 409
+    expect send_edit(ann, 4, [add("rice", 1), remove("jam")]).status() == 409
     expect cora.get("/shelves/a").body == full.body
 
-    skipped = send_edit(ann, 4, [transfer("jam", "b")], "a")
+    skipped = send_edit(ann, 4, [transfer("jam", "b")])
     expect skipped.int_at("version") == 5 and conflicts(skipped) == "0 already_pending"
     expect cora.get("/shelves/a").json_at("listings") == full.json_at("listings")
-    expect decide(cora, "jam", 4, true, "a").int_at("version") == 6
+    expect decide(cora, "jam", 4, true).int_at("version") == 6
     expect cora.get("/shelves/a").json_at("listings") == "[]"
   })
 }
@@ -1130,11 +1130,11 @@ test "a pending removal keeps ten more removals in order, and no transfer" {
 test "a recall that races with a transfer's approval either stops it, or is reported as too late" {
   with_server(() => {
     (cora, ann, bob, _) = open_two_shelves()
-    _ = send_edit(ann, 1, [add("jam", 1), transfer("jam", "b")], "a")
+    _ = send_edit(ann, 1, [add("jam", 1), transfer("jam", "b")])
     replies = simulate(only: [], () => tasks.map_index(2, i => if i == 0 {
       approve_transfer(cora, "jam", 2, 1)
     } else {
-      send_edit(bob, 2, [remove("jam", "RECALLED")], "a")
+      send_edit(bob, 2, [remove("jam", "RECALLED")])
     }))
 
     if replies[0].status() == 200 {
@@ -1149,16 +1149,16 @@ test "a recall that races with a transfer's approval either stops it, or is repo
 test "an old decision doesn't decide what its own coordinator has asked for since" {
   with_server(() => {
     (cora, ann, _, _) = open_two_shelves(600)
-    _ = send_edit(ann, 1, [add("beans", 2)], "a")
-    _ = send_edit(ann, 2, [transfer("beans", "b")], "a")
-    _ = decide(cora, "beans", 3, false, "a")
-    expect send_edit(cora, 4, [remove("beans")], "a").int_at("version") == 5
+    _ = send_edit(ann, 1, [add("beans", 2)])
+    _ = send_edit(ann, 2, [transfer("beans", "b")])
+    _ = decide(cora, "beans", 3, false)
+    expect send_edit(cora, 4, [remove("beans")]).int_at("version") == 5
     expect refusal_of(approve_transfer(cora, "beans", 3, 1)) == "409 unseen_request"
-    expect refusal_of(decide(cora, "beans", 4, false, "a")) == "409 unseen_request"
+    expect refusal_of(decide(cora, "beans", 4, false)) == "409 unseen_request"
 
-    expect send_edit(cora, 5, [set_facings("beans", 4)], "a").int_at("version") == 6
-    expect refusal_of(decide(cora, "beans", 5, true, "a")) == "409 unseen_request"
-    approved = decide(cora, "beans", 6, true, "a")
+    expect send_edit(cora, 5, [set_facings("beans", 4)]).int_at("version") == 6
+    expect refusal_of(decide(cora, "beans", 5, true)) == "409 unseen_request"
+    approved = decide(cora, "beans", 6, true)
     expect approved.int_at("version") == 7
     expect approved.text_at("revision.cause") == "removal_approved"
     expect cora.get("/shelves/a").json_at("listings") == "[]"
@@ -1170,8 +1170,8 @@ test "a minimum that won't sell while it's fresh is reported, though nothing is 
     (cora, ann) = open_dairy(3)
     cream = Product { ..cube("cream"), weekly_sales: 7, minimum_facings: 3, fresh_days: 2 }
     _ = put_product(cora, "cream", cream)
-    report = send_edit(ann, 1, [add("cream", 1), add("milk", 3)], "a")
-    expect planned(ann, "a") == "cream 3, milk 3" and trims_of(ann, "a") == "[]"
+    report = send_edit(ann, 1, [add("cream", 1), add("milk", 3)])
+    expect planned(ann) == "cream 3, milk 3" and trims_of(ann) == "[]"
     spoiling = `[{"product":"cream","facings":3,"days_of_stock":12.0,"fresh_days":2}]`
     expect report.json_at("revision.layout.spoiling") == spoiling
     expect ann.get("/shelves/a").json_at("layout.spoiling") == spoiling
@@ -1193,31 +1193,31 @@ test "a minimum that won't sell while it's fresh is reported, though nothing is 
 test "reordering a family doesn't let my older move undo someone else's move of it" {
   with_server(() => {
     (_, ann, bob, _) = open_two_shelves(600)
-    _ = send_edit(ann, 1, [add("tea", 1), add("oat", 1), add("soy", 1), add("rice", 1)], "a")
-    _ = send_edit(bob, 2, [move("oat", none)], "a")
-    _ = send_edit(ann, 3, [move("oat", "soy")], "a")
-    older = send_edit(ann, 2, [move("soy", "rice")], "a")
+    _ = send_edit(ann, 1, [add("tea", 1), add("oat", 1), add("soy", 1), add("rice", 1)])
+    _ = send_edit(bob, 2, [move("oat", none)])
+    _ = send_edit(ann, 3, [move("oat", "soy")])
+    older = send_edit(ann, 2, [move("soy", "rice")])
     expect older.int_at("version") == 5 and conflicts(older) == "0 already_moved"
-    expect planned(ann, "a") == "soy 1, oat 1, tea 1, rice 1"
+    expect planned(ann) == "soy 1, oat 1, tea 1, rice 1"
 
-    expect conflicts(send_edit(ann, 3, [move("soy", "rice")], "a")) == ""
-    expect planned(ann, "a") == "tea 1, rice 1, soy 1, oat 1"
+    expect conflicts(send_edit(ann, 3, [move("soy", "rice")])) == ""
+    expect planned(ann) == "tea 1, rice 1, soy 1, oat 1"
   })
 }
 
 test "a move still stands once the product that it named has been removed" {
   with_server(() => {
     (cora, ann, bob, _) = open_two_shelves(600)
-    _ = send_edit(ann, 1, [add("tea", 1), add("oat", 1), add("soy", 1), add("rice", 1)], "a")
-    _ = send_edit(bob, 2, [move("oat", none)], "a")
-    _ = send_edit(bob, 3, [remove("oat")], "a")
-    _ = decide(cora, "oat", 4, true, "a")
+    _ = send_edit(ann, 1, [add("tea", 1), add("oat", 1), add("soy", 1), add("rice", 1)])
+    _ = send_edit(bob, 2, [move("oat", none)])
+    _ = send_edit(bob, 3, [remove("oat")])
+    _ = decide(cora, "oat", 4, true)
     kill()
     start([])
 
-    older = send_edit(ann, 2, [move("soy", "rice")], "a")
+    older = send_edit(ann, 2, [move("soy", "rice")])
     expect older.int_at("version") == 6 and conflicts(older) == "0 already_moved"
-    expect planned(ann, "a") == "soy 1, tea 1, rice 1"
+    expect planned(ann) == "soy 1, tea 1, rice 1"
   })
 }
 
@@ -1225,34 +1225,34 @@ test "an old move within a family is only skipped if someone else's named its pr
   with_server(() => {
     (cora, ann, bob, _) = open_two_shelves(600)
     _ = put_product(cora, "hemp", cube("milk"))
-    _ = send_edit(ann, 1, [add("tea", 1), add("oat", 1), add("soy", 1), add("hemp", 1)], "a")
-    _ = send_edit(bob, 2, [move("oat", none)], "a")
-    expect conflicts(send_edit(ann, 2, [move("soy", "hemp")], "a")) == ""
-    expect planned(ann, "a") == "oat 1, hemp 1, soy 1, tea 1"
+    _ = send_edit(ann, 1, [add("tea", 1), add("oat", 1), add("soy", 1), add("hemp", 1)])
+    _ = send_edit(bob, 2, [move("oat", none)])
+    expect conflicts(send_edit(ann, 2, [move("soy", "hemp")])) == ""
+    expect planned(ann) == "oat 1, hemp 1, soy 1, tea 1"
 
-    _ = send_edit(ann, 4, [move("oat", "hemp")], "a")
-    older = send_edit(ann, 2, [move("oat", "soy")], "a")
+    _ = send_edit(ann, 4, [move("oat", "hemp")])
+    older = send_edit(ann, 2, [move("oat", "soy")])
     expect older.int_at("version") == 6 and conflicts(older) == "0 already_moved"
-    expect planned(ann, "a") == "hemp 1, oat 1, soy 1, tea 1"
+    expect planned(ann) == "hemp 1, oat 1, soy 1, tea 1"
   })
 }
 
 test "stock is only fetched from a transfer's source while that doesn't list the product" {
   with_server(() => {
     (cora, ann, _, sam) = open_two_shelves(600)
-    _ = send_edit(ann, 1, [add("beans", 2)], "a")
-    _ = confirm(sam, 2, "a")
-    _ = send_edit(ann, 2, [transfer("beans", "b")], "a")
+    _ = send_edit(ann, 1, [add("beans", 2)])
+    _ = confirm(sam, 2)
+    _ = send_edit(ann, 2, [transfer("beans", "b")])
     _ = approve_transfer(cora, "beans", 3, 1)
     expect steps_of(sam, "b") == "put_on beans 2 from a"
-    _ = send_edit(ann, 4, [add("beans", 2)], "a")
-    expect steps_of(sam, "a") == "" and steps_of(sam, "b") == "put_on beans 2"
+    _ = send_edit(ann, 4, [add("beans", 2)])
+    expect steps_of(sam) == "" and steps_of(sam, "b") == "put_on beans 2"
 
     // They're still listed while they only wait, until their removal is approved.
-    _ = put_small_shelf(cora, "a?displace=true", height_mm: 50)
-    _ = send_edit(ann, 6, [remove("beans")], "a")
-    expect planned(sam, "a") == "" and steps_of(sam, "b") == "put_on beans 2"
-    _ = decide(cora, "beans", 7, true, "a")
+    _ = put_shelf(cora, "a", sized(400, height_mm: 50), displace: true)
+    _ = send_edit(ann, 6, [remove("beans")])
+    expect planned(sam) == "" and steps_of(sam, "b") == "put_on beans 2"
+    _ = decide(cora, "beans", 7, true)
     expect steps_of(sam, "b") == "put_on beans 2 from a"
   })
 }
@@ -1265,7 +1265,7 @@ fn set_up_shop(name: Str) -> Customer {
     (member("{name}-volunteer", :volunteer), member("{name}-stocker", :stocker))
   newcomer = as_user("{name}-newcomer").with_login(enter("/join", "{name}-newcomer"))
   (shelf, beans, rice) = ("{name}-shelf", "{name}-beans", "{name}-rice")
-  _ = put_shelf(cora, shelf, 300)
+  _ = put_shelf(cora, shelf, sample_capacity(300))
   for code in [beans, rice] { _ = put_product(cora, code, sample_product(code)) }
   _ = send_edit(volunteer, 1, [add(beans, 3), add(rice, 2), remove(beans), remove(rice)], shelf)
   _ = confirm(stocker, 2, shelf)
@@ -1274,7 +1274,7 @@ fn set_up_shop(name: Str) -> Customer {
   _ = send_edit(volunteer, 2, [add(beans, 1)], shelf)
   _ = send_edit(volunteer, 3, [add(beans, 1), move(beans, none)], shelf)
   other = "{name}-other"
-  _ = put_shelf(cora, other, 300)
+  _ = put_shelf(cora, other, sample_capacity(300))
   _ = send_edit(volunteer, 6, [transfer(beans, other)], shelf)
   _ = approve_transfer(cora, beans, 7, 1, shelf)
 
@@ -1434,7 +1434,7 @@ fn Account.act(edit self, people: [TestClient], action: Action) {
     }
     :set_width(few, may_displace) => {
       width_mm = few * 200 - 100
-      status = put_shelf(cora, "a1?displace={may_displace}", width_mm).status()
+      status = put_shelf(cora, "a", sample_capacity(width_mm), displace: may_displace).status()
       expect status == if may_displace or @has_room(@minimums, width_mm) { 200 } else { 409 }
       if status != 200 { return }
       @width_mm = width_mm
@@ -1443,7 +1443,12 @@ fn Account.act(edit self, people: [TestClient], action: Action) {
     :confirm(person, behind, is_correction) => {
       version = max(@version - behind, 1)
       client = people[Int(person)]
-      reply = if is_correction { correct(client, version) } else { confirm(client, version) }
+      reply = if is_correction {
+        confirm(client, version, correction: true)
+      } else {
+        confirm(client, version)
+      }
+
       if is_correction {
         expect reply.status() == if person is :cora { 200 } else { 403 }
       } else {
@@ -1474,7 +1479,7 @@ fn ShownListing.pleas(self) -> List<Plea> {
 }
 
 fn Account.compare(edit self, reader: TestClient) {
-  shelf = reader.get("/shelves/a1")
+  shelf = reader.get("/shelves/a")
   expect shelf.int_at("version") == @version
   expect @listed == Map.of(
     json.decode<List<ShownListing>>(shelf.json_at("listings")),
@@ -1509,7 +1514,7 @@ fn Account.compare(edit self, reader: TestClient) {
   if arrangement != @planned {
     displaced =
       waiting.map(entry => entry.product).filter(code => @planned.any(was => was.product == code))
-    report = reader.get("/shelves/a1/versions/{@version}")
+    report = reader.get("/shelves/a/versions/{@version}")
     expect json.decode<List<Code>>(report.json_at("revision.displaced")).sorted()
       == displaced.sorted()
   }
@@ -1517,7 +1522,7 @@ fn Account.compare(edit self, reader: TestClient) {
   @planned = arrangement
   @history[@version] = arrangement
   on_shelf = @history.get(@confirmed) else []
-  expect reader.get("/shelves/a1/moves").json_at("steps")
+  expect reader.get("/shelves/a/moves").json_at("steps")
     == json.encode(moves.steps(on_shelf, @planned))
   expect reader.get("/shelves").json_at("items.0.needs_reset") == "{on_shelf != @planned}"
 }
@@ -1716,7 +1721,7 @@ fn run_errand(edit ledgers: List<Ledger>, people: [TestClient], errand: Errand) 
     :confirm(place, behind) => {
       edit ledger = ledgers[Int(place)]
       ledger.confirmed = max(ledger.version - behind, 1)
-      expect correct(cora, ledger.confirmed, shelf: place.name).status() == 200
+      expect confirm(cora, ledger.confirmed, place.name, correction: true).status() == 200
     }
   }
 }
@@ -1764,7 +1769,7 @@ test "transfers leave the same shelves, refusals and stock to carry as a plain a
   with_server(() => {
     people = [member("ann", :volunteer), member("bo", :volunteer), coordinator()]
     for place in Place.all {
-      _ = put_small_shelf(people[2], place.name, 300 - 100 * Int(place))
+      _ = put_shelf(people[2], place.name, sized(300 - 100 * Int(place)))
     }
 
     for good in Good.all {

@@ -13,11 +13,11 @@ import ../samples { sample_capacity, sample_product }
 
 // The shops.
 
-// Sets up shelf a1, which is 600 mm wide and at version 1, and returns the coordinator. Each
+// Sets up shelf a, which is 600 mm wide and at version 1, and returns the coordinator. Each
 // product is 100 mm wide, and those later in the alphabet sell faster.
 pub fn open_shop() -> TestClient {
   cora = coordinator()
-  _ = put_shelf(cora, "a1", 600)
+  _ = put_shelf(cora, "a", sample_capacity(600))
   _ = put_product(cora, "beans", sample_product("tins", weekly_sales: 7))
   _ = put_product(cora, "corn", sample_product("tins", weekly_sales: 14))
   _ = put_product(cora, "oats", Product {
@@ -29,11 +29,11 @@ pub fn open_shop() -> TestClient {
   cora
 }
 
-// Sets up shelf a1 at version 1, and returns the coordinator. Each product is 100 mm wide, sells as
+// Sets up shelf a at version 1, and returns the coordinator. Each product is 100 mm wide, sells as
 // fast as the others, and is the only one of its family.
 pub fn open_plain_shop(width_mm: Int = 400) -> TestClient {
   cora = coordinator()
-  _ = put_shelf(cora, "a1", width_mm)
+  _ = put_shelf(cora, "a", sample_capacity(width_mm))
   for code in ["beans", "jam", "oats", "rice", "salt", "tea"] {
     _ = put_product(cora, code, sample_product(code, weekly_sales: 10))
   }
@@ -45,8 +45,8 @@ pub fn open_plain_shop(width_mm: Int = 400) -> TestClient {
 // and each product is the only one of its family, but for the milks and spices.
 pub fn open_two_shelves(width_of_a: Int = 400) -> (TestClient, TestClient, TestClient, TestClient) {
   cora = coordinator()
-  _ = put_small_shelf(cora, "a", width_of_a)
-  _ = put_small_shelf(cora, "b")
+  _ = put_shelf(cora, "a", sized(width_of_a))
+  _ = put_shelf(cora, "b", sized(400))
   for code in ["beans", "jam", "rice", "tea"] { _ = put_product(cora, code, cube(code)) }
   for code in ["oat", "soy", "almond", "goat"] { _ = put_product(cora, code, cube("milk")) }
   _ = put_product(cora, "pepper", cube("spice"))
@@ -57,13 +57,22 @@ pub fn open_two_shelves(width_of_a: Int = 400) -> (TestClient, TestClient, TestC
 // Sets up shelf a at version 1, and returns Cora and Ann. A facing of milk lasts one day there.
 pub fn open_dairy(fresh_days: FreshDays?) -> (TestClient, TestClient) {
   cora = coordinator()
-  _ = put_small_shelf(cora, "a", 600)
+  _ = put_shelf(cora, "a", sized(600))
   _ = put_product(cora, "milk", Product { ..cube("milk"), weekly_sales: 28, fresh_days })
   (cora, member("ann", :volunteer))
 }
 
 pub fn cube(family: Code) -> Product {
   Product { ..sample_product(family, weekly_sales: 10), height_mm: 100, grams: 100 }
+}
+
+pub fn sized(
+  width_mm: Int = 600,
+  height_mm: Int = 300,
+  depth_mm: Int = 400,
+  max_grams: Int = 30_000,
+) -> Capacity {
+  Capacity { width_mm, height_mm, depth_mm, max_grams }
 }
 
 // People.
@@ -102,34 +111,30 @@ pub fn transfer(product: Code, to: Code, with_family: Bool = false) -> Change {
   :transfer(Transfer { product, to, with_family })
 }
 
-// Requests.
+// Requests. One that's about a shelf goes to shelf a, unless it names another.
 
-pub fn put_product(by: TestClient, code: Str, product: Product) -> Reply {
-  by.put("/products/{code}", json.encode(product))
+fn displace_query(displace: Bool?) -> Text { displace.map(answer => "?displace={answer}") else "" }
+
+pub fn put_product(by: TestClient, code: Str, product: Product, displace: Bool? = none) -> Reply {
+  by.put("/products/{code}{displace_query(displace)}", json.encode(product))
 }
 
-pub fn put_shelf(by: TestClient, code: Str, width_mm: Int) -> Reply {
-  by.put(
-    "/shelves/{code}",
-    json.object().put("name", "Aisle 1").put("capacity", sample_capacity(width_mm)).finish(),
-  )
-}
-
-pub fn put_small_shelf(
+pub fn put_shelf(
   by: TestClient,
   code: Str,
-  width_mm: Int = 400,
-  height_mm: Int = 300,
+  capacity: Capacity = sized(),
+  name: Str = "Aisle 1",
+  displace: Bool? = none,
 ) -> Reply {
-  capacity = Capacity { ..sample_capacity(width_mm, 30_000), height_mm }
-  by.put("/shelves/{code}", json.object().put("name", code).put("capacity", capacity).finish())
+  body = json.object().put("name", name).put("capacity", capacity)
+  by.put("/shelves/{code}{displace_query(displace)}", body.finish())
 }
 
 pub fn send_edit(
   by: TestClient,
   base_version: Int,
   changes: List<Change>,
-  shelf: Str = "a1",
+  shelf: Str = "a",
 ) -> Reply {
   by.post(
     "/shelves/{shelf}/edits",
@@ -142,7 +147,7 @@ pub fn decide(
   product: Str,
   base_version: Int,
   approve: Bool,
-  shelf: Str = "a1",
+  shelf: Str = "a",
 ) -> Reply {
   by.post(
     "/shelves/{shelf}/removals/{product}",
@@ -162,15 +167,10 @@ pub fn approve_transfer(
   by.post("/shelves/{shelf}/removals/{product}", body.finish())
 }
 
-pub fn confirm(by: TestClient, version: Int, shelf: Str = "a1") -> Reply {
-  by.post("/shelves/{shelf}/confirmations", json.object().put("version", version).finish())
-}
+data SentConfirmation is json.Json { version: Int, correction: Bool? }
 
-pub fn correct(by: TestClient, version: Int, correction: Bool = true, shelf: Str = "a1") -> Reply {
-  by.post(
-    "/shelves/{shelf}/confirmations",
-    json.object().put("version", version).put("correction", correction).finish(),
-  )
+pub fn confirm(by: TestClient, version: Int, shelf: Str = "a", correction: Bool? = none) -> Reply {
+  by.post("/shelves/{shelf}/confirmations", json.encode(SentConfirmation { version, correction }))
 }
 
 // Replies, in brief.
@@ -185,18 +185,18 @@ pub fn conflicts(report: Reply) -> Text {
 }
 
 // What's planned for a shelf, from left to right.
-pub fn planned(by: TestClient, shelf: Str = "a1") -> Text {
+pub fn planned(by: TestClient, shelf: Str = "a") -> Text {
   arrangement =
     json.decode<List<Placement>>(by.get("/shelves/{shelf}").json_at("layout.arrangement"))
   arrangement.map(placement => "{placement.product} {placement.facings}").join(", ")
 }
 
-pub fn trims_of(by: TestClient, shelf: Str) -> Text {
+pub fn trims_of(by: TestClient, shelf: Str = "a") -> Text {
   by.get("/shelves/{shelf}").json_at("layout.trims")
 }
 
 // The requests that stand for the product at this position on a shelf.
-pub fn standing(by: TestClient, at: Int, shelf: Str = "a1") -> Text {
+pub fn standing(by: TestClient, at: Int, shelf: Str = "a") -> Text {
   shown = json.decode<List<Request>>(by.get("/shelves/{shelf}").json_at("listings.{at}.requests"))
   shown.map(request => "{request.asked.by} {request.facings}").join(", ")
 }
@@ -216,7 +216,7 @@ pub data ShownStep { kind: Text, product: Text, facings: Int, to_shelf: Text?, f
 pub ShownStep is json.Json { kind as "type" }
 
 // A shelf's moves, in brief.
-pub fn steps_of(by: TestClient, shelf: Str) -> Text {
+pub fn steps_of(by: TestClient, shelf: Str = "a") -> Text {
   steps = json.decode<List<ShownStep>>(by.get("/shelves/{shelf}/moves").json_at("steps"))
   steps
     .map(step => {
