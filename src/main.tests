@@ -8,16 +8,14 @@ import server/scenarios {
 }
 import ./catalog { Code, Facings, FreshDays, Product }
 import ./layout { Layout, Placement }
-import ./listing { Capacity }
 import ./merge { Ask, Change, Move, Removal, Transfer }
 import ./moves
 import ./requests { Request, Stamp }
 import ./samples { sample_capacity, sample_product }
 import ./scenes/shop {
-  ShownStep, open_shop, open_plain_shop, open_two_shelves, open_dairy, cube, enter, coordinator,
-  give_role, member, add, set_facings, move, remove, sized, transfer, put_product, put_shelf,
-  send_edit, decide, approve_transfer, confirm, refusal_of, conflicts, planned, trims_of, standing,
-  versions, room, steps_of,
+  ShownStep, open_shop, cube, enter, coordinator, give_role, member, add, put_family, set_facings,
+  move, remove, sized, transfer, put_product, put_shelf, send_edit, decide, approve_transfer,
+  confirm, refusal_of, conflicts, planned, trims_of, standing, versions, room, steps_of,
 }
 
 with scenarios
@@ -104,9 +102,9 @@ test "the catalog is read by code, or in pages" {
 test "a coordinator sets a shelf's limits, and each version is kept" {
   with_server(() => {
     (cora, ann) = (coordinator(), member("ann", :volunteer))
-    expect put_shelf(cora, "a", sample_capacity(900)).status() == 201
-    expect put_shelf(cora, "a", sample_capacity(1200)).int_at("version") == 2
-    expect put_shelf(ann, "a", sample_capacity(5000)).status() == 403
+    expect put_shelf(cora, "a", sized(900)).status() == 201
+    expect put_shelf(cora, "a", sized(1200)).int_at("version") == 2
+    expect put_shelf(ann, "a", sized(5000)).status() == 403
 
     kill()
     start([])
@@ -114,17 +112,19 @@ test "a coordinator sets a shelf's limits, and each version is kept" {
     expect ann.get("/shelves/a").int_at("capacity.width_mm") == 1200
     expect ann.get("/shelves/a/versions/1").text_at("revision.by") == "cora"
     expect ann.get("/shelves/a/versions/3").status() == 404
-    expect ann.get("/shelves/b2").status() == 404
+    expect ann.get("/shelves/b").status() == 404
   })
 }
 
 test "offline edits are merged, and the trims that make them fit are reported" {
   with_server(() => {
-    (_, ann, bo) = (open_shop(), member("ann", :volunteer), member("bo", :volunteer))
+    (cora, ann, bob) = (open_shop(), member("ann", :volunteer), member("bob", :volunteer))
+    _ = put_product(cora, "beans", cube("tins", weekly_sales: 7))
+    _ = put_product(cora, "corn", cube("tins", weekly_sales: 14))
     expect send_edit(ann, 1, [add("beans", 3), add("rice", 2)]).int_at("revision.layout.trims.size")
       == 0
 
-    reply = send_edit(bo, 1, [add("corn", 2), add("rice", 3), move("rice", none)])
+    reply = send_edit(bob, 1, [add("corn", 2), add("rice", 3), move("rice", none)])
     expect planned(ann) == "rice 3, beans 1, corn 2"
     expect reply.json_at("revision.layout.trims")
       == `[{"product":"beans","requested":3,"facings":1,"days_of_stock":4.0}]`
@@ -137,15 +137,16 @@ test "offline edits are merged, and the trims that make them fit are reported" {
 test "a product that can't fit waits with its request, until there's room" {
   with_server(() => {
     (cora, ann) = (open_shop(), member("ann", :volunteer))
+    _ = put_product(cora, "oats", cube("oats", minimum_facings: 5))
     reply =
-      send_edit(ann, 1, [add("beans", 1), add("corn", 1), add("oats", 6, "Members keep asking")])
+      send_edit(ann, 1, [add("beans", 1), add("jam", 1), add("oats", 6, "Members keep asking")])
     expect reply.json_at("revision.layout.waiting")
       == `[{"product":"oats","reason":"too_wide","requests":[{"facings":6,"note":"Members keep asking","asked":{"by":"ann","version":2}}]}]`
 
-    expect put_shelf(cora, "a", sample_capacity(800)).int_at("revision.layout.waiting.size") == 0
-    expect planned(ann) == "beans 1, corn 1, oats 6"
+    expect put_shelf(cora, "a", sized(800)).int_at("revision.layout.waiting.size") == 0
+    expect planned(ann) == "beans 1, jam 1, oats 6"
 
-    expect put_shelf(cora, "a", sample_capacity(600), displace: true).json_at("revision.displaced")
+    expect put_shelf(cora, "a", sized(600), displace: true).json_at("revision.displaced")
       == `["oats"]`
     expect ann.get("/shelves/a").text_at("layout.waiting.0.requests.0.note")
       == "Members keep asking"
@@ -155,14 +156,14 @@ test "a product that can't fit waits with its request, until there's room" {
 test "each of a shelf's new limits applies to what's already on it" {
   with_server(() => {
     cora = open_shop()
+    _ = put_product(cora, "beans", sample_product("tins"))
     _ = send_edit(cora, 1, [add("beans", 3)])
-    roomy = sample_capacity(600)
     for (capacity, outcome) in [
-      (Capacity { ..roomy, max_grams: 5_999 }, "beans 2"),
-      (Capacity { ..roomy, max_grams: 1_999 }, "too_heavy"),
-      (Capacity { ..roomy, height_mm: 119 }, "too_tall"),
-      (Capacity { ..roomy, depth_mm: 99 }, "too_deep"),
-      (Capacity { width_mm: 300, height_mm: 120, depth_mm: 100, max_grams: 1_500 }, "beans 3"),
+      (sized(max_grams: 5_999), "beans 2"),
+      (sized(max_grams: 1_999), "too_heavy"),
+      (sized(height_mm: 119), "too_tall"),
+      (sized(depth_mm: 99), "too_deep"),
+      (sized(300, height_mm: 120, depth_mm: 100, max_grams: 1_500), "beans 3"),
     ] {
       _ = put_shelf(cora, "a", capacity, name: outcome, displace: true)
       shelf = cora.get("/shelves/a")
@@ -177,11 +178,13 @@ test "each of a shelf's new limits applies to what's already on it" {
 test "a shelf shows what was asked for beside what was granted, and counts what's waiting" {
   with_server(() => {
     cora = open_shop()
+    _ = put_product(cora, "beans", sample_product("tins"))
+    _ = put_product(cora, "oats", cube("oats", minimum_facings: 5))
     _ = send_edit(cora, 1, [add("beans", 5), add("rice", 4), add("oats", 5)])
     shelf = cora.get("/shelves/a")
     expect shelf.json_at("listings.0")
       == `{"product":"beans","name":"A tin of tins","family":"tins","minimum_facings":1,"requested":5,"facings":2,"requests":[{"facings":5,"note":"","asked":{"by":"cora","version":2}}],"pending_removal":null}`
-    expect shelf.int_at("used_width_mm") == 600 and shelf.int_at("used_grams") == 12_000
+    expect shelf.int_at("used_width_mm") == 600 and shelf.int_at("used_grams") == 5_600
     expect cora.get("/shelves").json_at("items.0")
       == `{"code":"a","name":"Aisle 1","version":2,"waiting":1,"pending_removals":0,"needs_reset":true}`
     expect not cora.get("/shelves/a/versions/2").contains("base_version")
@@ -192,7 +195,7 @@ test "an edit needs a volunteer, a shelf and a version that exists" {
   with_server(() => {
     (cora, sam) = (open_shop(), member("sam", :stocker))
     expect send_edit(sam, 1, [add("beans", 1)]).status() == 403
-    expect send_edit(cora, 1, [add("beans", 1)], "b2").status() == 404
+    expect send_edit(cora, 1, [add("beans", 1)], "c").status() == 404
     expect send_edit(cora, 2, [add("beans", 1)]).text_at("error") == "unknown_version"
     expect send_edit(cora, -1, [add("beans", 1)]).status() == 400
     expect send_edit(cora, 1, []).status() == 400
@@ -210,7 +213,7 @@ test "an edit needs a volunteer, a shelf and a version that exists" {
 test "a shelf lists at most 200 products" {
   with_server(() => {
     cora = open_shop()
-    for i in 0..200 { _ = put_product(cora, "p{i}", sample_product("tins")) }
+    for i in 0..200 { _ = put_product(cora, "p{i}", cube("tins")) }
     expect send_edit(cora, 1, List.filled_by(200, i => add("p{i}", 1))).status() == 200
     expect send_edit(cora, 2, [add("beans", 1)]).text_at("message")
       == "The shelf has too many products listed."
@@ -219,19 +222,19 @@ test "a shelf lists at most 200 products" {
 
 test "a shelf that lists all that it may isn't offered, however wide it is" {
   with_server(() => {
-    cora = open_plain_shop(30_000)
-    for i in 0..200 { _ = put_product(cora, "p{i}", sample_product("tins")) }
+    cora = open_shop(a: sized(30_000, max_grams: 1_000_000))
+    for i in 0..200 { _ = put_product(cora, "p{i}", cube("tins")) }
     _ = send_edit(cora, 1, List.filled_by(199, i => add("p{i}", 1)))
-    expect room(cora, "tea") == "a"
+    expect room(cora, "tea") == "a b"
     _ = send_edit(cora, 2, [add("p199", 1)])
-    expect room(cora, "tea") == ""
+    expect room(cora, "tea") == "b"
   })
 }
 
 test "edits that arrive at once all count" {
   with_server(() => {
     cora = open_shop()
-    people = ["ann", "bo", "cy"].map(name => member(name, :volunteer))
+    people = ["ann", "bob", "cy"].map(name => member(name, :volunteer))
     _ = simulate(only: [], () => tasks.map_index(3, i => send_edit(people[i], 1, [
       add("rice", 5 + i),
     ])))
@@ -265,14 +268,14 @@ test "whatever fails, an acknowledged edit is kept and a retry doesn't count twi
 test "a retried edit gets its report again, even if the waiting list is long" {
   with_server(() => {
     cora = open_shop()
-    for i in 0..200 { _ = put_product(cora, "p{i}", sample_product("tins")) }
+    for i in 0..200 { _ = put_product(cora, "p{i}", cube("tins")) }
     asks = List.filled_by(200, i => add("p{i}", 1, `"`.repeat(400)))
     for i in 0..7 { _ = send_edit(member("v{i}", :volunteer), 1, asks) }
 
     keyed = cora.with_header("idempotency-key", "key")
-    first = send_edit(keyed, 1, [add("tea", 1)])
+    first = send_edit(keyed, 1, [add("kale", 1)])
     expect first.text_at("revision.conflicts.0.reason") == "unknown_product"
-    again = send_edit(keyed, 1, [add("tea", 1)])
+    again = send_edit(keyed, 1, [add("kale", 1)])
     expect again.status() == 200
     expect again.body == first.body
   })
@@ -280,10 +283,9 @@ test "a retried edit gets its report again, even if the waiting list is long" {
 
 test "a new minimum or size plans each of the product's shelves again" {
   with_server(() => {
-    (cora, ann) = (open_shop(), member("ann", :volunteer))
-    _ = put_shelf(cora, "b2", sample_capacity(200))
+    (cora, ann) = (open_shop(b: sized(200)), member("ann", :volunteer))
     _ = send_edit(ann, 1, [add("beans", 2), add("rice", 4)])
-    _ = send_edit(ann, 1, [add("beans", 2)], "b2")
+    _ = send_edit(ann, 1, [add("beans", 2)], "b")
     expect ann.patch("/products/beans", `{"minimum_facings":3}`).status() == 403
 
     reply = cora.patch("/products/beans?displace=true", `{"minimum_facings":3}`)
@@ -292,49 +294,45 @@ test "a new minimum or size plans each of the product's shelves again" {
     expect reply.json_at("shelves.1.revision.displaced") == `["beans"]`
     expect cora.patch("/products/beans", `{"minimum_facings":3}`).int_at("shelves.size") == 0
 
-    _ = put_product(
-      cora,
-      "beans",
-      Product { ..sample_product("tins"), height_mm: 301 },
-      displace: true,
-    )
+    _ = put_product(cora, "beans", Product { ..cube("beans"), height_mm: 301 }, displace: true)
     expect planned(ann) == "rice 4"
     expect ann.get("/shelves/a").text_at("layout.waiting.0.reason") == "too_tall"
     expect cora.patch("/products/beans", `{"minimum_facings":0}`).status() == 400
-    expect cora.patch("/products/tea", `{"minimum_facings":1}`).status() == 404
+    expect cora.patch("/products/kale", `{"minimum_facings":1}`).status() == 404
   })
 }
 
 test "a product stays until a coordinator approves its removal, which lets a waiting one in" {
   with_server(() => {
     (cora, ann) = (open_shop(), member("ann", :volunteer))
-    _ = send_edit(ann, 1, [add("beans", 1), add("corn", 1), add("oats", 5)])
+    _ = put_product(cora, "oats", cube("oats", minimum_facings: 5))
+    _ = send_edit(ann, 1, [add("beans", 1), add("jam", 1), add("oats", 5)])
     expect decide(cora, "beans", 2, true).status() == 404
 
-    _ = send_edit(ann, 2, [remove("beans"), remove("corn")])
-    expect planned(ann) == "beans 1, corn 1"
+    _ = send_edit(ann, 2, [remove("beans"), remove("jam")])
+    expect planned(ann) == "beans 1, jam 1"
     expect cora.get("/shelves").int_at("items.0.pending_removals") == 2
     expect decide(ann, "beans", 3, true).status() == 403
 
-    expect decide(cora, "corn", 3, false).text_at("revision.cause") == "removal_declined"
+    expect decide(cora, "jam", 3, false).text_at("revision.cause") == "removal_declined"
     expect decide(cora, "beans", 3, true).text_at("revision.cause") == "removal_approved"
-    expect planned(ann) == "corn 1, oats 5"
+    expect planned(ann) == "jam 1, oats 5"
     expect cora.get("/shelves/a").json_at("listings.0.pending_removal") == "null"
 
     // A `set_facings` from before the removal doesn't undo it.
     late = send_edit(ann, 2, [set_facings("beans", 3)])
     expect late.text_at("revision.conflicts.0.reason") == "not_listed"
-    expect planned(ann) == "corn 1, oats 5"
+    expect planned(ann) == "jam 1, oats 5"
   })
 }
 
 test "a removal can't be approved over a request that the coordinator hasn't seen" {
   with_server(() => {
-    (cora, ann, bo) = (open_shop(), member("ann", :volunteer), member("bo", :volunteer))
+    (cora, ann, bob) = (open_shop(), member("ann", :volunteer), member("bob", :volunteer))
     _ = send_edit(ann, 1, [add("beans", 1), remove("beans")])
     expect decide(cora, "beans", 1, false).text_at("error") == "unseen_request"
 
-    _ = send_edit(bo, 2, [add("beans", 4, "These sell out")])
+    _ = send_edit(bob, 2, [add("beans", 4, "These sell out")])
     expect decide(cora, "beans", 2, true).text_at("error") == "unseen_request"
     expect decide(cora, "beans", 3, true).status() == 200 and planned(ann) == ""
   })
@@ -355,18 +353,19 @@ test "when two coordinators decide at once, one decision counts" {
 
 test "a request that races with an approval either stops it, or is reported as too late" {
   with_server(() => {
-    (cora, bo) = (open_shop(), member("bo", :volunteer))
+    (cora, bob) = (open_shop(), member("bob", :volunteer))
     _ = send_edit(cora, 1, [add("beans", 1), remove("beans")])
     replies = simulate(only: [], () => tasks.map_index(2, i => if i == 0 {
       decide(cora, "beans", 2, true)
     } else {
-      send_edit(bo, 2, [set_facings("beans", 4)])
+      send_edit(bob, 2, [set_facings("beans", 4)])
     }))
 
     if replies[0].status() == 200 {
-      expect replies[1].text_at("revision.conflicts.0.reason") == "not_listed" and planned(bo) == ""
+      expect replies[1].text_at("revision.conflicts.0.reason") == "not_listed"
+        and planned(bob) == ""
     } else {
-      expect replies[0].text_at("error") == "unseen_request" and planned(bo) == "beans 4"
+      expect replies[0].text_at("error") == "unseen_request" and planned(bob) == "beans 4"
     }
   })
 }
@@ -407,7 +406,7 @@ test "only a version that exists is confirmed, and the latest stands whichever a
     _ = send_edit(cora, 1, [add("beans", 1)])
     expect confirm(sam, 0).text_at("error") == "unknown_version"
     expect confirm(sam, 3).text_at("error") == "unknown_version"
-    expect confirm(sam, 1, "b2").status() == 404
+    expect confirm(sam, 1, "c").status() == 404
 
     _ = simulate(only: [], () => tasks.map_index(2, i => confirm([sam, cora][i], i + 1)))
     expect sam.get("/shelves/a/moves").int_at("from_version") == 2
@@ -417,7 +416,7 @@ test "only a version that exists is confirmed, and the latest stands whichever a
 
 test "an old edit doesn't bring back a removed product, but counts once it's listed again" {
   with_server(() => {
-    (cora, ann, bob) = (open_plain_shop(), member("ann", :volunteer), member("bob", :volunteer))
+    (cora, ann, bob) = (open_shop(), member("ann", :volunteer), member("bob", :volunteer))
     _ = send_edit(ann, 1, [add("beans", 2)])
     _ = send_edit(ann, 2, [remove("beans")])
     expect decide(cora, "beans", 3, true).int_at("version") == 4
@@ -441,21 +440,20 @@ test "an old edit doesn't bring back a removed product, but counts once it's lis
 
 test "a product's latest removal stops even its approver's old edit, but only on that shelf" {
   with_server(() => {
-    cora = open_plain_shop()
+    cora = open_shop()
     for base in [1, 3] {
       expect conflicts(send_edit(cora, base, [add("beans", 1), remove("beans")])) == ""
       expect decide(cora, "beans", base + 1, true).int_at("version") == base + 2
     }
 
     expect conflicts(send_edit(cora, 4, [add("beans", 1)])) == "0 removed" and planned(cora) == ""
-    _ = put_shelf(cora, "b2", sample_capacity(400))
-    expect conflicts(send_edit(cora, 1, [add("beans", 1)], "b2")) == ""
+    expect conflicts(send_edit(cora, 1, [add("beans", 1)], "b")) == ""
   })
 }
 
 test "my older request stands beside my newer one, until I ask again from a version as late" {
   with_server(() => {
-    (_, ann) = (open_plain_shop(), member("ann", :volunteer))
+    (_, ann) = (open_shop(), member("ann", :volunteer))
     _ = send_edit(ann, 1, [add("rice", 1)])
     expect conflicts(send_edit(ann, 2, [set_facings("rice", 4, "sale")])) == ""
     kill()
@@ -478,82 +476,82 @@ test "my older request stands beside my newer one, until I ask again from a vers
 
 test "a change to a product that would cost one its place is refused, unless it says that it may" {
   with_server(() => {
-    (cora, ann) = (open_plain_shop(300), member("ann", :volunteer))
-    _ = put_shelf(cora, "b2", sample_capacity(2_000))
-    _ = send_edit(ann, 1, [add("oats", 1), add("tea", 1), add("jam", 1), add("salt", 1)])
-    _ = send_edit(ann, 1, [add("oats", 1)], "b2")
+    (cora, ann) = (open_shop(a: sized(300), b: sized(2_000)), member("ann", :volunteer))
+    _ = send_edit(ann, 1, [add("beans", 1), add("tea", 1), add("jam", 1), add("rice", 1)])
+    _ = send_edit(ann, 1, [add("beans", 1)], "b")
 
     typo = `{"minimum_facings":11}`
-    whole = Product { ..sample_product("oats", weekly_sales: 10), minimum_facings: 11 }
+    whole = cube("beans", minimum_facings: 11)
     for refusal in [
-      cora.patch("/products/oats", typo),
-      cora.patch("/products/oats?displace=false", typo),
-      put_product(cora, "oats", whole),
+      cora.patch("/products/beans", typo),
+      cora.patch("/products/beans?displace=false", typo),
+      put_product(cora, "beans", whole),
     ] {
       expect refusal.status() == 409 and refusal.text_at("error") == "would_displace"
-      expect refusal.json_at("displaced") == `[{"shelf":"a","products":["oats"]}]`
+      expect refusal.json_at("displaced") == `[{"shelf":"a","products":["beans"]}]`
       expect not refusal.text_at("message").is_empty()
     }
 
     for value in ["yes", "1", "0", "on", "TRUE", ""] {
-      expect cora.patch("/products/oats?displace={value}", typo).status() == 400
-      expect cora.put("/products/oats?displace={value}", json.encode(whole)).status() == 400
+      expect cora.patch("/products/beans?displace={value}", typo).status() == 400
+      expect cora.put("/products/beans?displace={value}", json.encode(whole)).status() == 400
     }
 
-    expect ann.patch("/products/oats?displace=true", typo).status() == 403
-    expect cora.get("/products/oats").int_at("product.minimum_facings") == 1
-    for shelf in ["a", "b2"] { expect cora.get("/shelves/{shelf}").int_at("version") == 2 }
+    expect ann.patch("/products/beans?displace=true", typo).status() == 403
+    expect cora.get("/products/beans").int_at("product.minimum_facings") == 1
+    for shelf in ["a", "b"] { expect cora.get("/shelves/{shelf}").int_at("version") == 2 }
 
-    saved = cora.patch("/products/oats?displace=true", typo)
-    expect saved.status() == 200 and planned(ann) == "tea 1, jam 1, salt 1"
+    saved = cora.patch("/products/beans?displace=true", typo)
+    expect saved.status() == 200 and planned(ann) == "tea 1, jam 1, rice 1"
     expect saved.int_at("shelves.0.version") == 3 and saved.int_at("shelves.1.version") == 3
-    expect saved.json_at("shelves.0.revision.displaced") == `["oats"]`
+    expect saved.json_at("shelves.0.revision.displaced") == `["beans"]`
     expect saved.int_at("shelves.1.revision.layout.arrangement.0.facings") == 11
   })
 }
 
 test "a shelf's new limits may trim, but only displace if the change says that they may" {
   with_server(() => {
-    (cora, ann) = (open_plain_shop(), member("ann", :volunteer))
+    (cora, ann) = (open_shop(), member("ann", :volunteer))
+    _ = put_product(cora, "oats", cube("oats", weekly_sales: 10))
     _ = send_edit(ann, 1, [add("oats", 2), add("tea", 1), add("jam", 1)])
-    trimmed = put_shelf(cora, "a", sample_capacity(300))
+    trimmed = put_shelf(cora, "a", sized(300))
     expect trimmed.status() == 200 and trimmed.int_at("version") == 3
     expect trimmed.json_at("revision.layout.trims")
       == `[{"product":"oats","requested":2,"facings":1,"days_of_stock":2.8}]`
 
-    narrow = json.object().put("name", "Narrow").put("capacity", sample_capacity(100)).finish()
     keyed = cora.with_header("idempotency-key", "key")
-    refusal = keyed.put("/shelves/a", narrow)
+    refusal = put_shelf(keyed, "a", sized(100), name: "Narrow")
     expect refusal.status() == 409 and refusal.text_at("error") == "would_displace"
     expect refusal.json_at("displaced") == `[{"shelf":"a","products":["tea","jam"]}]`
+    narrow = json.object().put("name", "Narrow").put("capacity", sized(100)).finish()
     expect cora.put("/shelves/a?displace=yes", narrow).status() == 400
     shelf = ann.get("/shelves/a")
     expect shelf.text_at("name") == "Aisle 1" and shelf.int_at("capacity.width_mm") == 300
     expect shelf.int_at("version") == 3
 
     // A refusal doesn't use up its key.
-    expect keyed.put("/shelves/a?displace=true", narrow).json_at("revision.displaced")
-      == `["tea","jam"]`
+    saved = put_shelf(keyed, "a", sized(100), name: "Narrow", displace: true)
+    expect saved.json_at("revision.displaced") == `["tea","jam"]`
   })
 }
 
 test "a refusal names each shelf that would lose something, in order of code" {
   with_server(() => {
-    cora = open_plain_shop()
+    cora = open_shop()
     for (shelf, width_mm) in [("c", 200), ("b2", 400), ("b10", 300), ("b3", 900)] {
-      _ = put_shelf(cora, shelf, sample_capacity(width_mm))
-      _ = send_edit(cora, 1, [add("oats", 1), add("tea", 1), add("jam", 1)], shelf)
+      _ = put_shelf(cora, shelf, sized(width_mm))
+      _ = send_edit(cora, 1, [add("beans", 1), add("tea", 1), add("jam", 1)], shelf)
     }
 
     _ = send_edit(cora, 2, [move("jam", none)], "b10")
-    expect cora.patch("/products/oats", `{"width_mm":300}`).json_at("displaced")
-      == `[{"shelf":"b10","products":["jam","tea"]},{"shelf":"b2","products":["jam"]},{"shelf":"c","products":["oats"]}]`
+    expect cora.patch("/products/beans", `{"width_mm":300}`).json_at("displaced")
+      == `[{"shelf":"b10","products":["jam","tea"]},{"shelf":"b2","products":["jam"]},{"shelf":"c","products":["beans"]}]`
   })
 }
 
 test "a coordinator takes back a mistaken confirmation, and nobody else can" {
   with_server(() => {
-    (cora, ann, sam) = (open_plain_shop(), member("ann", :volunteer), member("sam", :stocker))
+    (cora, ann, sam) = (open_shop(), member("ann", :volunteer), member("sam", :stocker))
     _ = send_edit(ann, 1, [add("rice", 1)])
     _ = confirm(sam, 2)
     _ = send_edit(ann, 2, [set_facings("rice", 3)])
@@ -591,7 +589,7 @@ test "a coordinator takes back a mistaken confirmation, and nobody else can" {
 
 test "a confirmation that races with a correction counts just if it comes after it" {
   with_server(() => {
-    (cora, sam) = (open_plain_shop(), member("sam", :stocker))
+    (cora, sam) = (open_shop(), member("sam", :stocker))
     for base in [1, 2] { _ = send_edit(cora, base, [add("rice", base)]) }
     _ = confirm(sam, 3)
     statuses = simulate(
@@ -603,8 +601,12 @@ test "a confirmation that races with a correction counts just if it comes after 
   })
 }
 
-// Salt waits on shelf a, and of the shelves b to g, only some have room for it.
-fn crowd_out_salt(cora: TestClient, ann: TestClient) {
+// Salt waits on shelf a, and of the shelves b to g, only some have room for it. Returns Cora and
+// Ann.
+fn crowd_out_salt() -> (TestClient, TestClient) {
+  (cora, ann) = (open_shop(a: sized(100), b: sized(400)), member("ann", :volunteer))
+  _ = put_product(cora, "pepper", cube("spice"))
+  _ = put_product(cora, "salt", cube("spice", minimum_facings: 2))
   for code in ["c", "d", "e", "f"] { _ = put_shelf(cora, code, sized(400)) }
   _ = put_shelf(cora, "g", sized(400, height_mm: 50))
   _ = send_edit(ann, 1, [add("salt", 1)])
@@ -612,12 +614,13 @@ fn crowd_out_salt(cora: TestClient, ann: TestClient) {
   _ = send_edit(ann, 1, [add("tea", 1)], "d")
   _ = send_edit(ann, 1, [add("tea", 3)], "e")
   _ = send_edit(ann, 1, [add("tea", 1), add("jam", 1), add("rice", 1)], "f")
+  (cora, ann)
 }
 
 test "a product's shelves are those that list it, and the best of those with room" {
   with_server(() => {
-    (cora, ann, _, sam) = open_two_shelves(100)
-    crowd_out_salt(cora, ann)
+    _ = crowd_out_salt()
+    sam = member("sam", :stocker)
     found = sam.get("/products/salt/shelves")
     expect found.json_at("listed") == `[{"shelf":"a","facings":0}]`
     expect found.int_at("room.size") == 4
@@ -638,7 +641,7 @@ test "a product's shelves are those that list it, and the best of those with roo
 
 test "a product that's on the most shelves that it may be is offered no more" {
   with_server(() => {
-    (cora, ann, _, sam) = open_two_shelves()
+    (cora, ann, sam) = (open_shop(), member("ann", :volunteer), member("sam", :stocker))
     for i in 0..20 {
       expect room(sam, "tea") == "a b"
       _ = put_shelf(cora, "s{i}", sized(400))
@@ -653,7 +656,10 @@ test "a product that's on the most shelves that it may be is offered no more" {
 
 test "a transfer takes a product and its requests to another shelf, where old edits can't undo it" {
   with_server(() => {
-    (cora, ann, bob, sam) = open_two_shelves()
+    cora = open_shop(a: sized(400), b: sized(400))
+    for code in ["beans", "tea"] { _ = put_product(cora, code, cube(code, weekly_sales: 10)) }
+    (ann, bob, sam) =
+      (member("ann", :volunteer), member("bob", :volunteer), member("sam", :stocker))
     _ = send_edit(ann, 1, [add("beans", 3, "chili"), add("rice", 2)])
     _ = send_edit(bob, 1, [add("tea", 3)], "b")
     for shelf in ["a", "b"] { _ = confirm(sam, 2, shelf) }
@@ -696,7 +702,8 @@ test "a transfer takes a product and its requests to another shelf, where old ed
 
 test "a family is transferred whole and in order, or not at all" {
   with_server(() => {
-    (cora, ann, _, _) = open_two_shelves()
+    (cora, ann) = (open_shop(b: sized(400)), member("ann", :volunteer))
+    put_family(cora, "milk", ["oat", "soy", "almond", "goat"])
     _ = send_edit(ann, 1, [add("oat", 1), add("soy", 1), add("almond", 1), add("rice", 1)])
     _ = send_edit(ann, 1, [add("goat", 1), add("tea", 1)], "b")
     _ = send_edit(ann, 2, [transfer("soy", "b", with_family: true)])
@@ -713,7 +720,8 @@ test "a family is transferred whole and in order, or not at all" {
 
 test "a transfer's approver has to have seen both shelves, and decided on the other movers" {
   with_server(() => {
-    (cora, ann, bob, _) = open_two_shelves()
+    (cora, ann, bob) = (open_shop(), member("ann", :volunteer), member("bob", :volunteer))
+    put_family(cora, "milk", ["oat", "soy"])
     _ = send_edit(ann, 1, [add("oat", 1), add("soy", 1)])
     _ = send_edit(ann, 2, [transfer("oat", "b", with_family: true)])
     expect refusal_of(approve_transfer(cora, "oat", 2, 1)) == "409 unseen_request"
@@ -740,7 +748,7 @@ test "a transfer's approver has to have seen both shelves, and decided on the ot
 
 test "a transfer doesn't list a product twice, or undo a removal that its approver hasn't seen" {
   with_server(() => {
-    (cora, ann, _, _) = open_two_shelves()
+    (cora, ann) = (open_shop(), member("ann", :volunteer))
     for shelf in ["a", "b"] { _ = send_edit(ann, 1, [add("beans", 1)], shelf) }
     _ = send_edit(ann, 2, [transfer("beans", "b")])
     expect refusal_of(approve_transfer(cora, "beans", 3, 2)) == "409 already_listed"
@@ -755,7 +763,7 @@ test "a transfer doesn't list a product twice, or undo a removal that its approv
 
 test "a transfer is asked for and declined as a removal is, and leaves its destination alone" {
   with_server(() => {
-    (cora, ann, _, _) = open_two_shelves()
+    (cora, ann) = (open_shop(), member("ann", :volunteer))
     _ = send_edit(ann, 1, [add("beans", 1)])
     changes: List<Change> = [
       transfer("rice", "b"),
@@ -776,7 +784,7 @@ test "a transfer is asked for and declined as a removal is, and leaves its desti
 
 test "a plain removal shows no destination, and other decisions ignore to_base_version" {
   with_server(() => {
-    (cora, ann, _, _) = open_two_shelves()
+    (cora, ann) = (open_shop(), member("ann", :volunteer))
     _ = send_edit(ann, 1, [add("rice", 1), add("tea", 1), remove("rice")])
     _ = ann.post(
       "/shelves/a/edits",
@@ -797,7 +805,7 @@ test "a plain removal shows no destination, and other decisions ignore to_base_v
 
 test "a coordinator's own request only goes along if they approve from a version that has it" {
   with_server(() => {
-    (cora, ann, _, _) = open_two_shelves()
+    (cora, ann) = (open_shop(), member("ann", :volunteer))
     _ = send_edit(ann, 1, [add("beans", 1), transfer("beans", "b")])
     for base in [2, 3] { _ = send_edit(cora, base, [add("beans", base)]) }
     for base in [2, 3] {
@@ -811,8 +819,8 @@ test "a coordinator's own request only goes along if they approve from a version
 
 test "a product that only waited has no stock to carry" {
   with_server(() => {
-    (cora, ann, _, sam) = open_two_shelves(100)
-    crowd_out_salt(cora, ann)
+    (cora, ann) = crowd_out_salt()
+    sam = member("sam", :stocker)
     _ = confirm(sam, 2)
     _ = send_edit(ann, 2, [transfer("salt", "c")])
     expect approve_transfer(cora, "salt", 3, 1).json_at("revision.layout.waiting") == "[]"
@@ -824,7 +832,7 @@ test "a product that only waited has no stock to carry" {
 
 test "stock isn't sent to another shelf once its product is listed again, or then removed" {
   with_server(() => {
-    (cora, ann, _, sam) = open_two_shelves()
+    (cora, ann, sam) = (open_shop(), member("ann", :volunteer), member("sam", :stocker))
     _ = send_edit(ann, 1, [add("beans", 3), transfer("beans", "b")])
     _ = confirm(sam, 2)
     _ = approve_transfer(cora, "beans", 2, 1)
@@ -842,7 +850,7 @@ test "stock isn't sent to another shelf once its product is listed again, or the
 
 test "stock doesn't follow a product through two transfers" {
   with_server(() => {
-    (cora, ann, _, sam) = open_two_shelves()
+    (cora, ann, sam) = (open_shop(), member("ann", :volunteer), member("sam", :stocker))
     _ = put_shelf(cora, "c", sized(400))
     _ = send_edit(ann, 1, [add("beans", 2)])
     _ = confirm(sam, 2)
@@ -859,7 +867,7 @@ test "stock doesn't follow a product through two transfers" {
 
 test "stock is sent to a transfer's destination just while that lists the product" {
   with_server(() => {
-    (cora, ann, _, sam) = open_two_shelves()
+    (cora, ann, sam) = (open_shop(), member("ann", :volunteer), member("sam", :stocker))
     _ = send_edit(ann, 1, [add("beans", 2), transfer("beans", "b")])
     _ = confirm(sam, 2)
     _ = approve_transfer(cora, "beans", 2, 1)
@@ -877,7 +885,7 @@ test "stock is sent to a transfer's destination just while that lists the produc
 
 test "the limits on listings apply to a transfer's result" {
   with_server(() => {
-    (cora, ann, _, _) = open_two_shelves()
+    (cora, ann) = (open_shop(), member("ann", :volunteer))
     for i in 0..19 {
       _ = put_shelf(cora, "s{i}", sized(400))
       _ = send_edit(ann, 1, [add("tea", 1)], "s{i}")
@@ -906,7 +914,8 @@ test "the limits on listings apply to a transfer's result" {
 
 test "when a transfer and an add race for the last place, the product stays on one shelf" {
   with_server(() => {
-    (cora, ann, bob, _) = open_two_shelves(100)
+    (cora, ann, bob) =
+      (open_shop(a: sized(100)), member("ann", :volunteer), member("bob", :volunteer))
     _ = send_edit(ann, 1, [add("beans", 1), transfer("beans", "a")], "b")
     replies = simulate(only: [], () => tasks.map_index(2, i => if i == 0 {
       approve_transfer(cora, "beans", 2, 1, "b")
@@ -925,7 +934,7 @@ test "when a transfer and an add race for the last place, the product stays on o
 
 test "whatever fails, a transfer changes both shelves or neither, and a retry doesn't repeat it" {
   with_server(() => {
-    (cora, ann, _, _) = open_two_shelves()
+    (cora, ann) = (open_shop(), member("ann", :volunteer))
     _ = send_edit(ann, 1, [add("beans", 1), transfer("beans", "b")])
     keyed = cora.with_header("idempotency-key", "key")
     reply = simulate(() => approve_transfer(keyed, "beans", 2, 1))
@@ -943,7 +952,8 @@ test "whatever fails, a transfer changes both shelves or neither, and a retry do
 
 test "a coordinator says how long a product keeps, and it's shown until it's cleared" {
   with_server(() => {
-    (cora, ann) = open_dairy(none)
+    (cora, ann) = (open_shop(), member("ann", :volunteer))
+    _ = put_product(cora, "milk", cube("milk"))
     plain = ann.get("/products/milk").json_at("product")
     expect not plain.contains("fresh_days")
     for days in ["0", "3651", "1.5", "-1", `"3"`, "true"] {
@@ -959,7 +969,7 @@ test "a coordinator says how long a product keeps, and it's shown until it's cle
     expect ann.patch("/products/milk", `{"fresh_days":3}`).status() == 403
     expect cora.patch("/products/milk", `{"fresh_days":3650}`).status() == 200
     expect cora.patch("/products/milk", `{"name":"Milk"}`).int_at("product.fresh_days") == 3650
-    expect ann.get("/products").int_at("items.0.product.fresh_days") == 3650
+    expect ann.get("/products").int_at("items.2.product.fresh_days") == 3650
     for cleared in [plain, plain.replace("}", `,"fresh_days":null}`)] {
       expect cora.put("/products/milk", cleared).status() == 200
       expect ann.get("/products/milk").json_at("product") == plain
@@ -971,7 +981,8 @@ test "a coordinator says how long a product keeps, and it's shown until it's cle
 
 test "a product gets what sells while it's fresh, and its request is met if sales pick up" {
   with_server(() => {
-    (cora, ann) = open_dairy(3)
+    (cora, ann) = (open_shop(), member("ann", :volunteer))
+    _ = put_product(cora, "milk", cube("milk", fresh_days: 3))
     sam = member("sam", :stocker)
     report = send_edit(ann, 1, [add("milk", 5, "for the weekend")])
     expect report.int_at("version") == 2 and planned(ann) == "milk 3"
@@ -1000,8 +1011,9 @@ test "a product gets what sells while it's fresh, and its request is met if sale
 
 test "others get the room that a fresh product leaves, until its fresh_days are cleared" {
   with_server(() => {
-    (cora, ann) = open_dairy(2)
-    _ = put_product(cora, "rice", Product { ..cube("rice"), weekly_sales: 7 })
+    (cora, ann) = (open_shop(), member("ann", :volunteer))
+    _ = put_product(cora, "milk", cube("milk", fresh_days: 2))
+    _ = put_product(cora, "rice", cube("rice", weekly_sales: 7))
     report = send_edit(ann, 1, [add("milk", 5), add("rice", 5)])
     expect report.int_at("version") == 2 and planned(ann) == "milk 2, rice 4"
     expect trims_of(ann)
@@ -1016,8 +1028,8 @@ test "others get the room that a fresh product leaves, until its fresh_days are 
 
 test "days of stock are compared with fresh_days exactly, and not as they're shown" {
   with_server(() => {
-    (cora, ann) = open_dairy(none)
-    _ = put_product(cora, "bread", Product { ..cube("bread"), weekly_sales: 139, fresh_days: 1 })
+    (cora, ann) = (open_shop(), member("ann", :volunteer))
+    _ = put_product(cora, "bread", cube("bread", weekly_sales: 139, fresh_days: 1))
     _ = send_edit(ann, 1, [add("bread", 5)])
     expect trims_of(ann)
       == `[{"product":"bread","requested":5,"facings":4,"days_of_stock":0.8,"fresh_days":1}]`
@@ -1028,8 +1040,8 @@ test "days of stock are compared with fresh_days exactly, and not as they're sho
 
 test "a fresh product that's transferred to a deeper shelf gets fewer facings" {
   with_server(() => {
-    (cora, ann) = open_dairy(4)
-    _ = put_shelf(cora, "b", sized(depth_mm: 800))
+    (cora, ann) = (open_shop(b: sized(depth_mm: 800)), member("ann", :volunteer))
+    _ = put_product(cora, "milk", cube("milk", fresh_days: 4))
     _ = send_edit(ann, 1, [add("milk", 4)])
     expect planned(ann) == "milk 4"
 
@@ -1043,8 +1055,8 @@ test "a fresh product that's transferred to a deeper shelf gets fewer facings" {
 
 test "freshness never costs a product its minimum, its place or an offer of room" {
   with_server(() => {
-    (cora, ann) = open_dairy(1)
-    _ = put_shelf(cora, "b", sized(400))
+    (cora, ann) = (open_shop(), member("ann", :volunteer))
+    _ = put_product(cora, "milk", cube("milk", fresh_days: 1))
     _ = send_edit(ann, 1, [add("milk", 5)])
     expect cora.patch("/products/milk", `{"minimum_facings":3}`).status() == 200
     expect trims_of(ann)
@@ -1061,7 +1073,8 @@ test "freshness never costs a product its minimum, its place or an offer of room
 
 test "a trim shows fresh_days even if it was the width that ran out" {
   with_server(() => {
-    (_, ann) = open_dairy(30)
+    (cora, ann) = (open_shop(), member("ann", :volunteer))
+    _ = put_product(cora, "milk", cube("milk", fresh_days: 30))
     _ = send_edit(ann, 1, [add("milk", 7)])
     expect trims_of(ann)
       == `[{"product":"milk","requested":7,"facings":6,"days_of_stock":6.0,"fresh_days":30}]`
@@ -1070,7 +1083,8 @@ test "a trim shows fresh_days even if it was the width that ran out" {
 
 test "a request that races with new fresh_days is held back whichever comes first" {
   with_server(() => {
-    (cora, ann) = open_dairy(none)
+    (cora, ann) = (open_shop(), member("ann", :volunteer))
+    _ = put_product(cora, "milk", cube("milk"))
     statuses = simulate(only: [], () => tasks.map_index(2, i => if i == 0 {
       cora.patch("/products/milk", `{"fresh_days":2}`).status()
     } else {
@@ -1084,7 +1098,7 @@ test "a request that races with new fresh_days is held back whichever comes firs
 
 test "a removal that meets a pending transfer is kept, and has to be seen before that's decided" {
   with_server(() => {
-    (cora, ann, bob, _) = open_two_shelves(600)
+    (cora, ann, bob) = (open_shop(), member("ann", :volunteer), member("bob", :volunteer))
     _ = send_edit(ann, 1, [add("jam", 2)])
     _ = send_edit(ann, 2, [transfer("jam", "b")])
     recall = send_edit(bob, 3, [remove("jam", "RECALLED")])
@@ -1105,7 +1119,7 @@ test "a removal that meets a pending transfer is kept, and has to be seen before
 
 test "a pending removal keeps ten more removals in order, and no transfer" {
   with_server(() => {
-    (cora, ann, bob, _) = open_two_shelves(600)
+    (cora, ann, bob) = (open_shop(), member("ann", :volunteer), member("bob", :volunteer))
     _ = send_edit(ann, 1, [add("jam", 1)])
     _ = send_edit(ann, 2, [remove("jam")])
     expect not cora.get("/shelves/a").contains("also_asked")
@@ -1129,7 +1143,7 @@ test "a pending removal keeps ten more removals in order, and no transfer" {
 
 test "a recall that races with a transfer's approval either stops it, or is reported as too late" {
   with_server(() => {
-    (cora, ann, bob, _) = open_two_shelves()
+    (cora, ann, bob) = (open_shop(), member("ann", :volunteer), member("bob", :volunteer))
     _ = send_edit(ann, 1, [add("jam", 1), transfer("jam", "b")])
     replies = simulate(only: [], () => tasks.map_index(2, i => if i == 0 {
       approve_transfer(cora, "jam", 2, 1)
@@ -1148,7 +1162,7 @@ test "a recall that races with a transfer's approval either stops it, or is repo
 
 test "an old decision doesn't decide what its own coordinator has asked for since" {
   with_server(() => {
-    (cora, ann, _, _) = open_two_shelves(600)
+    (cora, ann) = (open_shop(), member("ann", :volunteer))
     _ = send_edit(ann, 1, [add("beans", 2)])
     _ = send_edit(ann, 2, [transfer("beans", "b")])
     _ = decide(cora, "beans", 3, false)
@@ -1167,8 +1181,9 @@ test "an old decision doesn't decide what its own coordinator has asked for sinc
 
 test "a minimum that won't sell while it's fresh is reported, though nothing is trimmed" {
   with_server(() => {
-    (cora, ann) = open_dairy(3)
-    cream = Product { ..cube("cream"), weekly_sales: 7, minimum_facings: 3, fresh_days: 2 }
+    (cora, ann) = (open_shop(), member("ann", :volunteer))
+    _ = put_product(cora, "milk", cube("milk", fresh_days: 3))
+    cream = cube("cream", weekly_sales: 7, minimum_facings: 3, fresh_days: 2)
     _ = put_product(cora, "cream", cream)
     report = send_edit(ann, 1, [add("cream", 1), add("milk", 3)])
     expect planned(ann) == "cream 3, milk 3" and trims_of(ann) == "[]"
@@ -1192,7 +1207,8 @@ test "a minimum that won't sell while it's fresh is reported, though nothing is 
 
 test "reordering a family doesn't let my older move undo someone else's move of it" {
   with_server(() => {
-    (_, ann, bob, _) = open_two_shelves(600)
+    (cora, ann, bob) = (open_shop(), member("ann", :volunteer), member("bob", :volunteer))
+    put_family(cora, "milk", ["oat", "soy"])
     _ = send_edit(ann, 1, [add("tea", 1), add("oat", 1), add("soy", 1), add("rice", 1)])
     _ = send_edit(bob, 2, [move("oat", none)])
     _ = send_edit(ann, 3, [move("oat", "soy")])
@@ -1207,7 +1223,8 @@ test "reordering a family doesn't let my older move undo someone else's move of 
 
 test "a move still stands once the product that it named has been removed" {
   with_server(() => {
-    (cora, ann, bob, _) = open_two_shelves(600)
+    (cora, ann, bob) = (open_shop(), member("ann", :volunteer), member("bob", :volunteer))
+    put_family(cora, "milk", ["oat", "soy"])
     _ = send_edit(ann, 1, [add("tea", 1), add("oat", 1), add("soy", 1), add("rice", 1)])
     _ = send_edit(bob, 2, [move("oat", none)])
     _ = send_edit(bob, 3, [remove("oat")])
@@ -1223,8 +1240,8 @@ test "a move still stands once the product that it named has been removed" {
 
 test "an old move within a family is only skipped if someone else's named its product" {
   with_server(() => {
-    (cora, ann, bob, _) = open_two_shelves(600)
-    _ = put_product(cora, "hemp", cube("milk"))
+    (cora, ann, bob) = (open_shop(), member("ann", :volunteer), member("bob", :volunteer))
+    put_family(cora, "milk", ["oat", "soy", "hemp"])
     _ = send_edit(ann, 1, [add("tea", 1), add("oat", 1), add("soy", 1), add("hemp", 1)])
     _ = send_edit(bob, 2, [move("oat", none)])
     expect conflicts(send_edit(ann, 2, [move("soy", "hemp")])) == ""
@@ -1239,7 +1256,7 @@ test "an old move within a family is only skipped if someone else's named its pr
 
 test "stock is only fetched from a transfer's source while that doesn't list the product" {
   with_server(() => {
-    (cora, ann, _, sam) = open_two_shelves(600)
+    (cora, ann, sam) = (open_shop(), member("ann", :volunteer), member("sam", :stocker))
     _ = send_edit(ann, 1, [add("beans", 2)])
     _ = confirm(sam, 2)
     _ = send_edit(ann, 2, [transfer("beans", "b")])
@@ -1265,8 +1282,8 @@ fn set_up_shop(name: Str) -> Customer {
     (member("{name}-volunteer", :volunteer), member("{name}-stocker", :stocker))
   newcomer = as_user("{name}-newcomer").with_login(enter("/join", "{name}-newcomer"))
   (shelf, beans, rice) = ("{name}-shelf", "{name}-beans", "{name}-rice")
-  _ = put_shelf(cora, shelf, sample_capacity(300))
-  for code in [beans, rice] { _ = put_product(cora, code, sample_product(code)) }
+  _ = put_shelf(cora, shelf, sized(300))
+  for code in [beans, rice] { _ = put_product(cora, code, cube(code)) }
   _ = send_edit(volunteer, 1, [add(beans, 3), add(rice, 2), remove(beans), remove(rice)], shelf)
   _ = confirm(stocker, 2, shelf)
   _ = decide(cora, beans, 2, true, shelf)
@@ -1274,7 +1291,7 @@ fn set_up_shop(name: Str) -> Customer {
   _ = send_edit(volunteer, 2, [add(beans, 1)], shelf)
   _ = send_edit(volunteer, 3, [add(beans, 1), move(beans, none)], shelf)
   other = "{name}-other"
-  _ = put_shelf(cora, other, sample_capacity(300))
+  _ = put_shelf(cora, other, sized(300))
   _ = send_edit(volunteer, 6, [transfer(beans, other)], shelf)
   _ = approve_transfer(cora, beans, 7, 1, shelf)
 
@@ -1307,7 +1324,7 @@ test "no sequence of requests breaks a rule, panics or gets a 500" (seed: reques
 // tests follow a co-op's day through the real routes, beside a plain account of what people were
 // told.
 type Item = beans | corn | rice
-type Person = ann | bo | cora
+type Person = ann | bob | cora
 type Few = Int where 1 <= it <= 4
 type Keeps = Int where 1 <= it <= 12
 type Behind = Int where 0 <= it <= 3  // how many versions someone has missed
@@ -1328,6 +1345,8 @@ data Wishes { requests: List<Request> = [], removals: List<Plea> = [] }
 data Plea { note: Text, asked: Stamp }
 
 const max_pleas = 11  // the one that's pending, and ten more
+
+const daily_sales: Map<Text, Int> = Map.of_pairs([("beans", 1), ("corn", 2), ("rice", 10)])
 
 data Account {
   version: Int = 1,
@@ -1354,7 +1373,6 @@ fn Account.has_room(self, minimums: Map<Text, Int>, width_mm: Int) -> Bool {
 
 // The most facings that sell while they're fresh, if the product goes off. Each has four packages.
 fn Account.fresh_facings(self, code: Str) -> Int? {
-  daily_sales = Map.of_pairs([("beans", 1), ("corn", 2), ("rice", 10)])
   (try @fresh_days.get(code)) * daily_sales[code] / 4
 }
 
@@ -1434,7 +1452,7 @@ fn Account.act(edit self, people: [TestClient], action: Action) {
     }
     :set_width(few, may_displace) => {
       width_mm = few * 200 - 100
-      status = put_shelf(cora, "a", sample_capacity(width_mm), displace: may_displace).status()
+      status = put_shelf(cora, "a", sized(width_mm), displace: may_displace).status()
       expect status == if may_displace or @has_room(@minimums, width_mm) { 200 } else { 409 }
       if status != 200 { return }
       @width_mm = width_mm
@@ -1534,14 +1552,17 @@ test "whatever people do, the shelf shows their requests and reports what they d
 ) {
   set_time_limit(120s)
   with_server(() => {
-    people = [member("ann", :volunteer), member("bo", :volunteer), open_shop()]
+    people = [member("ann", :volunteer), member("bob", :volunteer), open_shop()]
+    for (code, family) in [("beans", "tins"), ("corn", "tins"), ("rice", "grains")] {
+      _ = put_product(people[2], code, cube(family, weekly_sales: daily_sales[code] * 7))
+    }
 
     // Every run begins with a full shelf, a pending removal and an approved one, so that short ones
     // have effects.
     opening: List<Action> = [
       :ask(:ann, 0, :beans, 4),
-      :ask(:bo, 0, :rice, 3),
-      :ask_removal(:bo, 0, :beans),
+      :ask(:bob, 0, :rice, 3),
+      :ask_removal(:bob, 0, :beans),
       :ask(:ann, 0, :corn, 1),
       :ask_removal(:ann, 0, :corn),
       :decide(0, :corn, true),
@@ -1767,7 +1788,7 @@ test "transfers leave the same shelves, refusals and stock to carry as a plain a
 ) {
   set_time_limit(120s)
   with_server(() => {
-    people = [member("ann", :volunteer), member("bo", :volunteer), coordinator()]
+    people = [member("ann", :volunteer), member("bob", :volunteer), coordinator()]
     for place in Place.all {
       _ = put_shelf(people[2], place.name, sized(300 - 100 * Int(place)))
     }
@@ -1779,8 +1800,8 @@ test "transfers leave the same shelves, refusals and stock to carry as a plain a
     // Every run begins with stock on two shelves, and a transfer pending from each.
     opening: List<Errand> = [
       :ask(:a, :oat, :ann, 0, 2),
-      :ask(:a, :soy, :bo, 0, 1),
-      :ask(:c, :tea, :bo, 0, 1),
+      :ask(:a, :soy, :bob, 0, 1),
+      :ask(:c, :tea, :bob, 0, 1),
       :confirm(:a, 0),
       :confirm(:c, 0),
       :ask_transfer(:a, :oat, :b, true),

@@ -3,67 +3,47 @@
 import json
 import server/scenarios { Reply, TestClient, anonymous, as_user }
 import ../access { Role }
-import ../catalog { Code, Facings, FreshDays, Product }
+import ../catalog { Code, Facings, FreshDays, Product, WeeklySales }
 import ../layout { Placement }
 import ../listing { Capacity }
 import ../merge { Ask, Change, Move, Removal, Transfer }
 import ../offers { Offer }
 import ../requests { Request }
-import ../samples { sample_capacity, sample_product }
 
-// The shops.
+// The shop.
 
-// Sets up shelf a, which is 600 mm wide and at version 1, and returns the coordinator. Each
-// product is 100 mm wide, and those later in the alphabet sell faster.
-pub fn open_shop() -> TestClient {
+// Sets up shelves a and b, empty at version 1, and returns Cora, the coordinator. Each product is a
+// `cube`, and the only one of its family.
+pub fn open_shop(a: Capacity = sized(), b: Capacity = sized()) -> TestClient {
   cora = coordinator()
-  _ = put_shelf(cora, "a", sample_capacity(600))
-  _ = put_product(cora, "beans", sample_product("tins", weekly_sales: 7))
-  _ = put_product(cora, "corn", sample_product("tins", weekly_sales: 14))
-  _ = put_product(cora, "oats", Product {
-    ..sample_product("grains", weekly_sales: 28),
-    minimum_facings: 5,
-  })
-
-  _ = put_product(cora, "rice", sample_product("grains", weekly_sales: 70))
-  cora
-}
-
-// Sets up shelf a at version 1, and returns the coordinator. Each product is 100 mm wide, sells as
-// fast as the others, and is the only one of its family.
-pub fn open_plain_shop(width_mm: Int = 400) -> TestClient {
-  cora = coordinator()
-  _ = put_shelf(cora, "a", sample_capacity(width_mm))
-  for code in ["beans", "jam", "oats", "rice", "salt", "tea"] {
-    _ = put_product(cora, code, sample_product(code, weekly_sales: 10))
-  }
-
-  cora
-}
-
-// Sets up shelves a and b at version 1, and returns Cora, Ann, Bob and Sam. The packages are alike,
-// and each product is the only one of its family, but for the milks and spices.
-pub fn open_two_shelves(width_of_a: Int = 400) -> (TestClient, TestClient, TestClient, TestClient) {
-  cora = coordinator()
-  _ = put_shelf(cora, "a", sized(width_of_a))
-  _ = put_shelf(cora, "b", sized(400))
+  _ = put_shelf(cora, "a", a)
+  _ = put_shelf(cora, "b", b)
   for code in ["beans", "jam", "rice", "tea"] { _ = put_product(cora, code, cube(code)) }
-  for code in ["oat", "soy", "almond", "goat"] { _ = put_product(cora, code, cube("milk")) }
-  _ = put_product(cora, "pepper", cube("spice"))
-  _ = put_product(cora, "salt", Product { ..cube("spice"), minimum_facings: 2 })
-  (cora, member("ann", :volunteer), member("bob", :volunteer), member("sam", :stocker))
+  cora
 }
 
-// Sets up shelf a at version 1, and returns Cora and Ann. A facing of milk lasts one day there.
-pub fn open_dairy(fresh_days: FreshDays?) -> (TestClient, TestClient) {
-  cora = coordinator()
-  _ = put_shelf(cora, "a", sized(600))
-  _ = put_product(cora, "milk", Product { ..cube("milk"), weekly_sales: 28, fresh_days })
-  (cora, member("ann", :volunteer))
+// A package of 100 mm each way. With the usual sales, a facing lasts one day on the usual shelf.
+pub fn cube(
+  family: Code,
+  weekly_sales: WeeklySales = 28,
+  minimum_facings: Facings = 1,
+  fresh_days: FreshDays? = none,
+) -> Product {
+  Product {
+    name: "A box of {family}",
+    family,
+    width_mm: 100,
+    height_mm: 100,
+    depth_mm: 100,
+    grams: 100,
+    weekly_sales,
+    minimum_facings,
+    fresh_days,
+  }
 }
 
-pub fn cube(family: Code) -> Product {
-  Product { ..sample_product(family, weekly_sales: 10), height_mm: 100, grams: 100 }
+pub fn put_family(by: TestClient, family: Code, codes: [Str]) {
+  for code in codes { _ = put_product(by, code, cube(family)) }
 }
 
 pub fn sized(
