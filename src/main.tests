@@ -3,221 +3,26 @@ import json
 import tasks
 import server/access_test { Customer }
 import server/request_search
-import server/scenarios {
-  Reply, TestClient, anonymous, as_user, day, kill, move_clock, power_loss, start,
-}
-import ./catalog { Code, Facings, FreshDays, Product }
+import server/scenarios { TestClient, as_user, kill, power_loss, start }
+import ./catalog { Code, Product }
 import ./layout { Layout, Placement }
-import ./merge { Ask, Change, Move, Removal, Transfer }
+import ./merge { Change }
 import ./moves
 import ./requests { Request, Stamp }
-import ./samples { sample_capacity, sample_product }
 import ./scenes/shop {
-  ShownStep, open_shop, cube, enter, coordinator, give_role, member, add, put_family, set_facings,
-  move, remove, sized, transfer, put_product, put_shelf, send_edit, decide, approve_transfer,
-  confirm, refusal_of, conflicts, planned, trims_of, standing, versions, room, steps_of,
+  ShownStep, add, approve_transfer, confirm, conflicts, coordinator, cube, decide, enter, member,
+  move, open_shop, planned, put_family, put_product, put_shelf, refusal_of, remove, room, send_edit,
+  set_facings, sized, standing, steps_of, transfer, trims_of, versions,
 }
 
 with scenarios
 
-fn with_server(scene: fn()) {
+pub fn with_server(scene: fn()) {
   scenarios.run(
     main,
     settings: ["COORDINATOR_NAME=cora", "COORDINATOR_PASSWORD=cora password"],
     scene,
   )
-}
-
-test "a coordinator adds a product and replaces it, and nobody else can" {
-  with_server(() => {
-    cora = coordinator()
-    expect put_product(cora, "beans", sample_product("tins")).status() == 201
-    expect put_product(cora, "beans", sample_product("tins", 80)).status() == 200
-
-    for role in [Role.newcomer, Role.stocker, Role.volunteer] {
-      expect put_product(member(role.name, role), "beans", sample_product("tins")).status() == 403
-    }
-
-    expect put_product(anonymous(), "beans", sample_product("tins")).status() == 401
-  })
-}
-
-test "a product's code and numbers are checked" {
-  with_server(() => {
-    cora = coordinator()
-    expect put_product(cora, "Beans", sample_product("tins")).status() == 404
-
-    flat = json.encode(sample_product("tins")).replace(`"width_mm":100`, `"width_mm":0`)
-    reply = cora.put("/products/beans", flat)
-    expect reply.status() == 400 and reply.text_at("field") == "width_mm"
-  })
-}
-
-test "someone who joins sees nothing until they're given a role, or after it's taken away" {
-  with_server(() => {
-    (cora, joined) = (coordinator(), enter("/join", "nat"))
-    nat = as_user("nat").with_login(joined)
-    expect nat.get("/products").status() == 403
-    expect cora.get("/members").text_at("items.1.role") == "newcomer"
-
-    expect give_role(cora, joined.text_at("id"), :volunteer).status() == 200
-    expect nat.get("/products").status() == 200
-    expect give_role(nat, joined.text_at("id"), :coordinator).status() == 403
-
-    expect give_role(cora, joined.text_at("id"), :newcomer).status() == 200
-    expect nat.get("/products").status() == 403
-    expect give_role(cora, "nobody", :stocker).status() == 404
-  })
-}
-
-test "the co-op always has a coordinator" {
-  with_server(() => {
-    people = [coordinator(), member("dev", :coordinator)]
-    ids = [0, 1].map(i => people[0].get("/members").text_at("items.{i}.id"))
-    expect give_role(people[0], ids[0], :stocker).status() == 409
-
-    // Each demotes the other at once.
-    _ = simulate(
-      only: [],
-      () => tasks.map_index(2, i => give_role(people[i], ids[1 - i], :stocker)),
-    )
-    expect people.count(person => person.get("/members").status() == 200) == 1
-  })
-}
-
-test "the catalog is read by code, or in pages" {
-  with_server(() => {
-    (cora, sam) = (coordinator(), member("sam", :stocker))
-    for code in ["corn", "beans", "peas"] { _ = put_product(cora, code, sample_product("tins")) }
-    expect sam.get("/products/peas").json_at("product") == json.encode(sample_product("tins"))
-    expect sam.get("/products/rice").status() == 404
-
-    first = sam.get("/products?limit=2")
-    expect first.int_at("items.size") == 2 and first.text_at("items.0.code") == "beans"
-    second = sam.get("/products?limit=2&from={first.text_at("next")}")
-    expect second.text_at("items.0.code") == "peas" and second.json_at("next") == "null"
-  })
-}
-
-test "a coordinator sets a shelf's limits, and each version is kept" {
-  with_server(() => {
-    (cora, ann) = (coordinator(), member("ann", :volunteer))
-    expect put_shelf(cora, "a", sized(900)).status() == 201
-    expect put_shelf(cora, "a", sized(1200)).int_at("version") == 2
-    expect put_shelf(ann, "a", sized(5000)).status() == 403
-
-    kill()
-    start([])
-    expect ann.get("/shelves").json_at("items.0.version") == "2"
-    expect ann.get("/shelves/a").int_at("capacity.width_mm") == 1200
-    expect ann.get("/shelves/a/versions/1").text_at("revision.by") == "cora"
-    expect ann.get("/shelves/a/versions/3").status() == 404
-    expect ann.get("/shelves/b").status() == 404
-  })
-}
-
-test "offline edits are merged, and the trims that make them fit are reported" {
-  with_server(() => {
-    (cora, ann, bob) = (open_shop(), member("ann", :volunteer), member("bob", :volunteer))
-    _ = put_product(cora, "beans", cube("tins", weekly_sales: 7))
-    _ = put_product(cora, "corn", cube("tins", weekly_sales: 14))
-    expect send_edit(ann, 1, [add("beans", 3), add("rice", 2)]).int_at("revision.layout.trims.size")
-      == 0
-
-    reply = send_edit(bob, 1, [add("corn", 2), add("rice", 3), move("rice", none)])
-    expect planned(ann) == "rice 3, beans 1, corn 2"
-    expect reply.json_at("revision.layout.trims")
-      == `[{"product":"beans","requested":3,"facings":1,"days_of_stock":4.0}]`
-    expect reply.json_at("revision.conflicts")
-      == `[{"change":1,"product":"rice","reason":"rival_request"}]`
-    expect ann.get("/shelves/a/versions/3").body == reply.body
-  })
-}
-
-test "a product that can't fit waits with its request, until there's room" {
-  with_server(() => {
-    (cora, ann) = (open_shop(), member("ann", :volunteer))
-    _ = put_product(cora, "oats", cube("oats", minimum_facings: 5))
-    reply =
-      send_edit(ann, 1, [add("beans", 1), add("jam", 1), add("oats", 6, "Members keep asking")])
-    expect reply.json_at("revision.layout.waiting")
-      == `[{"product":"oats","reason":"too_wide","requests":[{"facings":6,"note":"Members keep asking","asked":{"by":"ann","version":2}}]}]`
-
-    expect put_shelf(cora, "a", sized(800)).int_at("revision.layout.waiting.size") == 0
-    expect planned(ann) == "beans 1, jam 1, oats 6"
-
-    expect put_shelf(cora, "a", sized(600), displace: true).json_at("revision.displaced")
-      == `["oats"]`
-    expect ann.get("/shelves/a").text_at("layout.waiting.0.requests.0.note")
-      == "Members keep asking"
-  })
-}
-
-test "each of a shelf's new limits applies to what's already on it" {
-  with_server(() => {
-    cora = open_shop()
-    _ = put_product(cora, "beans", sample_product("tins"))
-    _ = send_edit(cora, 1, [add("beans", 3)])
-    for (capacity, outcome) in [
-      (sized(max_grams: 5_999), "beans 2"),
-      (sized(max_grams: 1_999), "too_heavy"),
-      (sized(height_mm: 119), "too_tall"),
-      (sized(depth_mm: 99), "too_deep"),
-      (sized(300, height_mm: 120, depth_mm: 100, max_grams: 1_500), "beans 3"),
-    ] {
-      _ = put_shelf(cora, "a", capacity, name: outcome, displace: true)
-      shelf = cora.get("/shelves/a")
-      expect shelf.text_at("name") == outcome and shelf.json_at("capacity") == json.encode(capacity)
-      is_waiting = shelf.int_at("layout.waiting.size") == 1
-      expect outcome
-        == if is_waiting { shelf.text_at("layout.waiting.0.reason") } else { planned(cora) }
-    }
-  })
-}
-
-test "a shelf shows what was asked for beside what was granted, and counts what's waiting" {
-  with_server(() => {
-    cora = open_shop()
-    _ = put_product(cora, "beans", sample_product("tins"))
-    _ = put_product(cora, "oats", cube("oats", minimum_facings: 5))
-    _ = send_edit(cora, 1, [add("beans", 5), add("rice", 4), add("oats", 5)])
-    shelf = cora.get("/shelves/a")
-    expect shelf.json_at("listings.0")
-      == `{"product":"beans","name":"A tin of tins","family":"tins","minimum_facings":1,"requested":5,"facings":2,"requests":[{"facings":5,"note":"","asked":{"by":"cora","version":2}}],"pending_removal":null}`
-    expect shelf.int_at("used_width_mm") == 600 and shelf.int_at("used_grams") == 5_600
-    expect cora.get("/shelves").json_at("items.0")
-      == `{"code":"a","name":"Aisle 1","version":2,"waiting":1,"pending_removals":0,"needs_reset":true}`
-    expect not cora.get("/shelves/a/versions/2").contains("base_version")
-  })
-}
-
-test "an edit needs a volunteer, a shelf and a version that exists" {
-  with_server(() => {
-    (cora, sam) = (open_shop(), member("sam", :stocker))
-    expect send_edit(sam, 1, [add("beans", 1)]).status() == 403
-    expect send_edit(cora, 1, [add("beans", 1)], "c").status() == 404
-    expect send_edit(cora, 2, [add("beans", 1)]).text_at("error") == "unknown_version"
-    expect send_edit(cora, -1, [add("beans", 1)]).status() == 400
-    expect send_edit(cora, 1, []).status() == 400
-    for note in ["n".repeat(401), "\\u0001"] {
-      body =
-        `{"base_version":1,"changes":[{"type":"add","product":"beans","facings":1,"note":"NOTE"}]}`
-      expect cora.post("/shelves/a/edits", body.replace("NOTE", note)).text_at("field")
-        == "changes[0].note"
-    }
-
-    expect cora.get("/shelves/a").int_at("version") == 1
-  })
-}
-
-test "a shelf lists at most 200 products" {
-  with_server(() => {
-    cora = open_shop()
-    for i in 0..200 { _ = put_product(cora, "p{i}", cube("tins")) }
-    expect send_edit(cora, 1, List.filled_by(200, i => add("p{i}", 1))).status() == 200
-    expect send_edit(cora, 2, [add("beans", 1)]).text_at("message")
-      == "The shelf has too many products listed."
-  })
 }
 
 test "a shelf that lists all that it may isn't offered, however wide it is" {
@@ -228,77 +33,6 @@ test "a shelf that lists all that it may isn't offered, however wide it is" {
     expect room(cora, "tea") == "a b"
     _ = send_edit(cora, 2, [add("p199", 1)])
     expect room(cora, "tea") == "b"
-  })
-}
-
-test "edits that arrive at once all count" {
-  with_server(() => {
-    cora = open_shop()
-    people = ["ann", "bob", "cy"].map(name => member(name, :volunteer))
-    _ = simulate(only: [], () => tasks.map_index(3, i => send_edit(people[i], 1, [
-      add("rice", 5 + i),
-    ])))
-    shelf = cora.get("/shelves/a")
-    expect shelf.int_at("version") == 4 and shelf.int_at("listings.0.requests.size") == 3
-    expect shelf.int_at("layout.trims.0.requested") == 7 and planned(cora) == "rice 6"
-  })
-}
-
-fn send_keyed_edit(by: TestClient, i: Int) -> Reply {
-  send_edit(by.with_header("idempotency-key", "key-{i}"), 1, [add(["beans", "rice"][i], 2)])
-}
-
-test "whatever fails, an acknowledged edit is kept and a retry doesn't count twice" {
-  with_server(() => {
-    cora = open_shop()
-    replies = simulate(() => tasks.map_index(2, i => send_keyed_edit(cora, i)))
-    for reply in replies {
-      if reply.end is :status(200) {
-        expect cora.get("/shelves/a/versions/{reply.int_at("version")}").body == reply.body
-      }
-    }
-
-    move_clock(day * 20)
-    for i in 0..2 { expect send_keyed_edit(cora, i).status() == 200 }
-    shelf = cora.get("/shelves/a")
-    expect shelf.int_at("version") == 3 and shelf.int_at("used_width_mm") == 400
-  })
-}
-
-test "a retried edit gets its report again, even if the waiting list is long" {
-  with_server(() => {
-    cora = open_shop()
-    for i in 0..200 { _ = put_product(cora, "p{i}", cube("tins")) }
-    asks = List.filled_by(200, i => add("p{i}", 1, `"`.repeat(400)))
-    for i in 0..7 { _ = send_edit(member("v{i}", :volunteer), 1, asks) }
-
-    keyed = cora.with_header("idempotency-key", "key")
-    first = send_edit(keyed, 1, [add("kale", 1)])
-    expect first.text_at("revision.conflicts.0.reason") == "unknown_product"
-    again = send_edit(keyed, 1, [add("kale", 1)])
-    expect again.status() == 200
-    expect again.body == first.body
-  })
-}
-
-test "a new minimum or size plans each of the product's shelves again" {
-  with_server(() => {
-    (cora, ann) = (open_shop(b: sized(200)), member("ann", :volunteer))
-    _ = send_edit(ann, 1, [add("beans", 2), add("rice", 4)])
-    _ = send_edit(ann, 1, [add("beans", 2)], "b")
-    expect ann.patch("/products/beans", `{"minimum_facings":3}`).status() == 403
-
-    reply = cora.patch("/products/beans?displace=true", `{"minimum_facings":3}`)
-    expect planned(ann) == "beans 3, rice 3"
-    expect reply.text_at("shelves.0.revision.layout.trims.0.product") == "rice"
-    expect reply.json_at("shelves.1.revision.displaced") == `["beans"]`
-    expect cora.patch("/products/beans", `{"minimum_facings":3}`).int_at("shelves.size") == 0
-
-    _ = put_product(cora, "beans", Product { ..cube("beans"), height_mm: 301 }, displace: true)
-    expect planned(ann) == "rice 4"
-    expect ann.get("/shelves/a").text_at("layout.waiting.0.reason") == "too_tall"
-    expect cora.patch("/products/beans", `{"minimum_facings":0}`).status() == 400
-    expect cora.patch("/products/kale", `{"minimum_facings":1}`).status() == 404
   })
 }
 
@@ -448,104 +182,6 @@ test "a product's latest removal stops even its approver's old edit, but only on
 
     expect conflicts(send_edit(cora, 4, [add("beans", 1)])) == "0 removed" and planned(cora) == ""
     expect conflicts(send_edit(cora, 1, [add("beans", 1)], "b")) == ""
-  })
-}
-
-test "my older request stands beside my newer one, until I ask again from a version as late" {
-  with_server(() => {
-    (_, ann) = (open_shop(), member("ann", :volunteer))
-    _ = send_edit(ann, 1, [add("rice", 1)])
-    expect conflicts(send_edit(ann, 2, [set_facings("rice", 4, "sale")])) == ""
-    kill()
-    start([])
-
-    older = send_edit(ann, 1, [set_facings("rice", 2)])
-    expect older.int_at("version") == 4 and conflicts(older) == "0 rival_request"
-    expect standing(ann, 0) == "ann 4, ann 2" and planned(ann) == "rice 4"
-    expect ann.get("/shelves/a").text_at("listings.0.requests.0.note") == "sale"
-
-    again = send_edit(ann, 1, [set_facings("rice", 3)])
-    expect again.int_at("version") == 5 and conflicts(again) == "0 rival_request"
-    expect standing(ann, 0) == "ann 4, ann 3"
-
-    latest = send_edit(ann, 5, [set_facings("rice", 1)])
-    expect latest.int_at("version") == 6 and conflicts(latest) == ""
-    expect standing(ann, 0) == "ann 1" and planned(ann) == "rice 1"
-  })
-}
-
-test "a change to a product that would cost one its place is refused, unless it says that it may" {
-  with_server(() => {
-    (cora, ann) = (open_shop(a: sized(300), b: sized(2_000)), member("ann", :volunteer))
-    _ = send_edit(ann, 1, [add("beans", 1), add("tea", 1), add("jam", 1), add("rice", 1)])
-    _ = send_edit(ann, 1, [add("beans", 1)], "b")
-
-    typo = `{"minimum_facings":11}`
-    whole = cube("beans", minimum_facings: 11)
-    for refusal in [
-      cora.patch("/products/beans", typo),
-      cora.patch("/products/beans?displace=false", typo),
-      put_product(cora, "beans", whole),
-    ] {
-      expect refusal.status() == 409 and refusal.text_at("error") == "would_displace"
-      expect refusal.json_at("displaced") == `[{"shelf":"a","products":["beans"]}]`
-      expect not refusal.text_at("message").is_empty()
-    }
-
-    for value in ["yes", "1", "0", "on", "TRUE", ""] {
-      expect cora.patch("/products/beans?displace={value}", typo).status() == 400
-      expect cora.put("/products/beans?displace={value}", json.encode(whole)).status() == 400
-    }
-
-    expect ann.patch("/products/beans?displace=true", typo).status() == 403
-    expect cora.get("/products/beans").int_at("product.minimum_facings") == 1
-    for shelf in ["a", "b"] { expect cora.get("/shelves/{shelf}").int_at("version") == 2 }
-
-    saved = cora.patch("/products/beans?displace=true", typo)
-    expect saved.status() == 200 and planned(ann) == "tea 1, jam 1, rice 1"
-    expect saved.int_at("shelves.0.version") == 3 and saved.int_at("shelves.1.version") == 3
-    expect saved.json_at("shelves.0.revision.displaced") == `["beans"]`
-    expect saved.int_at("shelves.1.revision.layout.arrangement.0.facings") == 11
-  })
-}
-
-test "a shelf's new limits may trim, but only displace if the change says that they may" {
-  with_server(() => {
-    (cora, ann) = (open_shop(), member("ann", :volunteer))
-    _ = put_product(cora, "oats", cube("oats", weekly_sales: 10))
-    _ = send_edit(ann, 1, [add("oats", 2), add("tea", 1), add("jam", 1)])
-    trimmed = put_shelf(cora, "a", sized(300))
-    expect trimmed.status() == 200 and trimmed.int_at("version") == 3
-    expect trimmed.json_at("revision.layout.trims")
-      == `[{"product":"oats","requested":2,"facings":1,"days_of_stock":2.8}]`
-
-    keyed = cora.with_header("idempotency-key", "key")
-    refusal = put_shelf(keyed, "a", sized(100), name: "Narrow")
-    expect refusal.status() == 409 and refusal.text_at("error") == "would_displace"
-    expect refusal.json_at("displaced") == `[{"shelf":"a","products":["tea","jam"]}]`
-    narrow = json.object().put("name", "Narrow").put("capacity", sized(100)).finish()
-    expect cora.put("/shelves/a?displace=yes", narrow).status() == 400
-    shelf = ann.get("/shelves/a")
-    expect shelf.text_at("name") == "Aisle 1" and shelf.int_at("capacity.width_mm") == 300
-    expect shelf.int_at("version") == 3
-
-    // A refusal doesn't use up its key.
-    saved = put_shelf(keyed, "a", sized(100), name: "Narrow", displace: true)
-    expect saved.json_at("revision.displaced") == `["tea","jam"]`
-  })
-}
-
-test "a refusal names each shelf that would lose something, in order of code" {
-  with_server(() => {
-    cora = open_shop()
-    for (shelf, width_mm) in [("c", 200), ("b2", 400), ("b10", 300), ("b3", 900)] {
-      _ = put_shelf(cora, shelf, sized(width_mm))
-      _ = send_edit(cora, 1, [add("beans", 1), add("tea", 1), add("jam", 1)], shelf)
-    }
-
-    _ = send_edit(cora, 2, [move("jam", none)], "b10")
-    expect cora.patch("/products/beans", `{"width_mm":300}`).json_at("displaced")
-      == `[{"shelf":"b10","products":["jam","tea"]},{"shelf":"b2","products":["jam"]},{"shelf":"c","products":["beans"]}]`
   })
 }
 
@@ -1202,55 +838,6 @@ test "a minimum that won't sell while it's fresh is reported, though nothing is 
     kill()
     start([])
     expect ann.get("/shelves/a/versions/2").body == report.body
-  })
-}
-
-test "reordering a family doesn't let my older move undo someone else's move of it" {
-  with_server(() => {
-    (cora, ann, bob) = (open_shop(), member("ann", :volunteer), member("bob", :volunteer))
-    put_family(cora, "milk", ["oat", "soy"])
-    _ = send_edit(ann, 1, [add("tea", 1), add("oat", 1), add("soy", 1), add("rice", 1)])
-    _ = send_edit(bob, 2, [move("oat", none)])
-    _ = send_edit(ann, 3, [move("oat", "soy")])
-    older = send_edit(ann, 2, [move("soy", "rice")])
-    expect older.int_at("version") == 5 and conflicts(older) == "0 already_moved"
-    expect planned(ann) == "soy 1, oat 1, tea 1, rice 1"
-
-    expect conflicts(send_edit(ann, 3, [move("soy", "rice")])) == ""
-    expect planned(ann) == "tea 1, rice 1, soy 1, oat 1"
-  })
-}
-
-test "a move still stands once the product that it named has been removed" {
-  with_server(() => {
-    (cora, ann, bob) = (open_shop(), member("ann", :volunteer), member("bob", :volunteer))
-    put_family(cora, "milk", ["oat", "soy"])
-    _ = send_edit(ann, 1, [add("tea", 1), add("oat", 1), add("soy", 1), add("rice", 1)])
-    _ = send_edit(bob, 2, [move("oat", none)])
-    _ = send_edit(bob, 3, [remove("oat")])
-    _ = decide(cora, "oat", 4, true)
-    kill()
-    start([])
-
-    older = send_edit(ann, 2, [move("soy", "rice")])
-    expect older.int_at("version") == 6 and conflicts(older) == "0 already_moved"
-    expect planned(ann) == "soy 1, tea 1, rice 1"
-  })
-}
-
-test "an old move within a family is only skipped if someone else's named its product" {
-  with_server(() => {
-    (cora, ann, bob) = (open_shop(), member("ann", :volunteer), member("bob", :volunteer))
-    put_family(cora, "milk", ["oat", "soy", "hemp"])
-    _ = send_edit(ann, 1, [add("tea", 1), add("oat", 1), add("soy", 1), add("hemp", 1)])
-    _ = send_edit(bob, 2, [move("oat", none)])
-    expect conflicts(send_edit(ann, 2, [move("soy", "hemp")])) == ""
-    expect planned(ann) == "oat 1, hemp 1, soy 1, tea 1"
-
-    _ = send_edit(ann, 4, [move("oat", "hemp")])
-    older = send_edit(ann, 2, [move("oat", "soy")])
-    expect older.int_at("version") == 6 and conflicts(older) == "0 already_moved"
-    expect planned(ann) == "hemp 1, oat 1, soy 1, tea 1"
   })
 }
 
