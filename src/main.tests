@@ -4,15 +4,14 @@ import tasks
 import server/access_test { Customer }
 import server/request_search
 import server/scenarios { TestClient, as_user, kill, power_loss, start }
-import ./catalog { Code, Product }
+import ./catalog { Code }
 import ./layout { Layout, Placement }
-import ./merge { Change }
 import ./moves
 import ./requests { Request, Stamp }
 import ./scenes/shop {
-  ShownStep, add, approve_transfer, confirm, conflicts, coordinator, cube, decide, enter, member,
-  move, open_shop, planned, put_family, put_product, put_shelf, refusal_of, remove, room, send_edit,
-  set_facings, sized, standing, steps_of, transfer, trims_of, versions,
+  ShownStep, add, approve_transfer, confirm, conflicts, coordinator, crowd_out_salt, cube, decide,
+  enter, member, move, open_shop, planned, put_product, put_shelf, remove, room, send_edit,
+  set_facings, sized, standing, steps_of, transfer, trims_of,
 }
 
 with scenarios
@@ -23,85 +22,6 @@ pub fn with_server(scene: fn()) {
     settings: ["COORDINATOR_NAME=cora", "COORDINATOR_PASSWORD=cora password"],
     scene,
   )
-}
-
-test "a shelf that lists all that it may isn't offered, however wide it is" {
-  with_server(() => {
-    cora = open_shop(a: sized(30_000, max_grams: 1_000_000))
-    for i in 0..200 { _ = put_product(cora, "p{i}", cube("tins")) }
-    _ = send_edit(cora, 1, List.filled_by(199, i => add("p{i}", 1)))
-    expect room(cora, "tea") == "a b"
-    _ = send_edit(cora, 2, [add("p199", 1)])
-    expect room(cora, "tea") == "b"
-  })
-}
-
-test "a product stays until a coordinator approves its removal, which lets a waiting one in" {
-  with_server(() => {
-    (cora, ann) = (open_shop(), member("ann", :volunteer))
-    _ = put_product(cora, "oats", cube("oats", minimum_facings: 5))
-    _ = send_edit(ann, 1, [add("beans", 1), add("jam", 1), add("oats", 5)])
-    expect decide(cora, "beans", 2, true).status() == 404
-
-    _ = send_edit(ann, 2, [remove("beans"), remove("jam")])
-    expect planned(ann) == "beans 1, jam 1"
-    expect cora.get("/shelves").int_at("items.0.pending_removals") == 2
-    expect decide(ann, "beans", 3, true).status() == 403
-
-    expect decide(cora, "jam", 3, false).text_at("revision.cause") == "removal_declined"
-    expect decide(cora, "beans", 3, true).text_at("revision.cause") == "removal_approved"
-    expect planned(ann) == "jam 1, oats 5"
-    expect cora.get("/shelves/a").json_at("listings.0.pending_removal") == "null"
-
-    // A `set_facings` from before the removal doesn't undo it.
-    late = send_edit(ann, 2, [set_facings("beans", 3)])
-    expect late.text_at("revision.conflicts.0.reason") == "not_listed"
-    expect planned(ann) == "jam 1, oats 5"
-  })
-}
-
-test "a removal can't be approved over a request that the coordinator hasn't seen" {
-  with_server(() => {
-    (cora, ann, bob) = (open_shop(), member("ann", :volunteer), member("bob", :volunteer))
-    _ = send_edit(ann, 1, [add("beans", 1), remove("beans")])
-    expect decide(cora, "beans", 1, false).text_at("error") == "unseen_request"
-
-    _ = send_edit(bob, 2, [add("beans", 4, "These sell out")])
-    expect decide(cora, "beans", 2, true).text_at("error") == "unseen_request"
-    expect decide(cora, "beans", 3, true).status() == 200 and planned(ann) == ""
-  })
-}
-
-test "when two coordinators decide at once, one decision counts" {
-  with_server(() => {
-    people = [open_shop(), member("dev", :coordinator)]
-    _ = send_edit(people[0], 1, [add("beans", 1), remove("beans")])
-    statuses = simulate(
-      only: [],
-      () => tasks.map_index(2, i => decide(people[i], "beans", 2, i == 0).status()),
-    )
-    expect statuses.has(200) and statuses.has(404)
-    expect planned(people[0]) == if statuses[0] == 200 { "" } else { "beans 1" }
-  })
-}
-
-test "a request that races with an approval either stops it, or is reported as too late" {
-  with_server(() => {
-    (cora, bob) = (open_shop(), member("bob", :volunteer))
-    _ = send_edit(cora, 1, [add("beans", 1), remove("beans")])
-    replies = simulate(only: [], () => tasks.map_index(2, i => if i == 0 {
-      decide(cora, "beans", 2, true)
-    } else {
-      send_edit(bob, 2, [set_facings("beans", 4)])
-    }))
-
-    if replies[0].status() == 200 {
-      expect replies[1].text_at("revision.conflicts.0.reason") == "not_listed"
-        and planned(bob) == ""
-    } else {
-      expect replies[0].text_at("error") == "unseen_request" and planned(bob) == "beans 4"
-    }
-  })
 }
 
 test "moves start from what was last confirmed, even if the plan changed during that reset" {
@@ -145,43 +65,6 @@ test "only a version that exists is confirmed, and the latest stands whichever a
     _ = simulate(only: [], () => tasks.map_index(2, i => confirm([sam, cora][i], i + 1)))
     expect sam.get("/shelves/a/moves").int_at("from_version") == 2
     expect confirm(sam, 1).text_at("error") == "already_superseded"
-  })
-}
-
-test "an old edit doesn't bring back a removed product, but counts once it's listed again" {
-  with_server(() => {
-    (cora, ann, bob) = (open_shop(), member("ann", :volunteer), member("bob", :volunteer))
-    _ = send_edit(ann, 1, [add("beans", 2)])
-    _ = send_edit(ann, 2, [remove("beans")])
-    expect decide(cora, "beans", 3, true).int_at("version") == 4
-    kill()
-    start([])
-
-    late = send_edit(bob, 2, [add("beans", 3), add("rice", 1), set_facings("beans", 2)])
-    expect late.int_at("version") == 5 and planned(bob) == "rice 1"
-    expect conflicts(late) == "0 removed, 2 not_listed"
-    expect bob.get("/shelves/a").int_at("listings.size") == 1
-
-    informed = send_edit(bob, 4, [add("beans", 3)])
-    expect informed.int_at("version") == 6 and conflicts(informed) == ""
-    expect planned(bob) == "rice 1, beans 3"
-
-    rival = send_edit(ann, 2, [add("beans", 1)])
-    expect rival.int_at("version") == 7 and conflicts(rival) == "0 rival_request"
-    expect standing(ann, 1) == "bob 3, ann 1" and planned(ann) == "rice 1, beans 3"
-  })
-}
-
-test "a product's latest removal stops even its approver's old edit, but only on that shelf" {
-  with_server(() => {
-    cora = open_shop()
-    for base in [1, 3] {
-      expect conflicts(send_edit(cora, base, [add("beans", 1), remove("beans")])) == ""
-      expect decide(cora, "beans", base + 1, true).int_at("version") == base + 2
-    }
-
-    expect conflicts(send_edit(cora, 4, [add("beans", 1)])) == "0 removed" and planned(cora) == ""
-    expect conflicts(send_edit(cora, 1, [add("beans", 1)], "b")) == ""
   })
 }
 
@@ -234,222 +117,6 @@ test "a confirmation that races with a correction counts just if it comes after 
     )
     confirmed = sam.get("/shelves/a/moves").int_at("from_version")
     expect (statuses, confirmed) is ([200, 200], 2) | ([200, 409], 1)
-  })
-}
-
-// Salt waits on shelf a, and of the shelves b to g, only some have room for it. Returns Cora and
-// Ann.
-fn crowd_out_salt() -> (TestClient, TestClient) {
-  (cora, ann) = (open_shop(a: sized(100), b: sized(400)), member("ann", :volunteer))
-  _ = put_product(cora, "pepper", cube("spice"))
-  _ = put_product(cora, "salt", cube("spice", minimum_facings: 2))
-  for code in ["c", "d", "e", "f"] { _ = put_shelf(cora, code, sized(400)) }
-  _ = put_shelf(cora, "g", sized(400, height_mm: 50))
-  _ = send_edit(ann, 1, [add("salt", 1)])
-  _ = send_edit(ann, 1, [add("pepper", 4)], "b")
-  _ = send_edit(ann, 1, [add("tea", 1)], "d")
-  _ = send_edit(ann, 1, [add("tea", 3)], "e")
-  _ = send_edit(ann, 1, [add("tea", 1), add("jam", 1), add("rice", 1)], "f")
-  (cora, ann)
-}
-
-test "a product's shelves are those that list it, and the best of those with room" {
-  with_server(() => {
-    _ = crowd_out_salt()
-    sam = member("sam", :stocker)
-    found = sam.get("/products/salt/shelves")
-    expect found.json_at("listed") == `[{"shelf":"a","facings":0}]`
-    expect found.int_at("room.size") == 4
-    for at, offer in [
-      `{"shelf":"b","has_family":true,"free_mm":0,"needs_trims":true}`,
-      `{"shelf":"c","has_family":false,"free_mm":400,"needs_trims":false}`,
-      `{"shelf":"d","has_family":false,"free_mm":300,"needs_trims":false}`,
-      `{"shelf":"e","has_family":false,"free_mm":100,"needs_trims":true}`,
-    ] {
-      expect found.json_at("room.{at}") == offer
-    }
-
-    expect sam.get("/products/tea/shelves").json_at("listed")
-      == `[{"shelf":"d","facings":1},{"shelf":"e","facings":3},{"shelf":"f","facings":1}]`
-    expect sam.get("/products/kale/shelves").status() == 404
-  })
-}
-
-test "a product that's on the most shelves that it may be is offered no more" {
-  with_server(() => {
-    (cora, ann, sam) = (open_shop(), member("ann", :volunteer), member("sam", :stocker))
-    for i in 0..20 {
-      expect room(sam, "tea") == "a b"
-      _ = put_shelf(cora, "s{i}", sized(400))
-      _ = send_edit(ann, 1, [add("tea", 1)], "s{i}")
-    }
-
-    expect room(sam, "tea") == "" and send_edit(ann, 1, [add("tea", 1)]).status() == 409
-    expect sam.get("/products/tea/shelves").text_at("listed.2.shelf") == "s10"
-    expect room(sam, "jam") == "a b s0 s1 s10 s11 s12 s13 s14 s15"
-  })
-}
-
-test "a transfer takes a product and its requests to another shelf, where old edits can't undo it" {
-  with_server(() => {
-    cora = open_shop(a: sized(400), b: sized(400))
-    for code in ["beans", "tea"] { _ = put_product(cora, code, cube(code, weekly_sales: 10)) }
-    (ann, bob, sam) =
-      (member("ann", :volunteer), member("bob", :volunteer), member("sam", :stocker))
-    _ = send_edit(ann, 1, [add("beans", 3, "chili"), add("rice", 2)])
-    _ = send_edit(bob, 1, [add("tea", 3)], "b")
-    for shelf in ["a", "b"] { _ = confirm(sam, 2, shelf) }
-    _ = send_edit(bob, 2, [transfer("beans", "b")])
-    expect versions(sam) == [3, 2] and planned(sam) == "beans 2, rice 2"
-    expect sam.get("/shelves").int_at("items.0.pending_removals") == 1
-    kill()
-    start([])
-
-    done = approve_transfer(cora, "beans", 3, 2)
-    expect done.text_at("revision.cause") == "transferred_out"
-    expect done.text_at("destination.revision.cause") == "transferred_in"
-    (left, joined) = (sam.get("/shelves/a/versions/4").body, sam.get("/shelves/b/versions/3").body)
-    expect done.body == "{left.trim_suffix("}")},\"destination\":{joined}}"
-    expect planned(sam) == "rice 2" and planned(sam, "b") == "tea 2, beans 2"
-    expect done.json_at("destination.revision.layout.trims")
-      == `[{"product":"tea","requested":3,"facings":2,"days_of_stock":5.6},{"product":"beans","requested":3,"facings":2,"days_of_stock":5.6}]`
-    expect sam.get("/shelves/b").json_at("listings.1.requests")
-      == `[{"facings":3,"note":"chili","asked":{"by":"ann","version":3}}]`
-    expect steps_of(sam) == "take_off beans 2 to b, slide rice 2"
-    expect steps_of(sam, "b") == "take_off tea 1, put_on beans 2 from a"
-    expect sam.get("/shelves/b/moves").json_at("steps.1")
-      == `{"type":"put_on","from_shelf":"a","product":"beans","facings":2,"left_mm":200,"packages_deep":4}`
-
-    expect conflicts(send_edit(bob, 3, [add("beans", 1)])) == "0 removed"
-    rival = send_edit(ann, 2, [add("beans", 1)], "b")
-    expect rival.int_at("version") == 4 and conflicts(rival) == "0 rival_request"
-    expect standing(ann, 1, "b") == "ann 3, ann 1"
-
-    _ = confirm(sam, 4, "b")
-    _ = send_edit(bob, 4, [set_facings("tea", 1)], "b")
-    expect planned(sam, "b") == "tea 1, beans 3"
-    expect steps_of(sam, "b") == "take_off tea 1, slide beans 2, put_on beans 1"
-    _ = confirm(cora, 3, "b", correction: true)
-    expect steps_of(sam, "b") == "take_off tea 1, slide beans 2, put_on beans 1"
-    _ = confirm(cora, 2, "b", correction: true)
-    expect steps_of(sam, "b") == "take_off tea 2, put_on beans 3 from a"
-  })
-}
-
-test "a family is transferred whole and in order, or not at all" {
-  with_server(() => {
-    (cora, ann) = (open_shop(b: sized(400)), member("ann", :volunteer))
-    put_family(cora, "milk", ["oat", "soy", "almond", "goat"])
-    _ = send_edit(ann, 1, [add("oat", 1), add("soy", 1), add("almond", 1), add("rice", 1)])
-    _ = send_edit(ann, 1, [add("goat", 1), add("tea", 1)], "b")
-    _ = send_edit(ann, 2, [transfer("soy", "b", with_family: true)])
-    expect refusal_of(approve_transfer(cora, "soy", 3, 2)) == "409 no_room"
-    expect versions(ann) == [3, 2]
-    expect ann.get("/shelves/a").json_at("listings.1.pending_removal.with_family") == "true"
-
-    _ = put_shelf(cora, "b", sized(500))
-    expect approve_transfer(cora, "soy", 3, 2).status() == 200
-    expect versions(ann) == [4, 4] and planned(ann) == "rice 1"
-    expect planned(ann, "b") == "goat 1, oat 1, soy 1, almond 1, tea 1"
-  })
-}
-
-test "a transfer's approver has to have seen both shelves, and decided on the other movers" {
-  with_server(() => {
-    (cora, ann, bob) = (open_shop(), member("ann", :volunteer), member("bob", :volunteer))
-    put_family(cora, "milk", ["oat", "soy"])
-    _ = send_edit(ann, 1, [add("oat", 1), add("soy", 1)])
-    _ = send_edit(ann, 2, [transfer("oat", "b", with_family: true)])
-    expect refusal_of(approve_transfer(cora, "oat", 2, 1)) == "409 unseen_request"
-    _ = send_edit(bob, 3, [set_facings("soy", 2)])
-    expect refusal_of(approve_transfer(cora, "oat", 3, 1)) == "409 unseen_request"
-
-    // Soy's removal is now pending, which is only reported if no earlier refusal applies.
-    _ = send_edit(bob, 4, [remove("soy")])
-    expect refusal_of(decide(cora, "oat", 3, true)) == "409 unseen_request"
-    expect decide(cora, "oat", 5, true).text_at("field") == "to_base_version"
-    expect refusal_of(approve_transfer(cora, "oat", 5, 2)) == "409 unknown_version"
-    expect refusal_of(approve_transfer(cora, "oat", 5, 1)) == "409 already_pending"
-
-    expect decide(cora, "soy", 5, false).int_at("version") == 6
-    expect decide(cora, "oat", 6, true).status() == 400
-    expect approve_transfer(cora, "oat", 6, -1).status() == 400
-    expect refusal_of(approve_transfer(cora, "oat", 6, 9)) == "409 unknown_version"
-    expect approve_transfer(ann, "oat", 6, 1).status() == 403
-    expect approve_transfer(cora, "oat", 6, 1).status() == 200
-    expect versions(ann) == [7, 2] and ann.get("/shelves/a").json_at("listings") == "[]"
-    expect planned(ann, "b") == "oat 1, soy 2"
-  })
-}
-
-test "a transfer doesn't list a product twice, or undo a removal that its approver hasn't seen" {
-  with_server(() => {
-    (cora, ann) = (open_shop(), member("ann", :volunteer))
-    for shelf in ["a", "b"] { _ = send_edit(ann, 1, [add("beans", 1)], shelf) }
-    _ = send_edit(ann, 2, [transfer("beans", "b")])
-    expect refusal_of(approve_transfer(cora, "beans", 3, 2)) == "409 already_listed"
-
-    _ = send_edit(ann, 2, [remove("beans")], "b")
-    expect decide(cora, "beans", 3, true, "b").int_at("version") == 4
-    expect refusal_of(approve_transfer(cora, "beans", 3, 2)) == "409 removed"
-    expect approve_transfer(cora, "beans", 3, 4).int_at("destination.version") == 5
-    expect planned(ann, "b") == "beans 1"
-  })
-}
-
-test "a transfer is asked for and declined as a removal is, and leaves its destination alone" {
-  with_server(() => {
-    (cora, ann) = (open_shop(), member("ann", :volunteer))
-    _ = send_edit(ann, 1, [add("beans", 1)])
-    changes: List<Change> = [
-      transfer("rice", "b"),
-      transfer("beans", "zz"),
-      transfer("beans", "a"),
-      transfer("beans", "b"),
-      remove("beans"),
-    ]
-    expect conflicts(send_edit(ann, 2, changes))
-      == "0 not_listed, 1 bad_destination, 2 bad_destination, 4 already_pending"
-    expect ann.get("/shelves/a").json_at("listings.0.pending_removal")
-      == `{"note":"","asked":{"by":"ann","version":3},"to":"b","with_family":false,"also_asked":[{"note":"","asked":{"by":"ann","version":3}}]}`
-
-    expect decide(cora, "beans", 3, false).text_at("revision.cause") == "removal_declined"
-    expect versions(ann) == [4, 1] and planned(ann) == "beans 1"
-  })
-}
-
-test "a plain removal shows no destination, and other decisions ignore to_base_version" {
-  with_server(() => {
-    (cora, ann) = (open_shop(), member("ann", :volunteer))
-    _ = send_edit(ann, 1, [add("rice", 1), add("tea", 1), remove("rice")])
-    _ = ann.post(
-      "/shelves/a/edits",
-      `{"base_version":2,"changes":[{"type":"transfer","product":"tea","to":"b","note":"Too low"}]}`,
-    )
-    shelf = ann.get("/shelves/a")
-    expect shelf.json_at("listings.0.pending_removal")
-      == `{"note":"","asked":{"by":"ann","version":2}}`
-    expect shelf.text_at("listings.1.pending_removal.note") == "Too low"
-
-    approved = approve_transfer(cora, "rice", 3, -1)
-    expect approved.status() == 200 and not approved.contains("destination")
-    decline = `{"approve":false,"base_version":3,"to_base_version":"none"}`
-    expect cora.post("/shelves/a/removals/tea", decline).status() == 200
-    expect versions(ann) == [5, 1] and planned(ann) == "tea 1"
-  })
-}
-
-test "a coordinator's own request only goes along if they approve from a version that has it" {
-  with_server(() => {
-    (cora, ann) = (open_shop(), member("ann", :volunteer))
-    _ = send_edit(ann, 1, [add("beans", 1), transfer("beans", "b")])
-    for base in [2, 3] { _ = send_edit(cora, base, [add("beans", base)]) }
-    for base in [2, 3] {
-      expect refusal_of(approve_transfer(cora, "beans", base, 1)) == "409 unseen_request"
-    }
-
-    expect approve_transfer(cora, "beans", 4, 1).status() == 200
-    expect standing(ann, 0, "b") == "cora 3"
   })
 }
 
@@ -516,73 +183,6 @@ test "stock is sent to a transfer's destination just while that lists the produc
     _ = put_shelf(cora, "b", sized(400, height_mm: 50))
     _ = send_edit(ann, 5, [add("beans", 1)], "b")
     expect planned(sam, "b") == "" and steps_of(sam) == "take_off beans 2 to b"
-  })
-}
-
-test "the limits on listings apply to a transfer's result" {
-  with_server(() => {
-    (cora, ann) = (open_shop(), member("ann", :volunteer))
-    for i in 0..19 {
-      _ = put_shelf(cora, "s{i}", sized(400))
-      _ = send_edit(ann, 1, [add("tea", 1)], "s{i}")
-    }
-
-    _ = put_shelf(cora, "b", sized(1_000))
-    for i in 0..199 {
-      _ = put_product(cora, "p{i}", Product { ..cube("tall"), height_mm: 301 })
-    }
-
-    _ = send_edit(ann, 2, List.filled_by(199, i => add("p{i}", 1)), "b")
-    _ = send_edit(ann, 1, [
-      add("tea", 1),
-      add("jam", 1),
-      transfer("tea", "b"),
-      transfer("jam", "b"),
-    ])
-
-    // The tea stays on 20 shelves, and is the 200th on b.
-    expect approve_transfer(cora, "tea", 2, 3).status() == 200
-    expect approve_transfer(cora, "jam", 3, 4).text_at("message")
-      == "The shelf has too many products listed."
-    expect versions(ann) == [3, 4] and planned(ann) == "jam 1"
-  })
-}
-
-test "when a transfer and an add race for the last place, the product stays on one shelf" {
-  with_server(() => {
-    (cora, ann, bob) =
-      (open_shop(a: sized(100)), member("ann", :volunteer), member("bob", :volunteer))
-    _ = send_edit(ann, 1, [add("beans", 1), transfer("beans", "a")], "b")
-    replies = simulate(only: [], () => tasks.map_index(2, i => if i == 0 {
-      approve_transfer(cora, "beans", 2, 1, "b")
-    } else {
-      send_edit(bob, 1, [add("tea", 1)])
-    }))
-
-    if replies[0].status() == 200 {
-      expect planned(ann) == "beans 1" and planned(ann, "b") == ""
-    } else {
-      expect refusal_of(replies[0]) == "409 no_room"
-      expect planned(ann) == "tea 1" and planned(ann, "b") == "beans 1"
-    }
-  })
-}
-
-test "whatever fails, a transfer changes both shelves or neither, and a retry doesn't repeat it" {
-  with_server(() => {
-    (cora, ann) = (open_shop(), member("ann", :volunteer))
-    _ = send_edit(ann, 1, [add("beans", 1), transfer("beans", "b")])
-    keyed = cora.with_header("idempotency-key", "key")
-    reply = simulate(() => approve_transfer(keyed, "beans", 2, 1))
-    if versions(ann) == [2, 1] {
-      expect reply.end is not :status(200)
-      expect planned(ann) == "beans 1" and planned(ann, "b") == ""
-    } else {
-      expect versions(ann) == [3, 2]
-    }
-
-    expect approve_transfer(keyed, "beans", 2, 1).status() == 200
-    expect versions(ann) == [3, 2] and planned(ann) == "" and planned(ann, "b") == "beans 1"
   })
 }
 
@@ -729,89 +329,6 @@ test "a request that races with new fresh_days is held back whichever comes firs
 
     expect statuses == [200, 200]
     expect planned(ann) == "milk 2" and standing(ann, 0) == "ann 5"
-  })
-}
-
-test "a removal that meets a pending transfer is kept, and has to be seen before that's decided" {
-  with_server(() => {
-    (cora, ann, bob) = (open_shop(), member("ann", :volunteer), member("bob", :volunteer))
-    _ = send_edit(ann, 1, [add("jam", 2)])
-    _ = send_edit(ann, 2, [transfer("jam", "b")])
-    recall = send_edit(bob, 3, [remove("jam", "RECALLED")])
-    expect recall.int_at("version") == 4 and conflicts(recall) == "0 already_pending"
-    kill()
-    start([])
-    expect cora.get("/shelves/a").json_at("listings.0.pending_removal")
-      == `{"note":"","asked":{"by":"ann","version":3},"to":"b","with_family":false,"also_asked":[{"note":"RECALLED","asked":{"by":"bob","version":4}}]}`
-
-    expect refusal_of(approve_transfer(cora, "jam", 3, 1)) == "409 unseen_request"
-    expect refusal_of(decide(cora, "jam", 3, false)) == "409 unseen_request"
-    expect versions(cora) == [4, 1]
-    expect decide(cora, "jam", 4, false).int_at("version") == 5
-    expect planned(cora) == "jam 2"
-    expect cora.get("/shelves/a").json_at("listings.0.pending_removal") == "null"
-  })
-}
-
-test "a pending removal keeps ten more removals in order, and no transfer" {
-  with_server(() => {
-    (cora, ann, bob) = (open_shop(), member("ann", :volunteer), member("bob", :volunteer))
-    _ = send_edit(ann, 1, [add("jam", 1)])
-    _ = send_edit(ann, 2, [remove("jam")])
-    expect not cora.get("/shelves/a").contains("also_asked")
-
-    report = send_edit(bob, 3, List.filled_by(10, i => remove("jam", "{i + 1}")))
-    expect conflicts(report) == List.filled_by(10, i => "{i} already_pending").join(", ")
-    (full, also_asked) = (cora.get("/shelves/a"), "listings.0.pending_removal.also_asked")
-    expect full.int_at("version") == 4 and full.int_at("{also_asked}.size") == 10
-    for i in 0..10 { expect full.text_at("{also_asked}.{i}.note") == "{i + 1}" }
-
-    expect send_edit(ann, 4, [add("rice", 1), remove("jam")]).status() == 409
-    expect cora.get("/shelves/a").body == full.body
-
-    skipped = send_edit(ann, 4, [transfer("jam", "b")])
-    expect skipped.int_at("version") == 5 and conflicts(skipped) == "0 already_pending"
-    expect cora.get("/shelves/a").json_at("listings") == full.json_at("listings")
-    expect decide(cora, "jam", 4, true).int_at("version") == 6
-    expect cora.get("/shelves/a").json_at("listings") == "[]"
-  })
-}
-
-test "a recall that races with a transfer's approval either stops it, or is reported as too late" {
-  with_server(() => {
-    (cora, ann, bob) = (open_shop(), member("ann", :volunteer), member("bob", :volunteer))
-    _ = send_edit(ann, 1, [add("jam", 1), transfer("jam", "b")])
-    replies = simulate(only: [], () => tasks.map_index(2, i => if i == 0 {
-      approve_transfer(cora, "jam", 2, 1)
-    } else {
-      send_edit(bob, 2, [remove("jam", "RECALLED")])
-    }))
-
-    if replies[0].status() == 200 {
-      expect conflicts(replies[1]) == "0 not_listed" and planned(bob, "b") == "jam 1"
-    } else {
-      expect refusal_of(replies[0]) == "409 unseen_request" and planned(bob, "b") == ""
-      expect cora.get("/shelves/a").contains("RECALLED")
-    }
-  })
-}
-
-test "an old decision doesn't decide what its own coordinator has asked for since" {
-  with_server(() => {
-    (cora, ann) = (open_shop(), member("ann", :volunteer))
-    _ = send_edit(ann, 1, [add("beans", 2)])
-    _ = send_edit(ann, 2, [transfer("beans", "b")])
-    _ = decide(cora, "beans", 3, false)
-    expect send_edit(cora, 4, [remove("beans")]).int_at("version") == 5
-    expect refusal_of(approve_transfer(cora, "beans", 3, 1)) == "409 unseen_request"
-    expect refusal_of(decide(cora, "beans", 4, false)) == "409 unseen_request"
-
-    expect send_edit(cora, 5, [set_facings("beans", 4)]).int_at("version") == 6
-    expect refusal_of(decide(cora, "beans", 5, true)) == "409 unseen_request"
-    approved = decide(cora, "beans", 6, true)
-    expect approved.int_at("version") == 7
-    expect approved.text_at("revision.cause") == "removal_approved"
-    expect cora.get("/shelves/a").json_at("listings") == "[]"
   })
 }
 

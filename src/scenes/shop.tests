@@ -55,6 +55,22 @@ pub fn sized(
   Capacity { width_mm, height_mm, depth_mm, max_grams }
 }
 
+// Salt waits on shelf a, and of the shelves b to g, only some have room for it. Returns Cora and
+// Ann.
+pub fn crowd_out_salt() -> (TestClient, TestClient) {
+  (cora, ann) = (open_shop(a: sized(100), b: sized(400)), member("ann", :volunteer))
+  _ = put_product(cora, "pepper", cube("spice"))
+  _ = put_product(cora, "salt", cube("spice", minimum_facings: 2))
+  for code in ["c", "d", "e", "f"] { _ = put_shelf(cora, code, sized(400)) }
+  _ = put_shelf(cora, "g", sized(400, height_mm: 50))
+  _ = send_edit(ann, 1, [add("salt", 1)])
+  _ = send_edit(ann, 1, [add("pepper", 4)], "b")
+  _ = send_edit(ann, 1, [add("tea", 1)], "d")
+  _ = send_edit(ann, 1, [add("tea", 3)], "e")
+  _ = send_edit(ann, 1, [add("tea", 1), add("jam", 1), add("rice", 1)], "f")
+  (cora, ann)
+}
+
 // People.
 
 pub fn enter(path: Str, name: Str) -> Reply {
