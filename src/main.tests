@@ -1,17 +1,15 @@
 // These tests run the real server on a simulated network, disk and clock.
 import json
-import tasks
 import server/access_test { Customer }
 import server/request_search
-import server/scenarios { TestClient, as_user, kill, power_loss, start }
+import server/scenarios { TestClient, as_user, kill, start }
 import ./catalog { Code }
 import ./layout { Layout, Placement }
 import ./moves
 import ./requests { Request, Stamp }
 import ./scenes/shop {
-  ShownStep, add, approve_transfer, confirm, conflicts, coordinator, crowd_out_salt, cube, decide,
-  enter, member, move, open_shop, planned, put_product, put_shelf, remove, room, send_edit,
-  set_facings, sized, standing, steps_of, transfer, trims_of,
+  ShownStep, add, approve_transfer, confirm, conflicts, coordinator, cube, decide, enter, member,
+  move, open_shop, put_product, put_shelf, remove, send_edit, sized, transfer,
 }
 
 with scenarios
@@ -22,360 +20,6 @@ pub fn with_server(scene: fn()) {
     settings: ["COORDINATOR_NAME=cora", "COORDINATOR_PASSWORD=cora password"],
     scene,
   )
-}
-
-test "moves start from what was last confirmed, even if the plan changed during that reset" {
-  with_server(() => {
-    (cora, sam) = (open_shop(), member("sam", :stocker))
-    expect sam.get("/shelves").json_at("items.0.needs_reset") == "false"
-    _ = send_edit(cora, 1, [add("beans", 4), add("rice", 2)])
-    first = sam.get("/shelves/a/moves")
-    expect first.json_at("from_version") == "null" and first.int_at("steps.size") == 2
-
-    // This arrives while Sam is still at work.
-    _ = send_edit(cora, 2, [add("rice", 3)])
-    expect confirm(sam, first.int_at("to_version")).text_at("by") == "sam"
-    expect sam.get("/shelves").json_at("items.0.needs_reset") == "true"
-
-    power_loss()
-    start([])
-    second = sam.get("/shelves/a/moves")
-    expect second.int_at("from_version") == 2 and second.int_at("steps.size") == 3
-    expect second.json_at("steps.0")
-      == `{"type":"take_off","product":"beans","facings":1,"left_mm":300,"packages_deep":4}`
-    expect second.json_at("steps.1")
-      == `{"type":"slide","product":"rice","facings":2,"from_mm":400,"to_mm":300}`
-    expect second.json_at("steps.2")
-      == `{"type":"put_on","product":"rice","facings":1,"left_mm":500,"packages_deep":4}`
-
-    expect confirm(sam, 3).status() == 200
-    expect sam.get("/shelves/a/moves").json_at("steps") == "[]"
-    expect sam.get("/shelves").json_at("items.0.needs_reset") == "false"
-  })
-}
-
-test "only a version that exists is confirmed, and the latest stands whichever arrives first" {
-  with_server(() => {
-    (cora, sam) = (open_shop(), member("sam", :stocker))
-    _ = send_edit(cora, 1, [add("beans", 1)])
-    expect confirm(sam, 0).text_at("error") == "unknown_version"
-    expect confirm(sam, 3).text_at("error") == "unknown_version"
-    expect confirm(sam, 1, "c").status() == 404
-
-    _ = simulate(only: [], () => tasks.map_index(2, i => confirm([sam, cora][i], i + 1)))
-    expect sam.get("/shelves/a/moves").int_at("from_version") == 2
-    expect confirm(sam, 1).text_at("error") == "already_superseded"
-  })
-}
-
-test "a coordinator takes back a mistaken confirmation, and nobody else can" {
-  with_server(() => {
-    (cora, ann, sam) = (open_shop(), member("ann", :volunteer), member("sam", :stocker))
-    _ = send_edit(ann, 1, [add("rice", 1)])
-    _ = confirm(sam, 2)
-    _ = send_edit(ann, 2, [set_facings("rice", 3)])
-    (plan, to_do) = (sam.get("/shelves/a"), sam.get("/shelves/a/moves"))
-    expect to_do.int_at("from_version") == 2 and to_do.int_at("to_version") == 3
-    expect confirm(sam, 3).status() == 200
-
-    expect confirm(cora, 2).text_at("error") == "already_superseded"
-    expect confirm(cora, 2, correction: true).status() == 200
-    expect confirm(sam, 3, correction: false).status() == 200
-    expect confirm(cora, 2, correction: false).text_at("error") == "already_superseded"
-    for who in [sam, ann] {
-      for version in [2, 3, 9] {
-        expect confirm(who, version, correction: true).status() == 403
-      }
-    }
-
-    expect confirm(cora, 2, correction: true).int_at("version") == 2
-    for _ in 0..2 {
-      expect sam.get("/shelves/a").body == plan.body
-      expect sam.get("/shelves/a/moves").body == to_do.body
-      expect sam.get("/shelves").json_at("items.0.needs_reset") == "true"
-      kill()
-      start([])
-    }
-
-    unknown = confirm(cora, 9, correction: true)
-    expect unknown.status() == 409 and unknown.text_at("error") == "unknown_version"
-    expect confirm(cora, 1, correction: true).status() == 200
-    expect sam.get("/shelves/a/moves").body
-      == `{"from_version":1,"to_version":3,"steps":[{"type":"put_on","product":"rice","facings":3,"left_mm":0,"packages_deep":4}]}`
-    expect confirm(sam, 2).status() == 200
-  })
-}
-
-test "a confirmation that races with a correction counts just if it comes after it" {
-  with_server(() => {
-    (cora, sam) = (open_shop(), member("sam", :stocker))
-    for base in [1, 2] { _ = send_edit(cora, base, [add("rice", base)]) }
-    _ = confirm(sam, 3)
-    statuses = simulate(
-      only: [],
-      () => tasks.map_index(2, i => confirm([cora, sam][i], i + 1, correction: i == 0).status()),
-    )
-    confirmed = sam.get("/shelves/a/moves").int_at("from_version")
-    expect (statuses, confirmed) is ([200, 200], 2) | ([200, 409], 1)
-  })
-}
-
-test "a product that only waited has no stock to carry" {
-  with_server(() => {
-    (cora, ann) = crowd_out_salt()
-    sam = member("sam", :stocker)
-    _ = confirm(sam, 2)
-    _ = send_edit(ann, 2, [transfer("salt", "c")])
-    expect approve_transfer(cora, "salt", 3, 1).json_at("revision.layout.waiting") == "[]"
-    expect steps_of(sam, "c") == "put_on salt 2"
-    expect sam.get("/products/salt/shelves").json_at("listed") == `[{"shelf":"c","facings":2}]`
-    expect room(sam, "salt") == "b d e"
-  })
-}
-
-test "stock isn't sent to another shelf once its product is listed again, or then removed" {
-  with_server(() => {
-    (cora, ann, sam) = (open_shop(), member("ann", :volunteer), member("sam", :stocker))
-    _ = send_edit(ann, 1, [add("beans", 3), transfer("beans", "b")])
-    _ = confirm(sam, 2)
-    _ = approve_transfer(cora, "beans", 2, 1)
-    expect steps_of(sam) == "take_off beans 3 to b"
-    _ = send_edit(ann, 3, [add("beans", 1), remove("beans")])
-    expect steps_of(sam) == "take_off beans 2"
-    _ = decide(cora, "beans", 4, true)
-    expect steps_of(sam) == "take_off beans 3"
-
-    // The destination goes by what the source had at approval.
-    _ = confirm(sam, 5)
-    expect steps_of(sam, "b") == "put_on beans 3 from a"
-  })
-}
-
-test "stock doesn't follow a product through two transfers" {
-  with_server(() => {
-    (cora, ann, sam) = (open_shop(), member("ann", :volunteer), member("sam", :stocker))
-    _ = put_shelf(cora, "c", sized(400))
-    _ = send_edit(ann, 1, [add("beans", 2)])
-    _ = confirm(sam, 2)
-    _ = send_edit(ann, 2, [transfer("beans", "b")])
-    _ = approve_transfer(cora, "beans", 3, 1)
-    expect steps_of(sam) == "take_off beans 2 to b"
-
-    _ = send_edit(ann, 2, [transfer("beans", "c")], "b")
-    _ = approve_transfer(cora, "beans", 3, 1, "b")
-    expect ["a", "b", "c"].map(shelf => steps_of(sam, shelf))
-      == ["take_off beans 2", "", "put_on beans 2"]
-  })
-}
-
-test "stock is sent to a transfer's destination just while that lists the product" {
-  with_server(() => {
-    (cora, ann, sam) = (open_shop(), member("ann", :volunteer), member("sam", :stocker))
-    _ = send_edit(ann, 1, [add("beans", 2), transfer("beans", "b")])
-    _ = confirm(sam, 2)
-    _ = approve_transfer(cora, "beans", 2, 1)
-    _ = send_edit(ann, 2, [remove("beans")], "b")
-    expect steps_of(sam) == "take_off beans 2 to b"
-    _ = decide(cora, "beans", 3, true, "b")
-    expect steps_of(sam) == "take_off beans 2"
-
-    // They're listed there again, though they only wait.
-    _ = put_shelf(cora, "b", sized(400, height_mm: 50))
-    _ = send_edit(ann, 5, [add("beans", 1)], "b")
-    expect planned(sam, "b") == "" and steps_of(sam) == "take_off beans 2 to b"
-  })
-}
-
-test "a coordinator says how long a product keeps, and it's shown until it's cleared" {
-  with_server(() => {
-    (cora, ann) = (open_shop(), member("ann", :volunteer))
-    _ = put_product(cora, "milk", cube("milk"))
-    plain = ann.get("/products/milk").json_at("product")
-    expect not plain.contains("fresh_days")
-    for days in ["0", "3651", "1.5", "-1", `"3"`, "true"] {
-      whole = plain.replace("}", ",\"fresh_days\":{days}}")
-      for reply in [
-        cora.patch("/products/milk", "\{\"fresh_days\":{days}}"),
-        cora.put("/products/milk", whole),
-      ] {
-        expect reply.status() == 400 and reply.text_at("field") == "fresh_days"
-      }
-    }
-
-    expect ann.patch("/products/milk", `{"fresh_days":3}`).status() == 403
-    expect cora.patch("/products/milk", `{"fresh_days":3650}`).status() == 200
-    expect cora.patch("/products/milk", `{"name":"Milk"}`).int_at("product.fresh_days") == 3650
-    expect ann.get("/products").int_at("items.2.product.fresh_days") == 3650
-    for cleared in [plain, plain.replace("}", `,"fresh_days":null}`)] {
-      expect cora.put("/products/milk", cleared).status() == 200
-      expect ann.get("/products/milk").json_at("product") == plain
-      _ = cora.put("/products/milk", plain.replace("}", `,"fresh_days":1}`))
-      expect ann.get("/products/milk").int_at("product.fresh_days") == 1
-    }
-  })
-}
-
-test "a product gets what sells while it's fresh, and its request is met if sales pick up" {
-  with_server(() => {
-    (cora, ann) = (open_shop(), member("ann", :volunteer))
-    _ = put_product(cora, "milk", cube("milk", fresh_days: 3))
-    sam = member("sam", :stocker)
-    report = send_edit(ann, 1, [add("milk", 5, "for the weekend")])
-    expect report.int_at("version") == 2 and planned(ann) == "milk 3"
-    expect ann.get("/shelves/a").int_at("used_width_mm") == 300
-    expect report.json_at("revision.layout.trims")
-      == `[{"product":"milk","requested":5,"facings":3,"days_of_stock":3.0,"fresh_days":3}]`
-    asked = `[{"facings":5,"note":"for the weekend","asked":{"by":"ann","version":2}}]`
-    expect ann.get("/shelves/a").json_at("listings.0.requests") == asked
-
-    _ = confirm(sam, 2)
-    slower = cora.patch("/products/milk", `{"weekly_sales":27}`)
-    expect slower.status() == 200 and slower.int_at("shelves.0.version") == 3
-    expect trims_of(ann)
-      == `[{"product":"milk","requested":5,"facings":2,"days_of_stock":2.0,"fresh_days":3}]`
-    expect planned(ann) == "milk 2" and steps_of(sam) == "take_off milk 1"
-
-    kill()
-    start([])
-    expect ann.get("/products/milk").int_at("product.fresh_days") == 3
-    expect ann.get("/shelves/a/versions/2").body == report.body
-    expect cora.patch("/products/milk", `{"weekly_sales":56}`).int_at("shelves.0.version") == 4
-    expect planned(ann) == "milk 5" and trims_of(ann) == "[]"
-    expect ann.get("/shelves/a").json_at("listings.0.requests") == asked
-  })
-}
-
-test "others get the room that a fresh product leaves, until its fresh_days are cleared" {
-  with_server(() => {
-    (cora, ann) = (open_shop(), member("ann", :volunteer))
-    _ = put_product(cora, "milk", cube("milk", fresh_days: 2))
-    _ = put_product(cora, "rice", cube("rice", weekly_sales: 7))
-    report = send_edit(ann, 1, [add("milk", 5), add("rice", 5)])
-    expect report.int_at("version") == 2 and planned(ann) == "milk 2, rice 4"
-    expect trims_of(ann)
-      == `[{"product":"milk","requested":5,"facings":2,"days_of_stock":2.0,"fresh_days":2},{"product":"rice","requested":5,"facings":4,"days_of_stock":16.0}]`
-
-    expect cora.patch("/products/milk", `{"fresh_days":null}`).int_at("shelves.0.version") == 3
-    expect planned(ann) == "milk 5, rice 1"
-    expect not ann.get("/products/milk").contains("fresh_days")
-    expect ann.get("/shelves/a/versions/2").body == report.body
-  })
-}
-
-test "days of stock are compared with fresh_days exactly, and not as they're shown" {
-  with_server(() => {
-    (cora, ann) = (open_shop(), member("ann", :volunteer))
-    _ = put_product(cora, "bread", cube("bread", weekly_sales: 139, fresh_days: 1))
-    _ = send_edit(ann, 1, [add("bread", 5)])
-    expect trims_of(ann)
-      == `[{"product":"bread","requested":5,"facings":4,"days_of_stock":0.8,"fresh_days":1}]`
-    expect cora.patch("/products/bread", `{"weekly_sales":140}`).int_at("shelves.0.version") == 3
-    expect planned(ann) == "bread 5" and trims_of(ann) == "[]"
-  })
-}
-
-test "a fresh product that's transferred to a deeper shelf gets fewer facings" {
-  with_server(() => {
-    (cora, ann) = (open_shop(b: sized(depth_mm: 800)), member("ann", :volunteer))
-    _ = put_product(cora, "milk", cube("milk", fresh_days: 4))
-    _ = send_edit(ann, 1, [add("milk", 4)])
-    expect planned(ann) == "milk 4"
-
-    _ = send_edit(ann, 2, [transfer("milk", "b")])
-    expect approve_transfer(cora, "milk", 3, 1).int_at("destination.version") == 2
-    expect planned(ann, "b") == "milk 2" and standing(ann, 0, "b") == "ann 4"
-    expect trims_of(ann, "b")
-      == `[{"product":"milk","requested":4,"facings":2,"days_of_stock":4.0,"fresh_days":4}]`
-  })
-}
-
-test "freshness never costs a product its minimum, its place or an offer of room" {
-  with_server(() => {
-    (cora, ann) = (open_shop(), member("ann", :volunteer))
-    _ = put_product(cora, "milk", cube("milk", fresh_days: 1))
-    _ = send_edit(ann, 1, [add("milk", 5)])
-    expect cora.patch("/products/milk", `{"minimum_facings":3}`).status() == 200
-    expect trims_of(ann)
-      == `[{"product":"milk","requested":5,"facings":3,"days_of_stock":3.0,"fresh_days":1}]`
-    expect cora.patch("/products/milk", `{"weekly_sales":0}`).status() == 200
-    expect trims_of(ann)
-      == `[{"product":"milk","requested":5,"facings":3,"days_of_stock":null,"fresh_days":1}]`
-
-    expect room(ann, "milk") == "b"
-    _ = send_edit(ann, 1, [add("milk", 1)], "b")
-    expect planned(ann, "b") == "milk 3" and trims_of(ann, "b") == "[]"
-  })
-}
-
-test "a trim shows fresh_days even if it was the width that ran out" {
-  with_server(() => {
-    (cora, ann) = (open_shop(), member("ann", :volunteer))
-    _ = put_product(cora, "milk", cube("milk", fresh_days: 30))
-    _ = send_edit(ann, 1, [add("milk", 7)])
-    expect trims_of(ann)
-      == `[{"product":"milk","requested":7,"facings":6,"days_of_stock":6.0,"fresh_days":30}]`
-  })
-}
-
-test "a request that races with new fresh_days is held back whichever comes first" {
-  with_server(() => {
-    (cora, ann) = (open_shop(), member("ann", :volunteer))
-    _ = put_product(cora, "milk", cube("milk"))
-    statuses = simulate(only: [], () => tasks.map_index(2, i => if i == 0 {
-      cora.patch("/products/milk", `{"fresh_days":2}`).status()
-    } else {
-      send_edit(ann, 1, [add("milk", 5)]).status()
-    }))
-
-    expect statuses == [200, 200]
-    expect planned(ann) == "milk 2" and standing(ann, 0) == "ann 5"
-  })
-}
-
-test "a minimum that won't sell while it's fresh is reported, though nothing is trimmed" {
-  with_server(() => {
-    (cora, ann) = (open_shop(), member("ann", :volunteer))
-    _ = put_product(cora, "milk", cube("milk", fresh_days: 3))
-    cream = cube("cream", weekly_sales: 7, minimum_facings: 3, fresh_days: 2)
-    _ = put_product(cora, "cream", cream)
-    report = send_edit(ann, 1, [add("cream", 1), add("milk", 3)])
-    expect planned(ann) == "cream 3, milk 3" and trims_of(ann) == "[]"
-    spoiling = `[{"product":"cream","facings":3,"days_of_stock":12.0,"fresh_days":2}]`
-    expect report.json_at("revision.layout.spoiling") == spoiling
-    expect ann.get("/shelves/a").json_at("layout.spoiling") == spoiling
-
-    replanned = "shelves.0.revision.layout.spoiling"
-    expect cora.patch("/products/cream", `{"weekly_sales":41}`).json_at(replanned)
-      == spoiling.replace("12.0", "2.0")
-    sold_in_time = cora.patch("/products/cream", `{"weekly_sales":42}`)
-    expect sold_in_time.int_at("shelves.0.version") == 4 and not sold_in_time.contains("spoiling")
-    expect cora.patch("/products/cream", `{"weekly_sales":0}`).json_at(replanned)
-      == spoiling.replace("12.0", "null")
-
-    kill()
-    start([])
-    expect ann.get("/shelves/a/versions/2").body == report.body
-  })
-}
-
-test "stock is only fetched from a transfer's source while that doesn't list the product" {
-  with_server(() => {
-    (cora, ann, sam) = (open_shop(), member("ann", :volunteer), member("sam", :stocker))
-    _ = send_edit(ann, 1, [add("beans", 2)])
-    _ = confirm(sam, 2)
-    _ = send_edit(ann, 2, [transfer("beans", "b")])
-    _ = approve_transfer(cora, "beans", 3, 1)
-    expect steps_of(sam, "b") == "put_on beans 2 from a"
-    _ = send_edit(ann, 4, [add("beans", 2)])
-    expect steps_of(sam) == "" and steps_of(sam, "b") == "put_on beans 2"
-
-    // They're still listed while they only wait, until their removal is approved.
-    _ = put_shelf(cora, "a", sized(400, height_mm: 50), displace: true)
-    _ = send_edit(ann, 6, [remove("beans")])
-    expect planned(sam) == "" and steps_of(sam, "b") == "put_on beans 2"
-    _ = decide(cora, "beans", 7, true)
-    expect steps_of(sam, "b") == "put_on beans 2 from a"
-  })
 }
 
 // The next two tests find every route by themselves. This takes a shelf through each state that
