@@ -1,6 +1,6 @@
 // Joining, logging in and out, and roles.
 import tasks
-import server/scenarios { as_user }
+import server/scenarios { anonymous, as_user, kill, start }
 import ../main { with_server }
 import ./shop { coordinator, enter, give_role, member }
 
@@ -35,5 +35,26 @@ test "the co-op always has a coordinator" {
       () => tasks.map_index(2, i => give_role(people[i], ids[1 - i], :stocker)),
     )
     expect people.count(person => person.get("/members").status() == 200) == 1
+  })
+}
+
+test "logging out ends just that token, for good" {
+  with_server(() => {
+    joined = member("ann", :volunteer)
+    logged_in = as_user("ann").with_login(enter("/login", "ann"))
+    _ = joined.post("/logout", "")
+    for _ in 0..2 {
+      expect joined.get("/shelves").status() == 401 and logged_in.get("/shelves").status() == 200
+      kill()
+      start([])
+    }
+  })
+}
+
+test "a changed COORDINATOR_PASSWORD is ignored after the first start" {
+  with_server(() => {
+    start(["COORDINATOR_PASSWORD=another password"])
+    expect enter("/login", "cora").status() == 200
+    expect anonymous().post("/login", "name=cora&password=another+password", :form).status() == 401
   })
 }

@@ -98,6 +98,24 @@ test "a shelf lists at most 200 products" {
   })
 }
 
+test "an eleventh request gets its whole edit refused, even if they all agree" {
+  with_server(() => {
+    (_, ann) = (open_shop(), member("ann", :volunteer))
+    for i in 0..10 {
+      report = send_edit(member("v{i}", :volunteer), 1, [add("tea", 2)])
+      expect report.int_at("version") == i + 2 and conflicts(report) == ""
+    }
+
+    full = ann.get("/shelves/a")
+    expect send_edit(ann, 1, [add("rice", 1), add("tea", 2)]).status() == 409
+    expect ann.get("/shelves/a").body == full.body
+
+    informed = send_edit(ann, 11, [add("rice", 1), add("tea", 2)])
+    expect informed.int_at("version") == 12 and conflicts(informed) == ""
+    expect planned(ann) == "tea 2, rice 1" and standing(ann, 0) == "ann 2"
+  })
+}
+
 test "edits that arrive at once all count" {
   with_server(() => {
     cora = open_shop()

@@ -85,6 +85,20 @@ test "others get the room that a fresh product leaves, until its fresh_days are 
   })
 }
 
+test "each shelf counts all of a fresh product's sales" {
+  with_server(() => {
+    (cora, ann) = (open_shop(), member("ann", :volunteer))
+    _ = put_product(cora, "bread", cube("bread", fresh_days: 3))
+    for shelf in ["a", "b"] { _ = send_edit(ann, 1, [add("bread", 5)], shelf) }
+    for shelf in ["a", "b"] {
+      expect planned(ann, shelf) == "bread 3"
+      expect not ann.get("/shelves/{shelf}").contains("spoiling")
+      expect trims_of(ann, shelf)
+        == `[{"product":"bread","requested":5,"facings":3,"days_of_stock":3.0,"fresh_days":3}]`
+    }
+  })
+}
+
 test "days of stock are compared with fresh_days exactly, and not as they're shown" {
   with_server(() => {
     (cora, ann) = (open_shop(), member("ann", :volunteer))

@@ -106,6 +106,25 @@ test "a removal that meets a pending transfer is kept, and has to be seen before
   })
 }
 
+test "a transfer may be approved over a removal that was seen, and a later one is too late" {
+  with_server(() => {
+    (cora, ann, bob) = (open_shop(), member("ann", :volunteer), member("bob", :volunteer))
+    _ = send_edit(ann, 1, [add("jam", 2)])
+    _ = send_edit(ann, 2, [transfer("jam", "b")])
+    _ = send_edit(bob, 3, [remove("jam", "RECALLED")])
+    approved = approve_transfer(cora, "jam", 4, 1)
+    expect approved.int_at("version") == 5
+    expect approved.text_at("revision.cause") == "transferred_out"
+    there = cora.get("/shelves/b")
+    expect there.int_at("version") == 2 and planned(cora, "b") == "jam 2"
+    expect there.json_at("listings.0.pending_removal") == "null"
+
+    late = send_edit(bob, 4, [remove("jam", "RECALLED")])
+    expect late.int_at("version") == 6 and conflicts(late) == "0 not_listed"
+    expect cora.get("/shelves/b").body == there.body
+  })
+}
+
 test "a pending removal keeps ten more removals in order, and no transfer" {
   with_server(() => {
     (cora, ann, bob) = (open_shop(), member("ann", :volunteer), member("bob", :volunteer))

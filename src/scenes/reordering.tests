@@ -55,3 +55,14 @@ test "an old move within a family is only skipped if someone else's named its pr
     expect planned(ann) == "hemp 1, oat 1, soy 1, tea 1"
   })
 }
+
+test "putting a product after itself does nothing, even if someone else has moved it" {
+  with_server(() => {
+    (_, ann, bob) = (open_shop(), member("ann", :volunteer), member("bob", :volunteer))
+    _ = send_edit(ann, 1, [add("tea", 1), add("rice", 1), add("jam", 1)])
+    _ = send_edit(bob, 2, [move("rice", none)])
+    older = send_edit(ann, 2, [move("jam", none), move("rice", "rice")])
+    expect older.int_at("version") == 4 and conflicts(older) == ""
+    expect planned(ann) == "jam 1, rice 1, tea 1"
+  })
+}

@@ -91,6 +91,22 @@ test "a coordinator takes back a mistaken confirmation, and nobody else can" {
   })
 }
 
+test "a repeated confirmation undoes a correction, unless it has its Idempotency-Key" {
+  with_server(() => {
+    (cora, ann, sam) = (open_shop(), member("ann", :volunteer), member("sam", :stocker))
+    _ = send_edit(ann, 1, [add("rice", 1)])
+    _ = send_edit(ann, 2, [set_facings("rice", 3)])
+    keyed = sam.with_header("idempotency-key", "key")
+    first = confirm(keyed, 3)
+    expect first.status() == 200 and confirm(cora, 2, correction: true).status() == 200
+
+    expect confirm(keyed, 3).body == first.body
+    expect sam.get("/shelves/a/moves").json_at("steps")
+      == `[{"type":"put_on","product":"rice","facings":2,"left_mm":100,"packages_deep":4}]`
+    expect confirm(sam, 3).status() == 200 and steps_of(sam) == ""
+  })
+}
+
 test "a confirmation that races with a correction counts just if it comes after it" {
   with_server(() => {
     (cora, sam) = (open_shop(), member("sam", :stocker))

@@ -97,6 +97,20 @@ test "a family is transferred whole and in order, or not at all" {
   })
 }
 
+test "a product that has joined the family since a transfer was asked for goes along" {
+  with_server(() => {
+    (cora, ann) = (open_shop(), member("ann", :volunteer))
+    for code in ["oat", "soy"] { _ = put_product(cora, code, cube(code)) }
+    _ = send_edit(ann, 1, [add("soy", 1), add("tea", 1), add("oat", 1)])
+    _ = send_edit(ann, 2, [transfer("oat", "b", with_family: true)])
+    put_family(cora, "oat", ["soy"])
+    expect versions(ann) == [4, 1] and planned(ann) == "tea 1, oat 1, soy 1"
+
+    expect approve_transfer(cora, "oat", 3, 1).status() == 200
+    expect planned(ann) == "tea 1" and planned(ann, "b") == "oat 1, soy 1"
+  })
+}
+
 test "a transfer's approver has to have seen both shelves, and decided on the other movers" {
   with_server(() => {
     (cora, ann, bob) = (open_shop(), member("ann", :volunteer), member("bob", :volunteer))
