@@ -67,11 +67,13 @@ test "a change that can't apply is reported, and the rest go ahead" {
   expect draft.order() == "a1 c1"
 }
 
-test "asking for a removal only marks the product, and the first to ask is kept" {
+test "asking for a removal only marks the product, and a second is kept beside the first" {
   var draft = draft_of("a1 b1")
   expect draft.send("ann", 1, [:remove(Removal { product: "a1", note: "Nobody buys it" })]) == ""
   expect draft.send("bo", 1, [:remove(Removal { product: "a1" })]) == "0 a1 already_pending"
   expect draft.order() == "a1 b1" and draft.listings[0].removal?.note == "Nobody buys it"
+  expect draft.listings[0].removal?.also_asked
+    == [AlsoAsked { note: "", asked: Stamp { by: "bo", version: 3 } }]
 }
 
 fn order_after(change: Change) -> Text {

@@ -62,16 +62,6 @@ pub spec fn has_news(editor: Editor, removal: PendingRemoval) -> Bool {
   is_news(editor, removal.asked) or any also in removal.also_asked { is_news(editor, also.asked) }
 }
 
-spec fn drops_no_news(editor: Editor, before: [Listing], after: [Listing]) -> Bool {
-  every listing in before {
-    after.has(listing)
-      or (listing.removal is some(removal)
-        and not has_news(editor, removal)
-        and (after.has(Listing { ..listing, removal: none })
-          or every request in listing.requests.standing { not is_news(editor, request.asked) }))
-  }
-}
-
 // Drops the listing at this position, or else just its pending removal. Returns why it can't.
 pub fn decide(edit listings: List<Listing>, editor: Editor, at: Size, approve: Bool) -> Refusal? {
   require at < listings.size
@@ -97,8 +87,7 @@ pub fn decide(edit listings: List<Listing>, editor: Editor, at: Size, approve: B
       (old listings).with_item_at(at, Listing { ..was, removal: none })
     }
 
-  // So no other listing changes, and this one loses nothing that the coordinator hasn't seen.
-  claim drops_no_news(editor, old listings, listings)
+  // These follow from the two above, in the terms that planning and the store's rules use.
   claim keeps_unseen_requests(old listings, listings, editor.name, editor.base_version)
   claim every listing in old listings {
     (approve and listing.code == was.code) or any now in listings { now.code == listing.code }

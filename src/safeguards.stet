@@ -14,7 +14,8 @@ pub fn keeps_products(before: Plan, after: Plan) -> Bool {
   )
 }
 
-// Whether each request still stands, unless the change's author had seen it.
+// Whether each request still stands, unless the change's author had seen it. While its product
+// stays listed, they may also replace their own, unless they made it from a later version.
 pub fn keeps_requests(before: Plan, after: Plan, revision: Revision) -> Bool {
   claim result
     == keeps_unseen_requests(before.listings, after.listings, revision.by, revision.base_version)

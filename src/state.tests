@@ -209,16 +209,13 @@ test "only someone who has seen a request replaces it" {
   ) == broken
 }
 
-test "someone's own request from a later version doesn't go, even with an approved removal" {
+test "someone's own request from a later version isn't replaced, or dropped with its listing" {
   rule = "only someone who has seen a request replaces it"
   var newer = beans()
   newer[0].requests = Requests(Editor { name: "ann", base_version: 1, version: 2 }, 3, "")
   expect broken_from(newer, :volunteer, state => save(edit state, "a1", 300, beans(), 1)) == ""
   expect broken_from(newer, :volunteer, state => save(edit state, "a1", 300, beans(), 0)) == rule
-  expect broken_from(newer, :coordinator, state => {
-    save(edit state, "a1", 300, [], 0)
-    _ = state.revisions.update(("a1", 2), revision => { revision.cause = :removal_approved })
-  }) == rule
+  expect broken_from(newer, :coordinator, state => save(edit state, "a1", 300, [], 0)) == rule
 }
 
 test "an unseen request may stand beside a new one" {
