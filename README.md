@@ -212,7 +212,7 @@ those that list the product already, or where a quota would refuse the `add`.
 - A product only goes from a shelf to the waiting list in a coordinator's change that's recorded as
   allowing it. That's also checked on each write.
 - A stocker who starts from the last confirmed arrangement can do each move in turn, with nothing in
-  the way, and every product then stands as it's planned (src/moves_terms.stet).
+  the way, and every product then stands as it's planned (src/steps_terms.stet).
 - Everything comes off before anything goes on, and a product is only set down in its planned place.
 
 **Where the proofs stop.** They take the store and sign-in on trust, and believe the `base_version`

@@ -1,7 +1,7 @@
 // A food co-op's shelf plan. NOTES.md has the rules that must always hold.
 //
 // An edit is merged into a shelf's listings (merge.stet), which are grouped and fitted into a plan
-// (plan.stet) and saved as a new version (state.stet). Stockers get the steps to it (moves.stet).
+// (plan.stet) and saved as a new version (state.stet). Stockers get the steps to it (steps.stet).
 import cores
 import settings
 import system

@@ -70,7 +70,7 @@ spec fn is_recorded(
 // `now` is the same listing as `was`, with its place, its moves, its pending removal and every
 // request that the editor can't replace. The others only go if they ask for this product
 // themselves.
-spec fn carries_on(editor: Editor, changes: [Change], was: Listing, now: Listing) -> Bool {
+spec fn survives_edit(editor: Editor, changes: [Change], was: Listing, now: Listing) -> Bool {
   now.code == was.code
     and now.product == was.product
     and now.ticket == was.ticket
@@ -92,7 +92,7 @@ pub spec fn loses_nothing(
   after: [Listing],
 ) -> Bool {
   every was in before {
-    any now in after { carries_on(editor, changes, was, now) }
+    any now in after { survives_edit(editor, changes, was, now) }
   }
 }
 

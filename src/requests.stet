@@ -87,7 +87,7 @@ pub fn Requests.after_asking(self, editor: Editor, facings: Facings, note: Note)
 }
 
 // Each request has kept its facings, note and author, and is stamped with this version.
-pub spec fn is_carried(before: Requests, after: Requests, version: Int) -> Bool {
+pub spec fn is_restamped(before: Requests, after: Requests, version: Int) -> Bool {
   opaque
   after.standing.size == before.standing.size and every at, was in before.standing {
     now = after.standing[at]
@@ -100,8 +100,8 @@ pub spec fn is_carried(before: Requests, after: Requests, version: Int) -> Bool 
 
 // The same requests, as they arrive on another shelf in this version of it. Each counts as made
 // from that version too, so that not even its author replaces it from an earlier one.
-pub fn Requests.carried_to(self, version: Int) -> Requests {
-  claim is_carried(self, result, version)
+pub fn Requests.restamped(self, version: Int) -> Requests {
+  claim is_restamped(self, result, version)
   claim every editor: Editor {
     every request in result.standing {
       is_replaceable(request, editor.name, editor.base_version) == (editor.base_version >= version)

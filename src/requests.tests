@@ -47,7 +47,7 @@ test "its author can replace a request that was stored with no base_version, fro
 }
 
 test "requests that came from another shelf are only replaced from the version that they came in" {
-  carried = first_request().after_asking(editor("bo", 0, 20), 2, "").carried_to(7)
-  expect carried.after_asking(editor("ann", 6, 8), 1, "").summary() == "ann 5, bo 2, ann 1"
-  expect carried.after_asking(editor("cy", 7, 8), 1, "").summary() == "cy 1"
+  arrived = first_request().after_asking(editor("bo", 0, 20), 2, "").restamped(7)
+  expect arrived.after_asking(editor("ann", 6, 8), 1, "").summary() == "ann 5, bo 2, ann 1"
+  expect arrived.after_asking(editor("cy", 7, 8), 1, "").summary() == "cy 1"
 }

@@ -7,13 +7,13 @@ import server/verbs { Verbs }
 import ./access { Stocker, check_coordinator }
 import ./catalog { Code }
 import ./merge { is_listed }
-import ./moves { Step }
+import ./steps { Step }
 import ./plan { Plan }
 import ./shelf { Confirmation, unknown_version }
 import ./state { State, author, database }
 
 pub fn add_routes(edit router: http.Router<Text>) {
-  router.read("GET /shelves/:code/moves", show_moves)
+  router.read("GET /shelves/:code/moves", show_steps)
   router.write("POST /shelves/:code/confirmations", confirm)
 }
 
@@ -32,9 +32,9 @@ fn step_reply(state: State, code: Str, plan: Plan, confirmed: Int?, step: Step) 
       reply.to_shelf = state.transferred_to(code, block.product)
     }
     :put_on(block) => if plan.listing(block.product)?.carry is some(carry) {
-      is_carried = confirmed is some(version) and version >= carry.version
+      is_stock_here = confirmed is some(version) and version >= carry.version
       is_wanted_there = state.shelves_listing(block.product).has(carry.from_shelf)
-      if not is_carried and not is_wanted_there { reply.from_shelf = carry.from_shelf }
+      if not is_stock_here and not is_wanted_there { reply.from_shelf = carry.from_shelf }
     }
     :slide(_) => {}
   }
@@ -43,15 +43,15 @@ fn step_reply(state: State, code: Str, plan: Plan, confirmed: Int?, step: Step) 
 }
 
 // `from_version` is none if the shelf has never been confirmed.
-data MovesReply { from_version: Int?, to_version: Int, steps: List<StepReply> }
-MovesReply is Json { writes_null = true }
+data StepsReply { from_version: Int?, to_version: Int, steps: List<StepReply> }
+StepsReply is Json { writes_null = true }
 
-fn show_moves(_: Stocker, request: Request, code: Code) -> MovesReply {
+fn show_steps(_: Stocker, request: Request, code: Code) -> StepsReply {
   database.read(request, state => {
     shelf = error.found(state.shelves.get(code))
     from_version = state.confirmations.get(code)?.version
-    steps = error.found(state.moves_for(code))
-    MovesReply {
+    steps = error.found(state.steps_for(code))
+    StepsReply {
       from_version,
       to_version: shelf.version,
       steps: steps.map(step => step_reply(state, code, shelf.plan, from_version, step)),

@@ -8,7 +8,7 @@ import ./displacing { Loss, would_displace }
 import ./layout { Layout, Placement, arrangement, is_arrangement }
 import ./listing { displaces_nothing, is_listed_once, keeps_unseen_requests }
 import ./merge { Conflict }
-import ./moves { Step, ends_at_plan, lands_in_plan, unloads_first }
+import ./steps { Step, ends_at_plan, lands_in_plan, unloads_first }
 import ./offers { Offer }
 import ./plan { Plan }
 import ./removals { RemovalRecords, is_each_drop_recorded, revives_nothing }
@@ -87,7 +87,7 @@ pub fn State.confirmed_arrangement(self, shelf: Str) -> List<Placement> {
 }
 
 // The steps from what was last confirmed on a shelf to its plan, if there is such a shelf.
-pub fn State.moves_for(self, code: Str) -> List<Step>? {
+pub fn State.steps_for(self, code: Str) -> List<Step>? {
   claim match (@shelves.row(code), result) {
     (some(shelf), some(steps)) => if @is_valid() and @has_sound_arrangements() {
       ends_at_plan(@confirmations.row(code)?.arrangement else [], arrangement(shelf.plan), steps)
@@ -97,7 +97,7 @@ pub fn State.moves_for(self, code: Str) -> List<Step>? {
     (shelf, steps) => shelf is none and steps is none
   }
 
-  moves.steps(@confirmed_arrangement(code), arrangement((try @shelves.get(code)).plan))
+  steps.between(@confirmed_arrangement(code), arrangement((try @shelves.get(code)).plan))
 }
 
 // The shelf that a product went to, if it last left this one by a transfer and is listed there now.

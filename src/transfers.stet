@@ -10,7 +10,7 @@ import ./listing {
 import ./merge { find, is_listed, takes_no_more_room }
 import ./plan { Plan }
 import ./removals { RemovalRecords, has_news, revives_nothing }
-import ./requests { Editor, is_carried }
+import ./requests { Editor, is_restamped }
 
 pub table Refusal | message: Literal {
   already_pending | "Another product that would move has a pending removal or transfer."
@@ -27,7 +27,9 @@ pub spec fn stays_in(listings: [Listing], was: Listing) -> Bool {
 // The mover has facings in the plan, and all of its requests.
 pub spec fn has_joined(plan: Plan, mover: Listing, version: Int) -> Bool {
   any now in plan.listings {
-    now.code == mover.code and now.facings > 0 and is_carried(mover.requests, now.requests, version)
+    now.code == mover.code
+      and now.facings > 0
+      and is_restamped(mover.requests, now.requests, version)
   }
 }
 
@@ -165,7 +167,7 @@ fn with_movers(
   claim every was in before { result.has(was) }
   claim every mover in movers {
     any now in result {
-      now.code == mover.code and is_carried(mover.requests, now.requests, version)
+      now.code == mover.code and is_restamped(mover.requests, now.requests, version)
     }
   }
 
@@ -188,7 +190,7 @@ fn with_movers(
     families.join_family(edit listings, Listing {
       code: mover.code,
       product: mover.product,
-      requests: mover.requests.carried_to(version),
+      requests: mover.requests.restamped(version),
       ticket: next_ticket(listings),
       carry: origin.carry(mover.code, version),
     })

@@ -4,7 +4,7 @@ import server/scenarios { TestClient, kill, start }
 import ../catalog { Code }
 import ../layout { Layout, Placement }
 import ../main { with_server }
-import ../moves
+import ../steps
 import ../requests { Request, Stamp }
 import ./day_terms { Behind, Few, Person, Plea, ShownListing, max_pleas }
 import ./shop {
@@ -211,7 +211,7 @@ fn Account.compare(edit self, reader: TestClient) {
   @history[@version] = arrangement
   on_shelf = @history.get(@confirmed) else []
   expect reader.get("/shelves/a/moves").json_at("steps")
-    == json.encode(moves.steps(on_shelf, @planned))
+    == json.encode(steps.between(on_shelf, @planned))
   expect reader.get("/shelves").json_at("items.0.needs_reset") == "{on_shelf != @planned}"
 }
 

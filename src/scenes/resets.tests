@@ -9,7 +9,7 @@ import ./shop {
 
 with scenarios
 
-test "moves start from what was last confirmed, even if the plan changed during that reset" {
+test "steps start from what was last confirmed, even if the plan changed during that reset" {
   with_server(() => {
     (cora, sam) = (open_shop(), member("sam", :stocker))
     expect sam.get("/shelves").json_at("items.0.needs_reset") == "false"

@@ -211,7 +211,7 @@ pub fn room(by: TestClient, product: Str) -> Text {
 pub data ShownStep { kind: Text, product: Text, facings: Int, to_shelf: Text?, from_shelf: Text? }
 pub ShownStep is json.Json { kind as "type" }
 
-// A shelf's moves, in brief.
+// A stocker's steps for a shelf.
 pub fn steps_of(by: TestClient, shelf: Str = "a") -> Text {
   steps = json.decode<List<ShownStep>>(by.get("/shelves/{shelf}/moves").json_at("steps"))
   steps

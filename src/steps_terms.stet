@@ -1,6 +1,6 @@
 // A stocker and a real shelf, as claims about the steps see them. `from` is what's on the shelf at
 // first, and `to` is the plan.
-part of moves
+part of steps
 
 // One product's facings, side by side.
 spec data Row { left_mm: Int, facings: Int, facing_mm: Int, packages_deep: Int }

@@ -1,5 +1,5 @@
 // Why the steps end at the plan. Each loop of `steps` has a lemma for one turn of it.
-part of moves
+part of steps
 
 spec fn is_match(from: [Placement], to: [Placement], slide: Slide) -> Bool {
   (was, now) = (row_in(from, slide.product), row_in(to, slide.product))
@@ -199,14 +199,14 @@ proof fn way_is_clear(
   claim stayers.find_where(stayer => stayer.product == stayers[at].product) == at
   claim can_do(from, to, list, :slide(stayers[at]))
 
-  mover = stayers[at]
-  width = mover.facings * row_in(to, mover.product).facing_mm
+  slider = stayers[at]
+  width = slider.facings * row_in(to, slider.product).facing_mm
   prove every other: Text {
     row = row_by(from, to, stayers, sliding(from, leftward, rightward), other)
-    other == mover.product
+    other == slider.product
       or row.facings == 0
-      or right_of(row) <= min(mover.from_mm, mover.to_mm)
-      or max(mover.from_mm, mover.to_mm) + width <= row.left_mm
+      or right_of(row) <= min(slider.from_mm, slider.to_mm)
+      or max(slider.from_mm, slider.to_mm) + width <= row.left_mm
   } by {
     if stayers.find_where(stayer => stayer.product == other) is some(theirs) and theirs != at {
       stayers_are_apart(from, to, stayers, min(theirs, at), max(theirs, at))

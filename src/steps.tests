@@ -26,7 +26,7 @@ fn parse_row(row: Str) -> List<Placement> {
 }
 
 fn describe(from: Str, to: Str) -> Text {
-  steps(parse_row(from), parse_row(to))
+  between(parse_row(from), parse_row(to))
     .map(step => match step {
       :take_off(block) => "off {block.product}{block.facings} at {block.left_mm}"
       :slide(slide) => "slide {slide.product}{slide.facings} to {slide.to_mm}"
@@ -82,7 +82,7 @@ test "a stocker can do each step in turn, and ends up with the plan" (
   (from, to) = (arrange(was), arrange(now))
   width_mm = max(from.last()?.right_mm() else 0, to.last()?.right_mm() else 0)
   var cells = cells_of(from, width_mm), is_filling = false
-  for step in steps(from, to) {
+  for step in between(from, to) {
     match step {
       :take_off(block) => {
         // The load only falls and then rises, so it's never more than at the start or the end.
@@ -104,5 +104,5 @@ test "a stocker can do each step in turn, and ends up with the plan" (
   }
 
   expect cells == cells_of(to, width_mm)
-  expect steps(to, to).is_empty()
+  expect between(to, to).is_empty()
 }

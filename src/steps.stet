@@ -1,5 +1,6 @@
-// The steps that turn one arrangement of a real shelf into another.
-part moves_terms, moves_proof
+// The steps that turn one arrangement of a real shelf into another. Their route is called /moves,
+// but in the code a move is always a volunteer's reordering.
+part steps_terms, steps_proof
 
 import json { Json }
 import ./catalog { Code }
@@ -14,7 +15,7 @@ pub Step is Json { tag = :member("type") }
 
 // Everything comes off before anything goes on, and nothing is slid into anything else, so each
 // step can be done in turn. Products that are out of order come off and go back on.
-pub fn steps(from: [Placement], to: [Placement]) -> List<Step> {
+pub fn between(from: [Placement], to: [Placement]) -> List<Step> {
   claim if is_arrangement(from) and is_arrangement(to) { ends_at_plan(from, to, result) }
   claim unloads_first(result)
   claim if is_arrangement(from) and is_arrangement(to) {
