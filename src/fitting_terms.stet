@@ -32,6 +32,13 @@ pub spec fn has_minimums(listings: [Listing]) -> Bool {
   }
 }
 
+// What fitted a shelf before still does, so planning it again sends nothing to the waiting list.
+pub spec fn takes_no_more_room(before: [Listing], after: [Listing]) -> Bool {
+  (not has_minimums(before) or has_minimums(after)) and every capacity: Capacity {
+    if is_within_limits(capacity, before) { is_within_limits(capacity, after) }
+  }
+}
+
 spec fn has_room(capacity: Capacity, listings: [Listing], product: Product, facings: Int) -> Bool {
   total_width(listings) + facings * product.width_mm <= capacity.width_mm
     and total_grams(capacity, listings) + facings * row_grams(capacity, product)

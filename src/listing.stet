@@ -34,6 +34,21 @@ pub fn PendingRemoval.is_seen_by(self, editor: Editor) -> Bool {
   editor.has_seen(@asked) and @also_asked.all(also => editor.has_seen(also.asked))
 }
 
+// Whatever was pending still is, though more may have joined the end of its `also_asked`. This is
+// opaque so that the proofs of the store's rules just pass it along.
+pub spec fn stays_pending(was: PendingRemoval?, now: PendingRemoval?) -> Bool {
+  opaque
+
+  claim if was == now { result }
+
+  earlier = was else return true
+  now is some(later)
+    and later.note == earlier.note
+    and later.asked == earlier.asked
+    and later.destination == earlier.destination
+    and later.also_asked.first_items(earlier.also_asked.size) == earlier.also_asked
+}
+
 // A listing came by a transfer in this version, and had stock on that shelf to be carried across.
 pub data Carry { from_shelf: Code, version: Int }
 
@@ -50,6 +65,14 @@ pub data Listing {
   taken_along: LastMove? = none,
   removal: PendingRemoval? = none,
   carry: Carry? = none,
+}
+
+pub fn find(listings: [Listing], code: Str) -> Size? {
+  listings.find_where(listing => listing.code == code)
+}
+
+pub spec fn is_listed(listings: [Listing], code: Str) -> Bool {
+  any listing in listings { listing.code == code }
 }
 
 pub spec fn is_listed_once(listings: [Listing]) -> Bool {

@@ -4,11 +4,11 @@ part merge_terms
 import json { Json }
 import ./catalog { Code, Facings, Product }
 import ./families
-import ./fitting { has_minimums, is_within_limits }
+import ./fitting { takes_no_more_room }
 import ./last_move { LastMove, after_moving, has_missed }
 import ./listing {
-  AlsoAsked, Capacity, Destination, Listing, PendingRemoval, is_copied_from, is_listed_once,
-  keeps_unseen_requests, next_ticket,
+  AlsoAsked, Destination, Listing, PendingRemoval, find, is_copied_from, is_listed, is_listed_once,
+  keeps_unseen_requests, next_ticket, stays_pending,
 }
 import ./requests { Editor, Note, Request, Requests, Stamp, is_replaceable }
 
@@ -160,10 +160,6 @@ fn apply(
     (:transfer(Transfer { to, note, with_family, .. }), some(at)) =>
       ask_removal(edit listings[at], editor, note, Destination { shelf: to, with_family })
   }
-}
-
-pub fn find(listings: [Listing], code: Str) -> Size? {
-  listings.find_where(listing => listing.code == code)
 }
 
 fn add(edit listings: List<Listing>, editor: Editor, ask: Ask, known: Product?) -> Clash? {

@@ -1,10 +1,6 @@
 // The terms that claims about a merge use.
 part of merge
 
-pub spec fn is_listed(listings: [Listing], code: Str) -> Bool {
-  any listing in listings { listing.code == code }
-}
-
 spec fn asks_for(change: Change, code: Str) -> Bool {
   change is :add(ask) | :set_facings(ask) and ask.product == code
 }
@@ -12,21 +8,6 @@ spec fn asks_for(change: Change, code: Str) -> Bool {
 // Whether the edit was made from a version before that removal, if there was one.
 pub spec fn is_too_late(editor: Editor, removed_in: Int?) -> Bool {
   removed_in is some(version) and editor.base_version < version
-}
-
-// Whatever was pending still is, though more may have joined the end of its `also_asked`. This is
-// opaque so that the proofs of the store's rules just pass it along.
-pub spec fn stays_pending(was: PendingRemoval?, now: PendingRemoval?) -> Bool {
-  opaque
-
-  claim if was == now { result }
-
-  earlier = was else return true
-  now is some(later)
-    and later.note == earlier.note
-    and later.asked == earlier.asked
-    and later.destination == earlier.destination
-    and later.also_asked.first_items(earlier.also_asked.size) == earlier.also_asked
 }
 
 // Whoever had missed one of the listing's moves is still known to have.
@@ -93,13 +74,6 @@ pub spec fn loses_nothing(
 ) -> Bool {
   every was in before {
     any now in after { survives_edit(editor, changes, was, now) }
-  }
-}
-
-// What fitted a shelf before still does, so planning it again sends nothing to the waiting list.
-pub spec fn takes_no_more_room(before: [Listing], after: [Listing]) -> Bool {
-  (not has_minimums(before) or has_minimums(after)) and every capacity: Capacity {
-    if is_within_limits(capacity, before) { is_within_limits(capacity, after) }
   }
 }
 

@@ -5,7 +5,7 @@ import ./families { is_grouped }
 import ./fitting {
   has_no_needless_trim, has_no_needless_wait, is_in_range, is_within_limits, stays_fresh,
 }
-import ./listing { Capacity, Listing, is_copied_from, is_listed_once, keeps_unseen_requests }
+import ./listing { Capacity, Listing, find, is_copied_from, is_listed_once, keeps_unseen_requests }
 
 // The listings go from left to right. One that's waiting keeps its place in that order.
 pub type Plan { pub readonly capacity: Capacity, pub readonly listings: List<Listing> }
@@ -92,7 +92,7 @@ pub fn Plan.with_product(self, code: Str, product: Product) -> Plan {
   }
 
   var listings = copy @listings
-  at = listings.find_where(listing => listing.code == code) else panic("the product is listed")
+  at = find(listings, code) else panic("the product is listed")
   changes_family = listings[at].product.family != product.family
   listings[at].product = product
 

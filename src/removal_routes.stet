@@ -8,10 +8,9 @@ import server/verbs { Verbs }
 import ./access { Coordinator, check_coordinator }
 import ./catalog { Code }
 import ./listing {
-  Destination, Listing, displaces_nothing, is_copied_from, is_listed_once, keeps_unseen_requests,
-  planning_keeps_requests,
+  Destination, Listing, displaces_nothing, find, is_copied_from, is_listed, is_listed_once,
+  keeps_unseen_requests, planning_keeps_requests,
 }
-import ./merge
 import ./plan { Plan }
 import ./removals
 import ./requests { Editor }
@@ -82,7 +81,7 @@ fn transfer(
       and every was in source.plan.listings {
         if was.code == asked.code
             or (to.with_family and was.product.family == asked.product.family) {
-          not merge.is_listed(here.plan.listings, was.code)
+          not is_listed(here.plan.listings, was.code)
             and transfers.has_joined(there.plan, was, there.version)
         } else {
           transfers.stays_in(here.plan.listings, was)
@@ -176,7 +175,7 @@ fn plan_after(before: Plan, editor: Editor, product: Str, approve: Bool) -> Plan
   }
 
   var listings = copy before.listings
-  at = error.found(merge.find(listings, product))
+  at = error.found(find(listings, product))
   match removals.decide(edit listings, editor, at, approve) {
     none => {}
     some(:not_pending) => fail error.not_found()

@@ -1,7 +1,9 @@
 // A coordinator's decision on a removal that a volunteer has asked for.
 import server/store
-import ./listing { Listing, PendingRemoval, is_copied_from, is_listed_once, keeps_unseen_requests }
-import ./merge { is_listed, takes_no_more_room }
+import ./fitting { takes_no_more_room }
+import ./listing {
+  Listing, PendingRemoval, is_copied_from, is_listed, is_listed_once, keeps_unseen_requests,
+}
 import ./requests { Editor, Stamp }
 
 // By shelf and product, the version that its latest approved removal made.

@@ -6,11 +6,11 @@ import server/http { Request, Response }
 import server/verbs { Verbs }
 import ./access { Stocker, check_coordinator }
 import ./catalog { Code }
-import ./merge { is_listed }
-import ./steps { Step }
+import ./listing { is_listed }
 import ./plan { Plan }
 import ./shelf { Confirmation, unknown_version }
 import ./state { State, author, database }
+import ./steps { Step }
 
 pub fn add_routes(edit router: http.Router<Text>) {
   router.read("GET /shelves/:code/moves", show_steps)

@@ -1,7 +1,6 @@
 // What `State.rules` asks of a shelf's plans before and after a change. These call nothing that the
 // routes do, so that a slip there doesn't change them too.
-import ./listing { Listing, PendingRemoval, keeps_unseen_requests }
-import ./merge { stays_pending }
+import ./listing { Listing, PendingRemoval, keeps_unseen_requests, stays_pending }
 import ./plan { Plan }
 import ./removals { RemovalRecords, is_each_drop_recorded, revives_nothing }
 import ./requests { Request, Stamp }

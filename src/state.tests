@@ -1,7 +1,7 @@
 // These tests break each rule in `State.rules` on purpose. The routes never do, so nothing else
 // would notice if a rule were weakened or removed.
 import server/members
-import ./listing { AlsoAsked, Destination, Listing, PendingRemoval }
+import ./listing { AlsoAsked, Destination, Listing, PendingRemoval, find }
 import ./requests { Editor, Requests, Stamp }
 import ./samples { sample_capacity, sample_listings, sample_product }
 
@@ -22,7 +22,7 @@ fn save(edit state: State, code: Str, width_mm: Int, listings: [Listing], base_v
   }
 
   for was in state.shelves.get(code)?.plan.listings else [] {
-    if merge.find(plan.listings, was.code) is none { state.removals.put((code, was.code), version) }
+    if find(plan.listings, was.code) is none { state.removals.put((code, was.code), version) }
   }
 
   state.revisions.put((code, version), revision)

@@ -2,12 +2,12 @@
 // shelves.
 import ./catalog { Code }
 import ./families
+import ./fitting { takes_no_more_room }
 import ./layout { Placement }
 import ./listing {
-  Carry, Listing, displaces_nothing, is_copied_from, is_listed_once, keeps_unseen_requests,
-  next_ticket,
+  Carry, Listing, displaces_nothing, find, is_copied_from, is_listed, is_listed_once,
+  keeps_unseen_requests, next_ticket,
 }
-import ./merge { find, is_listed, takes_no_more_room }
 import ./plan { Plan }
 import ./removals { RemovalRecords, has_news, revives_nothing }
 import ./requests { Editor, is_restamped }
