@@ -1,7 +1,6 @@
 // A product as it's listed for one shelf, and how much of that shelf it takes.
 import json { Json }
 import ./catalog { Code, Facings, Grams, Millimeters, Product, max_facings }
-import ./last_move { LastMove }
 import ./requests { Editor, Note, Request, Requests, is_replaceable, Stamp }
 
 pub data Capacity {
@@ -48,6 +47,11 @@ pub spec fn stays_pending(was: PendingRemoval?, now: PendingRemoval?) -> Bool {
     and later.destination == earlier.destination
     and later.also_asked.first_items(earlier.also_asked.size) == earlier.also_asked
 }
+
+// As much of a product's past moves as it takes to tell whether an editor has missed one. `by` made
+// the latest, in `version`. Their own moves never hold them back, so `others_version` is that of
+// the latest one that anyone else made.
+pub data LastMove { by: Text, version: Int, others_version: Int? = none }
 
 // A listing came by a transfer in this version, and had stock on that shelf to be carried across.
 pub data Carry { from_shelf: Code, version: Int }

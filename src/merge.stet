@@ -5,11 +5,11 @@ import json { Json }
 import ./catalog { Code, Facings, Product }
 import ./families
 import ./fitting { takes_no_more_room }
-import ./last_move { LastMove, after_moving, has_missed }
 import ./listing {
   AlsoAsked, Destination, Listing, PendingRemoval, find, is_copied_from, is_listed, is_listed_once,
   keeps_unseen_requests, next_ticket, stays_pending,
 }
+import ./reordering { move_after, remembers_moves }
 import ./requests { Editor, Note, Request, Requests, Stamp, is_replaceable }
 
 pub data Ask { product: Code, facings: Facings, note: Note = "" }
@@ -197,109 +197,4 @@ fn ask_removal(
 
   listing.removal = PendingRemoval { note, asked: editor.stamp(), destination }
   none
-}
-
-// Within its family, a product moves alone. Otherwise it leads its family to the far side of the
-// neighbor's. If two people move the same thing, the edit that arrived first stands.
-fn move_after(edit listings: List<Listing>, editor: Editor, at: Size, after: Code?) -> Clash? {
-  spec named = (old listings)[at]
-  spec takes_family = not any left in old listings {
-    left.code == after and left.product.family == named.product.family
-  }
-
-  // Nothing changes but the order, and the records of moves.
-  claim if result is none and after != named.code {
-    listings.size == (old listings).size
-      and (every was in old listings {
-        any now in listings { only_gains_moves(was, now) }
-      })
-      and every now in listings {
-        any was in old listings { only_gains_moves(was, now) }
-      }
-  } else {
-    listings == old listings
-  }
-
-  claim if is_listed_once(old listings) { is_listed_once(listings) }
-  claim takes_no_more_room(old listings, listings)
-
-  // It only goes ahead if the editor has seen everyone else's moves that named the product, and
-  // if its family goes too, all of theirs that moved any of that family.
-  claim if result is none and after != named.code {
-    not has_missed(editor, named.moved) and every was in old listings {
-      if takes_family and was.product.family == named.product.family {
-        not has_missed(editor, was.moved) and not has_missed(editor, was.taken_along)
-      }
-    }
-  }
-
-  claim if result is none and after != named.code {
-    is_recorded(editor, named, takes_family, listings)
-  }
-
-  var neighbor: Listing? = none
-  if after is some(code) {
-    if code == listings[at].code { return none }
-    neighbor = listings[find(listings, code) else return :neighbor_not_listed]
-  }
-
-  family = copy listings[at].product.family
-  is_within_family = neighbor?.product.family == family
-  if has_missed(editor, listings[at].moved)
-      or listings.any(
-        other => follows(other, family, is_within_family) and is_moved_unseen(other, editor)
-      ) {
-    return :already_moved
-  }
-
-  record_move(edit listings, editor, at, is_within_family)
-  reorder(edit listings, at, neighbor, is_within_family)
-  none
-}
-
-fn reorder(edit listings: List<Listing>, at: Size, neighbor: Listing?, is_within_family: Bool) {
-  claim is_permutation(listings, old listings)
-  claim if is_listed_once(old listings) { is_listed_once(listings) }
-  claim takes_no_more_room(old listings, listings)
-
-  mover = listings.remove(at)
-  family = copy mover.product.family
-  block = [mover] + listings.filter(other => follows(other, family, is_within_family))
-  listings.retain(other => not follows(other, family, is_within_family))
-  gap = match neighbor {
-    none => 0
-    some(left) if is_within_family => (find(listings, left.code) else panic("it hasn't moved")) + 1
-    some(left) =>
-      families.end_of_family(listings, left.product.family) else panic("it hasn't moved")
-  }
-
-  rest = listings.split_off(gap)
-  listings += block + rest
-}
-
-fn record_move(edit listings: List<Listing>, editor: Editor, at: Size, is_within_family: Bool) {
-  require at < listings.size
-  claim is_recorded(editor, (old listings)[at], not is_within_family, listings)
-  claim listings.size == (old listings).size
-    and every position, was in old listings { only_gains_moves(was, listings[position]) }
-  claim takes_no_more_room(old listings, listings)
-
-  family = copy listings[at].product.family
-  for position, edit listing in listings {
-    invariant if position > at { is_news_to_others(editor, listings[at].moved) }
-
-    if position == at {
-      listing.moved = after_moving(listing.moved, editor)
-    } else if follows(listing, family, is_within_family) {
-      listing.taken_along = after_moving(listing.taken_along, editor)
-    }
-  }
-}
-
-fn follows(listing: Listing, family: Str, is_within_family: Bool) -> Bool {
-  not is_within_family and listing.product.family == family
-}
-
-fn is_moved_unseen(listing: Listing, editor: Editor) -> Bool {
-  has_missed(editor, listing.moved) or has_missed(editor, listing.taken_along)
 }

@@ -10,44 +10,6 @@ pub spec fn is_too_late(editor: Editor, removed_in: Int?) -> Bool {
   removed_in is some(version) and editor.base_version < version
 }
 
-// Whoever had missed one of the listing's moves is still known to have.
-spec fn remembers_moves(was: Listing, now: Listing) -> Bool {
-  every other: Editor {
-    (not has_missed(other, was.moved) or has_missed(other, now.moved))
-      and (not has_missed(other, was.taken_along) or has_missed(other, now.taken_along))
-  }
-}
-
-spec fn only_gains_moves(was: Listing, now: Listing) -> Bool {
-  now == Listing { ..was, moved: now.moved, taken_along: now.taken_along }
-    and remembers_moves(was, now)
-}
-
-// Whoever else is working from before this edit has missed a move.
-spec fn is_news_to_others(editor: Editor, last: LastMove?) -> Bool {
-  opaque
-  every other: Editor {
-    if other.name != editor.name and other.base_version < editor.version { has_missed(other, last) }
-  }
-}
-
-// The editor's move is on record for the product that it named, and for any that it took along.
-spec fn is_recorded(
-  editor: Editor,
-  named: Listing,
-  takes_family: Bool,
-  listings: [Listing],
-) -> Bool {
-  (any now in listings {
-    now.code == named.code and is_news_to_others(editor, now.moved)
-  })
-    and every now in listings {
-      if takes_family and now.product.family == named.product.family and now.code != named.code {
-        is_news_to_others(editor, now.taken_along)
-      }
-    }
-}
-
 // `now` is the same listing as `was`, with its place, its moves, its pending removal and every
 // request that the editor can't replace. The others only go if they ask for this product
 // themselves.

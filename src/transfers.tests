@@ -1,6 +1,5 @@
 import server/store
-import ./last_move { LastMove }
-import ./listing { PendingRemoval }
+import ./listing { LastMove, PendingRemoval }
 import ./merge { Ask, Change }
 import ./requests { Stamp }
 import ./samples { Sketch, sketched_plan }
