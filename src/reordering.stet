@@ -45,71 +45,86 @@ pub fn move_after(edit listings: List<Listing>, editor: Editor, at: Size, after:
     is_recorded(editor, named, takes_family, listings)
   }
 
-  var neighbor: Listing? = none
-  if after is some(code) {
-    if code == listings[at].code { return none }
-    neighbor = listings[find(listings, code) else return :neighbor_not_listed]
-  }
+  if after == listings[at].code { return none }
+  target = target_for(listings, at, after) else return :neighbor_not_listed
+  goes_along = listings.map(
+    listing => target.takes_family and listing.product.family == listings[at].product.family
+  )
+  if undoes_unseen_move(listings, editor, at, goes_along) { return :already_moved }
 
-  family = copy listings[at].product.family
-  is_within_family = neighbor?.product.family == family
-  if has_missed(editor, listings[at].moved)
-      or listings.any(
-        other => follows(other, family, is_within_family) and is_moved_unseen(other, editor)
-      ) {
-    return :already_moved
-  }
-
-  record_move(edit listings, editor, at, is_within_family)
-  reorder(edit listings, at, neighbor, is_within_family)
+  record_move(edit listings, editor, at, goes_along)
+  reorder(edit listings, at, goes_along, target.gap)
   none
 }
 
-fn record_move(edit listings: List<Listing>, editor: Editor, at: Size, is_within_family: Bool) {
-  require at < listings.size
-  claim is_recorded(editor, (old listings)[at], not is_within_family, listings)
+// `gap` is a position among the listings as they stand before the move.
+data Target { gap: Size, takes_family: Bool }
+
+// Returns none if the neighbor isn't listed.
+fn target_for(listings: [Listing], at: Size, after: Code?) -> Target? {
+  code = after else return Target { gap: 0, takes_family: true }
+  neighbor = try find(listings, code)
+  family = listings[neighbor].product.family
+  if family == listings[at].product.family {
+    return Target { gap: neighbor + 1, takes_family: false }
+  }
+
+  gap = families.end_of_family(listings, family) else panic("the neighbor is in it")
+  Target { gap, takes_family: true }
+}
+
+// Here and below, `goes_along` says of each listing whether it's in a family that's moving.
+fn undoes_unseen_move(listings: [Listing], editor: Editor, at: Size, goes_along: [Bool]) -> Bool {
+  has_missed(editor, listings[at].moved) or any position, listing in listings {
+    goes_along[position]
+      and (has_missed(editor, listing.moved) or has_missed(editor, listing.taken_along))
+  }
+}
+
+fn record_move(edit listings: List<Listing>, editor: Editor, at: Size, goes_along: [Bool]) {
+  require at < listings.size and goes_along.size == listings.size
   claim listings.size == (old listings).size
     and every position, was in old listings { only_gains_moves(was, listings[position]) }
+  claim is_news_to_others(editor, listings[at].moved)
+  claim every position, now in listings {
+    if position != at and goes_along[position] { is_news_to_others(editor, now.taken_along) }
+  }
+
   claim takes_no_more_room(old listings, listings)
 
-  family = copy listings[at].product.family
   for position, edit listing in listings {
     invariant if position > at { is_news_to_others(editor, listings[at].moved) }
 
     if position == at {
       listing.moved = after_moving(listing.moved, editor)
-    } else if follows(listing, family, is_within_family) {
+    } else if goes_along[position] {
       listing.taken_along = after_moving(listing.taken_along, editor)
     }
   }
 }
 
-fn reorder(edit listings: List<Listing>, at: Size, neighbor: Listing?, is_within_family: Bool) {
+fn reorder(edit listings: List<Listing>, at: Size, goes_along: [Bool], gap: Size) {
   claim is_permutation(listings, old listings)
   claim if is_listed_once(old listings) { is_listed_once(listings) }
   claim takes_no_more_room(old listings, listings)
 
-  mover = listings.remove(at)
-  family = copy mover.product.family
-  block = [mover] + listings.filter(other => follows(other, family, is_within_family))
-  listings.retain(other => not follows(other, family, is_within_family))
-  gap = match neighbor {
-    none => 0
-    some(left) if is_within_family => (find(listings, left.code) else panic("it hasn't moved")) + 1
-    some(left) =>
-      families.end_of_family(listings, left.product.family) else panic("it hasn't moved")
+  var left = List<Listing>(), block = List<Listing>(), right = List<Listing>()
+  before = replace(edit listings, [])
+  for position, listing in take before {
+    invariant is_permutation(left + block + right, (old listings)[..position])
+
+    if position == at {
+      block.insert(0, listing)
+    } else if goes_along[position] {
+      block.push(listing)
+    } else if position < gap {
+      left.push(listing)
+    } else {
+      right.push(listing)
+    }
   }
 
-  rest = listings.split_off(gap)
-  listings += block + rest
-}
-
-fn follows(listing: Listing, family: Str, is_within_family: Bool) -> Bool {
-  not is_within_family and listing.product.family == family
-}
-
-fn is_moved_unseen(listing: Listing, editor: Editor) -> Bool {
-  has_missed(editor, listing.moved) or has_missed(editor, listing.taken_along)
+  listings = left + block + right
 }
 
 // The record once this editor has made another move.
