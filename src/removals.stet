@@ -1,10 +1,6 @@
-// A coordinator's decision on a removal that a volunteer has asked for.
+// The record of when each product last left a shelf, which keeps old edits from bringing it back.
 import server/store
-import ./fitting { takes_no_more_room }
-import ./listing {
-  Listing, PendingRemoval, is_copied_from, is_listed, is_listed_once, keeps_unseen_requests,
-}
-import ./requests { Editor, Stamp }
+import ./listing { Listing, is_listed }
 
 // By shelf and product, the version that its latest approved removal made.
 pub type RemovalRecords = store.Table<(Text, Text), Int>
@@ -53,58 +49,4 @@ pub fn record(edit records: RemovalRecords, shelf: Str, gone: [Listing], version
   }
 
   for listing in gone { records.put((shelf, listing.code), version) }
-}
-
-pub type Refusal = not_pending | unseen_request
-
-// Even the coordinator's own request is news to a decision that they made before it.
-spec fn is_news(editor: Editor, stamp: Stamp) -> Bool { stamp.version > editor.base_version }
-
-pub spec fn has_news(editor: Editor, removal: PendingRemoval) -> Bool {
-  is_news(editor, removal.asked) or any also in removal.also_asked { is_news(editor, also.asked) }
-}
-
-// Drops the listing at this position, or else just its pending removal. Returns why it can't.
-pub fn decide(edit listings: List<Listing>, editor: Editor, at: Size, approve: Bool) -> Refusal? {
-  require at < listings.size
-  spec was = (old listings)[at]
-
-  // It's refused just if nobody asked for it, or it would drop something that they haven't seen.
-  claim match was.removal {
-    none => result is some(:not_pending)
-    some(removal) => if has_news(editor, removal)
-        or (approve and was.requests.standing.any(request => is_news(editor, request.asked))) {
-      result is some(:unseen_request)
-    } else {
-      result is none
-    }
-  }
-
-  claim listings
-    == if result is not none {
-      old listings
-    } else if approve {
-      (old listings).without(at)
-    } else {
-      (old listings).with_item_at(at, Listing { ..was, removal: none })
-    }
-
-  // These follow from the two above, in the terms that planning and the store's rules use.
-  claim keeps_unseen_requests(old listings, listings, editor.name, editor.base_version)
-  claim every listing in old listings {
-    (approve and listing.code == was.code) or any now in listings { now.code == listing.code }
-  }
-
-  claim every listing in listings { is_copied_from(old listings, listing) }
-  claim takes_no_more_room(old listings, listings)
-  claim if is_listed_once(old listings) { is_listed_once(listings) }
-
-  removal = listings[at].removal else return :not_pending
-
-  // Approving drops the product's requests, so the coordinator has to have seen them all.
-  seen_requests = listings[at].requests.standing.all(ask => editor.has_seen(ask.asked))
-  if not removal.is_seen_by(editor) or (approve and not seen_requests) { return :unseen_request }
-
-  if approve { _ = listings.remove(at) } else { listings[at].removal = none }
-  none
 }

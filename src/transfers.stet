@@ -1,6 +1,7 @@
 // The two plans that an approved transfer leads to. Its movers are the listings that change
 // shelves.
 import ./catalog { Code }
+import ./decisions { Refusal, has_news }
 import ./families
 import ./fitting { takes_no_more_room }
 import ./layout { Placement }
@@ -9,15 +10,8 @@ import ./listing {
   keeps_unseen_requests, next_ticket,
 }
 import ./plan { Plan }
-import ./removals { RemovalRecords, has_news, revives_nothing }
+import ./removals { RemovalRecords, revives_nothing }
 import ./requests { Editor, is_restamped }
-
-pub table Refusal | message: Literal {
-  already_pending | "Another product that would move has a pending removal or transfer."
-  already_listed  | "The destination already lists a product that would move."
-  removed         | "A product that would move has been removed from the destination since that version."
-  no_room         | "A product that would move doesn't fit on the destination."
-}
 
 // The listing is as it was, but for its facings.
 pub spec fn stays_in(listings: [Listing], was: Listing) -> Bool {

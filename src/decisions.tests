@@ -1,4 +1,3 @@
-import ./listing { PendingRemoval }
 import ./samples { sample_listings, sample_product }
 
 // Ann asked for the beans in version 1, and Bo for their removal in version 2. Cy, who had seen
@@ -11,7 +10,7 @@ fn outcome(name: Str, base_version: Int, approve: Bool) -> Text {
   listings[1].requests = listings[1].requests.after_asking(cy, 2, "")
 
   editor = Editor { name, base_version, version: 4 }
-  if decide(edit listings, editor, 1, approve) is some(refusal) { return refusal.name }
+  end_removal(edit listings, editor, 1, approve) catch refusal { return refusal.name }
   expect listings.all(listing => listing.removal is none)
   listings.map(listing => listing.code).join(" ")
 }
