@@ -6,15 +6,15 @@ import server/saved_state { Tx }
 import ./catalog { Code }
 import ./fitting { takes_no_more_room }
 import ./listing {
-  Destination, Listing, PendingRemoval, displaces_nothing, find, is_copied_from, is_listed,
-  is_listed_once, keeps_unseen_requests, planning_keeps_requests,
+  Destination, Listing, PendingRemoval, displaces_nothing, find, has_new_request, is_copied_from,
+  is_listed, is_listed_once, keeps_unseen_requests, planning_keeps_requests,
 }
 import ./plan { Plan }
-import ./removals
+import ./removals { RemovalRecords, revives_nothing }
 import ./requests { Editor, Stamp }
 import ./shelf { Cause, Shelf }
 import ./state { Report, State, author, is_current }
-import ./transfers
+import ./transfers { Origin, has_joined, stays_in }
 
 // `to_base_version` is none if it's missing or malformed. Only a transfer's approval needs it.
 pub data Decision { base_version: Size, approve: Bool, to_base_version: Size? }
@@ -47,6 +47,25 @@ pub fn decide(edit state: State, tx: Tx, code: Code, product: Code, decision: De
 
   cause: Cause = if approve { :removal_approved } else { :removal_declined }
   Reports { source: Flat(state.revise(tx, code, shelf, plan, cause, base_version)) }
+}
+
+// The coordinator has to have seen all that their decision would end: what's pending for `asked`,
+// and the requests of the listings that are `leaving`.
+fn check_seen(editor: Editor, asked: Listing, leaving: [Listing]) {
+  claim match asked.removal {
+    none => fails :not_pending
+    some(removal) => if has_news(editor, removal) or has_new_request(editor, leaving) {
+      fails :unseen_request
+    } else {
+      succeeds
+    }
+  }
+
+  pending = asked.removal else fail Refusal.not_pending
+  is_seen = editor.has_seen(pending.asked)
+    and pending.also_asked.all(also => editor.has_seen(also.asked))
+    and leaving.all(listing => listing.requests.standing.all(ask => editor.has_seen(ask.asked)))
+  if not is_seen { fail Refusal.unseen_request }
 }
 
 // The plan that a decision leads to, unless it approves a transfer. Its claims are all that the
@@ -125,14 +144,8 @@ fn end_removal(edit listings: List<Listing>, editor: Editor, at: Size, approve: 
   claim takes_no_more_room(old listings, listings)
   claim if is_listed_once(old listings) { is_listed_once(listings) }
 
-  removal = listings[at].removal else fail Refusal.not_pending
-
-  // Approving drops the product's requests, so the coordinator has to have seen them all.
-  seen_requests = listings[at].requests.standing.all(ask => editor.has_seen(ask.asked))
-  if not removal.is_seen_by(editor) or (approve and not seen_requests) {
-    fail Refusal.unseen_request
-  }
-
+  // Declining drops no request for facings.
+  check_seen(editor, listings[at], if approve { listings[at..at + 1] } else { [] })
   if approve { _ = listings.remove(at) } else { listings[at].removal = none }
 }
 
@@ -158,10 +171,9 @@ fn transfer(
       and every was in source.plan.listings {
         if was.code == asked.code
             or (to.with_family and was.product.family == asked.product.family) {
-          not is_listed(here.plan.listings, was.code)
-            and transfers.has_joined(there.plan, was, there.version)
+          not is_listed(here.plan.listings, was.code) and has_joined(there.plan, was, there.version)
         } else {
-          transfers.stays_in(here.plan.listings, was)
+          stays_in(here.plan.listings, was)
         }
       }
   }
@@ -170,32 +182,19 @@ fn transfer(
   claim if succeeds {
     (old state).shelves.row(to.shelf) is some(before)
       and state.shelves.row(to.shelf) is some(after)
-      and every was in before.plan.listings { transfers.stays_in(after.plan.listings, was) }
+      and every was in before.plan.listings { stays_in(after.plan.listings, was) }
   }
 
   movers = transfers.movers(source.plan, asked, to.with_family)
-  left =
-    transfers.after_leaving(source.plan, movers, asked, editor) else fail Refusal.unseen_request
+  origin = Origin { shelf: code, confirmed: state.confirmed_arrangement(code) }
   destination = state.shelves.get(to.shelf) else panic("shelves are never deleted")
-  to_editor = destination.editor(
-    editor.name,
-    error.check_field(
-      "to_base_version",
-      to_base_version,
-      "must be the destination's version that you last saw",
-    ),
+  joined = admit_movers(
+    editor, asked, movers, origin, to.shelf, destination, to_base_version, state.removals,
   )
-  if movers.any(mover => mover != asked and mover.removal is not none) {
-    fail Refusal.already_pending
-  }
+  left = transfers.after_leaving(source.plan, movers)
 
-  // If the destination refuses them, the store discards these records.
-  removals.record(edit state.removals, code, movers, editor.version)
-  state.transfers.put((code, editor.version), to.shelf)
-  origin = transfers.Origin { shelf: code, confirmed: state.confirmed_arrangement(code) }
-  joined =
-    transfers.after_joining(destination.plan, movers, origin, to_editor, state.removals, to.shelf)
   prove to.shelf != code
+  prove keeps_unseen_requests(source.plan.listings, left.listings, editor.name, editor.base_version)
   prove every now in joined.listings {
     is_copied_from(destination.plan.listings, now) or is_copied_from(source.plan.listings, now)
   }
@@ -208,12 +207,87 @@ fn transfer(
     is_current(state.products, left) and is_current(state.products, joined)
   }
 
+  removals.record(edit state.removals, code, movers, editor.version)
+  state.transfers.put((code, editor.version), to.shelf)
   Reports {
     source: Flat(state.revise(tx, code, source, left, :transferred_out, editor.base_version)),
-    destination: state.revise(
-      tx, to.shelf, destination, joined, :transferred_in, to_editor.base_version,
-    ),
+    destination: state.revise(tx, to.shelf, destination, joined, :transferred_in, to_base_version),
   }
+}
+
+// Returns the destination's new plan, or else the first of a transfer's refusals that applies.
+// They're all here, but for the quotas, which the store checks last.
+fn admit_movers(
+  editor: Editor,
+  asked: Listing,
+  movers: [Listing],
+  origin: Origin,
+  to: Str,
+  destination: Shelf,
+  to_base_version: Size?,
+  records: RemovalRecords,
+) -> Plan {
+  spec before = destination.plan.listings
+  claim (fails Refusal.unseen_request)
+    == (asked.removal is some(pending)
+      and (has_news(editor, pending) or has_new_request(editor, movers)))
+
+  claim if succeeds {
+    asked.removal is some(pending)
+      and not has_news(editor, pending)
+      and not has_new_request(editor, movers)
+      and every mover in movers { mover == asked or mover.removal is none }
+  }
+
+  claim if succeeds {
+    every mover in movers {
+      has_joined(result, mover, destination.version + 1) and not is_listed(before, mover.code)
+    }
+  }
+
+  // What was there stays, and only the movers join it.
+  claim if succeeds {
+    result.capacity == destination.plan.capacity
+      and (every was in before { stays_in(result.listings, was) })
+      and every now in result.listings {
+        is_copied_from(before, now) or is_copied_from(movers, now)
+      }
+  }
+
+  claim if succeeds {
+    keeps_unseen_requests(before, result.listings, editor.name, to_base_version)
+      and revives_nothing(records, to, before, result.listings, to_base_version)
+  }
+
+  claim if succeeds and is_listed_once(before) and is_listed_once(movers) {
+    is_listed_once(result.listings) and displaces_nothing(before, result.listings)
+  }
+
+  check_seen(editor, asked, movers)
+  to_base = error.check_field(
+    "to_base_version",
+    to_base_version,
+    "must be the destination's version that you last saw",
+  )
+  to_editor = destination.editor(editor.name, to_base)  // This refuses an unknown version.
+  if movers.any(mover => mover != asked and mover.removal is not none) {
+    fail Refusal.already_pending
+  }
+
+  if movers.any(mover => find(destination.plan.listings, mover.code) is not none) {
+    fail Refusal.already_listed
+  }
+
+  if movers.any(mover => records.get((to, mover.code)) is some(version) and version > to_base) {
+    fail Refusal.removed
+  }
+
+  plan = transfers.after_joining(destination.plan, movers, origin, to_editor.version)
+  if plan.listings.any(now => not now.is_placed() and find(movers, now.code) is not none) {
+    fail Refusal.no_room
+  }
+
+  plan
 }
 
 // Even the coordinator's own request is news to a decision that they made before it.

@@ -29,10 +29,6 @@ pub data PendingRemoval {
   also_asked: List<AlsoAsked> = [],
 }
 
-pub fn PendingRemoval.is_seen_by(self, editor: Editor) -> Bool {
-  editor.has_seen(@asked) and @also_asked.all(also => editor.has_seen(also.asked))
-}
-
 // Whatever was pending still is, though more may have joined the end of its `also_asked`. This is
 // opaque so that the proofs of the store's rules just pass it along.
 pub spec fn stays_pending(was: PendingRemoval?, now: PendingRemoval?) -> Bool {
@@ -87,6 +83,13 @@ pub spec fn is_listed_once(listings: [Listing]) -> Bool {
 pub spec fn is_copied_from(listings: [Listing], listing: Listing) -> Bool {
   opaque
   any was in listings { was.code == listing.code and was.product == listing.product }
+}
+
+// Whether any of their requests came after the editor's `base_version`, even the editor's own.
+pub spec fn has_new_request(editor: Editor, listings: [Listing]) -> Bool {
+  any listing in listings {
+    any request in listing.requests.standing { request.asked.version > editor.base_version }
+  }
 }
 
 // Each request still stands, unless this person may replace it. A listing only goes if none of its

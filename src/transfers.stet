@@ -1,16 +1,14 @@
 // The two plans that an approved transfer leads to. Its movers are the listings that change
 // shelves.
 import ./catalog { Code }
-import ./decisions { Refusal, has_news }
 import ./families
 import ./fitting { takes_no_more_room }
 import ./layout { Placement }
 import ./listing {
-  Carry, Listing, displaces_nothing, find, is_copied_from, is_listed, is_listed_once,
+  Carry, Listing, displaces_nothing, has_new_request, is_copied_from, is_listed, is_listed_once,
   keeps_unseen_requests, next_ticket,
 }
 import ./plan { Plan }
-import ./removals { RemovalRecords, revives_nothing }
 import ./requests { Editor, is_restamped }
 
 // The listing is as it was, but for its facings.
@@ -39,44 +37,31 @@ pub fn movers(source: Plan, asked: Listing, with_family: Bool) -> List<Listing> 
   )
 }
 
-// Returns none unless the coordinator has seen the transfer, and each request that would go along.
-pub fn after_leaving(source: Plan, movers: [Listing], asked: Listing, editor: Editor) -> Plan? {
-  claim (result is not none)
-    == (asked.removal is some(pending) and not has_news(editor, pending) and every mover in movers {
-      every request in mover.requests.standing { request.asked.version <= editor.base_version }
-    })
-
+pub fn after_leaving(source: Plan, movers: [Listing]) -> Plan {
   // The movers go, and nothing else does.
-  claim if result is some(plan) {
-    every now in plan.listings {
-      any was in source.listings {
-        was.code == now.code and was.product == now.product and not movers.has(was)
-      }
+  claim every now in result.listings {
+    any was in source.listings {
+      was.code == now.code and was.product == now.product and not movers.has(was)
     }
   }
 
-  claim if result is some(plan) and is_listed_once(source.listings) {
+  claim if is_listed_once(source.listings) {
     every was in source.listings {
-      if movers.has(was) { not is_listed(plan.listings, was.code) }
+      if movers.has(was) { not is_listed(result.listings, was.code) }
     }
   }
 
-  claim if result is some(plan) {
-    every was in source.listings { movers.has(was) or stays_in(plan.listings, was) }
+  claim every was in source.listings { movers.has(was) or stays_in(result.listings, was) }
+  claim if is_listed_once(source.listings) {
+    is_listed_once(result.listings) and displaces_nothing(source.listings, result.listings)
   }
 
-  claim if result is some(plan) {
-    keeps_unseen_requests(source.listings, plan.listings, editor.name, editor.base_version)
+  claim every editor: Editor {
+    if not has_new_request(editor, movers) {
+      keeps_unseen_requests(source.listings, result.listings, editor.name, editor.base_version)
+    }
   }
 
-  claim if result is some(plan) and is_listed_once(source.listings) {
-    is_listed_once(plan.listings) and displaces_nothing(source.listings, plan.listings)
-  }
-
-  is_seen = asked.removal is some(transfer)
-    and transfer.is_seen_by(editor)
-    and movers.all(mover => mover.requests.standing.all(request => editor.has_seen(request.asked)))
-  if not is_seen { return none }
   Plan(source.capacity, without_movers(source.listings, movers))
 }
 
@@ -97,58 +82,9 @@ fn Origin.carry(self, product: Str, version: Int) -> Carry? {
   Carry { from_shelf: @shelf, version }
 }
 
-// `editor` is making the destination's next version, and `shelf` is its code.
-pub fn after_joining(
-  destination: Plan,
-  movers: [Listing],
-  origin: Origin,
-  editor: Editor,
-  removals: RemovalRecords,
-  shelf: Str,
-) -> Plan {
-  claim if succeeds {
-    every mover in movers {
-      has_joined(result, mover, editor.version) and not is_listed(destination.listings, mover.code)
-    }
-  }
-
-  // What was there stays, and only the movers join it.
-  claim if succeeds {
-    result.capacity == destination.capacity
-      and (every was in destination.listings { stays_in(result.listings, was) })
-      and every now in result.listings {
-        is_copied_from(destination.listings, now) or is_copied_from(movers, now)
-      }
-  }
-
-  claim if succeeds {
-    keeps_unseen_requests(destination.listings, result.listings, editor.name, editor.base_version)
-      and revives_nothing(
-        removals, shelf, destination.listings, result.listings, editor.base_version,
-      )
-  }
-
-  claim if succeeds and is_listed_once(destination.listings) and is_listed_once(movers) {
-    is_listed_once(result.listings) and displaces_nothing(destination.listings, result.listings)
-  }
-
-  if movers.any(mover => find(destination.listings, mover.code) is not none) {
-    fail Refusal.already_listed
-  }
-
-  if movers.any(
-    mover => removals.get((shelf, mover.code)) is some(version) and version > editor.base_version
-  ) {
-    fail Refusal.removed
-  }
-
-  plan =
-    Plan(destination.capacity, with_movers(destination.listings, movers, origin, editor.version))
-  if plan.listings.any(now => not now.is_placed() and find(movers, now.code) is not none) {
-    fail Refusal.no_room
-  }
-
-  plan
+// The plan for this version of the destination. A mover that doesn't fit waits in it.
+pub fn after_joining(destination: Plan, movers: [Listing], origin: Origin, version: Int) -> Plan {
+  Plan(destination.capacity, with_movers(destination.listings, movers, origin, version))
 }
 
 // Each is listed afresh, since its ticket and its past moves only meant something on its old shelf.
