@@ -5,12 +5,29 @@ import ./families
 import ./fitting { Room, fits_beside_minimums, has_no_needless_wait }
 import ./listing { Listing }
 import ./plan { Plan }
+import ./quotas
+import ./state { State }
 
 const max_offers = 10
 
 // `needs_trims` is true if the product's minimum takes more than the unused width or weight.
 pub data Offer { shelf: Text, has_family: Bool, free_mm: Int, needs_trims: Bool }
 pub Offer is Json
+
+// The best of the other shelves where an `add` would give the product a place. One that would go
+// past a quota is refused, and so gives it none.
+pub fn room_for(state: State, code: Str, product: Product) -> List<Offer> {
+  listed_on = state.shelves_listing(code)
+  if listed_on.size >= quotas.max_shelves_per_product { return [] }
+  best(state.shelves.all().filter_map(row => {
+    shelf_code = row.key()
+    if listed_on.has(shelf_code) { return none }
+    row.read(shelf => {
+      if shelf.plan.listings.size >= quotas.max_listings { return none }
+      Offer.of(shelf_code, shelf.plan, product)
+    })
+  }))
+}
 
 // Returns none if the product would wait, were it added to this plan.
 pub fn Offer.of(shelf: Str, plan: Plan, product: Product) -> Offer? {
@@ -48,7 +65,7 @@ pub proof fn offer_is_kept(shelf: Str, plan: Plan, new: Listing, listings: List<
   )
 }
 
-pub fn best(take offers: List<Offer>) -> List<Offer> {
+fn best(take offers: List<Offer>) -> List<Offer> {
   offers.sort_by(
     offer => (not offer.has_family, offer.needs_trims, -offer.free_mm, offer.shelf[..])
   )

@@ -7,8 +7,9 @@ import server/verbs { Verbs }
 import ./access { Coordinator, Stocker, check_coordinator }
 import ./catalog { Code, Product }
 import ./displacing { Consent }
-import ./offers { Offer }
+import ./offers { Offer, room_for }
 import ./paging { Paged, Wanted }
+import ./product_changes { save_product }
 import ./state { Report, State, database }
 
 pub fn add_routes(edit router: http.Router<Text>) {
@@ -56,7 +57,7 @@ fn find_room(_: Stocker, request: Request, code: Code) -> ShelvesReply {
       }
     })
 
-    ShelvesReply { listed, room: state.room_for(code, product) }
+    ShelvesReply { listed, room: room_for(state, code, product) }
   })
 }
 
@@ -94,5 +95,6 @@ fn patch_product(
 }
 
 fn save(edit state: State, tx: Tx, code: Str, product: Product, consent: Consent) -> SavedReply {
-  SavedReply { code, product, shelves: state.save_product(tx, code, product, consent.is_given()) }
+  shelves = save_product(edit state, tx, code, product, consent.is_given())
+  SavedReply { code, product, shelves }
 }

@@ -4,26 +4,18 @@ import server/saved_state { Tx }
 import server/store
 import ./access { Role }
 import ./catalog { Code, Product }
-import ./displacing { Loss, would_displace }
 import ./layout { Layout, Placement, arrangement, is_arrangement }
 import ./listing { displaces_nothing, is_listed_once, keeps_unseen_requests }
 import ./merge { Conflict }
-import ./steps { Step, ends_at_plan, lands_in_plan, unloads_first }
-import ./offers { Offer }
 import ./plan { Plan }
+import ./quotas
 import ./removals { RemovalRecords, is_each_drop_recorded, revives_nothing }
 import ./safeguards {
-  completes_transfers, keeps_products, keeps_removals, keeps_requests, keeps_removed_off,
+  completes_transfers, keeps_products, keeps_removals, keeps_removed_off, keeps_requests,
   names_displaced, records_dropped,
 }
 import ./shelf { Cause, Confirmation, Revision, Shelf, ShelfIndexes, displaced }
-
-const max_products = 100_000
-const max_shelves = 5_000
-const max_listings = 200
-const max_shelves_per_product = 20  // A change to a product plans all of its shelves again.
-const max_rival_requests = 10
-const max_also_asked = 10
+import ./steps { Step, ends_at_plan, lands_in_plan, unloads_first }
 
 pub type State {
   pub products: store.Table<Text, Product> = store.Table(),
@@ -64,21 +56,6 @@ pub fn State.shelves_listing(self, product: Str) -> List<Text> {
   }
 
   @shelves.all_with_key(it => it.product, product).keys()
-}
-
-// The best of the other shelves where an `add` would give the product a place. One that would go
-// past a quota is refused, and so gives it none.
-pub fn State.room_for(self, code: Str, product: Product) -> List<Offer> {
-  listed_on = @shelves_listing(code)
-  if listed_on.size >= max_shelves_per_product { return [] }
-  offers.best(@shelves.all().filter_map(row => {
-    shelf_code = row.key()
-    if listed_on.has(shelf_code) { return none }
-    row.read(shelf => {
-      if shelf.plan.listings.size >= max_listings { return none }
-      Offer.of(shelf_code, shelf.plan, product)
-    })
-  }))
 }
 
 // A shelf counts as empty until it's first confirmed.
@@ -157,52 +134,6 @@ pub fn State.revise(
   @shelves.put(code, Shelf { ..shelf, version, plan })
   @revisions.insert((code, version), revision)
   Report { shelf: code, version, revision }
-}
-
-// Saves a product, and plans each of its shelves again if it has changed. If that would displace
-// anything and it may not, it fails with every shelf's losses, and the store discards its edits.
-pub fn State.save_product(
-  edit self,
-  tx: Tx,
-  code: Str,
-  product: Product,
-  may_displace: Bool,
-) -> List<Report> {
-  claim @products.row(code) == product
-  claim if succeeds and (old self).is_valid() { @is_valid() }
-
-  var reports = List<Report>(), losses = List<Loss>()
-  if @products.get(code) == product { return reports }
-  @products.put(code, product)
-  shelf_codes = @shelves_listing(code)
-  for done, shelf_code in shelf_codes {
-    invariant every later in done..shelf_codes.size {
-      identical(@shelves.row(shelf_codes[later]), (old @shelves).row(shelf_codes[later]))
-    }
-
-    invariant if (old self).is_valid() and losses.is_empty() {
-      every other: Text {
-        if @shelves.row(other) is some(shelf) and not shelf_codes[done..].has(other) {
-          is_current(@products, shelf.plan)
-        }
-      }
-    }
-
-    shelf = @shelves.get(shelf_code) else panic("the index has just found it")
-    plan = shelf.plan.with_product(code, product)
-    prove if (old self).is_valid() { is_current(@products, plan) }
-    products = displaced(shelf.plan, plan)
-    if may_displace or products.is_empty() {
-      reports.push(
-        @revise(tx, shelf_code, shelf, plan, :product_changed, may_displace: may_displace)
-      )
-    } else {
-      losses.push(Loss { shelf: shelf_code, products })
-    }
-  }
-
-  if not losses.is_empty() { fail would_displace(losses) }
-  reports
 }
 
 pub State is saved_state.Stored {
@@ -360,51 +291,7 @@ pub State is saved_state.Stored {
     )
     proved require kept_confirmed
 
-    tx.guard_rule(
-      "a shelf's listings have a limit",
-      shelves.all_new_values(
-        before.shelves,
-        shelf => shelf.plan.listings.size,
-        size => size <= max_listings,
-      ),
-      message: "The shelf has too many products listed.",
-    )
-
-    tx.guard_rule(
-      "a product's shelves have a limit",
-      shelves.all_new_values(
-        before.shelves,
-        shelf => shelf.plan.listings.map(listing => listing.code),
-        codes => {
-          codes.all(code => shelves.count_by(it => it.product, code) <= max_shelves_per_product)
-        },
-      ),
-      message: "A product is listed for too many shelves.",
-    )
-
-    tx.guard_rule(
-      "a product's requests have a limit",
-      shelves.all_new_values(before.shelves, most_requests, count => count <= max_rival_requests),
-      message: "Too many requests compete for one product. Fetch the shelf, and ask again.",
-    )
-
-    tx.guard_rule(
-      "the removals beside a pending one have a limit",
-      shelves.all_new_values(before.shelves, most_also_asked, count => count <= max_also_asked),
-      message: "Too many removals of one product are waiting for a coordinator's decision.",
-    )
-
-    tx.guard_rule(
-      "the shelves have a limit",
-      shelves.size() <= max_shelves,
-      message: "There are too many shelves.",
-    )
-
-    tx.guard_rule(
-      "the catalog has a limit",
-      products.size() <= max_products,
-      message: "The catalog is full.",
-    )
+    quotas.rules(before, after, edit tx)
 
     // Only the tests that break a rule on purpose skip this.
     if not tx.skips_proof {
@@ -464,12 +351,4 @@ fn State.lists_as_often(self, before: State, plan: Plan) -> Bool {
 fn State.matches_catalog(self, code: Str) -> Bool {
   shelf = @shelves.get(code) else return false
   shelf.plan.listings.all(listing => @products.get(listing.code) == listing.product)
-}
-
-fn most_requests(shelf: Shelf) -> Int {
-  shelf.plan.listings.map(listing => listing.requests.standing.size).max() else 0
-}
-
-fn most_also_asked(shelf: Shelf) -> Int {
-  shelf.plan.listings.filter_map(listing => listing.removal?.also_asked.size).max() else 0
 }

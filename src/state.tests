@@ -2,6 +2,9 @@
 // would notice if a rule were weakened or removed.
 import server/members
 import ./listing { AlsoAsked, Destination, Listing, PendingRemoval, find }
+import ./quotas {
+  max_also_asked, max_products, max_rival_requests, max_shelves, max_shelves_per_product,
+}
 import ./requests { Editor, Requests, Stamp }
 import ./samples { sample_capacity, sample_listings, sample_product }
 
