@@ -10,7 +10,7 @@ import ./listing {
   is_listed, is_listed_once, keeps_unseen_requests, planning_keeps_requests,
 }
 import ./plan { Plan }
-import ./removals { RemovalRecords, revives_nothing }
+import ./removals { RemovalRecords, is_each_drop_recorded, revives_nothing }
 import ./requests { Editor, Stamp }
 import ./shelf { Cause, Shelf }
 import ./state { Report, State, author, is_current }
@@ -32,6 +32,8 @@ pub data Reports { source: Flat<Report>, destination: Report? = none }
 pub Reports is Json
 
 pub fn decide(edit state: State, tx: Tx, code: Code, product: Code, decision: Decision) -> Reports {
+  claim if succeeds and (old state).is_valid() { state.is_valid() }
+
   Decision { base_version, approve, to_base_version } = decision
   shelf = error.found(state.shelves.get(code))
   editor = shelf.editor(author(tx), base_version)
@@ -93,6 +95,10 @@ fn plan_after(before: Plan, editor: Editor, product: Str, approve: Bool) -> Plan
 
   claim if succeeds and is_listed_once(before.listings) {
     displaces_nothing(before.listings, result.listings)
+  }
+
+  claim if succeeds {
+    every now in result.listings { is_listed(before.listings, now.code) }
   }
 
   var listings = copy before.listings
@@ -183,6 +189,17 @@ fn transfer(
     (old state).shelves.row(to.shelf) is some(before)
       and state.shelves.row(to.shelf) is some(after)
       and every was in before.plan.listings { stays_in(after.plan.listings, was) }
+  }
+
+  // The store's rules need this of both shelves.
+  claim if succeeds {
+    every shelf: Text {
+      if (old state).shelves.row(shelf) is some(was) and state.shelves.row(shelf) is some(now) {
+        is_each_drop_recorded(
+          state.removals, shelf, was.plan.listings, now.plan.listings, now.version,
+        )
+      }
+    }
   }
 
   movers = transfers.movers(source.plan, asked, to.with_family)

@@ -1,8 +1,9 @@
 // What `State.rules` asks of a shelf's plans before and after a change. These call nothing that the
-// routes do, so that a slip there doesn't change them too.
-import ./listing { Listing, PendingRemoval, keeps_unseen_requests, stays_pending }
+// routes do, so that a slip there doesn't change them too. One that's proved to agree with a spec
+// function has that function's name.
+import ./listing { Listing, PendingRemoval, stays_pending }
 import ./plan { Plan }
-import ./removals { RemovalRecords, is_each_drop_recorded, revives_nothing }
+import ./removals { RemovalRecords }
 import ./requests { Request, Stamp }
 import ./shelf { Revision }
 
@@ -15,9 +16,10 @@ pub fn keeps_products(before: Plan, after: Plan) -> Bool {
 
 // Whether each request still stands, unless the change's author had seen it. While its product
 // stays listed, they may also replace their own, unless they made it from a later version.
-pub fn keeps_requests(before: Plan, after: Plan, revision: Revision) -> Bool {
-  claim result
-    == keeps_unseen_requests(before.listings, after.listings, revision.by, revision.base_version)
+pub fn keeps_unseen_requests(before: Plan, after: Plan, revision: Revision) -> Bool {
+  claim result == listing.keeps_unseen_requests(
+    before.listings, after.listings, revision.by, revision.base_version,
+  )
 
   before.listings.all(was => {
     asked = was.requests.standing
@@ -58,28 +60,30 @@ fn is_pending(removal: PendingRemoval, listing: Listing) -> Bool {
 }
 
 // Whether each product that's no longer listed is recorded as removed in this version.
-pub fn records_dropped(
+pub fn is_each_drop_recorded(
   records: RemovalRecords,
   shelf: Str,
   before: Plan,
   after: Plan,
   version: Int,
 ) -> Bool {
-  claim result == is_each_drop_recorded(records, shelf, before.listings, after.listings, version)
+  claim result
+    == removals.is_each_drop_recorded(records, shelf, before.listings, after.listings, version)
 
   before.listings.all(was => lists(after, was.code) or records.get((shelf, was.code)) == version)
 }
 
 // Whether each removed product that's listed anew was added from its removal's version or later.
-pub fn keeps_removed_off(
+pub fn revives_nothing(
   records: RemovalRecords,
   shelf: Str,
   before: Plan,
   after: Plan,
   revision: Revision,
 ) -> Bool {
-  claim result
-    == revives_nothing(records, shelf, before.listings, after.listings, revision.base_version)
+  claim result == removals.revives_nothing(
+    records, shelf, before.listings, after.listings, revision.base_version,
+  )
 
   after.listings.all(now => {
     removed_in = records.get((shelf, now.code)) else return true

@@ -1,4 +1,6 @@
-// The stored data, and the rules that every change to it has to follow.
+// The stored data. rules.stet has the rules that every change to it has to follow.
+part rules
+
 import json { Json }
 import server/saved_state { Tx }
 import server/store
@@ -10,10 +12,7 @@ import ./merge { Conflict }
 import ./plan { Plan }
 import ./quotas
 import ./removals { RemovalRecords, is_each_drop_recorded, revives_nothing }
-import ./safeguards {
-  completes_transfers, keeps_products, keeps_removals, keeps_removed_off, keeps_requests,
-  names_displaced, records_dropped,
-}
+import ./safeguards { names_displaced }
 import ./shelf { Cause, Confirmation, Revision, Shelf, ShelfIndexes, displaced }
 import ./steps { Step, ends_at_plan, lands_in_plan, unloads_first }
 
@@ -136,174 +135,6 @@ pub fn State.revise(
   Report { shelf: code, version, revision }
 }
 
-pub State is saved_state.Stored {
-  keeps_members = true
-
-  // This runs after every change, whichever route made it. If a rule is broken, nothing is saved.
-  fn rules(before: State, after: State, edit tx: Tx) {
-    State { products, shelves, confirmations, removals, revisions, .. } = after
-    is_coordinator = tx.role >= Role.coordinator.rank
-
-    kept_catalog = tx.keeps_rule(
-      "only a coordinator changes a product or its minimum",
-      is_coordinator or products.all_changes(before.products, (_, _, _) => false),
-    )
-    proved require kept_catalog
-
-    same_capacities =
-      shelves.all_changes(before.shelves, (_, was, now) => was?.plan.capacity == now?.plan.capacity)
-    kept_capacities = tx.keeps_rule(
-      "only a coordinator changes a shelf's limits",
-      is_coordinator or same_capacities,
-    )
-    proved require kept_capacities
-
-    nothing_taken_off = shelves.all_changes(before.shelves, (_, was, now) => match (was, now) {
-      (some(earlier), some(later)) => keeps_products(earlier.plan, later.plan)
-      _ => was is none
-    })
-
-    kept_products = tx.keeps_rule(
-      "only a coordinator takes a product off a shelf",
-      is_coordinator or nothing_taken_off,
-    )
-    proved require kept_products
-
-    nothing_lost = after.all_replans(
-      before,
-      (earlier, later, revision) => keeps_requests(earlier, later, revision),
-    )
-    kept_requests = tx.keeps_rule("only someone who has seen a request replaces it", nothing_lost)
-    proved require kept_requests
-
-    removals_stand = after.all_replans(
-      before,
-      (earlier, later, revision) => keeps_removals(earlier, later, revision, is_coordinator),
-    )
-    kept_removals =
-      tx.keeps_rule("only a coordinator who has seen a pending removal ends it", removals_stand)
-    proved require kept_removals
-
-    // A removal is recorded with the version that it makes, and only a later one takes its place.
-    removals_are_recorded = shelves.all_changes(before.shelves, (code, was, now) => {
-      earlier = was else return true
-      later = now else return true
-      records_dropped(removals, code, earlier.plan, later.plan, later.version)
-    })
-      and removals.all_changes(
-        before.removals,
-        (key, _, now) => now is not none and now == shelves.get(key.0)?.version,
-      )
-    kept_removal_records =
-      tx.keeps_rule("each product's latest removal is remembered", removals_are_recorded)
-    proved require kept_removal_records
-
-    nothing_revived = shelves.all_changes(before.shelves, (code, was, now) => {
-      earlier = was else return true
-      later = now else return true
-      revision = revisions.get((code, later.version)) else return true
-      keeps_removed_off(removals, code, earlier.plan, later.plan, revision)
-    })
-
-    kept_removed = tx.keeps_rule(
-      "a removed product only comes back by an edit from that version or a later one",
-      nothing_revived,
-    )
-    proved require kept_removed
-
-    displaced_are_named = after.all_replans(before, names_displaced)
-    kept_displaced =
-      tx.keeps_rule("a product that's sent to the waiting list is reported", displaced_are_named)
-    proved require kept_displaced
-
-    // With the rule above, this covers every product that goes to the waiting list.
-    displacing_is_allowed = after.all_replans(
-      before,
-      (_, _, revision) => revision.displaced.is_empty()
-        or (is_coordinator and revision.may_displace),
-    )
-    tx.guard_rule(
-      "only a coordinator's say-so sends a product to the waiting list",
-      displacing_is_allowed,
-    )
-
-    movers_arrive = after.all_replans(
-      before,
-      (earlier, later, _) => completes_transfers(earlier, later, code => shelves.get(code)?.plan),
-    )
-    tx.guard_rule("a transfer places each mover, with all of its requests", movers_arrive)
-
-    // Whatever a transfer lists or drops is on as many shelves as before.
-    transfers_balance = after.all_replans(
-      before,
-      (earlier, later, revision) => match revision.cause {
-        :transferred_out => after.lists_as_often(before, earlier)
-        :transferred_in => after.lists_as_often(before, later)
-        else => true
-      },
-    )
-    tx.guard_rule("a transfer changes both shelves or neither", transfers_balance)
-
-    // Plans are only within their limits if their copies of the products are right.
-    copies_are_current = shelves.all_changes(
-      before.shelves,
-      (code, _, _) => after.matches_catalog(code),
-    )
-      and products.all_changes(
-        before.products,
-        (code, _, _) => after.shelves_listing(code).all(shelf => after.matches_catalog(shelf)),
-      )
-    tx.guard_rule("plans use the catalog's sizes and minimums", copies_are_current)
-
-    is_recorded = shelves.all_changes(before.shelves, (code, was, now) => {
-      now is some(shelf)
-        and shelf.version == (was?.version else 0) + 1
-        and revisions.get((code, shelf.version))?.layout == Layout.of(shelf.plan)
-    })
-
-    kept_recorded =
-      tx.keeps_rule("each plan is recorded with its trims, as a new version", is_recorded)
-    proved require kept_recorded
-
-    is_signed = revisions.all_new_values(
-      before.revisions,
-      revision => revision.by,
-      by => tx.members.get(tx.user_id)?.name == by,
-    )
-    kept_signed = tx.keeps_rule("a version is recorded under its author's name", is_signed)
-    proved require kept_signed
-
-    kept_history = tx.keeps_rule(
-      "a recorded version never changes",
-      revisions.all_old_rows(before.revisions, _ => false),
-    )
-    proved require kept_history
-
-    confirms_a_plan = confirmations.all_changes(before.confirmations, (code, was, now) => {
-      now is some(latest)
-        and (latest.version >= (was?.version else 0) or (is_coordinator and latest.is_correction))
-        and revisions.get((code, latest.version))?.layout.arrangement == latest.arrangement
-    })
-
-    kept_confirmed = tx.keeps_rule(
-      "what's confirmed was planned, and only goes back by a coordinator's correction",
-      confirms_a_plan,
-    )
-    proved require kept_confirmed
-
-    quotas.rules(before, after, edit tx)
-
-    // Only the tests that break a rule on purpose skip this.
-    if not tx.skips_proof {
-      proved require if before.is_valid() { after.is_valid() }
-      proved require if before.is_valid() { displacing_is_allowed }
-      proved require if before.is_valid() and before.has_sound_arrangements() {
-        after.has_sound_arrangements()
-      }
-    }
-  }
-}
-
 pub spec fn State.is_valid(self) -> Bool {
   every code: Text {
     if @shelves.row(code) is some(shelf) { is_current(@products, shelf.plan) }
@@ -328,27 +159,4 @@ spec fn State.has_sound_arrangements(self) -> Bool {
 
 pub proof fn new_state_is_valid() {
   claim State {}.is_valid() and State {}.has_sound_arrangements()
-}
-
-// Tests the plans before and after, and the record of the change, for each shelf that was planned
-// again. Another rule sees to it that there is a record.
-inline fn State.all_replans(self, before: State, rule: fn(Plan, Plan, Revision) -> Bool) -> Bool {
-  @shelves.all_changes(before.shelves, (code, was, now) => {
-    earlier = was else return true
-    later = now else return true
-    revision = @revisions.get((code, later.version)) else return true
-    rule(earlier.plan, later.plan, revision)
-  })
-}
-
-fn State.lists_as_often(self, before: State, plan: Plan) -> Bool {
-  plan.listings.all(
-    listing => @shelves.count_by(it => it.product, listing.code)
-      == before.shelves.count_by(it => it.product, listing.code)
-  )
-}
-
-fn State.matches_catalog(self, code: Str) -> Bool {
-  shelf = @shelves.get(code) else return false
-  shelf.plan.listings.all(listing => @products.get(listing.code) == listing.product)
 }
