@@ -310,6 +310,6 @@ fn admit_movers(
 // Even the coordinator's own request is news to a decision that they made before it.
 spec fn is_news(editor: Editor, stamp: Stamp) -> Bool { stamp.version > editor.base_version }
 
-pub spec fn has_news(editor: Editor, removal: PendingRemoval) -> Bool {
+spec fn has_news(editor: Editor, removal: PendingRemoval) -> Bool {
   is_news(editor, removal.asked) or any also in removal.also_asked { is_news(editor, also.asked) }
 }
