@@ -2,6 +2,7 @@
 //
 // An edit is merged into a shelf's listings (merge.stet), which are grouped and fitted into a plan
 // (plan.stet) and saved as a new version (state.stet). Stockers get the steps to it (steps.stet).
+// A product only leaves a shelf's listings by a coordinator's decision (decisions.stet).
 import cores
 import settings
 import system
