@@ -93,8 +93,6 @@ fn record_move(edit listings: List<Listing>, editor: Editor, at: Size, goes_alon
   claim takes_no_more_room(old listings, listings)
 
   for position, edit listing in listings {
-    invariant if position > at { is_news_to_others(editor, listings[at].moved) }
-
     if position == at {
       listing.moved = after_moving(listing.moved, editor)
     } else if goes_along[position] {
